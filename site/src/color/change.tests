@@ -1,0 +1,23 @@
+import ../helpers { color }
+
+fn shift(from: Str, to: Str) -> Text { hue_shift(color(from), color(to))?.sentence() else "" }
+
+fn change(from: Str, to: Str) -> Text { describe_change(color(from), color(to)) }
+
+expect shift("#fff5f5", "#f5fff5") == "Its hue changes from red to green."
+expect shift("#fff5f5", "#f7f7f7") == "It loses its tint of red."
+expect shift("#777777", "#6c757d") == "It picks up a tint of blue."
+expect shift("#2080e0", "#2060e0") == "Its blue hue leans more toward purple."
+expect shift("#2060e0", "#2080e0") == "Its blue hue leans more toward teal."
+expect shift("#e03020", "#e02040") == "Its red hue leans more toward magenta."
+
+test "a change of lightness alone isn't a change of hue" {
+  expect shift("#333", "#999") == ""
+  expect shift("#cc0000", "#990000") == ""
+}
+
+expect change("#777", "#707070") == "2.8 darker"
+expect change("#f7f7f7", "#fff5f5") == "3.5 more colorful"
+expect change("#0000001a", "#00000026") == "opacity 10% to 15%"
+expect visibility(0.94) == "too small to see"
+expect visibility(0.96) == "barely visible"
