@@ -1,0 +1,99 @@
+// Reads a stylesheet's structure: which declarations there are, and what each applies to.
+import ./tokens { Token, joined, split_at_commas }
+
+// One selector, under conditions such as "@media print". Nested selectors are written out in full.
+pub data Scope { selector: Text, conditions: Text = "" }
+
+pub data Declaration { property: Text, value: [Token], is_important: Bool }
+
+// A block such as @font-face or @property has no scopes.
+pub data Rule { scopes: List<Scope>, declarations: List<Declaration> }
+
+pub fn Scope.label(self) -> Text { "{@selector} {@conditions}".trim() }
+
+pub fn is_variable(property: Str) -> Bool { property.starts_with("--") }
+
+type Block { selectors: List<Text> = [], conditions: Text = "" }
+
+// Declarations that follow a nested block become a rule of their own, to keep the source's order.
+pub fn read_rules(tokens: [Token]) -> List<Rule> {
+  var rules = List<Rule>(), declarations = List<Declaration>()
+  var block = Block {}, outer = List<Block>(), start = 0
+  while start <= tokens.size {
+    end = statement_end(tokens, start)
+    (statement, ending) = (tokens[start..end], tokens.get(end)?.text else "}")
+    start = end + 1
+
+    if ending != `{` and not outer.is_empty() and read_declaration(statement) is some(found) {
+      declarations.push(found)
+    }
+
+    if ending != ";" and not declarations.is_empty() {
+      rules.push(Rule { scopes: block.scopes(), declarations: replace(edit declarations, []) })
+    }
+
+    if ending == `{` {
+      inner = block.nested(statement)
+      outer.push(replace(edit block, inner))
+    }
+
+    if ending == "}" { block = outer.pop() else Block {} }
+  }
+
+  rules
+}
+
+// The position of the next brace or semicolon. A bracket that's left open doesn't hide a brace.
+pub fn statement_end(tokens: [Token], start: Int) -> Int {
+  var depth = 0
+  for at in start..tokens.size {
+    token = tokens[at]
+    depth += token.nesting()
+    if token.is_sign(`{`) or token.is_sign("}") or (depth <= 0 and token.is_sign(";")) { return at }
+  }
+
+  tokens.size
+}
+
+fn read_declaration(statement: [Token]) -> Declaration? {
+  [name, colon, ..] = statement else return none
+  if name.kind is not :word or not colon.is_sign(":") { return none }
+
+  size = statement.size
+  is_important =
+    statement[size - 2].is_sign("!") and statement[size - 1].text.equals_no_case_ascii("important")
+  Declaration {
+    property: if is_variable(name.text) { name.text } else { name.text.lower_ascii() },
+    value: statement[2..if is_important { size - 2 } else { size }],
+    is_important,
+  }
+}
+
+fn Block.scopes(self) -> List<Scope> {
+  @selectors.map(selector => Scope { selector, conditions: @conditions })
+}
+
+// Nested lists of selectors multiply. Past this many, a block's own list stands for them.
+const max_selectors = 1000
+
+fn Block.nested(self, prelude: [Token]) -> Block {
+  heading = joined(prelude)
+  if heading.lower_ascii().starts_with("@layer") { return self }
+  if heading.starts_with("@") {
+    return Block { ..self, conditions: "{@conditions} {heading}".trim() }
+  }
+
+  own = split_at_commas(prelude).map(joined)
+  if @selectors.is_empty() or @selectors.size * own.size > max_selectors {
+    return Block { ..self, selectors: own }
+  }
+
+  Block {
+    ..self,
+    selectors: @selectors.flat_map(parent => own.map(child => within(parent, child))),
+  }
+}
+
+fn within(parent: Str, child: Str) -> Text {
+  if child.has('&') { child.replace_first("&", parent) } else { "{parent} {child}" }
+}
