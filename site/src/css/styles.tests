@@ -1,0 +1,60 @@
+import ./rules { read_rules }
+import ./tokens { tokenize }
+import ./values { colors_in }
+
+// Each color as it's written, what it was read as, and any reason to keep it.
+fn found_in(source: Str) -> List<Text> {
+  settings = read_styles(read_rules(tokenize(source))).flat_map(style => style.settings)
+  settings.flat_map(setting => colors_in(setting.terms)).map(it => {
+    reason = if it.kept_for is some(why) { " {why.name}" } else { "" }
+    "{source[it.start..it.end]} {it.color}{reason}"
+  })
+}
+
+fn found(declarations: Str) -> List<Text> { found_in("a \{ {declarations} }") }
+
+test "every notation is read as the same color" {
+  text = each(
+    "#F00",
+    "#ff0000ff",
+    "RED",
+    "rgb(255, 0, 0)",
+    "rgba(100% 0% 0% / 1)",
+    "hsl(0deg /* hot */ 100% 50%)",
+    "hwb(0 0% 0%)",
+  )
+  expect found("color: {text}") == ["{text} #ff0000"]
+}
+
+test "colors are found inside other functions" {
+  expect found("background: linear-gradient(tan 5%, var(--x, #123))")
+    == ["tan #d2b48c", "#123 #112233"]
+  expect found("color: color-mix(in srgb, red, light-dark(#fff, #000))").size == 3
+}
+
+test "things that only look like colors are passed over" {
+  expect found_in(`#fff, .red { top: 0 } @supports (color: red) { #bad:hover { top: 0 } }`) == []
+  expect found(`content: "#fff"; fill: url(#abc); mask: url("red"); /* color: red */`) == []
+  expect found("font-family: Arial Black; animation: red 1s; grid-area: gold") == []
+  expect found("color: transparent; fill: currentColor; background: rgb(var(--x) / 50%)") == []
+}
+
+test "a name in a variable is a color only if nothing uses it otherwise" {
+  expect found("--a: tan; --font: Arial Black") == ["tan #d2b48c"]
+  expect found("--a: 0 0 2px tan; --b: var(--a); box-shadow: var(--b)") == ["tan #d2b48c"]
+  expect found("--a: tan; --b: var(--a) var(--b); animation-name: var(--b)") == []
+}
+
+test "a color is kept where a variable would change what it does" {
+  expect found("color: oklch(0.7 0.35 140)") == ["oklch(0.7 0.35 140) #00c900 wide_gamut"]
+  expect found("color: lab(50 20 20)") == ["lab(50 20 20) #9e6956"]
+  expect found("background: -o-linear-gradient(#123, transparent)") == ["#123 #112233 legacy"]
+  expect found("background: linear-gradient(top, #123, transparent)") == ["#123 #112233 legacy"]
+  expect found(`color: #123 \9`) == ["#123 #112233 legacy"]
+  expect found("filter: progid:DX.gradient(startColorstr=#123)") == ["#123 #112233 legacy"]
+  expect found_in(`@property --a { initial-value: #123 }`) == ["#123 #112233 descriptor"]
+}
+
+test "a value that's nested too deeply is left alone" {
+  expect found("color: {"var(--a, ".repeat(200)}red{")".repeat(200)}; fill: tan") == ["tan #d2b48c"]
+}

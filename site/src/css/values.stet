@@ -1,0 +1,144 @@
+// Finds the colors in a declaration's value, and what else affects the color that it paints.
+import colors { Color }
+import ../color/distance { black, white }
+import ./rules { is_variable }
+import ./tokens { Token, joined, split_at_commas }
+
+// Why a color can't be replaced by a variable.
+pub table Reason | explanation: Str {
+  wide_gamut     | "It may be more vivid than a hex code can hold."
+  legacy         | "Browsers skip this old syntax. With a variable in it, they'd lose its fallback too."
+  descriptor     | "Variables don't work in this kind of block."
+}
+
+// A color as it stands in the source, from byte `start` up to `end`.
+pub data Written { color: Color, start: Int, end: Int, line: Int, kept_for: Reason? }
+
+pub type Term =
+  | color(Written)
+  | variable(name: Text, fallback: List<Term>)
+  | light_dark(light: List<Term>, dark: List<Term>)
+  | calculated(List<Term>)
+  | image
+  | keyword(Text)
+
+// `has_names` says whether a word such as "tan" is a color here, and not a font or an animation.
+pub data Context { has_names: Bool, kept_for: Reason? = none }
+
+const srgb_functions = ["rgb", "rgba", "hsl", "hsla", "hwb"]
+const wide_functions = ["lab", "lch", "oklab", "oklch", "color"]
+const mixing_functions = ["color-mix", "contrast-color"]
+const image_functions = ["url", "element", "-moz-element", "paint"]
+
+pub fn read_value(value: [Token], context: Context) -> List<Term> {
+  kept_for = if is_legacy(value) { some(Reason.legacy) } else { context.kept_for }
+  read_terms(value, Context { ..context, kept_for }) catch TooDeep(_) { [:calculated([])] }
+}
+
+// A browser drops a declaration that it can't parse, and so uses the one before it. But one that
+// has a variable in it is never dropped, and resets the property instead.
+fn is_legacy(value: [Token]) -> Bool {
+  for at, token in value {
+    text = token.text.lower_ascii()
+    following = (value.get(at + 1)?.text else "").lower_ascii()
+    is_old = match token.kind {
+      :function if text == "linear-gradient(" => following is "top" | "bottom" | "left" | "right"
+      :function => ["-moz-", "-ms-", "-o-"].any(prefix => text.starts_with(prefix))
+      :word => text == "progid" or text.ends_with(`\9`) or text.ends_with(`\0`)
+      else => false
+    }
+
+    if is_old { return true }
+  }
+
+  false
+}
+
+fn read_terms(tokens: [Token], context: Context) -> List<Term> fails TooDeep {
+  max_depth 50
+
+  var terms = List<Term>(), at = 0
+  while at < tokens.size {
+    if tokens[at].kind is :function {
+      end = call_end(tokens, at) else break
+      terms.append(read_call(tokens[at..end], context))
+      at = end
+    } else {
+      if read_token(tokens[at], context) is some(term) { terms.push(term) }
+      at += 1
+    }
+  }
+
+  terms
+}
+
+// The position just past the parenthesis that closes a function.
+fn call_end(tokens: [Token], start: Int) -> Int? {
+  var depth = 0
+  for at in start..tokens.size {
+    depth += tokens[at].nesting()
+    if depth == 0 { return at + 1 }
+  }
+
+  none
+}
+
+fn read_token(token: Token, context: Context) -> Term? {
+  if token.kind is :url { return :image }
+  if token.kind is not :word { return none }
+
+  word = token.text.lower_ascii()
+  may_be_color = word.starts_with("#") or (context.has_names and word != "transparent")
+  if may_be_color and colors.parse(word) is some(color) {
+    return :color(written(color, token, token, context.kept_for))
+  }
+
+  :keyword(word)
+}
+
+fn read_call(call: [Token], context: Context) -> List<Term> fails TooDeep {
+  name = call[0].text.trim_suffix("(").lower_ascii()
+  inside = call[1..call.size - 1]
+  if image_functions.has(name) { return [:image] }
+  if colors.parse(joined(call)) is some(color) {
+    is_clipped = wide_functions.has(name) and is_at_edge(color)
+    kept_for = if is_clipped { some(Reason.wide_gamut) } else { context.kept_for }
+    return [:color(written(color, call[0], call[call.size - 1], kept_for))]
+  }
+
+  if name == "var" and inside.first() is some(first) and is_variable(first.text) {
+    return [:variable(first.text, read_terms(inside[1..], context))]
+  }
+
+  if name == "light-dark" and split_at_commas(inside) is [light, dark] {
+    return [:light_dark(read_terms(light, context), read_terms(dark, context))]
+  }
+
+  if srgb_functions.has(name) or wide_functions.has(name) or mixing_functions.has(name) {
+    return [:calculated(read_terms(inside, context))]
+  }
+
+  read_terms(inside, context)
+}
+
+// A color from outside sRGB is clamped to its edge as it's parsed.
+fn is_at_edge(color: Color) -> Bool {
+  if [white, black].has(color.with_alpha(255)) { return false }
+  [color.red(), color.green(), color.blue()].any(channel => channel is 0 | 255)
+}
+
+fn written(color: Color, first: Token, last: Token, kept_for: Reason?) -> Written {
+  Written { color, start: first.start, end: last.end(), line: first.line, kept_for }
+}
+
+// In the order of the source.
+pub fn colors_in(terms: [Term]) -> List<Written> { terms.flat_map(colors_of) }
+
+fn colors_of(term: Term) -> List<Written> {
+  match term {
+    :color(found) => [found]
+    :variable(_, inner) | :calculated(inner) => colors_in(inner)
+    :light_dark(light, dark) => colors_in(light) + colors_in(dark)
+    :image | :keyword(_) => []
+  }
+}
