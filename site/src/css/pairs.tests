@@ -1,0 +1,70 @@
+import ./rules { read_rules }
+import ./styles { read_styles }
+import ./tokens { tokenize }
+
+// A place where the pair is only inherited has a question mark.
+fn pairs(source: Str) -> List<Text> {
+  found = find_pairs(read_styles(read_rules(tokenize(source))))
+  measured = found.measured.map(pair => {
+    places = pair.declared_in + pair.inherited_in.map(place => "{place}?")
+    "{pair.text.color} on {pair.background.color}: {places.join(", ")}"
+  })
+
+  measured
+    + found.unmeasured.map(it => "unmeasured {it.colors.map(c => "{c}").join(" ")}: {it.place}")
+}
+
+test "a selector's two colors are a pair, in one rule or in two" {
+  expect pairs(`a, b { color: #111; background: #eee url(x.png) }`) == ["#111111 on #eeeeee: a, b"]
+  expect pairs(`a, b { color: #111 } b { background-color: #eee }`) == ["#111111 on #eeeeee: b"]
+  expect pairs(`a { color: #111 } b { background: #eee }`) == []
+  expect pairs(`a { color: #111 } @media print { a { background: #eee } }`)
+    == ["#111111 on #eeeeee: a @media print"]
+}
+
+test "an overridden pair counts, and so does the one that wins" {
+  expect pairs(`a { color: #111 !important; background: #eee } a { color: #222; background: #ddd }`)
+    == ["#111111 on #eeeeee: a", "#222222 on #dddddd: a", "#111111 on #dddddd: a"]
+}
+
+test "the missing half comes from the nearest likely ancestor" {
+  source = """
+    body \{ background: #fff } .card \{ background: #eee }
+    .card-title a \{ color: #111; background: none } .cards \{ color: #222 } .card + p \{ color: #333 }
+    """
+  expect pairs(source) == [
+    "#111111 on #eeeeee: .card-title a?",
+    "#222222 on #ffffff: .cards?",
+    "#333333 on #ffffff: .card + p?",
+  ]
+}
+
+test "each theme's variables make their own pair" {
+  source = `:root { --a: #111; --b: #eee; --c: var(--b) } .dark { --a: #ddd; --b: #222 } p { color: var(--a); background: var(--c) }`
+  expect pairs(source) == ["#111111 on #eeeeee: p", "#dddddd on #222222: p with .dark"]
+  expect pairs(
+    `p { --b: transparent; color: var(--a, #111); background: var(--b) } .on { --b: #eee }`
+  ) == ["#111111 on #eeeeee: p with .on"]
+}
+
+test "dark mode makes pairs too" {
+  expect pairs(`a { color: light-dark(#111, #ddd); background: light-dark(#eee, #222) }`)
+    == ["#111111 on #eeeeee: a", "#dddddd on #222222: a (dark)"]
+  expect pairs(`a { color: #888 } @media (dark) { body { background: #000 } }`)
+    == ["#888888 on #000000: a @media (dark)?"]
+}
+
+test "text is paired with each stop of a gradient" {
+  expect pairs(`a { color: #111; background-image: linear-gradient(#eee, #ddd) }`)
+    == ["#111111 on #eeeeee: a", "#111111 on #dddddd: a"]
+}
+
+test "a pair that can't be measured is reported with its colors" {
+  expect pairs(`a { color: #111; background: #0008 }`) == ["unmeasured #111111 #00000088: a"]
+  expect pairs(`a { color: #111; background: url(x.png) }`) == ["unmeasured #111111: a"]
+  expect pairs(`a { color: var(--elsewhere); background: #eee }`) == ["unmeasured #eeeeee: a"]
+  expect pairs(`a { --b: #eee; color: #111; background: color-mix(in srgb, var(--b), #ddd) }`)
+    == ["unmeasured #111111 #dddddd #eeeeee: a"]
+}
+
+expect pairs(`a { --a: var(--b); --b: var(--a); color: var(--a); background: #eee }`) == []
