@@ -1,0 +1,81 @@
+// All that the page knows about a stylesheet, before anything is chosen.
+import colors { Color }
+import ./pairs { Pairs, find_pairs }
+import ./rules { is_variable, read_rules, statement_end }
+import ./styles { Style, read_styles }
+import ./template { Template, cut }
+import ./tokens { Token, byte_order_mark, tokenize }
+import ./values { Written, colors_in }
+
+// One place where a color is written.
+pub data Use { value: Written, text: Text, selector: Text, property: Text }
+
+pub data Sheet {
+  template: Template,
+  // The colors that can be replaced, in the order that they first appear.
+  uses: Map<Color, List<Use>>,
+  kept: List<Use>,
+  pairs: Pairs,
+  // The variables that it already mentions, without their dashes.
+  variables: Set<Text>,
+  root_selector: Text,
+  line_ending: Text,
+}
+
+pub fn Sheet.new(source: Str) -> Sheet {
+  tokens = tokenize(source)
+  styles = read_styles(read_rules(tokens))
+  all_uses = styles.flat_map(style => uses_in(style, source))
+  replaced = all_uses.filter(use => use.value.kept_for is none)
+
+  var uses = Map<Color, List<Use>>()
+  for use in replaced { uses.get_or_insert(use.value.color, []).push(use) }
+
+  Sheet {
+    template: cut(source, head_size(source, tokens), replaced.map(use => use.value)),
+    uses,
+    kept: all_uses.filter(use => use.value.kept_for is not none),
+    pairs: find_pairs(styles),
+    variables: variables_in(tokens),
+    root_selector: if source.contains(":host") { ":root, :host" } else { ":root" },
+    line_ending: if source.contains("\r\n") { "\r\n" } else { "\n" },
+  }
+}
+
+pub fn Sheet.use_count(self, color: Color) -> Int { @uses.get(color)?.size else 0 }
+
+fn uses_in(style: Style, source: Str) -> List<Use> {
+  selector = style.scopes.map(scope => scope.selector).join(", ")
+  style.settings.flat_map(setting => colors_in(setting.terms).map(value => Use {
+    value,
+    text: source[value.start..value.end],
+    selector,
+    property: setting.property,
+  }))
+}
+
+fn variables_in(tokens: [Token]) -> Set<Text> {
+  var names = Set<Text>()
+  for token in tokens {
+    if is_variable(token.text) { names.add(token.text[2..]) }
+  }
+
+  names
+}
+
+// Browsers ignore an @charset or an @import that follows a rule, so the palette goes after those.
+// An opening comment stays first too, since a theme's name or license is often read from it.
+fn head_size(source: Str, tokens: [Token]) -> Int {
+  var at = 0
+  while at < tokens.size and tokens[at].text.starts_with("@") {
+    end = statement_end(tokens, at)
+    if tokens.get(end)?.text != ";" { break }
+    at = end + 1
+  }
+
+  if at > 0 { return tokens[at - 1].end() }
+
+  text = source.trim_prefix(byte_order_mark)
+  after_comment = text.trim_start().strip_prefix("/*")?.cut_text("*/").1
+  source.size - (after_comment else text).size
+}
