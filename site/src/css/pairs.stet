@@ -65,7 +65,7 @@ fn with_page_themes(scopes: Set<Scope>) -> Set<Scope> {
 type Own { text: List<Term> = [], background: List<Term> = [] }
 
 // One way that a scope can be drawn: with the variables that `path` gives it, in light or dark.
-type Scene { scopes: List<Scope>, path: List<Scope>, is_dark: Bool }
+type Scene { scopes: [Scope], path: List<Scope>, is_dark: Bool }
 
 // Half of a pair, and the selector that it came from.
 type Side { paint: Paint, selector: Text }
@@ -93,7 +93,8 @@ fn Finder.visit(edit self, scope: Scope, own: Own) {
       }
 
       (some(front), some(back)) = (text, background) else continue
-      outcome = (front.paint.inks, back.paint.inks, front.paint.is_known and back.paint.is_known)
+      is_known = front.paint.is_known and back.paint.is_known
+      outcome = (copy front.paint.inks, copy back.paint.inks, is_known)
       if not seen.has(outcome) { @add(front, back, place_name(scope, theme, is_dark)) }
       seen.add(outcome)
     }
@@ -119,7 +120,7 @@ fn Finder.side(
 ) -> Side? {
   for at, scope in scene.scopes {
     terms: List<Term> = if at == 0 and not own.is_empty() {
-      own
+      copy own
     } else {
       properties.flat_map(property => @cascade.value(scope, property) else [])
     }

@@ -17,8 +17,9 @@ pub fn cut(source: Str, head_size: Int, found: [Written]) -> Template {
   claim result.head.bytes + as_written(result.slots) + result.tail.bytes == source.bytes
   claim result.slots.size == found.size
   claim every i, value in found {
-    result.slots[i].written == source[value.start..value.end]
-      and result.slots[i].color == value.color
+    result.slots[i].color == value.color
+      and 0 <= value.start <= value.end <= source.size
+      and result.slots[i].written.bytes == source.bytes[value.start..value.end]
   }
 
   var slots = List<Slot>(), done = head_size
