@@ -1,0 +1,83 @@
+// Chooses which merges to propose. Nothing here can break a rule, since Merges checks each one.
+import colors { Color }
+import ../color/distance { Look, is_opaque }
+import ./merges { Limits, Merges, Obstacle }
+
+// Two groups that are within the tolerance, and why they weren't merged.
+pub data Refusal { from: Color, into: Color, obstacle: Obstacle }
+
+pub data Grouping { merges: Merges, refusals: Map<Color, Refusal> }
+
+pub data Counted { color: Color, uses: Int }
+
+pub fn group(counted: [Counted], take limits: Limits) -> Grouping {
+  proposals = propose(counted, limits)
+  var merges = Merges(counted.map(it => it.color), limits)
+  loop {
+    // One merge can make room for another, so this goes on until there are none.
+    var has_merged = false
+    for (from, into) in proposals { has_merged = merges.merge(from, into) or has_merged }
+
+    // If a rare color can't move, as when it has just enough contrast, the common one comes to it.
+    for (into, from) in proposals { has_merged = merges.merge(from, into) or has_merged }
+    if not has_merged { break }
+  }
+
+  Grouping { refusals: refusals(merges, proposals), merges }
+}
+
+type Neighbor { index: Int, distance: F64 }
+
+// Each color is offered to the more important ones that are within the tolerance, nearest first.
+fn propose(counted: [Counted], limits: Limits) -> List<(Color, Color)> {
+  neighbors = find_neighbors(counted.map(it => it.color), limits.tolerance)
+
+  // Of colors that are used equally, the one with the most neighbors is nearest their middle.
+  by_importance = List
+    .filled_by(counted.size, i => i)
+    .sorted_by(i => (not limits.pinned.has(counted[i].color), -counted[i].uses, -neighbors[i].size))
+
+  var proposals = List<(Color, Color)>(), is_placed = List.filled(counted.size, false)
+  for i in by_importance {
+    for neighbor in neighbors[i] {
+      if is_placed[neighbor.index] {
+        proposals.push((counted[i].color, counted[neighbor.index].color))
+      }
+    }
+
+    is_placed[i] = true
+  }
+
+  proposals
+}
+
+// A see-through color is never a neighbor of an opaque one, since they do different jobs.
+fn find_neighbors(all: [Color], tolerance: F64) -> List<List<Neighbor>> {
+  looks = all.map(color => Look(color))
+  var neighbors = List.filled(all.size, List<Neighbor>())
+  for i in 0..all.size {
+    for j in 0..i {
+      if is_opaque(all[i]) != is_opaque(all[j]) { continue }
+      distance = looks[i].distance(looks[j])
+      if distance > tolerance { continue }
+      neighbors[i].push(Neighbor { index: j, distance })
+      neighbors[j].push(Neighbor { index: i, distance })
+    }
+  }
+
+  for edit list in neighbors { list.sort_with((a, b) => a.distance < b.distance) }
+  neighbors
+}
+
+// For each group, the nearest one that it couldn't join.
+fn refusals(merges: Merges, proposals: [(Color, Color)]) -> Map<Color, Refusal> {
+  var found = Map<Color, Refusal>()
+  for (from, into) in proposals {
+    if found.has(from) or not merges.leads(from) or not merges.leads(into) { continue }
+    if merges.obstacle(from, into) is some(obstacle) {
+      found[from] = Refusal { from, into, obstacle }
+    }
+  }
+
+  found
+}

@@ -1,0 +1,69 @@
+import ../css/cascade { Ink }
+import ../css/pairs { Pair }
+import ../helpers { color }
+import ./merges { Locks }
+
+const usual = Limits { tolerance: 3.0, minimum_contrast: 4.5 }
+
+// The colors are given from the most used to the least.
+fn grouped(texts: [Str], limits: Limits) -> Grouping {
+  group(List.filled_by(texts.size, i => Counted { color: color(texts[i]), uses: 100 - i }), limits)
+}
+
+fn targets(texts: [Str], limits: Limits) -> Text {
+  grouped(texts, limits).merges.targets.values().map(it => "{it}").join(" ")
+}
+
+fn pair(text: Str, background: Str) -> Pair {
+  Pair { text: Ink { color: color(text) }, background: Ink { color: color(background) } }
+}
+
+test "close colors take the value that's used most" {
+  expect targets(["#333", "#fff", "#343434", "#fefefe"], usual) == "#333333 #ffffff #333333 #ffffff"
+}
+
+test "a chain of close colors doesn't drift past the tolerance" {
+  expect targets(["#707070", "#767676", "#7c7c7c"], usual) == "#707070 #707070 #7c7c7c"
+}
+
+test "a color between two groups joins the nearer" {
+  expect targets(["#707070", "#7a7a7a", "#767676"], usual) == "#707070 #7a7a7a #7a7a7a"
+}
+
+expect targets(["#000", "#000000fe"], usual) == "#000000 #000000fe"
+
+test "a color with just enough contrast stays, and the common one comes to it" {
+  limits = Limits { ..usual, pairs: [pair("#767676", "#fff")] }
+  expect targets(["#777", "#fff", "#767676"], limits) == "#767676 #ffffff #767676"
+}
+
+test "two merges that are each safe aren't both made if together they'd fail" {
+  // #747474 on white is 4.67. Moving either color leaves 4.5 or more, and moving both leaves 4.43.
+  limits = Limits {
+    ..usual,
+    pairs: [pair("#747474", "#fff")],
+    pinned: Set.of([color("#767676"), color("#fcfcfc")]),
+  }
+
+  texts = ["#767676", "#fcfcfc", "#747474", "#fff"]
+  expect targets(texts, limits) == "#767676 #fcfcfc #767676 #ffffff"
+  expect grouped(texts, limits).refusals[color("#fff")].obstacle is :contrast(_, ratio)
+    and ratio.is_near(4.43, 0.01)
+}
+
+test "a pair that had already failed doesn't stop a merge" {
+  expect targets(["#888", "#868686"], Limits { ..usual, pairs: [pair("#868686", "#fff")] })
+    == "#888888 #888888"
+}
+
+test "two meanings don't meet by way of a color that has none" {
+  meanings = Map.of([("#343434", "error"), ("#353535", "success")], it => (color(it.0), Text(it.1)))
+  limits = Limits { ..usual, locks: Locks { meanings } }
+  expect targets(["#333", "#343434", "#353535"], limits) == "#333333 #333333 #353535"
+}
+
+test "hues can be kept" {
+  wide = Limits { ..usual, tolerance: 6.0 }
+  expect targets(["#f7f7f7", "#fff5f5"], wide) == "#f7f7f7 #f7f7f7"
+  expect targets(["#f7f7f7", "#fff5f5"], Limits { ..wide, keeps_hues: true }) == "#f7f7f7 #fff5f5"
+}

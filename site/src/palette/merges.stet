@@ -1,0 +1,187 @@
+// The one place where colors are merged. Any merge may be proposed, and it's made only if it keeps
+// every rule.
+import colors { Color }
+import ../color/change { hue_shift }
+import ../color/contrast { contrast }
+import ../color/distance { distance }
+import ../css/cascade { Ink }
+import ../css/pairs { Pair }
+
+// Colors with different meanings are locked apart, and one that's `separate` is apart from all.
+pub data Locks { meanings: Map<Color, Text> = Map(), separate: Set<Color> = Set() }
+
+pub fn Locks.are_apart(self, a: Color, b: Color) -> Bool {
+  if a == b { return false }
+  if @separate.has(a) or @separate.has(b) { return true }
+  @meanings.get(a) is some(first) and @meanings.get(b) is some(second) and first != second
+}
+
+pub data Limits {
+  tolerance: F64,
+  minimum_contrast: F64,
+  pairs: List<Pair> = [],
+  locks: Locks = Locks {},
+  // These keep their values, though others may join them.
+  pinned: Set<Color> = Set(),
+  keeps_hues: Bool = false,
+}
+
+pub type Obstacle =
+  | too_far(Color)
+  | pinned(Color)
+  | hue(Color)
+  | locked(Color, Color)
+  | contrast(pair: Pair, ratio: F64)
+
+// `targets` says which color each one becomes. Those with the same target are a group.
+pub type Merges { pub readonly limits: Limits, pub readonly targets: Map<Color, Color> }
+  claim keeps_contrast(@limits.pairs, @limits.minimum_contrast, @targets)
+  // No two colors in a group are locked apart.
+  claim every a, target_of_a in @targets {
+    every b, target_of_b in @targets {
+      target_of_a != target_of_b or not @limits.locks.are_apart(a, b)
+    }
+  }
+  // A color that changes isn't pinned, and moves by no more than the tolerance.
+  claim every color, target in @targets {
+    target == color
+      or (not @limits.pinned.has(color) and distance(color, target) <= @limits.tolerance)
+  }
+  // A group takes the value of one of its own colors.
+  claim every _, target in @targets { @targets.get(target) == target }
+
+// Every pair that had enough contrast still has.
+pub spec fn keeps_contrast(pairs: [Pair], minimum: F64, targets: Map<Color, Color>) -> Bool {
+  every pair in pairs {
+    if contrast(pair.text.color, pair.background.color) >= minimum {
+      contrast(after(pair.text, targets), after(pair.background, targets)) >= minimum
+    }
+  }
+}
+
+// The color that an ink paints in the rewritten stylesheet.
+pub fn after(ink: Ink, targets: Map<Color, Color>) -> Color {
+  if ink.is_fixed { ink.color } else { targets.get(ink.color) else ink.color }
+}
+
+pub fn Merges.new(all: [Color], take limits: Limits) -> Merges {
+  claim identical(result.limits, limits)
+  claim every color in all { result.targets.has(color) }
+
+  var targets = Map<Color, Color>()
+  for color in all {
+    invariant every each_color, target in targets { target == each_color }
+
+    targets[color] = color
+  }
+
+  prove every ink: Ink { after(ink, targets) == ink.color }
+  Merges { limits, targets }
+}
+
+pub fn Merges.leads(self, color: Color) -> Bool { @targets.get(color) == color }
+
+pub fn Merges.members(self, leader: Color) -> List<Color> {
+  claim every color, target in @targets { target != leader or result.has(color) }
+
+  var found = List<Color>()
+  for color, target in @targets {
+    if target == leader { found.push(color) }
+  }
+
+  found
+}
+
+// Gives the whole of one group the other's value, unless there's an obstacle.
+pub fn Merges.merge(edit self, from: Color, into: Color) -> Bool {
+  claim identical(@limits, old @limits)
+  claim every color, _ in old @targets { @targets.has(color) }
+
+  if from == into or not @leads(from) or not @leads(into) { return false }
+  if @obstacle(from, into) is not none { return false }
+
+  targets = redirected(@targets, from, into)
+  prove every ink: Ink { after(ink, targets) == @moved(ink, from, into) }
+  @targets = targets
+  true
+}
+
+fn redirected(take targets: Map<Color, Color>, from: Color, into: Color) -> Map<Color, Color> {
+  claim every color: Color {
+    result.get(color) == if targets.get(color) == from { some(into) } else { targets.get(color) }
+  }
+
+  for _, edit target in targets {
+    if target == from { target = into }
+  }
+
+  targets
+}
+
+pub fn Merges.obstacle(self, from: Color, into: Color) -> Obstacle? {
+  movers = @members(from)
+  if @limits.locks.conflict(movers, @members(into)) is some(found) { return found }
+  if @limits.objection(movers, into) is some(found) { return found }
+  @lost_contrast(from, into)
+}
+
+fn Locks.conflict(self, movers: [Color], hosts: [Color]) -> Obstacle? {
+  claim if result is none {
+    every a in movers {
+      every b in hosts { not @are_apart(a, b) }
+    }
+  }
+
+  for mover in movers {
+    for host in hosts {
+      if @are_apart(mover, host) { return :locked(mover, host) }
+    }
+  }
+
+  none
+}
+
+fn Limits.objection(self, movers: [Color], into: Color) -> Obstacle? {
+  claim if result is none {
+    every mover in movers {
+      not @pinned.has(mover) and distance(mover, into) <= @tolerance
+    }
+  }
+
+  for mover in movers {
+    if @pinned.has(mover) { return :pinned(mover) }
+    if not (distance(mover, into) <= @tolerance) { return :too_far(mover) }
+    if @keeps_hues and hue_shift(mover, into) is not none { return :hue(mover) }
+  }
+
+  none
+}
+
+fn Merges.lost_contrast(self, from: Color, into: Color) -> Obstacle? {
+  claim if result is none {
+    every pair in @limits.pairs {
+      if contrast(pair.text.color, pair.background.color) >= @limits.minimum_contrast {
+        contrast(@moved(pair.text, from, into), @moved(pair.background, from, into))
+          >= @limits.minimum_contrast
+      }
+    }
+  }
+
+  for pair in @limits.pairs {
+    if not @moves(pair.text, from) and not @moves(pair.background, from) { continue }
+    ratio = contrast(@moved(pair.text, from, into), @moved(pair.background, from, into))
+    has_passed = contrast(pair.text.color, pair.background.color) >= @limits.minimum_contrast
+    if has_passed and not (ratio >= @limits.minimum_contrast) { return :contrast(pair, ratio) }
+  }
+
+  none
+}
+
+fn Merges.moves(self, ink: Ink, from: Color) -> Bool {
+  not ink.is_fixed and @targets.get(ink.color) == from
+}
+
+// The color that an ink would paint after a merge.
+fn Merges.moved(self, ink: Ink, from: Color, into: Color) -> Color {
+  if @moves(ink, from) { into } else { after(ink, @targets) }
+}
