@@ -1,0 +1,42 @@
+// All that the designer decides. It's kept by color, so it outlasts edits to the stylesheet.
+import colors { Color }
+import json { Json }
+import ../color/contrast { Level }
+import ../color/vision { Vision }
+import ./meanings { usual_meanings }
+import ./names { Name }
+
+pub const max_tolerance = 15.0
+
+pub type Tolerance = F64 where 0.0 <= it <= max_tolerance
+
+pub data Choices {
+  tolerance: Tolerance = 4.0,
+  level: Level = :normal,
+  vision: Vision = :deutan,
+  keeps_hues: Bool = false,
+  own_meanings: List<Name> = [],
+  // These take the place of the guesses, and none says that a color means nothing.
+  meanings: Map<Color, Name?> = Map(),
+  separate: Set<Color> = Set(),
+  pinned: Set<Color> = Set(),
+  // A name goes with its color, into whichever group that's in.
+  names: Map<Color, Name> = Map(),
+}
+
+pub Choices is Json
+
+pub fn Choices.all_meanings(self) -> List<Text> {
+  usual_meanings + @own_meanings.map(it => Text(it))
+}
+
+pub fn Choices.meanings_over(self, take guesses: Map<Color, Text>) -> Map<Color, Text> {
+  claim every color, chosen in @meanings { result.get(color) == chosen }
+  claim every color, guess in guesses { @meanings.has(color) or result.get(color) == guess }
+
+  for color, chosen in @meanings {
+    if chosen is some(meaning) { guesses[color] = meaning } else { guesses.swap_remove(color) }
+  }
+
+  guesses
+}

@@ -1,0 +1,11 @@
+fn guesses(source: Str) -> List<Text> {
+  guess_meanings(Sheet(source)).map((color, meaning) => "{color} {meaning}")
+}
+
+expect guesses(`.Alert-Danger { color: red } :root { --ok-text: green }`)
+  == ["#ff0000 error", "#008000 success"]
+
+expect guesses(`input:invalid { color: red }`) == ["#ff0000 error"]
+expect guesses(`.terror, .book { color: red }`) == []
+expect guesses(`.error { color: white }`) == []
+expect guesses(`.error { color: navy } .success { color: navy }`) == []
