@@ -3,7 +3,7 @@ import colors { Color }
 import ./pairs { Pairs, find_pairs }
 import ./rules { is_variable, read_rules, statement_end }
 import ./styles { Style, read_styles }
-import ./template { Template, cut }
+import ./template { Template, as_written, cut }
 import ./tokens { Token, byte_order_mark, tokenize }
 import ./values { Written, colors_in }
 
@@ -23,6 +23,9 @@ pub data Sheet {
 }
 
 pub fn Sheet.new(source: Str) -> Sheet {
+  claim result.template.head.bytes + as_written(result.template.slots) + result.template.tail.bytes
+    == source.bytes
+
   tokens = tokenize(source)
   styles = read_styles(read_rules(tokens))
   all_uses = styles.flat_map(style => uses_in(style, source))

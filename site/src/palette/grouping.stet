@@ -11,6 +11,9 @@ pub data Grouping { merges: Merges, refusals: Map<Color, Refusal> }
 pub data Counted { color: Color, uses: Int }
 
 pub fn group(counted: [Counted], take limits: Limits) -> Grouping {
+  claim identical(result.merges.limits, limits)
+  claim every it in counted { result.merges.targets.has(it.color) }
+
   proposals = propose(counted, limits)
   var merges = Merges(counted.map(it => it.color), limits)
   loop {

@@ -41,6 +41,8 @@ pub fn grant(wishes: [Wish], reserved: Set<Text>) -> Map<Color, Text> {
 
   var names = Map<Color, Text>(), taken = Set<Text>()
   for wish in wishes {
+    invariant are_distinct(names) and every _, given in names { taken.has(given) }
+
     var name = copy wish.name, number = 1
     while taken.has(name) or reserved.has(name) {
       number += 1

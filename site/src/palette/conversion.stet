@@ -1,0 +1,157 @@
+// From a stylesheet and the designer's choices to the new stylesheet. The claims on `convert` are
+// the page's three promises.
+import colors { Color }
+import ../color/distance { Lab, is_opaque }
+import ../color/words { hue_of, is_neutral }
+import ../css/sheet { Sheet }
+import ./choices { Choices }
+import ./grouping { Counted, Refusal, group }
+import ./merges { Limits, Locks, Merges, keeps_contrast }
+import ./names { Wish, are_distinct, grant, suggest_name }
+import ./rewrite { rewrite, with_variables }
+
+pub data Conversion {
+  merges: Merges,
+  refusals: Map<Color, Refusal>,
+  // The palette: each group's value, and its name.
+  variables: Map<Color, Text>,
+  // The name that replaces each of the original colors.
+  names: Map<Color, Text>,
+  palette_css: Text,
+  css: Text,
+}
+
+pub fn convert(sheet: Sheet, choices: Choices, meanings: Map<Color, Text>) -> Conversion {
+  // Each color is replaced by the one variable whose value is that color's target.
+  claim are_distinct(result.variables)
+  claim every color, _ in sheet.uses { result.names.has(color) }
+  claim every color, name in result.names {
+    result.merges.targets.get(color) is some(target) and result.variables.get(target) == name
+  }
+
+  // No pair that had the chosen contrast loses it. If it can't be measured, its colors stay.
+  claim keeps_contrast(sheet.pairs.measured, choices.level.ratio, result.merges.targets)
+  claim every pair in sheet.pairs.unmeasured {
+    every color in pair.colors { (result.merges.targets.get(color) else color) == color }
+  }
+
+  // Colors that are locked apart never share a name.
+  claim every a, first in result.names {
+    every b, second in result.names {
+      if a != b and first == second {
+        not choices.separate.has(a)
+          and (not meanings.has(a) or not meanings.has(b) or meanings.get(a) == meanings.get(b))
+      }
+    }
+  }
+
+  // All that changes is that the palette is added, and the colors become variables.
+  claim result.css.bytes
+    == sheet.template.head.bytes
+      + result.palette_css.bytes
+      + with_variables(sheet.template.slots, result.names)
+      + sheet.template.tail.bytes
+
+  // No color moves further than was allowed, and no variable of the theme's own is overwritten.
+  claim every color, target in result.merges.targets {
+    target == color
+      or (not choices.pinned.has(color) and distance.distance(color, target) <= choices.tolerance)
+  }
+
+  claim every _, name in result.variables { not sheet.variables.has(name) }
+
+  counted = sheet.uses.map((color, uses) => Counted { color, uses: uses.size })
+  grouping = group(counted, limits_for(sheet, choices, meanings))
+  prove keeps_contrast(sheet.pairs.measured, choices.level.ratio, grouping.merges.targets)
+  variables = grant(wishes(grouping.merges, choices), sheet.variables)
+  names = names_by_color(grouping.merges.targets, variables)
+  prove every a, first in names {
+    every b, second in names {
+      first != second or not grouping.merges.limits.locks.are_apart(a, b)
+    }
+  }
+
+  palette_css = palette_block(sheet, variables)
+  css = rewrite(sheet.template, palette_css, names)
+  Conversion {
+    merges: grouping.merges,
+    refusals: grouping.refusals,
+    variables,
+    names,
+    palette_css,
+    css,
+  }
+}
+
+fn limits_for(sheet: Sheet, choices: Choices, meanings: Map<Color, Text>) -> Limits {
+  claim identical(result.tolerance, choices.tolerance)
+  claim identical(result.minimum_contrast, choices.level.ratio)
+  claim identical(result.pairs, sheet.pairs.measured)
+  claim identical(result.locks, Locks { meanings, separate: choices.separate })
+  claim every color in choices.pinned { result.pinned.has(color) }
+  claim every pair in sheet.pairs.unmeasured {
+    every color in pair.colors { result.pinned.has(color) }
+  }
+
+  var pinned = choices.pinned
+  for pair in sheet.pairs.unmeasured {
+    for color in pair.colors { pinned.add(color) }
+  }
+
+  Limits {
+    tolerance: choices.tolerance,
+    minimum_contrast: choices.level.ratio,
+    pairs: sheet.pairs.measured,
+    locks: Locks { meanings, separate: choices.separate },
+    pinned,
+    keeps_hues: choices.keeps_hues,
+  }
+}
+
+// The designer's names come before the suggestions, so that it's a suggestion that gets a number.
+fn wishes(merges: Merges, choices: Choices) -> List<Wish> {
+  var chosen = Map<Color, Text>()
+  for color, name in choices.names {
+    leader = merges.targets.get(color) else continue
+    if color == leader or not chosen.has(leader) { chosen[leader] = name }
+  }
+
+  unnamed = merges.targets.keys().filter(color => merges.leads(color) and not chosen.has(color))
+  meanings = merges.limits.locks.meanings
+  chosen.map((color, name) => Wish { color, name })
+    + unnamed.map(color => Wish { color, name: suggest_name(color, meanings.get(color)) })
+}
+
+fn names_by_color(targets: Map<Color, Color>, variables: Map<Color, Text>) -> Map<Color, Text> {
+  claim every color, _ in targets { result.has(color) }
+  claim every color, name in result {
+    targets.get(color) is some(target) and variables.get(target) == name
+  }
+
+  var names = Map<Color, Text>()
+  for color, target in targets { names[color] = variables[target] }
+  names
+}
+
+// Grays come first, then each hue, and then the see-through colors, all from light to dark.
+pub fn in_palette_order(all: [Color]) -> List<Color> {
+  all.sorted_by(color => {
+    hue = if hue_of(color) is some(found) and not is_neutral(color) { Int(found) } else { -1 }
+    (not is_opaque(color), hue, (Lab(color).lightness * -100.0).to_int_clamped(), color.rgba)
+  })
+}
+
+fn palette_block(sheet: Sheet, variables: Map<Color, Text>) -> Text {
+  if variables.is_empty() { return "" }
+  lines = in_palette_order(variables.keys()).map(color => {
+    "  --{variables[color]}: {color}; /* {words.describe(color)} */\n"
+  })
+
+  gap = if sheet.template.head.ends_with(";") or sheet.template.head.ends_with("*/") {
+    "\n\n"
+  } else {
+    ""
+  }
+
+  "{gap}{sheet.root_selector} \{\n{lines.join("")}}\n".replace("\n", sheet.line_ending)
+}

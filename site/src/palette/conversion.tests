@@ -1,0 +1,100 @@
+import ../color/contrast { Level, contrast }
+import ../helpers { color }
+
+fn converted(source: Str, choices: Choices = Choices {}) -> Text {
+  convert(Sheet(source), choices, Map()).css
+}
+
+test "colors become variables, and the rest stays as it was" {
+  expect converted(`a{color:#FFF ;border:1px solid#fefefe/*é*/}  #fff{fill:rgb(255 0 0)}`) == """
+    :root \{
+      --white: #ffffff; /* white */
+      --red-450: #ff0000; /* medium vivid red */
+    }
+    a\{color:var(--white) ;border:1px solid var(--white)/*é*/}  #fff\{fill:var(--red-450)}
+    """
+}
+
+test "the palette follows the imports, and has the file's line endings" {
+  expect converted("@import 'a';\r\na \{ color: #000 }\r\n")
+    == "@import 'a';\r\n\r\n:root \{\r\n  --black: #000000; /* black */\r\n}\r\n\r\na \{ color: var(--black) }\r\n"
+}
+
+expect converted(`a { top: 0 }`) == `a { top: 0 }`
+expect converted(`:host { color: red }`).starts_with(":root, :host")
+expect converted(`:root { --white: #fff }`).ends_with(`:root { --white: var(--white-2) }`)
+
+test "a name goes with its color into a larger group" {
+  var choices = Choices {}
+  choices.names[color("#fefefe")] = "paper"
+  expect converted(`a { color: #fff; fill: #fff; stroke: #fefefe }`, choices)
+    .contains("--paper: #ffffff;")
+}
+
+// Grays near the edge of 4.5:1, on backgrounds near white, so that merges often matter.
+type Shade = u8 where it <= 24
+
+data Sample { text: Shade, tint: Shade, background: Shade, is_error: Bool? }
+
+fn Sample.text_color(self) -> Color {
+  colors.rgb(100 + @text, 100 + @text, 100 + @text + @tint / 8)
+}
+
+fn Sample.background_color(self) -> Color {
+  level = 255 - @background
+  colors.rgb(level, level, level)
+}
+
+fn between(text: Str, start: Str, end: Str) -> Str {
+  (text.cut_text(start).1 else panic("the text has no such part")).cut_text(end).0
+}
+
+// Reads a rule's color out of the new stylesheet, as a browser would.
+fn painted(css: Str, rule: Int, property: Str) -> Color {
+  name = between(between(css, ".r{rule} ", "}"), "{property}: var(", ")")
+  color(between(css, "  {name}: ", ";"))
+}
+
+test "the promises hold in the text that comes out" (
+  samples: List<Sample>,
+  tolerance: Shade,
+  level: Level,
+) {
+  var source = "", meanings = Map<Color, Text>()
+  for i, sample in samples {
+    source.add(".r{i} \{ color: {sample.text_color()}; background: {sample.background_color()} }\n")
+    if sample.is_error is some(is_error) { meanings[sample.text_color()] = "is-{is_error}" }
+  }
+
+  css = convert(Sheet(source), Choices { tolerance: F64(tolerance) / 2.0, level }, meanings).css
+
+  for i, sample in samples {
+    text = painted(css, i, "color")
+    if contrast(sample.text_color(), sample.background_color()) >= level.ratio {
+      expect contrast(text, painted(css, i, "background")) >= level.ratio
+    }
+
+    for j, other in samples[..i] {
+      (some(a), some(b)) =
+        (meanings.get(sample.text_color()), meanings.get(other.text_color())) else continue
+      expect a == b or text != painted(css, j, "color")
+    }
+  }
+}
+
+const scraps = [
+  "#123456", "color:#123456", `a{`, "}", ";", ":", " ", "\r\n", "(", ")", "/*", "*/", "\"", "url(",
+  "var(--x,", "@import ", "@media ", "é ", `\ `, ",", "!important ", "rgb(", "\u{feff} ", "&",
+]
+
+test "however broken the stylesheet, only its colors change" (picks: List<u8>) {
+  source = picks.map(pick => scraps[Int(pick) % scraps.size]).join("")
+  conversion = convert(Sheet(source), Choices {}, Map())
+  without_palette = if conversion.variables.is_empty() {
+    conversion.css
+  } else {
+    conversion.css.replace_first(conversion.palette_css, "")
+  }
+
+  expect without_palette.replace("var(--blue-800)", "#123456") == source
+}
