@@ -1,0 +1,3 @@
+// A made-up theme to try the page on.
+pub const name = "harbor.css"
+pub const source: Str = embed "harbor.txt"

@@ -1,0 +1,41 @@
+// The rewritten stylesheet.
+import extra/code_view
+import extra/diff_view
+import ../work
+
+pub view Output() {
+  var shows_changes = false
+
+  <div class="pane">
+    <label>
+      <input type="checkbox" role="switch" checked={edit @shows_changes}/>
+      "Compare with the original"
+    </label>
+    if not work.sheet.kept.is_empty() { <Kept/> }
+    if @shows_changes {
+      <diff_view.Diff
+        path={work.document.name}
+        before={work.document.source}
+        after={work.conversion.css}
+      />
+    } else {
+      <code_view.Code
+        text={work.conversion.css}
+        title={work.document.renamed("named.css")}
+        wrap={true}
+      />
+    }
+  </div>
+}
+
+view Kept() {
+  <details>
+    <summary>"{work.sheet.kept.size.with_noun("color is", "colors are")} left as written"</summary>
+    <ul class="kept">
+      for use in work.sheet.kept key use.value.start {
+        reason = use.value.kept_for else continue
+        <li><code>{use.text}</code>" on line {use.value.line}. {reason.explanation}"</li>
+      }
+    </ul>
+  </details>
+}
