@@ -23,3 +23,31 @@
 
 /* What a tab shows. */
 .pane { display: grid; grid-template-columns: minmax(0, 1fr); gap: 1rem; }
+
+.swatch {
+  display: inline-grid;
+  flex: none;
+  width: 1.25rem;
+  height: 1.25rem;
+  border-radius: .35rem;
+  background: repeating-conic-gradient(#fff 0 25%, #ccc 0 50%) 0 0 / 12px 12px;
+  vertical-align: middle;
+  forced-color-adjust: none;
+  print-color-adjust: exact;
+}
+
+.swatch > span { border-radius: inherit; box-shadow: var(--swatch-edge); }
+.hex { font-family: var(--font-mono, monospace); font-size: .92em; }
+
+/* A sentence behind an icon. A flag stands out by lightness alone. */
+.note { display: flex; gap: .4rem; overflow-wrap: anywhere; }
+.note > svg { flex: none; margin-top: .2em; }
+
+.flag {
+  width: fit-content;
+  padding: .1rem .5rem;
+  border-radius: .35rem;
+  color: var(--background);
+  background: var(--foreground);
+  font-weight: 600;
+}

@@ -65,6 +65,7 @@ test "the page works when nothing can be saved" {
 
 test "colors that are left as written are listed, with the reason" {
   tab = open_with("a \{ color: red;\n fill: color(display-p3 0 1 0) }")
+  tab.click("New CSS")
   tab.click("1 color is left as written")
   expect tab.texts(css(".kept li"))
     == ["color(display-p3 0 1 0) on line 2. It may be more vivid than a hex code can hold."]

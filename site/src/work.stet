@@ -2,8 +2,9 @@
 import storage
 import ./css/sheet { Sheet }
 import ./document { Document }
-import ./palette/choices { Choices }
+import ./palette/choices { Choices, Tolerance }
 import ./palette/conversion { convert }
+import ./palette/groups { list_groups }
 import ./palette/meanings { guess_meanings }
 
 live saved_document = storage.slot("document", Document {})
@@ -16,6 +17,7 @@ pub live sheet = Sheet(@document.source)
 live guesses = guess_meanings(@sheet)
 pub live meanings = @choices.meanings_over(@guesses)
 pub live conversion = convert(@sheet, @choices, @meanings)
+pub live groups = list_groups(@sheet, @conversion)
 
 // Returns false, and keeps the stylesheet that's open, if this one has nothing to convert.
 pub fn open(next: Document) -> Bool {
@@ -28,3 +30,11 @@ pub fn start_over() {
   @saved_document.set(Document {})
   @saved_choices.set(Choices { vision: @choices.vision })
 }
+
+pub fn change(make_change: fn(edit Choices)) {
+  var next = copy @choices
+  make_change(edit next)
+  @saved_choices.set(next)
+}
+
+pub fn set_tolerance(tolerance: Tolerance) { change(it => it.tolerance = tolerance) }

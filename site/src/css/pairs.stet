@@ -14,6 +14,8 @@ pub data Pair {
   inherited_in: List<Text> = [],
 }
 
+pub fn Pair.places(self) -> List<Text> { @declared_in + @inherited_in }
+
 // A pair whose contrast the stylesheet doesn't settle, with the colors that go into it.
 pub data Unmeasured { place: Text, colors: List<Color> }
 

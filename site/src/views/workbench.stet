@@ -1,12 +1,45 @@
 // The screen for an open stylesheet.
+import widgets/tabs
 import ../work
+import ./cards { Cards }
 import ./output { Output }
+import ./settings { Settings }
+
+table Section | title: Str {
+  palette     | "Palette"
+  output      | "New CSS"
+}
 
 pub view Workbench() {
+  var section = Section.palette
+
   <main>
-    <h1>
-      "{work.sheet.uses.size.with_noun("color", "colors")} → {work.conversion.variables.size.with_noun("name", "names")}"
-    </h1>
-    <Output/>
+    <Overview/>
+    <Settings/>
+    <div class="pane">
+      <tabs.Tabs
+        id="sections"
+        aria-label="Results"
+        items={Section.all}
+        selected={@section}
+        on.select={@section = value}
+      >
+        view label(item) { {item.title} }
+      </tabs.Tabs>
+      <tabs.Panel id="sections">
+        match @section {
+          :palette => <Cards/>
+          :output => <Output/>
+        }
+      </tabs.Panel>
+    </div>
   </main>
+}
+
+view Overview() {
+  colors = work.sheet.uses.size.with_noun("color", "colors")
+
+  <header>
+    <h1>"{colors} → {work.groups.size.with_noun("name", "names")}"</h1>
+  </header>
 }

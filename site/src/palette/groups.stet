@@ -1,0 +1,70 @@
+// The palette as it's shown: each name with the colors that it replaces, and what happens to them.
+import colors { Color }
+import ../color/change { HueShift, describe_change, hue_shift, visibility }
+import ../color/contrast { ratio_text }
+import ../color/distance { distance }
+import ../css/sheet { Sheet }
+import ./conversion { Conversion, in_palette_order }
+import ./grouping { Refusal }
+
+pub data Member { key color: Color, target: Color, uses: Int, distance: F64, shift: HueShift? }
+
+// `held_apart` says why the group didn't join another that's within the tolerance.
+pub data Group {
+  key color: Color,
+  name: Text,
+  members: List<Member>,
+  meaning: Text?,
+  held_apart: Text?,
+}
+
+pub fn list_groups(sheet: Sheet, conversion: Conversion) -> List<Group> {
+  in_palette_order(conversion.variables.keys()).map(color => {
+    originals = conversion.merges.members(color)
+    var members = originals.map(original => Member(original, color, sheet.use_count(original)))
+    members.sort_with((a, b) => a.distance < b.distance)
+    meanings =
+      originals.filter_map(original => conversion.merges.limits.locks.meanings.get(original))
+    Group {
+      color,
+      name: conversion.variables[color],
+      members,
+      meaning: meanings.first(),
+      held_apart: conversion.refusals.get(color)
+        .map(refusal => explain(refusal, sheet, conversion)),
+    }
+  })
+}
+
+pub fn Member.new(color: Color, target: Color, uses: Int) -> Member {
+  Member { color, target, uses, distance: distance(color, target), shift: hue_shift(color, target) }
+}
+
+pub fn Member.change(self) -> Text {
+  if @color == @target { return "Stays as it is." }
+  "ΔE {@distance.to_fixed(1)}: {describe_change(@color, @target)}."
+}
+
+pub fn Group.shifted(self) -> List<Member> { @members.filter(member => member.shift is not none) }
+
+pub fn Group.summary(self) -> Text {
+  places = @members.sum(member => member.uses).with_noun("place", "places")
+  if @members.size == 1 { return "1 color in {places}, unchanged." }
+  largest = @members[@members.size - 1].distance
+  "{@members.size} colors in {places}. The largest change is ΔE {largest.to_fixed(1)}, {visibility(largest)}."
+}
+
+fn explain(refusal: Refusal, sheet: Sheet, conversion: Conversion) -> Text {
+  reason = match refusal.obstacle {
+    :too_far(color) => "{color} would move further than the tolerance"
+    :hue(color) => "{color} would change its hue"
+    :locked(a, b) => "{a} and {b} are locked apart"
+    :contrast(pair, ratio) => "the contrast of {pair.places()[0]} would fall to {ratio_text(ratio)}"
+    :pinned(color) => match sheet.pairs.unmeasured.first_where(pair => pair.colors.has(color)) {
+      some(pair) => "the contrast of {pair.place} can't be measured"
+      none => "{color} keeps its exact value"
+    }
+  }
+
+  "Not merged into --{conversion.variables[refusal.into]}: {reason}."
+}

@@ -1,0 +1,41 @@
+// The palette, as a card for each name.
+import icons { Icon }
+import ../color/words { describe }
+import ../palette/groups { Group }
+import ../work
+import ./swatch { Swatch }
+
+pub view Cards() {
+  <ul>
+    for group in work.groups { <Card group={group}/> }
+  </ul>
+}
+
+view Card(group: Group) {
+  shifts = group.shifted().size
+
+  <li class="group">
+    <Swatch class="face" color={group.color}/>
+    <div class="originals">
+      for member in group.members { <Swatch class="sliver" color={member.color}/> }
+    </div>
+    <div class="about">
+      <code class="name">"--{group.name}"</code>
+      <p class="words">
+        <strong>{describe(group.color)}</strong>" "<span class="hex">"{group.color}"</span>
+      </p>
+      <p class="summary muted">{group.summary()}</p>
+      if group.meaning is some(meaning) {
+        <p class="note"><Icon name={icons.lock}/>"Means {meaning}"</p>
+      }
+      if shifts > 0 {
+        <p class="note flag">
+          <Icon name={icons.triangle_alert}/>{shifts.with_noun("hue change", "hue changes")}
+        </p>
+      }
+      if group.held_apart is some(reason) {
+        <p class="note"><Icon name={icons.shield_check}/>{reason}</p>
+      }
+    </div>
+  </li>
+}

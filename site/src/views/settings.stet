@@ -1,0 +1,56 @@
+// The controls that decide how far merging goes.
+import ../color/change { visibility }
+import ../color/contrast { Level }
+import ../palette/choices { max_tolerance }
+import ../work
+
+pub view Settings() {
+  live tolerance = work.choices.tolerance
+
+  <aside aria-label="Settings">
+    <div class="setting">
+      <div class="row">
+        <label for="tolerance">"Tolerance"</label>
+        <output class="end" for="tolerance">"ΔE {@tolerance.to_fixed(1)}"</output>
+      </div>
+      <input
+        id="tolerance"
+        type="range"
+        min="0"
+        max={max_tolerance}
+        step="0.5"
+        value={@tolerance}
+        on.input={work.set_tolerance(value)}
+      />
+      <small>
+        "At most, a change will be {visibility(@tolerance)}. ΔE is how different two colors look."
+      </small>
+    </div>
+    <div class="setting">
+      <strong id="level">"Contrast to protect"</strong>
+      <div class="segmented" role="group" aria-labelledby="level">
+        for level in Level.all {
+          <button
+            aria-pressed={work.choices.level == level}
+            on.click={work.change(it => it.level = level)}
+          >
+            {level.label}
+          </button>
+        }
+      </div>
+      <small>"{work.choices.level.purpose}."</small>
+    </div>
+    <div class="setting">
+      <label>
+        <input
+          type="checkbox"
+          role="switch"
+          checked={work.choices.keeps_hues}
+          on.change={work.change(it => it.keeps_hues = checked)}
+        />
+        "Keep hues apart"
+      </label>
+      <small>"Refuses every merge that would get a hue warning."</small>
+    </div>
+  </aside>
+}
