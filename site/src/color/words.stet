@@ -11,7 +11,7 @@ pub table Hue | word: Str      | tint: Str     | end: F64 {
   lime        | "yellow-green" | "greenish"    | 85.0
   green       | "green"        | "greenish"    | 164.0
   teal        | "teal"         | "teal-tinted" | 192.0
-  blue        | "blue"         | "bluish"      | 252.0
+  blue        | "blue"         | "bluish"      | 248.0
   purple      | "purple"       | "purplish"    | 295.0
   magenta     | "magenta"      | "pinkish"     | 338.0
 }
@@ -89,8 +89,8 @@ fn colorful_words(color: Color) -> List<Str> {
 fn lightness_words(color: Color) -> Str {
   match Lab(color).lightness.to_int_clamped(0, 100) {
     0..=24 => "very dark"
-    25..=44 => "dark"
-    45..=64 => "medium"
+    25..=39 => "dark"
+    40..=64 => "medium"
     65..=84 => "light"
     else => "pale"
   }

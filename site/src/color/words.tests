@@ -20,6 +20,7 @@ test "well-known colors get the words that people use" {
     ("#334155", "dark grayish blue"),
     ("navy", "very dark vivid blue"),
     ("purple", "dark purple"),
+    ("#e9e6f8", "pale purple"),
     ("hotpink", "light pink"),
     ("rgba(0, 0, 0, .15)", "black, 15% opaque"),
   ] {

@@ -1,5 +1,6 @@
 // Chooses which merges to propose. Nothing here can break a rule, since Merges checks each one.
 import colors { Color }
+import ../color/change { hue_shift }
 import ../color/distance { Look, is_opaque }
 import ./merges { Limits, Merges, Obstacle }
 
@@ -21,12 +22,24 @@ pub fn group(counted: [Counted], take limits: Limits) -> Grouping {
     var has_merged = false
     for (from, into) in proposals { has_merged = merges.merge(from, into) or has_merged }
 
-    // If a rare color can't move, as when it has just enough contrast, the common one comes to it.
-    for (into, from) in proposals { has_merged = merges.merge(from, into) or has_merged }
+    for (rare, common) in proposals {
+      if should_reverse(merges, rare, common) {
+        has_merged = merges.merge(common, rare) or has_merged
+      }
+    }
+
     if not has_merged { break }
   }
 
   Grouping { refusals: refusals(merges, proposals), merges }
+}
+
+// If a rare color can't move because it has just enough contrast, the common one comes to it.
+fn should_reverse(merges: Merges, rare: Color, common: Color) -> Bool {
+  merges.leads(rare)
+    and merges.leads(common)
+    and hue_shift(common, rare) is none
+    and merges.obstacle(rare, common) is some(:contrast(_, _))
 }
 
 type Neighbor { index: Int, distance: F64 }

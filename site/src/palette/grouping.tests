@@ -67,3 +67,9 @@ test "hues can be kept" {
   expect targets(["#f7f7f7", "#fff5f5"], wide) == "#f7f7f7 #f7f7f7"
   expect targets(["#f7f7f7", "#fff5f5"], Limits { ..wide, keeps_hues: true }) == "#f7f7f7 #fff5f5"
 }
+
+test "a color that has a meaning keeps its hue, and doesn't tint the page either" {
+  var limits = Limits { ..usual, tolerance: 6.0 }
+  limits.locks.meanings[color("#fff5f5")] = "error"
+  expect targets(["#f7f7f7", "#fff5f5"], limits) == "#f7f7f7 #fff5f5"
+}

@@ -151,7 +151,10 @@ fn Limits.objection(self, movers: [Color], into: Color) -> Obstacle? {
   for mover in movers {
     if @pinned.has(mover) { return :pinned(mover) }
     if not (distance(mover, into) <= @tolerance) { return :too_far(mover) }
-    if @keeps_hues and hue_shift(mover, into) is not none { return :hue(mover) }
+
+    // A pale error background that turned plain white would no longer say anything.
+    keeps_hue = @keeps_hues or @locks.meanings.has(mover)
+    if keeps_hue and hue_shift(mover, into) is not none { return :hue(mover) }
   }
 
   none

@@ -8,7 +8,7 @@ test "each card describes its merge, and follows the tolerance" {
   tab = open_with(
     `a { fill: #c00; stroke: #333; caret-color: #333; outline-color: #3a3a3a; border-color: #343434 }`
   )
-  expect tab.texts(css(".group .words")) == ["very dark gray #333333", "dark vivid red #cc0000"]
+  expect tab.texts(css(".group .words")) == ["very dark gray #333333", "medium vivid red #cc0000"]
   expect tab.texts(css(".group .summary")) == [
     "3 colors in 4 places. The largest change is ΔE 2.3, visible side by side.",
     "1 color in 1 place, unchanged.",
