@@ -1,14 +1,19 @@
 // The page's state. Only the stylesheet and the choices are stored, and the rest follows from them.
 import storage
+import extra/undo { History }
 import ./css/sheet { Sheet }
 import ./document { Document }
 import ./palette/choices { Choices, Tolerance }
 import ./palette/conversion { convert }
-import ./palette/groups { list_groups }
+import ./palette/groups { Group, list_groups }
 import ./palette/meanings { guess_meanings }
+import ./palette/renaming
 
 live saved_document = storage.slot("document", Document {})
-live saved_choices = storage.slot("choices", Choices {})
+live saved_choices = storage.slot("choices", Choices {}, on.outside_change: forget_history())
+
+pub var history = History<Choices>.new()
+var is_sliding = false
 
 pub live document = @saved_document.value
 pub live choices = @saved_choices.value
@@ -29,12 +34,46 @@ pub fn open(next: Document) -> Bool {
 pub fn start_over() {
   @saved_document.set(Document {})
   @saved_choices.set(Choices { vision: @choices.vision })
+  forget_history()
 }
 
 pub fn change(make_change: fn(edit Choices)) {
   var next = copy @choices
-  make_change(edit next)
-  @saved_choices.set(next)
+  @history.change(edit next, make_change)
+  save(next)
 }
 
-pub fn set_tolerance(tolerance: Tolerance) { change(it => it.tolerance = tolerance) }
+// A run of changes to the tolerance, as in one drag, is a single step to undo.
+pub fn set_tolerance(tolerance: Tolerance) {
+  if not @is_sliding { @history.record(@choices) }
+  save(Choices { ..@choices, tolerance })
+  @is_sliding = true
+}
+
+// Returns what's wrong with the name, if it was refused.
+pub fn rename(group: Group, typed: Str) -> Text? {
+  var next = copy @choices
+  problem = renaming.rename(edit next, group, typed, @groups, @sheet.variables)
+  change(it => it = copy next)
+  problem
+}
+
+pub fn undo() {
+  var next = copy @choices
+  if @history.undo(edit next) { save(next) }
+}
+
+pub fn redo() {
+  var next = copy @choices
+  if @history.redo(edit next) { save(next) }
+}
+
+fn save(next: Choices) {
+  @saved_choices.set(next)
+  @is_sliding = false
+}
+
+fn forget_history() {
+  @history.clear()
+  @is_sliding = false
+}

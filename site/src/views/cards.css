@@ -19,6 +19,8 @@ ul {
 .originals { display: flex; gap: 1px; margin-top: 3px; overflow: hidden; }
 .sliver { flex: 1; height: .9rem; border-radius: 2px; }
 
+p { margin: 0; }
+
 .about {
   display: flex;
   flex: 1;

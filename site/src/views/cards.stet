@@ -3,6 +3,7 @@ import icons { Icon }
 import ../color/words { describe }
 import ../palette/groups { Group }
 import ../work
+import ./name_field { NameField }
 import ./swatch { Swatch }
 
 pub view Cards() {
@@ -20,7 +21,7 @@ view Card(group: Group) {
       for member in group.members { <Swatch class="sliver" color={member.color}/> }
     </div>
     <div class="about">
-      <code class="name">"--{group.name}"</code>
+      <NameField group={group}/>
       <p class="words">
         <strong>{describe(group.color)}</strong>" "<span class="hex">"{group.color}"</span>
       </p>

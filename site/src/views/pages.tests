@@ -9,3 +9,10 @@ pub fn open_with(source: Str) -> BrowserTab {
 }
 
 pub fn headline(tab: BrowserTab) -> Text { tab.texts(css("h1")).join("") }
+
+// The new stylesheet's last line.
+pub fn rewritten(tab: BrowserTab) -> Text {
+  tab.click("Download CSS")
+  file = tab.downloads().last() else panic("nothing was downloaded")
+  file.text().lines().last() else ""
+}

@@ -1,0 +1,34 @@
+// Whether a group may have the name that was typed for it.
+import ./choices { Choices }
+import ./groups { Group }
+import ./names { read_name }
+
+// Returns what's wrong with the name, if anything. A blank one brings back the suggestion.
+pub fn rename(
+  edit choices: Choices,
+  group: Group,
+  typed: Str,
+  palette: [Group],
+  reserved: Set<Text>,
+) -> Text? {
+  claim if result is not none { identical(choices, old choices) }
+
+  wanted = read_name(typed)
+  if wanted is some(name) {
+    if reserved.has(name) { return "The stylesheet already uses --{name}." }
+    if palette.any(other => other.name == name and other.color != group.color) {
+      return "Another group is called --{name}."
+    }
+  } else if not typed.is_blank() {
+    return "Use letters, digits and dashes."
+  }
+
+  for member in group.members { choices.names.swap_remove(member.color) }
+  if wanted is some(name) {
+    // A color that has since joined a named group may still hold this name, unseen.
+    choices.names.retain((_, other) => other != name)
+    choices.names[group.color] = name
+  }
+
+  none
+}

@@ -1,0 +1,61 @@
+import test_tabs { BrowserTab, open_tab, role }
+import ./pages { open_with, rewritten }
+
+with test_tabs
+
+const source = `a { fill: red; stroke: blue; --gap: 0 }`
+
+fn name_red(tab: BrowserTab, name: Str) {
+  tab.type("Name for #ff0000", name)
+  tab.press("enter")
+}
+
+test "a name is tidied and used, and a blank one brings back the suggestion" {
+  tab = open_with(source)
+  name_red(tab, " --hot lava")
+  expect tab.value("Name for #ff0000") == "hot-lava"
+  tab.reload()
+  expect rewritten(tab) == `a { fill: var(--hot-lava); stroke: var(--blue-700); --gap: 0 }`
+  name_red(tab, "")
+  expect tab.value("Name for #ff0000") == "red-450"
+}
+
+test "a name that's typed just before a download is in it" {
+  tab = open_with(source)
+  tab.type("Name for #ff0000", "lava")
+  expect rewritten(tab).contains("var(--lava)")
+}
+
+test "a name that's taken or malformed is refused" {
+  tab = open_with(source)
+  for (name, problem) in [
+    ("blue-700", "Another group is called --blue-700."),
+    ("gap", "The stylesheet already uses --gap."),
+    ("a);b", "Use letters, digits and dashes."),
+  ] {
+    name_red(tab, name)
+    expect tab.texts(role(:alert)) == ["{problem} It's still --red-450."]
+  }
+
+  tab.press("escape")
+  expect tab.value("Name for #ff0000") == "red-450" and tab.is_disabled("Undo")
+}
+
+test "undo takes back a whole drag, and then a name" {
+  tab = open_with(source)
+  name_red(tab, "lava")
+  for tolerance in ["5", "6", "7"] { tab.type("Tolerance", tolerance) }
+  tab.click("Undo")
+  expect tab.value("Tolerance") == "4" and tab.value("Name for #ff0000") == "lava"
+  tab.press("ctrl+z")
+  expect tab.value("Name for #ff0000") == "red-450"
+  tab.click("Redo")
+  expect tab.value("Name for #ff0000") == "lava"
+}
+
+test "undo can't erase another tab's work" {
+  tab = open_with(source)
+  tab.type("Tolerance", "7")
+  name_red(open_tab("/"), "lava")
+  expect tab.value("Name for #ff0000") == "lava" and tab.is_disabled("Undo")
+}
