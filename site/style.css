@@ -51,3 +51,6 @@
   background: var(--foreground);
   font-weight: 600;
 }
+
+.rows { margin: 0; padding: 0; list-style: none; }
+.rows > li + li { border-top: 1px solid var(--border); }

@@ -41,7 +41,7 @@ pub fn Member.new(color: Color, target: Color, uses: Int) -> Member {
 }
 
 pub fn Member.change(self) -> Text {
-  if @color == @target { return "Stays as it is." }
+  if @color == @target { return "Its value stays." }
   "ΔE {@distance.to_fixed(1)}: {describe_change(@color, @target)}."
 }
 

@@ -29,3 +29,4 @@ p { margin: 0; }
   padding: .6rem .25rem .25rem;
   font-size: .85rem;
 }
+.review { margin-top: auto; }

@@ -3,6 +3,7 @@ import icons { Icon }
 import ../color/words { describe }
 import ../palette/groups { Group }
 import ../work
+import ./inspector { inspect }
 import ./name_field { NameField }
 import ./swatch { Swatch }
 
@@ -27,7 +28,7 @@ view Card(group: Group) {
       </p>
       <p class="summary muted">{group.summary()}</p>
       if group.meaning is some(meaning) {
-        <p class="note"><Icon name={icons.lock}/>"Means {meaning}"</p>
+        <p class="note"><Icon name={icons.lock}/>"Locked as {meaning}"</p>
       }
       if shifts > 0 {
         <p class="note flag">
@@ -37,6 +38,9 @@ view Card(group: Group) {
       if group.held_apart is some(reason) {
         <p class="note"><Icon name={icons.shield_check}/>{reason}</p>
       }
+      <button class="small review" aria-label="Review --{group.name}" on.click={inspect(group)}>
+        "Review"
+      </button>
     </div>
   </li>
 }

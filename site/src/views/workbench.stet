@@ -2,6 +2,7 @@
 import widgets/tabs
 import ../work
 import ./cards { Cards }
+import ./inspector { Inspector }
 import ./output { Output }
 import ./settings { Settings }
 
@@ -33,6 +34,7 @@ pub view Workbench() {
         }
       </tabs.Panel>
     </div>
+    <Inspector/>
   </main>
 }
 
