@@ -40,3 +40,14 @@ pub fn Choices.meanings_over(self, take guesses: Map<Color, Text>) -> Map<Color,
 
   guesses
 }
+
+// A color has one meaning, so giving it this one takes away any other.
+pub fn Choices.reassign(edit self, meaning: Str, before: Set<Color>, now: Set<Color>) {
+  for color in before { @meanings[color] = none }
+  for color in now { @meanings[color] = Name.of(meaning) }
+}
+
+pub fn Choices.remove_meaning(edit self, meaning: Str) {
+  @own_meanings.retain(own => own != meaning)
+  @meanings.retain((_, chosen) => chosen != meaning)
+}

@@ -3,11 +3,13 @@ import widgets/tabs
 import ../work
 import ./cards { Cards }
 import ./inspector { Inspector }
+import ./locks { Locks }
 import ./output { Output }
 import ./settings { Settings }
 
 table Section | title: Str {
   palette     | "Palette"
+  locks       | "Locks"
   output      | "New CSS"
 }
 
@@ -30,6 +32,7 @@ pub view Workbench() {
       <tabs.Panel id="sections">
         match @section {
           :palette => <Cards/>
+          :locks => <Locks/>
           :output => <Output/>
         }
       </tabs.Panel>

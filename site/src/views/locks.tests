@@ -1,0 +1,52 @@
+import test_tabs { BrowserTab, css, role }
+import ./pages { headline, open_with }
+
+with test_tabs
+
+fn open_locks() -> BrowserTab {
+  tab = open_with(`.error { fill: #c0392b } .warn { fill: #c23a2b } .logo { fill: #c13929 }`)
+  tab.click("Locks")
+  tab
+}
+
+fn pick(tab: BrowserTab, field: Str, query: Str) {
+  tab.type(field, query)
+  tab.click(role(:option))
+}
+
+test "guessed meanings are locked, until they're taken off" {
+  tab = open_locks()
+  expect tab.texts(css(".chip .option"))
+    == ["medium red #c0392b in .error", "medium red #c23a2b in .warn"]
+  expect headline(tab) == "3 colors → 2 names"
+  tab.press_in("warning colors", "backspace")
+  tab.reload()
+  expect headline(tab) == "3 colors → 1 name"
+}
+
+test "a color has just one meaning" {
+  tab = open_locks()
+  pick(tab, "error colors", ".WARN red")
+  expect tab.count(css(".chip")) == 2
+  expect headline(tab) == "3 colors → 1 name"
+}
+
+test "a meaning of one's own locks too, and frees its colors when it's removed" {
+  tab = open_locks()
+  for _ in 0..2 {
+    tab.type("New meaning", "Brand")
+    tab.click("Add a meaning")
+  }
+
+  expect tab.is_visible("That meaning is already here.")
+  pick(tab, "brand colors", "logo")
+  expect headline(tab) == "3 colors → 3 names"
+  tab.click("Remove brand")
+  expect headline(tab) == "3 colors → 2 names"
+}
+
+test "a single color can be kept separate" {
+  tab = open_locks()
+  pick(tab, "Separate colors", "#c139")
+  expect headline(tab) == "3 colors → 3 names"
+}
