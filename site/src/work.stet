@@ -23,6 +23,7 @@ live guesses = guess_meanings(@sheet)
 pub live meanings = @choices.meanings_over(@guesses)
 pub live conversion = convert(@sheet, @choices, @meanings)
 pub live groups = list_groups(@sheet, @conversion)
+pub live hue_changes = @groups.flat_map(group => group.shifted())
 
 // Returns false, and keeps the stylesheet that's open, if this one has nothing to convert.
 pub fn open(next: Document) -> Bool {

@@ -1,6 +1,7 @@
 // One of the original colors: what becomes of it, where it's used, and how to hold it back.
 import colors { Color }
 import icons { Icon }
+import ../color/change { visibility }
 import ../color/words { describe }
 import ../palette/groups { Member }
 import ../palette/names { read_name }
@@ -27,6 +28,8 @@ pub view ColorRow(color: Color) {
       </p>
       if member.shift is some(shift) {
         <p class="note flag"><Icon name={icons.triangle_alert}/>{shift.sentence()}</p>
+        seen = work.choices.vision.gap(color, target)
+        <p class="seen">"To you, the change is about ΔE {seen.to_fixed(1)}, {visibility(seen)}."</p>
       }
       <Uses color={color}/>
     </div>

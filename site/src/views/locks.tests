@@ -1,4 +1,4 @@
-import test_tabs { BrowserTab, css, role }
+import test_tabs { BrowserTab, css }
 import ./pages { headline, open_with }
 
 with test_tabs
@@ -11,7 +11,7 @@ fn open_locks() -> BrowserTab {
 
 fn pick(tab: BrowserTab, field: Str, query: Str) {
   tab.type(field, query)
-  tab.click(role(:option))
+  tab.click(css("[role=option]"))
 }
 
 test "guessed meanings are locked, until they're taken off" {

@@ -1,6 +1,7 @@
 // The controls that decide how far merging goes.
 import ../color/change { visibility }
 import ../color/contrast { Level }
+import ../color/vision { Vision }
 import ../palette/choices { max_tolerance }
 import ../work
 
@@ -51,6 +52,19 @@ pub view Settings() {
         "Keep hues apart"
       </label>
       <small>"Refuses every merge that would get a hue warning."</small>
+    </div>
+    <div class="setting">
+      <label for="vision">"Your color vision"</label>
+      <select
+        id="vision"
+        value={work.choices.vision}
+        on.change={work.change(it => it.vision = value)}
+      >
+        for vision in Vision.all {
+          <option value={vision.name}>"{vision.label} ({vision.term})"</option>
+        }
+      </select>
+      <small>"Shapes the hue warnings, and not the merges."</small>
     </div>
   </aside>
 }

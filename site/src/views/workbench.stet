@@ -2,6 +2,7 @@
 import widgets/tabs
 import ../work
 import ./cards { Cards }
+import ./hues { Hues }
 import ./inspector { Inspector }
 import ./locks { Locks }
 import ./output { Output }
@@ -9,6 +10,7 @@ import ./settings { Settings }
 
 table Section | title: Str {
   palette     | "Palette"
+  hues        | "Hue warnings"
   locks       | "Locks"
   output      | "New CSS"
 }
@@ -27,11 +29,17 @@ pub view Workbench() {
         selected={@section}
         on.select={@section = value}
       >
-        view label(item) { {item.title} }
+        view label(item) {
+          {item.title}
+          if item is :hues and not work.hue_changes.is_empty() {
+            " " <span class="flag">"{work.hue_changes.size}"</span>
+          }
+        }
       </tabs.Tabs>
       <tabs.Panel id="sections">
         match @section {
           :palette => <Cards/>
+          :hues => <Hues/>
           :locks => <Locks/>
           :output => <Output/>
         }
