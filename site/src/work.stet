@@ -7,6 +7,7 @@ import ./palette/choices { Choices, Tolerance }
 import ./palette/conversion { convert }
 import ./palette/groups { Group, list_groups }
 import ./palette/meanings { guess_meanings }
+import ./palette/outcomes { list_outcomes }
 import ./palette/renaming
 
 live saved_document = storage.slot("document", Document {})
@@ -24,6 +25,7 @@ pub live meanings = @choices.meanings_over(@guesses)
 pub live conversion = convert(@sheet, @choices, @meanings)
 pub live groups = list_groups(@sheet, @conversion)
 pub live hue_changes = @groups.flat_map(group => group.shifted())
+pub live outcomes = list_outcomes(@conversion)
 
 // Returns false, and keeps the stylesheet that's open, if this one has nothing to convert.
 pub fn open(next: Document) -> Bool {

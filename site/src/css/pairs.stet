@@ -19,6 +19,8 @@ pub fn Pair.places(self) -> List<Text> { @declared_in + @inherited_in }
 // A pair whose contrast the stylesheet doesn't settle, with the colors that go into it.
 pub data Unmeasured { place: Text, colors: List<Color> }
 
+pub fn Unmeasured.label(self) -> Text { "{@place}: {@colors.map(color => "{color}").join(", ")}" }
+
 pub data Pairs { measured: List<Pair>, unmeasured: List<Unmeasured> }
 
 const text_properties = ["color"]

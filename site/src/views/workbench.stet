@@ -1,7 +1,9 @@
 // The screen for an open stylesheet.
 import widgets/tabs
+import ../palette/outcomes { summarize }
 import ../work
 import ./cards { Cards }
+import ./contrast_table { ContrastTable }
 import ./hues { Hues }
 import ./inspector { Inspector }
 import ./locks { Locks }
@@ -12,6 +14,7 @@ table Section | title: Str {
   palette     | "Palette"
   hues        | "Hue warnings"
   locks       | "Locks"
+  contrast    | "Contrast"
   output      | "New CSS"
 }
 
@@ -41,6 +44,7 @@ pub view Workbench() {
           :palette => <Cards/>
           :hues => <Hues/>
           :locks => <Locks/>
+          :contrast => <ContrastTable/>
           :output => <Output/>
         }
       </tabs.Panel>
@@ -54,5 +58,6 @@ view Overview() {
 
   <header>
     <h1>"{colors} → {work.groups.size.with_noun("name", "names")}"</h1>
+    <p class="verdict">{summarize(work.outcomes, work.choices.level.label)}</p>
   </header>
 }

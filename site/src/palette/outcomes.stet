@@ -1,0 +1,70 @@
+// What the merges did to each pair's contrast. It's measured afresh, and not taken on trust.
+import colors { Color }
+import ../color/contrast { contrast }
+import ../css/cascade { Ink }
+import ../css/pairs { Pair }
+import ./conversion { Conversion }
+import ./merges { after }
+
+pub table Verdict | label: Str {
+  dropped         | "Now fails"
+  still_fails     | "Already failed"
+  rescued         | "Now passes"
+  passes          | "Passes"
+}
+
+table verdict(has_passed: Bool, passes_now: Bool) -> Verdict {
+  true  | true  => :passes
+  true  | false => :dropped
+  false | true  => :rescued
+  false | false => :still_fails
+}
+
+pub data Outcome {
+  pair: Pair,
+  text: Color,
+  background: Color,
+  before: F64,
+  after: F64,
+  verdict: Verdict,
+}
+
+pub fn Outcome.new(pair: Pair, conversion: Conversion) -> Outcome {
+  targets = conversion.merges.targets
+  minimum = conversion.merges.limits.minimum_contrast
+  (text, background) = (after(pair.text, targets), after(pair.background, targets))
+  (was, now) = (contrast(pair.text.color, pair.background.color), contrast(text, background))
+  Outcome {
+    pair,
+    text,
+    background,
+    before: was,
+    after: now,
+    verdict: verdict(was >= minimum, now >= minimum),
+  }
+}
+
+// The weakest come first.
+pub fn list_outcomes(conversion: Conversion) -> List<Outcome> {
+  var outcomes = conversion.merges.limits.pairs.map(pair => Outcome(pair, conversion))
+  outcomes.sort_with((a, b) => a.after < b.after)
+  outcomes
+}
+
+pub fn summarize(outcomes: [Outcome], level: Str) -> Text {
+  if outcomes.is_empty() { return "There are no text and background pairs to measure." }
+  passed = outcomes.count(it => it.verdict is :passes | :dropped)
+  passing = outcomes.count(it => it.verdict is :passes | :rescued)
+  dropped = outcomes.count(it => it.verdict is :dropped)
+  pairs = outcomes.size.with_noun("text and background pair", "text and background pairs")
+  "Of {pairs}, {passed} reached {level} before, {passing} after, and {dropped} dropped below it."
+}
+
+// What stands for an ink in the new stylesheet.
+pub fn ink_name(ink: Ink, conversion: Conversion) -> Text {
+  if not ink.is_fixed and conversion.names.get(ink.color) is some(name) {
+    "--{name}"
+  } else {
+    "{ink.color}"
+  }
+}
