@@ -1,10 +1,12 @@
 // The contrast report.
+import browser
 import colors { Color }
 import fields
 import icons { Icon }
 import extra/data_table
 import ../color/contrast { ratio_text }
 import ../palette/outcomes { Outcome, ink_name }
+import ../palette/report { write_report }
 import ../work
 
 // These are what the table sorts and searches by. The cells are drawn from the outcome itself.
@@ -37,6 +39,9 @@ pub view ContrastTable() {
     <div class="row">
       <data_table.Search table={@table}/>
       <data_table.Filter table={@table} field="result"/>
+      <button class="end" on.click={download_report()}>
+        <Icon name={icons.download}/>"Download report"
+      </button>
     </div>
     <data_table.Table
       table={@table}
@@ -50,6 +55,11 @@ pub view ContrastTable() {
     </small>
     if not work.sheet.pairs.unmeasured.is_empty() { <Unmeasured/> }
   </div>
+}
+
+fn download_report() {
+  report = write_report(work.document.name, work.sheet, work.conversion, work.choices.level)
+  Files.download(File([report], work.document.renamed("report.txt")))
 }
 
 view Cell(row: Row, field: Text) {

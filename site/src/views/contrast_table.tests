@@ -43,3 +43,31 @@ test "a stylesheet with no pairs says so" {
   tab.click("Contrast")
   expect tab.is_visible("No text color was found with a background.")
 }
+
+test "the report can be downloaded, with the merges in words" {
+  tab = open_with(`a { color: #000; fill: #f9f9f9; background: #fef8f7 }`)
+  tab.click("Contrast")
+  tab.click("Download report")
+  expect tab.downloads()[0].name == "styles.report.txt"
+  expect tab.downloads()[0].text() == """
+    Contrast in styles.css
+    ======================
+
+    Of 1 text and background pair, 1 reached 4.5:1 before, 1 after, and 0 dropped below it.
+
+    Passes: 19.98 before, 19.94 after
+      --black on --gray-25
+      Declared in a
+
+    Merges, within ΔE 4.0
+    =====================
+
+    --gray-25: #f9f9f9, nearly white
+      2 colors in 2 places. The largest change is ΔE 2.8, visible side by side.
+      Replaces #fef8f7, reddish white. ΔE 2.8: 2.2 grayer. HUE: It loses its tint of red.
+
+    --black: #000000, black
+      1 color in 1 place, unchanged.
+
+    """
+}

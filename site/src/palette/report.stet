@@ -1,0 +1,53 @@
+// The report to hand on with the stylesheet, as plain text.
+import ../color/contrast { Level, ratio_text }
+import ../color/words { describe }
+import ../css/sheet { Sheet }
+import ./conversion { Conversion }
+import ./groups { Group, Member, list_groups }
+import ./outcomes { Outcome, ink_name, list_outcomes, summarize }
+
+pub fn write_report(name: Str, sheet: Sheet, conversion: Conversion, level: Level) -> Text {
+  outcomes = list_outcomes(conversion)
+  tolerance = conversion.merges.limits.tolerance.to_fixed(1)
+  sections = [
+    section(
+      "Contrast in {name}",
+      [summarize(outcomes, level.label)] + outcomes.map(it => outcome_text(it, conversion)),
+    ),
+    section("Not measured, so kept exactly", sheet.pairs.unmeasured.map(pair => pair.label())),
+    section("Merges, within ΔE {tolerance}", list_groups(sheet, conversion).map(group_text)),
+  ]
+  sections.filter(text => not text.is_empty()).join("\n")
+}
+
+fn section(title: Str, entries: [Text]) -> Text {
+  if entries.is_empty() { return "" }
+  "{title}\n{"=".repeat(title.char_count())}\n\n{entries.join("\n\n")}\n"
+}
+
+fn outcome_text(outcome: Outcome, conversion: Conversion) -> Text {
+  pair = outcome.pair
+  var lines: List<Text> = [
+    "{outcome.verdict.label}: {ratio_text(outcome.before)} before, {ratio_text(outcome.after)} after",
+    "{ink_name(pair.text, conversion)} on {ink_name(pair.background, conversion)}",
+  ]
+  if not pair.declared_in.is_empty() { lines.push("Declared in {pair.declared_in.join(", ")}") }
+  if not pair.inherited_in.is_empty() { lines.push("Likely in {pair.inherited_in.join(", ")}") }
+  lines.join("\n  ")
+}
+
+fn group_text(group: Group) -> Text {
+  var lines: List<Text> = [
+    "--{group.name}: {group.color}, {describe(group.color)}",
+    group.summary(),
+  ]
+  if group.meaning is some(meaning) { lines.push("Locked as {meaning}.") }
+  if group.held_apart is some(reason) { lines.push(reason) }
+  lines.append(group.members.filter(member => member.color != group.color).map(member_text))
+  lines.join("\n  ")
+}
+
+fn member_text(member: Member) -> Text {
+  warning = if member.shift is some(shift) { " HUE: {shift.sentence()}" } else { "" }
+  "Replaces {member.color}, {describe(member.color)}. {member.change()}{warning}"
+}
