@@ -5,7 +5,6 @@ import ../color/contrast { ratio_text }
 import ../color/distance { distance }
 import ../css/sheet { Sheet }
 import ./conversion { Conversion, in_palette_order }
-import ./grouping { Refusal }
 
 pub data Member { key color: Color, target: Color, uses: Int, distance: F64, shift: HueShift? }
 
@@ -30,8 +29,7 @@ pub fn list_groups(sheet: Sheet, conversion: Conversion) -> List<Group> {
       name: conversion.variables[color],
       members,
       meaning: meanings.first(),
-      held_apart: conversion.refusals.get(color)
-        .map(refusal => explain(refusal, sheet, conversion)),
+      held_apart: why_apart(color, sheet, conversion),
     }
   })
 }
@@ -54,7 +52,8 @@ pub fn Group.summary(self) -> Text {
   "{@members.size} colors in {places}. The largest change is ΔE {largest.to_fixed(1)}, {visibility(largest)}."
 }
 
-fn explain(refusal: Refusal, sheet: Sheet, conversion: Conversion) -> Text {
+fn why_apart(leader: Color, sheet: Sheet, conversion: Conversion) -> Text? {
+  refusal = try conversion.refusals.get(leader)
   reason = match refusal.obstacle {
     :too_far(color) => "{color} would move further than the tolerance"
     :hue(color) => "{color} would change its hue"

@@ -2,9 +2,14 @@
 import icons { Icon }
 import uploads
 import extra/code_view
+import ../css/sheet { Sheet }
 import ../document { Document }
+import ../palette/choices { Choices }
+import ../palette/conversion { convert }
+import ../palette/groups { list_groups }
 import ../sample
 import ../work
+import ./braid { Braid }
 
 pub view Start(on.done) {
   var draft = work.document.source
@@ -37,11 +42,12 @@ pub view Start(on.done) {
 
   <main>
     <hgroup>
-      <h1>"Two hundred colors in. A palette you can read out."</h1>
+      <h1>"Two hundred colors, sorted into words"</h1>
       <p>
         "Close shades are merged, named and described in plain words, so you never have to judge a hue by eye."
       </p>
     </hgroup>
+    if @is_new { <SampleBraid/> }
     <uploads.DropZone class="entry" on.files={if value.first() is some(file) { open_file(file) }}>
       <code_view.CodeField
         aria-label="Stylesheet"
@@ -97,4 +103,11 @@ pub view Start(on.done) {
       </li>
     </ul>
   </main>
+}
+
+view SampleBraid() {
+  live sheet = Sheet(sample.source)
+  live groups = list_groups(@sheet, convert(@sheet, Choices { tolerance: 7.0 }, Map()))
+
+  <Braid originals={@sheet.uses.keys()} groups={@groups}/>
 }

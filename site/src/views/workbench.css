@@ -12,4 +12,5 @@ main {
   main { grid-template: auto 1fr / 16rem minmax(0, 1fr); }
 }
 
-h1 { font-size: clamp(1.8rem, 4vw, 2.5rem); font-variant-numeric: lining-nums; }
+.verdict { margin: .2rem 0 .9rem; color: var(--muted-foreground); }
+h1 { margin: 0; font-size: clamp(1.8rem, 4vw, 2.5rem); font-variant-numeric: lining-nums; }

@@ -2,6 +2,7 @@
 import widgets/tabs
 import ../palette/outcomes { summarize }
 import ../work
+import ./braid { Braid }
 import ./cards { Cards }
 import ./contrast_table { ContrastTable }
 import ./hues { Hues }
@@ -59,5 +60,6 @@ view Overview() {
   <header>
     <h1>"{colors} → {work.groups.size.with_noun("name", "names")}"</h1>
     <p class="verdict">{summarize(work.outcomes, work.choices.level.label)}</p>
+    <Braid originals={work.sheet.uses.keys()} groups={work.groups}/>
   </header>
 }
