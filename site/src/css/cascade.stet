@@ -30,9 +30,17 @@ pub fn Cascade.new(styles: [Style]) -> Cascade {
 }
 
 fn Cascade.add(edit self, scope: Scope, setting: Setting) {
-  if is_variable(setting.property) { @definers.get_or_insert(setting.property, []).push(scope) }
+  if is_variable(setting.property) and not is_number(setting.terms) {
+    @definers.get_or_insert(setting.property, []).push(scope)
+  }
+
   edit winner = @winners.get_or_insert(scope, Map()).get_or_insert(setting.property, setting)
   if setting.is_important or not winner.is_important { winner = setting }
+}
+
+// Utility frameworks set an opacity variable in hundreds of rules, and those aren't themes.
+fn is_number(terms: [Term]) -> Bool {
+  not terms.is_empty() and terms.all(term => term is :keyword(word) and word[0].is_digit())
 }
 
 pub fn Cascade.scopes_defining(self, variable: Str) -> List<Scope> {

@@ -44,6 +44,7 @@ pub fn find_pairs(styles: [Style]) -> Pairs {
   }
 
   for scope in with_page_themes(painted) { finder.visit(scope, Own {}) }
+  finder.visit_overlaps(painted)
 
   Pairs { measured: finder.measured.values(), unmeasured: finder.unmeasured.values() }
 }
@@ -84,6 +85,7 @@ type Finder {
 fn Finder.visit(edit self, scope: Scope, own: Own) {
   scopes = lineage(scope)
   var themes: List<Scope> = [scope], tried = 0, seen = Set<(List<Ink>, List<Ink>, Bool)>()
+  var followed = Set<Text>()
   while tried < themes.size {
     theme = copy themes[tried]
     tried += 1
@@ -93,6 +95,8 @@ fn Finder.visit(edit self, scope: Scope, own: Own) {
       text = @side(own.text, text_properties, scene, edit variables)
       background = @side(own.background, background_properties, scene, edit variables)
       for variable in variables {
+        if followed.has(variable) { continue }
+        followed.add(variable)
         for definer in @cascade.scopes_defining(variable) { add_once(edit themes, definer) }
       }
 
@@ -103,6 +107,36 @@ fn Finder.visit(edit self, scope: Scope, own: Own) {
       seen.add(outcome)
     }
   }
+}
+
+// Two conditions can hold at once, so a selector may get its text color under one of them and its
+// background under the other.
+fn Finder.visit_overlaps(edit self, scopes: Set<Scope>) {
+  var by_selector = Map<Text, List<(Scope, Own)>>()
+  for scope in scopes {
+    if scope.conditions.is_empty() { continue }
+    own = Own {
+      text: @winners(scope, text_properties),
+      background: @winners(scope, background_properties),
+    }
+
+    by_selector.get_or_insert(scope.selector, []).push((scope, own))
+  }
+
+  for _, variants in by_selector {
+    for (scope, front) in variants {
+      for (_, back) in variants {
+        if front.text.is_empty() or back.background.is_empty() { continue }
+        if front.background.is_empty() or back.text.is_empty() {
+          @visit(scope, Own { text: copy front.text, background: copy back.background })
+        }
+      }
+    }
+  }
+}
+
+fn Finder.winners(self, scope: Scope, properties: [Str]) -> List<Term> {
+  properties.flat_map(property => @cascade.value(scope, property) else [])
 }
 
 fn variable_path(scopes: [Scope], theme: Scope) -> List<Scope> {
@@ -126,7 +160,7 @@ fn Finder.side(
     terms: List<Term> = if at == 0 and not own.is_empty() {
       copy own
     } else {
-      properties.flat_map(property => @cascade.value(scope, property) else [])
+      @winners(scope, properties)
     }
 
     if terms.is_empty() { continue }

@@ -68,3 +68,14 @@ test "a pair that can't be measured is reported with its colors" {
 }
 
 expect pairs(`a { --a: var(--b); --b: var(--a); color: var(--a); background: #eee }`) == []
+
+test "a pair is found across spellings of its selector, and across conditions" {
+  expect pairs(`a>b { color: #111 } a  > b { background: #eee }`) == ["#111111 on #eeeeee: a > b"]
+  expect pairs(`@media (wide) { a { color: #111 } } @media (tall) { a { background: #eee } }`)
+    == ["#111111 on #eeeeee: a @media (wide)"]
+}
+
+test "an opacity variable in every rule doesn't make each rule a theme of the others" {
+  rules = List.filled_by(600, i => ".t{i} \{ --opacity: 1; color: rgb(1 2 3 / var(--opacity)) }")
+  expect pairs(rules.join("")) == []
+}

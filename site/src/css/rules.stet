@@ -83,7 +83,7 @@ fn Block.nested(self, prelude: [Token]) -> Block {
     return Block { ..self, conditions: "{@conditions} {heading}".trim() }
   }
 
-  own = split_at_commas(prelude).map(joined)
+  own = split_at_commas(prelude).map(selector_text)
   if @selectors.is_empty() or @selectors.size * own.size > max_selectors {
     return Block { ..self, selectors: own }
   }
@@ -92,6 +92,21 @@ fn Block.nested(self, prelude: [Token]) -> Block {
     ..self,
     selectors: @selectors.flat_map(parent => own.map(child => within(parent, child))),
   }
+}
+
+// "a>b" and "a > b" are the same selector.
+fn selector_text(tokens: [Token]) -> Text {
+  var parts = List<Text>(), start = 0, depth = 0
+  for at, token in tokens {
+    depth += token.nesting()
+    if depth == 0 and token.text is ">" | "+" | "~" {
+      parts.push("{joined(tokens[start..at])} {token.text}")
+      start = at + 1
+    }
+  }
+
+  parts.push(joined(tokens[start..]))
+  parts.join(" ").trim()
 }
 
 fn within(parent: Str, child: Str) -> Text {
