@@ -6,7 +6,7 @@ import ../color/words { hue_of, is_neutral }
 import ../css/sheet { Sheet }
 import ./choices { Choices }
 import ./grouping { Counted, Refusal, group }
-import ./merges { Limits, Locks, Merges, keeps_contrast }
+import ./merges { Limits, Locks, Merges, keeps_contrast, keeps_text_visible }
 import ./names { Wish, are_distinct, grant, suggest_name }
 import ./rewrite { rewrite, with_variables }
 
@@ -31,6 +31,7 @@ pub fn convert(sheet: Sheet, choices: Choices, meanings: Map<Color, Text>) -> Co
 
   // No pair that had the chosen contrast loses it. If it can't be measured, its colors stay.
   claim keeps_contrast(sheet.pairs.measured, choices.level.ratio, result.merges.targets)
+  claim keeps_text_visible(sheet.pairs.measured, result.merges.targets)
   claim every pair in sheet.pairs.unmeasured {
     every color in pair.colors { (result.merges.targets.get(color) else color) == color }
   }

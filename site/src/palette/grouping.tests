@@ -73,3 +73,8 @@ test "a color that has a meaning keeps its hue, and doesn't tint the page either
   limits.locks.meanings[color("#fff5f5")] = "error"
   expect targets(["#f7f7f7", "#fff5f5"], limits) == "#f7f7f7 #fff5f5"
 }
+
+test "a faint watermark isn't merged into its own background" {
+  expect targets(["#fff", "#f6f6f6"], Limits { ..usual, pairs: [pair("#f6f6f6", "#fff")] })
+    == "#ffffff #f6f6f6"
+}

@@ -36,6 +36,8 @@ pub type Obstacle =
 // `targets` says which color each one becomes. Those with the same target are a group.
 pub type Merges { pub readonly limits: Limits, pub readonly targets: Map<Color, Color> }
   claim keeps_contrast(@limits.pairs, @limits.minimum_contrast, @targets)
+  // Even text that was too faint to pass never vanishes into its background.
+  claim keeps_text_visible(@limits.pairs, @targets)
   // No two colors in a group are locked apart.
   claim every a, target_of_a in @targets {
     every b, target_of_b in @targets {
@@ -56,6 +58,13 @@ pub spec fn keeps_contrast(pairs: [Pair], minimum: F64, targets: Map<Color, Colo
     if contrast(pair.text.color, pair.background.color) >= minimum {
       contrast(after(pair.text, targets), after(pair.background, targets)) >= minimum
     }
+  }
+}
+
+pub spec fn keeps_text_visible(pairs: [Pair], targets: Map<Color, Color>) -> Bool {
+  every pair in pairs {
+    pair.text.color == pair.background.color
+      or after(pair.text, targets) != after(pair.background, targets)
   }
 }
 
@@ -170,9 +179,21 @@ fn Merges.lost_contrast(self, from: Color, into: Color) -> Obstacle? {
     }
   }
 
+  claim if result is none {
+    every pair in @limits.pairs {
+      pair.text.color == pair.background.color
+        or @moved(pair.text, from, into) != @moved(pair.background, from, into)
+    }
+  }
+
   for pair in @limits.pairs {
     if not @moves(pair.text, from) and not @moves(pair.background, from) { continue }
-    ratio = contrast(@moved(pair.text, from, into), @moved(pair.background, from, into))
+    (text, background) = (@moved(pair.text, from, into), @moved(pair.background, from, into))
+    ratio = contrast(text, background)
+    if text == background and pair.text.color != pair.background.color {
+      return :contrast(pair, ratio)
+    }
+
     has_passed = contrast(pair.text.color, pair.background.color) >= @limits.minimum_contrast
     if has_passed and not (ratio >= @limits.minimum_contrast) { return :contrast(pair, ratio) }
   }
