@@ -98,3 +98,8 @@ test "however broken the stylesheet, only its colors change" (picks: List<u8>) {
 
   expect without_palette.replace("var(--blue-800)", "#123456") == source
 }
+
+test "nearly white text merges with a white page that it only seems to stand on" {
+  expect converted(`body { background: #fff } .hero { color: #fefefe }`)
+    .ends_with("color: var(--white) }")
+}

@@ -15,7 +15,11 @@ fn targets(texts: [Str], limits: Limits) -> Text {
 }
 
 fn pair(text: Str, background: Str) -> Pair {
-  Pair { text: Ink { color: color(text) }, background: Ink { color: color(background) } }
+  Pair {
+    text: Ink { color: color(text) },
+    background: Ink { color: color(background) },
+    declared_in: ["a"],
+  }
 }
 
 test "close colors take the value that's used most" {

@@ -61,9 +61,12 @@ pub spec fn keeps_contrast(pairs: [Pair], minimum: F64, targets: Map<Color, Colo
   }
 }
 
+// Only declared pairs count. Nearly white text that seems to inherit a white page is almost always
+// on some other background.
 pub spec fn keeps_text_visible(pairs: [Pair], targets: Map<Color, Color>) -> Bool {
   every pair in pairs {
-    pair.text.color == pair.background.color
+    pair.declared_in.is_empty()
+      or pair.text.color == pair.background.color
       or after(pair.text, targets) != after(pair.background, targets)
   }
 }
@@ -181,7 +184,8 @@ fn Merges.lost_contrast(self, from: Color, into: Color) -> Obstacle? {
 
   claim if result is none {
     every pair in @limits.pairs {
-      pair.text.color == pair.background.color
+      pair.declared_in.is_empty()
+        or pair.text.color == pair.background.color
         or @moved(pair.text, from, into) != @moved(pair.background, from, into)
     }
   }
@@ -190,9 +194,8 @@ fn Merges.lost_contrast(self, from: Color, into: Color) -> Obstacle? {
     if not @moves(pair.text, from) and not @moves(pair.background, from) { continue }
     (text, background) = (@moved(pair.text, from, into), @moved(pair.background, from, into))
     ratio = contrast(text, background)
-    if text == background and pair.text.color != pair.background.color {
-      return :contrast(pair, ratio)
-    }
+    vanishes = text == background and pair.text.color != pair.background.color
+    if vanishes and not pair.declared_in.is_empty() { return :contrast(pair, ratio) }
 
     has_passed = contrast(pair.text.color, pair.background.color) >= @limits.minimum_contrast
     if has_passed and not (ratio >= @limits.minimum_contrast) { return :contrast(pair, ratio) }
