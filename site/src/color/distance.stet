@@ -105,4 +105,9 @@ pub fn Look.distance(self, other: Look) -> F64 {
   max(on_white, @on_black.distance(other.on_black))
 }
 
+// A quick test that rules out most pairs. The formula divides a gap in lightness by 1.75 at most.
+pub fn Look.may_be_within(self, other: Look, tolerance: F64) -> Bool {
+  (@on_white.lightness - other.on_white.lightness).abs() <= 1.75 * tolerance
+}
+
 pub fn distance(a: Color, b: Color) -> F64 { Look(a).distance(Look(b)) }

@@ -24,3 +24,8 @@ expect painted_on(color("#ff000080"), white) == color("#ff7f7f")
 test "see-through whites differ, though they're the same on a white page" {
   expect distance(color("#ffffff20"), color("#ffffffc0")) > 40.0
 }
+
+test "the quick test rules out no pair that's close enough" (a: (u8, u8, u8), b: (u8, u8, u8)) {
+  (first, second) = (Look(colors.rgb(a.0, a.1, a.2)), Look(colors.rgb(b.0, b.1, b.2)))
+  expect first.may_be_within(second, first.distance(second))
+}

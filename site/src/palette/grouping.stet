@@ -74,6 +74,7 @@ fn find_neighbors(all: [Color], tolerance: F64) -> List<List<Neighbor>> {
   for i in 0..all.size {
     for j in 0..i {
       if is_opaque(all[i]) != is_opaque(all[j]) { continue }
+      if not looks[i].may_be_within(looks[j], tolerance) { continue }
       distance = looks[i].distance(looks[j])
       if distance > tolerance { continue }
       neighbors[i].push(Neighbor { index: j, distance })
