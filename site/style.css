@@ -1,6 +1,6 @@
 @import "stet/look";
 
-/* The page itself is ink on paper. The only hues on it are the stylesheet's own. */
+/* The page itself is mostly ink on paper, and says nothing by hue alone. */
 @palette { color: #2a5bd7; gray: neutral; buttons: ink }
 
 :root {
@@ -23,6 +23,8 @@
 
 /* What a tab shows. */
 .pane { display: grid; grid-template-columns: minmax(0, 1fr); gap: 1rem; }
+.pane > p { margin: 0; }
+.pane > hgroup:not(:first-child) { margin-top: 1rem; }
 
 .swatch {
   display: inline-grid;

@@ -3,7 +3,6 @@ import icons { Icon }
 import site
 import widgets/dialog
 import widgets/shortcuts
-import widgets/toasts
 import widgets/tooltips
 import ./views/start { Start }
 import ./views/workbench { Workbench }
@@ -39,7 +38,6 @@ view Page() {
     </header>
     if @is_working { <Workbench/> } else { <Start on.done={@is_editing = false}/> }
     <dialog.ConfirmDialog/>
-    <toasts.ToastList/>
     <tooltips.Tooltips/>
   </div>
 }
@@ -69,9 +67,10 @@ view Toolbar() {
     <button class="ghost" on.click={start_over()}>"Start over"</button>
     <button
       class="primary"
+      aria-label="Download CSS"
       on.click={Files.download(File([work.conversion.css], work.document.renamed("named.css")))}
     >
-      <Icon name={icons.download}/>"Download CSS"
+      <Icon name={icons.download}/><span class="wide-only">"Download CSS"</span>
     </button>
   </div>
 }

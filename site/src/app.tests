@@ -76,3 +76,32 @@ test "the sample has two hundred colors" {
   tab.click("Try a sample theme")
   expect headline(tab).cut_text(" →").0 == "200 colors"
 }
+
+test "every section fits a phone" {
+  set_time_limit(120s)
+  tab = open_tab("/")
+  tab.resize(390, 800)
+  tab.click("Try a sample theme")
+  for position in 1..=5 {
+    tab.click(css("[role=tab]:nth-child({position})"))
+    expect not tab.overflows_horizontally(css("html"))
+  }
+
+  expect not tab.overflows_horizontally(css("[role=tablist]"))
+}
+
+test "the new stylesheet is shown, and can be compared with the original" {
+  tab = open_with(`a { color: RED }`)
+  tab.click("New CSS")
+  expect tab.has_text(role(:tabpanel), "--red-450: #ff0000;")
+    and not tab.has_text(role(:tabpanel), "RED")
+  tab.click("Compare with the original")
+  expect tab.has_text(role(:tabpanel), `a { color: RED }`)
+    and tab.has_text(role(:tabpanel), `a { color: var(--red-450) }`)
+}
+
+test "random use doesn't break the page" {
+  set_time_limit(120s)
+  tab = open_with(`.error { color: #c00; background: #fee } .ok { color: #c10; background: #fff }`)
+  tab.run_random_steps(80)
+}

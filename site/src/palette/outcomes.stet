@@ -57,7 +57,7 @@ pub fn summarize(outcomes: [Outcome], level: Str) -> Text {
   passing = outcomes.count(it => it.verdict is :passes | :rescued)
   dropped = outcomes.count(it => it.verdict is :dropped)
   pairs = outcomes.size.with_noun("text and background pair", "text and background pairs")
-  "Of {pairs}, {passed} reached {level} before, {passing} after, and {dropped} dropped below it."
+  "Of {pairs}, {passed.with_commas()} reached {level} before, {passing.with_commas()} after, and {dropped} dropped below it."
 }
 
 // What stands for an ink in the new stylesheet.

@@ -44,7 +44,7 @@ pub view Braid(originals: [Color], groups: [Group]) {
           style.background-color="{shown}"
           data-tip="--{group.name}: {describe(group.color)}"
         >
-          <span>{family(group.color)}</span>
+          <span>{family(shown)}</span>
         </div>
       }
     </div>

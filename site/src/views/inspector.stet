@@ -9,8 +9,11 @@ type Inspected { name: Text, colors: List<Color> }
 
 var inspected: Inspected? = none
 
+// The group's own value comes first, and then the changes, from the largest down.
 pub fn inspect(group: Group) {
-  @inspected = Inspected { name: group.name, colors: group.members.map(member => member.color) }
+  changed =
+    group.members.reversed().map(member => member.color).filter(color => color != group.color)
+  @inspected = Inspected { name: group.name, colors: [group.color] + changed }
 }
 
 pub view Inspector() {

@@ -12,7 +12,7 @@ pub view Locks() {
     <hgroup>
       <h2>"Meanings"</h2>
       <p>
-        "Colors with different meanings never share a name, and a color with a meaning keeps its hue. The first ones are guessed from your selectors, so check them."
+        "Colors with different meanings never share a name, and a color with a meaning keeps its hue. The first ones are guessed from your selectors, so check them. To add a color, type its hex code, its words or a selector."
       </p>
     </hgroup>
     for meaning in work.choices.all_meanings() { <Meaning meaning={meaning}/> }
@@ -97,7 +97,7 @@ view Picker(label: Str, chosen: Set<Color>, on.change: Set<Color>, children: vie
     <div class="title"><strong>{label}</strong> children()</div>
     <MultiSelect
       aria-label="{label} colors"
-      placeholder="Add by hex, words or selector"
+      placeholder="Add…"
       chosen={@shown.map(color => option(color))}
       options={@offered}
       on.search={@query = value}

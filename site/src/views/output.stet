@@ -1,6 +1,7 @@
 // The rewritten stylesheet.
 import extra/code_view
 import extra/diff_view
+import ../palette/rewrite { rewrite }
 import ../work
 
 pub view Output() {
@@ -13,10 +14,12 @@ pub view Output() {
     </label>
     if not work.sheet.kept.is_empty() { <Kept/> }
     if @shows_changes {
+      <p class="muted">"The palette is left out here, so that the lines match up."</p>
       <diff_view.Diff
+        class="changes"
         path={work.document.name}
         before={work.document.source}
-        after={work.conversion.css}
+        after={rewrite(work.sheet.template, "", work.conversion.names)}
       />
     } else {
       <code_view.Code

@@ -11,7 +11,7 @@ h1 { font-size: clamp(1.9rem, 4vw, 2.5rem); line-height: 1.1; }
 hgroup p { margin-top: .6rem; font-size: 1.1rem; }
 
 .entry {
-  --code-min-height: 14rem;
+  --code-min-height: 11rem;
   --code-max-height: 42vh;
   display: grid;
   grid-template-columns: minmax(0, 1fr);
