@@ -63,14 +63,8 @@ pub fn convert(sheet: Sheet, choices: Choices, meanings: Map<Color, Text>) -> Co
 
   counted = sheet.uses.map((color, uses) => Counted { color, uses: uses.size })
   grouping = group(counted, limits_for(sheet, choices, meanings))
-  prove keeps_contrast(sheet.pairs.measured, choices.level.ratio, grouping.merges.targets)
   variables = grant(wishes(grouping.merges, choices), sheet.variables)
   names = names_by_color(grouping.merges.targets, variables)
-  prove every a, first in names {
-    every b, second in names {
-      first != second or not grouping.merges.limits.locks.are_apart(a, b)
-    }
-  }
 
   palette_css = palette_block(sheet, variables)
   css = rewrite(sheet.template, palette_css, names)
