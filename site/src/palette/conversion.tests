@@ -103,3 +103,9 @@ test "nearly white text merges with a white page that it only seems to stand on"
   expect converted(`body { background: #fff } .hero { color: #fefefe }`)
     .ends_with("color: var(--white) }")
 }
+
+test "a color that's left as written is measured as written, though it's merged elsewhere" {
+  // The text would have 4.5 on #fcfcfc if it became #707070, but it can't become anything.
+  source = `a { color: #767676 \9; background: #fff } b { border-color: #707070 #707070 #fcfcfc #fcfcfc; fill: #767676 }`
+  expect converted(source).contains(`a { color: #767676 \9; background: var(--white) }`)
+}

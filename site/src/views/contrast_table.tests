@@ -1,6 +1,6 @@
 // The ratios here were worked out by a separate program.
 import test_tabs { css }
-import ./pages { open_with }
+import ./pages { is_styled, open_with }
 
 with test_tabs
 
@@ -70,4 +70,13 @@ test "the report can be downloaded, with the merges in words" {
       1 color in 1 place, unchanged.
 
     """
+}
+
+test "the specimens show the old colors and the new, and the rows sort by either ratio" {
+  tab = open_with(source)
+  tab.click("Contrast")
+  tab.click(css("th button", text: "Before"))
+  expect tab.texts(css(".ratio")) == ["2.80", "2.84", "4.47", "4.54", "4.54", "4.54"]
+  expect is_styled(tab, "tbody tr:nth-child(2) > :nth-child(2) .specimen", "#777777")
+  expect is_styled(tab, "tbody tr:nth-child(2) > :nth-child(3) .specimen", "#767676")
 }

@@ -1,5 +1,5 @@
 import test_tabs { BrowserTab, css }
-import ./pages { headline, open_with }
+import ./pages { headline, is_styled, open_with }
 
 with test_tabs
 
@@ -49,4 +49,18 @@ test "colors with different meanings stay apart at any tolerance" {
     "Not merged into --error-800: #3a3a3a and #333333 are locked apart.",
     "Locked as error",
   ]
+}
+
+test "a swatch shows the old color beside the new" {
+  tab = review_grays()
+  expect is_styled(tab, ".original:last-child .half:first-child span", "#3a3a3a")
+  expect is_styled(tab, ".original:last-child .half:last-child span", "#333333")
+}
+
+test "a long list of places opens on request" {
+  tab = open_with(`a { border-color: red red red red }`)
+  tab.click("Review --red-450")
+  expect tab.count(css(".uses .hex")) == 3
+  tab.click("Show all 4 places")
+  expect tab.count(css(".uses .hex")) == 4
 }

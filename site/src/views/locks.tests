@@ -50,3 +50,10 @@ test "a single color can be kept separate" {
   pick(tab, "Separate colors", "#c139")
   expect headline(tab) == "3 colors → 3 names"
 }
+
+test "an exact color keeps its value, and others still join it" {
+  tab = open_locks()
+  pick(tab, "Exact colors", "#c0392b")
+  tab.click("Palette")
+  expect tab.texts(css(".group .words .hex")) == ["#c23a2b", "#c0392b"]
+}

@@ -59,3 +59,13 @@ test "undo can't erase another tab's work" {
   name_red(open_tab("/"), "lava")
   expect tab.value("Name for #ff0000") == "lava" and tab.is_disabled("Undo")
 }
+
+test "starting over forgets the names" {
+  tab = open_with(source)
+  name_red(tab, "lava")
+  tab.click("Start over")
+  tab.click("Clear it all")
+  tab.type("Stylesheet", source)
+  tab.click("Find its colors")
+  expect tab.value("Name for #ff0000") == "red-450" and tab.is_disabled("Undo")
+}

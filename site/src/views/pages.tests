@@ -1,5 +1,6 @@
 // Helpers for the page tests.
 import test_tabs { BrowserTab, css, open_tab }
+import ../helpers { color }
 
 pub fn open_with(source: Str) -> BrowserTab {
   tab = open_tab("/")
@@ -15,4 +16,11 @@ pub fn rewritten(tab: BrowserTab) -> Text {
   tab.click("Download CSS")
   file = tab.downloads().last() else panic("nothing was downloaded")
   file.text().lines().last() else ""
+}
+
+// Whether an element's own style has this color. A real browser gives that back as rgb().
+pub fn is_styled(tab: BrowserTab, selector: Str, hex: Str) -> Bool {
+  style = tab.attribute(css(selector), "style") else return false
+  wanted = color(hex)
+  style.contains(hex) or style.contains("rgb({wanted.red()}, {wanted.green()}, {wanted.blue()})")
 }
