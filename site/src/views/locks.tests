@@ -53,7 +53,7 @@ test "a single color can be kept separate" {
 
 test "an exact color keeps its value, and others still join it" {
   tab = open_locks()
-  pick(tab, "Exact colors", "#c0392b")
+  pick(tab, "Exact colors", "#c13929")
   tab.click("Palette")
-  expect tab.texts(css(".group .words .hex")) == ["#c23a2b", "#c0392b"]
+  expect tab.texts(css(".group .words .hex")) == ["#c23a2b", "#c13929"]
 }
