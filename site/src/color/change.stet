@@ -14,6 +14,9 @@ pub type HueShift =
 const noticeable = 2.0
 
 pub fn hue_shift(from: Color, to: Color) -> HueShift? {
+  claim if from == to { result is none }
+
+  if from == to { return none }
   before = Lab(from)
   if before.distance(Lab { ..Lab(to), lightness: before.lightness }) < noticeable { return none }
 

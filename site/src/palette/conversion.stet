@@ -1,6 +1,7 @@
 // From a stylesheet and the designer's choices to the new stylesheet. The claims on `convert` are
 // the page's three promises.
 import colors { Color }
+import ../color/change { hue_shift }
 import ../color/distance { Lab, is_opaque }
 import ../color/words { hue_of, is_neutral }
 import ../css/sheet { Sheet }
@@ -61,6 +62,18 @@ pub fn convert(sheet: Sheet, choices: Choices, meanings: Map<Color, Text>) -> Co
 
   claim every _, name in result.variables { not sheet.variables.has(name) }
 
+  // A see-through color never shares a name with an opaque one.
+  claim every a, first in result.names {
+    every b, second in result.names { first != second or is_opaque(a) == is_opaque(b) }
+  }
+
+  // A color with a meaning gets no hue warning, and under "Keep hues apart" no color does.
+  claim every color, target in result.merges.targets {
+    if choices.keeps_hues or meanings.has(color) {
+      result.merges.limits.keeps_hue_of(color) and hue_shift(color, target) is none
+    }
+  }
+
   counted = sheet.uses.map((color, uses) => Counted { color, uses: uses.size })
   grouping = group(counted, limits_for(sheet, choices, meanings))
   variables = grant(wishes(grouping.merges, choices), sheet.variables)
@@ -83,6 +96,7 @@ fn limits_for(sheet: Sheet, choices: Choices, meanings: Map<Color, Text>) -> Lim
   claim identical(result.minimum_contrast, choices.level.ratio)
   claim identical(result.pairs, sheet.pairs.measured)
   claim identical(result.locks, Locks { meanings, separate: choices.separate })
+  claim result.keeps_hues == choices.keeps_hues
   claim every color in choices.pinned { result.pinned.has(color) }
   claim every pair in sheet.pairs.unmeasured {
     every color in pair.colors { result.pinned.has(color) }

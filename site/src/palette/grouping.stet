@@ -67,7 +67,7 @@ fn propose(counted: [Counted], limits: Limits) -> List<(Color, Color)> {
   proposals
 }
 
-// A see-through color is never a neighbor of an opaque one, since they do different jobs.
+// A see-through color and an opaque one do different jobs, so that merge isn't worth proposing.
 fn find_neighbors(all: [Color], tolerance: F64) -> List<List<Neighbor>> {
   looks = all.map(color => Look(color))
   var neighbors = List.filled(all.size, List<Neighbor>())

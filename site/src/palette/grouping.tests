@@ -36,6 +36,14 @@ test "a color between two groups joins the nearer" {
 
 expect targets(["#000", "#000000fe"], usual) == "#000000 #000000fe"
 
+test "a see-through color and an opaque one aren't merged, even if that's proposed" {
+  (solid, nearly, less) = (color("#000"), color("#000000fe"), color("#000000fd"))
+  var merges = Merges([solid, nearly, less], usual)
+  expect not merges.merge(solid, nearly)
+  expect not merges.merge(nearly, solid)
+  expect merges.merge(less, nearly)
+}
+
 test "a color with just enough contrast stays, and the common one comes to it" {
   limits = Limits { ..usual, pairs: [pair("#767676", "#fff")] }
   expect targets(["#777", "#fff", "#767676"], limits) == "#767676 #ffffff #767676"

@@ -18,6 +18,13 @@ pub data Group {
 }
 
 pub fn list_groups(sheet: Sheet, conversion: Conversion) -> List<Group> {
+  // The page's hue warnings are these shifts, so a color that keeps its hue is shown with none.
+  claim every group in result {
+    every member in group.members {
+      if conversion.merges.limits.keeps_hue_of(member.color) { member.shift is none }
+    }
+  }
+
   in_palette_order(conversion.variables.keys()).map(color => {
     originals = conversion.merges.members(color)
     var members = originals.map(original => Member(original, color, sheet.use_count(original)))
@@ -56,6 +63,7 @@ fn why_apart(leader: Color, sheet: Sheet, conversion: Conversion) -> Text? {
   refusal = try conversion.refusals.get(leader)
   reason = match refusal.obstacle {
     :too_far(color) => "{color} would move further than the tolerance"
+    :opacity => "only one of them is see-through"
     :hue(color) => "{color} would change its hue"
     :locked(a, b) => "{a} and {b} are locked apart"
     :contrast(pair, ratio) => "the contrast of {pair.places()[0]} would fall to {ratio_text(ratio)}"

@@ -3,7 +3,7 @@
 import colors { Color }
 import ../color/change { hue_shift }
 import ../color/contrast { contrast }
-import ../color/distance { distance }
+import ../color/distance { distance, is_opaque }
 import ../css/cascade { Ink }
 import ../css/pairs { Pair }
 
@@ -26,9 +26,13 @@ pub data Limits {
   keeps_hues: Bool = false,
 }
 
+// A pale error background that turned plain white would no longer say anything.
+pub fn Limits.keeps_hue_of(self, color: Color) -> Bool { @keeps_hues or @locks.meanings.has(color) }
+
 pub type Obstacle =
   | too_far(Color)
   | pinned(Color)
+  | opacity
   | hue(Color)
   | locked(Color, Color)
   | contrast(pair: Pair, ratio: F64)
@@ -48,6 +52,12 @@ pub type Merges { pub readonly limits: Limits, pub readonly targets: Map<Color, 
   claim every color, target in @targets {
     target == color
       or (not @limits.pinned.has(color) and distance(color, target) <= @limits.tolerance)
+  }
+  // A see-through color never merges with an opaque one.
+  claim every color, target in @targets { is_opaque(color) == is_opaque(target) }
+  // A color that has to keep its hue gets no hue warning.
+  claim every color, target in @targets {
+    if @limits.keeps_hue_of(color) { hue_shift(color, target) is none }
   }
   // A group takes the value of one of its own colors.
   claim every _, target in @targets { @targets.get(target) == target }
@@ -95,6 +105,7 @@ pub fn Merges.leads(self, color: Color) -> Bool { @targets.get(color) == color }
 
 pub fn Merges.members(self, leader: Color) -> List<Color> {
   claim every color, target in @targets { target != leader or result.has(color) }
+  claim every color in result { @targets.get(color) == leader }
 
   var found = List<Color>()
   for color, target in @targets {
@@ -114,6 +125,14 @@ pub fn Merges.merge(edit self, from: Color, into: Color) -> Bool {
 
   targets = redirected(@targets, from, into)
   prove every ink: Ink { after(ink, targets) == @moved(ink, from, into) }
+  prove every a, target_of_a in @targets {
+    every b, target_of_b in @targets {
+      if target_of_a == from and target_of_b == into {
+        not @limits.locks.are_apart(a, b) and not @limits.locks.are_apart(b, a)
+      }
+    }
+  }
+
   @targets = targets
   true
 }
@@ -156,17 +175,18 @@ fn Locks.conflict(self, movers: [Color], hosts: [Color]) -> Obstacle? {
 fn Limits.objection(self, movers: [Color], into: Color) -> Obstacle? {
   claim if result is none {
     every mover in movers {
-      not @pinned.has(mover) and distance(mover, into) <= @tolerance
+      not @pinned.has(mover)
+        and distance(mover, into) <= @tolerance
+        and is_opaque(mover) == is_opaque(into)
+        and (not @keeps_hue_of(mover) or hue_shift(mover, into) is none)
     }
   }
 
   for mover in movers {
     if @pinned.has(mover) { return :pinned(mover) }
     if not (distance(mover, into) <= @tolerance) { return :too_far(mover) }
-
-    // A pale error background that turned plain white would no longer say anything.
-    keeps_hue = @keeps_hues or @locks.meanings.has(mover)
-    if keeps_hue and hue_shift(mover, into) is not none { return :hue(mover) }
+    if is_opaque(mover) != is_opaque(into) { return :opacity }
+    if @keeps_hue_of(mover) and hue_shift(mover, into) is not none { return :hue(mover) }
   }
 
   none
