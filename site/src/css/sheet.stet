@@ -10,6 +10,11 @@ import ./values { Written, colors_in }
 // One place where a color is written.
 pub data Use { value: Written, text: Text, selector: Text, property: Text }
 
+pub table LineEnding | text: Str {
+  unix               | "\n"
+  windows            | "\r\n"
+}
+
 pub data Sheet {
   template: Template,
   // The colors that can be replaced, in the order that they first appear.
@@ -18,8 +23,9 @@ pub data Sheet {
   pairs: Pairs,
   // The variables that it already mentions, without their dashes.
   variables: Set<Text>,
-  root_selector: Text,
-  line_ending: Text,
+  // A stylesheet for a shadow tree needs its palette on `:host`.
+  has_host: Bool,
+  line_ending: LineEnding,
 }
 
 pub fn Sheet.new(source: Str) -> Sheet {
@@ -40,8 +46,8 @@ pub fn Sheet.new(source: Str) -> Sheet {
     kept: all_uses.filter(use => use.value.kept_for is not none),
     pairs: find_pairs(styles),
     variables: variables_in(tokens),
-    root_selector: if source.contains(":host") { ":root, :host" } else { ":root" },
-    line_ending: if source.contains("\r\n") { "\r\n" } else { "\n" },
+    has_host: source.contains(":host"),
+    line_ending: if source.contains("\r\n") { :windows } else { :unix },
   }
 }
 

@@ -30,7 +30,7 @@ pub fn Choices.all_meanings(self) -> List<Text> {
   usual_meanings + @own_meanings.map(it => Text(it))
 }
 
-pub fn Choices.meanings_over(self, take guesses: Map<Color, Text>) -> Map<Color, Text> {
+pub fn Choices.meanings_over(self, take guesses: Map<Color, Name>) -> Map<Color, Name> {
   claim every color, chosen in @meanings { result.get(color) == chosen }
   claim every color, guess in guesses { @meanings.has(color) or result.get(color) == guess }
 

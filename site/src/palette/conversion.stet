@@ -2,13 +2,13 @@
 // the page's three promises.
 import colors { Color }
 import ../color/change { hue_shift }
-import ../color/distance { Lab, is_opaque }
-import ../color/words { hue_of, is_neutral }
+import ../color/distance { is_opaque }
 import ../css/sheet { Sheet }
+import ./block { declares_just, palette_block }
 import ./choices { Choices }
 import ./grouping { Counted, Refusal, group }
 import ./merges { Limits, Locks, Merges, keeps_contrast, keeps_text_visible }
-import ./names { Wish, are_distinct, grant, suggest_name }
+import ./names { Name, Wish, are_distinct, grant, is_name, suggest_name }
 import ./rewrite { rewrite, with_variables }
 
 pub data Conversion {
@@ -22,7 +22,7 @@ pub data Conversion {
   css: Text,
 }
 
-pub fn convert(sheet: Sheet, choices: Choices, meanings: Map<Color, Text>) -> Conversion {
+pub fn convert(sheet: Sheet, choices: Choices, meanings: Map<Color, Name>) -> Conversion {
   // Each color is replaced by the one variable whose value is that color's target.
   claim are_distinct(result.variables)
   claim every color, _ in sheet.uses { result.names.has(color) }
@@ -53,6 +53,10 @@ pub fn convert(sheet: Sheet, choices: Choices, meanings: Map<Color, Text>) -> Co
       + result.palette_css.bytes
       + with_variables(sheet.template.slots, result.names)
       + sheet.template.tail.bytes
+
+  // The palette's text gives each of those variables its value, and says nothing else.
+  claim declares_just(result.palette_css, sheet, result.variables)
+  claim every _, name in result.variables { is_name(name) }
 
   // No color moves further than was allowed, and no variable of the theme's own is overwritten.
   claim every color, target in result.merges.targets {
@@ -91,7 +95,7 @@ pub fn convert(sheet: Sheet, choices: Choices, meanings: Map<Color, Text>) -> Co
   }
 }
 
-fn limits_for(sheet: Sheet, choices: Choices, meanings: Map<Color, Text>) -> Limits {
+fn limits_for(sheet: Sheet, choices: Choices, meanings: Map<Color, Name>) -> Limits {
   claim identical(result.tolerance, choices.tolerance)
   claim identical(result.minimum_contrast, choices.level.ratio)
   claim identical(result.pairs, sheet.pairs.measured)
@@ -119,7 +123,9 @@ fn limits_for(sheet: Sheet, choices: Choices, meanings: Map<Color, Text>) -> Lim
 
 // The designer's names come before the suggestions, so that it's a suggestion that gets a number.
 fn wishes(merges: Merges, choices: Choices) -> List<Wish> {
-  var chosen = Map<Color, Text>()
+  claim every wish in result { is_name(wish.name) }
+
+  var chosen = Map<Color, Name>()
   for color, name in choices.names {
     leader = merges.targets.get(color) else continue
     if color == leader or not chosen.has(leader) { chosen[leader] = name }
@@ -140,27 +146,4 @@ fn names_by_color(targets: Map<Color, Color>, variables: Map<Color, Text>) -> Ma
   var names = Map<Color, Text>()
   for color, target in targets { names[color] = variables[target] }
   names
-}
-
-// Grays come first, then each hue, and then the see-through colors, all from light to dark.
-pub fn in_palette_order(all: [Color]) -> List<Color> {
-  all.sorted_by(color => {
-    hue = if hue_of(color) is some(found) and not is_neutral(color) { Int(found) } else { -1 }
-    (not is_opaque(color), hue, (Lab(color).lightness * -100.0).to_int_clamped(), color.rgba)
-  })
-}
-
-fn palette_block(sheet: Sheet, variables: Map<Color, Text>) -> Text {
-  if variables.is_empty() { return "" }
-  lines = in_palette_order(variables.keys()).map(color => {
-    "  --{variables[color]}: {color}; /* {words.describe(color)} */\n"
-  })
-
-  gap = if sheet.template.head.ends_with(";") or sheet.template.head.ends_with("*/") {
-    "\n\n"
-  } else {
-    ""
-  }
-
-  "{gap}{sheet.root_selector} \{\n{lines.join("")}}\n".replace("\n", sheet.line_ending)
 }

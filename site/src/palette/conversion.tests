@@ -60,7 +60,7 @@ test "the promises hold in the text that comes out" (
   tolerance: Shade,
   level: Level,
 ) {
-  var source = "", meanings = Map<Color, Text>()
+  var source = "", meanings = Map<Color, Name>()
   for i, sample in samples {
     source.add(".r{i} \{ color: {sample.text_color()}; background: {sample.background_color()} }\n")
     if sample.is_error is some(is_error) { meanings[sample.text_color()] = "is-{is_error}" }

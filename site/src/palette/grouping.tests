@@ -2,6 +2,7 @@ import ../css/cascade { Ink }
 import ../css/pairs { Pair }
 import ../helpers { color }
 import ./merges { Locks }
+import ./names { Name }
 
 const usual = Limits { tolerance: 3.0, minimum_contrast: 4.5 }
 
@@ -69,7 +70,7 @@ test "a pair that had already failed doesn't stop a merge" {
 }
 
 test "two meanings don't meet by way of a color that has none" {
-  meanings = Map.of([("#343434", "error"), ("#353535", "success")], it => (color(it.0), Text(it.1)))
+  meanings = Map.of([("#343434", "error"), ("#353535", "success")], it => (color(it.0), Name(it.1)))
   limits = Limits { ..usual, locks: Locks { meanings } }
   expect targets(["#333", "#343434", "#353535"], limits) == "#333333 #333333 #353535"
 }

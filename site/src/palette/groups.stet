@@ -4,7 +4,8 @@ import ../color/change { HueShift, describe_change, hue_shift, visibility }
 import ../color/contrast { ratio_text }
 import ../color/distance { distance }
 import ../css/sheet { Sheet }
-import ./conversion { Conversion, in_palette_order }
+import ./block { in_palette_order }
+import ./conversion { Conversion }
 
 pub data Member { key color: Color, target: Color, uses: Int, distance: F64, shift: HueShift? }
 

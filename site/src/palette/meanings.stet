@@ -2,6 +2,7 @@
 import colors { Color }
 import ../color/words { hue_of }
 import ../css/sheet { Sheet, Use }
+import ./names { Name }
 
 pub const usual_meanings: List<Text> = ["error", "success", "warning", "info"]
 
@@ -22,8 +23,8 @@ fn meanings_in(use: Use) -> List<Text> {
 
 // There's no guess for a plain gray, or for a color that serves two meanings, such as the text on
 // both kinds of badge.
-pub fn guess_meanings(sheet: Sheet) -> Map<Color, Text> {
-  var guesses = Map<Color, Text>()
+pub fn guess_meanings(sheet: Sheet) -> Map<Color, Name> {
+  var guesses = Map<Color, Name>()
   for color, uses in sheet.uses {
     if hue_of(color) is none { continue }
     found = uses.flat_map(meanings_in)

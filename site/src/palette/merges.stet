@@ -6,9 +6,10 @@ import ../color/contrast { contrast }
 import ../color/distance { distance, is_opaque }
 import ../css/cascade { Ink }
 import ../css/pairs { Pair }
+import ./names { Name }
 
 // Colors with different meanings are locked apart, and one that's `separate` is apart from all.
-pub data Locks { meanings: Map<Color, Text> = Map(), separate: Set<Color> = Set() }
+pub data Locks { meanings: Map<Color, Name> = Map(), separate: Set<Color> = Set() }
 
 pub fn Locks.are_apart(self, a: Color, b: Color) -> Bool {
   if a == b { return false }

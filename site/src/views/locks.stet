@@ -2,7 +2,7 @@
 import colors { Color }
 import widgets/combobox { MultiSelect, Option }
 import ../color/words { describe }
-import ../palette/conversion { in_palette_order }
+import ../palette/block { in_palette_order }
 import ../palette/names { read_name }
 import ../work
 import ./swatch { Swatch }
