@@ -4,7 +4,7 @@ import ./tokens { tokenize }
 
 // A place where the pair is only inherited has a question mark.
 fn pairs(source: Str) -> List<Text> {
-  found = find_pairs(read_styles(read_rules(tokenize(source))))
+  found = find_pairs(read_styles(read_rules(tokenize(source)), source))
   measured = found.measured.map(pair => {
     places = pair.declared_in + pair.inherited_in.map(place => "{place}?")
     "{pair.text.color} on {pair.background.color}: {places.join(", ")}"

@@ -1,5 +1,6 @@
 // All that the page knows about a stylesheet, before anything is chosen.
 import colors { Color }
+import ./notation { color_spelled }
 import ./pairs { Pairs, find_pairs }
 import ./rules { is_variable, read_rules, statement_end }
 import ./styles { Style, read_styles }
@@ -8,7 +9,7 @@ import ./tokens { Token, byte_order_mark, tokenize }
 import ./values { Written, colors_in }
 
 // One place where a color is written.
-pub data Use { value: Written, text: Text, selector: Text, property: Text }
+pub data Use { value: Written, selector: Text, property: Text }
 
 pub table LineEnding | text: Str {
   unix               | "\n"
@@ -32,17 +33,22 @@ pub fn Sheet.new(source: Str) -> Sheet {
   claim result.template.head.bytes + as_written(result.template.slots) + result.template.tail.bytes
     == source.bytes
 
-  tokens = tokenize(source)
-  styles = read_styles(read_rules(tokens))
-  all_uses = styles.flat_map(style => uses_in(style, source))
-  replaced = all_uses.filter(use => use.value.kept_for is none)
+  // Each piece that's cut out is one color value and no more, and is the color that it's taken for.
+  claim every slot in result.template.slots { color_spelled(slot.written) == slot.color }
 
-  var uses = Map<Color, List<Use>>()
-  for use in replaced { uses.get_or_insert(use.value.color, []).push(use) }
+  // So that it gets a variable, that color is one of those to be named.
+  claim every slot in result.template.slots { result.uses.has(slot.color) }
+
+  tokens = tokenize(source)
+  styles = read_styles(read_rules(tokens), source)
+  all_uses = styles.flat_map(uses_in)
+  replaced = all_uses.filter(use => use.value.kept_for is none)
+  prove every use in all_uses { values.stands_in(use.value, source) }
+  prove every use in replaced { values.stands_in(use.value, source) }
 
   Sheet {
     template: cut(source, head_size(source, tokens), replaced.map(use => use.value)),
-    uses,
+    uses: by_color(replaced),
     kept: all_uses.filter(use => use.value.kept_for is not none),
     pairs: find_pairs(styles),
     variables: variables_in(tokens),
@@ -53,14 +59,18 @@ pub fn Sheet.new(source: Str) -> Sheet {
 
 pub fn Sheet.use_count(self, color: Color) -> Int { @uses.get(color)?.size else 0 }
 
-fn uses_in(style: Style, source: Str) -> List<Use> {
+fn uses_in(style: Style) -> List<Use> {
   selector = style.scopes.map(scope => scope.selector).join(", ")
-  style.settings.flat_map(setting => colors_in(setting.terms).map(value => Use {
-    value,
-    text: source[value.start..value.end],
-    selector,
-    property: setting.property,
-  }))
+  style.settings.flat_map(setting => colors_in(setting.terms)
+    .map(value => Use { value, selector, property: setting.property }))
+}
+
+fn by_color(uses: [Use]) -> Map<Color, List<Use>> {
+  claim every use in uses { result.has(use.value.color) }
+
+  var grouped = Map<Color, List<Use>>()
+  for use in uses { grouped.get_or_insert(use.value.color, []).push(use) }
+  grouped
 }
 
 fn variables_in(tokens: [Token]) -> Set<Text> {

@@ -5,9 +5,9 @@ test "a color's uses are gathered across its notations" {
     Sheet("a \{ color: #FFF }\nb, i \{\n  border: 1px solid white; fill: color(display-p3 1 0 0) }")
   expect sheet.uses.keys() == [color("white")]
   expect sheet.uses[color("white")].map(
-    it => "{it.value.line} {it.selector} {it.property} {it.text}"
+    it => "{it.value.line} {it.selector} {it.property} {it.value.text}"
   ) == ["1 a color #FFF", "3 b, i border white"]
-  expect sheet.kept.map(it => it.text) == ["color(display-p3 1 0 0)"]
+  expect sheet.kept.map(it => it.value.text) == ["color(display-p3 1 0 0)"]
 }
 
 fn head(source: Str) -> Text { Sheet(source + ` a { color: red }`).template.head }

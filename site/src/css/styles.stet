@@ -1,6 +1,6 @@
 // A stylesheet's rules with their values read, which takes knowing how its variables are used.
 import ./rules { Declaration, Rule, Scope, is_variable }
-import ./values { Context, Reason, Term, read_value }
+import ./values { Context, Reason, Term, is_faithful, read_value }
 
 pub data Setting { property: Text, terms: List<Term>, is_important: Bool }
 
@@ -15,7 +15,13 @@ fn takes_color(property: Str) -> Bool {
   property == "fill" or color_properties.any(part => property.contains(part))
 }
 
-pub fn read_styles(rules: [Rule]) -> List<Style> {
+pub fn read_styles(rules: [Rule], source: Str) -> List<Style> {
+  claim every style in result {
+    every setting in style.settings {
+      every term in setting.terms { is_faithful(term, source) }
+    }
+  }
+
   declarations = rules.flat_map(rule => rule.declarations)
   uses = VariableUses {
     as_color: variables_feeding(declarations, takes_color),
@@ -27,6 +33,7 @@ pub fn read_styles(rules: [Rule]) -> List<Style> {
     settings = rule.declarations.map(declaration => Setting {
       property: declaration.property,
       terms: read_value(declaration.value, Context {
+        source,
         has_names: uses.has_names(declaration),
         kept_for,
       }),

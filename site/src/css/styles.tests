@@ -4,7 +4,7 @@ import ./values { colors_in }
 
 // Each color as it's written, what it was read as, and any reason to keep it.
 fn found_in(source: Str) -> List<Text> {
-  settings = read_styles(read_rules(tokenize(source))).flat_map(style => style.settings)
+  settings = read_styles(read_rules(tokenize(source)), source).flat_map(style => style.settings)
   settings.flat_map(setting => colors_in(setting.terms)).map(it => {
     reason = if it.kept_for is some(why) { " {why.name}" } else { "" }
     "{source[it.start..it.end]} {it.color}{reason}"

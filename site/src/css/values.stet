@@ -1,8 +1,9 @@
 // Finds the colors in a declaration's value, and what else affects the color that it paints.
 import colors { Color }
 import ../color/distance { black, white }
+import ./notation { color_spelled }
 import ./rules { is_variable }
-import ./tokens { Token, joined, split_at_commas }
+import ./tokens { Token, split_at_commas }
 
 // Why a color can't be replaced by a variable.
 pub table Reason | explanation: Str {
@@ -12,7 +13,15 @@ pub table Reason | explanation: Str {
 }
 
 // A color as it stands in the source, from byte `start` up to `end`.
-pub data Written { color: Color, start: Int, end: Int, line: Int, kept_for: Reason? }
+pub type Written {
+  pub readonly color: Color,
+  pub readonly text: Text,
+  pub readonly start: Int,
+  pub readonly end: Int,
+  pub readonly line: Int,
+  pub readonly kept_for: Reason?,
+}
+  claim color_spelled(@text) == @color
 
 pub type Term =
   | color(Written)
@@ -22,8 +31,24 @@ pub type Term =
   | image
   | keyword(Text)
 
+pub spec fn stands_in(found: Written, source: Str) -> Bool {
+  0 <= found.start <= found.end <= source.size
+    and source.bytes[found.start..found.end] == found.text.bytes
+}
+
+// Every color in a term, however deep, points to its own text in the source.
+pub spec fn is_faithful(term: Term, source: Str) -> Bool {
+  match term {
+    :color(found) => stands_in(found, source)
+    :variable(_, inner) | :calculated(inner) => every it in inner { is_faithful(it, source) }
+    :light_dark(light, dark) => (every it in light { is_faithful(it, source) })
+      and (every it in dark { is_faithful(it, source) })
+    :image | :keyword(_) => true
+  }
+}
+
 // `has_names` says whether a word such as "tan" is a color here, and not a font or an animation.
-pub data Context { has_names: Bool, kept_for: Reason? = none }
+pub data Context { source: Str, has_names: Bool, kept_for: Reason? = none }
 
 const srgb_functions = ["rgb", "rgba", "hsl", "hsla", "hwb"]
 const wide_functions = ["lab", "lch", "oklab", "oklch", "color"]
@@ -31,6 +56,8 @@ const mixing_functions = ["color-mix", "contrast-color"]
 const image_functions = ["url", "element", "-moz-element", "paint"]
 
 pub fn read_value(value: [Token], context: Context) -> List<Term> {
+  claim every term in result { is_faithful(term, context.source) }
+
   kept_for = if is_legacy(value) { some(Reason.legacy) } else { context.kept_for }
   read_terms(value, Context { ..context, kept_for }) catch TooDeep(_) { [:calculated([])] }
 }
@@ -56,6 +83,9 @@ fn is_legacy(value: [Token]) -> Bool {
 
 fn read_terms(tokens: [Token], context: Context) -> List<Term> fails TooDeep {
   max_depth 50
+  claim if succeeds {
+    every term in result { is_faithful(term, context.source) }
+  }
 
   var terms = List<Term>(), at = 0
   while at < tokens.size {
@@ -89,21 +119,23 @@ fn read_token(token: Token, context: Context) -> Term? {
 
   word = token.text.lower_ascii()
   may_be_color = word.starts_with("#") or (context.has_names and word != "transparent")
-  if may_be_color and colors.parse(word) is some(color) {
-    return :color(written(color, token, token, context.kept_for))
-  }
+  if may_be_color and written(token, token, context) is some(found) { return :color(found) }
 
   :keyword(word)
 }
 
 fn read_call(call: [Token], context: Context) -> List<Term> fails TooDeep {
+  claim if succeeds {
+    every term in result { is_faithful(term, context.source) }
+  }
+
   name = call[0].text.trim_suffix("(").lower_ascii()
   inside = call[1..call.size - 1]
   if image_functions.has(name) { return [:image] }
-  if colors.parse(joined(call)) is some(color) {
-    is_clipped = wide_functions.has(name) and is_at_edge(color)
+  if written(call[0], call[call.size - 1], context) is some(found) {
+    is_clipped = wide_functions.has(name) and is_at_edge(found.color)
     kept_for = if is_clipped { some(Reason.wide_gamut) } else { context.kept_for }
-    return [:color(written(color, call[0], call[call.size - 1], kept_for))]
+    return [:color(Written { ..found, kept_for })]
   }
 
   if name == "var" and inside.first() is some(first) and is_variable(first.text) {
@@ -127,14 +159,38 @@ fn is_at_edge(color: Color) -> Bool {
   [color.red(), color.green(), color.blue()].any(channel => channel is 0 | 255)
 }
 
-fn written(color: Color, first: Token, last: Token, kept_for: Reason?) -> Written {
-  Written { color, start: first.start, end: last.end(), line: first.line, kept_for }
+// The color is read from the very text that will be cut out.
+fn written(first: Token, last: Token, context: Context) -> Written? {
+  (start, end) = (first.start, last.end())
+  text = context.source[start..end]
+  Written {
+    color: try color_spelled(text),
+    text,
+    start,
+    end,
+    line: first.line,
+    kept_for: context.kept_for,
+  }
 }
 
 // In the order of the source.
-pub fn colors_in(terms: [Term]) -> List<Written> { terms.flat_map(colors_of) }
+pub fn colors_in(terms: [Term]) -> List<Written> {
+  claim every source: Text {
+    if every term in terms { is_faithful(term, source) } {
+      every found in result { stands_in(found, source) }
+    }
+  }
+
+  terms.flat_map(colors_of)
+}
 
 fn colors_of(term: Term) -> List<Written> {
+  claim every source: Text {
+    if is_faithful(term, source) {
+      every found in result { stands_in(found, source) }
+    }
+  }
+
   match term {
     :color(found) => [found]
     :variable(_, inner) | :calculated(inner) => colors_in(inner)

@@ -48,7 +48,7 @@ view Uses(color: Color) {
     for use in uses[..shown] key use.value.start {
       <li>
         "Line {use.value.line}: "
-        <span class="hex">"{use.selector} \{ {use.property}: {use.text} }"</span>
+        <span class="hex">"{use.selector} \{ {use.property}: {use.value.text} }"</span>
       </li>
     }
     if shown < uses.size {

@@ -122,7 +122,7 @@ fn option(color: Color) -> Option {
 }
 
 fn is_match(color: Color, query: Str) -> Bool {
-  places = work.sheet.uses[color].map(use => "{use.selector} {use.property} {use.text}")
+  places = work.sheet.uses[color].map(use => "{use.selector} {use.property} {use.value.text}")
   text = "{color} {describe(color)} {places.join(" ")}".lower_ascii()
   query.lower_ascii().words().all(word => text.contains(word))
 }

@@ -37,7 +37,7 @@ view Kept() {
     <ul class="kept">
       for use in work.sheet.kept key use.value.start {
         reason = use.value.kept_for else continue
-        <li><code>{use.text}</code>" on line {use.value.line}. {reason.explanation}"</li>
+        <li><code>{use.value.text}</code>" on line {use.value.line}. {reason.explanation}"</li>
       }
     </ul>
   </details>
