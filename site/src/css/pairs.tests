@@ -1,10 +1,9 @@
-import ./rules { read_rules }
 import ./styles { read_styles }
 import ./tokens { tokenize }
 
 // A place where the pair is only inherited has a question mark.
 fn pairs(source: Str) -> List<Text> {
-  found = find_pairs(read_styles(read_rules(tokenize(source)), source))
+  found = find_pairs(read_styles(tokenize(source), source))
   measured = found.measured.map(pair => {
     places = pair.declared_in + pair.inherited_in.map(place => "{place}?")
     "{pair.text.color} on {pair.background.color}: {places.join(", ")}"

@@ -2,7 +2,7 @@
 import colors { Color }
 import ./notation { color_spelled }
 import ./pairs { Pairs, find_pairs }
-import ./rules { is_variable, read_rules, statement_end }
+import ./rules { is_variable, statement_end }
 import ./styles { Style, read_styles }
 import ./template { Template, as_written, cut }
 import ./tokens { Token, byte_order_mark, tokenize }
@@ -40,7 +40,7 @@ pub fn Sheet.new(source: Str) -> Sheet {
   claim every slot in result.template.slots { result.uses.has(slot.color) }
 
   tokens = tokenize(source)
-  styles = read_styles(read_rules(tokens), source)
+  styles = read_styles(tokens, source)
   all_uses = styles.flat_map(uses_in)
   replaced = all_uses.filter(use => use.value.kept_for is none)
   prove every use in all_uses { values.stands_in(use.value, source) }

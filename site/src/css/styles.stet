@@ -1,6 +1,7 @@
 // A stylesheet's rules with their values read, which takes knowing how its variables are used.
-import ./rules { Declaration, Rule, Scope, is_variable }
-import ./values { Context, Reason, Term, is_faithful, read_value }
+import ./rules { Declaration, Scope, is_variable, read_rules }
+import ./tokens { Token }
+import ./values { Context, Reason, Term, call_end, is_faithful, read_value }
 
 pub data Setting { property: Text, terms: List<Term>, is_important: Bool }
 
@@ -12,20 +13,23 @@ const color_properties = [
 ]
 
 fn takes_color(property: Str) -> Bool {
+  if property == "color-scheme" { return false }
   property == "fill" or color_properties.any(part => property.contains(part))
 }
 
-pub fn read_styles(rules: [Rule], source: Str) -> List<Style> {
+pub fn read_styles(tokens: [Token], source: Str) -> List<Style> {
   claim every style in result {
     every setting in style.settings {
       every term in setting.terms { is_faithful(term, source) }
     }
   }
 
+  rules = read_rules(tokens)
   declarations = rules.flat_map(rule => rule.declarations)
   uses = VariableUses {
-    as_color: variables_feeding(declarations, takes_color),
-    otherwise: variables_feeding(declarations, property => not takes_color(property)),
+    as_color: feeding(declarations, used_by(declarations, takes_color)),
+    otherwise: feeding(declarations, used_by(declarations, property => not takes_color(property))),
+    queried: feeding(declarations, queried_in(tokens)),
   }
 
   rules.map(rule => {
@@ -35,7 +39,7 @@ pub fn read_styles(rules: [Rule], source: Str) -> List<Style> {
       terms: read_value(declaration.value, Context {
         source,
         has_names: uses.has_names(declaration),
-        kept_for,
+        kept_for: if uses.queried.has(declaration.property) { :queried } else { kept_for },
       }),
       is_important: declaration.is_important,
     })
@@ -44,7 +48,7 @@ pub fn read_styles(rules: [Rule], source: Str) -> List<Style> {
   })
 }
 
-type VariableUses { as_color: Set<Text>, otherwise: Set<Text> }
+type VariableUses { as_color: Set<Text>, otherwise: Set<Text>, queried: Set<Text> }
 
 // In `--accent: tan`, the word is a color unless the variable ends up naming, say, an animation.
 fn VariableUses.has_names(self, declaration: Declaration) -> Bool {
@@ -53,17 +57,40 @@ fn VariableUses.has_names(self, declaration: Declaration) -> Bool {
   not @otherwise.has(property) and (@as_color.has(property) or declaration.value.size == 1)
 }
 
-// The variables that some ordinary properties use, directly or through other variables.
-fn variables_feeding(declarations: [Declaration], is_wanted: fn(Str) -> Bool) -> Set<Text> {
-  var waiting = List<Text>(), sources = Map<Text, List<Text>>()
-  for declaration in declarations {
-    for token in declaration.value {
-      if not is_variable(token.text) { continue }
-      if is_variable(declaration.property) {
-        sources.get_or_insert(declaration.property, []).push(token.text)
-      } else if is_wanted(declaration.property) {
-        waiting.push(token.text)
-      }
+fn variables_among(tokens: [Token]) -> List<Text> {
+  tokens.filter(token => is_variable(token.text)).map(token => Text(token.text))
+}
+
+// The variables that some ordinary properties use.
+fn used_by(declarations: [Declaration], is_wanted: fn(Str) -> Bool) -> List<Text> {
+  declarations.flat_map(it => {
+    used = if is_variable(it.property) { [] } else { variables_among(it.value) }
+    if not used.is_empty() and is_wanted(it.property) { used } else { [] }
+  })
+}
+
+// The variables that are compared with some text, as in `@container style(--mood: blue)`.
+fn queried_in(tokens: [Token]) -> List<Text> {
+  var names = List<Text>(), at = 0
+  while at < tokens.size {
+    if tokens[at].text.equals_no_case_ascii("style(") {
+      end = call_end(tokens, at) else break
+      names.append(variables_among(tokens[at..end]))
+      at = end
+    } else {
+      at += 1
+    }
+  }
+
+  names
+}
+
+// Some variables, and all the others that their values come from.
+fn feeding(declarations: [Declaration], take waiting: List<Text>) -> Set<Text> {
+  var sources = Map<Text, List<Text>>()
+  for it in declarations {
+    if is_variable(it.property) {
+      sources.get_or_insert(it.property, []).append(variables_among(it.value))
     }
   }
 

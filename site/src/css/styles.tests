@@ -1,10 +1,9 @@
-import ./rules { read_rules }
 import ./tokens { tokenize }
 import ./values { colors_in }
 
 // Each color as it's written, what it was read as, and any reason to keep it.
 fn found_in(source: Str) -> List<Text> {
-  settings = read_styles(read_rules(tokenize(source)), source).flat_map(style => style.settings)
+  settings = read_styles(tokenize(source), source).flat_map(style => style.settings)
   settings.flat_map(setting => colors_in(setting.terms)).map(it => {
     reason = if it.kept_for is some(why) { " {why.name}" } else { "" }
     "{source[it.start..it.end]} {it.color}{reason}"
@@ -53,6 +52,7 @@ test "a color is kept where a variable would change what it does" {
   expect found(`color: #123 \9`) == ["#123 #112233 legacy"]
   expect found("filter: progid:DX.gradient(startColorstr=#123)") == ["#123 #112233 legacy"]
   expect found_in(`@property --a { initial-value: #123 }`) == ["#123 #112233 descriptor"]
+  expect found(`--a: #123; @container style(--a: #123) { top: 0 }`) == ["#123 #112233 queried"]
 }
 
 test "a value that's nested too deeply is left alone" {

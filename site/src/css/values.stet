@@ -10,6 +10,7 @@ pub table Reason | explanation: Str {
   wide_gamut     | "It may be more vivid than a hex code can hold."
   legacy         | "Browsers skip this old syntax. With a variable in it, they'd lose its fallback too."
   descriptor     | "Variables don't work in this kind of block."
+  queried        | "A style query compares its variable's text, and would no longer match."
 }
 
 // A color as it stands in the source, from byte `start` up to `end`.
@@ -54,6 +55,9 @@ const srgb_functions = ["rgb", "rgba", "hsl", "hsla", "hwb"]
 const wide_functions = ["lab", "lch", "oklab", "oklch", "color"]
 const mixing_functions = ["color-mix", "contrast-color"]
 const image_functions = ["url", "element", "-moz-element", "paint"]
+
+// Gradients take colors too. In another function, such as `attr(red)`, a word names something else.
+const color_holders = ["from", "to", "color-stop", "drop-shadow", "image", "cross-fade", "if"]
 
 pub fn read_value(value: [Token], context: Context) -> List<Term> {
   claim every term in result { is_faithful(term, context.source) }
@@ -103,7 +107,7 @@ fn read_terms(tokens: [Token], context: Context) -> List<Term> fails TooDeep {
 }
 
 // The position just past the parenthesis that closes a function.
-fn call_end(tokens: [Token], start: Int) -> Int? {
+pub fn call_end(tokens: [Token], start: Int) -> Int? {
   var depth = 0
   for at in start..tokens.size {
     depth += tokens[at].nesting()
@@ -132,6 +136,7 @@ fn read_call(call: [Token], context: Context) -> List<Term> fails TooDeep {
   name = call[0].text.trim_suffix("(").lower_ascii()
   inside = call[1..call.size - 1]
   if image_functions.has(name) { return [:image] }
+  if name == "style" { return [] }
   if written(call[0], call[call.size - 1], context) is some(found) {
     is_clipped = wide_functions.has(name) and is_at_edge(found.color)
     kept_for = if is_clipped { some(Reason.wide_gamut) } else { context.kept_for }
@@ -150,7 +155,8 @@ fn read_call(call: [Token], context: Context) -> List<Term> fails TooDeep {
     return [:calculated(read_terms(inside, context))]
   }
 
-  read_terms(inside, context)
+  holds_colors = name.ends_with("gradient") or color_holders.has(name)
+  read_terms(inside, Context { ..context, has_names: context.has_names and holds_colors })
 }
 
 // A color from outside sRGB is clamped to its edge as it's parsed.
