@@ -5,7 +5,16 @@ import colors { Color }
 pub fn color_spelled(text: Str) -> Color? {
   claim result is none or text.contains("/*") or result == colors.parse(text)
 
-  colors.parse(if text.contains("/*") { without_comments(text) } else { text })
+  plain = if text.contains("/*") { without_comments(text) } else { text }
+  if has_wrong_units(plain) { none } else { colors.parse(plain) }
+}
+
+// With commas, a browser drops `rgb(5%, 0, 0)` and `hsl(0, 0, 20%)`, though std reads them.
+// A variable in their place would bring the declaration to life.
+fn has_wrong_units(text: Str) -> Bool {
+  [first, second, third, ..] = text.split(',').map(part => part.has('%')) else return false
+  if text.lower_ascii().starts_with("hsl") { return not (second and third) }
+  first != second or second != third
 }
 
 // Each comment becomes a space, which a color may have inside its parentheses and nowhere else.

@@ -19,3 +19,8 @@ test "a color with anything beside it, or with a part missing, isn't one" {
   )
   expect color_spelled(text) is none
 }
+
+expect color_spelled(each("rgb(100%, 0, 0)", "rgba(255, 0, 0%, 1)", "HSL(0, 100, 50%)")) is none
+
+expect color_spelled(each("rgb(100% 0 0)", "rgba(255, 0, 0, 100%)", "hsl(0 100 50)"))
+  == color("red")

@@ -1,0 +1,75 @@
+// Shows each pair of stylesheets in every situation, and prints the colors that `.a` is given.
+// browser.stet puts `trials` in front of this.
+const inherited = "#010203ff";
+const page = `<!doctype html><style>:where(html) { color: ${inherited} }</style><style></style>
+  <body><div><p>Text</p></div></body>`;
+const sizes = [[100, 100], [300, 100], [100, 300], [300, 300]];
+const themes = [[], ...["x", "y"].flatMap(name =>
+  ["html", "body", "div", "p"].map(tag => [name, tag]))];
+
+function openFrame([width, height]) {
+  const frame = Object.assign(document.createElement("iframe"), { width, height });
+  document.body.append(frame);
+  frame.contentDocument.write(page);
+  frame.contentDocument.close();
+  return frame;
+}
+
+// The browser converts each color to sRGB, so that none of the page's own parsing is trusted.
+const probe = document.body.appendChild(document.createElement("i"));
+const hexCodes = new Map();
+function hex(color) {
+  if (!hexCodes.has(color)) {
+    probe.style.color = `color(from ${color} srgb r g b / alpha)`;
+    const [red, green, blue, alpha = 1] =
+      getComputedStyle(probe).color.match(/-?[\d.]+(e-?\d+)?/g);
+    const bytes = new Uint8ClampedArray([red, green, blue, alpha].map(it => Math.round(it * 255)));
+    hexCodes.set(color, "#" + [...bytes].map(it => it.toString(16).padStart(2, "0")).join(""));
+  }
+  return hexCodes.get(color);
+}
+
+// The color and the gradient's stops of the nearest element that has any.
+function backgrounds(element) {
+  if (!element) return [];
+  const { backgroundColor, backgroundImage } = getComputedStyle(element);
+  const stops = backgroundImage.match(/rgba?\(.*?\)/g) ?? [];
+  const own = [backgroundColor, ...stops].map(hex).filter(color => color !== "#00000000");
+  return own.length > 0 ? own : backgrounds(element.parentElement);
+}
+
+function paint(css) {
+  const painted = new Map();
+  for (const { width, height, contentDocument: inner } of openFrames) {
+    inner.querySelectorAll("style")[1].textContent = css;
+    const element = inner.querySelector("p");
+    element.className = "a";
+    for (const [theme, tag] of /\.[xy]\b/.test(css) ? themes : [[]]) {
+      if (theme) inner.querySelector(tag).classList.add(theme);
+      for (const scheme of css.includes("light-dark") ? ["light", "dark"] : ["light"]) {
+        inner.documentElement.style.colorScheme = scheme;
+        const text = hex(getComputedStyle(element).color);
+        painted.set(`${width}x${height}, ${scheme}, ${theme ? `${tag}.${theme}` : "no theme"}`, {
+          text: text === inherited ? null : text,
+          backgrounds: backgrounds(element),
+        });
+      }
+      if (theme) inner.querySelector(tag).classList.remove(theme);
+    }
+  }
+  return painted;
+}
+
+// Situations that come out the same are listed once.
+function sightings(trial) {
+  const after = paint(trial.after), distinct = new Map();
+  for (const [situation, before] of paint(trial.before)) {
+    const both = { before, after: after.get(situation) };
+    const key = JSON.stringify(both);
+    if (!distinct.has(key)) distinct.set(key, { situation, ...both });
+  }
+  return [...distinct.values()];
+}
+
+const openFrames = sizes.map(openFrame);
+document.body.textContent = JSON.stringify(trials.map(sightings));

@@ -1,0 +1,43 @@
+// Asks Chromium which colors a stylesheet paints, before and after it's converted.
+import colors { Color }
+import exec
+import io
+import json { Json }
+
+pub data Trial { before: Text, after: Text }
+pub Trial is Json
+
+// `text` is none if the stylesheet doesn't set it.
+pub data Painted { text: Color?, backgrounds: List<Color> }
+pub Painted is Json
+
+pub fn Painted.label(self) -> Text {
+  "{@text.map(color => "{color}") else "no color"} on {@backgrounds.map(color => "{color}").join(" ")}"
+}
+
+pub data Sighting { situation: Text, before: Painted, after: Painted }
+pub Sighting is Json
+
+const harness: Str = embed "browser.js"
+
+// Returns a list of sightings for each trial.
+pub fn show(trials: List<Trial>) -> List<List<Sighting>> {
+  printed = io.with_temp_folder(folder => {
+    page = "<!doctype html><meta charset=utf-8><body><script>const trials = {json.encode(trials)};\n{harness}</script>"
+    file: Path = "{folder}/page.html"
+    profile: Path = "{folder}/profile"
+    io.save(file, page.bytes)
+    exec.output(
+      "chromium --headless --no-sandbox --disable-background-networking --user-data-dir={exec.any_argument(profile)} --dump-dom {exec.any_argument(file)}",
+      timeout: 5m,
+    )
+  })
+
+  body = printed.cut_text("<body>").1 else panic("Chromium printed no page")
+  sightings = json.decode<List<List<Sighting>>>(body.cut_text("</body>").0)
+  if sightings.size != trials.size or sightings.any(it => it.is_empty()) {
+    panic("a trial wasn't shown")
+  }
+
+  sightings
+}

@@ -1,0 +1,48 @@
+// Tries every mix of units and separators in each color function. With no merges, Chromium has to
+// paint the new stylesheet as it did the old, whether it takes the value for a color or drops it.
+import /site/src/css/sheet { Sheet }
+import /site/src/palette/choices { Choices }
+import /site/src/palette/conversion { convert }
+import ./browser { Trial }
+
+const openings = [
+  "rgb(", "RGBA(", "hsl(", "hsla(", "hwb(", "lab(", "lch(", "oklab(", "oklch(", "color(srgb ",
+  "color(display-p3 ",
+]
+
+// No channel here comes out halfway between two bytes, where either of them would be right.
+fn values() -> List<Text> {
+  var all = List<Text>()
+  for gap in [" ", ", "] {
+    var texts = openings.map(it => Text(it))
+    texts = followed_by(texts, ["44", "44%", "44deg", "none"])
+    texts = followed_by(texts, ["{gap}21", "{gap}21%", "{gap}.07"])
+    texts = followed_by(texts, ["{gap}34", "{gap}34%", "{gap}none"])
+    all.append(followed_by(texts, [")", ", .6)", " / 60%)", " .6)"]))
+  }
+
+  all
+}
+
+fn followed_by(starts: [Text], endings: List<Text>) -> List<Text> {
+  starts.flat_map(start => endings.map(ending => start + ending))
+}
+
+fn main() -> u8 {
+  trials = values().map(value => {
+    source = ".a \{ color: #fedcba; color: {value} }"
+    Trial { after: convert(Sheet(source), Choices { tolerance: 0.0 }, Map()).css, before: source }
+  })
+
+  var failures = 0
+  for i, sightings in browser.show(trials) {
+    for it in sightings {
+      if it.before == it.after { continue }
+      Console.print("{trials[i].before} was {it.before.label()}, and is now {it.after.label()}")
+      failures += 1
+    }
+  }
+
+  Console.print("{trials.size} values were tried, and {failures} changed.")
+  if failures == 0 { 0 } else { 1 }
+}
