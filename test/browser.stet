@@ -11,6 +11,8 @@ pub Trial is Json
 pub data Painted { text: Color?, backgrounds: List<Color> }
 pub Painted is Json
 
+pub fn Painted.is_pair(self) -> Bool { @text is not none and not @backgrounds.is_empty() }
+
 pub fn Painted.label(self) -> Text {
   "{@text.map(color => "{color}") else "no color"} on {@backgrounds.map(color => "{color}").join(" ")}"
 }
