@@ -10,6 +10,16 @@ import ./drawn { Family }
 
 const sheets_per_family = 500
 
+const conditions: List<Text> = [
+  "¶",
+  "¶",
+  `@media (min-width: 200px) { ¶ }`,
+  `@media (min-height: 200px) { ¶ }`,
+  `@media (min-width: 200px) { @media (min-height: 200px) { ¶ } }`,
+]
+
+const longhands: List<Text> = ["color: §", "background-color: §"]
+
 const plain: List<Text> = ["color: §", "color: §", "background: §", "background-color: §"]
 
 const varied: List<Text> = [
@@ -29,6 +39,15 @@ type Standard = protected | measured | exact
 
 const families: List<(Family, Standard)> = [
   (Family { name: "several rules", paints: plain + varied }, :measured),
+  (
+    Family { name: "conditions", wrappers: conditions, paints: longhands, most_in_a_rule: 1 },
+    :exact,
+  ),
+  (Family { name: "shorthands", wrappers: conditions, paints: plain + varied }, :measured),
+  (
+    Family { name: "the page", wrappers: conditions, painters: [".a", "body"], paints: plain },
+    :measured,
+  ),
 ]
 
 // What's wrong with the pairs that were found in one stylesheet.
@@ -45,8 +64,10 @@ fn pair_faults(sheet: Sheet, sightings: [Sighting], standard: Standard) -> List<
     }
   }
 
-  for (text, background) in measured {
-    if standard is :exact and not painted.has((text, background)) {
+  for pair in sheet.pairs.measured {
+    (text, background) = (pair.text.color, pair.background.color)
+    is_shown = pair.places().any(place => place.starts_with(".a"))
+    if standard is :exact and is_shown and not painted.has((text, background)) {
       faults.push("{text} on {background} was found, but is never painted.")
     }
   }

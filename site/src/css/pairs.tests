@@ -71,10 +71,35 @@ expect pairs(`a { --a: var(--b); --b: var(--a); color: var(--a); background: #ee
 test "a pair is found across spellings of its selector, and across conditions" {
   expect pairs(`a>b { color: #111 } a  > b { background: #eee }`) == ["#111111 on #eeeeee: a > b"]
   expect pairs(`@media (wide) { a { color: #111 } } @media (tall) { a { background: #eee } }`)
-    == ["#111111 on #eeeeee: a @media (wide)"]
+    == ["#111111 on #eeeeee: a @media (wide) @media (tall)"]
 }
 
 test "an opacity variable in every rule doesn't make each rule a theme of the others" {
   rules = List.filled_by(600, i => ".t{i} \{ --opacity: 1; color: rgb(1 2 3 / var(--opacity)) }")
   expect pairs(rules.join("")) == []
+}
+
+test "a condition doesn't help a declaration to win" {
+  expect pairs(`a { color: #111 !important } @media print { a { color: #222; background: #eee } }`)
+    .has("#111111 on #eeeeee: a @media print")
+  expect pairs(`@media print { a { color: #222; background: #eee } } a { color: #111 }`)
+    .has("#111111 on #eeeeee: a @media print")
+}
+
+test "two variables that change under two conditions make four pairs" {
+  source = `:root { --a: #111; --b: #eee } @media A { :root { --a: #222 } } @media B { :root { --b: #ddd } } p { color: var(--a); background: var(--b) }`
+  expect pairs(source) == [
+    "#111111 on #eeeeee: p",
+    "#222222 on #eeeeee: p @media A",
+    "#111111 on #dddddd: p @media B",
+    "#222222 on #dddddd: p @media A @media B",
+  ]
+}
+
+test "if there are too many mixes of conditions to try, every color that they might paint is kept" {
+  rules = List.filled_by(30, i => "@media (m{i}) \{ a \{ --v{i}: rgb({i} 0 0) } }")
+  stops = List.filled_by(30, i => "var(--v{i}, #eee)").join(", ")
+  source = "a \{ color: #111; fill: #abc; background: linear-gradient({stops}) } {rules.join("")}"
+  kept = find_pairs(read_styles(tokenize(source), source)).unmeasured
+  expect kept.map(it => "{it.place}: {it.colors.size}") == ["a: 32"]
 }

@@ -1,19 +1,22 @@
 // Reads a stylesheet's structure: which declarations there are, and what each applies to.
+import ./situations { Condition }
 import ./tokens { Token, joined, split_at_commas }
 
 // One selector, under conditions such as "@media print". Nested selectors are written out in full.
-pub data Scope { selector: Text, conditions: Text = "" }
+pub data Scope { selector: Text, conditions: List<Condition> = [] }
 
 pub data Declaration { property: Text, value: [Token], is_important: Bool }
 
 // A block such as @font-face or @property has no scopes.
 pub data Rule { scopes: List<Scope>, declarations: List<Declaration> }
 
-pub fn Scope.label(self) -> Text { "{@selector} {@conditions}".trim() }
+pub fn Scope.label(self) -> Text {
+  @selector + @conditions.map(condition => " {condition.label()}").join("")
+}
 
 pub fn is_variable(property: Str) -> Bool { property.starts_with("--") }
 
-type Block { selectors: List<Text> = [], conditions: Text = "" }
+type Block { selectors: List<Text> = [], conditions: List<Condition> = [] }
 
 // Declarations that follow a nested block become a rule of their own, to keep the source's order.
 pub fn read_rules(tokens: [Token]) -> List<Rule> {
@@ -80,7 +83,7 @@ fn Block.nested(self, prelude: [Token]) -> Block {
   heading = joined(prelude)
   if heading.lower_ascii().starts_with("@layer") { return self }
   if heading.starts_with("@") {
-    return Block { ..self, conditions: "{@conditions} {heading}".trim() }
+    return Block { ..self, conditions: @conditions + [Condition.at_rule(heading)] }
   }
 
   own = split_at_commas(prelude).map(selector_text)
