@@ -18,6 +18,16 @@ const conditions: List<Text> = [
   `@media (min-width: 200px) { @media (min-height: 200px) { ¶ } }`,
 ]
 
+const layers: List<Text> = [
+  `@layer one { ¶ }`,
+  `@layer two { ¶ }`,
+  `@layer one.inner { ¶ }`,
+  `@layer one { @layer inner { ¶ } }`,
+  `@layer { ¶ }`,
+  `@layer two, one; ¶`,
+  `@layer two { @media (min-width: 200px) { ¶ } }`,
+]
+
 const longhands: List<Text> = ["color: §", "background-color: §"]
 
 const plain: List<Text> = ["color: §", "color: §", "background: §", "background-color: §"]
@@ -47,6 +57,10 @@ const families: List<(Family, Standard)> = [
   (
     Family { name: "the page", wrappers: conditions, painters: [".a", "body"], paints: plain },
     :measured,
+  ),
+  (
+    Family { name: "layers", wrappers: conditions + layers, paints: longhands, most_in_a_rule: 1 },
+    :exact,
   ),
 ]
 

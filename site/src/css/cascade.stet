@@ -17,7 +17,7 @@ pub fn Paint.is_unset(self) -> Bool { @is_known and @inks.is_empty() }
 // One declaration's bid to set a property. Of those whose conditions hold, the highest rank wins.
 type Bid { terms: List<Term>, conditions: List<Condition>, rank: Rank }
 
-type Rank { is_important: Bool, position: Int }
+type Rank { is_important: Bool, layer: List<Int>, position: Int }
 Rank is Ordered
 
 pub type Cascade {
@@ -39,7 +39,12 @@ pub fn Cascade.new(styles: [Style]) -> Cascade {
   for style in styles {
     for setting in style.settings {
       position += 1
-      rank = Rank { is_important: setting.is_important, position }
+      rank = Rank {
+        is_important: setting.is_important,
+        layer: style.layer.rank(setting.is_important),
+        position,
+      }
+
       for scope in style.scopes { cascade.add(scope, setting, rank) }
     }
   }

@@ -103,3 +103,13 @@ test "if there are too many mixes of conditions to try, every color that they mi
   kept = find_pairs(read_styles(tokenize(source), source)).unmeasured
   expect kept.map(it => "{it.place}: {it.colors.size}") == ["a: 32"]
 }
+
+test "layers decide which declaration wins" {
+  source = each(
+    `a { color: #111 } @layer x { a { color: #222 } }`,
+    `@layer x { a { color: #111 !important } } a { color: #222 !important }`,
+    `@layer y, x; @layer x { a { color: #111 } } @layer y { a { color: #222 } }`,
+    `@import "y" layer(y); @layer x { a { color: #111 } } @layer y { a { color: #222 } }`,
+  )
+  expect pairs(source + ` a { background: #eee }`) == ["#111111 on #eeeeee: a"]
+}

@@ -1,4 +1,5 @@
 // Reads a stylesheet's structure: which declarations there are, and what each applies to.
+import ./layers { Layer, Layers }
 import ./situations { Condition }
 import ./tokens { Token, joined, split_at_commas }
 
@@ -8,7 +9,7 @@ pub data Scope { selector: Text, conditions: List<Condition> = [] }
 pub data Declaration { property: Text, value: [Token], is_important: Bool }
 
 // A block such as @font-face or @property has no scopes.
-pub data Rule { scopes: List<Scope>, declarations: List<Declaration> }
+pub data Rule { scopes: List<Scope>, layer: Layer, declarations: List<Declaration> }
 
 pub fn Scope.label(self) -> Text {
   @selector + @conditions.map(condition => " {condition.label()}").join("")
@@ -16,12 +17,12 @@ pub fn Scope.label(self) -> Text {
 
 pub fn is_variable(property: Str) -> Bool { property.starts_with("--") }
 
-type Block { selectors: List<Text> = [], conditions: List<Condition> = [] }
+type Block { selectors: List<Text> = [], conditions: List<Condition> = [], layer: Layer = Layer {} }
 
 // Declarations that follow a nested block become a rule of their own, to keep the source's order.
 pub fn read_rules(tokens: [Token]) -> List<Rule> {
   var rules = List<Rule>(), declarations = List<Declaration>()
-  var block = Block {}, outer = List<Block>(), start = 0
+  var block = Block {}, outer = List<Block>(), layers = Layers(), start = 0
   while start <= tokens.size {
     end = statement_end(tokens, start)
     (statement, ending) = (tokens[start..end], tokens.get(end)?.text else "}")
@@ -32,11 +33,16 @@ pub fn read_rules(tokens: [Token]) -> List<Rule> {
     }
 
     if ending != ";" and not declarations.is_empty() {
-      rules.push(Rule { scopes: block.scopes(), declarations: replace(edit declarations, []) })
+      rules.push(Rule {
+        scopes: block.scopes(),
+        layer: copy block.layer,
+        declarations: replace(edit declarations, []),
+      })
     }
 
+    named = layer_names(statement).map(name => layers.enter(block.layer, name))
     if ending == `{` {
-      inner = block.nested(statement)
+      inner = if named is [layer] { Block { ..copy block, layer } } else { block.nested(statement) }
       outer.push(replace(edit block, inner))
     }
 
@@ -72,6 +78,18 @@ fn read_declaration(statement: [Token]) -> Declaration? {
   }
 }
 
+// The layers that are named by `@layer a, b` or by `@import "x" layer(a)`.
+fn layer_names(statement: [Token]) -> List<Text> {
+  first = statement.first() else return []
+  if first.text.equals_no_case_ascii("@layer") {
+    return split_at_commas(statement[1..]).map(joined)
+  }
+
+  if not first.text.equals_no_case_ascii("@import") { return [] }
+  at = statement.find_where(token => token.text.equals_no_case_ascii("layer(")) else return []
+  [joined(statement[at + 1..]).cut(')').0.trim()]
+}
+
 fn Block.scopes(self) -> List<Scope> {
   @selectors.map(selector => Scope { selector, conditions: @conditions })
 }
@@ -81,7 +99,6 @@ const max_selectors = 1000
 
 fn Block.nested(self, prelude: [Token]) -> Block {
   heading = joined(prelude)
-  if heading.lower_ascii().starts_with("@layer") { return self }
   if heading.starts_with("@") {
     return Block { ..self, conditions: @conditions + [Condition.at_rule(heading)] }
   }

@@ -1,11 +1,12 @@
 // A stylesheet's rules with their values read, which takes knowing how its variables are used.
+import ./layers { Layer }
 import ./rules { Declaration, Scope, is_variable, read_rules }
 import ./tokens { Token }
 import ./values { Context, Reason, Term, call_end, is_faithful, read_value }
 
 pub data Setting { property: Text, terms: List<Term>, is_important: Bool }
 
-pub data Style { scopes: List<Scope>, settings: List<Setting> }
+pub data Style { scopes: List<Scope>, layer: Layer, settings: List<Setting> }
 
 const color_properties = [
   "color", "background", "border", "outline", "shadow", "stroke", "filter", "mask", "image",
@@ -44,7 +45,7 @@ pub fn read_styles(tokens: [Token], source: Str) -> List<Style> {
       is_important: declaration.is_important,
     })
 
-    Style { scopes: rule.scopes, settings }
+    Style { scopes: rule.scopes, layer: rule.layer, settings }
   })
 }
 
