@@ -43,6 +43,20 @@ const varied: List<Text> = [
   "background-color: transparent",
 ]
 
+const dropped: List<Text> = [
+  `color: § \9`,
+  "color: #12345",
+  "color: none",
+  "color: § §",
+  "color: § !ie",
+  "background: § top: 0",
+  "background-color:",
+  "color: rgb(5%, 0, 0)",
+  "background: -o-linear-gradient(§, §)",
+  "background: witesmoke",
+  "background-color: none",
+]
+
 // Every pair that's painted has to be `protected`, by being measured or by keeping its colors.
 // Some families ask that it's `measured`, and some also that it's `exact`: no other pair is found.
 type Standard = protected | measured | exact
@@ -62,6 +76,7 @@ const families: List<(Family, Standard)> = [
     Family { name: "layers", wrappers: conditions + layers, paints: longhands, most_in_a_rule: 1 },
     :exact,
   ),
+  (Family { name: "dropped values", paints: plain + plain + dropped }, :measured),
 ]
 
 // What's wrong with the pairs that were found in one stylesheet.

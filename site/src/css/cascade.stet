@@ -62,7 +62,9 @@ fn Cascade.add(edit self, scope: Scope, setting: Setting, rank: Rank) {
     if not is_paint and not is_variable(property) { continue }
     edit bids = @bids.get_or_insert(scope.selector, Map()).get_or_insert(property, [])
     at = bids.partition_point(bid => bid.rank < rank)
-    bids.insert(at, Bid { terms: setting.terms, conditions: scope.conditions, rank })
+    var conditions = scope.conditions
+    if setting.may_be_dropped { conditions.push(:understood(rank.position)) }
+    bids.insert(at, Bid { terms: setting.terms, conditions, rank })
   }
 }
 

@@ -113,3 +113,9 @@ test "layers decide which declaration wins" {
   )
   expect pairs(source + ` a { background: #eee }`) == ["#111111 on #eeeeee: a"]
 }
+
+test "a declaration that a browser drops doesn't hide the one before it" {
+  value = each(`#222 \9`, "#22", "none", "#222 !ie", "#222 top: 0", "rgb(5%, 0, 0)")
+  expect pairs("a \{ color: #111 } a \{ color: {value} } a \{ background: #eee }")
+    .has("#111111 on #eeeeee: a")
+}

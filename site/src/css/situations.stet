@@ -4,13 +4,19 @@
 // another situation, where those hold along with all that had been relied on up to then. That
 // reaches every outcome, since the same declarations win when only their own conditions hold.
 
-pub type Condition = at_rule(Text) | dark
+// `understood` holds if the browser doesn't drop the declaration at that position.
+pub type Condition = at_rule(Text) | dark | understood(position: Int)
 
-pub fn Condition.label(self) -> Text {
+pub fn Condition.label(self) -> Text? {
   match self {
     :at_rule(heading) => heading
     :dark => "(dark)"
+    :understood(_) => none
   }
+}
+
+fn Condition.sort_key(self) -> (Int, Text) {
+  (if self is :understood(position) { position } else { 0 }, @label() else "")
 }
 
 pub type Situation {
@@ -41,7 +47,7 @@ pub fn try_each_situation(draw: fn(edit Situation)) -> Bool {
     if tried == most_situations { return false }
     var situation = Situation { holding: found.key_at(tried) }
     draw(edit situation)
-    for _, holding in situation.alternatives { found.put(holding.sorted_by(it => it.label())) }
+    for _, holding in situation.alternatives { found.put(holding.sorted_by(it => it.sort_key())) }
     tried += 1
   }
 

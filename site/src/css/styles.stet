@@ -1,10 +1,10 @@
 // A stylesheet's rules with their values read, which takes knowing how its variables are used.
 import ./layers { Layer }
-import ./rules { Declaration, Scope, is_variable, read_rules }
+import ./rules { Declaration, Rule, Scope, is_variable, read_rules }
 import ./tokens { Token }
-import ./values { Context, Reason, Term, call_end, is_faithful, read_value }
+import ./values { Context, Reason, Term, call_end, colors_in, is_faithful, read_value }
 
-pub data Setting { property: Text, terms: List<Term>, is_important: Bool }
+pub data Setting { property: Text, terms: List<Term>, is_important: Bool, may_be_dropped: Bool }
 
 pub data Style { scopes: List<Scope>, layer: Layer, settings: List<Setting> }
 
@@ -33,20 +33,44 @@ pub fn read_styles(tokens: [Token], source: Str) -> List<Style> {
     queried: feeding(declarations, queried_in(tokens)),
   }
 
-  rules.map(rule => {
-    kept_for = if rule.scopes.is_empty() { some(Reason.descriptor) } else { none }
-    settings = rule.declarations.map(declaration => Setting {
-      property: declaration.property,
-      terms: read_value(declaration.value, Context {
-        source,
-        has_names: uses.has_names(declaration),
-        kept_for: if uses.queried.has(declaration.property) { :queried } else { kept_for },
-      }),
-      is_important: declaration.is_important,
-    })
-
-    Style { scopes: rule.scopes, layer: rule.layer, settings }
+  rules.map(rule => Style {
+    scopes: rule.scopes,
+    layer: rule.layer,
+    settings: rule.declarations.map(declaration => read_setting(declaration, Context {
+      source,
+      has_names: uses.has_names(declaration),
+      kept_for: reason_to_keep(declaration, rule, uses),
+    })),
   })
+}
+
+fn reason_to_keep(declaration: Declaration, rule: Rule, uses: VariableUses) -> Reason? {
+  if rule.scopes.is_empty() { return :descriptor }
+  if declaration.is_malformed() { return :malformed }
+  if uses.queried.has(declaration.property) { :queried } else { none }
+}
+
+fn read_setting(declaration: Declaration, context: Context) -> Setting {
+  terms = read_value(declaration.value, context)
+  Setting {
+    property: declaration.property,
+    is_important: declaration.is_important,
+    may_be_dropped: may_be_dropped(declaration.property, terms),
+    terms,
+  }
+}
+
+// Whether some browser might not understand a text color or a background, and use an earlier one.
+fn may_be_dropped(property: Str, terms: [Term]) -> Bool {
+  if is_variable(property) { return false }
+  if terms is [:keyword(word)] {
+    is_reset = word is "none" and property is "background" | "background-image"
+    return not is_reset and word is not "inherit" | "unset" | "transparent" | "currentcolor"
+  }
+
+  terms.all(term => term is :keyword(_))
+    or terms.any(term => term is :calculated(_))
+    or colors_in(terms).any(found => found.kept_for is not none)
 }
 
 type VariableUses { as_color: Set<Text>, otherwise: Set<Text>, queried: Set<Text> }

@@ -29,6 +29,7 @@ test "colors are found inside other functions" {
   expect found("background: linear-gradient(tan 5%, var(--x, #123))")
     == ["tan #d2b48c", "#123 #112233"]
   expect found("color: color-mix(in srgb, red, light-dark(#fff, #000))").size == 3
+  expect found("color: var(--light, #123) var(--dark, #456)") == ["#123 #112233", "#456 #445566"]
 }
 
 test "things that only look like colors are passed over" {
@@ -52,6 +53,8 @@ test "a color is kept where a variable would change what it does" {
   expect found(`color: #123 \9`) == ["#123 #112233 legacy"]
   expect found("filter: progid:DX.gradient(startColorstr=#123)") == ["#123 #112233 legacy"]
   expect found_in(`@property --a { initial-value: #123 }`) == ["#123 #112233 descriptor"]
+  expect found(each("color: #123 important", "fill: #123 !ie", "fill: #123 top: 0"))
+    == ["#123 #112233 malformed"]
   expect found(`--a: #123; @container style(--a: #123) { top: 0 }`) == ["#123 #112233 queried"]
 }
 

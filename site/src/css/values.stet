@@ -9,6 +9,7 @@ import ./tokens { Token, split_at_commas }
 pub table Reason | explanation: Str {
   wide_gamut     | "It may be more vivid than a hex code can hold."
   legacy         | "Browsers skip this old syntax. With a variable in it, they'd lose its fallback too."
+  malformed      | "Browsers skip this declaration, which may lack a semicolon. With a variable in it, they wouldn't."
   descriptor     | "Variables don't work in this kind of block."
   queried        | "A style query compares its variable's text, and would no longer match."
 }
