@@ -57,6 +57,29 @@ const dropped: List<Text> = [
   "background-color: none",
 ]
 
+const by_variable: List<Text> = [
+  "color: §",
+  "color: var(¤)",
+  "color: var(¤, §)",
+  "color: var(¤, var(¤, §))",
+  "background: §",
+  "background: var(¤)",
+  "background-color: var(¤, §)",
+  "background-image: linear-gradient(var(¤, §), var(¤, §))",
+]
+
+const definitions: List<Text> = [
+  "¤: §",
+  "¤: §",
+  "¤: §",
+  "¤: §",
+  "¤: light-dark(§, §)",
+  "¤: var(¤)",
+  "¤: var(¤, §)",
+  "¤: initial",
+  "¤: inherit",
+]
+
 // Every pair that's painted has to be `protected`, by being measured or by keeping its colors.
 // Some families ask that it's `measured`, and some also that it's `exact`: no other pair is found.
 type Standard = protected | measured | exact
@@ -77,6 +100,36 @@ const families: List<(Family, Standard)> = [
     :exact,
   ),
   (Family { name: "dropped values", paints: plain + plain + dropped }, :measured),
+  (
+    Family {
+      name: "variables",
+      wrappers: conditions,
+      paints: by_variable,
+      definers: [".a", "body", "html", ":root"],
+      definitions,
+    },
+    :protected,
+  ),
+  (
+    Family {
+      name: "themes",
+      wrappers: conditions,
+      paints: by_variable,
+      definers: [".a", "body", ":root", ".x", ":is(html, p).y"],
+      definitions,
+    },
+    :protected,
+  ),
+  (
+    Family {
+      name: "themes with fallbacks",
+      wrappers: conditions + layers,
+      paints: ["color: var(¤, §)", "background: var(¤, §)"],
+      definers: [".a", ":root", ".x", ".y"],
+      definitions: ["¤: §"],
+    },
+    :measured,
+  ),
 ]
 
 // What's wrong with the pairs that were found in one stylesheet.

@@ -1,29 +1,23 @@
-// Works out which colors a value paints. There's no HTML to go by, so the selectors are the guide.
+// Works out which of the declarations for a selector wins, as a browser would.
 import colors { Color }
 import ./rules { Scope, is_variable }
+import ./selectors { specificity }
 import ./situations { Condition, Situation }
 import ./styles { Setting, Style }
 import ./values { Term }
 
-// A fixed ink stays as it's written, even if the same color is merged elsewhere.
-pub data Ink { color: Color, is_fixed: Bool = false }
-
-// A value paints several inks if it's a gradient. If it isn't `is_known`, its inks are only what
-// goes into it, as for `color-mix`.
-pub data Paint { inks: List<Ink> = [], is_known: Bool = true }
-
-pub fn Paint.is_unset(self) -> Bool { @is_known and @inks.is_empty() }
-
 // One declaration's bid to set a property. Of those whose conditions hold, the highest rank wins.
 type Bid { terms: List<Term>, conditions: List<Condition>, rank: Rank }
 
-type Rank { is_important: Bool, layer: List<Int>, position: Int }
+// Only variables are compared across selectors, so only they need a specificity.
+type Rank { is_important: Bool, layer: List<Int>, specificity: Int = 0, position: Int }
 Rank is Ordered
 
 pub type Cascade {
   // By selector, and then by property, with the highest rank last.
   bids: Map<Text, Map<Text, List<Bid>>> = Map(),
   definers: Map<Text, Set<Text>> = Map(),
+  variable_setters: Set<Text> = Set(),
 }
 
 pub const text_properties = ["color"]
@@ -45,16 +39,20 @@ pub fn Cascade.new(styles: [Style]) -> Cascade {
         position,
       }
 
-      for scope in style.scopes { cascade.add(scope, setting, rank) }
+      for scope in style.scopes { cascade.add(scope, setting, copy rank) }
     }
   }
 
   cascade
 }
 
-fn Cascade.add(edit self, scope: Scope, setting: Setting, rank: Rank) {
-  if is_variable(setting.property) and not is_number(setting.terms) {
-    @definers.get_or_insert(setting.property, Set()).add(scope.selector)
+fn Cascade.add(edit self, scope: Scope, setting: Setting, take rank: Rank) {
+  if is_variable(setting.property) {
+    rank.specificity = specificity(scope.selector)
+    @variable_setters.add(scope.selector)
+    if not is_number(setting.terms) {
+      @definers.get_or_insert(setting.property, Set()).add(scope.selector)
+    }
   }
 
   for property in longhands(setting.property) {
@@ -75,6 +73,14 @@ fn is_number(terms: [Term]) -> Bool {
 
 pub fn Cascade.selectors_defining(self, variable: Str) -> List<Text> {
   @definers.get(variable)?.keys() else []
+}
+
+pub fn Cascade.sets_variables(self, selector: Str) -> Bool { @variable_setters.has(selector) }
+
+// A guess at a variable that no nearby selector defines: its first definition, if there is one.
+pub fn Cascade.stand_in(self, variable: Str) -> List<Term> {
+  definers = @definers.get(variable) else return [:calculated([])]
+  @bids_for(definers.key_at(0), variable)[0].terms
 }
 
 fn Cascade.bids_for(self, selector: Str, property: Str) -> [Bid] {
@@ -100,7 +106,19 @@ pub fn Cascade.winners(
   terms
 }
 
-fn Cascade.winner(self, selector: Str, property: Str, edit situation: Situation) -> Bid? {
+// The value that a variable is given on an element that all these selectors style.
+pub fn Cascade.variable(
+  self,
+  selectors: [Text],
+  name: Str,
+  edit situation: Situation,
+) -> List<Term>? {
+  selectors
+    .filter_map(selector => @winner(selector, name, edit situation))
+    .max_by(bid => bid.rank)?.terms
+}
+
+fn Cascade.winner(self, selector: Str, property: Str, edit situation: Situation) -> read Bid? {
   for bid in reverse @bids_for(selector, property) {
     if situation.meets(bid.conditions) { return bid }
   }
@@ -131,78 +149,4 @@ pub fn Cascade.possible_colors(self, selectors: [Text]) -> List<Color> {
 
 fn Cascade.all_terms(self, selectors: [Text], property: Str) -> List<Term> {
   selectors.flat_map(selector => @bids_for(selector, property).flat_map(bid => bid.terms))
-}
-
-const unset_words = ["inherit", "unset", "currentcolor", "transparent", "none", "0"]
-
-// `path` is where to look for variables. Each is followed just once, so a cycle does no harm.
-pub fn Cascade.paint(
-  self,
-  terms: [Term],
-  path: [Text],
-  edit situation: Situation,
-  edit variables: Set<Text>,
-) -> Paint {
-  var followed = Set<Text>()
-  var paint = Paint {}, waiting: List<Term> = terms.reversed(), has_more = false
-  while waiting.pop() is some(term) {
-    match term {
-      :color(found) =>
-        paint.inks.push(Ink { color: found.color, is_fixed: found.kept_for is not none })
-      :light_dark(light, dark) =>
-        waiting.extend(if situation.meets([:dark]) { dark } else { light })
-      :image => has_more = true
-      :keyword(word) => has_more = has_more or not unset_words.has(word)
-      :calculated(inputs) => {
-        paint.is_known = false
-        waiting.extend(inputs)
-      }
-      :variable(name, fallback) => {
-        if not followed.add(name) { continue }
-        variables.add(name)
-        waiting.append(@substitute(name, fallback, path, edit situation).reversed())
-      }
-    }
-  }
-
-  // A picture or a system color paints something, though there's no telling what.
-  if has_more and paint.inks.is_empty() { paint.is_known = false }
-  paint
-}
-
-fn Cascade.substitute(
-  self,
-  variable: Str,
-  fallback: [Term],
-  path: [Text],
-  edit situation: Situation,
-) -> List<Term> {
-  for selector in path {
-    if @winner(selector, variable, edit situation) is some(bid) { return bid.terms }
-  }
-
-  if not fallback.is_empty() { return fallback }
-  elsewhere = @definers.get(variable) else return [:calculated([])]
-  @bids_for(elsewhere.key_at(0), variable)[0].terms
-}
-
-pub const page_selectors = ["body", "html", ":root", ":host"]
-
-// A selector, and then those that it likely inherits from, nearest first. For
-// ".card-title a:hover", those are ".card-title a", ".card-title", ".card" and the page.
-pub fn lineage(selector: Str) -> List<Text> {
-  var selectors: List<Text> = [selector]
-  for end in reverse 1..selector.size {
-    if is_joint(selector, end) { selectors.push(selector[..end]) }
-  }
-
-  selectors + page_selectors.map(it => Text(it))
-}
-
-const joints = ascii_set(" >:.[#-_")
-
-fn is_joint(selector: Str, at: Int) -> Bool {
-  if not joints.has(selector[at]) or joints.has(selector[at - 1]) { return false }
-  is_sibling = selector[at..].trim_start().get(0) is some('+' | '~')
-  not is_sibling
 }

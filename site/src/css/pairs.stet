@@ -1,10 +1,10 @@
 // Finds which text colors stand on which backgrounds.
 import colors { Color }
 import ../color/distance { is_opaque }
-import ./cascade {
-  Cascade, Ink, Paint, background_properties, lineage, longhands, page_selectors, text_properties,
-}
+import ./cascade { Cascade, background_properties, longhands, text_properties }
+import ./paint { Ancestry, Ink, Paint }
 import ./rules { Scope }
+import ./selectors { lineage, page_selectors }
 import ./situations { Condition, Situation, try_each_situation }
 import ./styles { Style }
 import ./values { Term }
@@ -59,7 +59,7 @@ fn terms_of(style: Style, properties: [Str]) -> List<Term> {
 type Own { text: List<Term> = [], background: List<Term> = [], conditions: List<Condition> = [] }
 
 // Where a selector's colors may come from, and where its variables may.
-type Scene { lineage: [Text], path: List<Text> }
+type Scene { lineage: [Text], ancestry: Ancestry }
 
 // Half of a pair, and the selector that it came from.
 type Side { paint: Paint, selector: Text }
@@ -77,13 +77,14 @@ type Visit { variables: Set<Text> = Set(), outcomes: Set<(Side, Side)> = Set() }
 fn Finder.visit(edit self, selector: Str, own: Own) {
   selectors = lineage(selector)
   var visit = Visit {}
-  @explore(selector, own, Scene { lineage: selectors, path: selectors }, edit visit)
+  ancestry = Ancestry(@cascade, selectors)
+  @explore(selector, own, Scene { lineage: selectors, ancestry }, edit visit)
 
-  nearby = selectors.filter(it => not page_selectors.has(it))
   for theme in Set.of(visit.variables.keys().flat_map(it => @cascade.selectors_defining(it))) {
-    if theme == selector { continue }
-    path = [theme] + nearby + lineage(theme)
-    @explore("{selector} with {theme}", own, Scene { lineage: selectors, path }, edit visit)
+    name = if theme == selector { copy theme } else { "{selector} with {theme}" }
+    for placed in take ancestry.placements(@cascade, theme) {
+      @explore(name, own, Scene { lineage: selectors, ancestry: placed }, edit visit)
+    }
   }
 }
 
@@ -119,7 +120,9 @@ fn Finder.side(
     }
 
     if terms.is_empty() { continue }
-    paint = @cascade.paint(terms, scene.path, edit situation, edit visit.variables)
+    is_page = at > 0 and page_selectors.has(selector)
+    start = if is_page { scene.ancestry.page_start(edit situation) } else { 0 }
+    paint = scene.ancestry.paint(@cascade, terms, start, edit situation, edit visit.variables)
     if not paint.is_unset() { return Side { paint, selector } }
   }
 

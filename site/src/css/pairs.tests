@@ -40,7 +40,13 @@ test "the missing half comes from the nearest likely ancestor" {
 
 test "each theme's variables make their own pair" {
   source = `:root { --a: #111; --b: #eee; --c: var(--b) } .dark { --a: #ddd; --b: #222 } p { color: var(--a); background: var(--c) }`
-  expect pairs(source) == ["#111111 on #eeeeee: p", "#dddddd on #222222: p with .dark"]
+
+  // --c changes only if .dark is on the root, and it may be further in.
+  expect pairs(source) == [
+    "#111111 on #eeeeee: p",
+    "#dddddd on #eeeeee: p with .dark",
+    "#dddddd on #222222: p with .dark",
+  ]
   expect pairs(
     `p { --b: transparent; color: var(--a, #111); background: var(--b) } .on { --b: #eee }`
   ) == ["#111111 on #eeeeee: p with .on"]
@@ -118,4 +124,37 @@ test "a declaration that a browser drops doesn't hide the one before it" {
   value = each(`#222 \9`, "#22", "none", "#222 !ie", "#222 top: 0", "rgb(5%, 0, 0)")
   expect pairs("a \{ color: #111 } a \{ color: {value} } a \{ background: #eee }")
     .has("#111111 on #eeeeee: a")
+}
+
+test "a variable is worked out where it's defined, and not where it's used" {
+  source = `:root { --a: #111; --text: var(--a); --b: #ddd } p { --a: #222; --b: #eee; color: var(--text); background: var(--b) }`
+  expect pairs(source)[0] == "#111111 on #eeeeee: p"
+}
+
+test "a variable that's reset, or that's in a cycle, gives way to its fallback" {
+  value = each("initial", "var(--a)")
+  expect pairs("p \{ --a: {value}; color: var(--a, #111); background: #eee }")
+    == ["#111111 on #eeeeee: p"]
+}
+
+test "a theme around an element doesn't override the element's own variable" {
+  source =
+    `.dark { --a: #ddd; --b: #222 } p { --a: #999; color: var(--a); background: var(--b, #fff) }`
+  expect pairs(source).has("#999999 on #222222: p with .dark")
+}
+
+test "a theme brings along the variables of a selector that it begins with" {
+  source = `.dark { --b: #222 } .dark nav { --a: #ddd } p { color: var(--a, #111); background: var(--b, #fff) }`
+  expect pairs(source).has("#dddddd on #222222: p with .dark nav")
+}
+
+test "the page's background is tried with a selector's variables, in case it's on the root, and without" {
+  source =
+    `:root { --b: #eee } body { background: var(--b) } .dark { --b: #222 } .dark a { color: #888 }`
+  expect pairs(source) == ["#888888 on #222222: .dark a?", "#888888 on #eeeeee: .dark a?"]
+}
+
+test "a shadow tree's variables are followed" {
+  expect pairs(`:host { --a: #111 } p { color: var(--a, #222); background: #eee }`)
+    .has("#111111 on #eeeeee: p with :host")
 }

@@ -4,14 +4,19 @@
 // another situation, where those hold along with all that had been relied on up to then. That
 // reaches every outcome, since the same declarations win when only their own conditions hold.
 
-// `understood` holds if the browser doesn't drop the declaration at that position.
-pub type Condition = at_rule(Text) | dark | understood(position: Int)
+pub type Condition =
+  | at_rule(Text)
+  | dark
+  // The browser doesn't drop the declaration at this position.
+  | understood(position: Int)
+  // The selectors that set variables are inside the body, and not on it or on the root.
+  | inside_body
 
 pub fn Condition.label(self) -> Text? {
   match self {
     :at_rule(heading) => heading
     :dark => "(dark)"
-    :understood(_) => none
+    :understood(_) | :inside_body => none
   }
 }
 

@@ -1,4 +1,4 @@
-import ../css/cascade { Ink }
+import ../css/paint { Ink }
 import ../css/pairs { Pair }
 import ../helpers { color }
 import ./merges { Locks }

@@ -4,7 +4,7 @@ import colors { Color }
 import ../color/change { hue_shift }
 import ../color/contrast { contrast }
 import ../color/distance { distance, is_opaque }
-import ../css/cascade { Ink }
+import ../css/paint { Ink }
 import ../css/pairs { Pair }
 import ./names { Name }
 

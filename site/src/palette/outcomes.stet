@@ -1,7 +1,7 @@
 // What the merges did to each pair's contrast. It's measured afresh, and not taken on trust.
 import colors { Color }
 import ../color/contrast { contrast }
-import ../css/cascade { Ink }
+import ../css/paint { Ink }
 import ../css/pairs { Pair }
 import ./conversion { Conversion }
 import ./merges { after }

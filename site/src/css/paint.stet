@@ -1,0 +1,153 @@
+// Works out which colors a value paints. There's no HTML to go by, so the selectors are the guide.
+import colors { Color }
+import ./cascade { Cascade }
+import ./selectors { lineage, page_selectors }
+import ./situations { Situation }
+import ./values { Term }
+
+// A fixed ink stays as it's written, even if the same color is merged elsewhere.
+pub data Ink { color: Color, is_fixed: Bool = false }
+
+// A value paints several inks if it's a gradient. If it isn't `is_known`, its inks are only what
+// goes into it, as for `color-mix`.
+pub data Paint { inks: List<Ink> = [], is_known: Bool = true }
+
+pub fn Paint.is_unset(self) -> Bool { @is_known and @inks.is_empty() }
+
+// An element and those around it, nearest first. Each is known by the selectors that style it.
+// `inner_count` of them are there for the selector itself, or for those that it begins with.
+pub type Ancestry { elements: List<List<Text>>, inner_count: Int }
+
+const root: List<Text> = ["html", ":root"]
+
+pub fn Ancestry.new(cascade: Cascade, selectors: [Text]) -> Ancestry {
+  var elements = nearby(cascade, selectors)
+  inner_count = elements.size
+  if cascade.sets_variables("body") and not root.has(selectors[0]) { elements.push(["body"]) }
+  elements.push(root)
+  Ancestry { elements, inner_count }
+}
+
+fn nearby(cascade: Cascade, selectors: [Text]) -> List<List<Text>> {
+  selectors
+    .filter(it => cascade.sets_variables(it) and not page_selectors.has(it))
+    .map(it => List.filled(1, it))
+}
+
+// Each place where the HTML could put a theme: on one of the elements, or between two of them.
+pub fn Ancestry.placements(self, cascade: Cascade, theme: Str) -> List<Ancestry> {
+  if theme == "body" or root.has(theme) { return [] }
+
+  // A theme such as ".dark .card" brings ".dark" with it, either around it or on the root.
+  brought = nearby(cascade, lineage(theme)[1..])
+  var short = copy self
+  for element in brought { short.elements[@elements.size - 1].extend(element) }
+  var long = copy short
+  for element in reverse brought { long.elements.insert(@inner_count, element) }
+
+  List.filled_by(@inner_count + 1, at => long.with_element(at, theme))
+    + List.filled_by(@inner_count + brought.size, at => long.with_selector(at, theme))
+    + List.filled_by(
+      @elements.size - @inner_count,
+      at => short.with_selector(@inner_count + at, theme),
+    )
+}
+
+fn Ancestry.with_element(take self, at: Int, selector: Str) -> Ancestry {
+  @elements.insert(at, [selector])
+  if at < @inner_count { @inner_count += 1 }
+  self
+}
+
+fn Ancestry.with_selector(take self, at: Int, selector: Str) -> Ancestry {
+  @elements[at].push(selector)
+  self
+}
+
+// The element where the page's own colors start looking for their variables.
+pub fn Ancestry.page_start(self, edit situation: Situation) -> Int {
+  if @inner_count > 0 and situation.meets([:inside_body]) { @inner_count } else { 0 }
+}
+
+// Some terms, and the element that declares them. Their variables are looked up from there.
+type Value { terms: List<Term>, element: Int }
+
+fn Ancestry.definition(
+  self,
+  cascade: Cascade,
+  variable: Str,
+  from: Int,
+  edit situation: Situation,
+) -> Value? {
+  for element in from..@elements.size {
+    terms = cascade.variable(@elements[element], variable, edit situation) else continue
+    if terms is [:keyword("initial")] { return none }
+    if terms is not [:keyword("inherit" | "unset" | "revert")] { return Value { terms, element } }
+  }
+
+  none
+}
+
+const unset_words = ["inherit", "unset", "currentcolor", "transparent", "none", "0"]
+
+// Adds the variables that it looks for to `variables`. Each definition is followed just once, so a
+// cycle does no harm.
+pub fn Ancestry.paint(
+  self,
+  cascade: Cascade,
+  terms: [Term],
+  start: Int,
+  edit situation: Situation,
+  edit variables: Set<Text>,
+) -> Paint {
+  var paint = Paint {}, has_more = false, followed = Set<(Text, Int?)>()
+  var waiting = stack(terms, start)
+
+  // A variable that's defined by way of a cycle or a missing one gives way to its fallback.
+  var fallbacks = List<(Term, Int)>(), may_be_broken = false
+
+  while waiting.pop() is some((term, element)) {
+    match term {
+      :color(found) =>
+        paint.inks.push(Ink { color: found.color, is_fixed: found.kept_for is not none })
+      :light_dark(light, dark) =>
+        waiting.append(stack(if situation.meets([:dark]) { dark } else { light }, element))
+      :image => has_more = true
+      :keyword(word) => has_more = has_more or not unset_words.has(word)
+      :calculated(inputs) => {
+        paint.is_known = false
+        waiting.append(stack(inputs.reversed(), element))
+      }
+      :variable(name, fallback) => {
+        variables.add(name)
+        if @definition(cascade, name, element, edit situation) is some(value) {
+          fallbacks.append(stack(fallback, element))
+          is_new = followed.put((copy name, value.element))
+          if is_new {
+            waiting.append(stack(value.terms, value.element))
+          } else {
+            may_be_broken = true
+          }
+        } else if fallback.is_empty() {
+          may_be_broken = true
+          if followed.put((copy name, none)) {
+            waiting.append(stack(cascade.stand_in(name), element))
+          }
+        } else {
+          waiting.append(stack(fallback, element))
+        }
+      }
+    }
+
+    if may_be_broken { waiting.append(replace(edit fallbacks, [])) }
+  }
+
+  // A picture or a system color paints something, though there's no telling what.
+  if has_more and paint.inks.is_empty() { paint.is_known = false }
+  paint
+}
+
+// The first term comes last, to be popped first.
+fn stack(terms: [Term], element: Int) -> List<(Term, Int)> {
+  List.filled_by(terms.size, i => (terms[terms.size - 1 - i], element))
+}

@@ -1,0 +1,56 @@
+// What a selector's text says about the elements that it styles.
+import ./tokens { Token, split_at_commas, tokenize }
+import ./values { call_end }
+
+pub const page_selectors = ["body", "html", ":root", ":host"]
+
+// A selector, and then those that it likely inherits from, nearest first. For
+// ".card-title a:hover", those are ".card-title a", ".card-title", ".card" and the page.
+pub fn lineage(selector: Str) -> List<Text> {
+  var selectors: List<Text> = [selector]
+  for end in reverse 1..selector.size {
+    if is_joint(selector, end) { selectors.push(selector[..end]) }
+  }
+
+  selectors + page_selectors.map(it => Text(it))
+}
+
+const joints = ascii_set(" >:.[#-_")
+
+fn is_joint(selector: Str, at: Int) -> Bool {
+  if not joints.has(selector[at]) or joints.has(selector[at - 1]) { return false }
+  is_sibling = selector[at..].trim_start().get(0) is some('+' | '~')
+  not is_sibling
+}
+
+const per_class = 1000
+const per_id = 1000 * per_class
+
+// Of two selectors that style one element, the more specific wins.
+pub fn specificity(selector: Str) -> Int {
+  weigh(tokenize(selector)) catch TooDeep(_) { 0 }
+}
+
+fn weigh(tokens: [Token]) -> Int fails TooDeep {
+  max_depth 50
+
+  var total = 0, at = 0
+  while at < tokens.size {
+    token = tokens[at]
+    end = if token.nesting() > 0 { call_end(tokens, at) else break } else { at + 1 }
+    follows_mark = at > 0 and tokens[at - 1].text is "." | ":"
+    total += match token.text.lower_ascii() {
+      "where(" => 0
+      "is(" | "not(" | "has(" =>
+        split_at_commas(tokens[at + 1..end - 1]).map(it => weigh(it)).max() else 0
+      "[" => per_class
+      _ if token.kind is :sign => 0
+      _ if token.text.starts_with("#") => per_id
+      else => if follows_mark { per_class } else { 1 }
+    }
+
+    at = end
+  }
+
+  total
+}
