@@ -23,6 +23,10 @@ pub type Cascade {
 pub const text_properties = ["color"]
 pub const background_properties = ["background-color", "background-image"]
 
+pub fn is_paint(longhand: Str) -> Bool {
+  text_properties.has(longhand) or background_properties.has(longhand)
+}
+
 // The properties that a declaration sets.
 pub fn longhands(property: Str) -> List<Str> {
   if property == "background" { background_properties } else { [property] }
@@ -56,8 +60,7 @@ fn Cascade.add(edit self, scope: Scope, setting: Setting, take rank: Rank) {
   }
 
   for property in longhands(setting.property) {
-    is_paint = text_properties.has(property) or background_properties.has(property)
-    if not is_paint and not is_variable(property) { continue }
+    if not is_paint(property) and not is_variable(property) { continue }
     edit bids = @bids.get_or_insert(scope.selector, Map()).get_or_insert(property, [])
     at = bids.partition_point(bid => bid.rank < rank)
     var conditions = scope.conditions

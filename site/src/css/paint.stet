@@ -3,10 +3,14 @@ import colors { Color }
 import ./cascade { Cascade }
 import ./selectors { lineage, page_selectors }
 import ./situations { Situation }
-import ./values { Term }
+import ./values { Term, Written }
 
 // A fixed ink stays as it's written, even if the same color is merged elsewhere.
 pub data Ink { color: Color, is_fixed: Bool = false }
+
+pub fn Ink.new(found: Written) -> Ink {
+  Ink { color: found.color, is_fixed: found.kept_for is not none }
+}
 
 // A value paints several inks if it's a gradient. If it isn't `is_known`, its inks are only what
 // goes into it, as for `color-mix`.
@@ -108,8 +112,7 @@ pub fn Ancestry.paint(
 
   while waiting.pop() is some((term, element)) {
     match term {
-      :color(found) =>
-        paint.inks.push(Ink { color: found.color, is_fixed: found.kept_for is not none })
+      :color(found) => paint.inks.push(Ink(found))
       :light_dark(light, dark) =>
         waiting.append(stack(if situation.meets([:dark]) { dark } else { light }, element))
       :image => has_more = true

@@ -1,7 +1,7 @@
 // Finds which text colors stand on which backgrounds.
 import colors { Color }
 import ../color/distance { is_opaque }
-import ./cascade { Cascade, background_properties, longhands, text_properties }
+import ./cascade { Cascade, background_properties, is_paint, longhands, text_properties }
 import ./paint { Ancestry, Ink, Paint }
 import ./rules { Scope }
 import ./selectors { lineage, page_selectors }
@@ -27,26 +27,44 @@ pub fn Unmeasured.label(self) -> Text { "{@place}: {@colors.map(color => "{color
 pub data Pairs { measured: List<Pair>, unmeasured: List<Unmeasured> }
 
 pub fn find_pairs(styles: [Style]) -> Pairs {
-  var finder = Finder { cascade: Cascade(styles) }, painted = Set<Text>()
-
-  // A rule's own pair counts even if a later rule overrides it.
-  for style in styles {
-    (text, background) = (terms_of(style, text_properties), terms_of(style, background_properties))
-    if text.is_empty() and background.is_empty() { continue }
-    for scope in style.scopes {
-      painted.add(scope.selector)
-      if text.is_empty() or background.is_empty() { continue }
-      finder.visit(scope.selector, Own {
-        text: copy text,
-        background: copy background,
-        conditions: scope.conditions,
-      })
+  claim every style in styles {
+    if plain_pair(style) is some(inks) {
+      any pair in result.measured { (pair.text, pair.background) == inks }
     }
   }
 
-  for selector in painted { finder.visit(selector, Own {}) }
+  var finder = Finder { cascade: Cascade(styles) }
+  for at, style in styles {
+    invariant every done in styles[..at] { finder.has_plain_pair(done) }
+
+    finder.visit_rule(style)
+  }
+
+  for selector in painted_selectors(styles) {
+    invariant every style in styles { finder.has_plain_pair(style) }
+
+    finder.visit(selector, Own {})
+  }
 
   Pairs { measured: finder.measured.values(), unmeasured: finder.unmeasured.values() }
+}
+
+// The pair of a rule that writes out one text color and one opaque background.
+fn plain_pair(style: Style) -> (Ink, Ink)? {
+  [:color(text)] = terms_of(style, text_properties) else return none
+  [:color(background)] = terms_of(style, background_properties) else return none
+  if style.scopes.is_empty() or not is_opaque(background.color) { return none }
+  (Ink(text), Ink(background))
+}
+
+fn painted_selectors(styles: [Style]) -> Set<Text> {
+  var selectors = Set<Text>()
+  for style in styles {
+    if not style.settings.any(setting => longhands(setting.property).any(is_paint)) { continue }
+    for scope in style.scopes { selectors.add(scope.selector) }
+  }
+
+  selectors
 }
 
 fn terms_of(style: Style, properties: [Str]) -> List<Term> {
@@ -69,12 +87,42 @@ type Finder {
   measured: Map<(Ink, Ink), Pair> = Map(),
   unmeasured: Map<Text, Unmeasured> = Map(),
 }
+  claim every inks, pair in @measured { (pair.text, pair.background) == inks }
+
+spec fn Finder.has_plain_pair(self, style: Style) -> Bool {
+  inks = plain_pair(style) else return true
+  @measured.has(inks)
+}
+
+// A rule's own pair counts even if a later rule overrides it.
+fn Finder.visit_rule(edit self, style: Style) {
+  claim every inks, _ in old @measured { @measured.has(inks) }
+  claim @has_plain_pair(style)
+
+  if plain_pair(style) is some((front, back)) {
+    for scope in style.scopes { @measure(front, back, scope.label(), true) }
+    return
+  }
+
+  var own = Own {
+    text: terms_of(style, text_properties),
+    background: terms_of(style, background_properties),
+  }
+
+  if own.text.is_empty() or own.background.is_empty() { return }
+  for scope in style.scopes {
+    own.conditions = scope.conditions
+    @visit(scope.selector, own)
+  }
+}
 
 // What's been met so far, for one selector.
 type Visit { variables: Set<Text> = Set(), outcomes: Set<(Side, Side)> = Set() }
 
 // Tries a selector as it stands, and then under each theme that redefines one of its variables.
 fn Finder.visit(edit self, selector: Str, own: Own) {
+  claim every inks, _ in old @measured { @measured.has(inks) }
+
   selectors = lineage(selector)
   var visit = Visit {}
   ancestry = Ancestry(@cascade, selectors)
@@ -90,7 +138,11 @@ fn Finder.visit(edit self, selector: Str, own: Own) {
 
 // Adds the pairs of one scene, under each mix of conditions.
 fn Finder.explore(edit self, name: Str, own: Own, scene: Scene, edit visit: Visit) {
+  claim every inks, _ in old @measured { @measured.has(inks) }
+
   is_complete = try_each_situation(situation => {
+    invariant every inks, _ in old @measured { @measured.has(inks) }
+
     if not situation.meets(own.conditions) { return }
     text = @side(own.text, text_properties, scene, edit situation, edit visit)
     background = @side(own.background, background_properties, scene, edit situation, edit visit)
@@ -130,14 +182,13 @@ fn Finder.side(
 }
 
 fn Finder.add(edit self, front: Side, back: Side, place: Str) {
+  claim every inks, _ in old @measured { @measured.has(inks) }
+
   is_declared = front.selector == back.selector
   is_known = front.paint.is_known and back.paint.is_known
   for text in front.paint.inks {
     for background in back.paint.inks {
-      if not is_known or not is_opaque(background.color) { continue }
-      edit pair = @measured.get_or_insert((text, background), Pair { text, background })
-      edit places = if is_declared { pair.declared_in } else { pair.inherited_in }
-      add_once(edit places, place)
+      if is_known and is_opaque(background.color) { @measure(text, background, place, is_declared) }
     }
   }
 
@@ -145,6 +196,12 @@ fn Finder.add(edit self, front: Side, back: Side, place: Str) {
   is_remote = not is_declared and [front, back].any(side => page_selectors.has(side.selector))
   if is_remote or (is_known and back.paint.inks.all(ink => is_opaque(ink.color))) { return }
   @keep_exactly((front.paint.inks + back.paint.inks).map(ink => ink.color), place)
+}
+
+fn Finder.measure(edit self, text: Ink, background: Ink, place: Str, is_declared: Bool) {
+  edit pair = @measured.get_or_insert((text, background), Pair { text, background })
+  edit places = if is_declared { pair.declared_in } else { pair.inherited_in }
+  add_once(edit places, place)
 }
 
 fn Finder.keep_exactly(edit self, kept: [Color], place: Str) {
