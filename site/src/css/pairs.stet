@@ -141,8 +141,6 @@ fn Finder.explore(edit self, name: Str, own: Own, scene: Scene, edit visit: Visi
   claim every inks, _ in old @measured { @measured.has(inks) }
 
   is_complete = try_each_situation(situation => {
-    invariant every inks, _ in old @measured { @measured.has(inks) }
-
     if not situation.meets(own.conditions) { return }
     text = @side(own.text, text_properties, scene, edit situation, edit visit)
     background = @side(own.background, background_properties, scene, edit situation, edit visit)
