@@ -29,6 +29,8 @@ pub fn show(trials: List<Trial>) -> List<List<Sighting>> {
     file: Path = "{folder}/page.html"
     profile: Path = "{folder}/profile"
     io.save(file, page.bytes)
+
+    // The page is our own, and Chromium's sandbox can't start in most containers.
     exec.output(
       "chromium --headless --no-sandbox --disable-background-networking --user-data-dir={exec.any_argument(profile)} --dump-dom {exec.any_argument(file)}",
       timeout: 5m,

@@ -105,9 +105,9 @@ test "two variables that change under two conditions make four pairs" {
 test "if there are too many mixes of conditions to try, every color that they might paint is kept" {
   rules = List.filled_by(30, i => "@media (m{i}) \{ a \{ --v{i}: rgb({i} 0 0) } }")
   stops = List.filled_by(30, i => "var(--v{i}, #eee)").join(", ")
-  source = "a \{ color: #111; fill: #abc; background: linear-gradient({stops}) } {rules.join("")}"
+  source = "a \{ color: light-dark(#111, #222); fill: #abc; background: linear-gradient({stops}) } {rules.join("")}"
   kept = find_pairs(read_styles(tokenize(source), source)).unmeasured
-  expect kept.map(it => "{it.place}: {it.colors.size}") == ["a: 32"]
+  expect kept.map(it => "{it.place}: {it.colors.size}") == ["a: 33"]
 }
 
 test "layers decide which declaration wins" {
@@ -157,4 +157,19 @@ test "the page's background is tried with a selector's variables, in case it's o
 test "a shadow tree's variables are followed" {
   expect pairs(`:host { --a: #111 } p { color: var(--a, #222); background: #eee }`)
     .has("#111111 on #eeeeee: p with :host")
+}
+
+test "the root's colors don't take a variable from the body" {
+  expect pairs(`html { --a: #111; color: var(--a); background: #eee } body { --a: #222 }`)
+    == ["#111111 on #eeeeee: html"]
+}
+
+test "what a theme brings along may be on the root" {
+  source = `:root { --b: #fff; --c: var(--b) } .dark { --b: #222 } .dark nav { --a: #ddd } p { color: var(--a, #111); background: var(--c) }`
+  expect pairs(source).has("#dddddd on #222222: p with .dark nav")
+}
+
+test "an overridden pair counts when it has variables too" {
+  expect pairs(`a { --a: #111; color: var(--a); background: #eee } a { color: #222 }`)
+    == ["#111111 on #eeeeee: a", "#222222 on #eeeeee: a"]
 }

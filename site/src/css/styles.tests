@@ -25,6 +25,26 @@ test "every notation is read as the same color" {
   expect found("color: {text}") == ["{text} #ff0000"]
 }
 
+test "a word is a color in each kind of property that takes one" {
+  property = each(
+    "accent-color",
+    "background",
+    "border-top",
+    "outline",
+    "text-shadow",
+    "-webkit-text-stroke",
+    "fill",
+    "backdrop-filter",
+    "mask",
+    "list-style-image",
+    "text-decoration",
+    "text-emphasis",
+    "column-rule",
+    "caret",
+  )
+  expect found("{property}: tan") == ["tan #d2b48c"]
+}
+
 test "colors are found inside other functions" {
   expect found("background: linear-gradient(tan 5%, var(--x, #123))")
     == ["tan #d2b48c", "#123 #112233"]
