@@ -109,3 +109,14 @@ test "a color that's left as written is measured as written, though it's merged 
   source = `a { color: #767676 \9; background: #fff } b { border-color: #707070 #707070 #fcfcfc #fcfcfc; fill: #767676 }`
   expect converted(source).contains(`a { color: #767676 \9; background: var(--white) }`)
 }
+
+test "a declaration that browsers skip gets no variable, so the one before it still shows" {
+  skipped = each(
+    "background: radial-gradient(center, ellipse cover, #123, #345)",
+    "background: -webkit-linear-gradient(to bottom, #123, #345)",
+    "border: 1px soild red",
+    "border-color: 1px solid #ccc",
+    "font: #333 12px Arial",
+  )
+  expect converted("a \{ color: #fff; background: #123; {skipped} }").contains(skipped)
+}
