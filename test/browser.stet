@@ -1,4 +1,4 @@
-// Asks Chromium which colors a stylesheet paints, before and after it's converted.
+// Asks Chromium what it makes of a stylesheet, before and after it's converted.
 import colors { Color }
 import exec
 import io
@@ -20,10 +20,27 @@ pub fn Painted.label(self) -> Text {
 pub data Sighting { situation: Text, before: Painted, after: Painted }
 pub Sighting is Json
 
-const harness: Str = embed "browser.js"
+const painter: Str = embed "browser.js"
+const outliner: Str = embed "outline.js"
 
 // Returns a list of sightings for each trial.
 pub fn show(trials: List<Trial>) -> List<List<Sighting>> {
+  sightings = json.decode<List<List<Sighting>>>(run(painter, trials))
+  if sightings.size != trials.size or sightings.any(it => it.is_empty()) {
+    panic("a trial wasn't shown")
+  }
+
+  sightings
+}
+
+// In place of each stylesheet, this names the rules and properties that Chromium didn't skip.
+pub fn outline(trials: List<Trial>) -> List<Trial> {
+  outlines = json.decode<List<Trial>>(run(outliner, trials))
+  if outlines.size != trials.size { panic("a trial wasn't read") }
+  outlines
+}
+
+fn run(harness: Str, trials: List<Trial>) -> Text {
   printed = io.with_temp_folder(folder => {
     page = "<!doctype html><meta charset=utf-8><body><script>const trials = {json.encode(trials)};\n{harness}</script>"
     file: Path = "{folder}/page.html"
@@ -38,10 +55,5 @@ pub fn show(trials: List<Trial>) -> List<List<Sighting>> {
   })
 
   body = printed.cut_text("<body>").1 else panic("Chromium printed no page")
-  sightings = json.decode<List<List<Sighting>>>(body.cut_text("</body>").0)
-  if sightings.size != trials.size or sightings.any(it => it.is_empty()) {
-    panic("a trial wasn't shown")
-  }
-
-  sightings
+  body.cut_text("</body>").0
 }

@@ -1,0 +1,94 @@
+// Chromium has to skip the same parts of the new stylesheet as it did of the old. This tries valid
+// declarations, and every slip of one word in them.
+import /site/src/css/sheet { Sheet }
+import /site/src/palette/choices { Choices }
+import /site/src/palette/conversion { convert }
+import ./browser { Trial }
+
+// They're spaced out, so that each token can slip by itself.
+const valid: List<Text> = [
+  "color: #123",
+  "color: light-dark( #123 , color-mix( in oklch longer hue , 20% #123 , currentColor ) )",
+  "background-color: rgb( from #123 r g b / 50% )",
+  "-webkit-tap-highlight-color: #123",
+  "scrollbar-color: #123 transparent",
+  "fill: url(a) #123",
+  "border: 1px solid #123",
+  "border-inline-start: #123 thin",
+  "border-color: #123 tan transparent #123",
+  "border-block-color: #123 tan",
+  "outline: 0 auto #123",
+  "column-rule: .5em dotted #123",
+  "-webkit-text-stroke: 1px #123",
+  "text-decoration: underline wavy #123 2px",
+  "text-emphasis: open dot #123",
+  "text-shadow: 0 -1px 2px #123 , #123 0 0",
+  "box-shadow: inset 0 1px 2px -3px #123",
+  "-webkit-box-shadow: #123 0 calc( 1px + 2 * 1em ) inset",
+  "filter: blur( 2px ) drop-shadow( 0 0 1px #123 ) opacity( 50% )",
+  `background: url( "a" ) no-repeat left 5px / cover , fixed padding-box #123`,
+  "background: #123 none right 1px top / 50% auto repeat-x",
+  "background: linear-gradient( to top left , #123 0 50% , 60% , tan )",
+  "background-image: repeating-linear-gradient( 90deg in oklab , #123 , tan calc( 100% - 1px ) )",
+  "background-image: radial-gradient( ellipse farthest-side at 50% top , #123 , tan )",
+  "background-image: radial-gradient( circle 5px , #123 , tan )",
+  "background-image: conic-gradient( from 1turn at center , #123 25% , tan 90deg )",
+  "background-image: -webkit-linear-gradient( left top , #123 0% , tan )",
+  "background-image: -webkit-radial-gradient( center , ellipse cover , #123 , tan )",
+  "background: -webkit-gradient( linear , left top , 0 100% , from( #123 ) , color-stop( .5 , tan ) )",
+  "border-image: linear-gradient( #123 , tan ) 1 fill / 2px round",
+  "mask: linear-gradient( #123 0 0 ) content-box exclude",
+  "list-style-image: linear-gradient( #123 , tan )",
+]
+
+const strays: List<Text> = [
+  "", "soild", "none", "inherit", "auto", "hidden", "center", "top", "left", "0", "5", "1px",
+  "-1px", "5%", "-5%", "5deg", "1pz", "#123", "#12", "url(a)", ",", "/", ":", "!ie", `\9`,
+  "-o-linear-gradient(", "linear-gradient(", "radial-gradient(", "-webkit-linear-gradient(",
+]
+
+// A word is doubled, replaced, added or swapped, or the value goes to another property.
+fn slips(declaration: Str) -> List<Text> {
+  words = declaration.words().map(word => Text(word))
+  var all = valid.map(other => "{other.cut(' ').0} {words[1..].join(" ")}")
+  for at in 1..words.size {
+    (before, word, after) = (words[..at].join(" "), words[at], words[at + 1..].join(" "))
+    all.push("{before} {word} {word} {after}")
+    for stray in strays {
+      for slip in [stray, "{stray} {word}", "{word} {stray}"] {
+        all.push("{before} {slip} {after}")
+      }
+    }
+
+    if words.get(at + 1) is some(next) {
+      all.push("{before} {next} {word} {words[at + 2..].join(" ")}")
+    }
+  }
+
+  all
+}
+
+fn trial(source: Str) -> Trial {
+  Trial { before: source, after: convert(Sheet(source), Choices {}, Map()).css }
+}
+
+fn main() -> u8 {
+  // It would be easy to pass by replacing nothing.
+  missed = valid.filter(it => trial("a \{ {it} }").after.contains("#123"))
+  for declaration in missed { Console.print("A color wasn't replaced in {declaration}") }
+
+  trials = Set.of(valid.flat_map(it => slips(it))).keys().map(it => trial("a \{ {it} }"))
+  var changed = 0, skipped = 0
+  for i, it in browser.outline(trials) {
+    if it.before == "CSSStyleRule" { skipped += 1 }
+    if it.before == it.after { continue }
+    if changed < 20 {
+      Console.print("{trials[i].before} is now read as {it.after}")
+    }
+
+    changed += 1
+  }
+
+  Console.print("Of {trials.size} trials, Chromium skipped {skipped}, and {changed} changed.")
+  if missed.is_empty() and changed == 0 and 0 < skipped < trials.size { 0 } else { 1 }
+}
