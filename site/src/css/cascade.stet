@@ -71,7 +71,7 @@ fn Cascade.add(edit self, scope: Scope, setting: Setting, take rank: Rank) {
 
 // Utility frameworks set an opacity variable in hundreds of rules, and those aren't themes.
 fn is_number(terms: [Term]) -> Bool {
-  not terms.is_empty() and terms.all(term => term is :keyword(word) and word[0].is_digit())
+  not terms.is_empty() and terms.all(term => term is :keyword(word) and word[0] is '0'..='9' | '.')
 }
 
 pub fn Cascade.selectors_defining(self, variable: Str) -> List<Text> {

@@ -121,7 +121,7 @@ test "layers decide which declaration wins" {
 }
 
 test "a declaration that a browser drops doesn't hide the one before it" {
-  value = each(`#222 \9`, "#22", "none", "#222 !ie", "#222 top: 0", "rgb(5%, 0, 0)")
+  value = each(`#222 \9`, "#22", "none", "#222 !ie", "#222 top: 0", "rgb(5%, 0, 0)", "var(b)")
   expect pairs("a \{ color: #111 } a \{ color: {value} } a \{ background: #eee }")
     .has("#111111 on #eeeeee: a")
 }

@@ -17,20 +17,6 @@ pub fn Scope.label(self) -> Text {
 
 pub fn is_variable(property: Str) -> Bool { property.starts_with("--") }
 
-// Catches the usual slips, such as a missing semicolon or two colors where one belongs. A browser
-// can't tell those until it has filled in the variables, so it drops no declaration that has one.
-pub fn Declaration.is_malformed(self) -> Bool {
-  if is_variable(@property) or @value.any(token => is_variable(token.text)) { return false }
-  var depth = 0
-  for at, token in @value {
-    is_extra = at > 0 and @property is "color" | "background-color"
-    if depth == 0 and (is_extra or token.is_sign(":") or token.is_sign("!")) { return true }
-    depth += token.nesting()
-  }
-
-  false
-}
-
 type Block { selectors: List<Text> = [], conditions: List<Condition> = [], layer: Layer = Layer {} }
 
 // Declarations that follow a nested block become a rule of their own, to keep the source's order.

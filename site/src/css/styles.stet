@@ -2,6 +2,7 @@
 import ./layers { Layer }
 import ./rules { Declaration, Rule, Scope, is_variable, read_rules }
 import ./tokens { Token }
+import ./validity { is_accepted }
 import ./values { Context, Reason, Term, call_end, colors_in, is_faithful, read_value }
 
 pub data Setting { property: Text, terms: List<Term>, is_important: Bool, may_be_dropped: Bool }
@@ -46,7 +47,7 @@ pub fn read_styles(tokens: [Token], source: Str) -> List<Style> {
 
 fn reason_to_keep(declaration: Declaration, rule: Rule, uses: VariableUses) -> Reason? {
   if rule.scopes.is_empty() { return :descriptor }
-  if declaration.is_malformed() { return :malformed }
+  if not is_accepted(declaration) { return :unrecognized }
   if uses.queried.has(declaration.property) { :queried } else { none }
 }
 
@@ -55,22 +56,15 @@ fn read_setting(declaration: Declaration, context: Context) -> Setting {
   Setting {
     property: declaration.property,
     is_important: declaration.is_important,
-    may_be_dropped: may_be_dropped(declaration.property, terms),
+    may_be_dropped: context.kept_for is some(:unrecognized)
+      or (not is_variable(declaration.property) and needs_new_browser(terms)),
     terms,
   }
 }
 
-// Whether some browser might not understand a text color or a background, and use an earlier one.
-fn may_be_dropped(property: Str, terms: [Term]) -> Bool {
-  if is_variable(property) { return false }
-  if terms is [:keyword(word)] {
-    is_reset = word is "none" and property is "background" | "background-image"
-    return not is_reset and word is not "inherit" | "unset" | "transparent" | "currentcolor"
-  }
-
-  terms.all(term => term is :keyword(_))
-    or terms.any(term => term is :calculated(_))
-    or colors_in(terms).any(found => found.kept_for is not none)
+fn needs_new_browser(terms: [Term]) -> Bool {
+  terms.any(term => term is :calculated(_))
+    or colors_in(terms).any(found => found.kept_for is some(:wide_gamut))
 }
 
 type VariableUses { as_color: Set<Text>, otherwise: Set<Text>, queried: Set<Text> }

@@ -26,23 +26,23 @@ test "every notation is read as the same color" {
 }
 
 test "a word is a color in each kind of property that takes one" {
-  property = each(
-    "accent-color",
-    "background",
-    "border-top",
-    "outline",
-    "text-shadow",
-    "-webkit-text-stroke",
-    "fill",
-    "backdrop-filter",
-    "mask",
-    "list-style-image",
-    "text-decoration",
-    "text-emphasis",
-    "column-rule",
-    "caret",
+  declaration = each(
+    "accent-color: tan",
+    "background: tan",
+    "border-top: tan",
+    "outline: tan",
+    "text-shadow: 0 0 tan",
+    "-webkit-text-stroke: tan",
+    "fill: tan",
+    "backdrop-filter: drop-shadow(0 0 tan)",
+    "mask: linear-gradient(tan, transparent)",
+    "list-style-image: linear-gradient(tan, transparent)",
+    "text-decoration: tan",
+    "text-emphasis: tan",
+    "column-rule: tan",
+    "caret: tan",
   )
-  expect found("{property}: tan") == ["tan #d2b48c"]
+  expect found(declaration) == ["tan #d2b48c"]
 }
 
 test "colors are found inside other functions" {
@@ -68,13 +68,14 @@ test "a name in a variable is a color only if nothing uses it otherwise" {
 test "a color is kept where a variable would change what it does" {
   expect found("color: oklch(0.7 0.35 140)") == ["oklch(0.7 0.35 140) #00c900 wide_gamut"]
   expect found("color: lab(50 20 20)") == ["lab(50 20 20) #9e6956"]
-  expect found("background: -o-linear-gradient(#123, transparent)") == ["#123 #112233 legacy"]
-  expect found("background: linear-gradient(top, #123, transparent)") == ["#123 #112233 legacy"]
-  expect found(`color: #123 \9`) == ["#123 #112233 legacy"]
-  expect found("filter: progid:DX.gradient(startColorstr=#123)") == ["#123 #112233 legacy"]
+  expect found("background: -o-linear-gradient(#123, transparent)") == ["#123 #112233 unrecognized"]
+  expect found("background: linear-gradient(top, #123, transparent)")
+    == ["#123 #112233 unrecognized"]
+  expect found(`color: #123 \9`) == ["#123 #112233 unrecognized"]
+  expect found("filter: progid:DX.gradient(startColorstr=#123)") == ["#123 #112233 unrecognized"]
   expect found_in(`@property --a { initial-value: #123 }`) == ["#123 #112233 descriptor"]
   expect found(each("color: #123 important", "fill: #123 !ie", "fill: #123 top: 0"))
-    == ["#123 #112233 malformed"]
+    == ["#123 #112233 unrecognized"]
   expect found(`--a: #123; @container style(--a: #123) { top: 0 }`) == ["#123 #112233 queried"]
 }
 

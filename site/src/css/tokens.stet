@@ -1,14 +1,18 @@
 // Splits CSS into tokens, passing over whitespace and comments. Like a browser, it accepts
 // anything.
 
-// A `word` is a name, a number, a `#hash` or an `@rule`. A `function` includes its parenthesis.
-pub type Kind = word | function | url | string | sign
+// A `word` is a name, a `#hash` or an `@rule`. A `number` includes its unit, and a `function` its
+// parenthesis.
+pub type Kind = word | number | function | url | string | sign
 
 pub data Token { kind: Kind, text: Str, start: Size, line: Int }
 
 pub fn Token.end(self) -> Int { @start + @text.size }
 
 pub fn Token.is_sign(self, sign: Str) -> Bool { @kind is :sign and @text == sign }
+
+// It's in lower case, and is none if the token isn't a number.
+pub fn Token.unit(self) -> Text? { @text[try number_end(@text.bytes, 0)..].lower_ascii() }
 
 // This is 1 for a token that opens round or square brackets, and -1 for one that closes them.
 pub fn Token.nesting(self) -> Int {
@@ -38,6 +42,10 @@ fn next(source: [u8], start: Int) -> (Kind?, Int) {
   if first.is_space() { return (none, start + 1) }
   if first == '/' and source.get(start + 1) == '*' { return (none, comment_end(source, start + 2)) }
   if first is '"' | '\'' { return (:string, string_end(source, start + 1, first)) }
+  if number_end(source, start) is some(unit) {
+    return (:number, if source.get(unit) == '%' { unit + 1 } else { word_end(source, unit) })
+  }
+
   if not continues_word(first) and first is not '#' | '@' { return (:sign, start + 1) }
 
   end = word_end(source, if first is '#' | '@' { start + 1 } else { start })
@@ -66,6 +74,16 @@ fn word_end(source: [u8], from: Int) -> Int {
   var at = from
   while at < source.size and continues_word(source[at]) { at = step(source, at) }
   at
+}
+
+const digits = ascii_set("0123456789")
+
+// Where the digits end, if there's a number at `start`.
+fn number_end(source: [u8], start: Int) -> Int? {
+  first = if source[start] is '+' | '-' { start + 1 } else { start }
+  point = source.skip(first, digits)
+  if source[point..] is ['.', '0'..='9', ..] { return source.skip(point + 1, digits) }
+  if point > first { point } else { none }
 }
 
 fn comment_end(source: [u8], from: Int) -> Int {

@@ -8,8 +8,7 @@ import ./tokens { Token, split_at_commas }
 // Why a color can't be replaced by a variable.
 pub table Reason | explanation: Str {
   wide_gamut     | "It may be more vivid than a hex code can hold."
-  legacy         | "Browsers skip this old syntax. With a variable in it, they'd lose its fallback too."
-  malformed      | "Browsers skip this declaration, which may lack a semicolon. With a variable in it, they wouldn't."
+  unrecognized   | "Browsers may skip this declaration, for a mistake or old syntax. A variable in it would undo the one before it."
   descriptor     | "Variables don't work in this kind of block."
   queried        | "A style query compares its variable's text, and would no longer match."
 }
@@ -63,27 +62,7 @@ const color_holders = ["from", "to", "color-stop", "drop-shadow", "image", "cros
 pub fn read_value(value: [Token], context: Context) -> List<Term> {
   claim every term in result { is_faithful(term, context.source) }
 
-  kept_for = if is_legacy(value) { some(Reason.legacy) } else { context.kept_for }
-  read_terms(value, Context { ..context, kept_for }) catch TooDeep(_) { [:calculated([])] }
-}
-
-// A browser drops a declaration that it can't parse, and so uses the one before it. But one that
-// has a variable in it is never dropped, and resets the property instead.
-fn is_legacy(value: [Token]) -> Bool {
-  for at, token in value {
-    text = token.text.lower_ascii()
-    following = (value.get(at + 1)?.text else "").lower_ascii()
-    is_old = match token.kind {
-      :function if text == "linear-gradient(" => following is "top" | "bottom" | "left" | "right"
-      :function => ["-moz-", "-ms-", "-o-"].any(prefix => text.starts_with(prefix))
-      :word => text == "progid" or text.ends_with(`\9`) or text.ends_with(`\0`)
-      else => false
-    }
-
-    if is_old { return true }
-  }
-
-  false
+  read_terms(value, context) catch TooDeep(_) { [:calculated([])] }
 }
 
 fn read_terms(tokens: [Token], context: Context) -> List<Term> fails TooDeep {
@@ -120,7 +99,7 @@ pub fn call_end(tokens: [Token], start: Int) -> Int? {
 
 fn read_token(token: Token, context: Context) -> Term? {
   if token.kind is :url { return :image }
-  if token.kind is not :word { return none }
+  if token.kind is not :word | :number { return none }
 
   word = token.text.lower_ascii()
   may_be_color = word.starts_with("#") or (context.has_names and word != "transparent")

@@ -31,7 +31,7 @@ const declarations = [
   "BACKGROUND-COLOR : § ! important",
   "border-color: § § /* red */ §",
   "border:1px solid/**/§",
-  `background: url(red.png#fff) §, url("tan);#fff") §`,
+  `background: url(red.png#fff), linear-gradient(§, §), url("tan);#fff") §`,
   "background-image: radial-gradient(at top,§ calc(5% + 1px),transparent,§)",
   "background: -webkit-gradient(linear, 0 0, 0 100%, from(§), color-stop(.5, §), to(§))",
   "box-shadow: 0 0 1px §, inset 0 0 currentColor",
