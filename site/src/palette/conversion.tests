@@ -120,3 +120,20 @@ test "a declaration that browsers skip gets no variable, so the one before it st
   )
   expect converted("a \{ color: #fff; background: #123; {skipped} }").contains(skipped)
 }
+
+// #767676 on white just passes. The rule that's added here tempts each toward a color that fails.
+fn keeps_gray_on_white(source: Str) -> Bool {
+  tempting =
+    `i { border-color: #777 #777 #777 #777; border-color: #f8f8f8 #f8f8f8 #f8f8f8 #f8f8f8 }`
+  targets = convert(Sheet(source + tempting), Choices {}, Map()).merges.targets
+  (gray, white) = (color("#767676"), color("#fff"))
+  contrast(targets.get(gray) else gray, targets[white]) >= 4.5
+}
+
+expect not keeps_gray_on_white(`a { fill: #767676; stroke: #fff }`)
+
+test "a pair that takes two themes at once keeps its contrast" {
+  expect keeps_gray_on_white(
+    `p { color: var(--text, #000); background: var(--back, #ccc) } .muted { --text: #767676 } .bright { --back: #fff }`
+  )
+}
