@@ -4,8 +4,13 @@ const inherited = "#010203ff";
 const page = `<!doctype html><style>:where(html) { color: ${inherited} }</style><style></style>
   <body><div><p>Text</p></div></body>`;
 const sizes = [[100, 100], [300, 100], [100, 300], [300, 300]];
-const themes = [[], ...["x", "y"].flatMap(name =>
-  ["html", "body", "div", "p"].map(tag => [name, tag]))];
+
+// Every way to put the stylesheet's themes on the page, alone or together.
+function placements(css) {
+  const [x, y] = ["x", "y"].map(name => [[], ...["html", "body", "div", "p"]
+    .filter(() => css.includes(`.${name} `)).map(tag => [[tag, name]])]);
+  return x.flatMap(first => y.map(second => [...first, ...second]));
+}
 
 function openFrame([width, height]) {
   const frame = Object.assign(document.createElement("iframe"), { width, height });
@@ -44,17 +49,17 @@ function paint(css) {
     inner.querySelectorAll("style")[1].textContent = css;
     const element = inner.querySelector("p");
     element.className = "a";
-    for (const [theme, tag] of /\.[xy]\b/.test(css) ? themes : [[]]) {
-      if (theme) inner.querySelector(tag).classList.add(theme);
+    for (const themes of placements(css)) {
+      for (const [tag, theme] of themes) inner.querySelector(tag).classList.add(theme);
       for (const scheme of css.includes("light-dark") ? ["light", "dark"] : ["light"]) {
         inner.documentElement.style.colorScheme = scheme;
         const text = hex(getComputedStyle(element).color);
-        painted.set(`${width}x${height}, ${scheme}, ${theme ? `${tag}.${theme}` : "no theme"}`, {
+        painted.set([`${width}x${height}`, scheme, ...themes.map(it => it.join("."))].join(", "), {
           text: text === inherited ? null : text,
           backgrounds: backgrounds(element),
         });
       }
-      if (theme) inner.querySelector(tag).classList.remove(theme);
+      for (const [tag, theme] of themes) inner.querySelector(tag).classList.remove(theme);
     }
   }
   return painted;

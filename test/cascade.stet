@@ -130,6 +130,21 @@ const families: List<(Family, Standard)> = [
     },
     :measured,
   ),
+  (
+    Family {
+      name: "rival themes",
+      paints: ["color: var(--p, §); background: var(--q, §)"],
+      definers: [".a", ".x", ".x", ".y", ".y"],
+      definitions: [
+        "--p: §; --q: §",
+        "--p: §; --q: §",
+        "--p: § !important; --q: §",
+        "--p: §; --q: inherit",
+      ],
+      most_in_a_rule: 1,
+    },
+    :measured,
+  ),
 ]
 
 // What's wrong with the pairs that were found in one stylesheet.
