@@ -1,5 +1,4 @@
 // Works out which of the declarations for a selector wins, as a browser would.
-import colors { Color }
 import ./rules { Scope, is_variable }
 import ./selectors { specificity }
 import ./situations { Condition, Situation }
@@ -7,7 +6,7 @@ import ./styles { Setting, Style }
 import ./values { Term }
 
 // One declaration's bid to set a property. Of those whose conditions hold, the highest rank wins.
-type Bid { terms: List<Term>, conditions: List<Condition>, rank: Rank }
+type Bid { terms: List<Term>, conditions: List<Condition>, rank: Rank, rule: Int }
 
 // Only variables are compared across selectors, so only they need a specificity.
 type Rank { is_important: Bool, layer: List<Int>, specificity: Int = 0, position: Int }
@@ -34,7 +33,7 @@ pub fn longhands(property: Str) -> List<Str> {
 
 pub fn Cascade.new(styles: [Style]) -> Cascade {
   var cascade = Cascade {}, position = 0
-  for style in styles {
+  for rule, style in styles {
     for setting in style.settings {
       position += 1
       rank = Rank {
@@ -43,14 +42,14 @@ pub fn Cascade.new(styles: [Style]) -> Cascade {
         position,
       }
 
-      for scope in style.scopes { cascade.add(scope, setting, copy rank) }
+      for scope in style.scopes { cascade.add(scope, setting, copy rank, rule) }
     }
   }
 
   cascade
 }
 
-fn Cascade.add(edit self, scope: Scope, setting: Setting, take rank: Rank) {
+fn Cascade.add(edit self, scope: Scope, setting: Setting, take rank: Rank, rule: Int) {
   if is_variable(setting.property) {
     rank.specificity = specificity(scope.selector)
     @variable_setters.add(scope.selector)
@@ -65,7 +64,7 @@ fn Cascade.add(edit self, scope: Scope, setting: Setting, take rank: Rank) {
     at = bids.partition_point(bid => bid.rank < rank)
     var conditions = scope.conditions
     if setting.may_be_dropped { conditions.push(:understood(rank.position)) }
-    bids.insert(at, Bid { terms: setting.terms, conditions, rank })
+    bids.insert(at, Bid { terms: setting.terms, conditions, rank, rule })
   }
 }
 
@@ -129,27 +128,62 @@ fn Cascade.winner(self, selector: Str, property: Str, edit situation: Situation)
   none
 }
 
-// Every color that some selectors might paint text or a background with, whatever wins.
-pub fn Cascade.possible_colors(self, selectors: [Text]) -> List<Color> {
-  var found = Set<Color>(), followed = Set<Text>()
-  var waiting =
-    (text_properties[..] + background_properties).flat_map(it => @all_terms(selectors, it))
+// Every term that might go into these properties, whatever wins, with the variables followed.
+pub fn Cascade.possible_terms(self, selectors: [Text], properties: [Str]) -> List<Term> {
+  @reached_from(properties.flat_map(it => @all_terms(selectors, it)))
+}
+
+fn Cascade.reached_from(self, take waiting: List<Term>) -> List<Term> {
+  var found = List<Term>(), followed = Set<Text>()
   while waiting.pop() is some(term) {
     match term {
-      :color(written) => found.add(written.color)
       :light_dark(light, dark) => waiting.extend(light + dark)
       :calculated(inputs) => waiting.extend(inputs)
       :variable(name, fallback) => {
         waiting.extend(fallback)
-        if followed.add(name) { waiting.append(@all_terms(@selectors_defining(name), name)) }
+        if followed.add(name) { waiting.append(@definitions(name)) }
       }
-      :image | :keyword(_) => {}
+      :color(_) | :image | :keyword(_) => {}
     }
+
+    found.push(term)
   }
 
-  found.into_list()
+  found
+}
+
+fn Cascade.definitions(self, variable: Str) -> List<Term> {
+  @all_terms(@selectors_defining(variable), variable)
 }
 
 fn Cascade.all_terms(self, selectors: [Text], property: Str) -> List<Term> {
   selectors.flat_map(selector => @bids_for(selector, property).flat_map(bid => bid.terms))
 }
+
+// Whether the themes that reach these terms could paint anything together that none does alone.
+// They can't if each of their rules sets the same variables outright, since one then hides the rest.
+pub fn Cascade.can_mix_themes(self, terms: [Term], is_theme: fn(Str) -> Bool) -> Bool {
+  variables = variables_in(terms)
+  var themes = Set<Text>(), themed = Set<Text>()
+  for variable in variables {
+    for selector in take @selectors_defining(variable) {
+      if not is_theme(selector) { continue }
+      themes.add(selector)
+      themed.add(variable)
+    }
+  }
+
+  if themes.size < 2 { return false }
+  inner = @reached_from(variables.keys().flat_map(it => @definitions(it)))
+  if inner.any(inherits) or variables_in(inner).keys().any(it => themed.has(it)) { return true }
+  themes.keys().any(theme => {
+    rules = themed.keys().map(it => @bids_for(theme, it).map(bid => (bid.rule, bid.rank.is_important)))
+    rules.any(it => it != rules[0])
+  })
+}
+
+fn variables_in(terms: [Term]) -> Set<Text> {
+  Set.of(terms.filter_map(term => if term is :variable(name, _) { some(copy name) } else { none }))
+}
+
+pub fn inherits(term: Term) -> Bool { term is :keyword("inherit" | "unset" | "revert") }

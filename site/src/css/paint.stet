@@ -1,6 +1,6 @@
 // Works out which colors a value paints. There's no HTML to go by, so the selectors are the guide.
 import colors { Color }
-import ./cascade { Cascade }
+import ./cascade { Cascade, inherits }
 import ./selectors { lineage, page_selectors }
 import ./situations { Situation }
 import ./values { Term, Written }
@@ -16,13 +16,24 @@ pub fn Ink.new(found: Written) -> Ink {
 // goes into it, as for `color-mix`.
 pub data Paint { inks: List<Ink> = [], is_known: Bool = true }
 
+pub fn Paint.colors(self) -> List<Color> { @inks.map(ink => ink.color) }
+
 pub fn Paint.is_unset(self) -> Bool { @is_known and @inks.is_empty() }
+
+// All that some terms from `possible_terms` might paint.
+pub fn possible_paint(terms: [Term]) -> Paint {
+  inks = terms.filter_map(term => if term is :color(found) { some(Ink(found)) } else { none })
+  Paint { inks: Set.of(inks).into_list(), is_known: not terms.any(term => term is :calculated(_)) }
+}
 
 // An element and those around it, nearest first. Each is known by the selectors that style it.
 // `inner_count` of them are there for the selector itself, or for those that it begins with.
 pub type Ancestry { elements: List<List<Text>>, inner_count: Int }
 
 const root: List<Text> = ["html", ":root"]
+
+// The body and the root are always there, but only the HTML can say where another selector is.
+pub fn may_be_theme(selector: Str) -> Bool { selector != "body" and not root.has(selector) }
 
 pub fn Ancestry.new(cascade: Cascade, selectors: [Text]) -> Ancestry {
   var elements = nearby(cascade, selectors)
@@ -40,7 +51,7 @@ fn nearby(cascade: Cascade, selectors: [Text]) -> List<List<Text>> {
 
 // Each place where the HTML could put a theme: on one of the elements, or between two of them.
 pub fn Ancestry.placements(self, cascade: Cascade, theme: Str) -> List<Ancestry> {
-  if theme == "body" or root.has(theme) { return [] }
+  if not may_be_theme(theme) { return [] }
 
   // A theme such as ".dark .card" brings ".dark" with it, either around it or on the root.
   brought = nearby(cascade, lineage(theme)[1..])
@@ -86,7 +97,7 @@ fn Ancestry.definition(
   for element in from..@elements.size {
     terms = cascade.variable(@elements[element], variable, edit situation) else continue
     if terms is [:keyword("initial")] { return none }
-    if terms is not [:keyword("inherit" | "unset" | "revert")] { return Value { terms, element } }
+    if not (terms is [only] and inherits(only)) { return Value { terms, element } }
   }
 
   none

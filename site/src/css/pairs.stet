@@ -2,7 +2,7 @@
 import colors { Color }
 import ../color/distance { is_opaque }
 import ./cascade { Cascade, background_properties, is_paint, longhands, text_properties }
-import ./paint { Ancestry, Ink, Paint }
+import ./paint { Ancestry, Ink, Paint, may_be_theme, possible_paint }
 import ./rules { Scope }
 import ./selectors { lineage, page_selectors }
 import ./situations { Condition, Situation, try_each_situation }
@@ -134,6 +134,42 @@ fn Finder.visit(edit self, selector: Str, own: Own) {
       @explore(name, own, Scene { lineage: selectors, ancestry: placed }, edit visit)
     }
   }
+
+  if own.text.is_empty() { @mix_themes(selector, visit) }
+}
+
+// There are too many mixes of themes to try, so each text color that a selector might have is
+// paired with each of its backgrounds.
+fn Finder.mix_themes(edit self, selector: Str, visit: Visit) {
+  claim every inks, _ in old @measured { @measured.has(inks) }
+
+  texts = @cascade.possible_terms([selector], text_properties)
+  backgrounds = @cascade.possible_terms([selector], background_properties)
+  if texts.is_empty() or backgrounds.is_empty() { return }
+  if not @cascade.can_mix_themes(texts + backgrounds, it => it != selector and may_be_theme(it)) {
+    return
+  }
+
+  (front, back) = (possible_paint(texts), possible_paint(backgrounds))
+  place = "{selector} with several themes"
+  is_each_measured = visit.outcomes.keys().all(
+    ((text, background)) => text.selector != background.selector
+      or can_measure(text.paint, background.paint)
+  )
+  if not is_each_measured or not can_measure(front, back) {
+    @keep_exactly(front.colors() + back.colors(), place)
+    return
+  }
+
+  for text in front.inks {
+    for background in back.inks {
+      if not @measured.has((text, background)) { @measure(text, background, place, false) }
+    }
+  }
+}
+
+fn can_measure(text: Paint, background: Paint) -> Bool {
+  text.is_known and background.is_known and background.inks.all(ink => is_opaque(ink.color))
 }
 
 // Adds the pairs of one scene, under each mix of conditions.
@@ -151,7 +187,10 @@ fn Finder.explore(edit self, name: Str, own: Own, scene: Scene, edit visit: Visi
     }
   })
 
-  if not is_complete { @keep_exactly(@cascade.possible_colors(scene.lineage), name) }
+  if not is_complete {
+    terms = @cascade.possible_terms(scene.lineage, text_properties[..] + background_properties)
+    @keep_exactly(possible_paint(terms).colors(), name)
+  }
 }
 
 fn Finder.side(
@@ -192,8 +231,8 @@ fn Finder.add(edit self, front: Side, back: Side, place: Str) {
 
   // An overlay or a picture that meets only the page's own colors seldom has any text on it.
   is_remote = not is_declared and [front, back].any(side => page_selectors.has(side.selector))
-  if is_remote or (is_known and back.paint.inks.all(ink => is_opaque(ink.color))) { return }
-  @keep_exactly((front.paint.inks + back.paint.inks).map(ink => ink.color), place)
+  if is_remote or can_measure(front.paint, back.paint) { return }
+  @keep_exactly(front.paint.colors() + back.paint.colors(), place)
 }
 
 fn Finder.measure(edit self, text: Ink, background: Ink, place: Str, is_declared: Bool) {

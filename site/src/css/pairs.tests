@@ -173,3 +173,17 @@ test "an overridden pair counts when it has variables too" {
   expect pairs(`a { --a: #111; color: var(--a); background: #eee } a { color: #222 }`)
     == ["#111111 on #eeeeee: a", "#222222 on #eeeeee: a"]
 }
+
+test "themes are mixed, unless each sets the same variables" {
+  base = `p { color: var(--a, #111); background: var(--b, #eee) } `
+  expect pairs(base + `.x { --a: #222 } .y { --b: #ddd }`)
+    .has("#222222 on #dddddd: p with several themes?")
+  expect pairs(base + `.x { --a: #222; --b: #ddd } .y { --a: #333; --b: #ccc }`)
+    == ["#111111 on #eeeeee: p", "#222222 on #dddddd: p with .x", "#333333 on #cccccc: p with .y"]
+}
+
+test "one theme's text is kept exactly if another may put it on a picture" {
+  source =
+    `p { color: var(--a, #111); background: var(--b, #eee) } .x { --a: #222 } .y { --b: url(b) }`
+  expect pairs(source).has("unmeasured #222222 #111111 #eeeeee: p with several themes")
+}
