@@ -137,3 +137,12 @@ test "a pair that takes two themes at once keeps its contrast" {
     `p { color: var(--text, #000); background: var(--back, #ccc) } .muted { --text: #767676 } .bright { --back: #fff }`
   )
 }
+
+test "text keeps its contrast when a fill color or an initial value paints it" {
+  expect keeps_gray_on_white(
+    each(
+      `input:disabled { -webkit-text-fill-color: #767676; background: #fff }`,
+      `@property --text { syntax: "<color>"; inherits: true; initial-value: #767676 } p { color: var(--text, #000); background: #fff }`,
+    )
+  )
+}
