@@ -53,7 +53,7 @@ function paint(css) {
       for (const [tag, theme] of themes) inner.querySelector(tag).classList.add(theme);
       for (const scheme of css.includes("light-dark") ? ["light", "dark"] : ["light"]) {
         inner.documentElement.style.colorScheme = scheme;
-        const text = hex(getComputedStyle(element).color);
+        const text = hex(getComputedStyle(element).webkitTextFillColor);
         painted.set([`${width}x${height}`, scheme, ...themes.map(it => it.join("."))].join(", "), {
           text: text === inherited ? null : text,
           backgrounds: backgrounds(element),

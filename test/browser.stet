@@ -13,6 +13,10 @@ pub Painted is Json
 
 pub fn Painted.is_pair(self) -> Bool { @text is not none and not @backgrounds.is_empty() }
 
+pub fn Painted.colors(self) -> List<Color> {
+  if @text is some(text) { [text] + @backgrounds } else { @backgrounds }
+}
+
 pub fn Painted.label(self) -> Text {
   "{@text.map(color => "{color}") else "no color"} on {@backgrounds.map(color => "{color}").join(" ")}"
 }

@@ -28,6 +28,14 @@ const layers: List<Text> = [
   `@layer two { @media (min-width: 200px) { ¶ } }`,
 ]
 
+const registrations: List<Text> = [
+  "¶",
+  `@property ¤ { syntax: "<color>"; inherits: true; initial-value: § } ¶`,
+  `@property ¤ { syntax: "<color>"; inherits: false; initial-value: dimgray } ¶`,
+  `@property ¤ { syntax: "*"; inherits: false; initial-value: § } ¶`,
+  `@property ¤ { syntax: "*"; inherits: false } ¶`,
+]
+
 const longhands: List<Text> = ["color: §", "background-color: §"]
 
 const plain: List<Text> = ["color: §", "color: §", "background: §", "background-color: §"]
@@ -145,6 +153,24 @@ const families: List<(Family, Standard)> = [
     },
     :measured,
   ),
+  (
+    Family {
+      name: "fill colors",
+      wrappers: conditions,
+      paints: plain + ["-webkit-text-fill-color: §", "-webkit-text-fill-color: currentColor"],
+    },
+    :measured,
+  ),
+  (
+    Family {
+      name: "registered variables",
+      wrappers: registrations,
+      paints: by_variable,
+      definers: [".a", "body", ":root"],
+      definitions,
+    },
+    :protected,
+  ),
 ]
 
 // What's wrong with the pairs that were found in one stylesheet.
@@ -172,12 +198,21 @@ fn pair_faults(sheet: Sheet, sightings: [Sighting], standard: Standard) -> List<
   faults
 }
 
+// A color takes its group's value, except as an initial value, which is left as written.
+fn may_become(sheet: Sheet, targets: Map<Color, Color>, was: Color, now: Color) -> Bool {
+  targets.get(was) == now
+    or (was == now
+      and sheet.kept.any(use => use.property == "initial-value" and use.value.color == was))
+}
+
 // What's wrong with the way that the new stylesheet is painted in one situation.
-fn paint_faults(conversion: Conversion, sighting: Sighting) -> List<Text> {
+fn paint_faults(sheet: Sheet, conversion: Conversion, sighting: Sighting) -> List<Text> {
   (before, after, targets) = (sighting.before, sighting.after, conversion.merges.targets)
   change = "{before.label()} became {after.label()} ({sighting.situation})"
-  if after.text != before.text.map(color => targets[color])
-      or after.backgrounds != before.backgrounds.map(color => targets[color]) {
+  (olds, news) = (before.colors(), after.colors())
+  is_alike = (after.text is none) == (before.text is none) and news.size == olds.size
+  if not is_alike
+      or List.filled_by(olds.size, i => may_become(sheet, targets, olds[i], news[i])).has(false) {
     return ["{change}, which isn't what the palette says."]
   }
 
@@ -204,7 +239,7 @@ fn passes(family: Family, standard: Standard) -> Bool {
   var failures = 0
   for i, sightings in shown {
     faults = pair_faults(sheets[i], sightings, standard)
-      + sightings.flat_map(it => paint_faults(conversions[i], it))
+      + sightings.flat_map(it => paint_faults(sheets[i], conversions[i], it))
     if faults.is_empty() { continue }
     if failures == 0 { Console.print("{sources[i]}\n{faults.join("\n")}") }
     failures += 1

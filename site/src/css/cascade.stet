@@ -161,7 +161,8 @@ fn Cascade.all_terms(self, selectors: [Text], property: Str) -> List<Term> {
 }
 
 // Whether the themes that reach these terms could paint anything together that none does alone.
-// They can't if each of their rules sets the same variables outright, since one then hides the rest.
+// They can't if each of their rules sets the same variables outright, since one then hides the
+// rest.
 pub fn Cascade.can_mix_themes(self, terms: [Term], is_theme: fn(Str) -> Bool) -> Bool {
   variables = variables_in(terms)
   var themes = Set<Text>(), themed = Set<Text>()
@@ -177,7 +178,8 @@ pub fn Cascade.can_mix_themes(self, terms: [Term], is_theme: fn(Str) -> Bool) ->
   inner = @reached_from(variables.keys().flat_map(it => @definitions(it)))
   if inner.any(inherits) or variables_in(inner).keys().any(it => themed.has(it)) { return true }
   themes.keys().any(theme => {
-    rules = themed.keys().map(it => @bids_for(theme, it).map(bid => (bid.rule, bid.rank.is_important)))
+    rules =
+      themed.keys().map(it => @bids_for(theme, it).map(bid => (bid.rule, bid.rank.is_important)))
     rules.any(it => it != rules[0])
   })
 }
