@@ -17,9 +17,11 @@ pub type Cascade {
   bids: Map<Text, Map<Text, List<Bid>>> = Map(),
   definers: Map<Text, Set<Text>> = Map(),
   variable_setters: Set<Text> = Set(),
+  // The variables that have an @property rule, with any initial values.
+  pub readonly registered: Map<Text, List<Term>> = Map(),
 }
 
-pub const text_properties = ["color"]
+pub const text_properties = ["color", "-webkit-text-fill-color"]
 pub const background_properties = ["background-color", "background-image"]
 
 pub fn is_paint(longhand: Str) -> Bool {
@@ -34,6 +36,11 @@ pub fn longhands(property: Str) -> List<Str> {
 pub fn Cascade.new(styles: [Style]) -> Cascade {
   var cascade = Cascade {}, position = 0
   for rule, style in styles {
+    if style.registers is some(variable) {
+      initial = style.settings.filter(it => it.property == "initial-value").flat_map(it => it.terms)
+      cascade.registered.get_or_insert(variable, []).append(initial)
+    }
+
     for setting in style.settings {
       position += 1
       rank = Rank {
@@ -133,7 +140,7 @@ pub fn Cascade.possible_terms(self, selectors: [Text], properties: [Str]) -> Lis
   @reached_from(properties.flat_map(it => @all_terms(selectors, it)))
 }
 
-fn Cascade.reached_from(self, take waiting: List<Term>) -> List<Term> {
+pub fn Cascade.reached_from(self, take waiting: List<Term>) -> List<Term> {
   var found = List<Term>(), followed = Set<Text>()
   while waiting.pop() is some(term) {
     match term {
@@ -153,7 +160,7 @@ fn Cascade.reached_from(self, take waiting: List<Term>) -> List<Term> {
 }
 
 fn Cascade.definitions(self, variable: Str) -> List<Term> {
-  @all_terms(@selectors_defining(variable), variable)
+  @all_terms(@selectors_defining(variable), variable) + (@registered.get(variable) else [])
 }
 
 fn Cascade.all_terms(self, selectors: [Text], property: Str) -> List<Term> {

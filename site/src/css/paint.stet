@@ -134,7 +134,13 @@ pub fn Ancestry.paint(
       }
       :variable(name, fallback) => {
         variables.add(name)
-        if @definition(cascade, name, element, edit situation) is some(value) {
+        if cascade.registered.has(name) {
+          // Its @property rule can stop it being inherited, or refuse a value, so any may show.
+          all = possible_paint(cascade.reached_from([copy term]))
+          paint.inks.extend(all.inks)
+          paint.is_known = paint.is_known and all.is_known
+          (has_more, may_be_broken) = (true, true)
+        } else if @definition(cascade, name, element, edit situation) is some(value) {
           fallbacks.append(stack(fallback, element))
           is_new = followed.put((copy name, value.element))
           if is_new {

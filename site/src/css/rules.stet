@@ -8,8 +8,13 @@ pub data Scope { selector: Text, conditions: List<Condition> = [] }
 
 pub data Declaration { property: Text, value: [Token], is_important: Bool }
 
-// A block such as @font-face or @property has no scopes.
-pub data Rule { scopes: List<Scope>, layer: Layer, declarations: List<Declaration> }
+// A block such as @font-face or @property has no scopes. The second `registers` a variable.
+pub data Rule {
+  scopes: List<Scope>,
+  layer: Layer,
+  registers: Text?,
+  declarations: List<Declaration>,
+}
 
 pub fn Scope.label(self) -> Text {
   "{@selector} {@conditions.filter_map(condition => condition.label()).join(" ")}".trim()
@@ -36,6 +41,7 @@ pub fn read_rules(tokens: [Token]) -> List<Rule> {
       rules.push(Rule {
         scopes: block.scopes(),
         layer: copy block.layer,
+        registers: block.registered_variable(),
         declarations: replace(edit declarations, []),
       })
     }
@@ -92,6 +98,12 @@ fn layer_names(statement: [Token]) -> List<Text> {
 
 fn Block.scopes(self) -> List<Scope> {
   @selectors.map(selector => Scope { selector, conditions: @conditions })
+}
+
+fn Block.registered_variable(self) -> Text? {
+  some(:at_rule(heading)) = @conditions.last() else return none
+  (keyword, name) = heading.cut(' ')
+  if keyword.equals_no_case_ascii("@property") { Text(try name) } else { none }
 }
 
 // Nested lists of selectors multiply. Past this many, a block's own list stands for them.

@@ -7,7 +7,7 @@ import ./values { Context, Reason, Term, call_end, colors_in, is_faithful, read_
 
 pub data Setting { property: Text, terms: List<Term>, is_important: Bool, may_be_dropped: Bool }
 
-pub data Style { scopes: List<Scope>, layer: Layer, settings: List<Setting> }
+pub data Style { scopes: List<Scope>, layer: Layer, registers: Text?, settings: List<Setting> }
 
 const color_properties = [
   "color", "background", "border", "outline", "shadow", "stroke", "filter", "mask", "image",
@@ -16,7 +16,7 @@ const color_properties = [
 
 fn takes_color(property: Str) -> Bool {
   if property == "color-scheme" { return false }
-  property == "fill" or color_properties.any(part => property.contains(part))
+  property is "fill" | "initial-value" or color_properties.any(part => property.contains(part))
 }
 
 pub fn read_styles(tokens: [Token], source: Str) -> List<Style> {
@@ -37,6 +37,7 @@ pub fn read_styles(tokens: [Token], source: Str) -> List<Style> {
   rules.map(rule => Style {
     scopes: rule.scopes,
     layer: rule.layer,
+    registers: rule.registers,
     settings: rule.declarations.map(declaration => read_setting(declaration, Context {
       source,
       has_names: uses.has_names(declaration),
