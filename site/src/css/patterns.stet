@@ -119,6 +119,8 @@ fn Grammar.ends_in_any_order(
   tokens: [Token],
   at: Int,
 ) -> List<Int> fails TooDeep {
+  max_depth 100
+
   var ends = List<Int>()
   for i, part in parts {
     if used.has(i) { continue }

@@ -82,3 +82,8 @@ test "a color is kept where a variable would change what it does" {
 test "a value that's nested too deeply is left alone" {
   expect found("color: {"var(--a, ".repeat(200)}red{")".repeat(200)}; fill: tan") == ["tan #d2b48c"]
 }
+
+test "a value that's nested too deeply to judge is left alone" {
+  expect found("color: {"light-dark(red, ".repeat(200)}red{")".repeat(200)}; fill: tan")
+    == ["tan #d2b48c"]
+}
