@@ -146,3 +146,9 @@ test "text keeps its contrast when a fill color or an initial value paints it" {
     )
   )
 }
+
+test "a rule that only another browser reads doesn't hide a pair" {
+  expect keeps_gray_on_white(
+    `a { color: #767676 } a { background: #fff } a, a:-moz-focusring { color: #000 }`
+  )
+}
