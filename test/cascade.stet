@@ -171,6 +171,25 @@ const families: List<(Family, Standard)> = [
     },
     :protected,
   ),
+  (
+    Family {
+      name: "dropped rules",
+      painters: [
+        ".a",
+        ".a",
+        ".a",
+        ".a, :-moz-focusring",
+        "::-ms-check, .a",
+        ".a, .b:hovr",
+        ".a,",
+        ".a, .2col",
+        "// Note\n.a, .a",
+      ],
+      paints: plain,
+      most_in_a_rule: 1,
+    },
+    :measured,
+  ),
 ]
 
 // What's wrong with the pairs that were found in one stylesheet.
