@@ -186,7 +186,6 @@ const families: List<(Family, Standard)> = [
         "// Note\n.a, .a",
       ],
       paints: plain,
-      most_in_a_rule: 1,
     },
     :measured,
   ),

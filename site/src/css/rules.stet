@@ -1,5 +1,6 @@
 // Reads a stylesheet's structure: which declarations there are, and what each applies to.
 import ./layers { Layer, Layers }
+import ./selectors { is_known_everywhere }
 import ./situations { Condition }
 import ./tokens { Token, joined, split_at_commas }
 
@@ -116,14 +117,19 @@ fn Block.nested(self, prelude: [Token]) -> Block {
   }
 
   own = split_at_commas(prelude).map(selector_text)
-  if @selectors.is_empty() or @selectors.size * own.size > max_selectors {
-    return Block { ..self, selectors: own }
+  selectors = if @selectors.is_empty() or @selectors.size * own.size > max_selectors {
+    copy own
+  } else {
+    @selectors.flat_map(parent => own.map(child => within(parent, child)))
   }
 
-  Block {
-    ..self,
-    selectors: @selectors.flat_map(parent => own.map(child => within(parent, child))),
+  // One selector that a browser doesn't know makes it drop the others too.
+  var conditions = @conditions
+  if own.size > 1 and not own.all(it => is_known_everywhere(it)) {
+    conditions.push(:selectors_known(prelude[0].start))
   }
+
+  Block { ..self, selectors, conditions }
 }
 
 // "a>b" and "a > b" are the same selector.

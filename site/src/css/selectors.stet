@@ -23,6 +23,29 @@ fn is_joint(selector: Str, at: Int) -> Bool {
   not is_sibling
 }
 
+const usual_pseudos = [
+  "root", "host", "link", "visited", "hover", "focus", "active", "checked", "disabled",
+  "first-child", "last-child", "before", "after",
+]
+
+// This errs toward false, which only costs a few more pairs.
+pub fn is_known_everywhere(selector: Str) -> Bool {
+  var previous: Str = ""
+  for token in tokenize(selector) {
+    is_known = match previous {
+      ":" => token.is_sign(":") or usual_pseudos.has(token.text)
+      "." => token.kind is :word
+      else =>
+        token.kind is :word | :string or (token.kind is :sign and ".:>+~*&[=]".contains(token.text))
+    }
+
+    if not is_known or token.text.bytes is ['#', '0'..='9', ..] { return false }
+    previous = token.text
+  }
+
+  previous is not "" | "." | ":" | ">" | "+" | "~"
+}
+
 const per_class = 1000
 const per_id = 1000 * per_class
 

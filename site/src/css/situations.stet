@@ -9,6 +9,8 @@ pub type Condition =
   | dark
   // The browser doesn't drop the declaration at this position.
   | understood(position: Int)
+  // Nor does it drop the rule whose selectors start at this byte.
+  | selectors_known(position: Int)
   // The selectors that set variables are inside the body, and not on it or on the root.
   | inside_body
 
@@ -16,12 +18,12 @@ pub fn Condition.label(self) -> Text? {
   match self {
     :at_rule(heading) => heading
     :dark => "(dark)"
-    :understood(_) | :inside_body => none
+    :understood(_) | :selectors_known(_) | :inside_body => none
   }
 }
 
 fn Condition.sort_key(self) -> (Int, Text) {
-  (if self is :understood(position) { position } else { 0 }, @label() else "")
+  (if self is :understood(position) | :selectors_known(position) { position } else { 0 }, @label() else "")
 }
 
 pub type Situation {
