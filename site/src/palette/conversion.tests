@@ -152,3 +152,15 @@ test "a rule that only another browser reads doesn't hide a pair" {
     `a { color: #767676 } a { background: #fff } a, a:-moz-focusring { color: #000 }`
   )
 }
+
+test "text keeps its contrast with what shows through its background" {
+  background = each(
+    "rgba(0, 0, 0, 0)",
+    "#fff1",
+    "url(icon.png) no-repeat",
+    "linear-gradient(transparent, #ccc)",
+  )
+  expect keeps_gray_on_white(
+    "body \{ background: #fff } a \{ color: #767676; background: {background} }"
+  )
+}
