@@ -34,13 +34,15 @@ function hex(color) {
   return hexCodes.get(color);
 }
 
-// The color and the gradient's stops of the nearest element that has any.
+// The color and the gradient's stops of an element, and of any that show through it.
 function backgrounds(element) {
   if (!element) return [];
   const { backgroundColor, backgroundImage } = getComputedStyle(element);
   const stops = backgroundImage.match(/rgba?\(.*?\)/g) ?? [];
   const own = [backgroundColor, ...stops].map(hex).filter(color => color !== "#00000000");
-  return own.length > 0 ? own : backgrounds(element.parentElement);
+  const isOpaque = color => hex(color).endsWith("ff");
+  const isCovered = isOpaque(backgroundColor) || (stops.length > 0 && stops.every(isOpaque));
+  return isCovered ? own : [...own, ...backgrounds(element.parentElement)];
 }
 
 function paint(css) {

@@ -189,6 +189,28 @@ const families: List<(Family, Standard)> = [
     },
     :measured,
   ),
+  (
+    Family {
+      name: "see-through backgrounds",
+      wrappers: conditions,
+      paints: [
+        "color: §; background: §",
+        "color: §; background: §33",
+        "color: §; background: url(#icon) no-repeat",
+        "color: §; background: linear-gradient(transparent, §)",
+        "color: §; background: var(¤, §33)",
+      ],
+      definers: ["body", "html"],
+      definitions: [
+        "background: §",
+        "background: §33",
+        "background: var(¤, §)",
+        "¤: §",
+        "¤: transparent",
+      ],
+    },
+    :protected,
+  ),
 ]
 
 // What's wrong with the pairs that were found in one stylesheet.

@@ -23,7 +23,10 @@ pub fn Condition.label(self) -> Text? {
 }
 
 fn Condition.sort_key(self) -> (Int, Text) {
-  (if self is :understood(position) | :selectors_known(position) { position } else { 0 }, @label() else "")
+  (
+    if self is :understood(position) | :selectors_known(position) { position } else { 0 },
+    @label() else "",
+  )
 }
 
 pub type Situation {
