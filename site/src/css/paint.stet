@@ -1,5 +1,6 @@
 // Works out which colors a value paints. There's no HTML to go by, so the selectors are the guide.
 import colors { Color }
+import ../color/distance { is_opaque }
 import ./cascade { Cascade, inherits }
 import ./selectors { lineage, page_selectors }
 import ./situations { Situation }
@@ -13,8 +14,12 @@ pub fn Ink.new(found: Written) -> Ink {
 }
 
 // A value paints several inks if it's a gradient. If it isn't `is_known`, its inks are only what
-// goes into it, as for `color-mix`.
-pub data Paint { inks: List<Ink> = [], is_known: Bool = true }
+// goes into it, as for `color-mix`. It has a gap if some part of it is `transparent`.
+pub data Paint { inks: List<Ink> = [], is_known: Bool = true, has_gap: Bool = false }
+
+pub fn Paint.is_solid(self) -> Bool {
+  @is_known and not @has_gap and @inks.all(ink => is_opaque(ink.color))
+}
 
 pub fn Paint.colors(self) -> List<Color> { @inks.map(ink => ink.color) }
 
@@ -127,6 +132,7 @@ pub fn Ancestry.paint(
       :light_dark(light, dark) =>
         waiting.append(stack(if situation.meets([:dark]) { dark } else { light }, element))
       :image => has_more = true
+      :keyword("transparent") => paint.has_gap = true
       :keyword(word) => has_more = has_more or not unset_words.has(word)
       :calculated(inputs) => {
         paint.is_known = false

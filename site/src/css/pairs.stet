@@ -157,7 +157,8 @@ fn Finder.mix_themes(edit self, selector: Str, visit: Visit) {
       or can_measure(text.paint, background.paint)
   )
   if not is_each_measured or not can_measure(front, back) {
-    @keep_exactly(front.colors() + back.colors(), place)
+    behind = @backdrops(lineage(selector))
+    @keep_exactly(front.colors() + back.colors() + behind, place)
     return
   }
 
@@ -168,9 +169,7 @@ fn Finder.mix_themes(edit self, selector: Str, visit: Visit) {
   }
 }
 
-fn can_measure(text: Paint, background: Paint) -> Bool {
-  text.is_known and background.is_known and background.inks.all(ink => is_opaque(ink.color))
-}
+fn can_measure(text: Paint, background: Paint) -> Bool { text.is_known and background.is_solid() }
 
 // Adds the pairs of one scene, under each mix of conditions.
 fn Finder.explore(edit self, name: Str, own: Own, scene: Scene, edit visit: Visit) {
@@ -183,7 +182,7 @@ fn Finder.explore(edit self, name: Str, own: Own, scene: Scene, edit visit: Visi
     (some(front), some(back)) = (text, background) else return
     is_involved = front.selector == scene.lineage[0] or back.selector == scene.lineage[0]
     if is_involved and visit.outcomes.add((copy front, copy back)) {
-      @add(front, back, Scope { selector: name, conditions: situation.relied_on }.label())
+      @add(front, back, scene, Scope { selector: name, conditions: situation.relied_on }.label())
     }
   })
 
@@ -218,7 +217,7 @@ fn Finder.side(
   none
 }
 
-fn Finder.add(edit self, front: Side, back: Side, place: Str) {
+fn Finder.add(edit self, front: Side, back: Side, scene: Scene, place: Str) {
   claim every inks, _ in old @measured { @measured.has(inks) }
 
   is_declared = front.selector == back.selector
@@ -229,10 +228,26 @@ fn Finder.add(edit self, front: Side, back: Side, place: Str) {
     }
   }
 
-  // An overlay or a picture that meets only the page's own colors seldom has any text on it.
-  is_remote = not is_declared and [front, back].any(side => page_selectors.has(side.selector))
-  if is_remote or can_measure(front.paint, back.paint) { return }
-  @keep_exactly(front.paint.colors() + back.paint.colors(), place)
+  if can_measure(front.paint, back.paint) or is_too_remote(front, back) { return }
+  behind = if back.paint.is_solid() { [] } else { @backdrops(scene.lineage) }
+  @keep_exactly(front.paint.colors() + back.paint.colors() + behind, place)
+}
+
+// Whether a likely pair is too much of a guess to keep its colors exactly. An overlay or a picture
+// seldom has the page's own text on it. And the page's background is behind every text color, so
+// those are kept only if it has colors, and none can be measured.
+fn is_too_remote(front: Side, back: Side) -> Bool {
+  if front.selector == back.selector { return false }
+  if page_selectors.has(front.selector) { return true }
+  is_partly_measured =
+    front.paint.is_known and back.paint.is_known and back.paint.colors().any(is_opaque)
+  page_selectors.has(back.selector)
+    and (is_partly_measured or front.paint.inks.is_empty() or back.paint.inks.is_empty())
+}
+
+// The colors that may show through the background of the first selector in a lineage.
+fn Finder.backdrops(self, selectors: [Text]) -> List<Color> {
+  possible_paint(@cascade.possible_terms(selectors[1..], background_properties)).colors()
 }
 
 fn Finder.measure(edit self, text: Ink, background: Ink, place: Str, is_declared: Bool) {

@@ -187,3 +187,9 @@ test "one theme's text is kept exactly if another may put it on a picture" {
     `p { color: var(--a, #111); background: var(--b, #eee) } .x { --a: #222 } .y { --b: url(b) }`
   expect pairs(source).has("unmeasured #222222 #111111 #eeeeee: p with several themes")
 }
+
+test "text is kept exactly on a see-through page, but not on a page that's only a picture" {
+  expect pairs(`html { background: #eee } body { background: #fff8 } a { color: #111 }`)
+    == ["unmeasured #111111 #ffffff88 #eeeeee: a"]
+  expect pairs(`body { background: url(a.png) } a { color: #111 }`) == []
+}
