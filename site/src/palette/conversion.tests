@@ -164,3 +164,16 @@ test "text keeps its contrast with what shows through its background" {
     "body \{ background: #fff } a \{ color: #767676; background: {background} }"
   )
 }
+
+test "a pair keeps its contrast when its halves are under two selectors for the same element" {
+  expect keeps_gray_on_white(
+    each(
+      `.btn { color: #767676 } .nav .btn { background: #fff }`,
+      `A:link { color: #767676 } a:link { background: #fff }`,
+      `[type=text] { color: #767676 } input[type="text"] { background: #fff }`,
+      `a:after { color: #767676 } a::after { background: #fff }`,
+      `a { color: #767676 !important } a:hover { color: #000; background: #fff }`,
+      `BODY { background: #fff } a { color: #767676 }`,
+    )
+  )
+}
