@@ -2,7 +2,7 @@
 // browser.stet puts `trials` in front of this.
 const inherited = "#010203ff";
 const page = `<!doctype html><style>:where(html) { color: ${inherited} }</style><style></style>
-  <body><div><p>Text</p></div></body>`;
+  <body><div><hr><p lang="en">Text</p></div></body>`;
 const sizes = [[100, 100], [300, 100], [100, 300], [300, 300]];
 
 // Every way to put the stylesheet's themes on the page, alone or together.

@@ -36,6 +36,25 @@ const registrations: List<Text> = [
   `@property ¤ { syntax: "*"; inherits: false } ¶`,
 ]
 
+// Each of these styles only elements that all the earlier ones do.
+const narrowing: List<Text> = [
+  "*",
+  ".a",
+  "*.a",
+  "p.a",
+  "P.a",
+  "body p.a",
+  "BODY p[lang=en].a",
+  `body div p.a[LANG="en"]`,
+  "body div>p.a[lang='en']:last-child",
+  "body > div > hr + p.a[ lang = en ]:LAST-CHILD",
+]
+
+// These seem as if they might style the element, and don't.
+const near_misses: List<Text> = [
+  "body > p.a", "hr p.a", "div + p.a", "p.A", "p.a::after", "p.a:after",
+]
+
 const longhands: List<Text> = ["color: §", "background-color: §"]
 
 const plain: List<Text> = ["color: §", "color: §", "background: §", "background-color: §"]
@@ -210,6 +229,15 @@ const families: List<(Family, Standard)> = [
       ],
     },
     :protected,
+  ),
+  (
+    Family {
+      name: "narrowing selectors",
+      wrappers: conditions,
+      painters: narrowing + near_misses,
+      paints: plain,
+    },
+    :measured,
   ),
 ]
 
