@@ -8,7 +8,6 @@ import ./values { Term }
 // One declaration's bid to set a property. Of those whose conditions hold, the highest rank wins.
 type Bid { terms: List<Term>, conditions: List<Condition>, rank: Rank, rule: Int }
 
-// Only variables are compared across selectors, so only they need a specificity.
 type Rank { is_important: Bool, layer: List<Int>, specificity: Int = 0, position: Int }
 Rank is Ordered
 
@@ -58,7 +57,6 @@ pub fn Cascade.new(styles: [Style]) -> Cascade {
 
 fn Cascade.add(edit self, scope: Scope, setting: Setting, take rank: Rank, rule: Int) {
   if is_variable(setting.property) {
-    rank.specificity = specificity(scope.selector)
     @variable_setters.add(scope.selector)
     if not is_number(setting.terms) {
       @definers.get_or_insert(setting.property, Set()).add(scope.selector)
@@ -67,6 +65,7 @@ fn Cascade.add(edit self, scope: Scope, setting: Setting, take rank: Rank, rule:
 
   for property in longhands(setting.property) {
     if not is_paint(property) and not is_variable(property) { continue }
+    rank.specificity = specificity(scope.selector)
     edit bids = @bids.get_or_insert(scope.selector, Map()).get_or_insert(property, [])
     at = bids.partition_point(bid => bid.rank < rank)
     var conditions = scope.conditions
@@ -98,16 +97,17 @@ fn Cascade.bids_for(self, selector: Str, property: Str) -> [Bid] {
   bids
 }
 
-// The values that win for a selector. A shorthand that wins twice is listed once.
+// The values that win on an element that all these selectors style. A shorthand that wins twice is
+// listed once.
 pub fn Cascade.winners(
   self,
-  selector: Str,
+  selectors: [Text],
   properties: [Str],
   edit situation: Situation,
 ) -> List<Term> {
   var terms = List<Term>(), previous = 0
   for property in properties {
-    winner = @winner(selector, property, edit situation) else continue
+    winner = @winner(selectors, property, edit situation) else continue
     if winner.rank.position != previous { terms.extend(winner.terms) }
     previous = winner.rank.position
   }
@@ -122,13 +122,17 @@ pub fn Cascade.variable(
   name: Str,
   edit situation: Situation,
 ) -> List<Term>? {
-  selectors
-    .filter_map(selector => @winner(selector, name, edit situation))
-    .max_by(bid => bid.rank)?.terms
+  @winner(selectors, name, edit situation)?.terms
 }
 
-fn Cascade.winner(self, selector: Str, property: Str, edit situation: Situation) -> read Bid? {
-  for bid in reverse @bids_for(selector, property) {
+fn Cascade.winner(self, selectors: [Text], property: Str, edit situation: Situation) -> read Bid? {
+  var bids = List<read Bid>()
+  for selector in selectors {
+    for bid in @bids_for(selector, property) { bids.push(bid) }
+  }
+
+  if selectors.size > 1 { bids.sort_with((a, b) => a.rank < b.rank) }
+  for bid in reverse bids {
     if situation.meets(bid.conditions) { return bid }
   }
 

@@ -2,6 +2,7 @@
 import colors { Color }
 import ../color/distance { is_opaque }
 import ./cascade { Cascade, background_properties, is_paint, longhands, text_properties }
+import ./coverage { Coverage }
 import ./paint { Ancestry, Ink, Paint, may_be_theme, possible_paint }
 import ./rules { Scope }
 import ./selectors { lineage, page_selectors }
@@ -9,7 +10,7 @@ import ./situations { Condition, Situation, try_each_situation }
 import ./styles { Style }
 import ./values { Term }
 
-// A pair is declared if one selector sets both colors. Otherwise one of them is likely inherited.
+// A pair is declared if one element is sure to get both colors. Otherwise one is likely inherited.
 pub data Pair {
   text: Ink,
   background: Ink,
@@ -40,10 +41,12 @@ pub fn find_pairs(styles: [Style]) -> Pairs {
     finder.visit_rule(style)
   }
 
-  for selector in painted_selectors(styles) {
+  painted = painted_selectors(styles).into_list()
+  coverage = Coverage(painted)
+  for selector in painted {
     invariant every style in styles { finder.has_plain_pair(style) }
 
-    finder.visit(selector, Own {})
+    finder.visit_selector(selector, coverage)
   }
 
   Pairs { measured: finder.measured.values(), unmeasured: finder.unmeasured.values() }
@@ -76,8 +79,9 @@ fn terms_of(style: Style, properties: [Str]) -> List<Term> {
 // The values that a rule sets itself. The cascade supplies any that it doesn't.
 type Own { text: List<Term> = [], background: List<Term> = [], conditions: List<Condition> = [] }
 
-// Where a selector's colors may come from, and where its variables may.
-type Scene { lineage: [Text], ancestry: Ancestry }
+// Where a selector's colors may come from, and where its variables may. Each step of the lineage
+// is a selector, followed by any others that style the same element.
+type Scene { lineage: [List<Text>], ancestry: Ancestry }
 
 // Half of a pair, and the selector that it came from.
 type Side { paint: Paint, selector: Text }
@@ -112,20 +116,33 @@ fn Finder.visit_rule(edit self, style: Style) {
   if own.text.is_empty() or own.background.is_empty() { return }
   for scope in style.scopes {
     own.conditions = scope.conditions
-    @visit(scope.selector, own)
+    @visit(lone_lineage(scope.selector), own)
   }
+}
+
+// A selector is also tried without the wider ones, which a class that it likely has could override.
+fn Finder.visit_selector(edit self, selector: Str, coverage: Coverage) {
+  claim every inks, _ in old @measured { @measured.has(inks) }
+
+  (alone, together) = (lone_lineage(selector), lineage(selector).map(it => coverage.with_wider(it)))
+  @visit(together, Own {})
+  if alone != together { @visit(alone, Own {}) }
+}
+
+fn lone_lineage(selector: Str) -> List<List<Text>> {
+  lineage(selector).map(it => List.filled(1, it))
 }
 
 // What's been met so far, for one selector.
 type Visit { variables: Set<Text> = Set(), outcomes: Set<(Side, Side)> = Set() }
 
 // Tries a selector as it stands, and then under each theme that redefines one of its variables.
-fn Finder.visit(edit self, selector: Str, own: Own) {
+fn Finder.visit(edit self, selectors: [List<Text>], own: Own) {
   claim every inks, _ in old @measured { @measured.has(inks) }
 
-  selectors = lineage(selector)
+  selector = selectors[0][0]
   var visit = Visit {}
-  ancestry = Ancestry(@cascade, selectors)
+  ancestry = Ancestry(@cascade, selectors.map(step => step[0]))
   @explore(selector, own, Scene { lineage: selectors, ancestry }, edit visit)
 
   for theme in Set.of(visit.variables.keys().flat_map(it => @cascade.selectors_defining(it))) {
@@ -135,16 +152,17 @@ fn Finder.visit(edit self, selector: Str, own: Own) {
     }
   }
 
-  if own.text.is_empty() { @mix_themes(selector, visit) }
+  if own.text.is_empty() { @mix_themes(selectors, visit) }
 }
 
 // There are too many mixes of themes to try, so each text color that a selector might have is
 // paired with each of its backgrounds.
-fn Finder.mix_themes(edit self, selector: Str, visit: Visit) {
+fn Finder.mix_themes(edit self, selectors: [List<Text>], visit: Visit) {
   claim every inks, _ in old @measured { @measured.has(inks) }
 
-  texts = @cascade.possible_terms([selector], text_properties)
-  backgrounds = @cascade.possible_terms([selector], background_properties)
+  selector = selectors[0][0]
+  texts = @cascade.possible_terms(selectors[0], text_properties)
+  backgrounds = @cascade.possible_terms(selectors[0], background_properties)
   if texts.is_empty() or backgrounds.is_empty() { return }
   if not @cascade.can_mix_themes(texts + backgrounds, it => it != selector and may_be_theme(it)) {
     return
@@ -157,7 +175,7 @@ fn Finder.mix_themes(edit self, selector: Str, visit: Visit) {
       or can_measure(text.paint, background.paint)
   )
   if not is_each_measured or not can_measure(front, back) {
-    behind = @backdrops(lineage(selector))
+    behind = @backdrops(selectors)
     @keep_exactly(front.colors() + back.colors() + behind, place)
     return
   }
@@ -180,14 +198,17 @@ fn Finder.explore(edit self, name: Str, own: Own, scene: Scene, edit visit: Visi
     text = @side(own.text, text_properties, scene, edit situation, edit visit)
     background = @side(own.background, background_properties, scene, edit situation, edit visit)
     (some(front), some(back)) = (text, background) else return
-    is_involved = front.selector == scene.lineage[0] or back.selector == scene.lineage[0]
+    is_involved = [front, back].any(side => side.selector == scene.lineage[0][0])
     if is_involved and visit.outcomes.add((copy front, copy back)) {
       @add(front, back, scene, Scope { selector: name, conditions: situation.relied_on }.label())
     }
   })
 
   if not is_complete {
-    terms = @cascade.possible_terms(scene.lineage, text_properties[..] + background_properties)
+    terms = @cascade.possible_terms(
+      scene.lineage.flat_map(step => step),
+      text_properties[..] + background_properties,
+    )
     @keep_exactly(possible_paint(terms).colors(), name)
   }
 }
@@ -200,11 +221,12 @@ fn Finder.side(
   edit situation: Situation,
   edit visit: Visit,
 ) -> Side? {
-  for at, selector in scene.lineage {
+  for at, selectors in scene.lineage {
+    selector = selectors[0]
     terms: List<Term> = if at == 0 and not own.is_empty() {
       copy own
     } else {
-      @cascade.winners(selector, properties, edit situation)
+      @cascade.winners(selectors, properties, edit situation)
     }
 
     if terms.is_empty() { continue }
@@ -246,12 +268,15 @@ fn is_too_remote(front: Side, back: Side) -> Bool {
 }
 
 // The colors that may show through the background of the first selector in a lineage.
-fn Finder.backdrops(self, selectors: [Text]) -> List<Color> {
-  possible_paint(@cascade.possible_terms(selectors[1..], background_properties)).colors()
+fn Finder.backdrops(self, selectors: [List<Text>]) -> List<Color> {
+  possible_paint(
+    @cascade.possible_terms(selectors[1..].flat_map(step => step), background_properties)
+  ).colors()
 }
 
 fn Finder.measure(edit self, text: Ink, background: Ink, place: Str, is_declared: Bool) {
   edit pair = @measured.get_or_insert((text, background), Pair { text, background })
+  if pair.declared_in.has(place) { return }
   edit places = if is_declared { pair.declared_in } else { pair.inherited_in }
   add_once(edit places, place)
 }
