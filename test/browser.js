@@ -47,7 +47,8 @@ function backgrounds(element) {
 
 function paint(css) {
   const painted = new Map();
-  for (const { width, height, contentDocument: inner } of openFrames) {
+  const frames = css.includes("@media") ? openFrames : openFrames.slice(0, 1);
+  for (const { width, height, contentDocument: inner } of frames) {
     inner.querySelectorAll("style")[1].textContent = css;
     const element = inner.querySelector("p");
     element.className = "a";
