@@ -177,3 +177,10 @@ test "a pair keeps its contrast when its halves are under two selectors for the 
     )
   )
 }
+
+test "the palette doesn't cut off an import, and reaches the elements that use it" {
+  expect converted(`@-ms-viewport { width: device-width } @import "a.css"; a { color: red }`)
+    .starts_with(`@-ms-viewport { width: device-width } @import "a.css";`)
+  expect converted(`::slotted(a) { color: red }`).starts_with(":root, :host")
+  expect converted(`@namespace "http://www.w3.org/2000/svg"; a { fill: red }`).contains("*|*:root")
+}
