@@ -1,5 +1,5 @@
 // Chromium has to skip the same parts of the new stylesheet as it did of the old. This tries valid
-// declarations, and every slip of one word in them.
+// declarations, every slip of one word in them, and many ways for a stylesheet to open.
 import /site/src/css/sheet { Sheet }
 import /site/src/palette/choices { Choices }
 import /site/src/palette/conversion { convert }
@@ -68,6 +68,34 @@ fn slips(declaration: Str) -> List<Text> {
   all
 }
 
+const statements: List<Text> = [
+  "",
+  "/* Note */",
+  "// Note\n",
+  "-->",
+  ";",
+  "}",
+  `@charset "utf-8";`,
+  `@import "data:text/css,";`,
+  "@layer one;",
+  `@namespace s "s";`,
+  `@namespace "s";`,
+  "@unknown;",
+  `@-ms-viewport { width: 1px }`,
+  `@-moz-document url-prefix() { b { top: 0 } }`,
+  `::-moz-focus-inner { border: 0 }`,
+  `b { top: 0 }`,
+  `b { color: tan }`,
+]
+
+fn openings() -> List<Text> {
+  statements.flat_map(
+    first => statements.flat_map(
+      second => statements.map(third => "{first} {second} {third} a \{ color: #123 }")
+    )
+  )
+}
+
 fn trial(source: Str) -> Trial {
   Trial { before: source, after: convert(Sheet(source), Choices {}, Map()).css }
 }
@@ -77,7 +105,8 @@ fn main() -> u8 {
   missed = valid.filter(it => trial("a \{ {it} }").after.contains("#123"))
   for declaration in missed { Console.print("A color wasn't replaced in {declaration}") }
 
-  trials = Set.of(valid.flat_map(it => slips(it))).keys().map(it => trial("a \{ {it} }"))
+  rules = Set.of(valid.flat_map(it => slips(it))).keys().map(it => "a \{ {it} }")
+  trials = (rules + openings()).map(it => trial(it))
   var changed = 0, skipped = 0
   for i, it in browser.outline(trials) {
     if it.before == "CSSStyleRule" { skipped += 1 }
