@@ -1,11 +1,12 @@
 // All that the page knows about a stylesheet, before anything is chosen.
 import colors { Color }
+import ./head { head_size }
 import ./notation { color_spelled }
 import ./pairs { Pairs, find_pairs }
-import ./rules { is_variable, statement_end }
+import ./rules { is_variable }
 import ./styles { Style, read_styles }
 import ./template { Template, as_written, cut }
-import ./tokens { Token, byte_order_mark, tokenize }
+import ./tokens { Token, tokenize }
 import ./values { Written, colors_in }
 
 // One place where a color is written.
@@ -16,6 +17,20 @@ pub table LineEnding | text: Str {
   windows            | "\r\n"
 }
 
+// Where the palette is declared. A plain `:root` matches nothing in a shadow tree, or under a
+// default namespace that isn't the page's.
+pub table Root | selector: Str {
+  page         | ":root"
+  shadow       | ":root, :host"
+  namespaced   | "*|*:root, :host"
+}
+
+fn Root.new(source: Str) -> Root {
+  text = source.lower_ascii()
+  if text.contains("@namespace") { return :namespaced }
+  if text.contains(":host") or text.contains("::slotted") { :shadow } else { :page }
+}
+
 pub data Sheet {
   template: Template,
   // The colors that can be replaced, in the order that they first appear.
@@ -24,8 +39,7 @@ pub data Sheet {
   pairs: Pairs,
   // The variables that it already mentions, without their dashes.
   variables: Set<Text>,
-  // A stylesheet for a shadow tree needs its palette on `:host`.
-  has_host: Bool,
+  root: Root,
   line_ending: LineEnding,
 }
 
@@ -52,7 +66,7 @@ pub fn Sheet.new(source: Str) -> Sheet {
     kept: all_uses.filter(use => use.value.kept_for is not none),
     pairs: find_pairs(styles),
     variables: variables_in(tokens),
-    has_host: source.contains(":host"),
+    root: Root(source),
     line_ending: if source.contains("\r\n") { :windows } else { :unix },
   }
 }
@@ -80,21 +94,4 @@ fn variables_in(tokens: [Token]) -> Set<Text> {
   }
 
   names
-}
-
-// Browsers ignore an @charset or an @import that follows a rule, so the palette goes after those.
-// An opening comment stays first too, since a theme's name or license is often read from it.
-fn head_size(source: Str, tokens: [Token]) -> Int {
-  var at = 0
-  while at < tokens.size and tokens[at].text.starts_with("@") {
-    end = statement_end(tokens, at)
-    if tokens.get(end)?.text != ";" { break }
-    at = end + 1
-  }
-
-  if at > 0 { return tokens[at - 1].end() }
-
-  text = source.trim_prefix(byte_order_mark)
-  after_comment = text.trim_start().strip_prefix("/*")?.cut_text("*/").1
-  source.size - (after_comment else text).size
 }

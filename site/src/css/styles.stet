@@ -1,4 +1,5 @@
 // A stylesheet's rules with their values read, which takes knowing how its variables are used.
+import ./head { head_size }
 import ./layers { Layer }
 import ./rules { Declaration, Rule, Scope, is_variable, read_rules }
 import ./tokens { Token }
@@ -27,6 +28,7 @@ pub fn read_styles(tokens: [Token], source: Str) -> List<Style> {
   }
 
   rules = read_rules(tokens)
+  head = head_size(source, tokens)
   declarations = rules.flat_map(rule => rule.declarations)
   uses = VariableUses {
     as_color: feeding(declarations, used_by(declarations, takes_color)),
@@ -41,14 +43,15 @@ pub fn read_styles(tokens: [Token], source: Str) -> List<Style> {
     settings: rule.declarations.map(declaration => read_setting(declaration, Context {
       source,
       has_names: uses.has_names(declaration),
-      kept_for: reason_to_keep(declaration, rule, uses),
+      kept_for: reason_to_keep(declaration, rule, uses, head),
     })),
   })
 }
 
-fn reason_to_keep(declaration: Declaration, rule: Rule, uses: VariableUses) -> Reason? {
+fn reason_to_keep(declaration: Declaration, rule: Rule, uses: VariableUses, head: Int) -> Reason? {
   if rule.scopes.is_empty() { return :descriptor }
   if not is_accepted(declaration) { return :unrecognized }
+  if declaration.value.any(token => token.start < head) { return :before_import }
   if uses.queried.has(declaration.property) { :queried } else { none }
 }
 

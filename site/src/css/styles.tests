@@ -77,6 +77,8 @@ test "a color is kept where a variable would change what it does" {
   expect found(each("color: #123 important", "fill: #123 !ie", "fill: #123 top: 0"))
     == ["#123 #112233 unrecognized"]
   expect found(`--a: #123; @container style(--a: #123) { top: 0 }`) == ["#123 #112233 queried"]
+  expect found_in(`::-moz-selection { color: #123 } @import "a";`) == ["#123 #112233 before_import"]
+  expect found_in(`a { color: #123 } @import "a";`) == ["#123 #112233"]
 }
 
 test "a value that's nested too deeply is left alone" {

@@ -10,6 +10,7 @@ pub table Reason | explanation: Str {
   wide_gamut     | "It may be more vivid than a hex code can hold."
   unrecognized   | "Browsers may skip this declaration, for a mistake or old syntax. A variable in it would undo the one before it."
   descriptor     | "Variables don't work in this kind of block."
+  before_import  | "It comes before a statement such as @import, which the palette has to follow."
   queried        | "A style query compares its variable's text, and would no longer match."
 }
 

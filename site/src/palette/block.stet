@@ -12,8 +12,7 @@ pub fn palette_block(sheet: Sheet, variables: Map<Color, Text>) -> Text {
   lines = write_lines(in_palette_order(variables.keys()), variables, ending)
   head = sheet.template.head
   gap = if head.ends_with(";") or head.ends_with("*/") { "{ending}{ending}" } else { "" }
-  selector = if sheet.has_host { ":root, :host" } else { ":root" }
-  "{gap}{selector} \{{ending}{lines}}{ending}"
+  "{gap}{sheet.root.selector} \{{ending}{lines}}{ending}"
 }
 
 fn write_lines(order: [Color], variables: Map<Color, Text>, ending: Str) -> Text {
@@ -33,7 +32,12 @@ pub spec fn declares_just(text: Str, sheet: Sheet, variables: Map<Color, Text>) 
   if variables.is_empty() { return text.is_empty() }
   ending = sheet.line_ending.text.bytes
   order = in_palette_order(variables.keys())
-  opening = if sheet.has_host { ":root, :host \{" } else { ":root \{" }
+  opening = match sheet.root {
+    :page => ":root \{"
+    :shadow => ":root, :host \{"
+    :namespaced => "*|*:root, :host \{"
+  }
+
   lines = order.flat_map(color => declaration(variables[color], color) + ending)
   rule = opening.bytes + ending + lines + "}".bytes + ending
   is_permutation(order, variables.keys())
