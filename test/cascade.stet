@@ -193,6 +193,7 @@ const families: List<(Family, Standard)> = [
   (
     Family {
       name: "dropped rules",
+      wrappers: ["¶", "¶", "¶", "¶", "¶;", "¶ }"],
       painters: [
         ".a",
         ".a",
