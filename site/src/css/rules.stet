@@ -29,6 +29,7 @@ type Block { selectors: List<Text> = [], conditions: List<Condition> = [], layer
 pub fn read_rules(tokens: [Token]) -> List<Rule> {
   var rules = List<Rule>(), declarations = List<Declaration>()
   var block = Block {}, outer = List<Block>(), layers = Layers(), start = 0
+  var follows_stray = false
   while start <= tokens.size {
     end = statement_end(tokens, start)
     (statement, ending) = (tokens[start..end], tokens.get(end)?.text else "}")
@@ -51,8 +52,12 @@ pub fn read_rules(tokens: [Token]) -> List<Rule> {
     if ending == `{` {
       inner = if named is [layer] { Block { ..copy block, layer } } else { block.nested(statement) }
       outer.push(replace(edit block, inner))
+      if follows_stray { block.conditions.push(:selectors_known(tokens[end].start)) }
     }
 
+    // A browser takes a stray semicolon or brace for part of the next rule's selector.
+    is_at_rule = statement.first()?.text.starts_with("@") == true
+    follows_stray = outer.is_empty() and (follows_stray or not is_at_rule)
     if ending == "}" { block = outer.pop() else Block {} }
   }
 

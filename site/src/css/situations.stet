@@ -9,7 +9,7 @@ pub type Condition =
   | dark
   // The browser doesn't drop the declaration at this position.
   | understood(position: Int)
-  // Nor does it drop the rule whose selectors start at this byte.
+  // Nor does it drop the rule that has this byte.
   | selectors_known(position: Int)
   // The selectors that set variables are inside the body, and not on it or on the root.
   | inside_body
