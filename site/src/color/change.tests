@@ -21,3 +21,9 @@ expect change("#f7f7f7", "#fff5f5") == "3.5 more colorful"
 expect change("#0000001a", "#00000026") == "opacity 10% to 15%"
 expect visibility(0.94) == "too small to see"
 expect visibility(0.96) == "barely visible"
+
+test "a faint pink that turns faintly green is called out, and so is a pink that's all but lost" {
+  expect shift("#f3f0f0", "#eef2f0") == "Its hue changes from red to green."
+  expect shift("#ffd6d6", "#e6e0e0") == "It loses most of its red."
+  expect shift("#e6e0e0", "#ffd6d6") == "It gets much more red."
+}
