@@ -27,3 +27,36 @@ test "a faint pink that turns faintly green is called out, and so is a pink that
   expect shift("#ffd6d6", "#e6e0e0") == "It loses most of its red."
   expect shift("#e6e0e0", "#ffd6d6") == "It gets much more red."
 }
+
+// If a change can be seen with lightness left out, it has to be called out, in either direction.
+fn expect_warning_if_visible(a: Color, b: Color) {
+  for (from, to) in [(a, b), (b, a)] {
+    seen = Lab(from).distance(Lab { ..Lab(to), lightness: Lab(from).lightness })
+    if seen >= 2.0 {
+      expect ("{from} to {to}", hue_shift(from, to)) is (_, some(_))
+    }
+  }
+}
+
+fn hsl(hue: Int, saturation: Int, lightness: Int) -> Color {
+  color("hsl({hue} {saturation}% {lightness}%)")
+}
+
+test "every visible turn round the color wheel gets a warning" {
+  (saturation, lightness) = (each(4, 12, 40, 100), each(10, 30, 50, 80, 95))
+  for hue in 0..360 by 7 {
+    for turned in [2, 3, 5, 7, 15, 60, 180] {
+      expect_warning_if_visible(
+        hsl(hue, saturation, lightness),
+        hsl(hue + turned, saturation, lightness),
+      )
+    }
+  }
+}
+
+test "so does every visible loss of two thirds of a color's saturation" {
+  (saturation, lightness) = (each(3, 12, 39, 75), each(10, 30, 50, 80, 95))
+  for hue in 0..360 by 7 {
+    expect_warning_if_visible(hsl(hue, saturation, lightness), hsl(hue, saturation / 3, lightness))
+  }
+}
