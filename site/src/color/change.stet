@@ -1,7 +1,7 @@
 // What happens to a color when another takes its place, in words and numbers.
 import colors { Color }
 import ./distance { Lab, turn }
-import ./words { Hue, hue_angle, hue_of, opacity }
+import ./words { Hue, faintest_hue, hue_angle, hue_of, opacity }
 
 // A change that people with full color vision can see, and that lightness doesn't give away.
 pub type HueShift =
@@ -9,6 +9,8 @@ pub type HueShift =
   | loses(Hue)
   | crosses(from: Hue, to: Hue)
   | leans(from: Hue, toward: Hue)
+  | fades(Hue)
+  | deepens(Hue)
 
 // The ΔE, with lightness left out, from which a change of hue is worth a warning.
 const noticeable = 2.0
@@ -17,17 +19,47 @@ pub fn hue_shift(from: Color, to: Color) -> HueShift? {
   claim if from == to { result is none }
 
   if from == to { return none }
-  before = Lab(from)
-  if before.distance(Lab { ..Lab(to), lightness: before.lightness }) < noticeable { return none }
+  if not is_noticeable(from, to) { return none }
 
+  (was, now) = (faintest_hue(from), faintest_hue(to))
+  (before, after) = (Lab(from).chroma(), Lab(to).chroma())
   turned = turn(hue_angle(from), hue_angle(to))
+  turning: HueShift = if was != now {
+    :crosses(was, now)
+  } else {
+    :leans(was, next_hue(was, turned))
+  }
+
   match (hue_of(from), hue_of(to)) {
     (none, some(hue)) => :gains(hue)
     (some(hue), none) => :loses(hue)
-    (some(was), some(now)) if was != now and turned.abs() >= 4.0 => :crosses(was, now)
-    (some(was), some(_)) if turned.abs() >= 8.0 => :leans(was, next_hue(was, turned))
+    (some(_), some(_)) if turned.abs() >= 8.0 or (was != now and turned.abs() >= 4.0) => turning
+    _ if after < before / 2.0 => :fades(was)
+    _ if before < after / 2.0 => :deepens(now)
+    // A smaller turn can show too, and so can one between two tints that are each too faint to see.
+    _ if is_noticeable(from, with_hue_of(to, from)) => turning
     else => none
   }
+}
+
+fn is_noticeable(from: Color, to: Color) -> Bool {
+  before = Lab(from)
+  before.distance(Lab { ..Lab(to), lightness: before.lightness }) >= noticeable
+}
+
+// Keeps a color's HSL saturation and lightness. The model can't be a plain gray.
+fn with_hue_of(model: Color, color: Color) -> Color {
+  (model_least, model_spread) = least_and_spread(model)
+  (least, spread) = least_and_spread(color)
+  channels = [model.red(), model.green(), model.blue()].map(
+    it => u8(least + (Int(it) - model_least) * spread / model_spread)
+  )
+  colors.rgb(channels[0], channels[1], channels[2])
+}
+
+fn least_and_spread(color: Color) -> (Int, Int) {
+  least = min(color.red(), min(color.green(), color.blue()))
+  (least, max(color.red(), max(color.green(), color.blue())) - least)
 }
 
 fn next_hue(hue: Hue, turned: F64) -> Hue {
@@ -41,6 +73,8 @@ pub fn HueShift.sentence(self) -> Text {
     :loses(hue) => "It loses its tint of {hue.word}."
     :crosses(from, to) => "Its hue changes from {from.word} to {to.word}."
     :leans(from, toward) => "Its {from.word} hue leans more toward {toward.word}."
+    :fades(hue) => "It loses most of its {hue.word}."
+    :deepens(hue) => "It gets much more {hue.word}."
   }
 }
 

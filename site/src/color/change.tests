@@ -60,3 +60,8 @@ test "so does every visible loss of two thirds of a color's saturation" {
     expect_warning_if_visible(hsl(hue, saturation, lightness), hsl(hue, saturation / 3, lightness))
   }
 }
+
+test "a faint tint that turns plain gray can only be lost" {
+  from = colors.rgb(each(236, 240, 243), each(237, 240, 244), each(235, 240, 243))
+  expect hue_shift(from, color("#f0f0f0")) is none | some(:loses(_) | :fades(_))
+}

@@ -31,7 +31,11 @@ pub fn hue_angle(color: Color) -> F64 {
 
 // A plain gray has none.
 pub fn hue_of(color: Color) -> Hue? {
-  if Lab(color).chroma() < least_tint { return none }
+  if Lab(color).chroma() < least_tint { none } else { faintest_hue(color) }
+}
+
+// This finds even a tint that's too faint to see by itself.
+pub fn faintest_hue(color: Color) -> Hue {
   angle = hue_angle(color)
   Hue.all.first_where(hue => angle < hue.end) else Hue.red
 }
