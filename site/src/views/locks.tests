@@ -1,10 +1,12 @@
 import test_tabs { BrowserTab, css }
-import ./pages { headline, open_with }
+import ./pages { edit_source, headline, open_with }
 
 with test_tabs
 
+const source = `.error { fill: #c0392b } .warn { fill: #c23a2b } .logo { fill: #c13929 }`
+
 fn open_locks() -> BrowserTab {
-  tab = open_with(`.error { fill: #c0392b } .warn { fill: #c23a2b } .logo { fill: #c13929 }`)
+  tab = open_with(source)
   tab.click("Locks")
   tab
 }
@@ -56,4 +58,14 @@ test "an exact color keeps its value, and others still join it" {
   pick(tab, "Exact colors", "#c13929")
   tab.click("Palette")
   expect tab.texts(css(".group .words .hex")) == ["#c23a2b", "#c13929"]
+}
+
+test "error and warning are still apart after some work on another stylesheet" {
+  tab = open_locks()
+  pick(tab, "error colors", "logo")
+  edit_source(tab, `a { fill: blue }`)
+  tab.click("Locks")
+  pick(tab, "error colors", "blue")
+  edit_source(tab, source)
+  expect headline(tab) == "3 colors → 2 names"
 }

@@ -24,3 +24,9 @@ pub fn is_styled(tab: BrowserTab, selector: Str, hex: Str) -> Bool {
   wanted = color(hex)
   style.contains(hex) or style.contains("rgb({wanted.red()}, {wanted.green()}, {wanted.blue()})")
 }
+
+pub fn edit_source(tab: BrowserTab, source: Str) {
+  tab.click("Edit source")
+  tab.type("Stylesheet", source)
+  tab.click("Find its colors")
+}
