@@ -1,4 +1,7 @@
+import json
 import test_tabs { BrowserTab, css }
+import ../helpers { color }
+import ../palette/choices { Choices }
 import ./pages { edit_source, headline, open_with }
 
 with test_tabs
@@ -68,4 +71,27 @@ test "error and warning are still apart after some work on another stylesheet" {
   pick(tab, "error colors", "blue")
   edit_source(tab, source)
   expect headline(tab) == "3 colors → 2 names"
+}
+
+test "no picker changes what's chosen for a color that isn't in the stylesheet" {
+  set_time_limit(120s)
+  absent = color("#abc")
+  var before = Choices {
+    own_meanings: ["brand"],
+    separate: Set.of([absent]),
+    pinned: Set.of([absent]),
+  }
+
+  before.meanings[absent] = read_name(each("error", "brand"))
+  before.names[absent] = "mist"
+
+  tab = open_locks()
+  tab.store(:local, "choices", json.encode(before))
+  for label in tab.texts(css(".picker .title strong")) {
+    pick(tab, "{label} colors", "logo")
+    tab.press_in("{label} colors", "backspace")
+    now = json.decode<Choices>(tab.stored(:local, "choices") else "")
+    expect now.separate.has(absent) and now.pinned.has(absent)
+    expect now.meanings.get(absent) == before.meanings.get(absent) and now.names == before.names
+  }
 }
