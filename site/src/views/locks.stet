@@ -93,6 +93,12 @@ view Picker(label: Str, chosen: Set<Color>, on.change: Set<Color>, children: vie
   live offered = @matches[..min(@matches.size, most_offered)].map(color => option(color))
   live shown = in_palette_order(work.sheet.uses.keys().filter(color => chosen.has(color)))
 
+  // A color that isn't in this stylesheet can't be shown, but keeps its lock.
+  fn choose(picked: [Option]) {
+    absent = chosen.keys().filter(color => not work.sheet.uses.has(color))
+    on.change(Set.of(absent + picked.filter_map(it => colors.parse(it.value))))
+  }
+
   <div class="picker">
     <div class="title"><strong>{label}</strong> children()</div>
     <MultiSelect
@@ -101,7 +107,7 @@ view Picker(label: Str, chosen: Set<Color>, on.change: Set<Color>, children: vie
       chosen={@shown.map(color => option(color))}
       options={@offered}
       on.search={@query = value}
-      on.change={on.change(Set.of(value.filter_map(picked => colors.parse(picked.value))))}
+      on.change={choose(value)}
       row={ColorOption}
       chip={ColorOption}
     />
