@@ -69,3 +69,13 @@ test "starting over forgets the names" {
   tab.click("Find its colors")
   expect tab.value("Name for #ff0000") == "red-450" and tab.is_disabled("Undo")
 }
+
+test "a group gets its name back when it's split from one that was renamed" {
+  tab = open_with(`a { fill: red; stroke: red; color: #d00 }`)
+  tab.type("Name for #dd0000", "brick")
+  tab.press("enter")
+  tab.type("Tolerance", "10")
+  name_red(tab, "lava")
+  tab.type("Tolerance", "4")
+  expect rewritten(tab) == `a { fill: var(--lava); stroke: var(--lava); color: var(--brick) }`
+}
