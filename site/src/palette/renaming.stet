@@ -13,6 +13,13 @@ pub fn rename(
 ) -> Text? {
   claim if result is not none { identical(choices, old choices) }
 
+  // Giving a name costs no other color its own, unless that's the very name that's given.
+  claim if read_name(typed) is some(given) {
+    every color, name in old choices.names {
+      color == group.color or name == given or choices.names.get(color) == name
+    }
+  }
+
   wanted = read_name(typed)
   if wanted is some(name) {
     if reserved.has(name) { return "The stylesheet already uses --{name}." }
