@@ -30,11 +30,12 @@ pub fn rename(
     return "Use letters, digits and dashes."
   }
 
-  for member in group.members { choices.names.swap_remove(member.color) }
   if wanted is some(name) {
     // A color that has since joined a named group may still hold this name, unseen.
     choices.names.retain((_, other) => other != name)
     choices.names[group.color] = name
+  } else {
+    for member in group.members { choices.names.swap_remove(member.color) }
   }
 
   none
