@@ -36,7 +36,11 @@ view Page() {
       <span class="wordmark"><Icon name={icons.swatch_book}/>"Colors to Names"</span>
       if @is_working { <Toolbar/> }
     </header>
-    if @is_working { <Workbench/> } else { <Start on.done={@is_editing = false}/> }
+    if @is_working {
+      <Workbench/>
+    } else {
+      <Start on.edit={@is_editing = true} on.done={@is_editing = false}/>
+    }
     <dialog.ConfirmDialog/>
     <tooltips.Tooltips/>
   </div>

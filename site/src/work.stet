@@ -27,12 +27,7 @@ pub live groups = list_groups(@sheet, @conversion)
 pub live hue_changes = @groups.flat_map(group => group.shifted())
 pub live outcomes = list_outcomes(@conversion)
 
-// Returns false, and keeps the stylesheet that's open, if this one has nothing to convert.
-pub fn open(next: Document) -> Bool {
-  if Sheet(next.source).uses.is_empty() { return false }
-  @saved_document.set(next)
-  true
-}
+pub fn open(next: Document) { @saved_document.set(next) }
 
 pub fn start_over() {
   @saved_document.set(Document {})

@@ -1,10 +1,17 @@
 // The field in which a group is named.
+import router
 import ../palette/groups { Group }
 import ../work
 
 pub view NameField(group: Group) {
   var draft: Text? = none
   var problem: Text? = none
+
+  task guard_draft {
+    run while @draft is not none
+
+    await router.ask_before_leaving("Leave without saving the name?")
+  }
 
   fn save() {
     typed = copy (@draft else return)

@@ -1,7 +1,9 @@
 // The first screen, where a stylesheet is pasted, opened or corrected.
 import icons { Icon }
+import router
 import uploads
 import extra/code_view
+import widgets/dialog
 import ../css/sheet { Sheet }
 import ../document { Document }
 import ../palette/choices { Choices }
@@ -11,20 +13,61 @@ import ../sample
 import ../work
 import ./braid { Braid }
 
-pub view Start(on.done) {
+// `on.edit` is called once there's typing that would be lost if this screen went away.
+pub view Start(on.edit, on.done) {
+  var original = work.document.source
   var draft = work.document.source
   var problem = ""
   live is_new = work.document.source.is_empty()
 
-  fn accepts(document: Document) -> Bool {
-    is_open = work.open(document)
-    @problem = if is_open {
-      ""
-    } else {
-      `There are no colors to convert in that. It needs whole rules, such as a { color: #c00 }.`
+  task guard_draft {
+    run while @draft != @original
+
+    on.edit()
+    await router.ask_before_leaving("Leave without saving the stylesheet?")
+  }
+
+  // `loss` says what would be lost with it, if anything.
+  fn open(document: Document, loss: Str?) {
+    if Sheet(document.source).uses.is_empty() {
+      @problem =
+        `There are no colors to convert in that. It needs whole rules, such as a { color: #c00 }.`
+      return
     }
 
-    is_open
+    @problem = ""
+    if loss is some(detail) {
+      is_agreed = await dialog.confirm(
+        "Replace the stylesheet?",
+        detail: detail,
+        accept: "Replace it",
+        decline: "Keep it",
+      )
+      if not is_agreed { return }
+    }
+
+    work.open(document)
+    await on.done()
+  }
+
+  fn save_draft() {
+    loss: Str? = if @is_new or work.document.source == @original {
+      none
+    } else {
+      "Another tab has changed it, and those changes will be lost."
+    }
+
+    await open(work.document.edited(@draft), loss)
+  }
+
+  fn open_instead(document: Document) {
+    loss: Str? = if @is_new and @draft.is_blank() {
+      none
+    } else {
+      "The one that's here will be lost, with any edits. Your names and locks stay."
+    }
+
+    await open(document, loss)
   }
 
   action open_file(file: File) {
@@ -37,7 +80,7 @@ pub view Start(on.done) {
       return
     }
 
-    if accepts(Document { name: Files.name(file), source }) { await on.done() }
+    await open_instead(Document { name: Files.name(file), source })
   }
 
   <main>
@@ -57,11 +100,7 @@ pub view Start(on.done) {
       />
       if not @problem.is_empty() { <p class="alert" role="alert">{@problem}</p> }
       <div class="row">
-        <button
-          class="primary"
-          disabled={@draft.is_blank()}
-          on.click={if accepts(work.document.edited(@draft)) { on.done() }}
-        >
+        <button class="primary" disabled={@draft.is_blank()} on.click={await save_draft()}>
           "Find its colors" <Icon name={icons.arrow_right}/>
         </button>
         <uploads.FileButton
@@ -73,9 +112,7 @@ pub view Start(on.done) {
         </uploads.FileButton>
         if @is_new {
           <button
-            on.click={
-              if accepts(Document { name: sample.name, source: sample.source }) { on.done() }
-            }
+            on.click={await open_instead(Document { name: sample.name, source: sample.source })}
           >
             <Icon name={icons.sparkles}/>"Try a sample theme"
           </button>

@@ -68,3 +68,11 @@ test "nothing that was typed is lost without a question" {
     )
     or ["document", "choices"].any(key => (tab.stored(:local, key) else "").contains("precious"))
 }
+
+test "there's no question once the typing is saved" {
+  tab = tab_with(:named)
+  tab.press("enter")
+  tab.click("Edit source")
+  tab.reload()
+  expect tab.browser_messages().is_empty()
+}
