@@ -9,3 +9,9 @@ expect guesses(`input:invalid { color: red }`) == ["#ff0000 error"]
 expect guesses(`.terror, .book { color: red }`) == []
 expect guesses(`.error { color: white }`) == []
 expect guesses(`.error { color: navy } .success { color: navy }`) == []
+
+test "a selector that rules out errors doesn't make its color an error" {
+  expect guesses(
+    `.success, input:not(:invalid) { color: green } .btn:not(.btn-danger) { color: blue }`
+  ) == ["#008000 success"]
+}
