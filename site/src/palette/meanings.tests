@@ -15,3 +15,10 @@ test "a selector that rules out errors doesn't make its color an error" {
     `.success, input:not(:invalid) { color: green } .btn:not(.btn-danger) { color: blue }`
   ) == ["#008000 success"]
 }
+
+test "what a selector rules out never changes the guess" {
+  (selector, rest) = (each("a", ".ok", ":is(a, .warn)"), each("", " b", ".info", ", .error"))
+  ruled_out = each(":not(.error)", ":NOT(:is(a), :valid)", ":not(.warn):not(:has(.info))")
+  expect guesses("{selector}{ruled_out}{rest} \{ color: red }")
+    == guesses("{selector}{rest} \{ color: red }")
+}
