@@ -2,6 +2,7 @@
 import colors { Color }
 import ../color/words { hue_of }
 import ../css/sheet { Sheet, Use }
+import ../css/tokens { tokenize }
 import ./names { Name }
 
 pub const usual_meanings: List<Text> = ["error", "success", "warning", "info"]
@@ -17,8 +18,21 @@ table meaning_of(word: Str) -> Str? {
 const not_letters = ascii_set_where(c => c is not 'a'..='z')
 
 fn meanings_in(use: Use) -> List<Text> {
-  words = "{use.selector} {use.property}".lower_ascii()
+  words = "{without_negations(use.selector)} {use.property}".lower_ascii()
   words.split_in(not_letters).filter_map(word => meaning_of(word).map(found => Text(found)))
+}
+
+fn without_negations(selector: Str) -> Text {
+  var text = "", depth = 0
+  for token in tokenize(selector) {
+    if depth > 0 or token.text.equals_no_case_ascii("not(") {
+      depth += token.nesting()
+    } else {
+      text.add("{token.text} ")
+    }
+  }
+
+  text
 }
 
 // There's no guess for a plain gray, or for a color that serves two meanings, such as the text on
