@@ -13,6 +13,13 @@ pub fn rename(
 ) -> Text? {
   claim if result is not none { identical(choices, old choices) }
 
+  // A name that's free is given.
+  claim if read_name(typed) is some(given)
+      and not reserved.has(given)
+      and palette.all(other => other.name != given) {
+    choices.names.get(group.color) == given
+  }
+
   // Giving a name costs no other color its own, unless that's the very name that's given.
   claim if read_name(typed) is some(given) {
     every color, name in old choices.names {
