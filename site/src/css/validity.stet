@@ -2,7 +2,8 @@
 //
 // A browser skips a declaration that it can't parse, and so uses the one before it. But one with a
 // variable in it is never skipped, and resets the property instead. So only those that are known
-// to be accepted may be given a variable. The grammar can safely leave out some valid CSS.
+// to be accepted may be given a variable. The grammar can safely leave out some valid CSS, and
+// patterns.stet explains its notation.
 import ./patterns { Grammar }
 import ./rules { Declaration, is_variable }
 import ./tokens { Token }

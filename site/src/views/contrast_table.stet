@@ -51,7 +51,7 @@ pub view ContrastTable() {
     />
     <data_table.Footer table={@table}/>
     <small class="muted">
-      "A likely pair takes one of its colors from a parent selector or the page. Those are guesses, and are protected too."
+      "A likely pair takes one of its colors from a parent selector or the page, or needs several themes at once. Those are guesses, and are protected too."
     </small>
     if not work.sheet.pairs.unmeasured.is_empty() { <Unmeasured/> }
   </div>
