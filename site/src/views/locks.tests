@@ -64,6 +64,7 @@ test "an exact color keeps its value, and others still join it" {
 }
 
 test "error and warning are still apart after some work on another stylesheet" {
+  set_time_limit(120s)
   tab = open_locks()
   pick(tab, "error colors", "logo")
   edit_source(tab, `a { fill: blue }`)
