@@ -1,9 +1,8 @@
 import ./styles { read_styles }
-import ./tokens { tokenize }
 
 // A place where the pair is only inherited has a question mark.
 fn pairs(source: Str) -> List<Text> {
-  found = find_pairs(read_styles(tokenize(source), source))
+  found = find_pairs(read_styles(source))
   measured = found.measured.map(pair => {
     places = pair.declared_in + pair.inherited_in.map(place => "{place}?")
     "{pair.text.color} on {pair.background.color}: {places.join(", ")}"
@@ -106,7 +105,7 @@ test "if there are too many mixes of conditions to try, every color that they mi
   rules = List.filled_by(30, i => "@media (m{i}) \{ a \{ --v{i}: rgb({i} 0 0) } }")
   stops = List.filled_by(30, i => "var(--v{i}, #eee)").join(", ")
   source = "a \{ color: light-dark(#111, #222); fill: #abc; background: linear-gradient({stops}) } {rules.join("")}"
-  kept = find_pairs(read_styles(tokenize(source), source)).unmeasured
+  kept = find_pairs(read_styles(source)).unmeasured
   expect kept.map(it => "{it.place}: {it.colors.size}") == ["a: 33"]
 }
 

@@ -54,7 +54,7 @@ pub fn Sheet.new(source: Str) -> Sheet {
   claim every slot in result.template.slots { result.uses.has(slot.color) }
 
   tokens = tokenize(source)
-  styles = read_styles(tokens, source)
+  styles = read_styles(source)
   all_uses = styles.flat_map(uses_in)
   replaced = all_uses.filter(use => use.value.kept_for is none)
   prove every use in all_uses { values.stands_in(use.value, source) }

@@ -2,7 +2,7 @@
 import ./head { head_size }
 import ./layers { Layer }
 import ./rules { Declaration, Rule, Scope, is_variable, read_rules }
-import ./tokens { Token }
+import ./tokens { Token, tokenize }
 import ./validity { is_accepted }
 import ./values { Context, Reason, Term, call_end, colors_in, is_faithful, read_value }
 
@@ -20,13 +20,14 @@ fn takes_color(property: Str) -> Bool {
   property is "fill" | "initial-value" or color_properties.any(part => property.contains(part))
 }
 
-pub fn read_styles(tokens: [Token], source: Str) -> List<Style> {
+pub fn read_styles(source: Str) -> List<Style> {
   claim every style in result {
     every setting in style.settings {
       every term in setting.terms { is_faithful(term, source) }
     }
   }
 
+  tokens = tokenize(source)
   rules = read_rules(tokens)
   head = head_size(source, tokens)
   declarations = rules.flat_map(rule => rule.declarations)

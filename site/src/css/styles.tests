@@ -1,9 +1,8 @@
-import ./tokens { tokenize }
 import ./values { colors_in }
 
 // Each color as it's written, what it was read as, and any reason to keep it.
 fn found_in(source: Str) -> List<Text> {
-  settings = read_styles(tokenize(source), source).flat_map(style => style.settings)
+  settings = read_styles(source).flat_map(style => style.settings)
   settings.flat_map(setting => colors_in(setting.terms)).map(it => {
     reason = if it.kept_for is some(why) { " {why.name}" } else { "" }
     "{source[it.start..it.end]} {it.color}{reason}"
@@ -89,3 +88,5 @@ test "a value that's nested too deeply to judge is left alone" {
   expect found("color: {"light-dark(red, ".repeat(200)}red{")".repeat(200)}; fill: tan")
     == ["tan #d2b48c"]
 }
+
+expect found("color: var(--a😀var(--a, #123)); fill: tan") == ["#123 #112233", "tan #d2b48c"]
