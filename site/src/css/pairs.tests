@@ -192,3 +192,7 @@ test "text is kept exactly on a see-through page, but not on a page that's only 
     == ["unmeasured #111111 #ffffff88 #eeeeee: a"]
   expect pairs(`body { background: url(a.png) } a { color: #111 }`) == []
 }
+
+test "rules that are nested very deeply, for want of closing braces, are read in good time" {
+  expect pairs(`a { color: #111; `.repeat(200)) == []
+}
