@@ -99,8 +99,12 @@ pub fn Coverage.new(selectors: [Text]) -> Coverage {
 
 fn demands_in(steps: [Step]) -> List<Text> { steps.flat_map(step => step.demands) }
 
+// Comparing gets slow for selectors far longer than anyone writes, as when closing braces are lost.
+const most_spaces = 30
+
 // The selector, and then the others that cover it.
 pub fn Coverage.with_wider(self, selector: Str) -> List<Text> {
+  if selector.count(" ") > most_spaces { return [selector] }
   own = read_steps(selector)
   var found: List<Text> = [selector]
   for demand in Set.of(demands_in(own) + ["*"]) {
