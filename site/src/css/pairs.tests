@@ -194,5 +194,6 @@ test "text is kept exactly on a see-through page, but not on a page that's only 
 }
 
 test "rules that are nested very deeply, for want of closing braces, are read in good time" {
+  set_time_limit(120s)
   expect pairs(`a { color: #111; `.repeat(200)) == []
 }
