@@ -1,5 +1,6 @@
 import ../color/contrast { Level, contrast }
 import ../helpers { color }
+import ./meanings { guess_meanings }
 
 fn converted(source: Str, choices: Choices = Choices {}) -> Text {
   convert(Sheet(source), choices, Map()).css
@@ -183,4 +184,16 @@ test "the palette doesn't cut off an import, and reaches the elements that use i
     .starts_with(`@-ms-viewport { width: device-width } @import "a.css";`)
   expect converted(`::slotted(a) { color: red }`).starts_with(":root, :host")
   expect converted(`@namespace "http://www.w3.org/2000/svg"; a { fill: red }`).contains("*|*:root")
+}
+
+// The name of each color, with the meanings guessed as they are on the page.
+fn names_in(source: Str) -> List<Text> {
+  sheet = Sheet(source)
+  convert(sheet, Choices {}, guess_meanings(sheet)).names.values()
+}
+
+test "a color that means both error and warning doesn't share a name with success" {
+  both = `.error{color:#b45a1e} .warning-icon{color:#b45a1e} `
+  expect names_in(both + `.success{color:#b65c1e}`) == ["brown-500", "success-500"]
+  expect names_in(both + `.note{color:#b65c1e}`) == ["brown-500", "brown-500"]
 }
