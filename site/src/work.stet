@@ -20,7 +20,7 @@ pub live document = @saved_document.value
 pub live choices = @saved_choices.value
 
 pub live sheet = Sheet(@document.source)
-live guesses = guess_meanings(@sheet)
+pub live guesses = guess_meanings(@sheet)
 pub live meanings = @choices.meanings_over(@guesses)
 pub live conversion = convert(@sheet, @choices, @meanings)
 pub live groups = list_groups(@sheet, @conversion)

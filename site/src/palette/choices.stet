@@ -3,7 +3,7 @@ import colors { Color }
 import json { Json }
 import ../color/contrast { Level }
 import ../color/vision { Vision }
-import ./meanings { usual_meanings }
+import ./meanings { Meanings, usual_meanings }
 import ./names { Name }
 
 pub const max_tolerance = 15.0
@@ -27,21 +27,32 @@ pub data Choices {
 pub Choices is Json
 
 pub fn Choices.all_meanings(self) -> List<Text> {
-  usual_meanings + @own_meanings.map(it => Text(it))
+  (usual_meanings + @own_meanings).map(it => Text(it))
 }
 
-pub fn Choices.meanings_over(self, take guesses: Map<Color, Name>) -> Map<Color, Name> {
-  claim every color, chosen in @meanings { result.get(color) == chosen }
+pub fn Choices.meanings_over(self, take guesses: Map<Color, Meanings>) -> Map<Color, Meanings> {
+  claim every color, chosen in @meanings {
+    if chosen is some(meaning) {
+      result.get(color) is some(all) and all.keys() == [meaning]
+    } else {
+      not result.has(color)
+    }
+  }
+
   claim every color, guess in guesses { @meanings.has(color) or result.get(color) == guess }
 
   for color, chosen in @meanings {
-    if chosen is some(meaning) { guesses[color] = meaning } else { guesses.swap_remove(color) }
+    if chosen is some(meaning) {
+      guesses[color] = Set.of([meaning])
+    } else {
+      guesses.swap_remove(color)
+    }
   }
 
   guesses
 }
 
-// A color has one meaning, so giving it this one takes away any other.
+// Giving a color this meaning takes away any others.
 pub fn Choices.reassign(edit self, meaning: Str, before: Set<Color>, now: Set<Color>) {
   for color in before { @meanings[color] = none }
   for color in now { @meanings[color] = Name.of(meaning) }

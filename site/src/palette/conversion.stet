@@ -7,6 +7,7 @@ import ../css/sheet { Sheet }
 import ./block { declares_just, palette_block }
 import ./choices { Choices }
 import ./grouping { Counted, Refusal, group }
+import ./meanings { Meanings, only_meaning }
 import ./merges { Limits, Locks, Merges, keeps_contrast, keeps_text_visible }
 import ./names { Name, Wish, are_distinct, grant, is_name, suggest_name }
 import ./rewrite { rewrite, with_variables }
@@ -22,7 +23,7 @@ pub data Conversion {
   css: Text,
 }
 
-pub fn convert(sheet: Sheet, choices: Choices, meanings: Map<Color, Name>) -> Conversion {
+pub fn convert(sheet: Sheet, choices: Choices, meanings: Map<Color, Meanings>) -> Conversion {
   // Each color is replaced by the one variable whose value is that color's target.
   claim are_distinct(result.variables)
   claim every color, _ in sheet.uses { result.names.has(color) }
@@ -95,7 +96,7 @@ pub fn convert(sheet: Sheet, choices: Choices, meanings: Map<Color, Name>) -> Co
   }
 }
 
-fn limits_for(sheet: Sheet, choices: Choices, meanings: Map<Color, Name>) -> Limits {
+fn limits_for(sheet: Sheet, choices: Choices, meanings: Map<Color, Meanings>) -> Limits {
   claim identical(result.tolerance, choices.tolerance)
   claim identical(result.minimum_contrast, choices.level.ratio)
   claim identical(result.pairs, sheet.pairs.measured)
@@ -134,7 +135,7 @@ fn wishes(merges: Merges, choices: Choices) -> List<Wish> {
   unnamed = merges.targets.keys().filter(color => merges.leads(color) and not chosen.has(color))
   meanings = merges.limits.locks.meanings
   chosen.map((color, name) => Wish { color, name })
-    + unnamed.map(color => Wish { color, name: suggest_name(color, meanings.get(color)) })
+    + unnamed.map(color => Wish { color, name: suggest_name(color, only_meaning(color, meanings)) })
 }
 
 fn names_by_color(targets: Map<Color, Color>, variables: Map<Color, Text>) -> Map<Color, Text> {

@@ -61,10 +61,12 @@ test "the promises hold in the text that comes out" (
   tolerance: Shade,
   level: Level,
 ) {
-  var source = "", meanings = Map<Color, Name>()
+  var source = "", meanings = Map<Color, Meanings>()
   for i, sample in samples {
     source.add(".r{i} \{ color: {sample.text_color()}; background: {sample.background_color()} }\n")
-    if sample.is_error is some(is_error) { meanings[sample.text_color()] = "is-{is_error}" }
+    if sample.is_error is some(is_error) {
+      meanings[sample.text_color()] = Set.of([Name("is-{is_error}")])
+    }
   }
 
   css = convert(Sheet(source), Choices { tolerance: F64(tolerance) / 2.0, level }, meanings).css

@@ -70,7 +70,10 @@ test "a pair that had already failed doesn't stop a merge" {
 }
 
 test "two meanings don't meet by way of a color that has none" {
-  meanings = Map.of([("#343434", "error"), ("#353535", "success")], it => (color(it.0), Name(it.1)))
+  meanings = Map.of(
+    [("#343434", "error"), ("#353535", "success")],
+    it => (color(it.0), Set.of([Name(it.1)])),
+  )
   limits = Limits { ..usual, locks: Locks { meanings } }
   expect targets(["#333", "#343434", "#353535"], limits) == "#333333 #333333 #353535"
 }
@@ -83,7 +86,7 @@ test "hues can be kept" {
 
 test "a color that has a meaning keeps its hue, and doesn't tint the page either" {
   var limits = Limits { ..usual, tolerance: 6.0 }
-  limits.locks.meanings[color("#fff5f5")] = "error"
+  limits.locks.meanings[color("#fff5f5")] = Set.of([Name("error")])
   expect targets(["#f7f7f7", "#fff5f5"], limits) == "#f7f7f7 #fff5f5"
 }
 

@@ -6,6 +6,7 @@ import ../color/distance { distance }
 import ../css/sheet { Sheet }
 import ./block { in_palette_order }
 import ./conversion { Conversion }
+import ./meanings { meanings_text }
 
 pub data Member { key color: Color, target: Color, uses: Int, distance: F64, shift: HueShift? }
 
@@ -36,7 +37,7 @@ pub fn list_groups(sheet: Sheet, conversion: Conversion) -> List<Group> {
       color,
       name: conversion.variables[color],
       members,
-      meaning: meanings.first(),
+      meaning: meanings.first().map(it => meanings_text(it)),
       held_apart: why_apart(color, sheet, conversion),
     }
   })

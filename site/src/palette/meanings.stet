@@ -5,7 +5,19 @@ import ../css/sheet { Sheet, Use }
 import ../css/tokens { tokenize }
 import ./names { Name }
 
-pub const usual_meanings: List<Text> = ["error", "success", "warning", "info"]
+// All that one color means. The designer gives it one meaning, but its selectors may give it more.
+pub type Meanings = Set<Name>
+
+// As in "error and warning".
+pub fn meanings_text(meanings: Meanings) -> Text { meanings.map(it => Text(it)).join(" and ") }
+
+// It's none if the color has several meanings.
+pub fn only_meaning(color: Color, meanings: Map<Color, Meanings>) -> Name? {
+  all = try meanings.get(color)
+  if all.size == 1 { all.key_at(0) } else { none }
+}
+
+pub const usual_meanings: List<Name> = ["error", "success", "warning", "info"]
 
 table meaning_of(word: Str) -> Str? {
   "error" or "danger" or "invalid" or "failed" or "critical" or "negative" => "error"
@@ -35,15 +47,14 @@ fn without_negations(selector: Str) -> Text {
   text
 }
 
-// There's no guess for a plain gray, or for a color that serves two meanings, such as the text on
-// both kinds of badge.
-pub fn guess_meanings(sheet: Sheet) -> Map<Color, Name> {
-  var guesses = Map<Color, Name>()
+// There's no guess for a plain gray.
+pub fn guess_meanings(sheet: Sheet) -> Map<Color, Meanings> {
+  var guesses = Map<Color, Meanings>()
   for color, uses in sheet.uses {
     if hue_of(color) is none { continue }
     found = uses.flat_map(meanings_in)
-    if found.first() is some(first) and found.all(other => other == first) {
-      guesses[color] = first
+    if not found.is_empty() {
+      guesses[color] = Set.of(usual_meanings.filter(it => found.has(it)))
     }
   }
 

@@ -1,5 +1,5 @@
 fn guesses(source: Str) -> List<Text> {
-  guess_meanings(Sheet(source)).map((color, meaning) => "{color} {meaning}")
+  guess_meanings(Sheet(source)).map((color, meanings) => "{color} {meanings_text(meanings)}")
 }
 
 expect guesses(`.Alert-Danger { color: red } :root { --ok-text: green }`)
@@ -8,7 +8,7 @@ expect guesses(`.Alert-Danger { color: red } :root { --ok-text: green }`)
 expect guesses(`input:invalid { color: red }`) == ["#ff0000 error"]
 expect guesses(`.terror, .book { color: red }`) == []
 expect guesses(`.error { color: white }`) == []
-expect guesses(`.error { color: navy } .success { color: navy }`) == []
+expect guesses(`.success { color: navy } .error { color: navy }`) == ["#000080 error and success"]
 
 test "a selector that rules out errors doesn't make its color an error" {
   expect guesses(

@@ -6,10 +6,11 @@ import ../color/contrast { contrast }
 import ../color/distance { distance, is_opaque }
 import ../css/paint { Ink }
 import ../css/pairs { Pair }
-import ./names { Name }
+import ./meanings { Meanings }
 
-// Colors with different meanings are locked apart, and one that's `separate` is apart from all.
-pub data Locks { meanings: Map<Color, Name> = Map(), separate: Set<Color> = Set() }
+// Colors that have meanings are locked apart unless they have just the same ones. A color that's
+// `separate` is apart from all.
+pub data Locks { meanings: Map<Color, Meanings> = Map(), separate: Set<Color> = Set() }
 
 pub fn Locks.are_apart(self, a: Color, b: Color) -> Bool {
   if a == b { return false }

@@ -4,8 +4,8 @@ import icons { Icon }
 import ../color/change { visibility }
 import ../color/words { describe }
 import ../palette/groups { Member }
-import ../palette/names { read_name }
 import ../work
+import ./meaning_field { MeaningField }
 import ./swatch { Swatch }
 
 pub view ColorRow(color: Color) {
@@ -61,16 +61,7 @@ view Uses(color: Color) {
 
 view Holds(color: Color) {
   <div class="holds">
-    <select
-      aria-label="Meaning of {color}"
-      value={work.meanings.get(color) else ""}
-      on.change={work.change(it => it.meanings[color] = read_name(value))}
-    >
-      <option value="">"No meaning"</option>
-      for meaning in work.choices.all_meanings() {
-        <option value={meaning}>"Means {meaning}"</option>
-      }
-    </select>
+    <MeaningField color={color}/>
     <label>
       <input
         type="checkbox"

@@ -64,3 +64,14 @@ test "a long list of places opens on request" {
   tab.click("Show all 4 places")
   expect tab.count(css(".uses .hex")) == 4
 }
+
+test "a color with several meanings can be given one, and then have them back" {
+  tab = open_with(`.error, .warn { fill: #b45a1e } .danger { fill: #b65c1e }`)
+  expect tab.texts(css(".group .note")).has("Locked as error and warning")
+  tab.click("Review --brown-500")
+  expect tab.value("Meaning of #b45a1e") == "error and warning"
+  tab.type("Meaning of #b45a1e", "Means error")
+  expect headline(tab) == "2 colors → 1 name"
+  tab.type("Meaning of #b45a1e", "Means error and warning")
+  expect headline(tab) == "2 colors → 2 names"
+}

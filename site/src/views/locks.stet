@@ -3,6 +3,7 @@ import colors { Color }
 import widgets/combobox { MultiSelect, Option }
 import ../color/words { describe }
 import ../palette/block { in_palette_order }
+import ../palette/meanings { only_meaning }
 import ../palette/names { read_name }
 import ../work
 import ./swatch { Swatch }
@@ -37,7 +38,8 @@ pub view Locks() {
 }
 
 view Meaning(meaning: Str) {
-  live holders = Set.of(work.meanings.keys().filter(color => work.meanings[color] == meaning))
+  live holders =
+    Set.of(work.meanings.keys().filter(color => only_meaning(color, work.meanings) == meaning))
 
   <Picker
     label={meaning}
