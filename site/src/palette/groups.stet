@@ -31,13 +31,12 @@ pub fn list_groups(sheet: Sheet, conversion: Conversion) -> List<Group> {
     originals = conversion.merges.members(color)
     var members = originals.map(original => Member(original, color, sheet.use_count(original)))
     members.sort_with((a, b) => a.distance < b.distance)
-    meanings =
-      originals.filter_map(original => conversion.merges.limits.locks.meanings.get(original))
+    meanings = conversion.merges.limits.locks.meanings
     Group {
       color,
       name: conversion.variables[color],
       members,
-      meaning: meanings.first().map(it => meanings_text(it)),
+      meaning: originals.first_where(it => meanings.has(it)).map(it => meanings_text(meanings[it])),
       held_apart: why_apart(color, sheet, conversion),
     }
   })

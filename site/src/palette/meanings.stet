@@ -2,7 +2,7 @@
 import colors { Color }
 import ../color/words { hue_of }
 import ../css/sheet { Sheet, Use }
-import ../css/tokens { tokenize }
+import ../css/tokens { joined, split_at_commas, tokenize }
 import ./names { Name }
 
 // All that one color means. The designer gives it one meaning, but its selectors may give it more.
@@ -29,8 +29,8 @@ table meaning_of(word: Str) -> Str? {
 
 const not_letters = ascii_set_where(c => c is not 'a'..='z')
 
-fn meanings_in(use: Use) -> List<Text> {
-  words = "{without_negations(use.selector)} {use.property}".lower_ascii()
+fn meanings_in(text: Str) -> List<Text> {
+  words = without_negations(text).lower_ascii()
   words.split_in(not_letters).filter_map(word => meaning_of(word).map(found => Text(found)))
 }
 
@@ -52,11 +52,17 @@ pub fn guess_meanings(sheet: Sheet) -> Map<Color, Meanings> {
   var guesses = Map<Color, Meanings>()
   for color, uses in sheet.uses {
     if hue_of(color) is none { continue }
-    found = uses.flat_map(meanings_in)
+    found = uses.flat_map(use => meanings_in(use.selector) + meanings_in(use.property))
     if not found.is_empty() {
       guesses[color] = Set.of(usual_meanings.filter(it => found.has(it)))
     }
   }
 
   guesses
+}
+
+// The selectors and variables that suggest a meaning.
+pub fn sources_of(meaning: Str, uses: [Use]) -> List<Text> {
+  all = uses.flat_map(use => split_at_commas(tokenize(use.selector)).map(joined) + [use.property])
+  Set.of(all).keys().filter(it => meanings_in(it).has(meaning))
 }

@@ -3,9 +3,10 @@ import colors { Color }
 import widgets/combobox { MultiSelect, Option }
 import ../color/words { describe }
 import ../palette/block { in_palette_order }
-import ../palette/meanings { only_meaning }
+import ../palette/meanings { only_meaning, sources_of }
 import ../palette/names { read_name }
 import ../work
+import ./meaning_field { MeaningField }
 import ./swatch { Swatch }
 
 pub view Locks() {
@@ -18,6 +19,7 @@ pub view Locks() {
     </hgroup>
     for meaning in work.choices.all_meanings() { <Meaning meaning={meaning}/> }
     <NewMeaning/>
+    <SeveralMeanings/>
     <hgroup>
       <h2>"Single colors"</h2>
       <p>
@@ -85,6 +87,44 @@ view NewMeaning() {
     <button disabled={@typed.is_blank()}>"Add a meaning"</button>
     if not @problem.is_empty() { <strong role="alert">{@problem}</strong> }
   </form>
+}
+
+// A color stays here once it's been given one meaning, so that the choice can be changed.
+view SeveralMeanings() {
+  live shown = in_palette_order(work.guesses.keys().filter(color => work.guesses[color].size > 1))
+
+  if not @shown.is_empty() {
+    <hgroup>
+      <h2>"Colors with several meanings"</h2>
+      <p>
+        "One value is never split between meanings. Each of these is locked apart from every color that has other meanings, unless you give it one meaning or none."
+      </p>
+    </hgroup>
+    <ul class="rows">
+      for color in @shown key color { <Ambiguous color={color}/> }
+    </ul>
+  }
+}
+
+view Ambiguous(color: Color) {
+  meanings = work.guesses.get(color) else return
+
+  <li class="ambiguous">
+    <div>
+      <span class="option">
+        <Swatch color={color}/>
+        <strong>{describe(color)}</strong>" "
+        <span class="hex">"{color}"</span>
+      </span>
+      for meaning in meanings.keys() {
+        <p>
+          "Used for {meaning} in "
+          <span class="hex">{sources_of(meaning, work.sheet.uses[color]).join(", ")}</span>
+        </p>
+      }
+    </div>
+    <MeaningField color={color}/>
+  </li>
 }
 
 const most_offered = 50

@@ -29,7 +29,7 @@ test "guessed meanings are locked, until they're taken off" {
   expect headline(tab) == "3 colors → 1 name"
 }
 
-test "a color has just one meaning" {
+test "giving a color a meaning takes away the one that it had" {
   tab = open_locks()
   pick(tab, "error colors", ".WARN red")
   expect tab.count(css(".chip")) == 2
@@ -95,4 +95,37 @@ test "no picker changes what's chosen for a color that isn't in the stylesheet" 
     expect now.separate.has(absent) and now.pinned.has(absent)
     expect now.meanings.get(absent) == before.meanings.get(absent) and now.names == before.names
   }
+}
+
+const ambiguous = `.error{color:#b45a1e} .warning-icon{color:#b45a1e} .success{color:#b65c1e}`
+
+test "a color with several meanings is shown with where each comes from" {
+  tab = open_with(ambiguous + `a, .danger{fill:#b45a1e;stroke:#b45a1e} :root{--warn:#b45a1e}`)
+  tab.click("Locks")
+  expect tab.texts(css(".ambiguous .option")) == ["medium brown #b45a1e"]
+  expect tab.texts(css(".ambiguous p"))
+    == ["Used for error in .error, .danger", "Used for warning in .warning-icon, --warn"]
+  expect tab.value("Meaning of #b45a1e") == "error and warning"
+}
+
+test "it can be given one meaning or none instead" {
+  tab = open_with(ambiguous)
+  tab.click("Locks")
+  for (option, names) in [
+    ("No meaning", "1 name"), ("Means error", "2 names"), ("Means success", "1 name"),
+  ] {
+    tab.type("Meaning of #b45a1e", option)
+    expect headline(tab) == "2 colors → {names}"
+  }
+
+  tab.reload()
+  expect headline(tab) == "2 colors → 1 name"
+}
+
+test "locking another color as an error leaves it both meanings" {
+  tab = open_with(ambiguous)
+  tab.click("Locks")
+  pick(tab, "error colors", "success")
+  expect tab.value("Meaning of #b45a1e") == "error and warning"
+  expect headline(tab) == "2 colors → 2 names"
 }
