@@ -80,3 +80,16 @@ test "the specimens show the old colors and the new, and the rows sort by either
   expect is_styled(tab, "tbody tr:nth-child(2) > :nth-child(2) .specimen", "#777777")
   expect is_styled(tab, "tbody tr:nth-child(2) > :nth-child(3) .specimen", "#767676")
 }
+
+test "a pair is declared and protected when a color comes through :is() or :where()" {
+  rules = each(
+    `:is(h1,h2){color:#767676} h1{background:#fff}`,
+    `h1{color:#767676} :where(h1,h2){color:#000;background:#fff}`,
+  )
+  tab = open_with(rules + ` .z{border-color:#777 #777 #777}`)
+  tab.click("Contrast")
+  expect tab.texts(css("tbody tr:first-child .ratio")) == ["4.54", "4.54"]
+  expect tab.texts(css("tbody tr:first-child strong")) == ["h1"]
+  expect not tab.has_text(css("tbody"), "likely")
+  expect is_styled(tab, "tbody tr:first-child > :nth-child(3) .specimen", "#767676")
+}
