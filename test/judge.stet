@@ -1,0 +1,94 @@
+// Compares the pairs that are found with the colors that Chromium gives a selector, and checks the
+// first rule on what Chromium paints from the new stylesheet.
+import colors { Color }
+import /site/src/color/contrast { contrast }
+import /site/src/css/sheet { Sheet }
+import /site/src/palette/choices { Choices }
+import /site/src/palette/conversion { Conversion, convert }
+import ./browser { Sighting, Trial }
+import ./drawn { Family }
+
+const sheets_per_family = 500
+
+// Every pair that's painted has to be `protected`, by being measured or by keeping its colors.
+// Some families ask that it's `measured`, and some also that it's `exact`: no other pair is found.
+pub type Standard = protected | measured | exact
+
+// What's wrong with the pairs that were found in one stylesheet.
+fn pair_faults(sheet: Sheet, sightings: [Sighting], standard: Standard) -> List<Text> {
+  measured = sheet.pairs.measured.map(pair => (pair.text.color, pair.background.color))
+  var faults = List<Text>(), painted = Set<(Color, Color)>()
+  for sighting in sightings {
+    text = sighting.before.text else continue
+    for background in sighting.before.backgrounds {
+      painted.add((text, background))
+      is_kept = sheet.pairs.unmeasured.any(it => it.colors.has(text) and it.colors.has(background))
+      if measured.has((text, background)) or (is_kept and standard is :protected) { continue }
+      faults.push("{text} on {background} wasn't found ({sighting.situation}).")
+    }
+  }
+
+  for pair in sheet.pairs.measured {
+    (text, background) = (pair.text.color, pair.background.color)
+    is_shown = pair.places().any(place => place.starts_with(".a"))
+    if standard is :exact and is_shown and not painted.has((text, background)) {
+      faults.push("{text} on {background} was found, but is never painted.")
+    }
+  }
+
+  faults
+}
+
+// A color takes its group's value, except as an initial value, which is left as written.
+fn may_become(sheet: Sheet, targets: Map<Color, Color>, was: Color, now: Color) -> Bool {
+  targets.get(was) == now
+    or (was == now
+      and sheet.kept.any(use => use.property == "initial-value" and use.value.color == was))
+}
+
+// What's wrong with the way that the new stylesheet is painted in one situation.
+fn paint_faults(sheet: Sheet, conversion: Conversion, sighting: Sighting) -> List<Text> {
+  (before, after, targets) = (sighting.before, sighting.after, conversion.merges.targets)
+  change = "{before.label()} became {after.label()} ({sighting.situation})"
+  (olds, news) = (before.colors(), after.colors())
+  is_alike = (after.text is none) == (before.text is none) and news.size == olds.size
+  if not is_alike
+      or List.filled_by(olds.size, i => may_become(sheet, targets, olds[i], news[i])).has(false) {
+    return ["{change}, which isn't what the palette says."]
+  }
+
+  (some(was), some(now)) = (before.text, after.text) else return []
+  for i, background in before.backgrounds {
+    if contrast(was, background) >= 4.5 and contrast(now, after.backgrounds[i]) < 4.5 {
+      return ["{change}, and fell below 4.5."]
+    }
+  }
+
+  []
+}
+
+// Prints the shortest stylesheet that has a fault, if any has.
+pub fn passes(family: Family, standard: Standard) -> Bool {
+  sources = List.filled_by(sheets_per_family, seed => family.draw(seed)).sorted_by(it => it.size)
+  sheets = sources.map(source => Sheet(source))
+  conversions = sheets.map(sheet => convert(sheet, Choices { tolerance: 15.0 }, Map()))
+  shown = browser.show(List.filled_by(sources.size, i => Trial {
+    before: sources[i],
+    after: conversions[i].css,
+  }))
+
+  var failures = 0
+  for i, sightings in shown {
+    faults = pair_faults(sheets[i], sightings, standard)
+      + sightings.flat_map(it => paint_faults(sheets[i], conversions[i], it))
+    if faults.is_empty() { continue }
+    if failures == 0 { Console.print("{sources[i]}\n{faults.join("\n")}") }
+    failures += 1
+  }
+
+  // A family would show little if its pairs were seldom painted, or seldom merged.
+  merged =
+    shown.count(sightings => sightings.any(it => it.before.is_pair() and it.after != it.before))
+  Console.print("{family.name}: {failures} of {sources.size} failed. A pair changed in {merged}.\n")
+  failures == 0 and merged >= sources.size / 10
+}
