@@ -41,6 +41,9 @@ const forgiven: List<Text> = [":is(.a, #z:hovr)", ":is(#z::after, .a)", ":is(.a,
 
 const longhands: List<Text> = ["color: §", "background-color: §"]
 
+const by_variable: List<Text> = ["color: var(¤, §)", "background: var(¤, §)"]
+const definers: List<Text> = [":root", ":where(:root)", ":is(html, #z)", ":where(.a)"]
+
 const families: List<(Family, Standard)> = [
   (
     Family { name: "lists anywhere", painters: narrowing + near_misses, paints: longhands },
@@ -62,10 +65,20 @@ const families: List<(Family, Standard)> = [
   ),
   (
     Family {
-      name: "the page and its themes",
+      name: "the page",
       painters: [".a", ":is(.a, .b)", ":where(body, #z)"],
-      paints: ["color: var(¤, §)", "background: var(¤, §)"],
-      definers: [":root", ":where(:root)", ":is(html, #z)", ":where(.a)", ":is( .x , .z)"],
+      paints: by_variable,
+      definers,
+      definitions: ["¤: §"],
+    },
+    :protected,
+  ),
+  (
+    Family {
+      name: "themes",
+      painters: [".a", ":is(.a, .b)"],
+      paints: by_variable,
+      definers: definers + [":is( .x , .z)", ":where( .y )"],
       definitions: ["¤: §"],
     },
     :protected,

@@ -1,6 +1,5 @@
 // Works out which of the declarations for a selector wins, as a browser would.
 import ./rules { Scope, is_variable }
-import ./selectors { specificity }
 import ./situations { Condition, Situation }
 import ./styles { Setting, Style }
 import ./values { Term }
@@ -65,7 +64,7 @@ fn Cascade.add(edit self, scope: Scope, setting: Setting, take rank: Rank, rule:
 
   for property in longhands(setting.property) {
     if not is_paint(property) and not is_variable(property) { continue }
-    rank.specificity = specificity(scope.selector)
+    rank.specificity = scope.specificity
     edit bids = @bids.get_or_insert(scope.selector, Map()).get_or_insert(property, [])
     at = bids.partition_point(bid => bid.rank < rank)
     var conditions = scope.conditions

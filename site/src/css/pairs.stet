@@ -8,6 +8,7 @@ import ./rules { Scope }
 import ./selectors { lineage, page_selectors }
 import ./situations { Condition, Situation, try_each_situation }
 import ./styles { Style }
+import ./tokens { tokenize }
 import ./values { Term }
 
 // A pair is declared if one element is sure to get both colors. Otherwise one is likely inherited.
@@ -41,7 +42,12 @@ pub fn find_pairs(styles: [Style]) -> Pairs {
     finder.visit_rule(style)
   }
 
-  painted = painted_selectors(styles).into_list()
+  scopes = painted_scopes(styles)
+  painted = Set.of(scopes.map(scope => scope.selector)).into_list()
+  for scope in scopes {
+    if scope.is_too_complex { finder.keep_related(scope.selector, painted) }
+  }
+
   coverage = Coverage(painted)
   for selector in painted {
     invariant every style in styles { finder.has_plain_pair(style) }
@@ -60,14 +66,10 @@ fn plain_pair(style: Style) -> (Ink, Ink)? {
   (Ink(text), Ink(background))
 }
 
-fn painted_selectors(styles: [Style]) -> Set<Text> {
-  var selectors = Set<Text>()
-  for style in styles {
-    if not style.settings.any(setting => longhands(setting.property).any(is_paint)) { continue }
-    for scope in style.scopes { selectors.add(scope.selector) }
-  }
-
-  selectors
+fn painted_scopes(styles: [Style]) -> List<Scope> {
+  styles
+    .filter(style => style.settings.any(setting => longhands(setting.property).any(is_paint)))
+    .flat_map(style => style.scopes)
 }
 
 fn terms_of(style: Style, properties: [Str]) -> List<Term> {
@@ -127,6 +129,18 @@ fn Finder.visit_selector(edit self, selector: Str, coverage: Coverage) {
   (alone, together) = (lone_lineage(selector), lineage(selector).map(it => coverage.with_wider(it)))
   @visit(together, Own {})
   if alone != together { @visit(alone, Own {}) }
+}
+
+// There's no telling which selectors this one meets, so any that shares a word with it may.
+fn Finder.keep_related(edit self, selector: Str, painted: [Text]) {
+  words = words_in(selector)
+  related = painted.filter(it => it == "*" or page_selectors.has(it) or words_in(it).has_any(words))
+  terms = @cascade.possible_terms(related, text_properties[..] + background_properties)
+  @keep_exactly(possible_paint(terms).colors(), selector)
+}
+
+fn words_in(selector: Str) -> Set<Text> {
+  Set.of(tokenize(selector).filter(token => token.kind is :word).map(it => it.text.lower_ascii()))
 }
 
 fn lone_lineage(selector: Str) -> List<List<Text>> {

@@ -197,3 +197,22 @@ test "rules that are nested very deeply, for want of closing braces, are read in
   set_time_limit(120s)
   expect pairs(`a { color: #111; `.repeat(200)) == []
 }
+
+test "a list in :is() or :where() counts as each of its selectors" {
+  expect pairs(`:is(h1, h2) { color: #111 } h1 { background: #eee }`) == ["#111111 on #eeeeee: h1"]
+  expect pairs(`h2 { color: #111 } .a :where(h1, h2) { background: #eee }`)
+    == ["#111111 on #eeeeee: .a h2"]
+  expect pairs(`:where(body) { background: #eee } a { color: #111 }`) == ["#111111 on #eeeeee: a?"]
+}
+
+test "a list in :is() weighs as its heaviest selector, and one in :where() weighs nothing" {
+  rest = ` { color: #222 } h1 { background: #eee }`
+  expect pairs(`h1 { color: #111 } :where(h1, #a)` + rest) == ["#111111 on #eeeeee: h1"]
+  expect pairs(`:is(h1, #a) { color: #111 } h1` + rest) == ["#111111 on #eeeeee: h1"]
+}
+
+test "if lists stand for too many selectors, the colors that they may meet are kept" {
+  selector = ":is(a, b) ".repeat(10) + "p"
+  expect pairs("{selector} \{ color: #111 } p \{ background: #eee } i \{ background: #ddd }")
+    .has("unmeasured #eeeeee #111111: {selector}")
+}

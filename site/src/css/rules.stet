@@ -1,11 +1,17 @@
 // Reads a stylesheet's structure: which declarations there are, and what each applies to.
 import ./layers { Layer, Layers }
-import ./selectors { is_known_everywhere }
+import ./selectors { is_known_everywhere, specificity }
 import ./situations { Condition }
-import ./tokens { Token, joined, split_at_commas }
+import ./tokens { Token, joined, split_at_commas, tokenize }
 
 // One selector, under conditions such as "@media print". Nested selectors are written out in full.
-pub data Scope { selector: Text, conditions: List<Condition> = [] }
+pub data Scope {
+  selector: Text,
+  conditions: List<Condition> = [],
+  specificity: Int = 0,
+  // Its lists stand for too many selectors to write out.
+  is_too_complex: Bool = false,
+}
 
 pub data Declaration { property: Text, value: [Token], is_important: Bool }
 
@@ -103,7 +109,11 @@ fn layer_names(statement: [Token]) -> List<Text> {
 }
 
 fn Block.scopes(self) -> List<Scope> {
-  @selectors.map(selector => Scope { selector, conditions: @conditions })
+  @selectors.map(selector => Scope {
+    selector,
+    conditions: @conditions,
+    specificity: specificity(selector),
+  })
 }
 
 fn Block.registered_variable(self) -> Text? {
@@ -152,6 +162,19 @@ fn selector_text(tokens: [Token]) -> Text {
   parts.join(" ").trim()
 }
 
+// A selector such as ":is(&:hover, &:focus)" doubles at each level. So a parent that's longer than
+// this takes the place of just the first "&".
+const max_repeated_size = 1000
+
 fn within(parent: Str, child: Str) -> Text {
-  if child.has('&') { child.replace_first("&", parent) } else { "{parent} {child}" }
+  var marks = tokenize(child).filter(token => token.is_sign("&"))
+  if marks.is_empty() { return "{parent} {child}" }
+  if parent.size > max_repeated_size { marks.truncate(1) }
+
+  var selector = Text(child)
+  for mark in reverse marks {
+    selector = "{selector[..mark.start]}{parent}{selector[mark.end()..]}"
+  }
+
+  selector
 }

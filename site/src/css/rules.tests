@@ -20,6 +20,11 @@ test "nested rules are written out, in the order of the source" {
     == ["a | b: top=0", "a:hover | b:hover: top=1", "a i | b i: top=2", "a | b: top=3"]
 }
 
+test "each & stands for the parent, until that gets very long" {
+  expect outline(`a { :is(&:hover, &[b="&"]) { top: 0 } }`) == [`:is(a:hover, a[b="&"]): top=0`]
+  expect outline(`a { ` + `& + & { `.repeat(60) + "top: 0")[0].size < 5000
+}
+
 test "punctuation in a comment, a string, an address or an escape isn't structure" {
   expect outline(`a { /* } x: y; */ top: 0 }`) == ["a: top=0"]
   expect outline(`a { content: "};\"{"; top: 0 }`) == [`a: content="};\"{", top=0`]

@@ -51,10 +51,35 @@ const per_id = 1000 * per_class
 
 // Of two selectors that style one element, the more specific wins.
 pub fn specificity(selector: Str) -> Int {
-  weigh(tokenize(selector)) catch TooDeep(_) { 0 }
+  weigh(tokenize(selector), true) catch TooDeep(_) { 0 }
 }
 
-fn weigh(tokens: [Token]) -> Int fails TooDeep {
+// A browser gives no weight to a selector in `:is()` that it doesn't know.
+pub fn least_specificity(selector: Str) -> Int {
+  weigh(tokenize(selector), false) catch TooDeep(_) { 0 }
+}
+
+const standard_pseudo_classes = Set.of([
+  "root", "host", "host(", "scope", "is(", "where(", "not(", "has(", "lang(", "dir(", "link",
+  "visited", "any-link", "target", "hover", "active", "focus", "focus-visible", "focus-within",
+  "checked", "indeterminate", "enabled", "disabled", "valid", "invalid", "required", "optional",
+  "read-only", "read-write", "placeholder-shown", "empty", "first-child", "last-child",
+  "only-child", "first-of-type", "last-of-type", "only-of-type", "nth-child(", "nth-last-child(",
+  "nth-of-type(", "nth-last-of-type(",
+])
+
+fn is_standard(selector: [Token]) -> Bool {
+  for at in 1..selector.size {
+    is_pseudo = selector[at - 1].is_sign(":")
+    if is_pseudo and not standard_pseudo_classes.has(selector[at].text.lower_ascii()) {
+      return false
+    }
+  }
+
+  true
+}
+
+fn weigh(tokens: [Token], knows_all: Bool) -> Int fails TooDeep {
   max_depth 50
 
   var total = 0, at = 0
@@ -64,8 +89,13 @@ fn weigh(tokens: [Token]) -> Int fails TooDeep {
     follows_mark = at > 0 and tokens[at - 1].text is "." | ":"
     total += match token.text.lower_ascii() {
       "where(" => 0
-      "is(" | "not(" | "has(" =>
-        split_at_commas(tokens[at + 1..end - 1]).map(it => weigh(it)).max() else 0
+      "is(" | "not(" | "has(" => split_at_commas(tokens[at + 1..end - 1])
+          .filter(it => knows_all or is_standard(it))
+          .map(it => weigh(it, knows_all))
+          .max()
+        else 0
+      "host(" | "host-context(" | "slotted(" =>
+        per_class + weigh(tokens[at + 1..end - 1], knows_all)
       "[" => per_class
       _ if token.kind is :sign => 0
       _ if token.text.starts_with("#") => per_id

@@ -6,5 +6,8 @@ test specificity {
   `#top a[href="#b.c"]:nth-child(2n + 1)` => 1002001
   ":where(.dark, #a) p"                   => 1
   ":is(p, .a .b):not(#c)"                 => 1002000
+  ":host(:is(.a, #b))"                    => 1001000
   "a:is(.b"                               => 1
 }
+
+expect least_specificity(":is(p, .a:NOT(.b), #c:hovr, #d::after)") == 2000

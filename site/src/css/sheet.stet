@@ -74,9 +74,8 @@ pub fn Sheet.new(source: Str) -> Sheet {
 pub fn Sheet.use_count(self, color: Color) -> Int { @uses.get(color)?.size else 0 }
 
 fn uses_in(style: Style) -> List<Use> {
-  selector = style.scopes.map(scope => scope.selector).join(", ")
   style.settings.flat_map(setting => colors_in(setting.terms)
-    .map(value => Use { value, selector, property: setting.property }))
+    .map(value => Use { value, selector: style.selector, property: setting.property }))
 }
 
 fn by_color(uses: [Use]) -> Map<Color, List<Use>> {

@@ -11,6 +11,8 @@ pub type Condition =
   | understood(position: Int)
   // Nor does it drop the rule that has this byte.
   | selectors_known(position: Int)
+  // It knows every selector in this one's lists.
+  | list_known(selector: Text)
   // The selectors that set variables are inside the body, and not on it or on the root.
   | inside_body
 
@@ -18,14 +20,14 @@ pub fn Condition.label(self) -> Text? {
   match self {
     :at_rule(heading) => heading
     :dark => "(dark)"
-    :understood(_) | :selectors_known(_) | :inside_body => none
+    :understood(_) | :selectors_known(_) | :list_known(_) | :inside_body => none
   }
 }
 
 fn Condition.sort_key(self) -> (Int, Text) {
   (
     if self is :understood(position) | :selectors_known(position) { position } else { 0 },
-    @label() else "",
+    if self is :list_known(selector) { selector } else { @label() else "" },
   )
 }
 

@@ -1,6 +1,7 @@
 // A stylesheet's rules with their values read, which takes knowing how its variables are used.
 import ./head { head_size }
 import ./layers { Layer }
+import ./lists { spell_out }
 import ./rules { Declaration, Rule, Scope, is_variable, read_rules }
 import ./tokens { Token, tokenize }
 import ./validity { is_accepted }
@@ -8,7 +9,14 @@ import ./values { Context, Reason, Term, call_end, colors_in, is_faithful, read_
 
 pub data Setting { property: Text, terms: List<Term>, is_important: Bool, may_be_dropped: Bool }
 
-pub data Style { scopes: List<Scope>, layer: Layer, registers: Text?, settings: List<Setting> }
+// `selector` is as it was written, and `scopes` have its lists written out.
+pub data Style {
+  selector: Text,
+  scopes: List<Scope>,
+  layer: Layer,
+  registers: Text?,
+  settings: List<Setting>,
+}
 
 const color_properties = [
   "color", "background", "border", "outline", "shadow", "stroke", "filter", "mask", "image",
@@ -38,7 +46,8 @@ pub fn read_styles(source: Str) -> List<Style> {
   }
 
   rules.map(rule => Style {
-    scopes: rule.scopes,
+    selector: rule.scopes.map(scope => scope.selector).join(", "),
+    scopes: rule.scopes.flat_map(spell_out),
     layer: rule.layer,
     registers: rule.registers,
     settings: rule.declarations.map(declaration => read_setting(declaration, Context {
