@@ -26,6 +26,7 @@ pub Sighting is Json
 
 const painter: Str = embed "browser.js"
 const outliner: Str = embed "outline.js"
+const matcher: Str = embed "matches.js"
 
 // Returns a list of sightings for each trial.
 pub fn show(trials: List<Trial>) -> List<List<Sighting>> {
@@ -38,10 +39,15 @@ pub fn show(trials: List<Trial>) -> List<List<Sighting>> {
 }
 
 // In place of each stylesheet, this names the rules and properties that Chromium didn't skip.
-pub fn outline(trials: List<Trial>) -> List<Trial> {
-  outlines = json.decode<List<Trial>>(run(outliner, trials))
-  if outlines.size != trials.size { panic("a trial wasn't read") }
-  outlines
+pub fn outline(trials: List<Trial>) -> List<Trial> { answers(outliner, trials) }
+
+// In place of each selector, this has the count and a checksum of the elements that it matches.
+pub fn matches(trials: List<Trial>) -> List<Trial> { answers(matcher, trials) }
+
+fn answers(harness: Str, trials: List<Trial>) -> List<Trial> {
+  all = json.decode<List<Trial>>(run(harness, trials))
+  if all.size != trials.size { panic("a trial wasn't read") }
+  all
 }
 
 fn run(harness: Str, trials: List<Trial>) -> Text {

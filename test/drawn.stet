@@ -44,7 +44,7 @@ fn Family.rule(self, selectors: List<Text>, choices: List<Text>, edit rng: rando
   pick(@wrappers, edit rng).replace("¶", rule)
 }
 
-fn pick(choices: List<Text>, edit rng: random.Rng) -> Text { choices[rng.below(choices.size)] }
+pub fn pick(choices: List<Text>, edit rng: random.Rng) -> Text { choices[rng.below(choices.size)] }
 
 // A middling gray or a near white. One on the other is close to 4.5:1, so merges often matter.
 fn shade(edit rng: random.Rng) -> Text {

@@ -70,8 +70,18 @@ fn ways_to_meet(demand: Str) -> List<List<Step>> fails TooDeep | TooMany {
     ":is" | ":where" => chains_in(items.filter(it => may_be_listed(it)))
     ":not" => [one_step(chains_in(items).map(it => "{name}({selector_text(it)})"))]
     ":has" | ":host" | ":host-context" | "::slotted" =>
-      chains_in(items).map(it => one_step(["{name}({selector_text(it)})"]))
+      items.flat_map(it => spell_argument(it)).map(it => one_step(["{name}({it})"]))
     else => [one_step([demand])]
+  }
+}
+
+// A step that a list adds may be outside the element, so it can't be written inside `:has()`.
+fn spell_argument(selector: Str) -> List<Text> fails TooDeep | TooMany {
+  (chains, size) = (chains_of(selector), read_steps(selector, joined).size)
+  if chains.any(chain => chain.size > size) {
+    [selector]
+  } else {
+    chains.map(it => selector_text(it))
   }
 }
 

@@ -16,6 +16,8 @@ test spelled {
   "a:is(b)"                       => "a:is(b)"
   ":is(a, , > b, i >)"            => "a"
   "p:not(:is(.a, .b))"            => "p:not(.a):not(.b)"
+  "a:has(> :is(b, i))"            => "a:has(> b), a:has(> i)"
+  "a:has(> :is(b i))"             => "a:has(> :is(b i))"
   "::slotted(:is(a, b))"          => "::slotted(a), ::slotted(b)"
   ":nth-child(2 of :is(a, b))"    => ":nth-child(2 of :is(a, b))"
   `[title=":is(a, b)"]`           => `[title=":is(a, b)"]`

@@ -1,0 +1,57 @@
+// Draws selectors with lists in them. Written out, each has to match just the elements that it did.
+import random
+import /site/src/css/lists { spell_out }
+import /site/src/css/rules { Scope }
+import ./browser { Trial }
+import ./drawn { pick }
+
+const selector_count = 3000
+
+// "§" stands for a plain selector, and "¶" for a list.
+const usual_forms: List<Text> = [":is(¶)", ":where(¶).y", "§:is(¶)", "§:not(:where(¶))"]
+const has_forms: List<Text> = ["§:has(:is(¶))", "§:has(> b :is(¶))"]
+
+fn draw_selector(depth: Int, edit rng: random.Rng) -> Text {
+  var selector = draw_step(depth, edit rng)
+  for _ in 0..rng.below(3) {
+    selector += pick([" ", " ", " > ", " + ", " ~ "], edit rng) + draw_step(depth, edit rng)
+  }
+
+  selector
+}
+
+fn draw_step(depth: Int, edit rng: random.Rng) -> Text {
+  plain = pick(["*", "b", "i", ".x", ".y", "b.x", ":first-child"], edit rng)
+  if depth == 0 or rng.chance(0.5) { return plain }
+
+  list = List.filled_by(1 + rng.below(2), _ => draw_selector(depth - 1, edit rng)).join(", ")
+
+  // CSS allows no `:has()` inside another.
+  forms = if list.contains(":has") { usual_forms } else { usual_forms + has_forms }
+  pick(forms, edit rng).replace("§", plain).replace("¶", list)
+}
+
+fn main() -> u8 {
+  var rng = random.new(1)
+  selectors = List.filled_by(selector_count, i => draw_selector(1 + i % 2, edit rng))
+  trials = selectors.sorted_by(it => it.size).map(selector => Trial {
+    before: selector,
+    after: Set.of(spell_out(Scope { selector }).map(it => it.selector)).keys().join(", "),
+  })
+
+  var failures = 0, telling = 0
+  for i, it in browser.matches(trials) {
+    if trials[i].before != trials[i].after and not it.before.starts_with("0 ") { telling += 1 }
+    if it.before == it.after { continue }
+    if failures < 5 {
+      Console.print("{trials[i].before} isn't the same as {trials[i].after}")
+    }
+
+    failures += 1
+  }
+
+  Console.print(
+    "{telling} selectors were written out and matched something, and {failures} changed."
+  )
+  if failures == 0 and telling >= selector_count / 4 { 0 } else { 1 }
+}
