@@ -93,3 +93,17 @@ test "a pair is declared and protected when a color comes through :is() or :wher
   expect not tab.has_text(css("tbody"), "likely")
   expect is_styled(tab, "tbody tr:first-child > :nth-child(3) .specimen", "#767676")
 }
+
+test "the page's text on a see-through box is listed and protected" {
+  tab = open_with(
+    `body{color:#6e6e6e;background:#fff} code{background:rgba(0,0,0,.05)} .z{border-color:#757575 #757575 #757575}`
+  )
+  tab.click("Contrast")
+  expect tab.texts(css(".ratio")) == ["4.55", "4.55", "5.09", "5.09"]
+  expect tab.has_text(css("tbody tr:first-child"), "code (likely)")
+  expect tab.texts(css("tbody tr:first-child .muted")) == ["--gray-550 on --black-a5 over --white"]
+  for column in 2..=3 {
+    specimen = "tbody tr:first-child > :nth-child({column}) .specimen"
+    expect is_styled(tab, specimen, "#6e6e6e") and is_styled(tab, specimen, "#f2f2f2")
+  }
+}
