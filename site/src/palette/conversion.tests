@@ -85,6 +85,47 @@ test "the promises hold in the text that comes out" (
   }
 }
 
+type Way = plain | variables | on_the_root | in_print | gradient
+
+// T stands for the text, B for the box, and P for the page.
+table boxed_rules(way: Way) -> Str {
+  :plain       => `body { color: T; background: P } code { background: B }`
+  :variables   => `:root { --t: T; --p: P; --b: B } body { color: var(--t); background: var(--p) } code { background: var(--b) }`
+  :on_the_root => `html { color: T; background: P } code { color: inherit; background-color: B }`
+  :in_print    => `body { color: T; background: blue } code { background: B } @media print { body { background: P } }`
+  :gradient    => `body { color: T; background: linear-gradient(blue, P) } code { background: linear-gradient(B, transparent) }`
+}
+
+// Its text is close to 4.5:1 on its box.
+data Boxed { text: Shade, page: Shade, opacity: Shade }
+
+fn Boxed.colors(self) -> List<Color> {
+  (text, page) = (90 + @text, 255 - @page / 2)
+  [
+    colors.rgb(text, text, text),
+    colors.rgb(0, 0, 0).with_alpha(@opacity + 1),
+    colors.rgb(page, page, page),
+  ]
+}
+
+fn contrast_in_box(layers: [Color]) -> F64 {
+  contrast(layers[0], distance.painted_on(layers[1], layers[2]))
+}
+
+test "the page's text keeps its contrast on a see-through box, whichever of the three colors is tempted" (
+  own: Boxed,
+  tempting: Boxed,
+  way: Way,
+) {
+  var source = Text(boxed_rules(way))
+  for i, letter in ["T", "B", "P"] { source = source.replace(letter, "{own.colors()[i]}") }
+  for it in tempting.colors() { source.add(" i \{ border-color: {it} {it} {it} }") }
+  targets = convert(Sheet(source), Choices {}, Map()).merges.targets
+  if contrast_in_box(own.colors()) >= 4.5 {
+    expect contrast_in_box(own.colors().map(it => targets[it])) >= 4.5
+  }
+}
+
 const scraps = [
   "#123456", "color:#123456", `a{`, "}", ";", ":", " ", "\r\n", "(", ")", "/*", "*/", "\"", "url(",
   "var(--x,", "@import ", "@media ", "é ", `\ `, ",", "!important ", "rgb(", "\u{feff} ", "&",
