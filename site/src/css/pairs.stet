@@ -1,6 +1,6 @@
 // Finds which text colors stand on which backgrounds.
 import colors { Color }
-import ../color/distance { is_opaque }
+import ../color/distance { is_opaque, painted_on }
 import ./cascade { Cascade, background_properties, is_paint, longhands, text_properties }
 import ./coverage { Coverage }
 import ./paint { Ancestry, Ink, Paint, may_be_theme, possible_paint }
@@ -15,8 +15,15 @@ import ./values { Term }
 pub data Pair {
   text: Ink,
   background: Ink,
+  // The page's background, if this one is see-through.
+  under: Ink? = none,
   declared_in: List<Text> = [],
   inherited_in: List<Text> = [],
+}
+
+// The color that's seen behind the text.
+pub fn Pair.backdrop(self) -> Color {
+  if @under is some(page) { painted_on(@background.color, page.color) } else { @background.color }
 }
 
 pub fn Pair.places(self) -> List<Text> { @declared_in + @inherited_in }
@@ -31,7 +38,7 @@ pub data Pairs { measured: List<Pair>, unmeasured: List<Unmeasured> }
 pub fn find_pairs(styles: [Style]) -> Pairs {
   claim every style in styles {
     if plain_pair(style) is some(inks) {
-      any pair in result.measured { (pair.text, pair.background) == inks }
+      any pair in result.measured { (pair.text, pair.background, pair.under) == inks }
     }
   }
 
@@ -58,12 +65,15 @@ pub fn find_pairs(styles: [Style]) -> Pairs {
   Pairs { measured: finder.measured.values(), unmeasured: finder.unmeasured.values() }
 }
 
+// A pair's text, its background and what's under that.
+type Inks = (Ink, Ink, Ink?)
+
 // The pair of a rule that writes out one text color and one opaque background.
-fn plain_pair(style: Style) -> (Ink, Ink)? {
+fn plain_pair(style: Style) -> Inks? {
   [:color(text)] = terms_of(style, text_properties) else return none
   [:color(background)] = terms_of(style, background_properties) else return none
   if style.scopes.is_empty() or not is_opaque(background.color) { return none }
-  (Ink(text), Ink(background))
+  (Ink(text), Ink(background), none)
 }
 
 fn painted_scopes(styles: [Style]) -> List<Scope> {
@@ -90,10 +100,10 @@ type Side { paint: Paint, selector: Text }
 
 type Finder {
   cascade: Cascade,
-  measured: Map<(Ink, Ink), Pair> = Map(),
+  measured: Map<Inks, Pair> = Map(),
   unmeasured: Map<Text, Unmeasured> = Map(),
 }
-  claim every inks, pair in @measured { (pair.text, pair.background) == inks }
+  claim every inks, pair in @measured { (pair.text, pair.background, pair.under) == inks }
 
 spec fn Finder.has_plain_pair(self, style: Style) -> Bool {
   inks = plain_pair(style) else return true
@@ -105,8 +115,8 @@ fn Finder.visit_rule(edit self, style: Style) {
   claim every inks, _ in old @measured { @measured.has(inks) }
   claim @has_plain_pair(style)
 
-  if plain_pair(style) is some((front, back)) {
-    for scope in style.scopes { @measure(front, back, scope.label(), true) }
+  if plain_pair(style) is some(inks) {
+    for scope in style.scopes { @measure(inks, scope.label(), true) }
     return
   }
 
@@ -148,7 +158,7 @@ fn lone_lineage(selector: Str) -> List<List<Text>> {
 }
 
 // What's been met so far, for one selector.
-type Visit { variables: Set<Text> = Set(), outcomes: Set<(Side, Side)> = Set() }
+type Visit { variables: Set<Text> = Set(), outcomes: Set<(Side, Side, List<Ink>)> = Set() }
 
 // Tries a selector as it stands, and then under each theme that redefines one of its variables.
 fn Finder.visit(edit self, selectors: [List<Text>], own: Own) {
@@ -185,7 +195,7 @@ fn Finder.mix_themes(edit self, selectors: [List<Text>], visit: Visit) {
   (front, back) = (possible_paint(texts), possible_paint(backgrounds))
   place = "{selector} with several themes"
   is_each_measured = visit.outcomes.keys().all(
-    ((text, background)) => text.selector != background.selector
+    ((text, background, _)) => text.selector != background.selector
       or can_measure(text.paint, background.paint)
   )
   if not is_each_measured or not can_measure(front, back) {
@@ -196,7 +206,8 @@ fn Finder.mix_themes(edit self, selectors: [List<Text>], visit: Visit) {
 
   for text in front.inks {
     for background in back.inks {
-      if not @measured.has((text, background)) { @measure(text, background, place, false) }
+      inks: Inks = (text, background, none)
+      if not @measured.has(inks) { @measure(inks, place, false) }
     }
   }
 }
@@ -213,8 +224,16 @@ fn Finder.explore(edit self, name: Str, own: Own, scene: Scene, edit visit: Visi
     background = @side(own.background, background_properties, scene, edit situation, edit visit)
     (some(front), some(back)) = (text, background) else return
     is_involved = [front, back].any(side => side.selector == scene.lineage[0][0])
-    if is_involved and visit.outcomes.add((copy front, copy back)) {
-      @add(front, back, scene, Scope { selector: name, conditions: situation.relied_on }.label())
+    if not is_involved { return }
+    under = @page_under(front, back, scene, edit situation, edit visit)
+    if visit.outcomes.add((copy front, copy back, copy under)) {
+      @add(
+        front,
+        back,
+        under,
+        scene,
+        Scope { selector: name, conditions: situation.relied_on }.label(),
+      )
     }
   })
 
@@ -234,8 +253,10 @@ fn Finder.side(
   scene: Scene,
   edit situation: Situation,
   edit visit: Visit,
+  from: Int = 0,
 ) -> Side? {
-  for at, selectors in scene.lineage {
+  for at in from..scene.lineage.size {
+    selectors = scene.lineage[at]
     selector = selectors[0]
     terms: List<Term> = if at == 0 and not own.is_empty() {
       copy own
@@ -253,14 +274,39 @@ fn Finder.side(
   none
 }
 
-fn Finder.add(edit self, front: Side, back: Side, scene: Scene, place: Str) {
+// The page's background, if it can be measured and the page's text is on a see-through box.
+fn Finder.page_under(
+  self,
+  front: Side,
+  back: Side,
+  scene: Scene,
+  edit situation: Situation,
+  edit visit: Visit,
+) -> List<Ink> {
+  is_pages_text = front.selector != back.selector and page_selectors.has(front.selector)
+  if not is_pages_text or back.paint.colors().all(is_opaque) { return [] }
+
+  // Every lineage ends with the page. If the box is the body, only the root is under it.
+  outer_count = page_selectors.size - (page_selectors.find(back.selector).map(at => at + 1) else 0)
+  from = scene.lineage.size - outer_count
+  page =
+    @side([], background_properties, scene, edit situation, edit visit, from: from) else return []
+  if page.paint.is_solid() { page.paint.inks } else { [] }
+}
+
+fn Finder.add(edit self, front: Side, back: Side, under: [Ink], scene: Scene, place: Str) {
   claim every inks, _ in old @measured { @measured.has(inks) }
 
   is_declared = front.selector == back.selector
   is_known = front.paint.is_known and back.paint.is_known
   for text in front.paint.inks {
     for background in back.paint.inks {
-      if is_known and is_opaque(background.color) { @measure(text, background, place, is_declared) }
+      if not is_known { continue }
+      if is_opaque(background.color) {
+        @measure((text, background, none), place, is_declared)
+      } else {
+        for page in under { @measure((text, background, some(page)), place, is_declared) }
+      }
     }
   }
 
@@ -288,8 +334,9 @@ fn Finder.backdrops(self, selectors: [List<Text>]) -> List<Color> {
   ).colors()
 }
 
-fn Finder.measure(edit self, text: Ink, background: Ink, place: Str, is_declared: Bool) {
-  edit pair = @measured.get_or_insert((text, background), Pair { text, background })
+fn Finder.measure(edit self, inks: Inks, place: Str, is_declared: Bool) {
+  (text, background, under) = inks
+  edit pair = @measured.get_or_insert(inks, Pair { text, background, under })
   if pair.declared_in.has(place) { return }
   edit places = if is_declared { pair.declared_in } else { pair.inherited_in }
   add_once(edit places, place)

@@ -5,7 +5,8 @@ fn pairs(source: Str) -> List<Text> {
   found = find_pairs(read_styles(source))
   measured = found.measured.map(pair => {
     places = pair.declared_in + pair.inherited_in.map(place => "{place}?")
-    "{pair.text.color} on {pair.background.color}: {places.join(", ")}"
+    under = pair.under.map(page => " over {page.color}") else ""
+    "{pair.text.color} on {pair.background.color}{under}: {places.join(", ")}"
   })
 
   measured
@@ -215,4 +216,28 @@ test "if lists stand for too many selectors, the colors that they may meet are k
   selector = ":is(a, b) ".repeat(10) + "p"
   expect pairs("{selector} \{ color: #111 } p \{ background: #eee } i \{ background: #ddd }")
     .has("unmeasured #eeeeee #111111: {selector}")
+}
+
+test "the page's text on a see-through box is laid over each background that the page may have" {
+  box = ` code { background: #0001 }`
+  expect pairs(`body { color: #111 } html { background: linear-gradient(#eee, #ddd) }` + box)
+      .filter(it => it.contains("code"))
+    == ["#111111 on #00000011 over #eeeeee: code?", "#111111 on #00000011 over #dddddd: code?"]
+  expect pairs(`body { color: #111; background: var(--b, #eee) } .dim { --b: #ddd }` + box)
+    .has("#111111 on #00000011 over #dddddd: code with .dim?")
+  expect pairs(`html { color: #111; background: #eee } body { background: #0001 }`)
+    .has("#111111 on #00000011 over #eeeeee: body?")
+}
+
+test "it isn't a pair if the page's background or the box can't be measured" {
+  (page, box) = each(
+    ("none", "#0001"),
+    ("#fff8", "#0001"),
+    ("url(a.png)", "#0001"),
+    ("var(--elsewhere)", "#0001"),
+    ("linear-gradient(#eee, transparent)", "#0001"),
+    ("#eee", "color-mix(in srgb, #0001, #0002)"),
+  )
+  found = pairs("body \{ color: #111; background: {page} } code \{ background: {box} }")
+  expect not found.any(it => it.contains("code"))
 }

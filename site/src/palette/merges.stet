@@ -3,7 +3,7 @@
 import colors { Color }
 import ../color/change { hue_shift }
 import ../color/contrast { contrast }
-import ../color/distance { distance, is_opaque }
+import ../color/distance { distance, is_opaque, painted_on }
 import ../css/paint { Ink }
 import ../css/pairs { Pair }
 import ./meanings { Meanings }
@@ -67,8 +67,8 @@ pub type Merges { pub readonly limits: Limits, pub readonly targets: Map<Color, 
 // Every pair that had enough contrast still has.
 pub spec fn keeps_contrast(pairs: [Pair], minimum: F64, targets: Map<Color, Color>) -> Bool {
   every pair in pairs {
-    if contrast(pair.text.color, pair.background.color) >= minimum {
-      contrast(after(pair.text, targets), after(pair.background, targets)) >= minimum
+    if contrast(pair.text.color, pair.backdrop()) >= minimum {
+      contrast(after(pair.text, targets), backdrop_after(pair, targets)) >= minimum
     }
   }
 }
@@ -86,6 +86,12 @@ pub spec fn keeps_text_visible(pairs: [Pair], targets: Map<Color, Color>) -> Boo
 // The color that an ink paints in the rewritten stylesheet.
 pub fn after(ink: Ink, targets: Map<Color, Color>) -> Color {
   if ink.is_fixed { ink.color } else { targets.get(ink.color) else ink.color }
+}
+
+// The color that's seen behind a pair's text in the rewritten stylesheet.
+pub fn backdrop_after(pair: Pair, targets: Map<Color, Color>) -> Color {
+  background = after(pair.background, targets)
+  if pair.under is some(page) { painted_on(background, after(page, targets)) } else { background }
 }
 
 pub fn Merges.new(all: [Color], take limits: Limits) -> Merges {
@@ -197,8 +203,8 @@ fn Limits.objection(self, movers: [Color], into: Color) -> Obstacle? {
 fn Merges.lost_contrast(self, from: Color, into: Color) -> Obstacle? {
   claim if result is none {
     every pair in @limits.pairs {
-      if contrast(pair.text.color, pair.background.color) >= @limits.minimum_contrast {
-        contrast(@moved(pair.text, from, into), @moved(pair.background, from, into))
+      if contrast(pair.text.color, pair.backdrop()) >= @limits.minimum_contrast {
+        contrast(@moved(pair.text, from, into), @moved_backdrop(pair, from, into))
           >= @limits.minimum_contrast
       }
     }
@@ -213,13 +219,17 @@ fn Merges.lost_contrast(self, from: Color, into: Color) -> Obstacle? {
   }
 
   for pair in @limits.pairs {
-    if not @moves(pair.text, from) and not @moves(pair.background, from) { continue }
+    moves_page = pair.under is some(page) and @moves(page, from)
+    if not @moves(pair.text, from) and not @moves(pair.background, from) and not moves_page {
+      continue
+    }
+
     (text, background) = (@moved(pair.text, from, into), @moved(pair.background, from, into))
-    ratio = contrast(text, background)
+    ratio = contrast(text, @moved_backdrop(pair, from, into))
     vanishes = text == background and pair.text.color != pair.background.color
     if vanishes and not pair.declared_in.is_empty() { return :contrast(pair, ratio) }
 
-    has_passed = contrast(pair.text.color, pair.background.color) >= @limits.minimum_contrast
+    has_passed = contrast(pair.text.color, pair.backdrop()) >= @limits.minimum_contrast
     if has_passed and not (ratio >= @limits.minimum_contrast) { return :contrast(pair, ratio) }
   }
 
@@ -233,4 +243,13 @@ fn Merges.moves(self, ink: Ink, from: Color) -> Bool {
 // The color that an ink would paint after a merge.
 fn Merges.moved(self, ink: Ink, from: Color, into: Color) -> Color {
   if @moves(ink, from) { into } else { after(ink, @targets) }
+}
+
+fn Merges.moved_backdrop(self, pair: Pair, from: Color, into: Color) -> Color {
+  background = @moved(pair.background, from, into)
+  if pair.under is some(page) {
+    painted_on(background, @moved(page, from, into))
+  } else {
+    background
+  }
 }

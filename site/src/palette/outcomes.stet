@@ -4,7 +4,7 @@ import ../color/contrast { contrast }
 import ../css/paint { Ink }
 import ../css/pairs { Pair }
 import ./conversion { Conversion }
-import ./merges { after }
+import ./merges { after, backdrop_after }
 
 pub table Verdict | label: Str {
   dropped         | "Now fails"
@@ -32,8 +32,8 @@ pub data Outcome {
 pub fn Outcome.new(pair: Pair, conversion: Conversion) -> Outcome {
   targets = conversion.merges.targets
   minimum = conversion.merges.limits.minimum_contrast
-  (text, background) = (after(pair.text, targets), after(pair.background, targets))
-  (was, now) = (contrast(pair.text.color, pair.background.color), contrast(text, background))
+  (text, background) = (after(pair.text, targets), backdrop_after(pair, targets))
+  (was, now) = (contrast(pair.text.color, pair.backdrop()), contrast(text, background))
   Outcome {
     pair,
     text,
@@ -60,8 +60,14 @@ pub fn summarize(outcomes: [Outcome], level: Str) -> Text {
   "Of {pairs}, {passed.with_commas()} reached {level} before, {passing.with_commas()} after, and {dropped} dropped below it."
 }
 
+// As in "--black on --white".
+pub fn pair_names(pair: Pair, conversion: Conversion) -> Text {
+  names = "{ink_name(pair.text, conversion)} on {ink_name(pair.background, conversion)}"
+  if pair.under is some(page) { "{names} over {ink_name(page, conversion)}" } else { names }
+}
+
 // What stands for an ink in the new stylesheet.
-pub fn ink_name(ink: Ink, conversion: Conversion) -> Text {
+fn ink_name(ink: Ink, conversion: Conversion) -> Text {
   if not ink.is_fixed and conversion.names.get(ink.color) is some(name) {
     "--{name}"
   } else {

@@ -4,7 +4,7 @@ import ../color/words { describe }
 import ../css/sheet { Sheet }
 import ./conversion { Conversion }
 import ./groups { Group, Member, list_groups }
-import ./outcomes { Outcome, ink_name, list_outcomes, summarize }
+import ./outcomes { Outcome, list_outcomes, pair_names, summarize }
 
 pub fn write_report(name: Str, sheet: Sheet, conversion: Conversion, level: Level) -> Text {
   outcomes = list_outcomes(conversion)
@@ -29,7 +29,7 @@ fn outcome_text(outcome: Outcome, conversion: Conversion) -> Text {
   pair = outcome.pair
   var lines: List<Text> = [
     "{outcome.verdict.label}: {ratio_text(outcome.before)} before, {ratio_text(outcome.after)} after",
-    "{ink_name(pair.text, conversion)} on {ink_name(pair.background, conversion)}",
+    pair_names(pair, conversion),
   ]
   if not pair.declared_in.is_empty() { lines.push("Declared in {pair.declared_in.join(", ")}") }
   if not pair.inherited_in.is_empty() { lines.push("Likely in {pair.inherited_in.join(", ")}") }

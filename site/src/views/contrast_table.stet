@@ -5,7 +5,7 @@ import fields
 import icons { Icon }
 import extra/data_table
 import ../color/contrast { ratio_text }
-import ../palette/outcomes { Outcome, ink_name }
+import ../palette/outcomes { Outcome, pair_names }
 import ../palette/report { write_report }
 import ../work
 
@@ -18,7 +18,7 @@ fn Row.new(index: Int, outcome: Outcome) -> Row {
   Row {
     index,
     places: pair.places().join(", "),
-    names: "{ink_name(pair.text, work.conversion)} on {ink_name(pair.background, work.conversion)}",
+    names: pair_names(pair, work.conversion),
     before: outcome.before,
     after: outcome.after,
     result: outcome.verdict.label,
@@ -76,7 +76,7 @@ view Cell(row: Row, field: Text) {
     </div>
     "before" => <Specimen
       text={pair.text.color}
-      background={pair.background.color}
+      background={pair.backdrop()}
       ratio={outcome.before}
     />
     "after" => <Specimen text={outcome.text} background={outcome.background} ratio={outcome.after}/>
