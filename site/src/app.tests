@@ -1,5 +1,5 @@
 import test_tabs { css, open_tab, role }
-import ./views/pages { headline, open_with }
+import ./views/pages { headline, open_with, rewritten }
 
 with test_tabs
 
@@ -104,4 +104,29 @@ test "random use doesn't break the page" {
   set_time_limit(120s)
   tab = open_with(`.error { color: #c00; background: #fee } .ok { color: #c10; background: #fff }`)
   tab.run_random_steps(80)
+}
+
+test "the stops of a gradient in oklch() are left as written, listed and measured" {
+  source = each(
+    `.a{color:#111;background:linear-gradient(to right,oklch(.6 .2 25),oklch(.75 .18 145))}`,
+    `:root{--a:oklch(.6 .2 25);--b:oklch(.75 .18 145)} .a{color:#111;background:linear-gradient(to right,var(--a),var(--b))}`,
+  )
+  tab = open_with(source)
+  tab.type("Tolerance", "0")
+  expect rewritten(tab) == source.replace("#111", "var(--gray-950)")
+  tab.click("New CSS")
+  tab.click("2 colors are left as written")
+  reason = "It's a stop of a gradient, which would blend through other shades if it were in hex."
+  expect tab.texts(css(".kept li"))
+    == ["oklch(.6 .2 25) on line 1. {reason}", "oklch(.75 .18 145) on line 1. {reason}"]
+  tab.click("Contrast")
+  expect tab.texts(css("tbody .muted")) == ["--gray-950 on #de3b3d", "--gray-950 on #57cb60"]
+}
+
+test "a gradient that names its color space has its stops converted" {
+  tab = open_with(
+    `.a{color:#111;background:linear-gradient(to right in oklab,oklch(.6 .2 25),oklch(.75 .18 145))}`
+  )
+  tab.type("Tolerance", "0")
+  expect headline(tab) == "3 colors → 3 names"
 }
