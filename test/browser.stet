@@ -27,6 +27,7 @@ pub Sighting is Json
 const painter: Str = embed "browser.js"
 const outliner: Str = embed "outline.js"
 const matcher: Str = embed "matches.js"
+const sampler: Str = embed "pixels.js"
 
 // Returns a list of sightings for each trial.
 pub fn show(trials: List<Trial>) -> List<List<Sighting>> {
@@ -43,6 +44,9 @@ pub fn outline(trials: List<Trial>) -> List<Trial> { answers(outliner, trials) }
 
 // In place of each selector, this has the count and a checksum of the elements that it matches.
 pub fn matches(trials: List<Trial>) -> List<Trial> { answers(matcher, trials) }
+
+// In place of each stylesheet, this has the bytes of a row of pixels that it paints.
+pub fn pixels(trials: List<Trial>) -> List<Trial> { answers(sampler, trials) }
 
 fn answers(harness: Str, trials: List<Trial>) -> List<Trial> {
   all = json.decode<List<Trial>>(run(harness, trials))
