@@ -1,4 +1,5 @@
 // A stylesheet's rules with their values read, which takes knowing how its variables are used.
+import ./gradients { deciding_stops }
 import ./head { head_size }
 import ./layers { Layer }
 import ./lists { spell_out }
@@ -38,6 +39,7 @@ pub fn read_styles(source: Str) -> List<Style> {
   tokens = tokenize(source)
   rules = read_rules(tokens)
   head = head_size(source, tokens)
+  kept_stops = deciding_stops(rules)
   declarations = rules.flat_map(rule => rule.declarations)
   uses = VariableUses {
     as_color: feeding(declarations, used_by(declarations, takes_color)),
@@ -54,6 +56,7 @@ pub fn read_styles(source: Str) -> List<Style> {
       source,
       has_names: uses.has_names(declaration),
       kept_for: reason_to_keep(declaration, rule, uses, head),
+      kept_stops,
     })),
   })
 }

@@ -90,3 +90,29 @@ test "a value that's nested too deeply to judge is left alone" {
 }
 
 expect found("color: var(--a😀var(--a, #123)); fill: tan") == ["#123 #112233", "tan #d2b48c"]
+
+const rose = "lab(50 20 20)"
+
+test "a stop is kept just if hex would change the space that its gradient blends in" {
+  (declarations, is_kept) = each(
+    ("background: linear-gradient(§, #123)", true),
+    ("mask: url(a), conic-gradient(var(--x, light-dark(§, #123)), #123)", true),
+    ("--a: §; --b: var(--a) var(--b); border-image: radial-gradient(var(--b), #123) 1", true),
+    ("background: linear-gradient(§, rgb(1 2 3 / var(--o)))", true),
+    ("background: linear-gradient(in hsl, §, #123)", false),
+    ("background: linear-gradient(§, color(display-p3 0 1 0))", false),
+    ("background: linear-gradient(§, oklch(.5 .1 var(--hue)))", false),
+    ("--a: §; background: linear-gradient(color-mix(in srgb, var(--a), #123), #123)", false),
+    ("background: linear-gradient(#123, #345) §", false),
+    ("--a: §; color: var(--a); background: linear-gradient(var(--b), #123)", false),
+  )
+  reason = if is_kept { " gradient_stop" } else { "" }
+  all = found(declarations.replace("§", rose))
+  expect all.has("{rose} #9e6956{reason}")
+  expect all.filter(it => it.starts_with("#123")).all(it => it == "#123 #112233")
+}
+
+test "a variable's initial value may leave a gradient without a space" {
+  source = `@property --way { initial-value: 90deg } b { --way: in lab } a { background: linear-gradient(var(--way), §, transparent) }`
+  expect found_in(source.replace("§", rose)) == ["{rose} #9e6956 gradient_stop"]
+}

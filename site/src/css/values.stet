@@ -12,6 +12,7 @@ pub table Reason | explanation: Str {
   descriptor     | "Variables don't work in this kind of block."
   before_import  | "It comes before a statement such as @import, which the palette has to follow."
   queried        | "A style query compares its variable's text, and would no longer match."
+  gradient_stop  | "It's a stop of a gradient, which would blend through other shades if it were in hex."
 }
 
 // A color as it stands in the source, from byte `start` up to `end`.
@@ -50,15 +51,25 @@ pub spec fn is_faithful(term: Term, source: Str) -> Bool {
 }
 
 // `has_names` says whether a word such as "tan" is a color here, and not a font or an animation.
-pub data Context { source: Str, has_names: Bool, kept_for: Reason? = none }
+// `kept_stops` has the positions of the gradients' stops that can't be in hex.
+pub data Context { source: Str, has_names: Bool, kept_for: Reason?, kept_stops: read Set<Int> }
 
 const srgb_functions = ["rgb", "rgba", "hsl", "hsla", "hwb"]
-const wide_functions = ["lab", "lch", "oklab", "oklch", "color"]
+pub const wide_functions = ["lab", "lch", "oklab", "oklch", "color"]
 const mixing_functions = ["color-mix", "contrast-color"]
 const image_functions = ["url", "element", "-moz-element", "paint"]
 
 // Gradients take colors too. In another function, such as `attr(red)`, a word names something else.
 const color_holders = ["from", "to", "color-stop", "drop-shadow", "image", "cross-fade", "if"]
+
+// It's in lower case, and is empty if the token doesn't open a call.
+pub fn function_name(token: Token) -> Text {
+  if token.kind is :function { token.text.trim_suffix("(").lower_ascii() } else { "" }
+}
+
+pub fn makes_color(function: Str) -> Bool {
+  srgb_functions.has(function) or wide_functions.has(function) or mixing_functions.has(function)
+}
 
 pub fn read_value(value: [Token], context: Context) -> List<Term> {
   claim every term in result { is_faithful(term, context.source) }
@@ -114,13 +125,20 @@ fn read_call(call: [Token], context: Context) -> List<Term> fails TooDeep {
     every term in result { is_faithful(term, context.source) }
   }
 
-  name = call[0].text.trim_suffix("(").lower_ascii()
+  name = function_name(call[0])
   inside = call[1..call.size - 1]
   if image_functions.has(name) { return [:image] }
   if name == "style" { return [] }
   if written(call[0], call[call.size - 1], context) is some(found) {
     is_clipped = wide_functions.has(name) and is_at_edge(found.color)
-    kept_for = if is_clipped { some(Reason.wide_gamut) } else { context.kept_for }
+    kept_for: Reason? = if is_clipped {
+      :wide_gamut
+    } else if context.kept_for is none and context.kept_stops.has(found.start) {
+      :gradient_stop
+    } else {
+      context.kept_for
+    }
+
     return [:color(Written { ..found, kept_for })]
   }
 
@@ -132,16 +150,14 @@ fn read_call(call: [Token], context: Context) -> List<Term> fails TooDeep {
     return [:light_dark(read_terms(light, context), read_terms(dark, context))]
   }
 
-  if srgb_functions.has(name) or wide_functions.has(name) or mixing_functions.has(name) {
-    return [:calculated(read_terms(inside, context))]
-  }
+  if makes_color(name) { return [:calculated(read_terms(inside, context))] }
 
   holds_colors = name.ends_with("gradient") or color_holders.has(name)
   read_terms(inside, Context { ..context, has_names: context.has_names and holds_colors })
 }
 
 // A color from outside sRGB is clamped to its edge as it's parsed.
-fn is_at_edge(color: Color) -> Bool {
+pub fn is_at_edge(color: Color) -> Bool {
   if [white, black].has(color.with_alpha(255)) { return false }
   [color.red(), color.green(), color.blue()].any(channel => channel is 0 | 255)
 }

@@ -268,3 +268,8 @@ test "a tint is kept, whichever meanings it has" {
   )
   expect (names[0] == names[1]) == (mix == 0)
 }
+
+test "text keeps its contrast on a stop that's left as written" {
+  rest = `; background: linear-gradient(oklch(1 0 0), black) } i { border-color: #777 #777 #777 }`
+  expect converted(`a { color: #767676` + rest).contains("--gray-500: #767676;")
+}

@@ -25,15 +25,17 @@ const blocks = [
   (`@keyframes red { 50.5% { `, " } }"),
 ]
 
-// Each "§" stands for a color. All the rest has to stay, however much it looks like one.
+// Each "§" stands for a color, and "^" marks a gradient's stop. All the rest has to stay, however
+// much it looks like a color.
 const declarations = [
   "color:§",
   "BACKGROUND-COLOR : § ! important",
   "border-color: § § /* red */ §",
   "border:1px solid/**/§",
-  `background: url(red.png#fff), linear-gradient(§, §), url("tan);#fff") §`,
-  "background-image: radial-gradient(at top,§ calc(5% + 1px),transparent,§)",
-  "background: -webkit-gradient(linear, 0 0, 0 100%, from(§), color-stop(.5, §), to(§))",
+  `background: url(red.png#fff), linear-gradient(^§, ^§), url("tan);#fff") §`,
+  "background-image: radial-gradient(at top,^§ calc(5% + 1px),transparent,^§)",
+  "background: -webkit-gradient(linear, 0 0, 0 100%, from(^§), color-stop(.5, ^§), to(^§))",
+  "mask: linear-gradient(in oklab, §, §)",
   "box-shadow: 0 0 1px §, inset 0 0 currentColor",
   "filter: drop-shadow(0 0 §) url(#fade)",
   "fill: var(--red, §)",
@@ -101,11 +103,13 @@ fn DrawnRule.texts(self) -> (Text, Text) {
   var marked = copy written
   for spelling in @spellings {
     (text, value) = spelling.spell()
+    is_stop = written.cut_text("§").0.ends_with("^")
+    stays = is_stop and ["lab(", "oklch(", "color("].any(it => text.starts_with(it))
     written = written.replace_first("§", text)
-    marked = marked.replace_first("§", "«{value}»")
+    marked = marked.replace_first("§", if stays { text } else { "«{value}»" })
   }
 
-  (written, marked)
+  (written.replace("^", ""), marked.replace("^", ""))
 }
 
 // Takes the palette off the front, and puts each value in brackets where its variable was used.
