@@ -273,3 +273,8 @@ test "text keeps its contrast on a stop that's left as written" {
   rest = `; background: linear-gradient(oklch(1 0 0), black) } i { border-color: #777 #777 #777 }`
   expect converted(`a { color: #767676` + rest).contains("--gray-500: #767676;")
 }
+
+test "faint text doesn't merge with its own card, but still does with the page" {
+  expect names_in(`.card{background:#fff} .card .mark{color:#f6f6f6}`) == ["white", "gray-50"]
+  expect names_in(`body{background:#fff} .mark{color:#f6f6f6}`) == ["white", "white"]
+}
