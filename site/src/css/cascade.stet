@@ -1,11 +1,18 @@
 // Works out which of the declarations for a selector wins, as a browser would.
 import ./rules { Scope, is_variable }
+import ./selectors { page_selectors }
 import ./situations { Condition, Situation }
 import ./styles { Setting, Style }
 import ./values { Term }
 
 // One declaration's bid to set a property. Of those whose conditions hold, the highest rank wins.
-type Bid { terms: List<Term>, conditions: List<Condition>, rank: Rank, rule: Int }
+type Bid {
+  terms: List<Term>,
+  conditions: List<Condition>,
+  rank: Rank,
+  rule: Int,
+  is_for_page: Bool,
+}
 
 type Rank { is_important: Bool, layer: List<Int>, specificity: Int = 0, position: Int }
 Rank is Ordered
@@ -69,7 +76,8 @@ fn Cascade.add(edit self, scope: Scope, setting: Setting, take rank: Rank, rule:
     at = bids.partition_point(bid => bid.rank < rank)
     var conditions = scope.conditions
     if setting.may_be_dropped { conditions.push(:understood(rank.position)) }
-    bids.insert(at, Bid { terms: setting.terms, conditions, rank, rule })
+    is_for_page = page_selectors.any(it => scope.selector.equals_no_case_ascii(it))
+    bids.insert(at, Bid { terms: setting.terms, conditions, rank, rule, is_for_page })
   }
 }
 
@@ -96,6 +104,9 @@ fn Cascade.bids_for(self, selector: Str, property: Str) -> [Bid] {
   bids
 }
 
+// `are_from_page` says that the page's own rules set them all.
+pub data Winners { terms: List<Term>, are_from_page: Bool }
+
 // The values that win on an element that all these selectors style. A shorthand that wins twice is
 // listed once.
 pub fn Cascade.winners(
@@ -103,15 +114,16 @@ pub fn Cascade.winners(
   selectors: [Text],
   properties: [Str],
   edit situation: Situation,
-) -> List<Term> {
-  var terms = List<Term>(), previous = 0
+) -> Winners {
+  var terms = List<Term>(), previous = 0, are_from_page = true
   for property in properties {
     winner = @winner(selectors, property, edit situation) else continue
     if winner.rank.position != previous { terms.extend(winner.terms) }
     previous = winner.rank.position
+    are_from_page = are_from_page and winner.is_for_page
   }
 
-  terms
+  Winners { terms, are_from_page }
 }
 
 // The value that a variable is given on an element that all these selectors style.

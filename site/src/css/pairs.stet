@@ -1,7 +1,7 @@
 // Finds which text colors stand on which backgrounds.
 import colors { Color }
 import ../color/distance { is_opaque, painted_on }
-import ./cascade { Cascade, background_properties, is_paint, longhands, text_properties }
+import ./cascade { Cascade, Winners, background_properties, is_paint, longhands, text_properties }
 import ./coverage { Coverage }
 import ./paint { Ancestry, Ink, Paint, may_be_theme, possible_paint }
 import ./rules { Scope }
@@ -19,7 +19,12 @@ pub data Pair {
   under: Ink? = none,
   declared_in: List<Text> = [],
   inherited_in: List<Text> = [],
+  // Somewhere it takes a color from a selector that it begins with, and that isn't the page.
+  is_nested: Bool = false,
 }
+
+// Nearly white text that seems to inherit a white page is almost always on some other background.
+pub fn Pair.must_stay_visible(self) -> Bool { @is_nested or not @declared_in.is_empty() }
 
 // The color that's seen behind the text.
 pub fn Pair.backdrop(self) -> Color {
@@ -96,7 +101,10 @@ type Own { text: List<Term> = [], background: List<Term> = [], conditions: List<
 type Scene { lineage: [List<Text>], ancestry: Ancestry }
 
 // Half of a pair, and the selector that it came from.
-type Side { paint: Paint, selector: Text }
+type Side { paint: Paint, selector: Text, is_from_page: Bool }
+
+// Why two colors are taken for a pair. It's `remote` if that's by way of the page or mixed themes.
+type Basis = declared | nested | remote
 
 type Finder {
   cascade: Cascade,
@@ -116,7 +124,7 @@ fn Finder.visit_rule(edit self, style: Style) {
   claim @has_plain_pair(style)
 
   if plain_pair(style) is some(inks) {
-    for scope in style.scopes { @measure(inks, scope.label(), true) }
+    for scope in style.scopes { @measure(inks, scope.label(), :declared) }
     return
   }
 
@@ -207,7 +215,7 @@ fn Finder.mix_themes(edit self, selectors: [List<Text>], visit: Visit) {
   for text in front.inks {
     for background in back.inks {
       inks: Inks = (text, background, none)
-      if not @measured.has(inks) { @measure(inks, place, false) }
+      if not @measured.has(inks) { @measure(inks, place, :remote) }
     }
   }
 }
@@ -258,8 +266,8 @@ fn Finder.side(
   for at in from..scene.lineage.size {
     selectors = scene.lineage[at]
     selector = selectors[0]
-    terms: List<Term> = if at == 0 and not own.is_empty() {
-      copy own
+    Winners { terms, are_from_page } = if at == 0 and not own.is_empty() {
+      Winners { terms: copy own, are_from_page: false }
     } else {
       @cascade.winners(selectors, properties, edit situation)
     }
@@ -268,7 +276,8 @@ fn Finder.side(
     is_page = at > 0 and page_selectors.has(selector)
     start = if is_page { scene.ancestry.page_start(edit situation) } else { 0 }
     paint = scene.ancestry.paint(@cascade, terms, start, edit situation, edit visit.variables)
-    if not paint.is_unset() { return Side { paint, selector } }
+    is_from_page = is_page or are_from_page
+    if not paint.is_unset() { return Side { paint, selector, is_from_page } }
   }
 
   none
@@ -297,15 +306,22 @@ fn Finder.page_under(
 fn Finder.add(edit self, front: Side, back: Side, under: [Ink], scene: Scene, place: Str) {
   claim every inks, _ in old @measured { @measured.has(inks) }
 
-  is_declared = front.selector == back.selector
+  basis: Basis = if front.selector == back.selector {
+    :declared
+  } else if front.is_from_page or back.is_from_page {
+    :remote
+  } else {
+    :nested
+  }
+
   is_known = front.paint.is_known and back.paint.is_known
   for text in front.paint.inks {
     for background in back.paint.inks {
       if not is_known { continue }
       if is_opaque(background.color) {
-        @measure((text, background, none), place, is_declared)
+        @measure((text, background, none), place, basis)
       } else {
-        for page in under { @measure((text, background, some(page)), place, is_declared) }
+        for page in under { @measure((text, background, some(page)), place, basis) }
       }
     }
   }
@@ -334,11 +350,12 @@ fn Finder.backdrops(self, selectors: [List<Text>]) -> List<Color> {
   ).colors()
 }
 
-fn Finder.measure(edit self, inks: Inks, place: Str, is_declared: Bool) {
+fn Finder.measure(edit self, inks: Inks, place: Str, basis: Basis) {
   (text, background, under) = inks
   edit pair = @measured.get_or_insert(inks, Pair { text, background, under })
+  if basis is :nested { pair.is_nested = true }
   if pair.declared_in.has(place) { return }
-  edit places = if is_declared { pair.declared_in } else { pair.inherited_in }
+  edit places = if basis is :declared { pair.declared_in } else { pair.inherited_in }
   add_once(edit places, place)
 }
 

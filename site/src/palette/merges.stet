@@ -73,11 +73,11 @@ pub spec fn keeps_contrast(pairs: [Pair], minimum: F64, targets: Map<Color, Colo
   }
 }
 
-// Only declared pairs count. Nearly white text that seems to inherit a white page is almost always
-// on some other background.
+// No text merges with its background in a declared pair, or in one that takes a color from a
+// selector that it begins with.
 pub spec fn keeps_text_visible(pairs: [Pair], targets: Map<Color, Color>) -> Bool {
   every pair in pairs {
-    pair.declared_in.is_empty()
+    (pair.declared_in.is_empty() and not pair.is_nested)
       or pair.text.color == pair.background.color
       or after(pair.text, targets) != after(pair.background, targets)
   }
@@ -212,7 +212,7 @@ fn Merges.lost_contrast(self, from: Color, into: Color) -> Obstacle? {
 
   claim if result is none {
     every pair in @limits.pairs {
-      pair.declared_in.is_empty()
+      not pair.must_stay_visible()
         or pair.text.color == pair.background.color
         or @moved(pair.text, from, into) != @moved(pair.background, from, into)
     }
@@ -227,7 +227,7 @@ fn Merges.lost_contrast(self, from: Color, into: Color) -> Obstacle? {
     (text, background) = (@moved(pair.text, from, into), @moved(pair.background, from, into))
     ratio = contrast(text, @moved_backdrop(pair, from, into))
     vanishes = text == background and pair.text.color != pair.background.color
-    if vanishes and not pair.declared_in.is_empty() { return :contrast(pair, ratio) }
+    if vanishes and pair.must_stay_visible() { return :contrast(pair, ratio) }
 
     has_passed = contrast(pair.text.color, pair.backdrop()) >= @limits.minimum_contrast
     if has_passed and not (ratio >= @limits.minimum_contrast) { return :contrast(pair, ratio) }
