@@ -130,3 +130,14 @@ test "a gradient that names its color space has its stops converted" {
   tab.type("Tolerance", "0")
   expect headline(tab) == "3 colors → 3 names"
 }
+
+test "a color with a variable for a channel is left as written, and listed" {
+  tab = open_with(`.a{color:rgb(1 2 3 / var(--o))} .b{color:#111}`)
+  expect rewritten(tab) == `.a{color:rgb(1 2 3 / var(--o))} .b{color:var(--gray-950)}`
+  tab.click("New CSS")
+  expect tab.is_visible("1 color is left as written")
+  tab.click("1 color is left as written")
+  expect tab.texts(css(".kept li")) == [
+    "rgb(1 2 3 / var(--o)) on line 1. It has a variable for a channel, so it has no one value to name.",
+  ]
+}
