@@ -20,3 +20,34 @@ expect head(`@charset "utf-8"; /* x */ @import url(a;b); @media print {}`)
   == `@charset "utf-8"; /* x */ @import url(a;b);`
 
 expect Sheet(`a { --gap: 0; top: var(--top) }`).variables == Set.of(["gap", "top"])
+
+const color_functions = ["rgb(", "RGBA(", "hsl(", "hwb(", "lab(", "oklch(", "color(srgb "]
+
+// Each of these follows a color function's opening.
+const channels = [
+  "0.2 0.3 0.4)",
+  "0.2 0.3 0.4 / var(--o))",
+  "var(--all))",
+  "var(--all), .5)",
+  "0.2 VAR(--a, 0.3) 0.4)",
+  "calc(var(--a) * 2) 0.3 0.4)",
+  "calc(0.1 * 2) 0.3 0.4)",
+]
+
+const settings = [
+  "color: §",
+  "--a: §",
+  "box-shadow: 0 0 1px §",
+  "fill: var(--b, §)",
+  "color: light-dark(§, transparent)",
+  "background: linear-gradient(§, transparent)",
+  "color: color-mix(in srgb, §, transparent)",
+  "color: rgb(from § r g b)",
+]
+
+test "wherever a color function stands, it's either replaced or listed, and just once" {
+  value = "{each(color_functions)}{each(channels)}"
+  sheet = Sheet("a \{\n{each(settings).replace("§", value)} }")
+  replaced = sheet.template.slots.map(slot => slot.written)
+  expect replaced + sheet.kept.map(it => it.value.text) == [value]
+}
