@@ -81,7 +81,7 @@ fn bytes_in(row: Str) -> List<Int> {
 fn main() -> u8 {
   // It would be easy to pass by replacing nothing.
   missed =
-    sources(with_spaces).filter(source => Sheet(source).kept.any(it => it.value.text != seconds[2]))
+    sources(with_spaces).filter(source => Sheet(source).kept.any(it => it.text != seconds[2]))
   for source in missed { Console.print("A color wasn't replaced in {source}") }
 
   trials = sources(with_spaces + without_spaces).map(source => Trial {

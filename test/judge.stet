@@ -43,7 +43,7 @@ fn pair_faults(sheet: Sheet, sightings: [Sighting], standard: Standard) -> List<
 fn may_become(sheet: Sheet, targets: Map<Color, Color>, was: Color, now: Color) -> Bool {
   targets.get(was) == now
     or (was == now
-      and sheet.kept.any(use => use.property == "initial-value" and use.value.color == was))
+      and sheet.kept.any(it => it.reason is :descriptor and colors.parse(it.text) == was))
 }
 
 // What's wrong with the way that the new stylesheet is painted in one situation.

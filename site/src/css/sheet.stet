@@ -1,6 +1,7 @@
 // All that the page knows about a stylesheet, before anything is chosen.
 import colors { Color }
 import ./head { head_size }
+import ./kept { Kept }
 import ./notation { color_spelled }
 import ./pairs { Pairs, find_pairs }
 import ./rules { is_variable }
@@ -35,7 +36,7 @@ pub data Sheet {
   template: Template,
   // The colors that can be replaced, in the order that they first appear.
   uses: Map<Color, List<Use>>,
-  kept: List<Use>,
+  kept: List<Kept>,
   pairs: Pairs,
   // The variables that it already mentions, without their dashes.
   variables: Set<Text>,
@@ -63,7 +64,7 @@ pub fn Sheet.new(source: Str) -> Sheet {
   Sheet {
     template: cut(source, head_size(source, tokens), replaced.map(use => use.value)),
     uses: by_color(replaced),
-    kept: all_uses.filter(use => use.value.kept_for is not none),
+    kept: styles.flat_map(style => style.settings.flat_map(setting => setting.kept)),
     pairs: find_pairs(styles),
     variables: variables_in(tokens),
     root: Root(source),

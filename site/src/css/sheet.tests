@@ -7,7 +7,7 @@ test "a color's uses are gathered across its notations" {
   expect sheet.uses[color("white")].map(
     it => "{it.value.line} {it.selector} {it.property} {it.value.text}"
   ) == ["1 a color #FFF", "3 b, i border white"]
-  expect sheet.kept.map(it => it.value.text) == ["color(display-p3 1 0 0)"]
+  expect sheet.kept.map(it => it.text) == ["color(display-p3 1 0 0)"]
 }
 
 fn head(source: Str) -> Text { Sheet(source + ` a { color: red }`).template.head }
@@ -49,5 +49,25 @@ test "wherever a color function stands, it's either replaced or listed, and just
   value = "{each(color_functions)}{each(channels)}"
   sheet = Sheet("a \{\n{each(settings).replace("§", value)} }")
   replaced = sheet.template.slots.map(slot => slot.written)
-  expect replaced + sheet.kept.map(it => it.value.text) == [value]
+  expect replaced + sheet.kept.map(it => it.text) == [value]
 }
+
+fn listed(value: Str) -> List<Text> {
+  Sheet("a \{\nborder-color: {value} }").kept.map(it => "{it.line} {it.text} {it.reason.name}")
+}
+
+test "what's left as written is listed in order, with its line and its reason" {
+  expect listed("hsl(calc(1) 2% 3%)\ncolor(display-p3 1 0 0) rgb(var(--a))") == [
+    "2 hsl(calc(1) 2% 3%) calculated_channel",
+    "3 color(display-p3 1 0 0) wide_gamut",
+    "3 rgb(var(--a)) variable_channel",
+  ]
+}
+
+test "a color that's made from another is listed only if a channel is a variable and nothing in it changes" {
+  expect listed("rgb(from var(--a) calc(r / 2) g b) rgb(from red r g b / var(--o))") == []
+  expect listed("hsl(from var(--a) h s var(--l))")
+    == ["2 hsl(from var(--a) h s var(--l)) variable_channel"]
+}
+
+expect listed(each("rgb()", "rgb(from)", "rgb(var(--a)")) == []

@@ -1,6 +1,7 @@
 // A stylesheet's rules with their values read, which takes knowing how its variables are used.
 import ./gradients { deciding_stops }
 import ./head { head_size }
+import ./kept { Kept, kept_in }
 import ./layers { Layer }
 import ./lists { spell_out }
 import ./rules { Declaration, Rule, Scope, is_variable, read_rules }
@@ -8,7 +9,13 @@ import ./tokens { Token, tokenize }
 import ./validity { is_accepted }
 import ./values { Context, Reason, Term, call_end, colors_in, is_faithful, read_value }
 
-pub data Setting { property: Text, terms: List<Term>, is_important: Bool, may_be_dropped: Bool }
+pub data Setting {
+  property: Text,
+  terms: List<Term>,
+  is_important: Bool,
+  may_be_dropped: Bool,
+  kept: List<Kept>,
+}
 
 // `selector` is as it was written, and `scopes` have its lists written out.
 pub data Style {
@@ -75,6 +82,7 @@ fn read_setting(declaration: Declaration, context: Context) -> Setting {
     is_important: declaration.is_important,
     may_be_dropped: context.kept_for is some(:unrecognized)
       or (not is_variable(declaration.property) and needs_new_browser(terms)),
+    kept: kept_in(declaration.value, terms, context.source),
     terms,
   }
 }

@@ -6,13 +6,15 @@ import ./rules { is_variable }
 import ./tokens { Token, split_at_commas }
 
 // Why a color can't be replaced by a variable.
-pub table Reason | explanation: Str {
-  wide_gamut     | "It may be more vivid than a hex code can hold."
-  unrecognized   | "Browsers may skip this declaration, for a mistake or old syntax. A variable in it would undo the one before it."
-  descriptor     | "Variables don't work in this kind of block."
-  before_import  | "It comes before a statement such as @import, which the palette has to follow."
-  queried        | "A style query compares its variable's text, and would no longer match."
-  gradient_stop  | "It's a stop of a gradient, which would blend through other shades if it were in hex."
+pub table Reason     | explanation: Str {
+  wide_gamut         | "It may be more vivid than a hex code can hold."
+  unrecognized       | "Browsers may skip this declaration, for a mistake or old syntax. A variable in it would undo the one before it."
+  descriptor         | "Variables don't work in this kind of block."
+  before_import      | "It comes before a statement such as @import, which the palette has to follow."
+  queried            | "A style query compares its variable's text, and would no longer match."
+  gradient_stop      | "It's a stop of a gradient, which would blend through other shades if it were in hex."
+  variable_channel   | "It has a variable for a channel, so it has no one value to name."
+  calculated_channel | "It has a calculation for a channel, which this page doesn't work out."
 }
 
 // A color as it stands in the source, from byte `start` up to `end`.
@@ -67,8 +69,12 @@ pub fn function_name(token: Token) -> Text {
   if token.kind is :function { token.text.trim_suffix("(").lower_ascii() } else { "" }
 }
 
+pub fn has_channels(function: Str) -> Bool {
+  srgb_functions.has(function) or wide_functions.has(function)
+}
+
 pub fn makes_color(function: Str) -> Bool {
-  srgb_functions.has(function) or wide_functions.has(function) or mixing_functions.has(function)
+  has_channels(function) or mixing_functions.has(function)
 }
 
 pub fn read_value(value: [Token], context: Context) -> List<Term> {

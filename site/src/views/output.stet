@@ -35,9 +35,8 @@ view Kept() {
   <details>
     <summary>"{work.sheet.kept.size.with_noun("color is", "colors are")} left as written"</summary>
     <ul class="kept">
-      for use in work.sheet.kept key use.value.start {
-        reason = use.value.kept_for else continue
-        <li><code>{use.value.text}</code>" on line {use.value.line}. {reason.explanation}"</li>
+      for kept in work.sheet.kept {
+        <li><code>{kept.text}</code>" on line {kept.line}. {kept.reason.explanation}"</li>
       }
     </ul>
   </details>

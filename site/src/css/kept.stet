@@ -1,0 +1,42 @@
+// The colors that are left as written, for the page to list.
+import ./tokens { Token }
+import ./values { Reason, Term, call_end, colors_in, function_name, has_channels }
+
+pub data Kept { text: Text, key start: Int, line: Int, reason: Reason }
+
+// `terms` are what the value was read as. The colors are in the order of the source.
+pub fn kept_in(value: [Token], terms: [Term], source: Str) -> List<Kept> {
+  found = colors_in(terms)
+  var kept = found.filter_map(it => Kept {
+    text: it.text,
+    start: it.start,
+    line: it.line,
+    reason: try it.kept_for,
+  })
+
+  var done = 0
+  for at, token in value {
+    if at < done or not has_channels(function_name(token)) { continue }
+    call = value[at..call_end(value, at) else break]
+    (start, end) = (token.start, call[call.size - 1].end())
+
+    // A color that's made from another, as in `rgb(from red r g b)`, follows that one.
+    if found.any(it => start <= it.start < end) { continue }
+    reason = why_unread(call[1..]) else continue
+    kept.push(Kept { text: source[start..end], start, line: token.line, reason })
+    done = at + call.size
+  }
+
+  kept.sorted_by(it => it.start)
+}
+
+fn why_unread(arguments: [Token]) -> Reason? {
+  is_relative = arguments[0].text.equals_no_case_ascii("from")
+  channels = if is_relative { arguments[try call_end(arguments, 1)..] } else { arguments }
+  if channels.any(token => function_name(token) == "var") { return :variable_channel }
+  if not is_relative and channels.any(token => token.kind is :function) {
+    :calculated_channel
+  } else {
+    none
+  }
+}
