@@ -141,3 +141,13 @@ test "a color with a variable for a channel is left as written, and listed" {
     "rgb(1 2 3 / var(--o)) on line 1. It has a variable for a channel, so it has no one value to name.",
   ]
 }
+
+test "the first screen, the editor and New CSS all say to join a theme's files" {
+  advice = "If your theme has several files, join them into one stylesheet first, since two palettes can give one name different values."
+  expect open_tab("/").is_visible(advice)
+  tab = open_with(`a { color: red }`)
+  tab.click("New CSS")
+  expect tab.is_visible(advice)
+  tab.click("Edit source")
+  expect tab.is_visible(advice)
+}

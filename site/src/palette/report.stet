@@ -6,13 +6,16 @@ import ./conversion { Conversion }
 import ./groups { Group, Member, list_groups }
 import ./outcomes { Outcome, list_outcomes, pair_names, summarize }
 
+pub const html_limit = "Colors that meet only through the HTML, such as two unrelated classes on one element, aren't checked or protected."
+
 pub fn write_report(name: Str, sheet: Sheet, conversion: Conversion, level: Level) -> Text {
   outcomes = list_outcomes(conversion)
   tolerance = conversion.merges.limits.tolerance.to_fixed(1)
   sections = [
     section(
       "Contrast in {name}",
-      [summarize(outcomes, level.label)] + outcomes.map(it => outcome_text(it, conversion)),
+      [summarize(outcomes, level.label), html_limit]
+        + outcomes.map(it => outcome_text(it, conversion)),
     ),
     section("Not measured, so kept exactly", sheet.pairs.unmeasured.map(pair => pair.label())),
     section("Merges, within ΔE {tolerance}", list_groups(sheet, conversion).map(group_text)),

@@ -6,7 +6,7 @@ import icons { Icon }
 import extra/data_table
 import ../color/contrast { ratio_text }
 import ../palette/outcomes { Outcome, pair_names }
-import ../palette/report { write_report }
+import ../palette/report { html_limit, write_report }
 import ../work
 
 // These are what the table sorts and searches by. The cells are drawn from the outcome itself.
@@ -36,6 +36,7 @@ pub view ContrastTable() {
   live table = data_table.table(@rows, row => "{row.index}", @columns)
 
   <div class="pane">
+    <p>{html_limit}</p>
     <div class="row">
       <data_table.Search table={@table}/>
       <data_table.Filter table={@table} field="result"/>

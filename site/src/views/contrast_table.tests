@@ -1,6 +1,6 @@
 // The ratios here were worked out by a separate program.
 import test_tabs { css }
-import ./pages { is_styled, open_with }
+import ./pages { headline, is_styled, open_with }
 
 with test_tabs
 
@@ -55,6 +55,8 @@ test "the report can be downloaded, with the merges in words" {
 
     Of 1 text and background pair, 1 reached 4.5:1 before, 1 after, and 0 dropped below it.
 
+    Colors that meet only through the HTML, such as two unrelated classes on one element, aren't checked or protected.
+
     Passes: 19.98 before, 19.94 after
       --black on --gray-25
       Declared in a
@@ -106,4 +108,15 @@ test "the page's text on a see-through box is listed and protected" {
     specimen = "tbody tr:first-child > :nth-child({column}) .specimen"
     expect is_styled(tab, specimen, "#6e6e6e") and is_styled(tab, specimen, "#f2f2f2")
   }
+}
+
+test "colors that meet only through the HTML are no pair, and the page and the report say so" {
+  tab = open_with(`.a{color:#767676} .b{background:#fff} .z{border-color:#777 #777 #777}`)
+  expect headline(tab) == "3 colors → 2 names"
+  tab.click("Contrast")
+  expect tab.is_visible("No text color was found with a background.")
+  limit = "Colors that meet only through the HTML, such as two unrelated classes on one element, aren't checked or protected."
+  expect tab.is_visible(limit)
+  tab.click("Download report")
+  expect tab.downloads()[0].text().contains(limit)
 }

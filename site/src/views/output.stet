@@ -3,11 +3,13 @@ import extra/code_view
 import extra/diff_view
 import ../palette/rewrite { rewrite }
 import ../work
+import ./join_first { JoinFirst }
 
 pub view Output() {
   var shows_changes = false
 
   <div class="pane">
+    <JoinFirst/>
     <label>
       <input type="checkbox" role="switch" checked={edit @shows_changes}/>
       "Compare with the original"
