@@ -235,13 +235,8 @@ fn Finder.explore(edit self, name: Str, own: Own, scene: Scene, edit visit: Visi
     if not is_involved { return }
     under = @page_under(front, back, scene, edit situation, edit visit)
     if visit.outcomes.add((copy front, copy back, copy under)) {
-      @add(
-        front,
-        back,
-        under,
-        scene,
-        Scope { selector: name, conditions: situation.relied_on }.label(),
-      )
+      place = Scope { selector: name, conditions: situation.relied_on }.label()
+      @add(front, back, under, scene, place)
     }
   })
 

@@ -106,7 +106,7 @@ view Unmeasured() {
   <hgroup>
     <h2>"Pairs that can't be measured"</h2>
     <p>
-      "These depend on a picture, a calculation, another file or whatever shows through them. Their colors are kept exactly."
+      "These depend on a picture, a calculation, another file, whatever shows through them, or more cases than can be tried. Their colors are kept exactly."
     </p>
   </hgroup>
   <ul class="unmeasured">
