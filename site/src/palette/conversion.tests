@@ -129,6 +129,7 @@ test "the page's text keeps its contrast on a see-through box, whichever of the 
 const scraps = [
   "#123456", "color:#123456", `a{`, "}", ";", ":", " ", "\r\n", "(", ")", "/*", "*/", "\"", "url(",
   "var(--x,", "@import ", "@media ", "é ", `\ `, ",", "!important ", "rgb(", "\u{feff} ", "&",
+  ":is(", "linear-gradient(", "oklch(from ", "--x:",
 ]
 
 test "however broken the stylesheet, only its colors change" (picks: List<u8>) {

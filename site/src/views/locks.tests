@@ -129,3 +129,13 @@ test "locking another color as an error leaves it both meanings" {
   expect tab.value("Meaning of #b45a1e") == "error and warning"
   expect headline(tab) == "2 colors → 2 names"
 }
+
+test "a color with every meaning fits a phone" {
+  tab = open_with(`.error, .success, .warning, .info { fill: #b45a1e }`)
+  tab.resize(320, 800)
+  tab.click("Locks")
+  expect not tab.overflows_horizontally(css("html"))
+  tab.click("Palette")
+  tab.click("Review --brown-500")
+  expect not tab.overflows_horizontally(css(".original"))
+}
