@@ -160,7 +160,7 @@ pub fn Cascade.reached_from(self, take waiting: List<Term>) -> List<Term> {
   while waiting.pop() is some(term) {
     match term {
       :light_dark(light, dark) => waiting.extend(light + dark)
-      :calculated(inputs) => waiting.extend(inputs)
+      :calculated(inner) | :gradient(inner) | :part(inner) => waiting.extend(inner)
       :variable(name, fallback) => {
         waiting.extend(fallback)
         if followed.add(name) { waiting.append(@definitions(name)) }

@@ -131,6 +131,7 @@ pub fn Ancestry.paint(
       :color(found) => paint.inks.push(Ink(found))
       :light_dark(light, dark) =>
         waiting.append(stack(if situation.meets([:dark]) { dark } else { light }, element))
+      :gradient(inner) | :part(inner) => waiting.append(stack(inner, element))
       :image => has_more = true
       :keyword("transparent") => paint.has_gap = true
       :keyword(word) => has_more = has_more or not unset_words.has(word)

@@ -9,7 +9,7 @@ import ./selectors { lineage, page_selectors }
 import ./situations { Condition, Situation, try_each_situation }
 import ./styles { Style }
 import ./tokens { tokenize }
-import ./values { Term }
+import ./values { Term, flattened }
 
 // A pair is declared if one element is sure to get both colors. Otherwise one is likely inherited.
 pub data Pair {
@@ -90,7 +90,7 @@ fn painted_scopes(styles: [Style]) -> List<Scope> {
 fn terms_of(style: Style, properties: [Str]) -> List<Term> {
   style.settings
     .filter(it => longhands(it.property).any(set => properties.has(set)))
-    .flat_map(it => it.terms)
+    .flat_map(it => flattened(it.terms))
 }
 
 // The values that a rule sets itself. The cascade supplies any that it doesn't.

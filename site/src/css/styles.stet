@@ -7,7 +7,7 @@ import ./lists { spell_out }
 import ./rules { Declaration, Rule, Scope, is_variable, read_rules }
 import ./tokens { Token, tokenize }
 import ./validity { is_accepted }
-import ./values { Context, Reason, Term, call_end, colors_in, is_faithful, read_value }
+import ./values { Context, Reason, Term, call_end, colors_in, flattened, is_faithful, read_value }
 
 pub data Setting {
   property: Text,
@@ -88,7 +88,7 @@ fn read_setting(declaration: Declaration, context: Context) -> Setting {
 }
 
 fn needs_new_browser(terms: [Term]) -> Bool {
-  terms.any(term => term is :calculated(_))
+  flattened(terms).any(term => term is :calculated(_))
     or colors_in(terms).any(found => found.kept_for is some(:wide_gamut))
 }
 

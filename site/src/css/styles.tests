@@ -116,3 +116,14 @@ test "a variable's initial value may leave a gradient without a space" {
   source = `@property --way { initial-value: 90deg } b { --way: in lab } a { background: linear-gradient(var(--way), §, transparent) }`
   expect found_in(source.replace("§", rose)) == ["{rose} #9e6956 gradient_stop"]
 }
+
+test "each gradient keeps its own stops, apart from the next one's" {
+  value = "linear-gradient(to top, red 5%, tan), radial-gradient(blue, var(--a)) gold"
+  terms = read_styles("a \{ background: {value} }")[0].settings[0].terms
+  stops = terms.map(term => match term {
+    :gradient(parts) => parts.map(part => colors_in([part]).map(it => it.text).join("")).join(",")
+    else => "other"
+  })
+
+  expect stops == [",red,tan", "blue,", "other"]
+}

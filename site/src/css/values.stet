@@ -33,6 +33,9 @@ pub type Term =
   | variable(name: Text, fallback: List<Term>)
   | light_dark(light: List<Term>, dark: List<Term>)
   | calculated(List<Term>)
+  // Its terms are all parts, one for each stretch between its commas.
+  | gradient(List<Term>)
+  | part(List<Term>)
   | image
   | keyword(Text)
 
@@ -45,7 +48,10 @@ pub spec fn stands_in(found: Written, source: Str) -> Bool {
 pub spec fn is_faithful(term: Term, source: Str) -> Bool {
   match term {
     :color(found) => stands_in(found, source)
-    :variable(_, inner) | :calculated(inner) => every it in inner { is_faithful(it, source) }
+    :variable(_, inner)
+      | :calculated(inner)
+      | :gradient(inner)
+      | :part(inner) => every it in inner { is_faithful(it, source) }
     :light_dark(light, dark) => (every it in light { is_faithful(it, source) })
       and (every it in dark { is_faithful(it, source) })
     :image | :keyword(_) => true
@@ -158,7 +164,13 @@ fn read_call(call: [Token], context: Context) -> List<Term> fails TooDeep {
 
   if makes_color(name) { return [:calculated(read_terms(inside, context))] }
 
-  holds_colors = name.ends_with("gradient") or color_holders.has(name)
+  if name.ends_with("gradient") {
+    var parts = List<Term>()
+    for part in split_at_commas(inside) { parts.push(:part(read_terms(part, context))) }
+    return [:gradient(parts)]
+  }
+
+  holds_colors = color_holders.has(name)
   read_terms(inside, Context { ..context, has_names: context.has_names and holds_colors })
 }
 
@@ -182,6 +194,11 @@ fn written(first: Token, last: Token, context: Context) -> Written? {
   }
 }
 
+// The terms with each gradient opened up, so that its stops stand in its place.
+pub fn flattened(terms: [Term]) -> List<Term> {
+  terms.flat_map(it => if it is :gradient(inner) | :part(inner) { flattened(inner) } else { [it] })
+}
+
 // In the order of the source.
 pub fn colors_in(terms: [Term]) -> List<Written> {
   claim every source: Text {
@@ -202,7 +219,7 @@ fn colors_of(term: Term) -> List<Written> {
 
   match term {
     :color(found) => [found]
-    :variable(_, inner) | :calculated(inner) => colors_in(inner)
+    :variable(_, inner) | :calculated(inner) | :gradient(inner) | :part(inner) => colors_in(inner)
     :light_dark(light, dark) => colors_in(light) + colors_in(dark)
     :image | :keyword(_) => []
   }
