@@ -37,7 +37,12 @@ fn amounts_to(steps: [Step], combinator: Str) -> Bool {
 }
 
 // Each selector is filed under its rarest demand, so that few have to be compared.
-pub type Coverage { steps: Map<Text, List<Step>>, filed: Map<Text, List<Text>> }
+pub type Coverage {
+  steps: Map<Text, List<Step>>,
+  filed: Map<Text, List<Text>>,
+  // How often each demand is made.
+  pub readonly demands: Map<Text, Int>,
+}
 
 pub fn Coverage.new(selectors: [Text]) -> Coverage {
   steps = Map.of(selectors, it => (it, read_steps(it, standard_spelling)))
@@ -51,7 +56,11 @@ pub fn Coverage.new(selectors: [Text]) -> Coverage {
     filed.get_or_insert(rarest, []).push(selector)
   }
 
-  Coverage { steps, filed }
+  Coverage { steps, filed, demands: counts }
+}
+
+pub fn Coverage.selectors_where(self, is_wanted: fn([Step]) -> Bool) -> List<Text> {
+  @steps.keys().filter(selector => is_wanted(@steps[selector]))
 }
 
 fn demands_in(steps: [Step]) -> List<Text> { steps.flat_map(step => step.demands) }
@@ -59,9 +68,11 @@ fn demands_in(steps: [Step]) -> List<Text> { steps.flat_map(step => step.demands
 // Comparing gets slow for selectors far longer than anyone writes, as when closing braces are lost.
 const most_spaces = 30
 
+pub fn is_too_long(selector: Str) -> Bool { selector.count(" ") > most_spaces }
+
 // The selector, and then the others that cover it.
 pub fn Coverage.with_wider(self, selector: Str) -> List<Text> {
-  if selector.count(" ") > most_spaces { return [selector] }
+  if is_too_long(selector) { return [selector] }
   own = read_steps(selector, standard_spelling)
   var found: List<Text> = [selector]
   for demand in Set.of(demands_in(own) + ["*"]) {

@@ -1,7 +1,7 @@
 // Writes out the lists in `:is()` and `:where()`, so that each counts as its selectors do.
 import ./rules { Scope }
 import ./selectors { least_specificity }
-import ./steps { Step, read_steps, standard_spelling }
+import ./steps { Step, is_tag, read_steps, selector_text, standard_spelling }
 import ./tokens { joined, split_at_commas, tokenize }
 
 // Lists multiply, so this has to stop somewhere.
@@ -57,8 +57,6 @@ fn add_some(edit chains: List<List<Step>>, take more: List<List<Step>>) {
   chains.append(more)
   if chains.size > most_selectors { fail TooMany {} }
 }
-
-fn is_tag(demand: Str) -> Bool { demand[0] is not '.' | '#' | '[' | ':' | '&' }
 
 fn is_possible(step: Step) -> Bool { step.demands.count(it => is_tag(it)) <= 1 }
 
@@ -136,13 +134,4 @@ fn overlaps(a: [Step], b: [Step]) -> List<List<Step>> fails TooDeep | TooMany {
 
 fn can_reach_past(far: Step, near: Step) -> Bool {
   far.combinator == " " or (far.combinator != "+" and near.is_sibling())
-}
-
-fn selector_text(chain: [Step]) -> Text {
-  words = chain.map(step => {
-    compound = if step.demands.is_empty() { "*" } else { step.demands.join("") }
-    if step.combinator == " " { compound } else { "{step.combinator} {compound}" }
-  })
-
-  words.join(" ")
 }

@@ -8,6 +8,15 @@ pub data Step { combinator: Text = " ", demands: List<Text> = [] }
 
 pub fn Step.is_sibling(self) -> Bool { @combinator is "+" | "~" }
 
+pub fn is_tag(demand: Str) -> Bool { demand[0] is not '.' | '#' | '[' | ':' | '&' }
+
+// These may be written with one colon.
+const old_pseudo_elements = [":before", ":after", ":first-line", ":first-letter"]
+
+pub fn is_pseudo_element(demand: Str) -> Bool {
+  demand.starts_with("::") or old_pseudo_elements.any(it => demand.equals_no_case_ascii(it))
+}
+
 // `spell` gives the text of each demand.
 pub fn read_steps(selector: Str, spell: fn([Token]) -> Text) -> List<Step> {
   tokens = tokenize(selector)
@@ -42,5 +51,14 @@ pub fn standard_spelling(demand: [Token]) -> Text {
 
   if text.has('.') or text.has('#') or text.has('[') { return text }
   lower = text.lower_ascii()
-  if lower is ":before" | ":after" | ":first-line" | ":first-letter" { ":{lower}" } else { lower }
+  if old_pseudo_elements.has(lower) { ":{lower}" } else { lower }
+}
+
+pub fn selector_text(chain: [Step]) -> Text {
+  words = chain.map(step => {
+    compound = if step.demands.is_empty() { "*" } else { step.demands.join("") }
+    if step.combinator == " " { compound } else { "{step.combinator} {compound}" }
+  })
+
+  words.join(" ")
 }
