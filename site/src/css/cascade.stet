@@ -90,6 +90,8 @@ pub fn Cascade.selectors_defining(self, variable: Str) -> List<Text> {
   @definers.get(variable)?.keys() else []
 }
 
+pub fn Cascade.has_rules(self, selector: Str) -> Bool { @bids.has(selector) }
+
 pub fn Cascade.sets_variables(self, selector: Str) -> Bool { @variable_setters.has(selector) }
 
 // A guess at a variable that no nearby selector defines: its first definition, if there is one.
@@ -126,14 +128,14 @@ pub fn Cascade.winners(
   Winners { terms, are_from_page }
 }
 
-// The value that a variable is given on an element that all these selectors style.
-pub fn Cascade.variable(
-  self,
-  selectors: [Text],
-  name: Str,
-  edit situation: Situation,
-) -> List<Term>? {
+// The value that a variable or a longhand is given on an element that all these selectors style.
+pub fn Cascade.value(self, selectors: [Text], name: Str, edit situation: Situation) -> List<Term>? {
   @winner(selectors, name, edit situation)?.terms
+}
+
+// Whether one of these selectors sets a property in a way that only some browsers may understand.
+pub fn Cascade.may_drop(self, selectors: [Text], property: Str) -> Bool {
+  selectors.any(it => @bids_for(it, property).any(bid => bid.conditions is [:understood(_)]))
 }
 
 fn Cascade.winner(self, selectors: [Text], property: Str, edit situation: Situation) -> read Bid? {

@@ -90,17 +90,17 @@ pub fn Ancestry.page_start(self, edit situation: Situation) -> Int {
 }
 
 // Some terms, and the element that declares them. Their variables are looked up from there.
-type Value { terms: List<Term>, element: Int }
+pub data Value { terms: List<Term>, element: Int }
 
-fn Ancestry.definition(
-  self,
+pub fn definition(
+  elements: [List<Text>],
   cascade: Cascade,
   variable: Str,
   from: Int,
   edit situation: Situation,
 ) -> Value? {
-  for element in from..@elements.size {
-    terms = cascade.variable(@elements[element], variable, edit situation) else continue
+  for element in from..elements.size {
+    terms = cascade.value(elements[element], variable, edit situation) else continue
     if terms is [:keyword("initial")] { return none }
     if not (terms is [only] and inherits(only)) { return Value { terms, element } }
   }
@@ -108,7 +108,7 @@ fn Ancestry.definition(
   none
 }
 
-const unset_words = ["inherit", "unset", "currentcolor", "transparent", "none", "0"]
+pub const unset_words = ["inherit", "unset", "currentcolor", "transparent", "none", "0"]
 
 // Adds the variables that it looks for to `variables`. Each definition is followed just once, so a
 // cycle does no harm.
@@ -147,7 +147,7 @@ pub fn Ancestry.paint(
           paint.inks.extend(all.inks)
           paint.is_known = paint.is_known and all.is_known
           (has_more, may_be_broken) = (true, true)
-        } else if @definition(cascade, name, element, edit situation) is some(value) {
+        } else if definition(@elements, cascade, name, element, edit situation) is some(value) {
           fallbacks.append(stack(fallback, element))
           is_new = followed.put((copy name, value.element))
           if is_new {

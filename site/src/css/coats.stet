@@ -1,0 +1,161 @@
+// What a value paints, with its variables filled in. Unlike a Paint, it keeps each gradient's stops
+// in order, and has only the colors that are seen together.
+import ../color/distance { is_opaque }
+import ./cascade { Cascade }
+import ./paint { Ink, definition, unset_words }
+import ./shades { Shade, laid_over, no_ink }
+import ./situations { Situation }
+import ./values { Term }
+
+// A color that can't be measured is none. It `has_more` if there's a picture, another file's
+// variable or an unknown word, any of which might paint something.
+pub data Coat { colors: List<Ink?> = [], gradients: List<List<Ink?>> = [], has_more: Bool = false }
+
+pub fn Coat.inks(self) -> List<Ink> { @colors.filter_map(it => it) }
+
+fn Coat.has_ink(self) -> Bool { @colors.any(it => it != no_ink) }
+
+fn Coat.is_unknown(self) -> Bool { @has_more and not @has_ink() and @gradients.is_empty() }
+
+pub fn Coat.is_clear(self) -> Bool { not @has_more and not @has_ink() and @gradients.is_empty() }
+
+// Whether nothing behind it matters.
+pub fn Coat.hides_all(self) -> Bool {
+  if @is_unknown() { return true }
+  seen = if @has_ink() { copy @colors } else { @gradients.flat_map(stops => stops) }
+  not seen.is_empty() and seen.all(it => it.map(ink => is_opaque(ink.color)) else true)
+}
+
+// What its gradients are laid over.
+pub fn Coat.ground(self, behind: [Shade]) -> List<Shade> {
+  if @is_unknown() { return [] }
+  if @has_ink() { laid_over(@inks(), behind) } else { behind }
+}
+
+// A gradient counts as each of its stops.
+pub fn Coat.over(self, behind: [Shade]) -> List<Shade> {
+  ground = @ground(behind)
+  if @gradients.is_empty() { return ground }
+  stops = laid_over(@gradients.flat_map(it => it.filter_map(stop => stop)), ground)
+  if @has_ink() { ground + stops } else { stops }
+}
+
+// The variables that were looked for, and the element where each was found, if it was.
+pub type Lookups = Set<(Text, Int?)>
+
+// Variables that use each other multiply, so a value may use this many in all.
+const most_variables = 200
+
+type TooMany {}
+
+// `elements` are as in an Ancestry.
+pub type Filler {
+  cascade: read Cascade,
+  elements: [List<Text>],
+  open: List<(Text, Int?)> = [],
+  count: Int = 0,
+}
+
+// The terms are declared on the element at `start`.
+pub fn fill_in(
+  terms: [Term],
+  cascade: Cascade,
+  elements: [List<Text>],
+  start: Int,
+  edit situation: Situation,
+  edit lookups: Lookups,
+) -> Coat {
+  var filler = Filler { cascade, elements }, coat = Coat {}
+  _ = filler.add(terms, start, edit coat, edit situation, edit lookups) catch _ {
+    return Coat { colors: [none] }
+  }
+
+  coat
+}
+
+// Returns false if a variable is missing or in a cycle, and has no fallback.
+fn Filler.add(
+  edit self,
+  terms: [Term],
+  at: Int,
+  edit coat: Coat,
+  edit situation: Situation,
+  edit lookups: Lookups,
+) -> Bool fails TooDeep | TooMany {
+  max_depth 100
+
+  var is_whole = true
+  for term in terms {
+    match term {
+      :color(found) => coat.colors.push(Ink(found))
+      :keyword("transparent") => coat.colors.push(no_ink)
+      :keyword("currentcolor") => coat.colors.push(none)
+      :keyword(word) => coat.has_more = coat.has_more or not is_idle(word)
+      :image | :calculated([]) => coat.has_more = true
+      :calculated(_) => coat.colors.push(none)
+      :light_dark(light, dark) => {
+        half = if situation.meets([:dark]) { dark } else { light }
+        is_whole = @add(half, at, edit coat, edit situation, edit lookups) and is_whole
+      }
+      :gradient(parts) => {
+        var inside = Coat {}
+        is_whole = @add(parts, at, edit inside, edit situation, edit lookups) and is_whole
+        coat.gradients.push(inside.colors)
+      }
+      :part(inner) => {
+        var part = Coat {}
+        is_whole = @add(inner, at, edit part, edit situation, edit lookups) and is_whole
+        coat.colors.append(if part.is_unknown() { [none] } else { part.colors })
+      }
+      :variable(name, fallback) => {
+        is_filled = @add_variable(name, fallback, at, edit coat, edit situation, edit lookups)
+        coat.has_more = coat.has_more or not is_filled
+        is_whole = is_whole and is_filled
+      }
+    }
+  }
+
+  is_whole
+}
+
+fn is_idle(word: Str) -> Bool { unset_words.has(word) or word.bytes.any(it => it.is_digit()) }
+
+fn Filler.add_variable(
+  edit self,
+  name: Str,
+  fallback: [Term],
+  at: Int,
+  edit coat: Coat,
+  edit situation: Situation,
+  edit lookups: Lookups,
+) -> Bool fails TooDeep | TooMany {
+  @count += 1
+  if @count > most_variables { fail TooMany {} }
+
+  value = definition(@elements, @cascade, name, at, edit situation)
+  lookup = (Text(name), value?.element)
+  lookups.add(lookup)
+  if not @open.has(lookup) {
+    (terms, element) = match take value {
+      some(found) => (found.terms, found.element)
+      none => (@undefined(name, fallback), at)
+    }
+
+    var filled = copy coat
+    @open.push(lookup)
+    is_whole = @add(terms, element, edit filled, edit situation, edit lookups)
+    _ = @open.pop()
+    if is_whole {
+      coat = filled
+      return true
+    }
+  }
+
+  not fallback.is_empty() and @add(fallback, at, edit coat, edit situation, edit lookups)
+}
+
+// What a variable stands for where nothing sets it.
+fn Filler.undefined(self, name: Str, fallback: [Term]) -> List<Term> {
+  if @cascade.registered.get(name) is some(initial) and not initial.is_empty() { return initial }
+  if fallback.is_empty() { @cascade.stand_in(name) } else { fallback }
+}

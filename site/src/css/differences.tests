@@ -1,0 +1,133 @@
+import ./styles { read_styles }
+
+fn shade_text(shade: Shade) -> Text {
+  ([shade.ink] + shade.under)
+    .map(ink => "{ink.color}{if ink.is_fixed { "!" } else { "" }}")
+    .join("/")
+}
+
+// A color that's see-through is followed by what's under it, and one that can't move by a "!".
+fn found(source: Str, kind: Kind) -> List<Text> {
+  var lines = List<Text>()
+  for difference, places in find_differences(read_styles(source)) {
+    labels = places.keys().filter(it => it.kind == kind).map(it => it.label())
+    if labels.is_empty() { continue }
+    lines.push(
+      "{shade_text(difference.first)} {shade_text(difference.second)}: {labels.join(", ")}"
+    )
+  }
+
+  lines
+}
+
+test "a surface is against the page, which is white if it has no background" {
+  expect found(`body { background: #eee } code { background: #ddd }`, :surface)
+    == ["#dddddd #eeeeee: code against the page"]
+  expect found(
+    `html { background: #eee } body { background: none } code { background: #ddd }`,
+    :surface,
+  ) == ["#dddddd #eeeeee: code against the page"]
+  expect found(`code { background: #f4f4f4 } .menu { background: #fefefe }`, :surface)
+    == ["#f4f4f4 #ffffff!: code against the page"]
+  expect found(`html { background: #eee } body { background: #ddd }`, :surface)
+    == ["#dddddd #eeeeee: body against the page"]
+}
+
+test "it's against the nearest other box that has a background" {
+  inner = each(".card pre", ".card-header", ".card-body > pre:hover", ".card::after")
+  expect found(
+    "body \{ background: #eee } .card \{ background: #eee } .card-body \{ background: transparent } {inner} \{ background: #ddd }",
+    :surface,
+  ) == ["#dddddd #eeeeee: {inner} against .card"]
+  expect found(`a { background: #fff } a:hover { background: #ddd }`, :surface)
+    == ["#dddddd #ffffff!: a:hover against the page"]
+}
+
+test "only the background that wins counts" {
+  rules = each(
+    `a { background: #ccc } a { background-color: #ddd }`,
+    `a { background: #ddd !important } a { background: #ccc }`,
+    `a { background: linear-gradient(#ccc, #bbb) #ddd; background-image: none }`,
+    `a { background: #ddd } @layer x { a { background: #ccc } }`,
+  )
+  expect found(rules, :surface) == ["#dddddd #ffffff!: a against the page"]
+}
+
+test "a see-through box is laid over all that's behind it" {
+  expect found(
+    `body { background: #eee } .a { background: #0001 } .a p { background: #0001 }`,
+    :surface,
+  )
+    == [
+      "#00000011/#eeeeee #eeeeee: .a against the page",
+      "#00000011/#00000011/#eeeeee #00000011/#eeeeee: .a p against .a",
+    ]
+}
+
+test "a gradient counts as each of its stops, laid over its box's own color" {
+  expect found(`a { background: linear-gradient(#0001, #ccc) #ddd }`, :surface)
+      .map(it => it.cut(' ').0)
+    == ["#dddddd", "#00000011/#dddddd", "#cccccc"]
+}
+
+test "surfaces are found through nesting, lists and conditions" {
+  source = `.a { background: #fff; :is(p, q) { @media print { background: #ddd } } }`
+  expect found(source, :surface)
+    == ["#dddddd #ffffff: .a p @media print against .a, .a q @media print against .a"]
+}
+
+// Each is a way to give the page and its code other colors. B is the page's, and S is the code's.
+const dark_themes = [
+  `@media (prefers-color-scheme: dark) { :root { --bg: B; --soft: S } }`,
+  `.dark { --bg: B; --soft: S }`,
+  `body.dark { --bg: B; --soft: S }`,
+  `:root[data-theme=dark] { --bg: B; --soft: S }`,
+  `.dark { --bg: B; --soft: S } .dark code { color: red }`,
+  `.dark { --bg: B } .dark code { background: S }`,
+  `.dark body, html.dark { background: B } .dark code { background: S }`,
+  `:root { --bg: light-dark(#fff, B); --soft: light-dark(#f4f4f4, S) }`,
+]
+
+test "a theme's colors are compared with its own" {
+  source = `:root { --bg: #fff; --soft: #f4f4f4 } code { --pad: 0; background: var(--soft) } `
+    + "{each("body", "html")} \{ background: var(--bg) } "
+    + each(dark_themes).replace("B", "#111").replace("S", "#1a1a1a")
+  differences = find_differences(read_styles(source)).keys()
+  expect differences.map(it => "{it.first.color()} {it.second.color()}")
+    == ["#f4f4f4 #ffffff", "#1a1a1a #111111"]
+}
+
+test "a theme overrides a box's own variable" {
+  expect found(`.btn { --bg: #fff; background: var(--bg) } .soft { --bg: #ddd }`, :surface)
+    == ["#dddddd #ffffff!: .btn with .soft against the page"]
+}
+
+test "a variable gives way to its fallback, or to its initial value" {
+  rules = each(
+    `a { background: var(--a, #ddd) }`,
+    `a { --a: var(--b); --b: var(--a); background: var(--a, #ddd) }`,
+    `@property --a { initial-value: #ddd } a { background: var(--a, #ccc) }`,
+  )
+  expect found(rules, :surface).map(it => it.first_bytes(7)) == ["#dddddd"]
+}
+
+test "a color that's left as written counts" {
+  expect found(`a { background: #ddd \9 }`, :surface) == ["#dddddd! #ffffff!: a against the page"]
+}
+
+test "a background that can't be measured makes no difference, in front or behind" {
+  unknown = each(
+    "url(a.png)",
+    "var(--elsewhere)",
+    "color-mix(in srgb, #ccc, #eee)",
+    "rgb(1 2 3 / var(--o))",
+    "ButtonFace",
+    "currentColor",
+  )
+  expect found(".a \{ background: {unknown} } .a p \{ background: #ddd }", :surface) == []
+}
+
+test "variables that double at each step are given up on" {
+  steps = List.filled_by(60, i => "--v{i}: var(--v{i + 1}) var(--v{i + 1});").join(" ")
+  expect found("a \{ {steps} --v60: #ddd; background: var(--v0) }", :surface) == []
+}

@@ -1,0 +1,99 @@
+// What the boxes of a nest paint, under one theme.
+import ./cascade { Cascade }
+import ./coats { Coat, Lookups, fill_in }
+import ./nests { Nest }
+import ./selectors { lineage, page_selectors }
+import ./shades { Shade, blank_page }
+import ./situations { Situation }
+import ./values { Term }
+
+// A theme is put on the page, so that a box and what's behind it both have its colors. It's on each
+// box too if it has to override a variable there.
+pub data Theme { selectors: List<Text> = [], is_on_boxes: Bool = false }
+
+// A theme such as ".dark .card" brings ".dark" with it.
+pub fn Theme.new(cascade: Cascade, selector: Str, is_on_boxes: Bool) -> Theme {
+  brought =
+    lineage(selector)[1..].filter(it => cascade.sets_variables(it) and not page_selectors.has(it))
+  Theme { selectors: [Text(selector)] + brought, is_on_boxes }
+}
+
+// `setters` has the selectors that set each box's variables.
+pub type Scene { cascade: read Cascade, pub readonly nest: read Nest, setters: List<List<Text>> }
+
+pub fn Scene.new(cascade: Cascade, nest: Nest, theme: Theme) -> Scene {
+  var setters = nest.boxes.map(box => box.filter(it => cascade.sets_variables(it)))
+
+  // In ".dark pre", the outermost box is likely a theme of the page.
+  outermost = if nest.page_start > 1 { copy setters[nest.page_start - 1] } else { [] }
+  for at, edit box in setters {
+    if at >= nest.page_start { box.extend(outermost) }
+    if at >= nest.page_start or theme.is_on_boxes { box.extend(theme.selectors) }
+  }
+
+  Scene { cascade, nest, setters }
+}
+
+// What some terms paint on the box at a position.
+pub fn Scene.fill_in(
+  self,
+  terms: [Term],
+  at: Int,
+  edit situation: Situation,
+  edit lookups: Lookups,
+) -> Coat {
+  fill_in(terms, @cascade, @setters, at, edit situation, edit lookups)
+}
+
+fn Scene.coat(
+  self,
+  at: Int,
+  property: Str,
+  edit situation: Situation,
+  edit lookups: Lookups,
+) -> Coat? {
+  box = @nest.boxes[at]
+  terms = @cascade.value(box, property, edit situation) else {
+    // A box whose only value is the likes of `color-mix()` isn't taken for one that has none.
+    return if @cascade.may_drop(box, property) { Coat { has_more: true } } else { none }
+  }
+
+  @fill_in(terms, at, edit situation, edit lookups)
+}
+
+// It's none if no rule gives the box a background.
+pub fn Scene.background(self, at: Int, edit situation: Situation, edit lookups: Lookups) -> Coat? {
+  color = @coat(at, "background-color", edit situation, edit lookups)
+  image = @coat(at, "background-image", edit situation, edit lookups)
+  if color is none and image is none { return none }
+  Coat {
+    colors: color?.colors else [],
+    gradients: image?.gradients else [],
+    has_more: color?.has_more == true or image?.has_more == true,
+  }
+}
+
+// `box` is the position of the nearest one that has a background, if any has.
+pub data Backdrop { shades: List<Shade>, box: Int? }
+
+// What's seen at the box at a position, and through it.
+pub fn Scene.backdrop(
+  self,
+  from: Int,
+  edit situation: Situation,
+  edit lookups: Lookups,
+) -> Backdrop {
+  var coats = List<Coat>(), box: Int? = none
+  for at in from..@nest.boxes.size {
+    coat = @background(at, edit situation, edit lookups) else continue
+    if coat.is_clear() { continue }
+    if box is none { box = at }
+    is_last = coat.hides_all()
+    coats.push(coat)
+    if is_last { break }
+  }
+
+  var shades: List<Shade> = [blank_page]
+  for coat in reverse coats { shades = coat.over(shades) }
+  Backdrop { shades, box }
+}
