@@ -1,4 +1,5 @@
 // Works out which of the declarations for a selector wins, as a browser would.
+import ./edges { edge_terms }
 import ./rules { Scope, is_variable }
 import ./selectors { page_selectors }
 import ./situations { Condition, Situation }
@@ -69,15 +70,24 @@ fn Cascade.add(edit self, scope: Scope, setting: Setting, take rank: Rank, rule:
     }
   }
 
-  for property in longhands(setting.property) {
-    if not is_paint(property) and not is_variable(property) { continue }
-    rank.specificity = scope.specificity
+  rank.specificity = scope.specificity
+  var conditions = scope.conditions
+  if setting.may_be_dropped { conditions.push(:understood(rank.position)) }
+  is_for_page = page_selectors.any(it => scope.selector.equals_no_case_ascii(it))
+  for (property, terms) in take longhand_terms(setting) {
     edit bids = @bids.get_or_insert(scope.selector, Map()).get_or_insert(property, [])
     at = bids.partition_point(bid => bid.rank < rank)
-    var conditions = scope.conditions
-    if setting.may_be_dropped { conditions.push(:understood(rank.position)) }
-    is_for_page = page_selectors.any(it => scope.selector.equals_no_case_ascii(it))
-    bids.insert(at, Bid { terms: setting.terms, conditions, rank, rule, is_for_page })
+    bids.insert(at, Bid { terms, conditions: copy conditions, rank: copy rank, rule, is_for_page })
+  }
+}
+
+// The longhands that a declaration bids for, each with its terms.
+fn longhand_terms(setting: Setting) -> List<(Str, List<Term>)> {
+  own = longhands(setting.property).filter(it => is_paint(it) or is_variable(it))
+  if own.is_empty() {
+    edge_terms(setting.property, setting.terms)
+  } else {
+    own.map(it => (it, setting.terms))
   }
 }
 

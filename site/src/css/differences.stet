@@ -1,14 +1,15 @@
 // Finds the colors that a stylesheet sets against each other.
 import ../color/distance { distance }
 import ./cascade { Cascade, is_paint, longhands }
-import ./coats { Lookups }
+import ./coats { Coat, Lookups }
+import ./edges { edge_colors, sets_edge }
 import ./nests { Nest, Nests }
-import ./paint { may_be_theme }
+import ./paint { Ink, may_be_theme }
 import ./rules { Scope, is_variable }
 import ./scenes { Scene, Theme }
-import ./shades { Shade }
+import ./shades { Shade, laid_over }
 import ./situations { Situation, try_each_situation }
-import ./styles { Style }
+import ./styles { Setting, Style }
 
 // Two colors that are closer than this, in ΔE, make no difference.
 pub const least_gap = 1.0
@@ -19,6 +20,8 @@ pub fn Difference.gap(self) -> F64 { distance(@first.color(), @second.color()) }
 
 pub table Kind | label: Str {
   surface      | "Surface"
+  edge         | "Edge"
+  gradient     | "Gradient"
 }
 
 // `other` is the selector or the page that the first color is set against, if it isn't the same.
@@ -49,6 +52,36 @@ pub fn find_differences(styles: [Style]) -> Differences {
         edit lookups,
       ),
     )
+    explore(
+      edit found,
+      selector,
+      cascade,
+      nest,
+      (theme, edit situation, edit lookups) => edges(
+        Scene(cascade, nest, theme),
+        edit situation,
+        edit lookups,
+      ),
+    )
+  }
+
+  for style in styles {
+    for setting in style.settings {
+      if not may_have_other_gradient(setting) { continue }
+      for scope in style.scopes {
+        nest = nests.around(scope.selector)
+        explore(
+          edit found,
+          scope.selector,
+          cascade,
+          nest,
+          (theme, edit situation, edit lookups) => {
+            if not situation.meets(scope.conditions) { return [] }
+            other_gradients(setting, Scene(cascade, nest, theme), edit situation, edit lookups)
+          },
+        )
+      }
+    }
   }
 
   found.retain((difference, _) => difference.gap() >= least_gap)
@@ -56,7 +89,9 @@ pub fn find_differences(styles: [Style]) -> Differences {
 }
 
 fn matters(style: Style) -> Bool {
-  style.settings.any(it => is_variable(it.property) or longhands(it.property).any(is_paint))
+  style.settings.any(
+    it => is_variable(it.property) or sets_edge(it.property) or longhands(it.property).any(is_paint)
+  )
 }
 
 // Two colors that are seen together, before it's known how far apart they are.
@@ -112,18 +147,84 @@ fn themes_for(selector: Str, lookups: Lookups, cascade: Cascade, nest: Nest) -> 
   placed.keys().map(((theme, is_on_boxes)) => Theme(cascade, theme, is_on_boxes))
 }
 
+// A box's background against the one behind it, and its gradients' stops against each other.
 fn surfaces(scene: Scene, edit situation: Situation, edit lookups: Lookups) -> List<Meeting> {
   coat = scene.background(0, edit situation, edit lookups) else return []
   behind = scene.backdrop(1, edit situation, edit lookups)
+  stops = neighbors(coat, coat.ground(behind.shades))
 
   // The page isn't set against the white that only stands in for it.
   nest = scene.nest
-  if nest.page_start == 0 and behind.box is none { return [] }
+  if nest.page_start == 0 and behind.box is none { return stops }
   other = if behind.box is some(at) and at < nest.page_start {
     nest.boxes[at][0]
   } else {
     "the page"
   }
 
-  behind.shades.flat_map(under => meet(:surface, coat.over([under]), under, other: other))
+  behind.shades.flat_map(under => meet(:surface, coat.over([under]), under, other: other)) + stops
+}
+
+fn edges(scene: Scene, edit situation: Situation, edit lookups: Lookups) -> List<Meeting> {
+  var inks = Set<Ink>()
+  for property in edge_colors {
+    coat = scene.coat(0, property, edit situation, edit lookups) else continue
+    for ink in coat.inks() { inks.put(ink) }
+  }
+
+  if inks.is_empty() { return [] }
+  behind = scene.backdrop(0, edit situation, edit lookups).shades
+  behind.flat_map(under => meet(:edge, laid_over(inks.keys(), [under]), under))
+}
+
+fn neighbors(coat: Coat, ground: [Shade]) -> List<Meeting> {
+  var meetings = List<Meeting>()
+  for stops in coat.gradients {
+    for at in 1..stops.size {
+      (some(first), some(second)) = (stops[at - 1], stops[at]) else continue
+      meetings.append(
+        side_by_side(:gradient, laid_over([first], ground), laid_over([second], ground))
+      )
+    }
+  }
+
+  meetings
+}
+
+// If there are as many of each, as with one gradient's stops and another's, they go in pairs.
+fn side_by_side(
+  kind: Kind,
+  firsts: [Shade],
+  seconds: [Shade],
+  other: Text? = none,
+) -> List<Meeting> {
+  if firsts.size != seconds.size {
+    return seconds.flat_map(it => meet(kind, firsts, it, other: other))
+  }
+
+  List.filled_by(firsts.size, i => Meeting {
+    kind,
+    difference: Difference { first: firsts[i], second: seconds[i] },
+    other,
+  })
+}
+
+// That's one in a variable, or in a property such as `border-image`.
+fn may_have_other_gradient(setting: Setting) -> Bool {
+  if longhands(setting.property).any(is_paint) { return false }
+  takes_picture = setting.property.contains("image") or setting.property.contains("mask")
+  setting.terms.any(term => term is :gradient(_) or (takes_picture and term is :variable(_, _)))
+}
+
+fn other_gradients(
+  setting: Setting,
+  scene: Scene,
+  edit situation: Situation,
+  edit lookups: Lookups,
+) -> List<Meeting> {
+  coat = scene.fill_in(setting.terms, 0, edit situation, edit lookups)
+
+  // There's no telling what's behind a variable until it's used.
+  if is_variable(setting.property) { return neighbors(coat, []) }
+  neighbors(coat, scene.backdrop(0, edit situation, edit lookups).shades)
 }

@@ -131,3 +131,67 @@ test "variables that double at each step are given up on" {
   steps = List.filled_by(60, i => "--v{i}: var(--v{i + 1}) var(--v{i + 1});").join(" ")
   expect found("a \{ {steps} --v60: #ddd; background: var(--v0) }", :surface) == []
 }
+
+test "an edge is against its own box's background, or else the one behind" {
+  edge = each(
+    "border: 1px solid #ddd",
+    "border-left: var(--elsewhere) solid #ddd",
+    "border-block-end-color: #ddd",
+    "border-color: transparent #ddd",
+    "outline: #ddd dotted",
+    "--line: 1px solid #ddd; border-inline: var(--line)",
+    "border: 1px solid red; border-color: #ddd",
+  )
+  expect found("a \{ background: #eee; {edge} }", :edge) == ["#dddddd #eeeeee: a"]
+  expect found("a \{ background: #eee } a b \{ {edge} }", :edge) == ["#dddddd #eeeeee: a b"]
+  expect found("a \{ {edge} }", :edge) == ["#dddddd #ffffff!: a"]
+}
+
+test "each side has its own color, and one that's taken away has none" {
+  sides = `a { background: #eee; border-color: #111 #222 #333; `
+  expect found(sides + `border-top: 0 }`, :edge) == ["#222222 #eeeeee: a", "#333333 #eeeeee: a"]
+  expect found(sides + `border-inline: none; border-bottom-color: #444 }`, :edge)
+    == ["#111111 #eeeeee: a", "#444444 #eeeeee: a"]
+  expect found(sides + `border: 1px solid }`, :edge) == []
+}
+
+test "an edge meets the background of each state, and is laid over it" {
+  expect found(`a { border: solid #0001; background: #eee } a:hover { background: #ddd }`, :edge)
+    == ["#00000011/#eeeeee #eeeeee: a", "#00000011/#dddddd #dddddd: a:hover"]
+}
+
+test "only neighboring stops of one gradient are compared" {
+  value = each(
+    "background: linear-gradient(to top, #111 5%, 30%, #222, #333), radial-gradient(#444, #555) #666",
+    "--a: #111 0, #222; --b: #333; background-image: linear-gradient(var(--a), var(--b) var(--at)), linear-gradient(#444, #555)",
+    "border-image: conic-gradient(#111, #222, #333, color-mix(in srgb, red, tan), #444, #555) 1",
+    "--unused: linear-gradient(#111, #222, #333, var(--elsewhere), #444, #555)",
+  )
+  expect found("a \{ {value} }", :gradient)
+    == ["#111111 #222222: a", "#222222 #333333: a", "#444444 #555555: a"]
+}
+
+test "a variable can be a stop twice" {
+  expect found(
+    `a { --a: #111; background: linear-gradient(var(--a), #222, var(--a), #333) }`,
+    :gradient,
+  ) == ["#111111 #222222: a", "#222222 #111111: a", "#111111 #333333: a"]
+}
+
+test "see-through stops are laid over the box's color, or what's behind it" {
+  expect found(`a { background: linear-gradient(#0001, #0002) #eee }`, :gradient)
+    == ["#00000011/#eeeeee #00000022/#eeeeee: a"]
+  expect found(
+    `body { background: #eee } a { background: linear-gradient(#ddd, transparent) }`,
+    :gradient,
+  ) == ["#dddddd #eeeeee: a"]
+  expect found(
+    `body { background: url(a.png) } a { background: linear-gradient(#ccc, #ddd, #0001) }`,
+    :gradient,
+  ) == ["#cccccc #dddddd: a"]
+}
+
+test "stops that are left as written count" {
+  expect found(`a { background: linear-gradient(oklch(1 0 0), #eee) }`, :gradient)
+    == ["#ffffff! #eeeeee: a"]
+}

@@ -45,7 +45,7 @@ pub fn Scene.fill_in(
   fill_in(terms, @cascade, @setters, at, edit situation, edit lookups)
 }
 
-fn Scene.coat(
+pub fn Scene.coat(
   self,
   at: Int,
   property: Str,
