@@ -40,32 +40,33 @@ pub fn Coat.over(self, behind: [Shade]) -> List<Shade> {
   if @has_ink() { ground + stops } else { stops }
 }
 
-// The variables that were looked for, and the element where each was found, if it was.
-pub type Lookups = Set<(Text, Int?)>
+// The variables that were looked for, and whether each was found on a box inside the page.
+pub type Lookups = Set<(Text, Bool)>
 
 // Variables that use each other multiply, so a value may use this many in all.
 const most_variables = 200
 
 type TooMany {}
 
-// `elements` are as in an Ancestry.
-pub type Filler {
+type Filler {
   cascade: read Cascade,
   elements: [List<Text>],
+  page_start: Int,
   open: List<(Text, Int?)> = [],
   count: Int = 0,
 }
 
-// The terms are declared on the element at `start`.
+// `elements` are as in an Ancestry, and the terms are declared on the one at `start`.
 pub fn fill_in(
   terms: [Term],
   cascade: Cascade,
   elements: [List<Text>],
+  page_start: Int,
   start: Int,
   edit situation: Situation,
   edit lookups: Lookups,
 ) -> Coat {
-  var filler = Filler { cascade, elements }, coat = Coat {}
+  var filler = Filler { cascade, elements, page_start }, coat = Coat {}
   _ = filler.add(terms, start, edit coat, edit situation, edit lookups) catch _ {
     return Coat { colors: [none] }
   }
@@ -134,7 +135,7 @@ fn Filler.add_variable(
 
   value = definition(@elements, @cascade, name, at, edit situation)
   lookup = (Text(name), value?.element)
-  lookups.add(lookup)
+  lookups.add((name, value is some(found) and found.element < @page_start))
   if not @open.has(lookup) {
     (terms, element) = match take value {
       some(found) => (found.terms, found.element)

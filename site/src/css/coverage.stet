@@ -59,6 +59,8 @@ pub fn Coverage.new(selectors: [Text]) -> Coverage {
   Coverage { steps, filed, demands: counts }
 }
 
+pub fn Coverage.has(self, selector: Str) -> Bool { @steps.has(selector) }
+
 pub fn Coverage.selectors_where(self, is_wanted: fn([Step]) -> Bool) -> List<Text> {
   @steps.keys().filter(selector => is_wanted(@steps[selector]))
 }

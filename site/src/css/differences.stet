@@ -1,14 +1,14 @@
 // Finds the colors that a stylesheet sets against each other.
 import ../color/distance { distance }
-import ./cascade { Cascade, is_paint, longhands }
+import ./cascade { Cascade, background_properties, is_paint, longhands, text_properties }
 import ./coats { Coat, Lookups }
-import ./edges { edge_colors, sets_edge }
+import ./edges { border_colors, edge_colors, sets_edge }
 import ./nests { Nest, Nests }
 import ./paint { Ink, may_be_theme }
 import ./rules { Scope, is_variable }
 import ./scenes { Scene, Theme }
 import ./shades { Shade, laid_over }
-import ./situations { Situation, try_each_situation }
+import ./situations { Condition, Situation, try_each_situation }
 import ./styles { Setting, Style }
 
 // Two colors that are closer than this, in ΔE, make no difference.
@@ -19,6 +19,7 @@ pub data Difference { first: Shade, second: Shade }
 pub fn Difference.gap(self) -> F64 { distance(@first.color(), @second.color()) }
 
 pub table Kind | label: Str {
+  state        | "State"
   surface      | "Surface"
   edge         | "Edge"
   gradient     | "Gradient"
@@ -38,52 +39,17 @@ pub fn find_differences(styles: [Style]) -> Differences {
 
   cascade = Cascade(styles)
   selectors = Set.of(styles.filter(matters).flat_map(it => it.scopes.map(scope => scope.selector)))
-  var nests = Nests(selectors.keys()), found = Differences()
-  for selector in selectors {
-    nest = nests.around(selector)
-    explore(
-      edit found,
-      selector,
-      cascade,
-      nest,
-      (theme, edit situation, edit lookups) => surfaces(
-        Scene(cascade, nest, theme),
-        edit situation,
-        edit lookups,
-      ),
-    )
-    explore(
-      edit found,
-      selector,
-      cascade,
-      nest,
-      (theme, edit situation, edit lookups) => edges(
-        Scene(cascade, nest, theme),
-        edit situation,
-        edit lookups,
-      ),
-    )
-  }
+  var finder = Finder { cascade, nests: Nests(selectors.keys()) }
+  for selector in selectors { finder.visit_selector(selector) }
 
   for style in styles {
     for setting in style.settings {
       if not may_have_other_gradient(setting) { continue }
-      for scope in style.scopes {
-        nest = nests.around(scope.selector)
-        explore(
-          edit found,
-          scope.selector,
-          cascade,
-          nest,
-          (theme, edit situation, edit lookups) => {
-            if not situation.meets(scope.conditions) { return [] }
-            other_gradients(setting, Scene(cascade, nest, theme), edit situation, edit lookups)
-          },
-        )
-      }
+      for scope in style.scopes { finder.visit_gradient(setting, scope) }
     }
   }
 
+  var found = take finder.found
   found.retain((difference, _) => difference.gap() >= least_gap)
   found
 }
@@ -101,50 +67,147 @@ fn meet(kind: Kind, firsts: [Shade], second: Shade, other: Text? = none) -> List
   firsts.map(first => Meeting { kind, difference: Difference { first, second }, other })
 }
 
-// Looks at a selector as it stands, and then under each theme that redefines one of its variables.
-// Each of those is tried under each mix of conditions.
-fn explore(
-  edit found: Differences,
-  selector: Str,
-  cascade: Cascade,
-  nest: Nest,
-  look: fn(Theme, edit Situation, edit Lookups) -> List<Meeting>,
-) {
-  var themes: List<Theme> = [Theme {}], seen = Set<(Kind, Difference)>(), at = 0
-  while at < themes.size {
-    theme = copy themes[at]
-    var lookups = Lookups()
-    _ = try_each_situation(situation => {
-      for meeting in look(theme, edit situation, edit lookups) {
-        Meeting { kind, difference, other } = meeting
-        if difference.first == difference.second { continue }
-        if not seen.put((kind, copy difference)) { continue }
-        name = if at == 0 { Text(selector) } else { "{selector} with {theme.selectors[0]}" }
-        label = Scope { selector: name, conditions: copy situation.relied_on }.label()
-        found.get_or_insert(difference, Set()).put(Place { kind, selector: label, other })
-      }
-    })
+// The color that a state may change.
+type Aspect = text | background | border
 
-    if at == 0 { themes.append(themes_for(selector, lookups, cascade, nest)) }
-    at += 1
+table properties(aspect: Aspect) -> [Str] {
+  :text       => text_properties
+  :background => background_properties
+  :border     => border_colors
+}
+
+// What to look at in a nest.
+type Subject =
+  | background
+  | edges
+  | state(aspect: Aspect, base: Nest)
+  | gradient(setting: read Setting, conditions: List<Condition>)
+
+type Finder { cascade: read Cascade, nests: Nests, found: Differences = Map() }
+
+fn Finder.visit_selector(edit self, selector: Str) {
+  nest = @nests.around(selector)
+  for base in @nests.bases(selector, it => @cascade.sets_variables(it)) {
+    plain = @nests.around(base)
+    @visit_state(nest, plain)
+
+    // ".btn-primary:hover" may set the variables that ".btn" paints with.
+    if nest.own_count > 1 and @cascade.sets_variables(selector) {
+      @visit_state(nest.with_shorter_names(), plain.with_shorter_names())
+    }
+  }
+
+  @explore(nest, :background)
+  @explore(nest, :edges)
+}
+
+fn Finder.visit_state(edit self, nest: Nest, base: Nest) {
+  added = nest.boxes[0].filter(it => not base.boxes[0].has(it))
+  for aspect in Aspect.all {
+    may_change = added.any(
+      it => @cascade.sets_variables(it)
+        or properties(aspect).any(property => @cascade.sets(it, property))
+    )
+    if may_change { @explore(nest, :state(aspect, copy base)) }
   }
 }
 
-fn themes_for(selector: Str, lookups: Lookups, cascade: Cascade, nest: Nest) -> List<Theme> {
+fn Finder.visit_gradient(edit self, setting: Setting, scope: Scope) {
+  nest = @nests.around(scope.selector)
+  @explore(nest, :gradient(setting, scope.conditions))
+}
+
+// Looks at a selector as it stands, and then under each theme that redefines one of its variables.
+fn Finder.explore(edit self, nest: Nest, subject: Subject) {
+  var seen = Set<(Kind, Difference)>()
+  lookups = @explore_theme(nest.name, nest, subject, Theme {}, edit seen)
+  for theme in @themes_for(nest, lookups) {
+    _ = @explore_theme("{nest.name} with {theme.selectors[0]}", nest, subject, theme, edit seen)
+  }
+}
+
+// Adds what's seen under each mix of conditions, and returns the variables that it took.
+fn Finder.explore_theme(
+  edit self,
+  name: Str,
+  nest: Nest,
+  subject: Subject,
+  theme: Theme,
+  edit seen: Set<(Kind, Difference)>,
+) -> Lookups {
+  scene = Scene(@cascade, nest, theme)
+  var lookups = Lookups()
+  _ = try_each_situation(situation => {
+    meetings = match subject {
+      :background => surfaces(scene, edit situation, edit lookups)
+      :edges => edges(scene, edit situation, edit lookups)
+      :state(aspect, base) =>
+        states(aspect, scene, Scene(@cascade, base, theme), edit situation, edit lookups)
+      :gradient(setting, conditions) if situation.meets(conditions) =>
+        other_gradients(setting, scene, edit situation, edit lookups)
+      :gradient(_, _) => []
+    }
+
+    for meeting in take meetings {
+      Meeting { kind, difference, other } = take meeting
+      if difference.first == difference.second or not seen.put((kind, copy difference)) { continue }
+      selector = Scope { selector: name, conditions: copy situation.relied_on }.label()
+      @found.get_or_insert(difference, Set()).put(Place { kind, selector, other })
+    }
+  })
+
+  lookups
+}
+
+fn Finder.themes_for(self, nest: Nest, lookups: Lookups) -> List<Theme> {
   var placed = Set<(Text, Bool)>()
-  for (variable, element) in lookups {
-    is_on_boxes = element is some(at) and at < nest.page_start
-    for theme in take cascade.selectors_defining(variable) {
+  for (variable, is_on_boxes) in lookups {
+    for theme in take @cascade.selectors_defining(variable) {
       if not may_be_theme(theme) or nest.boxes[0].has(theme) { continue }
 
       // If ".dark pre" has rules, it's looked at by itself, and speaks for "pre" in that theme.
-      if is_on_boxes or not cascade.has_rules("{theme} {selector}") {
+      if is_on_boxes or not @cascade.has_rules("{theme} {nest.name}") {
         placed.put((theme, is_on_boxes))
       }
     }
   }
 
-  placed.keys().map(((theme, is_on_boxes)) => Theme(cascade, theme, is_on_boxes))
+  placed.keys().map(((theme, is_on_boxes)) => Theme(@cascade, theme, is_on_boxes))
+}
+
+fn states(
+  aspect: Aspect,
+  state: Scene,
+  base: Scene,
+  edit situation: Situation,
+  edit lookups: Lookups,
+) -> List<Meeting> {
+  befores = coats(aspect, base, edit situation, edit lookups)
+  var meetings = List<Meeting>()
+  for at, coat in coats(aspect, state, edit situation, edit lookups) {
+    (some(now), some(was)) = (coat, befores[at]) else continue
+    if now == was { continue }
+    from = if aspect is :background { 1 } else { 0 }
+    firsts = state.shades(now, from, edit situation, edit lookups)
+    seconds = base.shades(was, from, edit situation, edit lookups)
+    meetings.append(side_by_side(:state, firsts, seconds, other: base.nest.name))
+  }
+
+  meetings
+}
+
+// A border has one for each side.
+fn coats(
+  aspect: Aspect,
+  scene: Scene,
+  edit situation: Situation,
+  edit lookups: Lookups,
+) -> List<Coat?> {
+  match aspect {
+    :text => [scene.text(edit situation, edit lookups)]
+    :background => [scene.background(0, edit situation, edit lookups)]
+    :border => border_colors.map(side => scene.coat(0, side, edit situation, edit lookups))
+  }
 }
 
 // A box's background against the one behind it, and its gradients' stops against each other.

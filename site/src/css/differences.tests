@@ -84,7 +84,6 @@ const dark_themes = [
   `:root[data-theme=dark] { --bg: B; --soft: S }`,
   `.dark { --bg: B; --soft: S } .dark code { color: red }`,
   `.dark { --bg: B } .dark code { background: S }`,
-  `.dark body, html.dark { background: B } .dark code { background: S }`,
   `:root { --bg: light-dark(#fff, B); --soft: light-dark(#f4f4f4, S) }`,
 ]
 
@@ -95,6 +94,12 @@ test "a theme's colors are compared with its own" {
   differences = find_differences(read_styles(source)).keys()
   expect differences.map(it => "{it.first.color()} {it.second.color()}")
     == ["#f4f4f4 #ffffff", "#1a1a1a #111111"]
+}
+
+test "a theme without variables has its own page too" {
+  source = "body \{ background: #fff } {each(".dark body", "body.dark")} \{ background: #111 }"
+  expect found(source + ` .dark code { background: #1a1a1a }`, :surface)
+    == ["#1a1a1a #111111: .dark code against the page"]
 }
 
 test "a theme overrides a box's own variable" {
@@ -194,4 +199,87 @@ test "see-through stops are laid over the box's color, or what's behind it" {
 test "stops that are left as written count" {
   expect found(`a { background: linear-gradient(oklch(1 0 0), #eee) }`, :gradient)
     == ["#ffffff! #eeeeee: a"]
+}
+
+test "a state is the same selector with a pseudo-class, a class or an attribute added" {
+  state = each(".tab:hover", ".tab.active", ".tab[disabled]", ".tab:not(.on)")
+  property = each("color", "background", "border-left-color")
+  expect found(".tab \{ {property}: #eee } {state} \{ {property}: #ddd }", :state)
+    == ["#dddddd #eeeeee: {state} against .tab"]
+}
+
+test "it may be added to any step, and the color may come from a wider selector" {
+  (base, state) = each(
+    (".card .title", ".card:hover .title"),
+    (".title", ".card:hover .title"),
+    (".tab", ".nav .tab:hover"),
+    (".tab", ".tab:not(.off):hover"),
+    (".on", ".tab.on"),
+    ("a::after", "a:hover::after"),
+    ("body", "body.busy"),
+    (":is(.tab, .pill)", ":where(.tab):hover"),
+  )
+  expect found("{base} \{ color: #eee } {state} \{ color: #ddd }", :state).map(it => it.cut(':').0)
+    == ["#dddddd #eeeeee"]
+}
+
+test "other selectors aren't states" {
+  other = each(".other:hover", ".tab-big", ".tab::after", ".tab .icon", ".nav .tab", ".tab#home")
+  expect found(".tab \{ color: #eee } {other} \{ color: #ddd }", :state) == []
+  expect found(
+    `* { color: #eee } a { color: #111 } .b { color: #111 } .b:hover { color: #ddd }`,
+    :state,
+  ) == ["#dddddd #111111: .b:hover against .b"]
+}
+
+test "only the same color is compared, and only where the state's wins" {
+  rules = each(
+    `a { color: #eee } a:hover { background: #ddd }`,
+    `a { border-top: solid #eee } a:hover { border-bottom: solid #ddd }`,
+    `a { color: #eee !important } a:hover { color: #ddd }`,
+    `a { color: #0008; background: #eee } a:hover { color: #0008; background: url(a.png) }`,
+    `a { color: #eee } a:hover { color: var(--elsewhere) }`,
+  )
+  expect found(rules, :state) == []
+}
+
+test "text that's inherited counts, and a background that only shows through doesn't" {
+  expect found(
+    `body { color: #111; background: #eee } p:hover { color: #222; background: #ddd }`,
+    :state,
+  ) == ["#222222 #111111: p:hover against p"]
+}
+
+test "a state may change just a variable, or just one longhand" {
+  rules = each(
+    `.b { --c: #eee; background: var(--c) } .b:hover { --c: #ddd }`,
+    `.b { border: solid var(--c) } .b-soft { --c: #eee } .b-soft:hover { --c: #ddd }`,
+    `.b { --c: red; --h: red; color: var(--c) } .b:hover { color: var(--h) } .soft { --c: #eee; --h: #ddd }`,
+    `.b { background: #eee; &:hover { background-color: #ddd } }`,
+    `.b { color: #eee } .b:disabled { -webkit-text-fill-color: #ddd }`,
+  )
+  expect found(rules, :state).map(it => it.cut(':').0) == ["#dddddd #eeeeee"]
+}
+
+test "a theme's states are compared with its own, and a theme of the page is no state" {
+  theme = each(".dark", "body.dark", ":root[data-theme=dark]")
+  source = ":root \{ --a: #eee; --b: #ddd } {theme} \{ --a: #111; --b: #222 } "
+    + `body, a { background: var(--a) } a:hover { background: var(--b) }`
+  expect found(source, :state)
+    == ["#dddddd #eeeeee: a:hover against a", "#222222 #111111: a:hover with {theme} against a"]
+}
+
+test "a state's see-through colors are laid over what's behind them" {
+  expect found(`tr { background: #0001 } tr:hover { background: #0002 }`, :state)
+    == ["#00000022/#ffffff! #00000011/#ffffff!: tr:hover against tr"]
+  expect found(`a { color: #0008; background: #eee } a:hover { color: #000 }`, :state)
+    == ["#000000 #00000088/#eeeeee: a:hover against a"]
+}
+
+test "two gradients with as many stops are compared stop by stop" {
+  base = `a { background: linear-gradient(#111, #eee) } `
+  expect found(base + `a:hover { background: linear-gradient(#222, #ddd) }`, :state)
+    == ["#222222 #111111: a:hover against a", "#dddddd #eeeeee: a:hover against a"]
+  expect found(base + `a:hover { background: #ddd }`, :state)
+    == ["#dddddd #111111: a:hover against a", "#dddddd #eeeeee: a:hover against a"]
 }

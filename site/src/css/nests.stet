@@ -1,11 +1,22 @@
-// The boxes that a selector's text says are around its element.
+// The boxes that a selector's text says are around its element, and the selectors that it's a state
+// of.
 import ./coverage { Coverage, is_too_long }
 import ./steps { Step, is_pseudo_element, is_tag, read_steps, selector_text }
 import ./tokens { joined }
 
 // A box and those around it, nearest first. Each is known by the selectors that style it. From
-// `page_start` on they're the body, unless the box is the root, and then the root.
-pub data Nest { boxes: List<List<Text>>, page_start: Int }
+// `page_start` on they're the body, unless the box is the root, and then the root. Those before
+// `own_count` all come from the selector's last step, as ".btn" does from ".btn-primary".
+pub data Nest { name: Text, boxes: List<List<Text>>, page_start: Int, own_count: Int = 1 }
+
+// The same, if the element has the shorter names as classes of its own.
+pub fn Nest.with_shorter_names(self) -> Nest {
+  Nest {
+    name: @name,
+    boxes: [@boxes[..@own_count].flat_map(box => box)] + @boxes[@own_count..],
+    page_start: @page_start - (@own_count - 1),
+  }
+}
 
 type Role = body | root | inner
 
@@ -31,20 +42,28 @@ pub fn Nests.new(selectors: [Text]) -> Nests {
 
 pub fn Nests.around(edit self, selector: Str) -> Nest {
   if is_too_long(selector) {
-    return Nest { boxes: [[selector]] + @page([]), page_start: 1 }
+    return Nest { name: selector, boxes: [[selector]] + @page([]), page_start: 1 }
   }
 
   steps = read_steps(selector, joined)
-  var boxes = List<List<Text>>()
+  var boxes = List<List<Text>>(), own_count = 1
   for at, step in reverse steps {
     if at + 1 < steps.size and steps[at + 1].is_sibling() { continue }
     if role(step) is not :inner { break }
     boxes.append(@boxes_of(steps[..at], step))
+    if at + 1 == steps.size and not step.demands.any(it => is_pseudo_element(it)) {
+      own_count = boxes.size
+    }
   }
 
   page = @page(steps)
   is_root = role(steps[steps.size - 1]) is :root
-  Nest { page_start: boxes.size, boxes: boxes + page[if is_root { 1 } else { 0 }..] }
+  Nest {
+    name: selector,
+    page_start: boxes.size,
+    own_count,
+    boxes: boxes + page[if is_root { 1 } else { 0 }..],
+  }
 }
 
 // The box of one step, and then those that only its spelling suggests.
@@ -103,4 +122,33 @@ fn Nests.page(edit self, steps: [Step]) -> List<List<Text>> {
 
   root = "html:root:host{on_root}"
   ["{root} > body{on_body}", root].map(it => @with_wider(it).filter(own => @for_page.has(own)))
+}
+
+// The selector without each of its pseudo-classes, classes and attributes in turn. One that makes
+// the page a theme, as in "body.dark", stays.
+pub fn Nests.bases(self, selector: Str, is_theme: fn(Str) -> Bool) -> List<Text> {
+  if is_too_long(selector) { return [] }
+
+  steps = read_steps(selector, joined)
+  var bases = List<Text>()
+  for at, step in steps {
+    if role(step) is not :inner
+        and (is_theme(selector) or is_theme(selector_text(steps[..at + 1]))) {
+      continue
+    }
+
+    for position, demand in step.demands {
+      if demand[0] is not '.' | '[' | ':' or is_pseudo_element(demand) or names_root(demand) {
+        continue
+      }
+
+      demands = step.demands[..position] + step.demands[position + 1..]
+      base = selector_text(steps[..at] + [Step { ..step, demands }] + steps[at + 1..])
+
+      // ".tab:hover" isn't a state of ":hover", unless that has rules too.
+      if position > 0 or (not demands.is_empty() and @coverage.has(base)) { bases.push(base) }
+    }
+  }
+
+  bases
 }

@@ -42,7 +42,7 @@ pub fn Scene.fill_in(
   edit situation: Situation,
   edit lookups: Lookups,
 ) -> Coat {
-  fill_in(terms, @cascade, @setters, at, edit situation, edit lookups)
+  fill_in(terms, @cascade, @setters, @nest.page_start, at, edit situation, edit lookups)
 }
 
 pub fn Scene.coat(
@@ -73,6 +73,18 @@ pub fn Scene.background(self, at: Int, edit situation: Situation, edit lookups: 
   }
 }
 
+// The color of the first box's text, which it may inherit.
+pub fn Scene.text(self, edit situation: Situation, edit lookups: Lookups) -> Coat? {
+  for at in 0..@nest.boxes.size {
+    fill = @coat(at, "-webkit-text-fill-color", edit situation, edit lookups)
+    if fill is some(coat) and not coat.inks().is_empty() { return coat }
+    color = @coat(at, "color", edit situation, edit lookups) else continue
+    if not color.is_clear() { return color }
+  }
+
+  none
+}
+
 // `box` is the position of the nearest one that has a background, if any has.
 pub data Backdrop { shades: List<Shade>, box: Int? }
 
@@ -96,4 +108,9 @@ pub fn Scene.backdrop(
   var shades: List<Shade> = [blank_page]
   for coat in reverse coats { shades = coat.over(shades) }
   Backdrop { shades, box }
+}
+
+// How a coat looks over the box at a position.
+pub fn Scene.shades(self, coat: Coat, at: Int, edit situation: Situation, edit lookups: Lookups) -> List<Shade> {
+  coat.over(if coat.hides_all() { [] } else { @backdrop(at, edit situation, edit lookups).shades })
 }
