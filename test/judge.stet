@@ -71,7 +71,10 @@ fn paint_faults(sheet: Sheet, conversion: Conversion, sighting: Sighting) -> Lis
 pub fn passes(family: Family, standard: Standard) -> Bool {
   sources = List.filled_by(sheets_per_family, seed => family.draw(seed)).sorted_by(it => it.size)
   sheets = sources.map(source => Sheet(source))
-  conversions = sheets.map(sheet => convert(sheet, Choices { tolerance: 15.0 }, Map()))
+
+  // A difference that's kept could hide a pair that was missed.
+  choices = Choices { tolerance: 15.0, keeping: :nothing }
+  conversions = sheets.map(sheet => convert(sheet, choices, Map()))
   shown = browser.show(List.filled_by(sources.size, i => Trial {
     before: sources[i],
     after: conversions[i].css,

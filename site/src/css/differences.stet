@@ -1,4 +1,5 @@
 // Finds the colors that a stylesheet sets against each other.
+import colors { Color }
 import ../color/distance { distance }
 import ./cascade { Cascade, background_properties, is_paint, longhands, text_properties }
 import ./coats { Coat, Lookups }
@@ -16,7 +17,21 @@ pub const least_gap = 1.0
 
 pub data Difference { first: Shade, second: Shade }
 
-pub fn Difference.gap(self) -> F64 { distance(@first.color(), @second.color()) }
+pub fn Difference.gap(self) -> F64 { gap_between(@first.color(), @second.color()) }
+
+pub fn Difference.inks(self) -> List<Ink> {
+  [@first.ink, @second.ink] + @first.under + @second.under
+}
+
+pub fn gap_between(a: Color, b: Color) -> F64 {
+  if a == b { 0.0 } else { distance(a, b) }
+}
+
+// This rounds to the nearest tenth, but a gap that just misses 1, 2 or 3 is never shown as that.
+pub fn gap_text(gap: F64) -> Text {
+  just_misses = gap < 3.0 and gap.ceil() > gap and gap.ceil() - gap < 0.1
+  (if just_misses { gap.ceil() - 0.1 } else { gap }).to_fixed(1)
+}
 
 pub table Kind | label: Str {
   state        | "State"

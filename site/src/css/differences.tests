@@ -283,3 +283,12 @@ test "two gradients with as many stops are compared stop by stop" {
   expect found(base + `a:hover { background: #ddd }`, :state)
     == ["#dddddd #111111: a:hover against a", "#dddddd #eeeeee: a:hover against a"]
 }
+
+test gap_text {
+  0.0   => "0.0"
+  0.97  => "0.9"
+  1.0   => "1.0"
+  1.38  => "1.4"
+  2.999 => "2.9"
+  3.97  => "4.0"
+}

@@ -13,7 +13,7 @@ pub const no_ink = Ink { color: white.with_alpha(0), is_fixed: true }
 
 pub fn Shade.color(self) -> Color { stacked(@ink, @under) }
 
-fn stacked(top: Ink, under: [Ink]) -> Color {
+pub fn stacked(top: Ink, under: [Ink]) -> Color {
   if under.is_empty() { top.color } else { painted_on(top.color, stacked(under[0], under[1..])) }
 }
 

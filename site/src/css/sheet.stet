@@ -1,5 +1,6 @@
 // All that the page knows about a stylesheet, before anything is chosen.
 import colors { Color }
+import ./differences { Differences, find_differences }
 import ./head { head_size }
 import ./kept { Kept }
 import ./notation { color_spelled }
@@ -38,6 +39,7 @@ pub data Sheet {
   uses: Map<Color, List<Use>>,
   kept: List<Kept>,
   pairs: Pairs,
+  differences: Differences,
   // The variables that it already mentions, without their dashes.
   variables: Set<Text>,
   root: Root,
@@ -66,6 +68,7 @@ pub fn Sheet.new(source: Str) -> Sheet {
     uses: by_color(replaced),
     kept: styles.flat_map(style => style.settings.flat_map(setting => setting.kept)),
     pairs: find_pairs(styles),
+    differences: find_differences(styles),
     variables: variables_in(tokens),
     root: Root(source),
     line_ending: if source.contains("\r\n") { :windows } else { :unix },

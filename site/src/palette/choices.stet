@@ -10,9 +10,18 @@ pub const max_tolerance = 15.0
 
 pub type Tolerance = F64 where 0.0 <= it <= max_tolerance
 
+// The differences to keep are those that reach this gap.
+pub table Keeping | gap: F64? | label: Str {
+  nothing         | none      | "None"
+  one             | 1.0       | "ΔE 1"
+  two             | 2.0       | "ΔE 2"
+  three           | 3.0       | "ΔE 3"
+}
+
 pub data Choices {
   tolerance: Tolerance = 4.0,
   level: Level = :normal,
+  keeping: Keeping = :one,
   vision: Vision = :deutan,
   keeps_hues: Bool = false,
   own_meanings: List<Name> = [],

@@ -1,5 +1,5 @@
 // From a stylesheet and the designer's choices to the new stylesheet. The claims on `convert` are
-// the page's three promises.
+// the page's promises.
 import colors { Color }
 import ../color/change { hue_shift }
 import ../color/distance { is_opaque }
@@ -8,13 +8,13 @@ import ./block { declares_just, palette_block }
 import ./choices { Choices }
 import ./grouping { Counted, Refusal, group }
 import ./meanings { Meanings, only_meaning }
-import ./merges { Limits, Locks, Merges, keeps_contrast, keeps_text_visible }
+import ./merges { Limits, Locks, Merges, keeps_contrast, keeps_gap, keeps_text_visible }
 import ./names { Name, Wish, are_distinct, grant, is_name, suggest_name }
 import ./rewrite { rewrite, with_variables }
 
 pub data Conversion {
   merges: Merges,
-  refusals: Map<Color, Refusal>,
+  refusals: Map<Color, List<Refusal>>,
   // The palette: each group's value, and its name.
   variables: Map<Color, Text>,
   // The name that replaces each of the original colors.
@@ -36,6 +36,13 @@ pub fn convert(sheet: Sheet, choices: Choices, meanings: Map<Color, Meanings>) -
   claim keeps_text_visible(sheet.pairs.measured, result.merges.targets)
   claim every pair in sheet.pairs.unmeasured {
     every color in pair.colors { (result.merges.targets.get(color) else color) == color }
+  }
+
+  // No difference that reached the setting falls below it.
+  claim if choices.keeping.gap is some(minimum) {
+    every difference, _ in sheet.differences {
+      keeps_gap(difference, minimum, result.merges.targets)
+    }
   }
 
   // Colors that are locked apart never share a name.
@@ -116,6 +123,8 @@ fn limits_for(sheet: Sheet, choices: Choices, meanings: Map<Color, Meanings>) ->
     tolerance: choices.tolerance,
     minimum_contrast: choices.level.ratio,
     pairs: sheet.pairs.measured,
+    minimum_gap: choices.keeping.gap else 0.0,
+    differences: if choices.keeping is :nothing { [] } else { sheet.differences.keys() },
     locks: Locks { meanings, separate: choices.separate },
     pinned,
     keeps_hues: choices.keeps_hues,

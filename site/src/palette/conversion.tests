@@ -1,9 +1,16 @@
 import ../color/contrast { Level, contrast }
 import ../helpers { color }
+import ./choices { Keeping }
 import ./meanings { guess_meanings }
 
 fn converted(source: Str, choices: Choices = Choices {}) -> Text {
   convert(Sheet(source), choices, Map()).css
+}
+
+// A difference that's kept could hide a gap in another rule, so those are tried with None too.
+fn at_each_setting(source: Str) -> List<Conversion> {
+  sheet = Sheet(source)
+  Keeping.all.map(keeping => convert(sheet, Choices { keeping }, Map()))
 }
 
 test "colors become variables, and the rest stays as it was" {
@@ -60,6 +67,7 @@ test "the promises hold in the text that comes out" (
   samples: List<Sample>,
   tolerance: Shade,
   level: Level,
+  keeping: Keeping,
 ) {
   var source = "", meanings = Map<Color, Meanings>()
   for i, sample in samples {
@@ -69,7 +77,11 @@ test "the promises hold in the text that comes out" (
     }
   }
 
-  css = convert(Sheet(source), Choices { tolerance: F64(tolerance) / 2.0, level }, meanings).css
+  css = convert(
+    Sheet(source),
+    Choices { tolerance: F64(tolerance) / 2.0, level, keeping },
+    meanings,
+  ).css
 
   for i, sample in samples {
     text = painted(css, i, "color")
@@ -120,9 +132,9 @@ test "the page's text keeps its contrast on a see-through box, whichever of the 
   var source = Text(boxed_rules(way))
   for i, letter in ["T", "B", "P"] { source = source.replace(letter, "{own.colors()[i]}") }
   for it in tempting.colors() { source.add(" i \{ border-color: {it} {it} {it} }") }
-  targets = convert(Sheet(source), Choices {}, Map()).merges.targets
-  if contrast_in_box(own.colors()) >= 4.5 {
-    expect contrast_in_box(own.colors().map(it => targets[it])) >= 4.5
+  if contrast_in_box(own.colors()) < 4.5 { return }
+  for conversion in at_each_setting(source) {
+    expect contrast_in_box(own.colors().map(it => conversion.merges.targets[it])) >= 4.5
   }
 }
 
@@ -170,9 +182,9 @@ test "a declaration that browsers skip gets no variable, so the one before it st
 fn keeps_gray_on_white(source: Str) -> Bool {
   tempting =
     `i { border-color: #777 #777 #777 #777; border-color: #f8f8f8 #f8f8f8 #f8f8f8 #f8f8f8 }`
-  targets = convert(Sheet(source + tempting), Choices {}, Map()).merges.targets
   (gray, white) = (color("#767676"), color("#fff"))
-  contrast(targets.get(gray) else gray, targets[white]) >= 4.5
+  at_each_setting(source + tempting)
+    .all(it => contrast(it.merges.targets.get(gray) else gray, it.merges.targets[white]) >= 4.5)
 }
 
 expect not keeps_gray_on_white(`a { fill: #767676; stroke: #fff }`)
@@ -284,8 +296,7 @@ test "faint text doesn't merge with its own card, but still does with the page" 
 fn stays_visible(outer: Str, inner: Str, around: Str, is_text_inside: Bool) -> Bool {
   (first, second) = if is_text_inside { ("background", "color") } else { ("color", "background") }
   source = "{outer} \{ {first}: #fff } {inner} \{ {second}: #f6f6f6 } {around}"
-  names = convert(Sheet(source), Choices {}, Map()).names
-  names[color("#fff")] != names[color("#f6f6f6")]
+  at_each_setting(source).all(it => it.names[color("#fff")] != it.names[color("#f6f6f6")])
 }
 
 // These tempt both shades toward a third, or find the same pair on the page, before or after.
@@ -324,4 +335,105 @@ test "it may if the pair takes several themes at once" {
   source =
     `p { color: var(--a, #000); background: var(--b, #333) } .x { --a: #f6f6f6 } .y { --b: #fff }`
   expect Set.of(names_in(source)).size == 3
+}
+
+// The value of each color, in the order of the source.
+fn values_in(source: Str, choices: Choices = Choices {}) -> Text {
+  convert(Sheet(source), choices, Map()).merges.targets.values().map(it => "{it}").join(" ")
+}
+
+const keeping_nothing = Choices { keeping: :nothing }
+
+test "a state that reached the setting stays apart" {
+  source = `.pager{color:#fbfbfb} .pager:hover{color:#f5f5f5}`
+    .replace(":hover", each(":hover", ".active"))
+    .replace("color", each("color", "background"))
+  expect values_in(source) == "#fbfbfb #f5f5f5"
+  expect values_in(source, keeping_nothing) == "#fbfbfb #fbfbfb"
+}
+
+test "one that didn't reach it merges, and so does another selector's color" {
+  source = `.pager{color:#fbfbfb} .pager:hover{color:#f5f5f5}`
+  expect values_in(source, Choices { keeping: :two }) == "#fbfbfb #fbfbfb"
+  expect values_in(source.replace(".pager:hover", ".other:hover")) == "#fbfbfb #fbfbfb"
+}
+
+test "the colors of a surface may still join others" {
+  source = `body{background:#fff} code{background:#f4f4f4} pre{background:#f3f3f3} .menu{background:#fefefe}`
+  expect values_in(source) == "#ffffff #f4f4f4 #f4f4f4 #ffffff"
+  expect values_in(source, keeping_nothing) == "#ffffff #ffffff #ffffff #ffffff"
+}
+
+test "a surface stays off the white of a page that has no background" {
+  expect values_in(`code{background:#f4f4f4} .z{fill:#fff;stroke:#fff}`).starts_with("#f4f4f4 ")
+}
+
+test "an edge and a gradient are kept" {
+  source = `pre{background:#1f2d3d;border:1px solid #1b2434} .bar{background:linear-gradient(#fff,#f2f2f2)}`
+  expect values_in(source) == "#1f2d3d #1b2434 #ffffff #f2f2f2"
+  expect values_in(source, keeping_nothing) == "#1f2d3d #1f2d3d #ffffff #ffffff"
+}
+
+test "a difference may shrink as far as the setting, and its group takes another value to stop there" {
+  source = `.a{color:#fff} .a:hover{color:#f4f4f4} .z{fill:#f8f8f8;stroke:#f8f8f8}`
+  expect values_in(source, Choices { tolerance: 1.0 }) == "#ffffff #f8f8f8 #f8f8f8"
+  expect values_in(source, Choices { tolerance: 1.0, keeping: :two }) == "#ffffff #f4f4f4 #f4f4f4"
+}
+
+test "a color that's left as written holds its partner off, though it's merged elsewhere" {
+  source = `a{background:linear-gradient(oklch(1 0 0),#f4f4f4)} body{background:#000} .z{fill:#fff;stroke:#fff}`
+  expect values_in(source).starts_with("#f4f4f4 ")
+}
+
+test "the page can't take the color of a see-through box that's on it" {
+  source = `body{background:#f4f4f4} p{background:#e8e8e880} .z{fill:#e8e8e8;stroke:#e8e8e8}`
+  expect values_in(source).starts_with("#f4f4f4 ")
+  expect values_in(source, keeping_nothing).starts_with("#e8e8e8 ")
+}
+
+// A box with one difference of each kind, all near white. Its hover color is a see-through black.
+data Box { background: Shade, hover: Shade, border: Shade, stops: (Shade, Shade) }
+
+fn near_white(shade: Shade) -> Color { colors.rgb(255 - shade, 255 - shade, 255 - shade / 2) }
+
+// The two colors of each difference, as they're painted once `value` has replaced each color.
+fn Box.differences(self, page: Color, value: fn(Color) -> Color) -> List<(Color, Color)> {
+  (behind, background) = (value(page), value(near_white(@background)))
+  hover = distance.painted_on(value(distance.black.with_alpha(@hover)), behind)
+  (border, from, to) =
+    (value(near_white(@border)), value(near_white(@stops.0)), value(near_white(@stops.1)))
+  [
+    (hover, background), (background, behind), (hover, behind), (border, background),
+    (border, hover), (from, to), (from, background), (to, background),
+  ]
+}
+
+test "each difference that reached the setting still does, in the text that comes out" (
+  boxes: List<Box>,
+  page: Shade,
+  tolerance: Shade,
+  keeping: Keeping,
+) {
+  minimum = keeping.gap else return
+  var source = "body \{ background: {near_white(page)} }\n"
+  for i, box in boxes {
+    source.add("""
+      .b{i} \{ background: {near_white(box.background)}; border: solid {near_white(box.border)} }
+      .b{i}:hover \{ background-color: {distance.black.with_alpha(box.hover)} }
+      .b{i} p \{ background: linear-gradient({near_white(box.stops.0)}, {near_white(box.stops.1)}) }
+      """)
+  }
+
+  conversion = convert(Sheet(source), Choices { tolerance: F64(tolerance) / 2.0, keeping }, Map())
+  for box in boxes {
+    afters = box.differences(
+      near_white(page),
+      it => color(between(conversion.css, "  --{conversion.names[it]}: ", ";")),
+    )
+    for i, (a, b) in box.differences(near_white(page), it => it) {
+      if distance.distance(a, b) >= minimum {
+        expect distance.distance(afters[i].0, afters[i].1) >= minimum
+      }
+    }
+  }
 }

@@ -7,7 +7,7 @@ import ./merges { Limits, Merges, Obstacle }
 // Two groups that are within the tolerance, and why they weren't merged.
 pub data Refusal { from: Color, into: Color, obstacle: Obstacle }
 
-pub data Grouping { merges: Merges, refusals: Map<Color, Refusal> }
+pub data Grouping { merges: Merges, refusals: Map<Color, List<Refusal>> }
 
 pub data Counted { color: Color, uses: Int }
 
@@ -34,12 +34,13 @@ pub fn group(counted: [Counted], take limits: Limits) -> Grouping {
   Grouping { refusals: refusals(merges, proposals), merges }
 }
 
-// If a rare color can't move because it has just enough contrast, the common one comes to it.
+// If a rare color can't move because it has just enough contrast, or would lose a difference, the
+// common one comes to it.
 fn should_reverse(merges: Merges, rare: Color, common: Color) -> Bool {
   merges.leads(rare)
     and merges.leads(common)
     and hue_shift(common, rare) is none
-    and merges.obstacle(rare, common) is some(:contrast(_, _))
+    and merges.obstacle(rare, common) is some(:contrast(_, _) | :difference(_, _))
 }
 
 type Neighbor { index: Int, distance: F64 }
@@ -86,13 +87,24 @@ fn find_neighbors(all: [Color], tolerance: F64) -> List<List<Neighbor>> {
   neighbors
 }
 
-// For each group, the nearest one that it couldn't join.
-fn refusals(merges: Merges, proposals: [(Color, Color)]) -> Map<Color, Refusal> {
-  var found = Map<Color, Refusal>()
+// For each group, the nearest one that it couldn't join, and the nearest that a difference kept it
+// from.
+fn refusals(merges: Merges, proposals: [(Color, Color)]) -> Map<Color, List<Refusal>> {
+  var found = Map<Color, List<Refusal>>()
   for (from, into) in proposals {
-    if found.has(from) or not merges.leads(from) or not merges.leads(into) { continue }
-    if merges.obstacle(from, into) is some(obstacle) {
-      found[from] = Refusal { from, into, obstacle }
+    if not merges.leads(from) or not merges.leads(into) { continue }
+    edit own = found.get_or_insert(from, [])
+    if own.any(it => it.obstacle is :difference(_, _)) { continue }
+    obstacle = merges.obstacle(from, into) else continue
+    if own.is_empty() or obstacle is :difference(_, _) {
+      own.push(Refusal { from, into, obstacle })
+    }
+
+    // The other group would have come to this one, but for a difference.
+    if obstacle is :contrast(_, _)
+        and should_reverse(merges, from, into)
+        and merges.obstacle(into, from) is some(:difference(difference, gap)) {
+      own.push(Refusal { from, into, obstacle: :difference(difference, gap) })
     }
   }
 

@@ -60,7 +60,7 @@ test "two merges that are each safe aren't both made if together they'd fail" {
 
   texts = ["#767676", "#fcfcfc", "#747474", "#fff"]
   expect targets(texts, limits) == "#767676 #fcfcfc #767676 #ffffff"
-  expect grouped(texts, limits).refusals[color("#fff")].obstacle is :contrast(_, ratio)
+  expect grouped(texts, limits).refusals[color("#fff")][0].obstacle is :contrast(_, ratio)
     and ratio.is_near(4.43, 0.01)
 }
 

@@ -3,9 +3,11 @@ import colors { Color }
 import ../color/change { HueShift, describe_change, hue_shift, visibility }
 import ../color/contrast { ratio_text }
 import ../color/distance { distance }
+import ../css/differences { gap_text }
 import ../css/sheet { Sheet }
 import ./block { in_palette_order }
 import ./conversion { Conversion }
+import ./grouping { Refusal }
 import ./meanings { meanings_text }
 
 pub data Member { key color: Color, target: Color, uses: Int, distance: F64, shift: HueShift? }
@@ -16,7 +18,7 @@ pub data Group {
   name: Text,
   members: List<Member>,
   meaning: Text?,
-  held_apart: Text?,
+  held_apart: List<Text>,
 }
 
 pub fn list_groups(sheet: Sheet, conversion: Conversion) -> List<Group> {
@@ -37,7 +39,9 @@ pub fn list_groups(sheet: Sheet, conversion: Conversion) -> List<Group> {
       name: conversion.variables[color],
       members,
       meaning: originals.first_where(it => meanings.has(it)).map(it => meanings_text(meanings[it])),
-      held_apart: why_apart(color, sheet, conversion),
+      held_apart: (conversion.refusals.get(color) else []).map(
+        it => why_apart(it, sheet, conversion)
+      ),
     }
   })
 }
@@ -60,14 +64,17 @@ pub fn Group.summary(self) -> Text {
   "{@members.size} colors in {places}. The largest change is ΔE {largest.to_fixed(1)}, {visibility(largest)}."
 }
 
-fn why_apart(leader: Color, sheet: Sheet, conversion: Conversion) -> Text? {
-  refusal = try conversion.refusals.get(leader)
+fn why_apart(refusal: Refusal, sheet: Sheet, conversion: Conversion) -> Text {
   reason = match refusal.obstacle {
     :too_far(color) => "{color} would move further than the tolerance"
     :opacity => "only one of them is see-through"
     :hue(color) => "{color} would change its hue"
     :locked(a, b) => "{a} and {b} are locked apart"
     :contrast(pair, ratio) => "the contrast of {pair.places()[0]} would fall to {ratio_text(ratio)}"
+    :difference(difference, gap) => {
+      place = sheet.differences[difference].key_at(0)
+      "the {place.kind.name} difference of {place.label()} would fall from ΔE {gap_text(difference.gap())} to {gap_text(gap)}"
+    }
     :pinned(color) => match sheet.pairs.unmeasured.first_where(pair => pair.colors.has(color)) {
       some(pair) => "the contrast of {pair.place} can't be measured"
       none => "{color} keeps its exact value"

@@ -4,8 +4,10 @@ import colors { Color }
 import ../color/change { hue_shift }
 import ../color/contrast { contrast }
 import ../color/distance { distance, is_opaque, painted_on }
+import ../css/differences { Difference, gap_between }
 import ../css/paint { Ink }
 import ../css/pairs { Pair }
+import ../css/shades { Shade }
 import ./meanings { Meanings }
 
 // Colors that have meanings are locked apart unless they have just the same ones. A color that's
@@ -22,6 +24,8 @@ pub data Limits {
   tolerance: F64,
   minimum_contrast: F64,
   pairs: List<Pair> = [],
+  minimum_gap: F64 = 0.0,
+  differences: List<Difference> = [],
   locks: Locks = Locks {},
   // These keep their values, though others may join them.
   pinned: Set<Color> = Set(),
@@ -38,9 +42,19 @@ pub type Obstacle =
   | hue(Color)
   | locked(Color, Color)
   | contrast(pair: Pair, ratio: F64)
+  | difference(difference: Difference, gap: F64)
 
 // `targets` says which color each one becomes. Those with the same target are a group.
-pub type Merges { pub readonly limits: Limits, pub readonly targets: Map<Color, Color> }
+pub type Merges {
+  pub readonly limits: Limits,
+  pub readonly targets: Map<Color, Color>,
+  // The positions of the differences that each color has a part in.
+  parts: Map<Color, List<Int>>,
+}
+  claim lists_all(@parts, @limits.differences)
+  claim every difference in @limits.differences {
+    keeps_gap(difference, @limits.minimum_gap, @targets)
+  }
   claim keeps_contrast(@limits.pairs, @limits.minimum_contrast, @targets)
   // Even text that was too faint to pass never vanishes into its background.
   claim keeps_text_visible(@limits.pairs, @targets)
@@ -83,6 +97,17 @@ pub spec fn keeps_text_visible(pairs: [Pair], targets: Map<Color, Color>) -> Boo
   }
 }
 
+// A difference that reached the minimum still does.
+pub spec fn keeps_gap(difference: Difference, minimum: F64, targets: Map<Color, Color>) -> Bool {
+  if difference.gap() >= minimum { gap_after(difference, targets) >= minimum }
+}
+
+spec fn lists_all(parts: Map<Color, List<Int>>, differences: [Difference]) -> Bool {
+  every at, difference in differences {
+    every ink in difference.inks() { parts.get(ink.color) is some(all) and all.has(at) }
+  }
+}
+
 // The color that an ink paints in the rewritten stylesheet.
 pub fn after(ink: Ink, targets: Map<Color, Color>) -> Color {
   if ink.is_fixed { ink.color } else { targets.get(ink.color) else ink.color }
@@ -92,6 +117,20 @@ pub fn after(ink: Ink, targets: Map<Color, Color>) -> Color {
 pub fn backdrop_after(pair: Pair, targets: Map<Color, Color>) -> Color {
   background = after(pair.background, targets)
   if pair.under is some(page) { painted_on(background, after(page, targets)) } else { background }
+}
+
+// The color that a shade shows in the rewritten stylesheet.
+pub fn shade_after(shade: Shade, targets: Map<Color, Color>) -> Color {
+  stacked_after(shade.ink, shade.under, targets)
+}
+
+fn stacked_after(top: Ink, under: [Ink], targets: Map<Color, Color>) -> Color {
+  if under.is_empty() { return after(top, targets) }
+  painted_on(after(top, targets), stacked_after(under[0], under[1..], targets))
+}
+
+pub fn gap_after(difference: Difference, targets: Map<Color, Color>) -> F64 {
+  gap_between(shade_after(difference.first, targets), shade_after(difference.second, targets))
 }
 
 pub fn Merges.new(all: [Color], take limits: Limits) -> Merges {
@@ -106,7 +145,18 @@ pub fn Merges.new(all: [Color], take limits: Limits) -> Merges {
   }
 
   prove every ink: Ink { after(ink, targets) == ink.color }
-  Merges { limits, targets }
+  Merges { parts: parts_in(limits.differences), limits, targets }
+}
+
+fn parts_in(differences: [Difference]) -> Map<Color, List<Int>> {
+  claim lists_all(result, differences)
+
+  var parts = Map<Color, List<Int>>()
+  for at, difference in differences {
+    for ink in difference.inks() { parts.get_or_insert(ink.color, []).push(at) }
+  }
+
+  parts
 }
 
 pub fn Merges.leads(self, color: Color) -> Bool { @targets.get(color) == color }
@@ -161,6 +211,7 @@ pub fn Merges.obstacle(self, from: Color, into: Color) -> Obstacle? {
   movers = @members(from)
   if @limits.locks.conflict(movers, @members(into)) is some(found) { return found }
   if @limits.objection(movers, into) is some(found) { return found }
+  if @lost_difference(movers, from, into) is some(found) { return found }
   @lost_contrast(from, into)
 }
 
@@ -195,6 +246,21 @@ fn Limits.objection(self, movers: [Color], into: Color) -> Obstacle? {
     if not (distance(mover, into) <= @tolerance) { return :too_far(mover) }
     if is_opaque(mover) != is_opaque(into) { return :opacity }
     if @keeps_hue_of(mover) and hue_shift(mover, into) is not none { return :hue(mover) }
+  }
+
+  none
+}
+
+fn Merges.lost_difference(self, movers: [Color], from: Color, into: Color) -> Obstacle? {
+  for mover in movers {
+    positions = @parts.get(mover) else continue
+    for at in positions {
+      difference = @limits.differences[at]
+      gap = @moved_gap(difference, from, into)
+      if not (gap >= @limits.minimum_gap) and difference.gap() >= @limits.minimum_gap {
+        return :difference(difference, gap)
+      }
+    }
   }
 
   none
@@ -252,4 +318,17 @@ fn Merges.moved_backdrop(self, pair: Pair, from: Color, into: Color) -> Color {
   } else {
     background
   }
+}
+
+fn Merges.moved_gap(self, difference: Difference, from: Color, into: Color) -> F64 {
+  (first, second) = (difference.first, difference.second)
+  gap_between(
+    @moved_stack(first.ink, first.under, from, into),
+    @moved_stack(second.ink, second.under, from, into),
+  )
+}
+
+fn Merges.moved_stack(self, top: Ink, under: [Ink], from: Color, into: Color) -> Color {
+  if under.is_empty() { return @moved(top, from, into) }
+  painted_on(@moved(top, from, into), @moved_stack(under[0], under[1..], from, into))
 }

@@ -45,7 +45,7 @@ fn group_text(group: Group) -> Text {
     group.summary(),
   ]
   if group.meaning is some(meaning) { lines.push("Locked as {meaning}.") }
-  if group.held_apart is some(reason) { lines.push(reason) }
+  lines.extend(group.held_apart)
   lines.append(group.members.filter(member => member.color != group.color).map(member_text))
   lines.join("\n  ")
 }

@@ -35,7 +35,7 @@ view Card(group: Group) {
           <Icon name={icons.triangle_alert}/>{shifts.with_noun("hue change", "hue changes")}
         </p>
       }
-      if group.held_apart is some(reason) {
+      for reason in group.held_apart {
         <p class="note"><Icon name={icons.shield_check}/>{reason}</p>
       }
       <button class="small review" aria-label="Review --{group.name}" on.click={inspect(group)}>

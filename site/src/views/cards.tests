@@ -46,3 +46,42 @@ test "a change of hue is flagged, and can be ruled out" {
   expect tab.texts(css(".group .note"))
     == ["Not merged into --gray-25: #fef8f7 would change its hue."]
 }
+
+test "a merge that would erase a difference is refused, and the card says which" {
+  tab = open_with(`.pager{color:#fbfbfb} .pager:hover{color:#f5f5f5}`)
+  expect tab.texts(css(".group .note")) == [
+    "Not merged into --gray-25: the state difference of .pager:hover against .pager would fall from ΔE 1.2 to 0.0.",
+  ]
+  tab.click("ΔE 2")
+  tab.reload()
+  expect headline(tab) == "2 colors → 1 name"
+  tab.click("ΔE 1")
+  expect headline(tab) == "2 colors → 2 names"
+  tab.click("None")
+  expect headline(tab) == "2 colors → 1 name"
+  tab.click("Undo")
+  expect headline(tab) == "2 colors → 2 names"
+}
+
+test "it says so even if a nearer group is ruled out for another reason" {
+  tab = open_with(
+    `.error{fill:#c00;stroke:#c00} a{color:#c40000;fill:#c40000} .ok{color:#c40000} .ok:hover{color:#ce0000}`
+  )
+  expect tab.texts(css(".group:first-child .note")) == [
+    "Locked as success",
+    "Not merged into --error-550: #ce0000 and #cc0000 are locked apart.",
+    "Not merged into --success-600: the state difference of .ok:hover against .ok would fall from ΔE 2.1 to 0.0.",
+  ]
+}
+
+test "it says so if the difference only stops the other group from coming to this one" {
+  // #767676 can't become #777777 on white, and #777777 is only just far enough from #747474.
+  tab = open_with(
+    `a{color:#767676;background:#fff} .z{fill:#777;stroke:#777} .b{outline:solid #777;background:#747474} .c{background:#747474;fill:#747474}`
+  )
+  tab.type("Tolerance", "0.5")
+  expect tab.texts(css(".group .note")) == [
+    "Not merged into --gray-500-2: the contrast of a would fall to 4.47.",
+    "Not merged into --gray-500-2: the edge difference of .b would fall from ΔE 1.2 to 0.8.",
+  ]
+}

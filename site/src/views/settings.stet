@@ -2,7 +2,7 @@
 import ../color/change { visibility }
 import ../color/contrast { Level }
 import ../color/vision { Vision }
-import ../palette/choices { max_tolerance }
+import ../palette/choices { Keeping, max_tolerance }
 import ../work
 
 pub view Settings() {
@@ -40,6 +40,26 @@ pub view Settings() {
         }
       </div>
       <small>"{work.choices.level.purpose}."</small>
+    </div>
+    <div class="setting">
+      <strong id="keeping">"Differences to keep"</strong>
+      <div class="segmented" role="group" aria-labelledby="keeping">
+        for keeping in Keeping.all {
+          <button
+            aria-pressed={work.choices.keeping == keeping}
+            on.click={work.change(it => it.keeping = keeping)}
+          >
+            {keeping.label}
+          </button>
+        }
+      </div>
+      <small>
+        if work.choices.keeping is :nothing {
+          "Merges may erase a state, a surface, an edge or a gradient."
+        } else {
+          "States, surfaces, edges and gradients that differ this much still will."
+        }
+      </small>
     </div>
     <div class="setting">
       <label>
