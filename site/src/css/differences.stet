@@ -19,6 +19,14 @@ pub data Difference { first: Shade, second: Shade }
 
 pub fn Difference.gap(self) -> F64 { gap_between(@first.color(), @second.color()) }
 
+// Two colors as they're written, in an order that doesn't depend on which came first.
+pub type Values = (Color, Color)
+
+pub fn Difference.values(self) -> Values {
+  (a, b) = (@first.ink.color, @second.ink.color)
+  if a.rgba <= b.rgba { (a, b) } else { (b, a) }
+}
+
 pub fn Difference.inks(self) -> List<Ink> {
   [@first.ink, @second.ink] + @first.under + @second.under
 }

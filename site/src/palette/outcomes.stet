@@ -67,7 +67,7 @@ pub fn pair_names(pair: Pair, conversion: Conversion) -> Text {
 }
 
 // What stands for an ink in the new stylesheet.
-fn ink_name(ink: Ink, conversion: Conversion) -> Text {
+pub fn ink_name(ink: Ink, conversion: Conversion) -> Text {
   if not ink.is_fixed and conversion.names.get(ink.color) is some(name) {
     "--{name}"
   } else {

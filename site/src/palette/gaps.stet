@@ -1,0 +1,72 @@
+// What the merges did to each difference. It's measured afresh, and not taken on trust.
+import ../color/vision { Vision }
+import ../color/words { describe }
+import ../css/differences { Difference, Kind, Place, Values, gap_text, least_gap }
+import ../css/paint { Ink }
+import ../css/sheet { Sheet }
+import ./conversion { Conversion }
+import ./merges { gap_after, shade_after }
+import ./outcomes { ink_name }
+
+// One row of the list. Two values can make several differences, as when one is see-through and is
+// on several backgrounds. The figures are then those of the one that ends smallest.
+pub data Gap { key values: Values, all: List<Difference>, smallest: Difference, after: F64 }
+
+pub fn Gap.is_lost(self) -> Bool { @after < least_gap }
+
+// The smallest come first, and so the lost ones do.
+pub fn list_gaps(sheet: Sheet, conversion: Conversion) -> List<Gap> {
+  var gaps = Map<Values, Gap>()
+  for difference, _ in sheet.differences {
+    (values, after) = (difference.values(), gap_after(difference, conversion.merges.targets))
+    edit gap = gaps.get_or_insert(values, Gap { values, all: [], smallest: difference, after })
+    gap.all.push(difference)
+    if after < gap.after { (gap.smallest, gap.after) = (difference, after) }
+  }
+
+  var list = gaps.values()
+  list.sort_with((a, b) => a.after < b.after)
+  list
+}
+
+pub fn summarize_gaps(gaps: [Gap]) -> Text {
+  if gaps.is_empty() { return "No differences were found." }
+  lost = gaps.count(gap => gap.is_lost())
+  "Of {gaps.size.with_noun("difference", "differences")}, {lost.with_commas()} {if lost == 1 { "is" } else { "are" }} lost."
+}
+
+// Each kind of difference that the two values make, and where they make it.
+pub fn Gap.places(self, sheet: Sheet) -> List<(Kind, List<Text>)> {
+  places = @all.flat_map(difference => sheet.differences[difference].keys())
+  Kind.all
+    .map(
+      kind => (kind, Set.of(places.filter(it => it.kind == kind).map(it => it.label())).into_list())
+    )
+    .filter(((_, labels)) => not labels.is_empty())
+}
+
+pub fn Gap.verdict(self) -> Str {
+  if @is_lost() { "Lost" } else { "Kept" }
+}
+
+// It's none if the difference is lost to everyone, or is ΔE 1 or more for this vision.
+pub fn Gap.warning(self, conversion: Conversion, vision: Vision) -> Text? {
+  if @is_lost() { return none }
+  targets = conversion.merges.targets
+  var seen = least_gap
+  for it in @all {
+    seen = min(seen, vision.gap(shade_after(it.first, targets), shade_after(it.second, targets)))
+  }
+
+  if seen >= least_gap { return none }
+  "You may not see it. With {vision.term}, it's about ΔE {gap_text(seen)}."
+}
+
+// As in "white #ffffff becomes --paper".
+pub fn ink_story(ink: Ink, conversion: Conversion) -> Text {
+  "{describe(ink.color)} {ink.color} {fate(ink, conversion)}"
+}
+
+pub fn fate(ink: Ink, conversion: Conversion) -> Text {
+  if ink.is_fixed { "stays as it is" } else { "becomes {ink_name(ink, conversion)}" }
+}
