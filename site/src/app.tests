@@ -82,7 +82,7 @@ test "every section fits a phone" {
   tab = open_tab("/")
   tab.resize(390, 800)
   tab.click("Try a sample theme")
-  for position in 1..=5 {
+  for position in 1..=6 {
     tab.click(css("[role=tab]:nth-child({position})"))
     expect not tab.overflows_horizontally(css("html"))
   }

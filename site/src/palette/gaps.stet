@@ -45,6 +45,10 @@ pub fn Gap.places(self, sheet: Sheet) -> List<(Kind, List<Text>)> {
     .filter(((_, labels)) => not labels.is_empty())
 }
 
+pub fn Gap.place_lines(self, sheet: Sheet) -> List<Text> {
+  @places(sheet).map(((kind, labels)) => "{kind.label}: {labels.join(", ")}")
+}
+
 pub fn Gap.verdict(self) -> Str {
   if @is_lost() { "Lost" } else { "Kept" }
 }

@@ -1,23 +1,33 @@
 // The report to hand on with the stylesheet, as plain text.
-import ../color/contrast { Level, ratio_text }
+import ../color/contrast { ratio_text }
 import ../color/words { describe }
+import ../css/differences { gap_text }
 import ../css/sheet { Sheet }
+import ./choices { Choices }
 import ./conversion { Conversion }
+import ./gaps { Gap, ink_story, list_gaps, summarize_gaps }
 import ./groups { Group, Member, list_groups }
 import ./outcomes { Outcome, list_outcomes, pair_names, summarize }
 
 pub const html_limit = "Colors that meet only through the HTML, such as two unrelated classes on one element, aren't checked or protected."
 
-pub fn write_report(name: Str, sheet: Sheet, conversion: Conversion, level: Level) -> Text {
+pub const unchecked_limit = "Colors that can't be measured aren't checked for differences. Those depend on a picture, a calculation, another file or currentColor."
+
+pub fn write_report(name: Str, sheet: Sheet, conversion: Conversion, choices: Choices) -> Text {
+  gaps = list_gaps(sheet, conversion)
   outcomes = list_outcomes(conversion)
   tolerance = conversion.merges.limits.tolerance.to_fixed(1)
   sections = [
     section(
       "Contrast in {name}",
-      [summarize(outcomes, level.label), html_limit]
+      [summarize(outcomes, choices.level.label), html_limit]
         + outcomes.map(it => outcome_text(it, conversion)),
     ),
     section("Not measured, so kept exactly", sheet.pairs.unmeasured.map(pair => pair.label())),
+    section(
+      if choices.keeping is :nothing { "Differences, none protected" } else { "Differences, kept from {choices.keeping.label}" },
+      [summarize_gaps(gaps), unchecked_limit] + gaps.map(it => gap_entry(it, sheet, conversion, choices)),
+    ),
     section("Merges, within ΔE {tolerance}", list_groups(sheet, conversion).map(group_text)),
   ]
   sections.filter(text => not text.is_empty()).join("\n")
@@ -36,6 +46,15 @@ fn outcome_text(outcome: Outcome, conversion: Conversion) -> Text {
   ]
   if not pair.declared_in.is_empty() { lines.push("Declared in {pair.declared_in.join(", ")}") }
   if not pair.inherited_in.is_empty() { lines.push("Likely in {pair.inherited_in.join(", ")}") }
+  lines.join("\n  ")
+}
+
+fn gap_entry(gap: Gap, sheet: Sheet, conversion: Conversion, choices: Choices) -> Text {
+  var lines: List<Text> = ["{gap.verdict()}: ΔE {gap_text(gap.smallest.gap())} before, {gap_text(gap.after)} after"]
+  lines.append(gap.place_lines(sheet))
+  lines.push(ink_story(gap.smallest.first.ink, conversion))
+  lines.push(ink_story(gap.smallest.second.ink, conversion))
+  if gap.warning(conversion, choices.vision) is some(warning) { lines.push(warning) }
   lines.join("\n  ")
 }
 

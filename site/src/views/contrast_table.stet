@@ -59,7 +59,7 @@ pub view ContrastTable() {
 }
 
 fn download_report() {
-  report = write_report(work.document.name, work.sheet, work.conversion, work.choices.level)
+  report = write_report(work.document.name, work.sheet, work.conversion, work.choices)
   Files.download(File([report], work.document.renamed("report.txt")))
 }
 

@@ -61,6 +61,18 @@ test "the report can be downloaded, with the merges in words" {
       --black on --gray-25
       Declared in a
 
+    Differences, kept from ΔE 1
+    ===========================
+
+    Of 1 difference, 0 are lost.
+
+    Colors that can't be measured aren't checked for differences. Those depend on a picture, a calculation, another file or currentColor.
+
+    Kept: ΔE 3.0 before, 1.2 after
+      Surface: a against the page
+      reddish white #fef8f7 becomes --gray-25
+      white #ffffff stays as it is
+
     Merges, within ΔE 4.0
     =====================
 

@@ -5,6 +5,7 @@ import ../work
 import ./braid { Braid }
 import ./cards { Cards }
 import ./contrast_table { ContrastTable }
+import ./differences { Differences }
 import ./hues { Hues }
 import ./inspector { Inspector }
 import ./locks { Locks }
@@ -13,6 +14,7 @@ import ./settings { Settings }
 
 table Section | title: Str {
   palette     | "Palette"
+  differences | "Differences"
   hues        | "Hue warnings"
   locks       | "Locks"
   contrast    | "Contrast"
@@ -35,14 +37,18 @@ pub view Workbench() {
       >
         view label(item) {
           {item.title}
-          if item is :hues and not work.hue_changes.is_empty() {
-            " " <span class="flag">"{work.hue_changes.size}"</span>
+          count = match item {
+            :differences => work.gaps.count(gap => gap.is_lost())
+            :hues => work.hue_changes.size
+            else => 0
           }
+          if count > 0 { " " <span class="flag">"{count}"</span> }
         }
       </tabs.Tabs>
       <tabs.Panel id="sections">
         match @section {
           :palette => <Cards/>
+          :differences => <Differences/>
           :hues => <Hues/>
           :locks => <Locks/>
           :contrast => <ContrastTable/>

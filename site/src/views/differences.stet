@@ -1,0 +1,110 @@
+// The differences that the theme meant, and what the merges did to them.
+import fields
+import icons { Icon }
+import extra/data_table
+import ../color/words { describe }
+import ../css/differences { gap_text }
+import ../css/shades { Shade }
+import ../palette/gaps { Gap, fate, ink_story, summarize_gaps }
+import ../palette/report { unchecked_limit }
+import ../work
+import ./swatch { Swatch }
+
+// These are what the table sorts and searches by. The cells are drawn from the gap itself.
+data Row { index: Int, id: Text, places: Text, colors: Text, before: F64, after: F64, result: Text }
+Row is fields.Fields
+
+fn Row.new(index: Int, gap: Gap) -> Row {
+  (first, second) = (gap.smallest.first.ink, gap.smallest.second.ink)
+  Row {
+    index,
+    id: "{gap.values.0} {gap.values.1}",
+    places: gap.place_lines(work.sheet).join(" "),
+    colors: "{ink_story(first, work.conversion)} {ink_story(second, work.conversion)}",
+    before: gap.smallest.gap(),
+    after: gap.after,
+    result: gap.verdict(),
+  }
+}
+
+pub view Differences() {
+  live rows = List.filled_by(work.gaps.size, i => Row(i, work.gaps[i]))
+  live columns = [
+    data_table.column("places", "Where", cell_class: "wrap"),
+    data_table.column("colors", "Colors", sortable: false, cell_class: "wrap"),
+    data_table.column("before", "ΔE before"),
+    data_table.column("after", "ΔE after"),
+    data_table.column("result", "Result", filter: true, cell_class: "wrap"),
+  ]
+  live table = data_table.table(@rows, row => row.id, @columns)
+
+  <div class="pane">
+    <p>
+      <strong class="count">{summarize_gaps(work.gaps)}</strong>
+      " A difference is two colors that the stylesheet sets against each other, and it's lost if they end under ΔE 1 apart."
+    </p>
+    <div class="row">
+      <data_table.Search table={@table}/>
+      <data_table.Filter table={@table} field="result"/>
+    </div>
+    <data_table.Table
+      table={@table}
+      label="Differences"
+      empty="No two colors were found that are set against each other."
+      cell={Cell}
+    />
+    <data_table.Footer table={@table}/>
+    <small class="muted">{unchecked_limit}</small>
+  </div>
+}
+
+view Cell(row: Row, field: Text) {
+  gap = work.gaps.get(row.index) else return
+
+  match field {
+    "places" => <div class="lines">
+      for (kind, labels) in gap.places(work.sheet) key kind {
+        <Places kind={kind.label} labels={labels}/>
+      }
+    </div>
+    "colors" => <div class="lines">
+      <Side shade={gap.smallest.first}/><Side shade={gap.smallest.second}/>
+    </div>
+    "before" => <span class="gap">{gap_text(row.before)}</span>
+    "after" => <span class="gap">{gap_text(row.after)}</span>
+    else => <div class="lines">
+      <span class="note result" class.flag={gap.is_lost()}>
+        <Icon name={if gap.is_lost() { icons.x } else { icons.check }}/>{row.result}
+      </span>
+      if gap.warning(work.conversion, work.choices.vision) is some(warning) {
+        <span class="note warning-text"><Icon name={icons.eye_off}/>{warning}</span>
+      }
+    </div>
+  }
+}
+
+const places_at_first = 3
+
+view Places(kind: Str, labels: [Text]) {
+  var shows_all = false
+  shown = if @shows_all { labels.size } else { min(labels.size, places_at_first) }
+
+  <div class="places">
+    <strong>"{kind}: "</strong><span class="hex">{labels[..shown].join(", ")}</span>
+    if shown < labels.size {
+      " "<button class="link" on.click={@shows_all = true}>"and {labels.size - shown} more"</button>
+    }
+  </div>
+}
+
+view Side(shade: Shade) {
+  ink = shade.ink
+
+  <div class="side">
+    <Swatch color={shade.color()}/>
+    <span>
+      "{describe(ink.color)} "<span class="hex">"{ink.color}"</span>" "
+      <span class="fate muted">{fate(ink, work.conversion)}</span>
+    </span>
+  </div>
+}

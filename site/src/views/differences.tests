@@ -1,0 +1,94 @@
+// The distances here are the ticket's.
+import test_tabs { BrowserTab, css }
+import ./pages { headline, is_styled, open_with, rewritten }
+
+with test_tabs
+
+const tab_of_differences = "[role=tab]:nth-child(2)"
+
+fn open_list(source: Str) -> BrowserTab {
+  tab = open_with(source)
+  tab.click(css(tab_of_differences))
+  tab
+}
+
+const pager = `.pager{color:#fbfbfb} .pager:hover{color:#f5f5f5}`
+
+test "a row gives the kind, the selectors, both colors and their names, and the ΔE before and after" {
+  tab = open_list(pager)
+  expect tab.texts(css("tbody .places")) == ["State: .pager:hover against .pager"]
+  expect tab.texts(css("tbody .side"))
+    == ["nearly white #f5f5f5 becomes --gray-50", "nearly white #fbfbfb becomes --gray-25"]
+  expect is_styled(tab, ".side:first-child .swatch > span", "#f5f5f5")
+  expect tab.texts(css(".gap")) == ["1.2", "1.2"]
+  expect tab.texts(css("tbody .note")) == ["Kept"]
+  expect tab.texts(css(tab_of_differences)) == ["Differences"]
+}
+
+test "lost rows come first, and the tab counts them" {
+  tab = open_list(`pre{background:#1f2d3d;border:1px solid #1b2434} ` + pager)
+  tab.click("ΔE 2")
+  expect tab.texts(css("tbody .places"))
+    == ["State: .pager:hover against .pager", "Edge: pre", "Surface: pre against the page"]
+  expect tab.texts(css(".gap"))[..4] == ["1.2", "0.0", "3.6", "3.6"]
+  expect tab.texts(css("tbody .note")) == ["Lost", "Kept", "Kept"]
+  expect tab.texts(css(tab_of_differences)) == ["Differences 1"]
+  expect tab.texts(css(".count")) == ["Of 3 differences, 1 is lost."]
+  tab.click("None")
+  expect tab.texts(css(tab_of_differences)) == ["Differences 2"]
+}
+
+test "a row shows its first places, and the rest on request" {
+  tab = open_list(`a, b, i, p, q { background: #eee }`)
+  expect tab.texts(css("tbody .fate")) == ["becomes --gray-50", "stays as it is"]
+  expect not tab.has_text(css("tbody"), "q against the page")
+  tab.click("and 2 more")
+  expect tab.has_text(css("tbody"), "q against the page")
+}
+
+test "with no differences the tab says so, and that those that can't be measured aren't checked" {
+  tab = open_list(`a{color:#fff} a:hover{color:color-mix(in srgb, #fff, #eee)}`)
+  expect tab.texts(css(".count")) == ["No differences were found."]
+  expect tab.is_visible(unchecked_limit)
+}
+
+test "a row says if he may not see the difference, and his vision changes no merge" {
+  tab = open_list(`a{color:#6b6b33} a:hover{color:#716933}`)
+  expect headline(tab) == "2 colors → 2 names"
+  expect tab.texts(css(".gap")) == ["2.9", "2.9"]
+  expect tab.texts(css("tbody .note"))
+    == ["Kept", "You may not see it. With deuteranopia, it's about ΔE 0.2."]
+  _ = rewritten(tab)
+  tab.type("Your color vision", "tritan")
+  expect tab.texts(css("tbody .note")) == ["Kept"]
+  _ = rewritten(tab)
+  expect tab.downloads()[0].body == tab.downloads()[1].body
+}
+
+test "the report has the same list" {
+  tab = open_with(`a{color:#6b6b33} a:hover{color:#716933} ` + pager)
+  tab.click("ΔE 2")
+  tab.click("Contrast")
+  tab.click("Download report")
+  expect tab.downloads()[0].text().contains("""
+    Differences, kept from ΔE 2
+    ===========================
+
+    Of 2 differences, 1 is lost.
+
+    {unchecked_limit}
+
+    Lost: ΔE 1.2 before, 0.0 after
+      State: .pager:hover against .pager
+      nearly white #f5f5f5 becomes --gray-25
+      nearly white #fbfbfb becomes --gray-25
+
+    Kept: ΔE 2.9 before, 2.9 after
+      State: a:hover against a
+      medium muted olive #716933 becomes --olive-550-2
+      medium olive #6b6b33 becomes --olive-550
+      You may not see it. With deuteranopia, it's about ΔE 0.2.
+
+    Merges
+    """)
+}
