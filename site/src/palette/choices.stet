@@ -3,6 +3,7 @@ import colors { Color }
 import json { Json }
 import ../color/contrast { Level }
 import ../color/vision { Vision }
+import ../css/differences { Values }
 import ./meanings { Meanings, usual_meanings }
 import ./names { Name }
 
@@ -29,11 +30,20 @@ pub data Choices {
   meanings: Map<Color, Name?> = Map(),
   separate: Set<Color> = Set(),
   pinned: Set<Color> = Set(),
+  // The two values of each difference that may be lost.
+  let_go: Set<Values> = Set(),
   // A name goes with its color, into whichever group that's in.
   names: Map<Color, Name> = Map(),
 }
 
 pub Choices is Json
+
+pub fn Choices.set_let_go(edit self, values: Values, is_let_go: Bool) {
+  claim @let_go.has(values) == is_let_go
+  claim every other: Values { other == values or @let_go.has(other) == (old @let_go).has(other) }
+
+  if is_let_go { @let_go.add(values) } else { @let_go.swap_remove(values) }
+}
 
 pub fn Choices.all_meanings(self) -> List<Text> {
   (usual_meanings + @own_meanings).map(it => Text(it))

@@ -38,10 +38,10 @@ pub fn convert(sheet: Sheet, choices: Choices, meanings: Map<Color, Meanings>) -
     every color in pair.colors { (result.merges.targets.get(color) else color) == color }
   }
 
-  // No difference that reached the setting falls below it.
+  // No difference that reached the setting falls below it, unless it was let go.
   claim if choices.keeping.gap is some(minimum) {
     every difference, _ in sheet.differences {
-      keeps_gap(difference, minimum, result.merges.targets)
+      choices.let_go.has(difference.values()) or keeps_gap(difference, minimum, result.merges.targets)
     }
   }
 
@@ -124,7 +124,7 @@ fn limits_for(sheet: Sheet, choices: Choices, meanings: Map<Color, Meanings>) ->
     minimum_contrast: choices.level.ratio,
     pairs: sheet.pairs.measured,
     minimum_gap: choices.keeping.gap else 0.0,
-    differences: if choices.keeping is :nothing { [] } else { sheet.differences.keys() },
+    differences: if choices.keeping is :nothing { [] } else { sheet.differences.keys().filter(it => not choices.let_go.has(it.values())) },
     locks: Locks { meanings, separate: choices.separate },
     pinned,
     keeps_hues: choices.keeps_hues,

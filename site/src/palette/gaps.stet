@@ -4,22 +4,36 @@ import ../color/words { describe }
 import ../css/differences { Difference, Kind, Place, Values, gap_text, least_gap }
 import ../css/paint { Ink }
 import ../css/sheet { Sheet }
+import ./choices { Choices }
 import ./conversion { Conversion }
 import ./merges { gap_after, shade_after }
 import ./outcomes { ink_name }
 
 // One row of the list. Two values can make several differences, as when one is see-through and is
 // on several backgrounds. The figures are then those of the one that ends smallest.
-pub data Gap { key values: Values, all: List<Difference>, smallest: Difference, after: F64 }
+pub data Gap {
+  key values: Values,
+  all: List<Difference>,
+  smallest: Difference,
+  after: F64,
+  is_let_go: Bool,
+}
 
 pub fn Gap.is_lost(self) -> Bool { @after < least_gap }
 
 // The smallest come first, and so the lost ones do.
-pub fn list_gaps(sheet: Sheet, conversion: Conversion) -> List<Gap> {
+pub fn list_gaps(sheet: Sheet, conversion: Conversion, choices: Choices) -> List<Gap> {
   var gaps = Map<Values, Gap>()
   for difference, _ in sheet.differences {
     (values, after) = (difference.values(), gap_after(difference, conversion.merges.targets))
-    edit gap = gaps.get_or_insert(values, Gap { values, all: [], smallest: difference, after })
+    edit gap = gaps.get_or_insert(values, Gap {
+      values,
+      all: [],
+      smallest: difference,
+      after,
+      is_let_go: choices.let_go.has(values),
+    })
+
     gap.all.push(difference)
     if after < gap.after { (gap.smallest, gap.after) = (difference, after) }
   }
@@ -49,8 +63,13 @@ pub fn Gap.place_lines(self, sheet: Sheet) -> List<Text> {
   @places(sheet).map(((kind, labels)) => "{kind.label}: {labels.join(", ")}")
 }
 
-pub fn Gap.verdict(self) -> Str {
-  if @is_lost() { "Lost" } else { "Kept" }
+pub fn Gap.verdict(self) -> Str { verdict(@is_lost(), @is_let_go) }
+
+table verdict(is_lost: Bool, is_let_go: Bool) -> Str {
+  true  | false => "Lost"
+  true  | true  => "Lost, let go"
+  false | true  => "Kept, let go"
+  false | false => "Kept"
 }
 
 // It's none if the difference is lost to everyone, or is ΔE 1 or more for this vision.

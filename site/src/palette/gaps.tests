@@ -6,7 +6,7 @@ import ./meanings { guess_meanings }
 
 fn rows(source: Str, choices: Choices = Choices {}) -> List<Text> {
   sheet = Sheet(source)
-  list_gaps(sheet, convert(sheet, choices, Map())).map(gap => {
+  list_gaps(sheet, convert(sheet, choices, Map()), choices).map(gap => {
     kinds = gap.places(sheet).map(it => it.0.name).join(" ")
     "{kinds} {gap_text(gap.smallest.gap())} {gap_text(gap.after)} {gap.verdict()}"
   })
@@ -77,7 +77,7 @@ const erased = [
 
 fn places_in_sample(choices: Choices, verdict: Str) -> List<Text> {
   sheet = Sheet(sample.source)
-  list_gaps(sheet, convert(sheet, choices, guess_meanings(sheet)))
+  list_gaps(sheet, convert(sheet, choices, guess_meanings(sheet)), choices)
     .filter(gap => gap.verdict() == verdict)
     .flat_map(gap => gap.places(sheet))
     .flat_map(((kind, labels)) => labels.map(label => "{kind.name} {label}"))

@@ -14,7 +14,7 @@ pub const html_limit = "Colors that meet only through the HTML, such as two unre
 pub const unchecked_limit = "Colors that can't be measured aren't checked for differences. Those depend on a picture, a calculation, another file or currentColor."
 
 pub fn write_report(name: Str, sheet: Sheet, conversion: Conversion, choices: Choices) -> Text {
-  gaps = list_gaps(sheet, conversion)
+  gaps = list_gaps(sheet, conversion, choices)
   outcomes = list_outcomes(conversion)
   tolerance = conversion.merges.limits.tolerance.to_fixed(1)
   sections = [

@@ -4,3 +4,4 @@
 .fate { display: block; overflow-wrap: anywhere; }
 .result { overflow-wrap: normal; }
 .warning-text { max-width: 14rem; font-size: .85rem; }
+label { font-size: .85rem; white-space: nowrap; }

@@ -41,7 +41,7 @@ pub view Differences() {
   <div class="pane">
     <p>
       <strong class="count">{summarize_gaps(work.gaps)}</strong>
-      " A difference is two colors that the stylesheet sets against each other, and it's lost if they end under ΔE 1 apart."
+      " A difference is two colors that the stylesheet sets against each other, and it's lost if they end under ΔE 1 apart. Let one go if it's only eyedropper noise, and it will stop no merge."
     </p>
     <div class="row">
       <data_table.Search table={@table}/>
@@ -79,6 +79,15 @@ view Cell(row: Row, field: Text) {
       if gap.warning(work.conversion, work.choices.vision) is some(warning) {
         <span class="note warning-text"><Icon name={icons.eye_off}/>{warning}</span>
       }
+      <label>
+        <input
+          type="checkbox"
+          aria-label="Let go {gap.values.0} and {gap.values.1}"
+          checked={gap.is_let_go}
+          on.change={work.change(it => it.set_let_go(gap.values, checked))}
+        />
+        "Let go"
+      </label>
     </div>
   }
 }

@@ -1,6 +1,6 @@
 // The distances here are the ticket's.
 import test_tabs { BrowserTab, css }
-import ./pages { headline, is_styled, open_with, rewritten }
+import ./pages { edit_source, headline, is_styled, open_with, rewritten }
 
 with test_tabs
 
@@ -91,4 +91,64 @@ test "the report has the same list" {
 
     Merges
     """)
+}
+
+const hover =
+  `.a{color:#767676;background:#fff} .a:hover{background:#f8f8f8} .z{fill:#f8f8f8;stroke:#f8f8f8}`
+
+const let_go = "Let go #f8f8f8 and #ffffff"
+
+test "a difference that's let go stops no merge, but the pair keeps its contrast" {
+  tab = open_list(hover)
+  expect headline(tab) == "3 colors → 3 names"
+  expect tab.texts(css(".gap")) == ["1.4", "1.4"]
+  tab.click(let_go)
+  expect headline(tab) == "3 colors → 2 names"
+  expect rewritten(tab).contains(`background:var(--white)} .a:hover{background:var(--white)}`)
+  expect tab.downloads()[0].text().contains("--white: #ffffff;")
+  expect tab.texts(css(".gap")) == ["1.4", "0.0"]
+  expect tab.texts(css("tbody .note")) == ["Lost, let go"]
+  tab.click(let_go)
+  expect headline(tab) == "3 colors → 3 names"
+  expect tab.texts(css("tbody .note")) == ["Kept"]
+}
+
+test "letting go can be undone, and outlasts a reload and another stylesheet" {
+  tab = open_list(hover)
+  tab.click(let_go)
+  tab.click("Undo")
+  expect headline(tab) == "3 colors → 3 names" and not tab.is_checked(let_go)
+  tab.click(let_go)
+  tab.reload()
+  expect headline(tab) == "3 colors → 2 names"
+  edit_source(tab, pager)
+  expect headline(tab) == "2 colors → 2 names"
+
+  // The same two values, the other way round and in another kind of difference.
+  edit_source(tab, `p{color:#f8f8f8} p:hover{color:white}`)
+  expect headline(tab) == "2 colors → 1 name"
+  tab.click(css(tab_of_differences))
+  expect tab.is_checked(let_go)
+}
+
+test "letting one go leaves the others as they were, even when the rows change places" {
+  tab = open_list(pager + ` pre{background:#1f2d3d;border:1px solid #1b2434}`)
+  tab.click("Let go #1b2434 and #1f2d3d")
+  expect tab.is_focused("Let go #1b2434 and #1f2d3d")
+  tab.click("Let go #1f2d3d and #ffffff")
+  expect tab.texts(css("tbody .note")) == ["Lost, let go", "Kept", "Kept, let go"]
+  expect not tab.is_checked("Let go #f5f5f5 and #fbfbfb")
+}
+
+test "work that was saved before there were differences opens, and keeps them from ΔE 1" {
+  tab = open_with(pager)
+  tab.store(
+    :local,
+    "choices",
+    `{"tolerance":2,"level":"normal","vision":"deutan","keeps_hues":false,"own_meanings":[],"meanings":{},"separate":[],"pinned":[],"names":{}}`,
+  )
+  tab.reload()
+  expect tab.value("Tolerance") == "2"
+  expect tab.attribute("ΔE 1", "aria-pressed") == "true"
+  expect headline(tab) == "2 colors → 2 names"
 }
