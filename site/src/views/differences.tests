@@ -152,3 +152,16 @@ test "work that was saved before there were differences opens, and keeps them fr
   expect tab.attribute("ΔE 1", "aria-pressed") == "true"
   expect headline(tab) == "2 colors → 2 names"
 }
+
+test "the list and every tab fit a phone, with a long selector, a lost row and a warning" {
+  long = ".{"sidebar-navigation".repeat(4)}"
+  tab = open_with(pager + " {long}\{color:#6b6b33} {long}:hover\{color:#716933}")
+  tab.resize(320, 800)
+  tab.click("ΔE 2")
+  tab.click(css(tab_of_differences))
+  tab.click("Let go #f5f5f5 and #fbfbfb")
+  expect tab.texts(css("tbody .result")) == ["Lost, let go", "Kept"]
+  for part in ["html", "[role=tablist]", "tbody"] {
+    expect not tab.overflows_horizontally(css(part))
+  }
+}

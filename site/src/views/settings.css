@@ -7,5 +7,5 @@ input[type=range] { width: 100%; }
 .segmented button { flex: 1; }
 
 @media (min-width: 56rem) {
-  aside { position: sticky; top: 1rem; grid-area: 1 / 1 / 3; }
+  aside { position: sticky; top: 1rem; grid-area: 1 / 1 / 3; max-height: calc(100dvh - 2rem); overflow-y: auto; }
 }

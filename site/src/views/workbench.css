@@ -15,7 +15,4 @@ main {
 .verdict { margin: .2rem 0 .9rem; color: var(--muted-foreground); }
 h1 { margin: 0; font-size: clamp(1.8rem, 4vw, 2.5rem); font-variant-numeric: lining-nums; }
 
-@media (max-width: 28rem) {
-  main :global([role=tablist]) { gap: .6rem; justify-content: space-between; }
-  main :global([role=tab]) { font-size: .78rem; }
-}
+main :global([role=tablist]) { flex-wrap: wrap; row-gap: 0; }
