@@ -5,7 +5,7 @@ import ./css/sheet { Sheet }
 import ./document { Document }
 import ./palette/choices { Choices, Tolerance }
 import ./palette/conversion { convert }
-import ./palette/gaps { list_gaps }
+import ./palette/gaps { count_lost }
 import ./palette/groups { Group, list_groups }
 import ./palette/meanings { guess_meanings }
 import ./palette/outcomes { list_outcomes }
@@ -26,7 +26,7 @@ pub live meanings = @choices.meanings_over(@guesses)
 pub live conversion = convert(@sheet, @choices, @meanings)
 pub live groups = list_groups(@sheet, @conversion)
 pub live hue_changes = @groups.flat_map(group => group.shifted())
-pub live gaps = list_gaps(@sheet, @conversion, @choices)
+pub live lost_count = count_lost(@sheet, @conversion)
 pub live outcomes = list_outcomes(@conversion)
 
 pub fn open(next: Document) { @saved_document.set(next) }

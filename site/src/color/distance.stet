@@ -111,3 +111,29 @@ pub fn Look.may_be_within(self, other: Look, tolerance: F64) -> Bool {
 }
 
 pub fn distance(a: Color, b: Color) -> F64 { Look(a).distance(Look(b)) }
+
+const linear_channels = List.filled_by(256, channel => linear(u8(channel)))
+
+fn lightness(color: Color) -> F64 {
+  (red, green, blue) =
+    (linear_channels[color.red()], linear_channels[color.green()], linear_channels[color.blue()])
+  116.0 * lab_curve(Light { red, green, blue }.weighted(0.2126729, 0.7151522, 0.0721749)) - 16.0
+}
+
+// What lightness alone says that two opaque colors' distance is at least.
+fn least_distance(a: Color, b: Color) -> F64 { (lightness(a) - lightness(b)).abs() / 1.75 }
+
+// The distance of two opaque colors. It's never under `least_distance`, and saying so here lets
+// `reaches` be proved.
+pub fn gap_between(a: Color, b: Color) -> F64 {
+  if a == b { return 0.0 }
+  (full, least) = (Lab(a).distance(Lab(b)), least_distance(a, b))
+  if full >= least { full } else { least }
+}
+
+// This is quick for most colors.
+pub fn reaches(a: Color, b: Color, minimum: F64) -> Bool {
+  claim result == (gap_between(a, b) >= minimum)
+
+  (a != b and least_distance(a, b) >= minimum) or gap_between(a, b) >= minimum
+}

@@ -29,3 +29,14 @@ test "the quick test rules out no pair that's close enough" (a: (u8, u8, u8), b:
   (first, second) = (Look(colors.rgb(a.0, a.1, a.2)), Look(colors.rgb(b.0, b.1, b.2)))
   expect first.may_be_within(second, first.distance(second))
 }
+
+test "the gap between two opaque colors is just their distance" (a: [u8; 3], b: [u8; 3]) {
+  (first, second) = (colors.rgb(a[0], a[1], a[2]), colors.rgb(b[0], b[1], b[2]))
+  expect gap_between(first, second) == distance(first, second)
+}
+
+test "so it is for neighboring grays, where lightness is all that there is" {
+  level = u8(each(0..255))
+  (first, second) = (colors.rgb(level, level, level), colors.rgb(level + 1, level + 1, level + 1))
+  expect gap_between(first, second) == distance(first, second)
+}

@@ -1,6 +1,6 @@
 // Finds the colors that a stylesheet sets against each other.
 import colors { Color }
-import ../color/distance { distance }
+import ../color/distance { gap_between, reaches }
 import ./cascade { Cascade, background_properties, is_paint, longhands, text_properties }
 import ./coats { Coat, Lookups }
 import ./edges { border_colors, edge_colors, sets_edge }
@@ -29,10 +29,6 @@ pub fn Difference.values(self) -> Values {
 
 pub fn Difference.inks(self) -> List<Ink> {
   [@first.ink, @second.ink] + @first.under + @second.under
-}
-
-pub fn gap_between(a: Color, b: Color) -> F64 {
-  if a == b { 0.0 } else { distance(a, b) }
 }
 
 // This rounds to the nearest tenth, but a gap that just misses 1, 2 or 3 is never shown as that.
@@ -73,7 +69,7 @@ pub fn find_differences(styles: [Style]) -> Differences {
   }
 
   var found = take finder.found
-  found.retain((difference, _) => difference.gap() >= least_gap)
+  found.retain((it, _) => reaches(it.first.color(), it.second.color(), least_gap))
   found
 }
 

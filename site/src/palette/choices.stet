@@ -40,7 +40,9 @@ pub Choices is Json
 
 pub fn Choices.set_let_go(edit self, values: Values, is_let_go: Bool) {
   claim @let_go.has(values) == is_let_go
-  claim every other: Values { other == values or @let_go.has(other) == (old @let_go).has(other) }
+  claim every other: Values {
+    other == values or @let_go.has(other) == (old @let_go).has(other)
+  }
 
   if is_let_go { @let_go.add(values) } else { @let_go.swap_remove(values) }
 }

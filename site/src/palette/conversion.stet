@@ -41,7 +41,8 @@ pub fn convert(sheet: Sheet, choices: Choices, meanings: Map<Color, Meanings>) -
   // No difference that reached the setting falls below it, unless it was let go.
   claim if choices.keeping.gap is some(minimum) {
     every difference, _ in sheet.differences {
-      choices.let_go.has(difference.values()) or keeps_gap(difference, minimum, result.merges.targets)
+      choices.let_go.has(difference.values())
+        or keeps_gap(difference, minimum, result.merges.targets)
     }
   }
 
@@ -124,7 +125,11 @@ fn limits_for(sheet: Sheet, choices: Choices, meanings: Map<Color, Meanings>) ->
     minimum_contrast: choices.level.ratio,
     pairs: sheet.pairs.measured,
     minimum_gap: choices.keeping.gap else 0.0,
-    differences: if choices.keeping is :nothing { [] } else { sheet.differences.keys().filter(it => not choices.let_go.has(it.values())) },
+    differences: if choices.keeping is :nothing {
+      []
+    } else {
+      sheet.differences.keys().filter(it => not choices.let_go.has(it.values()))
+    },
     locks: Locks { meanings, separate: choices.separate },
     pinned,
     keeps_hues: choices.keeps_hues,

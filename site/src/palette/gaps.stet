@@ -1,4 +1,5 @@
 // What the merges did to each difference. It's measured afresh, and not taken on trust.
+import ../color/distance { reaches }
 import ../color/vision { Vision }
 import ../color/words { describe }
 import ../css/differences { Difference, Kind, Place, Values, gap_text, least_gap }
@@ -41,6 +42,19 @@ pub fn list_gaps(sheet: Sheet, conversion: Conversion, choices: Choices) -> List
   var list = gaps.values()
   list.sort_with((a, b) => a.after < b.after)
   list
+}
+
+// This is much quicker than listing them all.
+pub fn count_lost(sheet: Sheet, conversion: Conversion) -> Int {
+  targets = conversion.merges.targets
+  var lost = Set<Values>()
+  for it, _ in sheet.differences {
+    if not reaches(shade_after(it.first, targets), shade_after(it.second, targets), least_gap) {
+      lost.put(it.values())
+    }
+  }
+
+  lost.size
 }
 
 pub fn summarize_gaps(gaps: [Gap]) -> Text {

@@ -95,3 +95,11 @@ test "with None it has 38 names, and those seven are lost" {
   expect erased.filter(it => not lost.has(it)) == []
   expect name_count(sample.source, Choices { keeping: :nothing }) == 38
 }
+
+test "the count of lost rows agrees with the list, which has them first" {
+  choices = Choices { keeping: each(:nothing, :one, :three), tolerance: each(2.0, 15.0) }
+  sheet = Sheet(sample.source)
+  conversion = convert(sheet, choices, Map())
+  (gaps, lost) = (list_gaps(sheet, conversion, choices), count_lost(sheet, conversion))
+  expect gaps[..lost].all(gap => gap.is_lost()) and not gaps[lost..].any(gap => gap.is_lost())
+}

@@ -3,8 +3,8 @@
 import colors { Color }
 import ../color/change { hue_shift }
 import ../color/contrast { contrast }
-import ../color/distance { distance, is_opaque, painted_on }
-import ../css/differences { Difference, gap_between }
+import ../color/distance { distance, gap_between, is_opaque, painted_on, reaches }
+import ../css/differences { Difference }
 import ../css/paint { Ink }
 import ../css/pairs { Pair }
 import ../css/shades { Shade }
@@ -256,9 +256,11 @@ fn Merges.lost_difference(self, movers: [Color], from: Color, into: Color) -> Ob
     positions = @parts.get(mover) else continue
     for at in positions {
       difference = @limits.differences[at]
-      gap = @moved_gap(difference, from, into)
-      if not (gap >= @limits.minimum_gap) and difference.gap() >= @limits.minimum_gap {
-        return :difference(difference, gap)
+      first = @moved_stack(difference.first.ink, difference.first.under, from, into)
+      second = @moved_stack(difference.second.ink, difference.second.under, from, into)
+      if not reaches(first, second, @limits.minimum_gap)
+          and difference.gap() >= @limits.minimum_gap {
+        return :difference(difference, gap_between(first, second))
       }
     }
   }
@@ -318,14 +320,6 @@ fn Merges.moved_backdrop(self, pair: Pair, from: Color, into: Color) -> Color {
   } else {
     background
   }
-}
-
-fn Merges.moved_gap(self, difference: Difference, from: Color, into: Color) -> F64 {
-  (first, second) = (difference.first, difference.second)
-  gap_between(
-    @moved_stack(first.ink, first.under, from, into),
-    @moved_stack(second.ink, second.under, from, into),
-  )
 }
 
 fn Merges.moved_stack(self, top: Ink, under: [Ink], from: Color, into: Color) -> Color {

@@ -25,8 +25,13 @@ pub fn write_report(name: Str, sheet: Sheet, conversion: Conversion, choices: Ch
     ),
     section("Not measured, so kept exactly", sheet.pairs.unmeasured.map(pair => pair.label())),
     section(
-      if choices.keeping is :nothing { "Differences, none protected" } else { "Differences, kept from {choices.keeping.label}" },
-      [summarize_gaps(gaps), unchecked_limit] + gaps.map(it => gap_entry(it, sheet, conversion, choices)),
+      if choices.keeping is :nothing {
+        "Differences, none protected"
+      } else {
+        "Differences, kept from {choices.keeping.label}"
+      },
+      [summarize_gaps(gaps), unchecked_limit]
+        + gaps.map(it => gap_entry(it, sheet, conversion, choices)),
     ),
     section("Merges, within ΔE {tolerance}", list_groups(sheet, conversion).map(group_text)),
   ]
@@ -50,7 +55,9 @@ fn outcome_text(outcome: Outcome, conversion: Conversion) -> Text {
 }
 
 fn gap_entry(gap: Gap, sheet: Sheet, conversion: Conversion, choices: Choices) -> Text {
-  var lines: List<Text> = ["{gap.verdict()}: ΔE {gap_text(gap.smallest.gap())} before, {gap_text(gap.after)} after"]
+  var lines: List<Text> = [
+    "{gap.verdict()}: ΔE {gap_text(gap.smallest.gap())} before, {gap_text(gap.after)} after",
+  ]
   lines.append(gap.place_lines(sheet))
   lines.push(ink_story(gap.smallest.first.ink, conversion))
   lines.push(ink_story(gap.smallest.second.ink, conversion))

@@ -5,7 +5,7 @@ import extra/data_table
 import ../color/words { describe }
 import ../css/differences { gap_text }
 import ../css/shades { Shade }
-import ../palette/gaps { Gap, fate, ink_story, summarize_gaps }
+import ../palette/gaps { Gap, fate, ink_story, list_gaps, summarize_gaps }
 import ../palette/report { unchecked_limit }
 import ../work
 import ./swatch { Swatch }
@@ -28,7 +28,8 @@ fn Row.new(index: Int, gap: Gap) -> Row {
 }
 
 pub view Differences() {
-  live rows = List.filled_by(work.gaps.size, i => Row(i, work.gaps[i]))
+  live gaps = list_gaps(work.sheet, work.conversion, work.choices)
+  live rows = List.filled_by(@gaps.size, i => Row(i, @gaps[i]))
   live columns = [
     data_table.column("places", "Where", cell_class: "wrap"),
     data_table.column("colors", "Colors", sortable: false, cell_class: "wrap"),
@@ -40,7 +41,7 @@ pub view Differences() {
 
   <div class="pane">
     <p>
-      <strong class="count">{summarize_gaps(work.gaps)}</strong>
+      <strong class="count">{summarize_gaps(@gaps)}</strong>
       " A difference is two colors that the stylesheet sets against each other, and it's lost if they end under ΔE 1 apart. Let one go if it's only eyedropper noise, and it will stop no merge."
     </p>
     <div class="row">
@@ -51,16 +52,17 @@ pub view Differences() {
       table={@table}
       label="Differences"
       empty="No two colors were found that are set against each other."
-      cell={Cell}
-    />
+    >
+      view cell(row, field) {
+        if @gaps.get(row.index) is some(gap) { <Cell gap={gap} row={row} field={field}/> }
+      }
+    </data_table.Table>
     <data_table.Footer table={@table}/>
     <small class="muted">{unchecked_limit}</small>
   </div>
 }
 
-view Cell(row: Row, field: Text) {
-  gap = work.gaps.get(row.index) else return
-
+view Cell(gap: Gap, row: Row, field: Text) {
   match field {
     "places" => <div class="lines">
       for (kind, labels) in gap.places(work.sheet) key kind {

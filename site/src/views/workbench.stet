@@ -38,7 +38,7 @@ pub view Workbench() {
         view label(item) {
           {item.title}
           count = match item {
-            :differences => work.gaps.count(gap => gap.is_lost())
+            :differences => work.lost_count
             :hues => work.hue_changes.size
             else => 0
           }
