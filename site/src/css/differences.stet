@@ -5,12 +5,13 @@ import ./cascade { Cascade, background_properties, is_paint, longhands, text_pro
 import ./coats { Coat, Lookups }
 import ./edges { border_colors, edge_colors, sets_edge }
 import ./nests { Nest, Nests }
-import ./paint { Ink, may_be_theme }
+import ./paint { Ink }
 import ./rules { Scope, is_variable }
-import ./scenes { Scene, Theme }
+import ./scenes { Scene }
 import ./shades { Shade, laid_over }
 import ./situations { Condition, Situation, try_each_situation }
 import ./styles { Setting, Style }
+import ./themes { Theme, Themes }
 
 // Two colors that are closer than this, in ΔE, make no difference.
 pub const least_gap = 1.0
@@ -58,7 +59,12 @@ pub fn find_differences(styles: [Style]) -> Differences {
 
   cascade = Cascade(styles)
   selectors = Set.of(styles.filter(matters).flat_map(it => it.scopes.map(scope => scope.selector)))
-  var finder = Finder { cascade, nests: Nests(selectors.keys()) }
+  var finder = Finder {
+    cascade,
+    nests: Nests(selectors.keys()),
+    themes: Themes(cascade, styles, selectors.size),
+  }
+
   for selector in selectors { finder.visit_selector(selector) }
 
   for style in styles {
@@ -102,7 +108,7 @@ type Subject =
   | state(aspect: Aspect, base: Nest)
   | gradient(setting: read Setting, conditions: List<Condition>)
 
-type Finder { cascade: read Cascade, nests: Nests, found: Differences = Map() }
+type Finder { cascade: read Cascade, nests: Nests, themes: Themes, found: Differences = Map() }
 
 fn Finder.visit_selector(edit self, selector: Str) {
   nest = @nests.around(selector)
@@ -140,7 +146,7 @@ fn Finder.visit_gradient(edit self, setting: Setting, scope: Scope) {
 fn Finder.explore(edit self, nest: Nest, subject: Subject) {
   var seen = Set<(Kind, Difference)>()
   lookups = @explore_theme(nest.name, nest, subject, Theme {}, edit seen)
-  for theme in @themes_for(nest, lookups) {
+  for theme in @themes.to_try(nest, lookups) {
     _ = @explore_theme("{nest.name} with {theme.selectors[0]}", nest, subject, theme, edit seen)
   }
 }
@@ -176,22 +182,6 @@ fn Finder.explore_theme(
   })
 
   lookups
-}
-
-fn Finder.themes_for(self, nest: Nest, lookups: Lookups) -> List<Theme> {
-  var placed = Set<(Text, Bool)>()
-  for (variable, is_on_boxes) in lookups {
-    for theme in take @cascade.selectors_defining(variable) {
-      if not may_be_theme(theme) or nest.boxes[0].has(theme) { continue }
-
-      // If ".dark pre" has rules, it's looked at by itself, and speaks for "pre" in that theme.
-      if is_on_boxes or not @cascade.has_rules("{theme} {nest.name}") {
-        placed.put((theme, is_on_boxes))
-      }
-    }
-  }
-
-  placed.keys().map(((theme, is_on_boxes)) => Theme(@cascade, theme, is_on_boxes))
 }
 
 fn states(

@@ -107,6 +107,16 @@ test "a theme overrides a box's own variable" {
     == ["#dddddd #ffffff!: .btn with .soft against the page"]
 }
 
+test "a component that sets and uses a variable is no theme of another that does" {
+  source = `.a { --c: #111; color: red } .a:hover { color: var(--c) } .a-big { --c: #222 } `
+    + `.b { --c: #333; color: blue } .b:hover { color: var(--c) }`
+  expect found(source, :state) == [
+    "#111111 #ff0000: .a:hover against .a",
+    "#222222 #ff0000: .a:hover with .a-big against .a",
+    "#333333 #0000ff: .b:hover against .b",
+  ]
+}
+
 test "a variable gives way to its fallback, or to its initial value" {
   rules = each(
     `a { background: var(--a, #ddd) }`,

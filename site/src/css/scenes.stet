@@ -2,21 +2,10 @@
 import ./cascade { Cascade }
 import ./coats { Coat, Lookups, fill_in }
 import ./nests { Nest }
-import ./selectors { lineage, page_selectors }
 import ./shades { Shade, blank_page }
 import ./situations { Situation }
+import ./themes { Theme }
 import ./values { Term }
-
-// A theme is put on the page, so that a box and what's behind it both have its colors. It's on each
-// box too if it has to override a variable there.
-pub data Theme { selectors: List<Text> = [], is_on_boxes: Bool = false }
-
-// A theme such as ".dark .card" brings ".dark" with it.
-pub fn Theme.new(cascade: Cascade, selector: Str, is_on_boxes: Bool) -> Theme {
-  brought =
-    lineage(selector)[1..].filter(it => cascade.sets_variables(it) and not page_selectors.has(it))
-  Theme { selectors: [Text(selector)] + brought, is_on_boxes }
-}
 
 // `setters` has the selectors that set each box's variables.
 pub type Scene { cascade: read Cascade, pub readonly nest: read Nest, setters: List<List<Text>> }
@@ -111,6 +100,12 @@ pub fn Scene.backdrop(
 }
 
 // How a coat looks over the box at a position.
-pub fn Scene.shades(self, coat: Coat, at: Int, edit situation: Situation, edit lookups: Lookups) -> List<Shade> {
+pub fn Scene.shades(
+  self,
+  coat: Coat,
+  at: Int,
+  edit situation: Situation,
+  edit lookups: Lookups,
+) -> List<Shade> {
   coat.over(if coat.hides_all() { [] } else { @backdrop(at, edit situation, edit lookups).shades })
 }
