@@ -26,7 +26,7 @@ pub live meanings = @choices.meanings_over(@guesses)
 pub live conversion = convert(@sheet, @choices, @meanings)
 pub live groups = list_groups(@sheet, @conversion)
 pub live hue_changes = @groups.flat_map(group => group.shifted())
-pub live lost_count = count_lost(@sheet, @conversion)
+pub live lost_count = count_lost(@sheet, @conversion, @choices)
 pub live outcomes = list_outcomes(@conversion)
 
 pub fn open(next: Document) { @saved_document.set(next) }

@@ -102,8 +102,8 @@ pub fn Cascade.selectors_defining(self, variable: Str) -> List<Text> {
 
 pub fn Cascade.has_rules(self, selector: Str) -> Bool { @bids.has(selector) }
 
-pub fn Cascade.sets(self, selector: Str, property: Str) -> Bool {
-  not @bids_for(selector, property).is_empty()
+pub fn Cascade.sets_any(self, selectors: [Text], properties: [Str]) -> Bool {
+  selectors.any(it => @bids.get(it) is some(own) and properties.any(property => own.has(property)))
 }
 
 pub fn Cascade.sets_variables(self, selector: Str) -> Bool { @variable_setters.has(selector) }

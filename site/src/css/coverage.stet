@@ -75,7 +75,11 @@ pub fn is_too_long(selector: Str) -> Bool { selector.count(" ") > most_spaces }
 // The selector, and then the others that cover it.
 pub fn Coverage.with_wider(self, selector: Str) -> List<Text> {
   if is_too_long(selector) { return [selector] }
-  own = read_steps(selector, standard_spelling)
+  if @steps.get(selector) is some(own) { return @with_covering(selector, own) }
+  @with_covering(selector, read_steps(selector, standard_spelling))
+}
+
+fn Coverage.with_covering(self, selector: Str, own: [Step]) -> List<Text> {
   var found: List<Text> = [selector]
   for demand in Set.of(demands_in(own) + ["*"]) {
     candidates = @filed.get(demand) else continue

@@ -1,6 +1,6 @@
 // Finds the colors that a stylesheet sets against each other.
 import colors { Color }
-import ../color/distance { gap_between, reaches }
+import ../color/distance { gap_between }
 import ./cascade { Cascade, background_properties, is_paint, longhands, text_properties }
 import ./coats { Coat, Lookups }
 import ./edges { border_colors, edge_colors, sets_edge }
@@ -52,12 +52,16 @@ pub fn Place.label(self) -> Text {
   if @other is some(other) { "{@selector} against {other}" } else { @selector }
 }
 
-pub type Differences = Map<Difference, Set<Place>>
+pub data Found { gap: F64, places: List<Place> }
 
-pub fn find_differences(styles: [Style]) -> Differences {
-  claim every difference, _ in result { difference.gap() >= least_gap }
+pub type Differences = Map<Difference, Found>
 
-  cascade = Cascade(styles)
+// The narrowest come first, since they're the likeliest to stop a merge.
+pub fn find_differences(styles: [Style], cascade: Cascade) -> Differences {
+  claim every difference, found in result {
+    found.gap == difference.gap() and found.gap >= least_gap
+  }
+
   selectors = Set.of(styles.filter(matters).flat_map(it => it.scopes.map(scope => scope.selector)))
   var finder = Finder {
     cascade,
@@ -74,9 +78,15 @@ pub fn find_differences(styles: [Style]) -> Differences {
     }
   }
 
-  var found = take finder.found
-  found.retain((it, _) => reaches(it.first.color(), it.second.color(), least_gap))
-  found
+  var measured = finder.found.map((difference, _) => (difference.gap(), difference))
+  measured.retain(((gap, _)) => gap >= least_gap)
+  measured.sort_with((a, b) => a.0 < b.0)
+  var differences = Differences()
+  for (gap, difference) in measured {
+    differences[difference] = Found { gap, places: finder.found[difference].keys() }
+  }
+
+  differences
 }
 
 fn matters(style: Style) -> Bool {
@@ -108,7 +118,12 @@ type Subject =
   | state(aspect: Aspect, base: Nest)
   | gradient(setting: read Setting, conditions: List<Condition>)
 
-type Finder { cascade: read Cascade, nests: Nests, themes: Themes, found: Differences = Map() }
+type Finder {
+  cascade: read Cascade,
+  nests: Nests,
+  themes: Themes,
+  found: Map<Difference, Set<Place>> = Map(),
+}
 
 fn Finder.visit_selector(edit self, selector: Str) {
   nest = @nests.around(selector)
@@ -122,17 +137,16 @@ fn Finder.visit_selector(edit self, selector: Str) {
     }
   }
 
-  @explore(nest, :background)
-  @explore(nest, :edges)
+  if @cascade.sets_any(nest.boxes[0], background_properties) { @explore(nest, :background) }
+  if @cascade.sets_any(nest.boxes[0], edge_colors) { @explore(nest, :edges) }
 }
 
 fn Finder.visit_state(edit self, nest: Nest, base: Nest) {
   added = nest.boxes[0].filter(it => not base.boxes[0].has(it))
   for aspect in Aspect.all {
-    may_change = added.any(
-      it => @cascade.sets_variables(it)
-        or properties(aspect).any(property => @cascade.sets(it, property))
-    )
+    may_change = @cascade.sets_any(added, properties(aspect))
+      or (added.any(it => @cascade.sets_variables(it))
+        and (aspect is :text or @cascade.sets_any(nest.boxes[0], properties(aspect))))
     if may_change { @explore(nest, :state(aspect, copy base)) }
   }
 }
@@ -192,8 +206,11 @@ fn states(
   edit lookups: Lookups,
 ) -> List<Meeting> {
   befores = coats(aspect, base, edit situation, edit lookups)
+  afters = coats(aspect, state, edit situation, edit lookups)
   var meetings = List<Meeting>()
-  for at, coat in coats(aspect, state, edit situation, edit lookups) {
+  for at, coat in afters {
+    // A border's sides are usually alike.
+    if at > 0 and coat == afters[0] and befores[at] == befores[0] { continue }
     (some(now), some(was)) = (coat, befores[at]) else continue
     if now == was { continue }
     from = if aspect is :background { 1 } else { 0 }

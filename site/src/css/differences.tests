@@ -1,5 +1,10 @@
 import ./styles { read_styles }
 
+fn differences_in(source: Str) -> Differences {
+  styles = read_styles(source)
+  find_differences(styles, Cascade(styles))
+}
+
 fn shade_text(shade: Shade) -> Text {
   ([shade.ink] + shade.under)
     .map(ink => "{ink.color}{if ink.is_fixed { "!" } else { "" }}")
@@ -9,8 +14,8 @@ fn shade_text(shade: Shade) -> Text {
 // A color that's see-through is followed by what's under it, and one that can't move by a "!".
 fn found(source: Str, kind: Kind) -> List<Text> {
   var lines = List<Text>()
-  for difference, places in find_differences(read_styles(source)) {
-    labels = places.keys().filter(it => it.kind == kind).map(it => it.label())
+  for difference, about in differences_in(source) {
+    labels = about.places.filter(it => it.kind == kind).map(it => it.label())
     if labels.is_empty() { continue }
     lines.push(
       "{shade_text(difference.first)} {shade_text(difference.second)}: {labels.join(", ")}"
@@ -91,7 +96,7 @@ test "a theme's colors are compared with its own" {
   source = `:root { --bg: #fff; --soft: #f4f4f4 } code { --pad: 0; background: var(--soft) } `
     + "{each("body", "html")} \{ background: var(--bg) } "
     + each(dark_themes).replace("B", "#111").replace("S", "#1a1a1a")
-  differences = find_differences(read_styles(source)).keys()
+  differences = differences_in(source).keys()
   expect differences.map(it => "{it.first.color()} {it.second.color()}")
     == ["#f4f4f4 #ffffff", "#1a1a1a #111111"]
 }
@@ -111,9 +116,9 @@ test "a component that sets and uses a variable is no theme of another that does
   source = `.a { --c: #111; color: red } .a:hover { color: var(--c) } .a-big { --c: #222 } `
     + `.b { --c: #333; color: blue } .b:hover { color: var(--c) }`
   expect found(source, :state) == [
-    "#111111 #ff0000: .a:hover against .a",
-    "#222222 #ff0000: .a:hover with .a-big against .a",
     "#333333 #0000ff: .b:hover against .b",
+    "#222222 #ff0000: .a:hover with .a-big against .a",
+    "#111111 #ff0000: .a:hover against .a",
   ]
 }
 
@@ -164,9 +169,9 @@ test "an edge is against its own box's background, or else the one behind" {
 
 test "each side has its own color, and one that's taken away has none" {
   sides = `a { background: #eee; border-color: #111 #222 #333; `
-  expect found(sides + `border-top: 0 }`, :edge) == ["#222222 #eeeeee: a", "#333333 #eeeeee: a"]
+  expect found(sides + `border-top: 0 }`, :edge) == ["#333333 #eeeeee: a", "#222222 #eeeeee: a"]
   expect found(sides + `border-inline: none; border-bottom-color: #444 }`, :edge)
-    == ["#111111 #eeeeee: a", "#444444 #eeeeee: a"]
+    == ["#444444 #eeeeee: a", "#111111 #eeeeee: a"]
   expect found(sides + `border: 1px solid }`, :edge) == []
 }
 
@@ -289,9 +294,9 @@ test "a state's see-through colors are laid over what's behind them" {
 test "two gradients with as many stops are compared stop by stop" {
   base = `a { background: linear-gradient(#111, #eee) } `
   expect found(base + `a:hover { background: linear-gradient(#222, #ddd) }`, :state)
-    == ["#222222 #111111: a:hover against a", "#dddddd #eeeeee: a:hover against a"]
+    == ["#dddddd #eeeeee: a:hover against a", "#222222 #111111: a:hover against a"]
   expect found(base + `a:hover { background: #ddd }`, :state)
-    == ["#dddddd #111111: a:hover against a", "#dddddd #eeeeee: a:hover against a"]
+    == ["#dddddd #eeeeee: a:hover against a", "#dddddd #111111: a:hover against a"]
 }
 
 test gap_text {

@@ -31,7 +31,12 @@ fn names_root(demand: Str) -> Bool {
 }
 
 // Many selectors begin alike, so the selectors for each box are looked up once.
-pub type Nests { coverage: Coverage, for_page: Set<Text>, found: Map<Text, List<Text>> = Map() }
+pub type Nests {
+  coverage: Coverage,
+  for_page: Set<Text>,
+  found: Map<Text, List<Text>> = Map(),
+  pages: Map<Text, List<List<Text>>> = Map(),
+}
 
 // `selectors` are those that have rules.
 pub fn Nests.new(selectors: [Text]) -> Nests {
@@ -121,7 +126,13 @@ fn Nests.page(edit self, steps: [Step]) -> List<List<Text>> {
   }
 
   root = "html:root:host{on_root}"
-  ["{root} > body{on_body}", root].map(it => @with_wider(it).filter(own => @for_page.has(own)))
+  body = "{root} > body{on_body}"
+  if not @pages.has(body) {
+    @pages[body] =
+      [body, root].map(it => @coverage.with_wider(it).filter(own => @for_page.has(own)))
+  }
+
+  @pages[body]
 }
 
 // The selector without each of its pseudo-classes, classes and attributes in turn. One that makes

@@ -40,14 +40,14 @@ pub fn Unmeasured.label(self) -> Text { "{@place}: {@colors.map(color => "{color
 
 pub data Pairs { measured: List<Pair>, unmeasured: List<Unmeasured> }
 
-pub fn find_pairs(styles: [Style]) -> Pairs {
+pub fn find_pairs(styles: [Style], cascade: Cascade) -> Pairs {
   claim every style in styles {
     if plain_pair(style) is some(inks) {
       any pair in result.measured { (pair.text, pair.background, pair.under) == inks }
     }
   }
 
-  var finder = Finder { cascade: Cascade(styles) }
+  var finder = Finder { cascade }
   for at, style in styles {
     invariant every done in styles[..at] { finder.has_plain_pair(done) }
 
@@ -107,7 +107,7 @@ type Side { paint: Paint, selector: Text, is_from_page: Bool }
 type Basis = declared | nested | remote
 
 type Finder {
-  cascade: Cascade,
+  cascade: read Cascade,
   measured: Map<Inks, Pair> = Map(),
   unmeasured: Map<Text, Unmeasured> = Map(),
 }

@@ -1,8 +1,13 @@
 import ./styles { read_styles }
 
+fn pairs_in(source: Str) -> Pairs {
+  styles = read_styles(source)
+  find_pairs(styles, Cascade(styles))
+}
+
 // A place where the pair is only inherited has a question mark.
 fn pairs(source: Str) -> List<Text> {
-  found = find_pairs(read_styles(source))
+  found = pairs_in(source)
   measured = found.measured.map(pair => {
     places = pair.declared_in + pair.inherited_in.map(place => "{place}?")
     under = pair.under.map(page => " over {page.color}") else ""
@@ -106,7 +111,7 @@ test "if there are too many mixes of conditions to try, every color that they mi
   rules = List.filled_by(30, i => "@media (m{i}) \{ a \{ --v{i}: rgb({i} 0 0) } }")
   stops = List.filled_by(30, i => "var(--v{i}, #eee)").join(", ")
   source = "a \{ color: light-dark(#111, #222); fill: #abc; background: linear-gradient({stops}) } {rules.join("")}"
-  kept = find_pairs(read_styles(source)).unmeasured
+  kept = pairs_in(source).unmeasured
   expect kept.map(it => "{it.place}: {it.colors.size}") == ["a: 33"]
 }
 

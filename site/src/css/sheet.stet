@@ -1,5 +1,6 @@
 // All that the page knows about a stylesheet, before anything is chosen.
 import colors { Color }
+import ./cascade { Cascade }
 import ./differences { Differences, find_differences }
 import ./head { head_size }
 import ./kept { Kept }
@@ -58,6 +59,7 @@ pub fn Sheet.new(source: Str) -> Sheet {
 
   tokens = tokenize(source)
   styles = read_styles(source)
+  cascade = Cascade(styles)
   all_uses = styles.flat_map(uses_in)
   replaced = all_uses.filter(use => use.value.kept_for is none)
   prove every use in all_uses { values.stands_in(use.value, source) }
@@ -67,8 +69,8 @@ pub fn Sheet.new(source: Str) -> Sheet {
     template: cut(source, head_size(source, tokens), replaced.map(use => use.value)),
     uses: by_color(replaced),
     kept: styles.flat_map(style => style.settings.flat_map(setting => setting.kept)),
-    pairs: find_pairs(styles),
-    differences: find_differences(styles),
+    pairs: find_pairs(styles, cascade),
+    differences: find_differences(styles, cascade),
     variables: variables_in(tokens),
     root: Root(source),
     line_ending: if source.contains("\r\n") { :windows } else { :unix },

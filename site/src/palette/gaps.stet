@@ -1,4 +1,4 @@
-// What the merges did to each difference. It's measured afresh, and not taken on trust.
+// What the merges did to each difference. The list is measured afresh, and not taken on trust.
 import ../color/distance { reaches }
 import ../color/vision { Vision }
 import ../color/words { describe }
@@ -16,6 +16,7 @@ pub data Gap {
   key values: Values,
   all: List<Difference>,
   smallest: Difference,
+  before: F64,
   after: F64,
   is_let_go: Bool,
 }
@@ -25,18 +26,21 @@ pub fn Gap.is_lost(self) -> Bool { @after < least_gap }
 // The smallest come first, and so the lost ones do.
 pub fn list_gaps(sheet: Sheet, conversion: Conversion, choices: Choices) -> List<Gap> {
   var gaps = Map<Values, Gap>()
-  for difference, _ in sheet.differences {
+  for difference, found in sheet.differences {
     (values, after) = (difference.values(), gap_after(difference, conversion.merges.targets))
     edit gap = gaps.get_or_insert(values, Gap {
       values,
       all: [],
       smallest: difference,
+      before: found.gap,
       after,
       is_let_go: choices.let_go.has(values),
     })
 
     gap.all.push(difference)
-    if after < gap.after { (gap.smallest, gap.after) = (difference, after) }
+    if after < gap.after {
+      (gap.smallest, gap.before, gap.after) = (difference, found.gap, after)
+    }
   }
 
   var list = gaps.values()
@@ -44,11 +48,16 @@ pub fn list_gaps(sheet: Sheet, conversion: Conversion, choices: Choices) -> List
   list
 }
 
-// This is much quicker than listing them all.
-pub fn count_lost(sheet: Sheet, conversion: Conversion) -> Int {
+// This is much quicker than listing them all, and passes over those that `convert` is proved to
+// keep.
+pub fn count_lost(sheet: Sheet, conversion: Conversion, choices: Choices) -> Int {
   targets = conversion.merges.targets
   var lost = Set<Values>()
-  for it, _ in sheet.differences {
+  for it, found in sheet.differences {
+    is_protected = choices.keeping.gap is some(minimum)
+      and found.gap >= minimum
+      and not choices.let_go.has(it.values())
+    if is_protected { continue }
     if not reaches(shade_after(it.first, targets), shade_after(it.second, targets), least_gap) {
       lost.put(it.values())
     }
@@ -65,7 +74,7 @@ pub fn summarize_gaps(gaps: [Gap]) -> Text {
 
 // Each kind of difference that the two values make, and where they make it.
 pub fn Gap.places(self, sheet: Sheet) -> List<(Kind, List<Text>)> {
-  places = @all.flat_map(difference => sheet.differences[difference].keys())
+  places = @all.flat_map(difference => sheet.differences[difference].places)
   Kind.all
     .map(
       kind => (kind, Set.of(places.filter(it => it.kind == kind).map(it => it.label())).into_list())

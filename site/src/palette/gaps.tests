@@ -8,7 +8,7 @@ fn rows(source: Str, choices: Choices = Choices {}) -> List<Text> {
   sheet = Sheet(source)
   list_gaps(sheet, convert(sheet, choices, Map()), choices).map(gap => {
     kinds = gap.places(sheet).map(it => it.0.name).join(" ")
-    "{kinds} {gap_text(gap.smallest.gap())} {gap_text(gap.after)} {gap.verdict()}"
+    "{kinds} {gap_text(gap.before)} {gap_text(gap.after)} {gap.verdict()}"
   })
 }
 
@@ -97,9 +97,10 @@ test "with None it has 38 names, and those seven are lost" {
 }
 
 test "the count of lost rows agrees with the list, which has them first" {
-  choices = Choices { keeping: each(:nothing, :one, :three), tolerance: each(2.0, 15.0) }
   sheet = Sheet(sample.source)
+  let_go = Set.of(sheet.differences.keys()[..5].map(it => it.values()))
+  choices = Choices { keeping: each(:nothing, :one, :three), tolerance: each(2.0, 15.0), let_go }
   conversion = convert(sheet, choices, Map())
-  (gaps, lost) = (list_gaps(sheet, conversion, choices), count_lost(sheet, conversion))
+  (gaps, lost) = (list_gaps(sheet, conversion, choices), count_lost(sheet, conversion, choices))
   expect gaps[..lost].all(gap => gap.is_lost()) and not gaps[lost..].any(gap => gap.is_lost())
 }

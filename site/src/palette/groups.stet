@@ -72,7 +72,7 @@ fn why_apart(refusal: Refusal, sheet: Sheet, conversion: Conversion) -> Text {
     :locked(a, b) => "{a} and {b} are locked apart"
     :contrast(pair, ratio) => "the contrast of {pair.places()[0]} would fall to {ratio_text(ratio)}"
     :difference(difference, gap) => {
-      place = sheet.differences[difference].key_at(0)
+      place = sheet.differences[difference].places[0]
       "the {place.kind.name} difference of {place.label()} would fall from ΔE {gap_text(difference.gap())} to {gap_text(gap)}"
     }
     :pinned(color) => match sheet.pairs.unmeasured.first_where(pair => pair.colors.has(color)) {

@@ -310,7 +310,11 @@ fn Merges.moves(self, ink: Ink, from: Color) -> Bool {
 
 // The color that an ink would paint after a merge.
 fn Merges.moved(self, ink: Ink, from: Color, into: Color) -> Color {
-  if @moves(ink, from) { into } else { after(ink, @targets) }
+  claim result == if @moves(ink, from) { into } else { after(ink, @targets) }
+
+  if ink.is_fixed { return ink.color }
+  target = @targets.get(ink.color) else return ink.color
+  if target == from { into } else { target }
 }
 
 fn Merges.moved_backdrop(self, pair: Pair, from: Color, into: Color) -> Color {

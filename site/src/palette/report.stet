@@ -56,7 +56,7 @@ fn outcome_text(outcome: Outcome, conversion: Conversion) -> Text {
 
 fn gap_entry(gap: Gap, sheet: Sheet, conversion: Conversion, choices: Choices) -> Text {
   var lines: List<Text> = [
-    "{gap.verdict()}: ΔE {gap_text(gap.smallest.gap())} before, {gap_text(gap.after)} after",
+    "{gap.verdict()}: ΔE {gap_text(gap.before)} before, {gap_text(gap.after)} after",
   ]
   lines.append(gap.place_lines(sheet))
   lines.push(ink_story(gap.smallest.first.ink, conversion))

@@ -3,8 +3,9 @@ import fields
 import icons { Icon }
 import extra/data_table
 import ../color/words { describe }
-import ../css/differences { gap_text }
+import ../css/differences { Values, gap_text }
 import ../css/shades { Shade }
+import ../css/sheet { Sheet }
 import ../palette/gaps { Gap, fate, ink_story, list_gaps, summarize_gaps }
 import ../palette/report { unchecked_limit }
 import ../work
@@ -14,22 +15,40 @@ import ./swatch { Swatch }
 data Row { index: Int, id: Text, places: Text, colors: Text, before: F64, after: F64, result: Text }
 Row is fields.Fields
 
-fn Row.new(index: Int, gap: Gap) -> Row {
-  (first, second) = (gap.smallest.first.ink, gap.smallest.second.ink)
-  Row {
-    index,
-    id: "{gap.values.0} {gap.values.1}",
-    places: gap.place_lines(work.sheet).join(" "),
-    colors: "{ink_story(first, work.conversion)} {ink_story(second, work.conversion)}",
-    before: gap.smallest.gap(),
-    after: gap.after,
-    result: gap.verdict(),
+// Thousands of rows may share a few hundred colors, so each is put into words just once.
+fn rows_for(gaps: [Gap]) -> List<Row> {
+  inks = Set.of(gaps.flat_map(gap => [gap.smallest.first.ink, gap.smallest.second.ink]))
+  stories = Map.of(inks.keys(), ink => (ink, ink_story(ink, work.conversion)))
+  List.filled_by(gaps.size, index => {
+    gap = gaps[index]
+    Row {
+      index,
+      id: "{gap.values.0.rgba} {gap.values.1.rgba}",
+      places: @place_texts[gap.values],
+      colors: "{stories[gap.smallest.first.ink]} {stories[gap.smallest.second.ink]}",
+      before: gap.before,
+      after: gap.after,
+      result: gap.verdict(),
+    }
+  })
+}
+
+// These don't change as the slider moves.
+live place_texts = describe_places(work.sheet)
+
+fn describe_places(sheet: Sheet) -> Map<Values, Text> {
+  var texts = Map<Values, Text>()
+  for difference, found in sheet.differences {
+    edit text = texts.get_or_insert(difference.values(), "")
+    for place in found.places { text.add("{place.kind.label}: {place.label()} ") }
   }
+
+  texts
 }
 
 pub view Differences() {
   live gaps = list_gaps(work.sheet, work.conversion, work.choices)
-  live rows = List.filled_by(@gaps.size, i => Row(i, @gaps[i]))
+  live rows = rows_for(@gaps)
   live columns = [
     data_table.column("places", "Where", cell_class: "wrap"),
     data_table.column("colors", "Colors", sortable: false, cell_class: "wrap"),
