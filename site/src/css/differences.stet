@@ -28,10 +28,6 @@ pub fn Difference.values(self) -> Values {
   if a.rgba <= b.rgba { (a, b) } else { (b, a) }
 }
 
-pub fn Difference.inks(self) -> List<Ink> {
-  [@first.ink, @second.ink] + @first.under + @second.under
-}
-
 // This rounds to the nearest tenth, but a gap that just misses 1, 2 or 3 is never shown as that.
 pub fn gap_text(gap: F64) -> Text {
   just_misses = gap < 3.0 and gap.ceil() > gap and gap.ceil() - gap < 0.1

@@ -8,7 +8,9 @@ import ./block { declares_just, palette_block }
 import ./choices { Choices }
 import ./grouping { Counted, Refusal, group }
 import ./meanings { Meanings, only_meaning }
-import ./merges { Limits, Locks, Merges, keeps_contrast, keeps_gap, keeps_text_visible }
+import ./merges {
+  Limits, Locks, Merges, keeps_contrast, keeps_gap, keeps_text_visible, shade_after,
+}
 import ./names { Name, Wish, are_distinct, grant, is_name, suggest_name }
 import ./rewrite { rewrite, with_variables }
 
@@ -44,6 +46,21 @@ pub fn convert(sheet: Sheet, choices: Choices, meanings: Map<Color, Meanings>) -
       choices.let_go.has(difference.values())
         or keeps_gap(difference, minimum, result.merges.targets)
     }
+  }
+
+  // So its two sides are never painted alike.
+  claim if choices.keeping.gap is some(minimum) {
+    every difference, _ in sheet.differences {
+      if difference.gap() >= minimum and not choices.let_go.has(difference.values()) {
+        shade_after(difference.first, result.merges.targets)
+          != shade_after(difference.second, result.merges.targets)
+      }
+    }
+  }
+
+  // One that was let go is no obstacle, and with None no difference is.
+  claim every difference in result.merges.limits.differences {
+    choices.keeping is not :nothing and not choices.let_go.has(difference.values())
   }
 
   // Colors that are locked apart never share a name.
@@ -110,6 +127,17 @@ fn limits_for(sheet: Sheet, choices: Choices, meanings: Map<Color, Meanings>) ->
   claim identical(result.pairs, sheet.pairs.measured)
   claim identical(result.locks, Locks { meanings, separate: choices.separate })
   claim result.keeps_hues == choices.keeps_hues
+  claim if choices.keeping.gap is some(minimum) {
+    identical(result.minimum_gap, minimum)
+      and (every it, _ in sheet.differences {
+        choices.let_go.has(it.values()) or result.differences.has(it)
+      })
+  }
+
+  claim every it in result.differences {
+    choices.keeping is not :nothing and not choices.let_go.has(it.values())
+  }
+
   claim every color in choices.pinned { result.pinned.has(color) }
   claim every pair in sheet.pairs.unmeasured {
     every color in pair.colors { result.pinned.has(color) }

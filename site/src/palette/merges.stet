@@ -7,7 +7,7 @@ import ../color/distance { distance, gap_between, is_opaque, painted_on, reaches
 import ../css/differences { Difference }
 import ../css/paint { Ink }
 import ../css/pairs { Pair }
-import ../css/shades { Shade }
+import ../css/shades { Shade, stacked }
 import ./meanings { Meanings }
 
 // Colors that have meanings are locked apart unless they have just the same ones. A color that's
@@ -104,8 +104,13 @@ pub spec fn keeps_gap(difference: Difference, minimum: F64, targets: Map<Color, 
 
 spec fn lists_all(parts: Map<Color, List<Int>>, differences: [Difference]) -> Bool {
   every at, difference in differences {
-    every ink in difference.inks() { parts.get(ink.color) is some(all) and all.has(at) }
+    lists(parts, difference.first, at) and lists(parts, difference.second, at)
   }
+}
+
+spec fn lists(parts: Map<Color, List<Int>>, shade: Shade, at: Int) -> Bool {
+  (parts.get(shade.ink.color) is some(all) and all.has(at))
+    and (every ink in shade.under { parts.get(ink.color) is some(others) and others.has(at) })
 }
 
 // The color that an ink paints in the rewritten stylesheet.
@@ -125,6 +130,8 @@ pub fn shade_after(shade: Shade, targets: Map<Color, Color>) -> Color {
 }
 
 fn stacked_after(top: Ink, under: [Ink], targets: Map<Color, Color>) -> Color {
+  claim if every ink: Ink { after(ink, targets) == ink.color } { result == stacked(top, under) }
+
   if under.is_empty() { return after(top, targets) }
   painted_on(after(top, targets), stacked_after(under[0], under[1..], targets))
 }
@@ -153,10 +160,23 @@ fn parts_in(differences: [Difference]) -> Map<Color, List<Int>> {
 
   var parts = Map<Color, List<Int>>()
   for at, difference in differences {
-    for ink in difference.inks() { parts.get_or_insert(ink.color, []).push(at) }
+    invariant lists_all(parts, differences[..at])
+
+    add_part(edit parts, difference.first, at)
+    add_part(edit parts, difference.second, at)
   }
 
   parts
+}
+
+fn add_part(edit parts: Map<Color, List<Int>>, shade: Shade, at: Int) {
+  claim lists(parts, shade, at)
+  claim every color, before in old parts {
+    parts.get(color) is some(now) and (every it in before { now.has(it) })
+  }
+
+  parts.get_or_insert(shade.ink.color, []).push(at)
+  for ink in shade.under { parts.get_or_insert(ink.color, []).push(at) }
 }
 
 pub fn Merges.leads(self, color: Color) -> Bool { @targets.get(color) == color }
@@ -251,10 +271,31 @@ fn Limits.objection(self, movers: [Color], into: Color) -> Obstacle? {
   none
 }
 
+spec fn Merges.would_keep(self, difference: Difference, from: Color, into: Color) -> Bool {
+  first = @moved_stack(difference.first.ink, difference.first.under, from, into)
+  second = @moved_stack(difference.second.ink, difference.second.under, from, into)
+  if difference.gap() >= @limits.minimum_gap { gap_between(first, second) >= @limits.minimum_gap }
+}
+
+spec fn Merges.would_keep_all(self, positions: [Int], from: Color, into: Color) -> Bool {
+  every at in positions { @would_keep(@limits.differences[at], from, into) }
+}
+
 fn Merges.lost_difference(self, movers: [Color], from: Color, into: Color) -> Obstacle? {
-  for mover in movers {
+  proved require every color, target in @targets { target != from or movers.has(color) }
+  claim if result is none {
+    every difference in @limits.differences { @would_keep(difference, from, into) }
+  }
+
+  for done, mover in movers {
+    invariant every color in movers[..done] {
+      @would_keep_all(@parts.get(color) else [], from, into)
+    }
+
     positions = @parts.get(mover) else continue
-    for at in positions {
+    for count, at in positions {
+      invariant @would_keep_all(positions[..count], from, into)
+
       difference = @limits.differences[at]
       first = @moved_stack(difference.first.ink, difference.first.under, from, into)
       second = @moved_stack(difference.second.ink, difference.second.under, from, into)
@@ -327,6 +368,16 @@ fn Merges.moved_backdrop(self, pair: Pair, from: Color, into: Color) -> Color {
 }
 
 fn Merges.moved_stack(self, top: Ink, under: [Ink], from: Color, into: Color) -> Color {
+  claim every targets: Map<Color, Color> {
+    if every ink: Ink { after(ink, targets) == @moved(ink, from, into) } {
+      result == stacked_after(top, under, targets)
+    }
+  }
+
+  claim if not @moves(top, from) and not under.any(ink => @moves(ink, from)) {
+    result == stacked_after(top, under, @targets)
+  }
+
   if under.is_empty() { return @moved(top, from, into) }
   painted_on(@moved(top, from, into), @moved_stack(under[0], under[1..], from, into))
 }
