@@ -69,6 +69,12 @@ test "text is paired with each stop of a gradient" {
     == ["#111111 on #eeeeee: a", "#111111 on #dddddd: a"]
 }
 
+test "a gradient with no colors in it doesn't make a theme" {
+  base = `p { color: var(--a, #111); background: var(--b, #eee) } .x { --a: #222 } `
+  expect pairs(base + `.y { --b: linear-gradient(90deg) }`)
+    == ["#111111 on #eeeeee: p", "#222222 on #eeeeee: p with .x"]
+}
+
 test "a pair that can't be measured is reported with its colors" {
   expect pairs(`a { color: #111; background: #0008 }`) == ["unmeasured #111111 #00000088: a"]
   expect pairs(`a { color: #111; background: url(x.png) }`) == ["unmeasured #111111: a"]

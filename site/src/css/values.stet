@@ -167,6 +167,9 @@ fn read_call(call: [Token], context: Context) -> List<Term> fails TooDeep {
   if name.ends_with("gradient") {
     var parts = List<Term>()
     for part in split_at_commas(inside) { parts.push(:part(read_terms(part, context))) }
+
+    // One that has nothing but words has no stops to compare.
+    if flattened(parts).all(it => it is :keyword(_)) { return read_terms(inside, context) }
     return [:gradient(parts)]
   }
 
