@@ -27,6 +27,7 @@ pub Sighting is Json
 const painter: Str = embed "browser.js"
 const outliner: Str = embed "outline.js"
 const matcher: Str = embed "matches.js"
+const comparer: Str = embed "differences.js"
 const sampler: Str = embed "pixels.js"
 
 // Returns a list of sightings for each trial.
@@ -47,6 +48,9 @@ pub fn matches(trials: List<Trial>) -> List<Trial> { answers(matcher, trials) }
 
 // In place of each stylesheet, this has the bytes of a row of pixels that it paints.
 pub fn pixels(trials: List<Trial>) -> List<Trial> { answers(sampler, trials) }
+
+// In place of each stylesheet, this has the colors that it sets against each other, two by two.
+pub fn differences(trials: List<Trial>) -> List<Trial> { answers(comparer, trials) }
 
 fn answers(harness: Str, trials: List<Trial>) -> List<Trial> {
   all = json.decode<List<Trial>>(run(harness, trials))
