@@ -307,3 +307,36 @@ test gap_text {
   2.999 => "2.9"
   3.97  => "4.0"
 }
+
+const scraps = [
+  "a", ".b", ".b-c", "-", ".", ":", ":hover", "::after", "[x]", "[", "body", ":root", "*", " ",
+  ">", "+", "&", "é", ":is(", ":not(", ")", ",", `{`, "}", `{color:#111}`, `{background:#eee}`,
+  `{background:#0001}`, `{border:solid var(--x)}`, `{--x:#ddd}`,
+  `{--x:linear-gradient(var(--x),#111)}`,
+  `{border-color:}`,
+]
+
+test "however odd the selectors, each difference has a place, and rests on opaque colors" (
+  picks: List<u8>,
+) {
+  source = picks.map(pick => scraps[Int(pick) % scraps.size]).join("")
+  for difference, about in differences_in(source) {
+    expect not about.places.is_empty()
+    expect [difference.first, difference.second].all(
+      it => (it.under.last() else it.ink).color.alpha() == 255
+    )
+  }
+}
+
+test "a selector that's too long to compare is set against the page" {
+  long = ".a ".repeat(40) + "p"
+  expect found(".a \{ background: #eee } {long} \{ background: #ddd }", :surface).last()
+    == "#dddddd #ffffff!: {long} against the page"
+}
+
+test "if there are too many mixes of conditions to try, each condition is still tried alone" {
+  rules = List.filled_by(30, i => "@media (m{i}) \{ a \{ --v{i}: rgb({i} 0 0) } }")
+  stops = List.filled_by(30, i => "var(--v{i}, #fff)").join(", ")
+  source = "a \{ background: linear-gradient({stops}) } {rules.join("")}"
+  expect found(source, :surface).size == 30
+}

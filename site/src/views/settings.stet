@@ -84,7 +84,7 @@ pub view Settings() {
           <option value={vision.name}>"{vision.label} ({vision.term})"</option>
         }
       </select>
-      <small>"Shapes the hue warnings, and not the merges."</small>
+      <small>"Shapes the warnings, and not the merges."</small>
     </div>
   </aside>
 }
