@@ -157,6 +157,11 @@ fn Finder.explore(edit self, nest: Nest, subject: Subject) {
   var seen = Set<(Kind, Difference)>()
   lookups = @explore_theme(nest.name, nest, subject, Theme {}, edit seen)
   for theme in @themes.to_try(nest, lookups) {
+    // If ".dark pre" has rules, its backgrounds, edges and states speak for "pre" in that theme.
+    is_spoken_for = not theme.is_on_boxes
+      and subject is not :gradient(_, _)
+      and @cascade.has_rules("{theme.selectors[0]} {nest.name}")
+    if is_spoken_for { continue }
     _ = @explore_theme("{nest.name} with {theme.selectors[0]}", nest, subject, theme, edit seen)
   }
 }

@@ -107,6 +107,17 @@ test "a theme without variables has its own page too" {
     == ["#1a1a1a #111111: .dark code against the page"]
 }
 
+test "a box's own variable doesn't change the page that shows through it" {
+  source = `:root { --bg: #eee } body, .a { background: var(--bg) } .a { --bg: #0001 } .a p { background: #ccc }`
+  expect found(source, :surface).has("#cccccc #00000011/#eeeeee: .a p against .a")
+}
+
+test "a theme reaches a border's gradient, though it has other rules for that selector" {
+  source =
+    `a { border-image: linear-gradient(var(--a, #111), #111) } .x { --a: #222 } .x a { color: red }`
+  expect found(source, :gradient) == ["#222222 #111111: a with .x"]
+}
+
 test "a theme overrides a box's own variable" {
   expect found(`.btn { --bg: #fff; background: var(--bg) } .soft { --bg: #ddd }`, :surface)
     == ["#dddddd #ffffff!: .btn with .soft against the page"]
@@ -230,6 +241,7 @@ test "it may be added to any step, and the color may come from a wider selector"
     (".tab", ".nav .tab:hover"),
     (".tab", ".tab:not(.off):hover"),
     (".on", ".tab.on"),
+    (".tab", ".nav .on.tab"),
     ("a::after", "a:hover::after"),
     ("body", "body.busy"),
     (":is(.tab, .pill)", ":where(.tab):hover"),

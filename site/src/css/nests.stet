@@ -157,7 +157,8 @@ pub fn Nests.bases(self, selector: Str, is_theme: fn(Str) -> Bool) -> List<Text>
       base = selector_text(steps[..at] + [Step { ..step, demands }] + steps[at + 1..])
 
       // ".tab:hover" isn't a state of ":hover", unless that has rules too.
-      if position > 0 or (not demands.is_empty() and @coverage.has(base)) { bases.push(base) }
+      has_rules = @coverage.has(base) or @coverage.has(demands.join(""))
+      if position > 0 or (has_rules and not demands.is_empty()) { bases.push(base) }
     }
   }
 

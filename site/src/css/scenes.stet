@@ -1,5 +1,5 @@
 // What the boxes of a nest paint, under one theme.
-import ./cascade { Cascade }
+import ./cascade { Cascade, background_properties }
 import ./coats { Coat, Lookups, fill_in }
 import ./nests { Nest }
 import ./shades { Shade, blank_page }
@@ -13,8 +13,10 @@ pub type Scene { cascade: read Cascade, pub readonly nest: read Nest, setters: L
 pub fn Scene.new(cascade: Cascade, nest: Nest, theme: Theme) -> Scene {
   var setters = nest.boxes.map(box => box.filter(it => cascade.sets_variables(it)))
 
-  // In ".dark pre", the outermost box is likely a theme of the page.
-  outermost = if nest.page_start > 1 { copy setters[nest.page_start - 1] } else { [] }
+  // In ".dark pre", the outermost box is likely a theme of the page, unless it has a background.
+  is_in_theme = nest.page_start > 1
+    and not cascade.sets_any(nest.boxes[nest.page_start - 1], background_properties)
+  outermost = if is_in_theme { copy setters[nest.page_start - 1] } else { [] }
   for at, edit box in setters {
     if at >= nest.page_start { box.extend(outermost) }
     if at >= nest.page_start or theme.is_on_boxes { box.extend(theme.selectors) }

@@ -50,12 +50,7 @@ pub fn Themes.to_try(edit self, nest: Nest, lookups: Lookups) -> List<Theme> {
 
     for theme in take all {
       if placed.size == @most_for_each { break }
-      if not may_be_theme(theme) or nest.boxes[0].has(theme) { continue }
-
-      // If ".dark pre" has rules, it's looked at by itself, and speaks for "pre" in that theme.
-      if is_on_boxes or not @cascade.has_rules("{theme} {nest.name}") {
-        placed.put((theme, is_on_boxes))
-      }
+      if may_be_theme(theme) and not nest.boxes[0].has(theme) { placed.put((theme, is_on_boxes)) }
     }
   }
 
