@@ -5,3 +5,7 @@
 .result { overflow-wrap: normal; }
 .warning-text { max-width: 14rem; font-size: .85rem; }
 label { font-size: .85rem; white-space: nowrap; }
+
+@media (min-width: 48rem) {
+  .side { min-width: 12rem; }
+}
