@@ -77,6 +77,11 @@ pub fn Sheet.new(source: Str) -> Sheet {
   }
 }
 
+// Whether a Sheet would have any uses. It's much quicker than making one.
+pub fn has_colors(source: Str) -> Bool {
+  read_styles(source).any(style => uses_in(style).any(use => use.value.kept_for is none))
+}
+
 pub fn Sheet.use_count(self, color: Color) -> Int { @uses.get(color)?.size else 0 }
 
 fn uses_in(style: Style) -> List<Use> {

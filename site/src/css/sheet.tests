@@ -71,3 +71,8 @@ test "a color that's made from another is listed only if a channel is a variable
 }
 
 expect listed(each("rgb()", "rgb(from)", "rgb(var(--a)")) == []
+
+test "a stylesheet has colors just if one can be replaced" {
+  source = each("color: red", `a { top: 0 }`, `a { color: red \9 }`, `a { top: 0; color: red }`)
+  expect has_colors(source) == not Sheet(source).uses.is_empty()
+}
