@@ -158,7 +158,7 @@ fn Cascade.winner(self, selectors: [Text], property: Str, edit situation: Situat
     for bid in @bids_for(selector, property) { bids.push(bid) }
   }
 
-  if selectors.size > 1 { bids.sort_with((a, b) => a.rank < b.rank) }
+  if selectors.size > 1 and bids.size > 1 { bids.sort_with((a, b) => a.rank < b.rank) }
   for bid in reverse bids {
     if situation.meets(bid.conditions) { return bid }
   }

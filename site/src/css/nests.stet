@@ -21,6 +21,7 @@ pub fn Nest.with_shorter_names(self) -> Nest {
 type Role = body | root | inner
 
 fn role(step: Step) -> Role {
+  if step.demands.all(it => it[0] == '.') { return :inner }
   if step.demands.any(it => is_pseudo_element(it)) { return :inner }
   if step.demands.any(it => it.equals_no_case_ascii("body")) { return :body }
   if step.demands.any(it => names_root(it)) { :root } else { :inner }

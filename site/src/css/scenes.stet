@@ -43,24 +43,33 @@ pub fn Scene.coat(
   edit situation: Situation,
   edit lookups: Lookups,
 ) -> Coat? {
-  box = @nest.boxes[at]
-  terms = @cascade.value(box, property, edit situation) else {
-    // A box whose only value is the likes of `color-mix()` isn't taken for one that has none.
-    return if @cascade.may_drop(box, property) { Coat { has_more: true } } else { none }
-  }
+  @fill_in(try @terms(at, property, edit situation), at, edit situation, edit lookups)
+}
 
-  @fill_in(terms, at, edit situation, edit lookups)
+fn Scene.terms(self, at: Int, property: Str, edit situation: Situation) -> List<Term>? {
+  box = @nest.boxes[at]
+  if @cascade.value(box, property, edit situation) is some(terms) { return terms }
+
+  // A box whose only value is the likes of `color-mix()` isn't taken for one that has none.
+  if @cascade.may_drop(box, property) { [:calculated([])] } else { none }
 }
 
 // It's none if no rule gives the box a background.
 pub fn Scene.background(self, at: Int, edit situation: Situation, edit lookups: Lookups) -> Coat? {
-  color = @coat(at, "background-color", edit situation, edit lookups)
-  image = @coat(at, "background-image", edit situation, edit lookups)
-  if color is none and image is none { return none }
+  colors = @terms(at, "background-color", edit situation)
+  images = @terms(at, "background-image", edit situation)
+
+  // One shorthand usually sets both.
+  if colors == images {
+    return @fill_in(try colors, at, edit situation, edit lookups)
+  }
+
+  color = @fill_in(colors else [], at, edit situation, edit lookups)
+  image = @fill_in(images else [], at, edit situation, edit lookups)
   Coat {
-    colors: color?.colors else [],
-    gradients: image?.gradients else [],
-    has_more: color?.has_more == true or image?.has_more == true,
+    colors: color.colors,
+    gradients: image.gradients,
+    has_more: color.has_more or image.has_more,
   }
 }
 
