@@ -4,6 +4,7 @@ import json { Json }
 import ../color/contrast { Level }
 import ../color/vision { Vision }
 import ../css/differences { Values }
+import ./joins { Join }
 import ./meanings { Meanings, usual_meanings }
 import ./names { Name }
 
@@ -34,6 +35,8 @@ pub data Choices {
   let_go: Set<Values> = Set(),
   // A name goes with its color, into whichever group that's in.
   names: Map<Color, Name> = Map(),
+  // These are in the order that they were made.
+  joins: List<Join> = [],
 }
 
 pub Choices is Json
@@ -46,6 +49,14 @@ pub fn Choices.set_let_go(edit self, values: Values, is_let_go: Bool) {
 
   if is_let_go { @let_go.add(values) } else { @let_go.swap_remove(values) }
 }
+
+// A join that's made again counts as the latest.
+pub fn Choices.add_join(edit self, join: Join) {
+  @take_back(join)
+  @joins.push(join)
+}
+
+pub fn Choices.take_back(edit self, join: Join) { @joins.retain(other => other != join) }
 
 pub fn Choices.all_meanings(self) -> List<Text> {
   (usual_meanings + @own_meanings).map(it => Text(it))

@@ -6,7 +6,8 @@ import ../color/distance { is_opaque }
 import ../css/sheet { Sheet }
 import ./block { declares_just, palette_block }
 import ./choices { Choices }
-import ./grouping { Counted, Refusal, group }
+import ./grouping { Counted, Grouping, Refusal, group }
+import ./joins { Attempt, make_joins }
 import ./meanings { Meanings, only_meaning }
 import ./merges {
   Limits, Locks, Merges, keeps_contrast, keeps_gap, keeps_text_visible, shade_after,
@@ -15,8 +16,12 @@ import ./names { Name, Wish, are_distinct, grant, is_name, suggest_name }
 import ./rewrite { rewrite, with_variables }
 
 pub data Conversion {
+  // These include the joins, so their limits have no tolerance.
   merges: Merges,
+  // The value that each color had before the joins, and the merges that were refused then.
+  unjoined: Map<Color, Color>,
   refusals: Map<Color, List<Refusal>>,
+  attempts: List<Attempt>,
   // The palette: each group's value, and its name.
   variables: Map<Color, Text>,
   // The name that replaces each of the original colors.
@@ -84,12 +89,16 @@ pub fn convert(sheet: Sheet, choices: Choices, meanings: Map<Color, Meanings>) -
   claim declares_just(result.palette_css, sheet, result.variables)
   claim every _, name in result.variables { is_name(name) }
 
-  // No color moves further than was allowed, and no variable of the theme's own is overwritten.
-  claim every color, target in result.merges.targets {
-    target == color
-      or (not choices.pinned.has(color) and distance.distance(color, target) <= choices.tolerance)
+  // Only a join moves a color further than was allowed, and nothing moves an exact one.
+  claim every color, target in result.unjoined {
+    target == color or distance.distance(color, target) <= choices.tolerance
   }
 
+  claim every color, target in result.merges.targets {
+    target == color or not choices.pinned.has(color)
+  }
+
+  // No variable of the theme's own is overwritten.
   claim every _, name in result.variables { not sheet.variables.has(name) }
 
   // A see-through color never shares a name with an opaque one.
@@ -105,20 +114,18 @@ pub fn convert(sheet: Sheet, choices: Choices, meanings: Map<Color, Meanings>) -
   }
 
   counted = sheet.uses.map((color, uses) => Counted { color, uses: uses.size })
-  grouping = group(counted, limits_for(sheet, choices, meanings))
-  variables = grant(wishes(grouping.merges, choices), sheet.variables)
-  names = names_by_color(grouping.merges.targets, variables)
+  Grouping { merges: grouped, refusals } = take group(counted, limits_for(sheet, choices, meanings))
+
+  // The groups are named before the joins, so that no join can rename or renumber another group.
+  var variables = grant(wishes(grouped, choices), sheet.variables)
+  var unjoined = grouped.targets, merges = grouped
+  attempts = make_joins(edit merges, choices.joins)
+  variables.retain((color, _) => merges.leads(color))
+  names = names_by_color(merges.targets, variables)
 
   palette_css = palette_block(sheet, variables)
   css = rewrite(sheet.template, palette_css, names)
-  Conversion {
-    merges: grouping.merges,
-    refusals: grouping.refusals,
-    variables,
-    names,
-    palette_css,
-    css,
-  }
+  Conversion { merges, unjoined, refusals, attempts, variables, names, palette_css, css }
 }
 
 fn limits_for(sheet: Sheet, choices: Choices, meanings: Map<Color, Meanings>) -> Limits {

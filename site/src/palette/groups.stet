@@ -39,9 +39,9 @@ pub fn list_groups(sheet: Sheet, conversion: Conversion) -> List<Group> {
       name: conversion.variables[color],
       members,
       meaning: originals.first_where(it => meanings.has(it)).map(it => meanings_text(meanings[it])),
-      held_apart: (conversion.refusals.get(color) else []).map(
-        it => why_apart(it, sheet, conversion)
-      ),
+      held_apart: (conversion.refusals.get(color) else [])
+        .filter(it => conversion.merges.leads(it.into))
+        .map(it => why_apart(it, sheet, conversion)),
     }
   })
 }

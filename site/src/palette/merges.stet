@@ -179,6 +179,9 @@ fn add_part(edit parts: Map<Color, List<Int>>, shade: Shade, at: Int) {
   for ink in shade.under { parts.get_or_insert(ink.color, []).push(at) }
 }
 
+// From here on a color may move any distance. Every other limit stays.
+pub fn Merges.lift_tolerance(edit self) { @limits.tolerance = F64.infinity() }
+
 pub fn Merges.leads(self, color: Color) -> Bool { @targets.get(color) == color }
 
 pub fn Merges.members(self, leader: Color) -> List<Color> {

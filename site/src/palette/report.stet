@@ -16,7 +16,7 @@ pub const unchecked_limit = "Colors that can't be measured aren't checked for di
 pub fn write_report(name: Str, sheet: Sheet, conversion: Conversion, choices: Choices) -> Text {
   gaps = list_gaps(sheet, conversion, choices)
   outcomes = list_outcomes(conversion)
-  tolerance = conversion.merges.limits.tolerance.to_fixed(1)
+  tolerance = choices.tolerance.to_fixed(1)
   sections = [
     section(
       "Contrast in {name}",
