@@ -30,6 +30,8 @@ pub data Conversion {
   css: Text,
 }
 
+pub fn Conversion.has_joins(self) -> Bool { @attempts.any(it => it.effect is :made(_)) }
+
 pub fn convert(sheet: Sheet, choices: Choices, meanings: Map<Color, Meanings>) -> Conversion {
   // Each color is replaced by the one variable whose value is that color's target.
   claim are_distinct(result.variables)

@@ -3,14 +3,20 @@ import colors { Color }
 import ../color/change { HueShift, describe_change, hue_shift, visibility }
 import ../color/contrast { ratio_text }
 import ../color/distance { distance }
+import ../color/words { describe }
 import ../css/differences { gap_text }
 import ../css/sheet { Sheet }
 import ./block { in_palette_order }
 import ./conversion { Conversion }
 import ./grouping { Refusal }
+import ./joins { Attempt, Join }
 import ./meanings { meanings_text }
+import ./merges { Obstacle }
 
 pub data Member { key color: Color, target: Color, uses: Int, distance: F64, shift: HueShift? }
+
+// What came of a join, in words.
+pub data JoinNote { key join: Join, text: Text, is_refused: Bool = false }
 
 // `held_apart` says why the group didn't join another that's within the tolerance.
 pub data Group {
@@ -19,6 +25,9 @@ pub data Group {
   members: List<Member>,
   meaning: Text?,
   held_apart: List<Text>,
+  // The joins whose first value is in this group, and the members that joins brought here.
+  joins: List<JoinNote>,
+  newcomers: List<Color>,
 }
 
 pub fn list_groups(sheet: Sheet, conversion: Conversion) -> List<Group> {
@@ -42,6 +51,10 @@ pub fn list_groups(sheet: Sheet, conversion: Conversion) -> List<Group> {
       held_apart: (conversion.refusals.get(color) else [])
         .filter(it => conversion.merges.leads(it.into))
         .map(it => why_apart(it, sheet, conversion)),
+      joins: conversion.attempts
+        .filter(it => conversion.merges.targets.get(it.join.from) == color)
+        .filter_map(it => join_note(it, sheet, conversion)),
+      newcomers: originals.filter(it => conversion.unjoined[it] != color),
     }
   })
 }
@@ -64,8 +77,35 @@ pub fn Group.summary(self) -> Text {
   "{@members.size} colors in {places}. The largest change is ΔE {largest.to_fixed(1)}, {visibility(largest)}."
 }
 
+fn join_note(attempt: Attempt, sheet: Sheet, conversion: Conversion) -> JoinNote? {
+  join = attempt.join
+  (from, into) = ("The {describe(join.from)} {join.from}", join.into)
+  match attempt.effect {
+    :value_missing => none
+    :made(1) => JoinNote { join, text: "{from} was joined by hand to {into}." }
+    :made(color_count) => {
+      others = (color_count - 1).with_noun("other color", "other colors")
+      JoinNote { join, text: "{from} was joined by hand to {into}, with {others}." }
+    }
+    // A later join may have brought the two together after all.
+    :refused(obstacle) if conversion.names[join.from] != conversion.names[into] => JoinNote {
+      join,
+      text: "{from} can't join {into} in --{conversion.names[into]} now: {reason(obstacle, sheet)}.",
+      is_refused: true,
+    }
+    :refused(_) | :one_group => JoinNote {
+      join,
+      text: "{from} is in one group with {into} anyway, so joining them does nothing now.",
+    }
+  }
+}
+
 fn why_apart(refusal: Refusal, sheet: Sheet, conversion: Conversion) -> Text {
-  reason = match refusal.obstacle {
+  "Not merged into --{conversion.variables[refusal.into]}: {reason(refusal.obstacle, sheet)}."
+}
+
+fn reason(obstacle: Obstacle, sheet: Sheet) -> Text {
+  match obstacle {
     :too_far(color) => "{color} would move further than the tolerance"
     :opacity => "only one of them is see-through"
     :hue(color) => "{color} would change its hue"
@@ -80,6 +120,4 @@ fn why_apart(refusal: Refusal, sheet: Sheet, conversion: Conversion) -> Text {
       none => "{color} keeps its exact value"
     }
   }
-
-  "Not merged into --{conversion.variables[refusal.into]}: {reason}."
 }

@@ -7,7 +7,7 @@ import ./merges { Merges, Obstacle }
 pub data Join { from: Color, into: Color }
 pub Join is Json
 
-pub type Effect = made | value_missing | one_group | refused(Obstacle)
+pub type Effect = made(color_count: Int) | value_missing | one_group | refused(Obstacle)
 
 // What came of a join, when its turn came.
 pub data Attempt { key join: Join, effect: Effect }
@@ -26,6 +26,8 @@ fn make(edit merges: Merges, join: Join) -> Effect {
   from = merges.targets.get(join.from) else return :value_missing
   into = merges.targets.get(join.into) else return :value_missing
   if from == into { return :one_group }
-  if merges.merge(from, into) { return :made }
+
+  color_count = merges.members(from).size
+  if merges.merge(from, into) { return :made(color_count) }
   :refused(merges.obstacle(from, into) else panic("only an obstacle keeps two groups apart"))
 }

@@ -27,6 +27,11 @@ pub fn rename(
     }
   }
 
+  // A group that joined this one keeps its name, for when the join is taken back.
+  claim if read_name(typed) is none {
+    every color in group.newcomers { choices.names.get(color) == (old choices.names).get(color) }
+  }
+
   wanted = read_name(typed)
   if wanted is some(name) {
     if reserved.has(name) { return "The stylesheet already uses --{name}." }
@@ -42,7 +47,9 @@ pub fn rename(
     choices.names.retain((_, other) => other != name)
     choices.names[group.color] = name
   } else {
-    for member in group.members { choices.names.swap_remove(member.color) }
+    for member in group.members {
+      if not group.newcomers.has(member.color) { choices.names.swap_remove(member.color) }
+    }
   }
 
   none

@@ -17,6 +17,7 @@ pub fn write_report(name: Str, sheet: Sheet, conversion: Conversion, choices: Ch
   gaps = list_gaps(sheet, conversion, choices)
   outcomes = list_outcomes(conversion)
   tolerance = choices.tolerance.to_fixed(1)
+  exception = if conversion.has_joins() { " or by hand" } else { "" }
   sections = [
     section(
       "Contrast in {name}",
@@ -33,7 +34,7 @@ pub fn write_report(name: Str, sheet: Sheet, conversion: Conversion, choices: Ch
       [summarize_gaps(gaps), unchecked_limit]
         + gaps.map(it => gap_entry(it, sheet, conversion, choices)),
     ),
-    section("Merges, within ΔE {tolerance}", list_groups(sheet, conversion).map(group_text)),
+    section("Merges, within ΔE {tolerance}{exception}", list_groups(sheet, conversion).map(group_text)),
   ]
   sections.filter(text => not text.is_empty()).join("\n")
 }
@@ -71,6 +72,7 @@ fn group_text(group: Group) -> Text {
     group.summary(),
   ]
   if group.meaning is some(meaning) { lines.push("Locked as {meaning}.") }
+  lines.append(group.joins.map(note => note.text))
   lines.extend(group.held_apart)
   lines.append(group.members.filter(member => member.color != group.color).map(member_text))
   lines.join("\n  ")

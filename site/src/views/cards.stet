@@ -1,7 +1,7 @@
 // The palette, as a card for each name.
 import icons { Icon }
 import ../color/words { describe }
-import ../palette/groups { Group }
+import ../palette/groups { Group, JoinNote }
 import ../work
 import ./inspector { inspect }
 import ./name_field { NameField }
@@ -16,7 +16,7 @@ pub view Cards() {
 view Card(group: Group) {
   shifts = group.shifted().size
 
-  <li class="group">
+  <li class="group" tabindex="-1">
     <Swatch class="face" color={group.color}/>
     <div class="originals">
       for member in group.members { <Swatch class="sliver" color={member.color}/> }
@@ -35,6 +35,7 @@ view Card(group: Group) {
           <Icon name={icons.triangle_alert}/>{shifts.with_noun("hue change", "hue changes")}
         </p>
       }
+      for note in group.joins { <Joined note={note}/> }
       for reason in group.held_apart {
         <p class="note"><Icon name={icons.shield_check}/>{reason}</p>
       }
@@ -43,4 +44,20 @@ view Card(group: Group) {
       </button>
     </div>
   </li>
+}
+
+view Joined(note: JoinNote) {
+  <div class="note join">
+    <Icon name={if note.is_refused { icons.shield_check } else { icons.merge }}/>
+    <div>
+      <p>{note.text}</p>
+      <button
+        class="link"
+        aria-label="Take back the join of {note.join.from} to {note.join.into}"
+        on.click={work.change(it => it.take_back(note.join))}
+      >
+        "Take back"
+      </button>
+    </div>
+  </div>
 }

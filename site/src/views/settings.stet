@@ -24,7 +24,9 @@ pub view Settings() {
         on.input={work.set_tolerance(value)}
       />
       <small>
-        "At most, a change will be {visibility(@tolerance)}. ΔE is how different two colors look."
+        "At most, a change will be {visibility(@tolerance)}"
+        if work.conversion.has_joins() { ", unless you joined it by hand" }
+        ". ΔE is how different two colors look."
       </small>
     </div>
     <div class="setting">
