@@ -4,6 +4,7 @@ import site
 import widgets/dialog
 import widgets/shortcuts
 import widgets/tooltips
+import ./views/name_field { drop_offers }
 import ./views/start { Start }
 import ./views/workbench { Workbench }
 import ./work
@@ -24,6 +25,7 @@ view Page() {
   var listener = shortcuts.Listener()
 
   fn press(key: KeyEvent) {
+    if key.key == "Escape" { drop_offers() }
     shortcut = @listener.press(key, commands) else return
     match shortcut {
       :undo => work.undo()

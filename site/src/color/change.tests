@@ -65,3 +65,12 @@ test "a faint tint that turns plain gray can only be lost" {
   from = colors.rgb(each(236, 240, 243), each(237, 240, 244), each(235, 240, 243))
   expect hue_shift(from, color("#f0f0f0")) is none | some(:loses(_) | :fades(_))
 }
+
+test "any two colors can be compared, as a join may ask" (a: (u8, u8, u8), b: (u8, u8, u8)) {
+  gray = colors.rgb(b.0, b.0, b.0)
+  for from in [colors.rgb(a.0, a.1, a.2), colors.rgb(a.0, a.0, a.0 ^ (a.1 % 8))] {
+    for to in [colors.rgb(b.0, b.1, b.2), gray] { expect not describe_change(from, to).is_empty() }
+    expect hue_shift(from, gray) is none | some(:loses(_) | :fades(_))
+    expect hue_shift(gray, from) is none | some(:gains(_) | :deepens(_))
+  }
+}

@@ -104,7 +104,7 @@ fn why_apart(refusal: Refusal, sheet: Sheet, conversion: Conversion) -> Text {
   "Not merged into --{conversion.variables[refusal.into]}: {reason(refusal.obstacle, sheet)}."
 }
 
-fn reason(obstacle: Obstacle, sheet: Sheet) -> Text {
+pub fn reason(obstacle: Obstacle, sheet: Sheet) -> Text {
   match obstacle {
     :too_far(color) => "{color} would move further than the tolerance"
     :opacity => "only one of them is see-through"

@@ -2,27 +2,34 @@
 import icons { Icon }
 import ../color/words { describe }
 import ../palette/groups { Group, JoinNote }
+import ../palette/joins { Join }
 import ../work
 import ./inspector { inspect }
 import ./name_field { NameField }
 import ./swatch { Swatch }
 
 pub view Cards() {
+  // The card that had the focus goes, so the one that it joined gets it.
+  fn make(join: Join) {
+    work.change(it => it.add_join(join))
+    Window.focus("group-{join.into.rgba}")
+  }
+
   <ul>
-    for group in work.groups { <Card group={group}/> }
+    for group in work.groups { <Card group={group} on.join={make(value)}/> }
   </ul>
 }
 
-view Card(group: Group) {
+view Card(group: Group, on.join: Join) {
   shifts = group.shifted().size
 
-  <li class="group" tabindex="-1">
+  <li class="group" id="group-{group.color.rgba}" tabindex="-1">
     <Swatch class="face" color={group.color}/>
     <div class="originals">
       for member in group.members { <Swatch class="sliver" color={member.color}/> }
     </div>
     <div class="about">
-      <NameField group={group}/>
+      <NameField group={group} on.join={on.join(value)}/>
       <p class="words">
         <strong>{describe(group.color)}</strong>" "<span class="hex">"{group.color}"</span>
       </p>

@@ -1,6 +1,6 @@
 // The distances here are the ticket's.
 import json
-import test_tabs { BrowserTab, css }
+import test_tabs { BrowserTab, css, open_tab, role }
 import ../helpers { color }
 import ../palette/choices { Choices }
 import ../palette/joins { Join }
@@ -115,4 +115,175 @@ test "a group that joined keeps its name, even if the other's is changed or clea
   expect tab.value("Name for #333333") == "gray-800"
   tab.click(take_back)
   expect tab.value("Name for #444444") == "ink"
+}
+
+fn rename(tab: BrowserTab, hex: Str, name: Str) {
+  tab.type("Name for {hex}", name)
+  tab.press("enter")
+}
+
+fn join_to(tab: BrowserTab, hex: Str, name: Str) {
+  rename(tab, hex, name)
+  tab.click("Join --{name}")
+}
+
+fn offered(tab: BrowserTab) -> List<Text> { tab.texts(css(".offer button, .offer p")) }
+
+// The new stylesheet's variables, without their comments.
+fn palette(tab: BrowserTab) -> List<Text> {
+  _ = rewritten(tab)
+  file = tab.downloads().last() else panic("nothing was downloaded")
+  file.text().lines().filter(it => it.starts_with("  --")).map(it => Text(it.cut(';').0.trim()))
+}
+
+test "another group's name brings an offer, and nothing changes until it's taken" {
+  tab = open_with(grays)
+  rename(tab, "#444444", "gray-800")
+  expect tab.texts(role(:alert)) == ["Another group is called --gray-800. It's still --gray-700."]
+  expect offered(tab) == [
+    "Join --gray-800",
+    "The largest change would be ΔE 5.6, plainly visible. The dark gray #444444 becomes very dark gray: 7.6 darker.",
+  ]
+  expect palette(tab).size == 2 and tab.is_disabled("Undo")
+
+  tab.click("Join --gray-800")
+  expect tab.is_focused(css(".group"))
+  expect palette(tab) == ["--gray-800: #333333"]
+  expect rewritten(tab).replace("var(--gray-800)", "x") == `.a{color:x} .b{color:x} .c{color:x}`
+  expect notes(tab) == ["The dark gray #444444 was joined by hand to #333333."]
+  tab.click("Undo")
+  expect palette(tab) == ["--gray-700: #444444", "--gray-800: #333333"]
+  expect tab.value("Name for #444444") == "gray-700" and offered(tab) == []
+  tab.click("Redo")
+  expect headline(tab) == "2 colors → 1 name"
+}
+
+test "the group that's named gives its value, though the other is used more" {
+  tab = open_with(grays)
+  join_to(tab, "#333333", "gray-700")
+  expect palette(tab) == ["--gray-700: #444444"]
+}
+
+test "Escape drops the offer, wherever the focus is" {
+  tab = open_with(grays)
+  tab.type("Name for #444444", " --gray 800")
+  tab.press("enter")
+  tab.focus(each("Name for #444444", "Join --gray-800", "Download CSS"))
+  expect tab.is_visible("Join --gray-800")
+  tab.press("escape")
+  expect offered(tab) == [] and tab.count(role(:alert)) == 0
+  expect tab.value("Name for #444444") == "gray-700" and tab.is_disabled("Undo")
+}
+
+test "the offer follows the groups, and goes when he types again" {
+  tab = open_with(grays + ` .d{color:#444} .e{color:#484848}`)
+  rename(tab, "#444444", "gray-800")
+  expect offered(tab)[1].contains("ΔE 6.9")
+  tab.type("Tolerance", "0")
+  expect offered(tab)[1].contains("ΔE 5.6")
+  tab.type("Name for #444444", "gray-80")
+  expect offered(tab) == []
+}
+
+test "a join outlasts a reload and another stylesheet, and the name comes back without it" {
+  tab = open_with(grays)
+  rename(tab, "#444444", "ink")
+  join_to(tab, "#444444", "gray-800")
+  expect palette(tab) == ["--gray-800: #333333"]
+  tab.reload()
+  expect palette(tab) == ["--gray-800: #333333"]
+  edit_source(tab, `.a{color:#333} .b{color:#555}`)
+  expect headline(tab) == "2 colors → 2 names"
+  edit_source(tab, grays)
+  expect palette(tab) == ["--gray-800: #333333"]
+  tab.click(take_back)
+  expect palette(tab) == ["--ink: #444444", "--gray-800: #333333"]
+}
+
+test "a join belongs to the group's value, and not to its other colors" {
+  tab = open_with(grays + ` .d{color:#444} .e{color:#484848}`)
+  join_to(tab, "#444444", "gray-800")
+  expect headline(tab) == "3 colors → 1 name"
+  tab.type("Tolerance", "0")
+  expect palette(tab) == ["--gray-700-2: #484848", "--gray-800: #333333"]
+  expect rewritten(tab).ends_with(`.d{color:var(--gray-800)} .e{color:var(--gray-700-2)}`)
+  tab.type("Tolerance", "4")
+  expect headline(tab) == "3 colors → 1 name"
+}
+
+test "a second join counts the colors that the first brought" {
+  tab = open_with(grays + ` .d{color:#555}`)
+  join_to(tab, "#555555", "gray-700")
+  rename(tab, "#444444", "gray-800")
+  expect offered(tab)[1].contains("#555555 becomes very dark gray")
+  tab.click("Join --gray-800")
+  expect palette(tab) == ["--gray-800: #333333"]
+  tab.click(take_back)
+  expect palette(tab) == ["--gray-700: #444444", "--gray-800: #333333"]
+}
+
+test "a join that changes a hue says so first, and gets a hue warning" {
+  tab = open_with(`.a{color:#1f6bc4} .b{color:#7b49c3}`)
+  rename(tab, "#7b49c3", "blue-550")
+  expect offered(tab)[1].contains("ΔE 20.6")
+  expect offered(tab)[2] == "#7b49c3: Its hue changes from purple to blue."
+  tab.click("Join --blue-550")
+  expect headline(tab) == "2 colors → 1 name"
+  tab.click("Hue warnings 1")
+  expect tab.texts(css(".was .hex")) == ["#7b49c3"]
+}
+
+test "a variable of the stylesheet's own brings no offer" {
+  tab = open_with(`:root{--brand:#333} .c{color:#444}`)
+  rename(tab, "#444444", "brand")
+  expect tab.texts(role(:alert)) == ["The stylesheet already uses --brand. It's still --gray-700."]
+  expect offered(tab) == []
+}
+
+test "a join that would break a rule isn't offered, until its difference is let go" {
+  tab = open_with(`a{color:#333} a:hover{color:#444}`)
+  rename(tab, "#444444", "gray-800")
+  expect offered(tab) == [
+    "It can't join --gray-800: the state difference of a:hover against a would fall from ΔE 5.6 to 0.0.",
+  ]
+  tab.click("Differences")
+  tab.click("Let go #333333 and #444444")
+  tab.click("Palette")
+  join_to(tab, "#444444", "gray-800")
+  tab.click("Differences 1")
+  expect tab.texts(css("tbody .result")) == ["Lost, let go"]
+}
+
+test "the contrast list has a pair's figures after a join" {
+  tab = open_with(`a{color:#444;background:#fff} .z{fill:#333}`)
+  join_to(tab, "#444444", "gray-800")
+  _ = reported_merges(tab)
+  expect tab.downloads()[0].text().contains("9.73 before, 12.63 after\n  --gray-800 on --white")
+}
+
+test "two tabs' joins are both kept" {
+  tab = open_with(grays + ` .d{color:#555}`)
+  rename(tab, "#555555", "gray-700")
+  join_to(open_tab("/"), "#333333", "gray-700")
+  tab.click("Join --gray-700")
+  expect palette(tab) == ["--gray-700: #444444"]
+}
+
+test "on a phone, the offer and the way back fit the card, even with a long name" {
+  set_time_limit(120s)
+  tab = open_tab("/")
+  tab.resize(320, 800)
+  tab.click("Try a sample theme")
+  name = each("gray-550", "sidebarnavigation".repeat(4))
+  rename(tab, "#6f6f6f", name)
+  rename(tab, "#6b7178", name)
+  for part in ["html", ".group:has(.offer)", ".offer", ".offer button"] {
+    expect not tab.overflows_horizontally(css(part))
+  }
+
+  tab.click("Join --{name}")
+  expect headline(tab) == "200 colors → 44 names"
+  for part in ["html", ".group:has(.join)"] { expect not tab.overflows_horizontally(css(part)) }
+  tab.click("Take back the join of #6b7178 to #6f6f6f")
+  expect headline(tab) == "200 colors → 45 names"
 }
