@@ -52,11 +52,17 @@ pub fn Choices.set_let_go(edit self, values: Values, is_let_go: Bool) {
 
 // A join that's made again counts as the latest.
 pub fn Choices.add_join(edit self, join: Join) {
+  claim @joins == (old @joins).filter(other => other != join) + [join]
+
   @take_back(join)
   @joins.push(join)
 }
 
-pub fn Choices.take_back(edit self, join: Join) { @joins.retain(other => other != join) }
+pub fn Choices.take_back(edit self, join: Join) {
+  claim identical(self, Choices { ..old self, joins: (old @joins).filter(other => other != join) })
+
+  @joins.retain(other => other != join)
+}
 
 pub fn Choices.all_meanings(self) -> List<Text> {
   (usual_meanings + @own_meanings).map(it => Text(it))

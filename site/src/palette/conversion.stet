@@ -7,7 +7,7 @@ import ../css/sheet { Sheet }
 import ./block { declares_just, palette_block }
 import ./choices { Choices }
 import ./grouping { Counted, Grouping, Refusal, group }
-import ./joins { Attempt, make_joins }
+import ./joins { Attempt, make_joins, value_after }
 import ./meanings { Meanings, only_meaning }
 import ./merges {
   Limits, Locks, Merges, keeps_contrast, keeps_gap, keeps_text_visible, shade_after,
@@ -91,6 +91,19 @@ pub fn convert(sheet: Sheet, choices: Choices, meanings: Map<Color, Meanings>) -
   claim declares_just(result.palette_css, sheet, result.variables)
   claim every _, name in result.variables { is_name(name) }
 
+  // The joins are tried in order, and each changes the value of just the group that joined.
+  claim result.attempts.map(attempt => attempt.join) == choices.joins
+  claim every color: Color {
+    result.merges.targets.get(color) == value_after(color, result.unjoined, result.attempts)
+  }
+
+  // With no joins, no color moves further than was allowed.
+  claim if choices.joins.is_empty() {
+    every color, target in result.merges.targets {
+      target == color or distance.distance(color, target) <= choices.tolerance
+    }
+  }
+
   // Only a join moves a color further than was allowed, and nothing moves an exact one.
   claim every color, target in result.unjoined {
     target == color or distance.distance(color, target) <= choices.tolerance
@@ -121,8 +134,7 @@ pub fn convert(sheet: Sheet, choices: Choices, meanings: Map<Color, Meanings>) -
   // The groups are named before the joins, so that no join can rename or renumber another group.
   var variables = grant(wishes(grouped, choices), sheet.variables)
   var unjoined = grouped.targets, merges = grouped
-  attempts = make_joins(edit merges, choices.joins)
-  variables.retain((color, _) => merges.leads(color))
+  attempts = make_joins(edit merges, edit variables, choices.joins)
   names = names_by_color(merges.targets, variables)
 
   palette_css = palette_block(sheet, variables)

@@ -200,6 +200,14 @@ pub fn Merges.members(self, leader: Color) -> List<Color> {
 pub fn Merges.merge(edit self, from: Color, into: Color) -> Bool {
   claim identical(@limits, old @limits)
   claim every color, _ in old @targets { @targets.has(color) }
+  claim every color: Color {
+    @targets.get(color)
+      == if result and (old @targets).get(color) == from {
+        some(into)
+      } else {
+        (old @targets).get(color)
+      }
+  }
 
   if from == into or not @leads(from) or not @leads(into) { return false }
   if @obstacle(from, into) is not none { return false }

@@ -34,7 +34,10 @@ pub fn write_report(name: Str, sheet: Sheet, conversion: Conversion, choices: Ch
       [summarize_gaps(gaps), unchecked_limit]
         + gaps.map(it => gap_entry(it, sheet, conversion, choices)),
     ),
-    section("Merges, within ΔE {tolerance}{exception}", list_groups(sheet, conversion).map(group_text)),
+    section(
+      "Merges, within ΔE {tolerance}{exception}",
+      list_groups(sheet, conversion).map(group_text),
+    ),
   ]
   sections.filter(text => not text.is_empty()).join("\n")
 }

@@ -59,7 +59,9 @@ pub view NameField(group: Group, on.join: Join) {
   if @problem is some(problem) {
     <p role="alert"><strong>{problem}</strong>" It's still --{group.name}."</p>
   }
-  if @offer is some(offer) { <JoinOffer offer={offer} on.accept={on.join(offer.join)}/> }
+  if @offer is some(offer) {
+    <JoinOffer offer={offer} on.accept={on.join(offer.join)}/>
+  }
 }
 
 view JoinOffer(offer: Offer, on.accept) {
