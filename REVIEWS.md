@@ -57,3 +57,69 @@ I saw each of these. They lie in gaps that README.md or the claims leave, and co
 - **Another file's variable is measured by its fallback.** `.a{color:var(--text,#000);background:#fff}` is reported as passing, and its white may merge into #f6f6f6. If `--text` is #767676, that's 4.54:1 to 4.20:1. README.md says that a pair that rests on another file's variable is kept exactly.
 - **Two more kinds of text aren't paired:** gradient text made with `background-clip: text`, and a color from `@keyframes` on its element's background.
 - **An offer that has gone leaves its typing behind.** Type each of two groups' names into the other, and take one offer. The card that's left still says that another group has the name, and clicking in and out of its field renames it.
+
+## 2027-01-08, a second look, of b28be48
+
+The code hasn't changed, so the bugs above still stand. I drove the released page in Chromium, and looked at locks, see-through colors, gradients, variables at scale and the page's own output. These held:
+- Five real pages of the Node and Rust docs, with their HTML and in each theme. No text dropped below 4.5:1 at the starting settings. At tolerance 15 some did on two pages, to 4.40:1 at worst, and I didn't trace why.
+- Some 11,900 garbled stylesheets, with no panic.
+- A byte-order mark, CRLF and a NUL, through a reload and an edit.
+- Each tab left open while another browser tab replaced the stylesheet, and each at 360 pixels wide.
+- Pasting and typing in 18,000 lines, and each tab and the report on a minified file and one of 1.2 MB.
+
+All that follows is at the starting settings, and `P` is as above.
+
+### Bugs, worst first
+
+1. **Adding one color to a lock lets error and warning share a name later.**
+   - Input: open `.error{color:#c0392b} .flag{color:#e00090}`. In Locks, add #e00090 to error. Then open `.error{color:#c43c2c} .warning{color:#c0392b}`.
+   - Right: `--error-550` and `--warning-550`, which is what comes out without the step in Locks. He chose nothing for #c0392b, so its meaning is still to be guessed from its selectors.
+   - Seen: both rules get `--error-550`, and Locks lists #c0392b as an error. The same happens if the first stylesheet gains `.warning{color:#c0392b} .error-text{color:#c43c2c}`: all three rules share that name.
+
+2. **A rainbow gradient becomes one flat color, with no warning.**
+   - Input: `.a{background:linear-gradient(to right in hsl increasing hue,hsl(0 80% 50%),hsl(359 80% 50%))}`
+   - Right: it still runs through green, cyan and purple. The page says that a change will be "visible side by side" at most.
+   - Seen: the stops merge, at "ΔE 0.7", and Chromium paints it #e61919 from end to end, where the middle was #19e5e5. No hue warning or lost difference is counted. `in oklch increasing hue` from `oklch(0.7 0.1 0)` to `oklch(0.7 0.1 359)` goes flat too.
+
+3. **A see-through color loses its tint with no hue warning, even if it's locked as error.**
+   - Input: `.error{box-shadow:0 0 0 4px rgba(220,53,69,.04)} .p{fill:rgba(220,53,69,0);stroke:rgba(220,53,69,0)}`
+   - Right: the merge is refused. README.md says that removing a tint or halving the chroma gets a warning, and the page says that "a color with a meaning keeps its hue".
+   - Seen: the red ring becomes #dc354500, which paints nothing, and Hue warnings has no count. An error's `background:rgba(220,53,69,.06)` likewise merges into a more used `rgba(220,53,69,.025)`. Written as they look on white, #fdf3f4 and #fefafa, those two are kept apart for their hue.
+   - It errs the other way too: `rgba(255,0,0,0)` merging into `rgba(255,255,255,0)` is warned of as losing "its tint of red", though neither can be seen.
+
+4. **A declared pair drops below 4.5:1 if the wider selector tests an attribute.**
+   - Input: `[class*="btn-"]{background:#fff} .btn-quiet{color:#767676}` and `P`
+   - Right: 4.54:1 holds. Every `.btn-quiet` gets both colors, whatever the HTML, and README.md counts wider rules.
+   - Seen: 4.29:1, and "There are no text and background pairs to measure." So too with `[type]` and `[type=text]`, and with `a:any-link` and `a:link`.
+
+5. **So does text on the page, if the page is written `html body`.**
+   - Input: `html body{background:#fff} p{color:#767676}` and `P`
+   - Right: 4.54:1 holds, as it does with plain `body`. README.md says that a likely pair takes a color from the page, and is protected.
+   - Seen: 4.29:1, and no pair is listed. The same goes for `html>body`, and for `html body{color:#767676} .box{background:#fff}`.
+
+6. **So does a rule's own pair, if a color comes from `@function`.**
+   - Input: `:root{--g:#767676} @function --ink(){result:var(--g)} .a{color:--ink();background:#fff}` and `P`
+   - Right: it's measured, or else listed as a calculation and kept exactly.
+   - Seen: Chromium paints 4.54:1 before and 4.29:1 after, and the pair is in neither list.
+
+7. **A gradient's stop with a `none` channel is repainted, while its card says "unchanged".**
+   - Input: `.a{background:linear-gradient(to right in oklch,oklch(0.7 none none),oklch(0.6 0.12 200))}`
+   - Right: it looks as it did, since nothing was merged. That stop takes its chroma and hue from the next one.
+   - Seen: the left end goes from teal #00b4bb to gray #9d9e9e, with no warning. The stop is converted at tolerance 0 too.
+
+8. **Components that each set and use the same variables freeze the page for over a minute.**
+   - Input: 1,000 lines (93 KB, 201 colors) of `.c1{--fg:#fff;--bg:X;color:var(--fg);background:var(--bg)} .c1:hover{--bg:Y}`, with a new class on each. X and Y go round 200 colors.
+   - Right: seconds. With the colors written straight into the rules, it takes 1 s and gives the same counts of names and pairs.
+   - Seen: 77 s to open, and 79 s again on a reload, since the stylesheet is saved. 500 lines take over 25 s.
+
+### For the owner to decide
+
+I saw each of these too.
+- **Choosing 7:1 gives up 4.5:1.** In the sample, four declared pairs that met 4.5:1 then fall below it, such as `.breadcrumb` from 4.56 to 4.07. They're listed as "Already failed", and the summary says "0 dropped below it". That's the spec's rule, but the stricter setting makes that text worse. Should the lower levels hold too?
+- **`#0000` is merged, though `transparent` isn't.** Minifiers write one for the other. In `.card{box-shadow:0 1px 2px #0000000d} .a{border:1px solid #0000} .b{border:1px solid #0000}`, the shadow vanishes. So does Tailwind's `shadow-sm`. Where the shadow's color is used more, clear borders and backgrounds turn gray. It's within the tolerance, and only Review and the report tell of the opacity.
+- **Text isn't paired with its box's states.** In `.card{background:#fff} .card.on{background:#f0f0f0} .card p{color:#6c6c6c} .p{fill:#737373;stroke:#737373}`, text in `.card.on` goes from 4.60:1 to 4.16:1, and the report has only "Passes". `.card:hover` is the same. Nor is `a:link`'s color paired with `a:hover`'s background.
+- **The report can say "Passes" of text that doesn't.** `opacity` is left out: `.a{color:#000;background:#fff;opacity:.55} .p{fill:#111;stroke:#111}` goes from 4.75:1 to 4.16:1, and is reported as 21.00 to 18.88. So is a gradient's middle: #767676 on `linear-gradient(#000,#fff)` passes at both stops, and vanishes between them.
+- **Converting the new stylesheet again adds a second palette.** Each name then points to another, as in `--white: var(--white-2)`, and groups merge further (45 to 43 in the sample). Meanings can be lost on the way: `.error{color:#c0392b} .warning{color:#c43c2c}`, named `stop` and `careful`, both end as `--careful-2`.
+- **Clearing a group's name clears a hidden one too.** Name #333333 `ink` and #444444 `soft`, raise the tolerance to 6.5, clear `ink`, and go back to 4. `soft` is gone, though it wasn't shown when he cleared the field.
+- **A variable that isn't used in the file is taken for a color.** `--font-title:Tomato` and `--animation:snow` become palette colors, which would break a script or an inline style that reads them.
+- **Dropping two files opens the first, and says nothing of the second.**
