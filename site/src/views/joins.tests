@@ -5,7 +5,7 @@ import ../helpers { color }
 import ../palette/choices { Choices }
 import ../palette/joins { Join }
 import ../palette/names { Name }
-import ./pages { edit_source, headline, open_with, rewritten }
+import ./pages { edit_source, headline, open_with, palette, rename, rewritten }
 
 with test_tabs
 
@@ -117,24 +117,12 @@ test "a group that joined keeps its name, even if the other's is changed or clea
   expect tab.value("Name for #444444") == "ink"
 }
 
-fn rename(tab: BrowserTab, hex: Str, name: Str) {
-  tab.type("Name for {hex}", name)
-  tab.press("enter")
-}
-
 fn join_to(tab: BrowserTab, hex: Str, name: Str) {
   rename(tab, hex, name)
   tab.click("Join --{name}")
 }
 
 fn offered(tab: BrowserTab) -> List<Text> { tab.texts(css(".offer button, .offer p")) }
-
-// The new stylesheet's variables, without their comments.
-fn palette(tab: BrowserTab) -> List<Text> {
-  _ = rewritten(tab)
-  file = tab.downloads().last() else panic("nothing was downloaded")
-  file.text().lines().filter(it => it.starts_with("  --")).map(it => Text(it.cut(';').0.trim()))
-}
 
 test "another group's name brings an offer, and nothing changes until it's taken" {
   tab = open_with(grays)

@@ -18,6 +18,18 @@ pub fn rewritten(tab: BrowserTab) -> Text {
   file.text().lines().last() else ""
 }
 
+// The new stylesheet's variables, without their comments.
+pub fn palette(tab: BrowserTab) -> List<Text> {
+  _ = rewritten(tab)
+  file = tab.downloads().last() else panic("nothing was downloaded")
+  file.text().lines().filter(it => it.starts_with("  --")).map(it => Text(it.cut(';').0.trim()))
+}
+
+pub fn rename(tab: BrowserTab, hex: Str, name: Str) {
+  tab.type("Name for {hex}", name)
+  tab.press("enter")
+}
+
 // Whether an element's own style has this color. A real browser gives that back as rgb().
 pub fn is_styled(tab: BrowserTab, selector: Str, hex: Str) -> Bool {
   style = tab.attribute(css(selector), "style") else return false
