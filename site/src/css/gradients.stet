@@ -1,23 +1,14 @@
 // Finds the stops that decide the space in which a gradient blends. Unless it names a space, that's
 // sRGB if all its stops are in the old notations, such as hex, and Oklab if any isn't.
 import ./notation { color_spelled }
-import ./rules { Rule, is_variable }
+import ./rules { Rule, is_variable, variable_definitions }
 import ./tokens { Token, joined }
 import ./values { call_end, function_name, is_at_edge, makes_color, wide_functions }
 
 // Where each of those stops starts in the source.
 pub fn deciding_stops(rules: [Rule]) -> Set<Int> {
-  var gradients = List<[Token]>(), definitions = Map<Text, List<[Token]>>()
-  for rule in rules {
-    for it in rule.declarations {
-      gradients.append(gradients_in(it.value))
-      if is_variable(it.property) { definitions.get_or_insert(it.property, []).push(it.value) }
-      if rule.registers is some(name) and it.property == "initial-value" {
-        definitions.get_or_insert(name, []).push(it.value)
-      }
-    }
-  }
-
+  gradients = rules.flat_map(rule => rule.declarations.flat_map(it => gradients_in(it.value)))
+  var definitions = variable_definitions(rules)
   spaces = variables_with_spaces(definitions)
   var waiting =
     gradients.filter(it => not names_space(it, spaces) and not parts(it).any(is_never_hex))

@@ -38,6 +38,8 @@ pub data Sheet {
   template: Template,
   // The colors that can be replaced, in the order that they first appear.
   uses: Map<Color, List<Use>>,
+  // Those of them that other colors are made from.
+  origins: Set<Color>,
   kept: List<Kept>,
   pairs: Pairs,
   differences: Differences,
@@ -68,6 +70,7 @@ pub fn Sheet.new(source: Str) -> Sheet {
   Sheet {
     template: cut(source, head_size(source, tokens), replaced.map(use => use.value)),
     uses: by_color(replaced),
+    origins: Set.of(replaced.filter(use => use.value.is_origin).map(use => use.value.color)),
     kept: styles.flat_map(style => style.settings.flat_map(setting => setting.kept)),
     pairs: find_pairs(styles, cascade),
     differences: find_differences(styles, cascade),

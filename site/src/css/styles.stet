@@ -4,6 +4,7 @@ import ./head { head_size }
 import ./kept { Kept, kept_in }
 import ./layers { Layer }
 import ./lists { spell_out }
+import ./origins { find_origins }
 import ./rules { Declaration, Rule, Scope, is_variable, read_rules }
 import ./tokens { Token, tokenize }
 import ./validity { is_accepted }
@@ -47,6 +48,7 @@ pub fn read_styles(source: Str) -> List<Style> {
   rules = read_rules(tokens)
   head = head_size(source, tokens)
   kept_stops = deciding_stops(rules)
+  origins = find_origins(rules)
   declarations = rules.flat_map(rule => rule.declarations)
   uses = VariableUses {
     as_color: feeding(declarations, used_by(declarations, takes_color)),
@@ -64,6 +66,7 @@ pub fn read_styles(source: Str) -> List<Style> {
       has_names: uses.has_names(declaration),
       kept_for: reason_to_keep(declaration, rule, uses, head),
       kept_stops,
+      origins,
     })),
   })
 }

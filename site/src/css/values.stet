@@ -2,6 +2,7 @@
 import colors { Color }
 import ../color/distance { black, white }
 import ./notation { color_spelled }
+import ./rounding { fits_hex }
 import ./rules { is_variable }
 import ./tokens { Token, split_at_commas }
 
@@ -13,6 +14,7 @@ pub table Reason     | explanation: Str {
   before_import      | "It comes before a statement such as @import, which the palette has to follow."
   queried            | "A style query compares its variable's text, and would no longer match."
   gradient_stop      | "It's a stop of a gradient, which would blend through other shades if it were in hex."
+  origin             | "Another color is made from it, and hex can't hold it exactly."
   variable_channel   | "It has a variable for a channel, so it has no one value to name."
   calculated_channel | "It has a calculation for a channel, which this page doesn't work out."
 }
@@ -25,8 +27,11 @@ pub type Written {
   pub readonly end: Int,
   pub readonly line: Int,
   pub readonly kept_for: Reason?,
+  // Another color is made from it, with `from`.
+  pub readonly is_origin: Bool,
 }
   claim color_spelled(@text) == @color
+  claim if @is_origin and @kept_for is none { fits_hex(@text, @color) }
 
 pub type Term =
   | color(Written)
@@ -59,8 +64,15 @@ pub spec fn is_faithful(term: Term, source: Str) -> Bool {
 }
 
 // `has_names` says whether a word such as "tan" is a color here, and not a font or an animation.
-// `kept_stops` has the positions of the gradients' stops that can't be in hex.
-pub data Context { source: Str, has_names: Bool, kept_for: Reason?, kept_stops: read Set<Int> }
+// `kept_stops` has the positions of the gradients' stops that can't be in hex, and `origins` those
+// of the colors that others are made from.
+pub data Context {
+  source: Str,
+  has_names: Bool,
+  kept_for: Reason?,
+  kept_stops: read Set<Int>,
+  origins: read Set<Int>,
+}
 
 const srgb_functions = ["rgb", "rgba", "hsl", "hsla", "hwb"]
 pub const wide_functions = ["lab", "lch", "oklab", "oklch", "color"]
@@ -148,7 +160,7 @@ fn read_call(call: [Token], context: Context) -> List<Term> fails TooDeep {
     } else if context.kept_for is none and context.kept_stops.has(found.start) {
       :gradient_stop
     } else {
-      context.kept_for
+      found.kept_for
     }
 
     return [:color(Written { ..found, kept_for })]
@@ -187,14 +199,15 @@ pub fn is_at_edge(color: Color) -> Bool {
 fn written(first: Token, last: Token, context: Context) -> Written? {
   (start, end) = (first.start, last.end())
   text = context.source[start..end]
-  Written {
-    color: try color_spelled(text),
-    text,
-    start,
-    end,
-    line: first.line,
-    kept_for: context.kept_for,
+  color = try color_spelled(text)
+  is_origin = context.origins.has(start)
+  kept_for: Reason? = if context.kept_for is none and is_origin and not fits_hex(text, color) {
+    :origin
+  } else {
+    context.kept_for
   }
+
+  Written { color, text, start, end, line: first.line, kept_for, is_origin }
 }
 
 // The terms with each gradient opened up, so that its stops stand in its place.

@@ -113,6 +113,11 @@ pub fn convert(sheet: Sheet, choices: Choices, meanings: Map<Color, Meanings>) -
     target == color or not choices.pinned.has(color)
   }
 
+  // Nor does anything move a color that another is made from.
+  claim every color, target in result.merges.targets {
+    target == color or not sheet.origins.has(color)
+  }
+
   // No variable of the theme's own is overwritten.
   claim every _, name in result.variables { not sheet.variables.has(name) }
 
@@ -160,11 +165,12 @@ fn limits_for(sheet: Sheet, choices: Choices, meanings: Map<Color, Meanings>) ->
   }
 
   claim every color in choices.pinned { result.pinned.has(color) }
+  claim every color in sheet.origins { result.pinned.has(color) }
   claim every pair in sheet.pairs.unmeasured {
     every color in pair.colors { result.pinned.has(color) }
   }
 
-  var pinned = choices.pinned
+  var pinned = choices.pinned.union(sheet.origins)
   for pair in sheet.pairs.unmeasured {
     for color in pair.colors { pinned.add(color) }
   }

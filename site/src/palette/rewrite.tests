@@ -103,8 +103,10 @@ fn DrawnRule.texts(self) -> (Text, Text) {
   var marked = copy written
   for spelling in @spellings {
     (text, value) = spelling.spell()
-    is_stop = written.cut_text("§").0.ends_with("^")
-    stays = is_stop and ["lab(", "oklch(", "color("].any(it => text.starts_with(it))
+    before = written.cut_text("§").0
+    is_rounded = ["lab(", "oklch("].any(it => text.starts_with(it))
+    stays = (before.ends_with("^") and (is_rounded or text.starts_with("color(")))
+      or (before.ends_with("from ") and is_rounded)
     written = written.replace_first("§", text)
     marked = marked.replace_first("§", if stays { text } else { "«{value}»" })
   }

@@ -1,0 +1,73 @@
+// Finds the colors that others are made from, as in `hsl(from #f4f6f8 h 80% 40%)`. The least change
+// to one that's nearly gray can turn its hue right round.
+import ./coverage { Coverage }
+import ./lists { spell_out }
+import ./rules { Rule, is_variable, variable_definitions }
+import ./selectors { lineage }
+import ./tokens { Token }
+import ./values { call_end }
+
+// Where each token that goes into one of them starts in the source.
+pub fn find_origins(rules: [Rule]) -> Set<Int> {
+  written = rules.flat_map(rule => rule.declarations.flat_map(it => origins_in(it.value)))
+  if written.is_empty() { return Set() }
+
+  starts = reached_from(written, rules)
+  users = rules.filter(rule => rule.declarations.any(it => has_current_color(it.value, starts)))
+  if users.is_empty() {
+    starts
+  } else {
+    starts.union(reached_from(texts_near(users, rules), rules))
+  }
+}
+
+fn origins_in(value: [Token]) -> List<[Token]> {
+  var origins = List<[Token]>()
+  for at, token in value {
+    if token.text.equals_no_case_ascii("from") and call_end(value, at + 1) is some(end) {
+      origins.push(value[at + 1..end])
+    }
+  }
+
+  origins
+}
+
+// The tokens of some values, and of every definition of the variables that they lead to.
+fn reached_from(take waiting: List<[Token]>, rules: [Rule]) -> Set<Int> {
+  var definitions = variable_definitions(rules), starts = Set<Int>()
+  while waiting.pop() is some(value) {
+    for token in value {
+      starts.add(token.start)
+      if is_variable(token.text) { waiting.append(definitions.swap_remove(token.text) else []) }
+    }
+  }
+
+  starts
+}
+
+fn has_current_color(value: [Token], starts: Set<Int>) -> Bool {
+  value.any(token => token.text.equals_no_case_ascii("currentcolor") and starts.has(token.start))
+}
+
+// The values of `color` that `currentColor` may stand for in some rules. Those are the ones that
+// their selectors get or likely inherit, and the ones of their states and parts.
+fn texts_near(users: [Rule], rules: [Rule]) -> List<[Token]> {
+  own = Set.of(users.flat_map(selectors_of))
+  setters = rules.filter(rule => rule.declarations.any(it => it.property == "color"))
+  coverage = Coverage(own.keys() + setters.flat_map(selectors_of))
+  outer = Set.of(own.keys().flat_map(it => around(it, coverage)))
+  setters
+    .filter(
+      rule => selectors_of(rule)
+        .any(it => outer.has(it) or around(it, coverage).any(wider => own.has(wider)))
+    )
+    .flat_map(rule => rule.declarations.filter(it => it.property == "color").map(it => it.value))
+}
+
+fn selectors_of(rule: Rule) -> List<Text> {
+  rule.scopes.flat_map(spell_out).map(scope => scope.selector)
+}
+
+fn around(selector: Str, coverage: Coverage) -> List<Text> {
+  lineage(selector).flat_map(it => coverage.with_wider(it))
+}
