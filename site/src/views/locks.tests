@@ -2,7 +2,7 @@ import json
 import test_tabs { BrowserTab, css }
 import ../helpers { color }
 import ../palette/choices { Choices }
-import ./pages { edit_source, headline, open_with }
+import ./pages { edit_source, headline, open_with, palette }
 
 with test_tabs
 
@@ -95,6 +95,28 @@ test "no picker changes what's chosen for a color that isn't in the stylesheet" 
     expect now.separate.has(absent) and now.pinned.has(absent)
     expect now.meanings.get(absent) == before.meanings.get(absent) and now.names == before.names
   }
+}
+
+test "adding a color to a meaning leaves the others to be guessed from the next stylesheet" {
+  set_time_limit(120s)
+  first = `.error{color:#c0392b} .flag{color:#e00090}`
+  tab = open_with(first)
+  tab.click("Locks")
+  pick(tab, "error colors", "#e00090")
+  edit_source(tab, `.error{color:#c43c2c} .warning{color:#c0392b}`)
+  expect palette(tab) == ["--error-550: #c43c2c", "--warning-550: #c0392b"]
+  edit_source(tab, first)
+  expect tab.texts(css(".group .note")) == ["Locked as error", "Locked as error"]
+}
+
+test "so does removing one" {
+  set_time_limit(120s)
+  tab = open_with(`.error{color:#c0392b;fill:#e00090}`)
+  tab.click("Locks")
+  tab.press_in("error colors", "backspace")
+  edit_source(tab, `.error{color:#c43c2c;fill:#e00090} .warning{color:#c0392b}`)
+  expect palette(tab)
+    == ["--error-550: #c43c2c", "--warning-550: #c0392b", "--magenta-500: #e00090"]
 }
 
 const ambiguous = `.error{color:#b45a1e} .warning-icon{color:#b45a1e} .success{color:#b65c1e}`
