@@ -90,8 +90,19 @@ pub fn Choices.meanings_over(self, take guesses: Map<Color, Meanings>) -> Map<Co
   guesses
 }
 
-// Giving a color this meaning takes away any others.
+// `before` and `now` are a meaning's list of colors. Giving a color this one takes away any others.
 pub fn Choices.reassign(edit self, meaning: Str, before: Set<Color>, now: Set<Color>) {
+  claim every color in now {
+    before.has(color) or @meanings.get(color) == some(Name.of(meaning))
+  }
+
+  claim every color in before { now.has(color) or @meanings.get(color) is some(none) }
+
+  // Every other color keeps what was chosen for it, or is still left to be guessed.
+  claim every color: Color {
+    before.has(color) != now.has(color) or @meanings.get(color) == (old @meanings).get(color)
+  }
+
   for color in before { @meanings[color] = none }
   for color in now { @meanings[color] = Name.of(meaning) }
 }
