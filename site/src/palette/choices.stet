@@ -103,8 +103,13 @@ pub fn Choices.reassign(edit self, meaning: Str, before: Set<Color>, now: Set<Co
     before.has(color) != now.has(color) or @meanings.get(color) == (old @meanings).get(color)
   }
 
-  for color in before { @meanings[color] = none }
-  for color in now { @meanings[color] = Name.of(meaning) }
+  for color in before {
+    if not now.has(color) { @meanings[color] = none }
+  }
+
+  for color in now {
+    if not before.has(color) { @meanings[color] = Name.of(meaning) }
+  }
 }
 
 pub fn Choices.remove_meaning(edit self, meaning: Str) {
