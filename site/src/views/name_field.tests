@@ -1,5 +1,5 @@
 import test_tabs { BrowserTab, open_tab, role }
-import ./pages { open_with, rewritten }
+import ./pages { edit_source, open_with, palette, rename, rewritten }
 
 with test_tabs
 
@@ -78,4 +78,44 @@ test "a group gets its name back when it's split from one that was renamed" {
   name_red(tab, "lava")
   tab.type("Tolerance", "4")
   expect rewritten(tab) == `a { fill: var(--lava); stroke: var(--lava); color: var(--brick) }`
+}
+
+const light = `.a{color:#333}`
+const dark = `.a{color:#eee}`
+const both = `.a{color:#333} .b{color:#eee}`
+
+// The dark theme is named last, and is left open.
+fn with_two_themes() -> BrowserTab {
+  tab = open_with(light)
+  rename(tab, "#333333", "text")
+  edit_source(tab, dark)
+  rename(tab, "#eeeeee", "text")
+  tab
+}
+
+test "two stylesheets may use one name, and where their colors meet, the one named last has it" {
+  set_time_limit(120s)
+  tab = with_two_themes()
+  edit_source(tab, light)
+  expect palette(tab) == ["--text: #333333"]
+  edit_source(tab, both)
+  expect palette(tab) == ["--text: #eeeeee", "--gray-800: #333333"]
+  tab.reload()
+  expect palette(tab) == ["--text: #eeeeee", "--gray-800: #333333"]
+  edit_source(tab, light)
+  expect palette(tab) == ["--text: #333333"]
+}
+
+test "a name that's typed again counts as the last, and that's saved and can be undone" {
+  set_time_limit(120s)
+  tab = with_two_themes()
+  edit_source(tab, light)
+  rename(tab, "#333333", "text")
+  edit_source(tab, both)
+  expect palette(tab) == ["--gray-50: #eeeeee", "--text: #333333"]
+  tab.click("Undo")
+  expect palette(tab) == ["--text: #eeeeee", "--gray-800: #333333"]
+  tab.click("Redo")
+  tab.reload()
+  expect palette(tab) == ["--gray-50: #eeeeee", "--text: #333333"]
 }
