@@ -53,7 +53,7 @@ pub fn set_tolerance(tolerance: Tolerance) {
 // Returns what's wrong with the name, if it was refused.
 pub fn rename(group: Group, typed: Str) -> Text? {
   var next = copy @choices
-  problem = renaming.rename(edit next, group, typed, @groups, @sheet.variables)
+  problem = renaming.rename(edit next, group, typed, @groups, @sheet)
   change(it => it = copy next)
   problem
 }

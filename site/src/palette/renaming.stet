@@ -1,4 +1,5 @@
 // Whether a group may have the name that was typed for it.
+import ../css/sheet { Sheet }
 import ./choices { Choices }
 import ./groups { Group }
 import ./names { read_name }
@@ -9,13 +10,13 @@ pub fn rename(
   group: Group,
   typed: Str,
   palette: [Group],
-  reserved: Set<Text>,
+  sheet: Sheet,
 ) -> Text? {
   claim if result is not none { identical(choices, old choices) }
 
   // A name that's free is given.
   claim if read_name(typed) is some(given)
-      and not reserved.has(given)
+      and not sheet.variables.has(given)
       and palette.all(other => other.name != given) {
     choices.names.get(group.color) == given
   }
@@ -27,6 +28,13 @@ pub fn rename(
     }
   }
 
+  // A color that's missing from the stylesheet keeps even that one.
+  claim if read_name(typed) is not none {
+    every color, name in old choices.names {
+      color == group.color or sheet.uses.has(color) or choices.names.get(color) == name
+    }
+  }
+
   // A group that joined this one keeps its name, for when the join is taken back.
   claim if read_name(typed) is none {
     every color in group.newcomers { choices.names.get(color) == (old choices.names).get(color) }
@@ -34,7 +42,7 @@ pub fn rename(
 
   wanted = read_name(typed)
   if wanted is some(name) {
-    if reserved.has(name) { return "The stylesheet already uses --{name}." }
+    if sheet.variables.has(name) { return "The stylesheet already uses --{name}." }
     if palette.any(other => other.name == name and other.color != group.color) {
       return "Another group is called --{name}."
     }

@@ -1,0 +1,51 @@
+import colors { Color }
+import json
+import ./conversion { convert }
+import ./groups { list_groups }
+import ./names { suggest_name }
+
+// These are too far apart to merge.
+table Gray | level: u8 {
+  dark     | 30
+  middling | 130
+  light    | 230
+}
+
+fn Gray.color(self) -> Color { colors.rgb(@level, @level, @level) }
+
+type Word = ink | paper
+
+// A name that's none is cleared.
+type Step = open(List<Gray>) | name(Gray, Word?) | reload
+
+// `given` has each color's own name, from the first that was given to the last.
+fn shown_name(gray: Gray, open: [Gray], given: [(Gray, Word)]) -> Text {
+  suggested = suggest_name(gray.color(), none)
+  (_, word) = given.first_where(it => it.0 == gray) else return suggested
+  last = given.last_where(it => it.1 == word and open.has(it.0))
+  if last == (gray, word) { word.name } else { suggested }
+}
+
+test "names follow a plain model, from one stylesheet to the next" (steps: List<Step>) {
+  var choices = Choices {}, open: List<Gray> = [:dark], given = List<(Gray, Word)>()
+  for step in steps {
+    if step is :open(grays) { open = copy grays }
+    sheet = Sheet(open.map(it => "a \{ fill: {it.color()} }").join("\n"))
+
+    if step is :reload { choices = json.decode<Choices>(json.encode(choices)) }
+    if step is :name(gray, word) and open.has(gray) {
+      groups = list_groups(sheet, convert(sheet, choices, Map()))
+      own = groups.first_where(it => it.color == gray.color()) else panic("each has a group")
+      typed = word?.name else ""
+      is_taken = open.any(it => it != gray and shown_name(it, open, given) == typed)
+      expect (rename(edit choices, own, typed, groups, sheet) is not none) == is_taken
+      if not is_taken {
+        given.retain(it => it.0 != gray)
+        if word is some(new) { given.push((gray, new)) }
+      }
+    }
+
+    names = convert(sheet, choices, Map()).names
+    for it in open { expect names[it.color()] == shown_name(it, open, given) }
+  }
+}
