@@ -54,7 +54,10 @@ pub fn set_tolerance(tolerance: Tolerance) {
 pub fn rename(group: Group, typed: Str) -> Text? {
   var next = copy @choices
   problem = renaming.rename(edit next, group, typed, @groups, @sheet)
-  change(it => it = copy next)
+
+  // The order of the names matters, and `change` would compare them without it.
+  if next.names.into_list() != @choices.names.into_list() { @history.record(@choices) }
+  save(next)
   problem
 }
 

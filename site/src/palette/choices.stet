@@ -33,7 +33,7 @@ pub data Choices {
   pinned: Set<Color> = Set(),
   // The two values of each difference that may be lost.
   let_go: Set<Values> = Set(),
-  // A name goes with its color, into whichever group that's in.
+  // A name goes with its color, into whichever group that's in. The last to be given is last.
   names: Map<Color, Name> = Map(),
   // These are in the order that they were made.
   joins: List<Join> = [],

@@ -201,6 +201,15 @@ fn wishes(merges: Merges, choices: Choices) -> List<Wish> {
     if color == leader or not chosen.has(leader) { chosen[leader] = name }
   }
 
+  // Colors that were named in different stylesheets may have one name, and the last keeps it.
+  var holders = Map<Name, Color>()
+  for color, name in choices.names {
+    leader = merges.targets.get(color) else continue
+    if chosen[leader] == name { holders[name] = leader }
+  }
+
+  chosen.retain((leader, name) => holders[name] == leader)
+
   unnamed = merges.targets.keys().filter(color => merges.leads(color) and not chosen.has(color))
   meanings = merges.limits.locks.meanings
   chosen.map((color, name) => Wish { color, name })

@@ -51,13 +51,18 @@ pub fn rename(
   }
 
   if wanted is some(name) {
-    // A color that has since joined a named group may still hold this name, unseen.
-    choices.names.retain((_, other) => other != name)
+    // A color that has since joined a named group may still hold this name, unseen. It loses the
+    // name, unless that's only being typed again.
+    if group.name != name {
+      choices.names.retain((color, other) => other != name or not sheet.uses.has(color))
+    }
+
+    choices.names.retain((color, _) => color != group.color)
     choices.names[group.color] = name
   } else {
-    for member in group.members {
-      if not group.newcomers.has(member.color) { choices.names.swap_remove(member.color) }
-    }
+    choices.names.retain(
+      (color, _) => group.newcomers.has(color) or group.members.all(it => it.color != color)
+    )
   }
 
   none

@@ -1,8 +1,9 @@
 import colors { Color }
 import json
+import ../helpers { color }
 import ./conversion { convert }
 import ./groups { list_groups }
-import ./names { suggest_name }
+import ./names { Name, suggest_name }
 
 // These are too far apart to merge.
 table Gray | level: u8 {
@@ -48,4 +49,22 @@ test "names follow a plain model, from one stylesheet to the next" (steps: List<
     names = convert(sheet, choices, Map()).names
     for it in open { expect names[it.color()] == shown_name(it, open, given) }
   }
+}
+
+test "a name is taken from a color of this stylesheet that holds it unseen" {
+  sheet = Sheet(`a { fill: #333; stroke: #333; color: #343434; caret-color: #eee }`)
+  (leader, hidden, other) = (color("#333"), color("#343434"), color("#eee"))
+  var choices = Choices { names: Map.of_pairs([(leader, Name("coal")), (hidden, Name("ink"))]) }
+  groups = list_groups(sheet, convert(sheet, choices, Map()))
+  expect rename(edit choices, groups[0], "ink", groups, sheet) is none
+  expect choices.names.into_list() == [(leader, "coal"), (other, "ink")]
+}
+
+test "a group whose name went to a later one has its suggestion, whichever of its colors was named" {
+  sheet = Sheet(`a { fill: #333; stroke: #333; color: #343434; caret-color: #eee }`)
+  given = [("#343434", "ink"), ("#eee", "ink")].map(it => (color(it.0), Name(it.1)))
+  names = [given, given.reversed()].map(
+    it => convert(sheet, Choices { names: Map.of_pairs(it) }, Map()).names.values()
+  )
+  expect names == [["gray-800", "gray-800", "ink"], ["ink", "ink", "gray-50"]]
 }

@@ -119,3 +119,13 @@ test "a name that's typed again counts as the last, and that's saved and can be 
   tab.reload()
   expect palette(tab) == ["--gray-50: #eeeeee", "--text: #333333"]
 }
+
+test "another tab follows that too" {
+  set_time_limit(120s)
+  tab = with_two_themes()
+  other = open_tab("/")
+  edit_source(tab, light)
+  rename(tab, "#333333", "text")
+  edit_source(tab, both)
+  expect other.value("Name for #333333") == "text"
+}
