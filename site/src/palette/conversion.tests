@@ -437,3 +437,14 @@ test "each difference that reached the setting still does, in the text that come
     }
   }
 }
+
+test "a color with no opacity is left alone, and a faint shadow doesn't merge into it" {
+  clear =
+    ` .b{border:1px solid #0000} .c{border:1px solid rgba(255,255,255,0)} .d{fill:rgba(0,0,0,.001)}`
+  expect converted(`.a{box-shadow:0 1px 2px #0000000d}` + clear) == """
+    :root \{
+      --black-a5: #0000000d; /* black, 5% opaque */
+    }
+    .a\{box-shadow:0 1px 2px var(--black-a5)}{clear}
+    """
+}
