@@ -56,6 +56,9 @@ pub fn Sheet.new(source: Str) -> Sheet {
   // Each piece that's cut out is one color value and no more, and is the color that it's taken for.
   claim every slot in result.template.slots { color_spelled(slot.written) == slot.color }
 
+  // None of them is quite clear.
+  claim every slot in result.template.slots { slot.color.alpha() > 0 }
+
   // So that it gets a variable, that color is one of those to be named.
   claim every slot in result.template.slots { result.uses.has(slot.color) }
 

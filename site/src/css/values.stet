@@ -31,6 +31,8 @@ pub type Written {
   pub readonly is_origin: Bool,
 }
   claim color_spelled(@text) == @color
+  // One that has no opacity is read as `transparent`.
+  claim @color.alpha() > 0
   claim if @is_origin and @kept_for is none { fits_hex(@text, @color) }
 
 pub type Term =

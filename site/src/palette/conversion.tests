@@ -448,3 +448,29 @@ test "a color with no opacity is left alone, and a faint shadow doesn't merge in
     .a\{box-shadow:0 1px 2px var(--black-a5)}{clear}
     """
 }
+
+const clear_spellings = [
+  "#0000", "#F0A1B200", "rgba(255,255,255,0)", "rgb(0 0 0 / .001)", "hsl(9 80% 50% / 0%)",
+  "rgb(1 2 3 / none)", "color(display-p3 .2 .4 .6 / 0)",
+]
+
+const clear_places = [
+  "color: §", "background: §", "background-color: §", "border: 1px solid §", "border-color: § #eee",
+  "box-shadow: 0 0 §, 0 0 #0000000d", "background: linear-gradient(§, #eee)",
+  "background: linear-gradient(§, §)", "--a: §; background: var(--a)", "color: light-dark(§, #777)",
+  "color: color-mix(in srgb, §, #777)", "fill: rgb(from § r g b / var(--o))", `fill: § \9`,
+]
+
+test "however a color with no opacity is spelled, all comes out as it does for `transparent`" {
+  source =
+    `body { color: #767676; background: #fff } a { background: #f4f4f4 } a:hover { ¶ }`.replace(
+      "¶",
+      each(clear_places),
+    )
+  spelling = each(clear_spellings)
+  (sheet, model) = (Sheet(source.replace("§", spelling)), Sheet(source.replace("§", "transparent")))
+  expect sheet.pairs == model.pairs and sheet.differences == model.differences
+  expect sheet.kept.map(it => it.reason) == model.kept.map(it => it.reason)
+  expect convert(sheet, Choices {}, Map()).css
+    == convert(model, Choices {}, Map()).css.replace("transparent", spelling)
+}
