@@ -140,8 +140,8 @@ fn read_token(token: Token, context: Context) -> Term? {
   if token.kind is not :word | :number { return none }
 
   word = token.text.lower_ascii()
-  may_be_color = word.starts_with("#") or (context.has_names and word != "transparent")
-  if may_be_color and written(token, token, context) is some(found) { return :color(found) }
+  may_be_color = word.starts_with("#") or context.has_names
+  if may_be_color and read_color(token, token, context) is some(term) { return term }
 
   :keyword(word)
 }
@@ -155,18 +155,7 @@ fn read_call(call: [Token], context: Context) -> List<Term> fails TooDeep {
   inside = call[1..call.size - 1]
   if image_functions.has(name) { return [:image] }
   if name == "style" { return [] }
-  if written(call[0], call[call.size - 1], context) is some(found) {
-    is_clipped = wide_functions.has(name) and is_at_edge(found.color)
-    kept_for: Reason? = if is_clipped {
-      :wide_gamut
-    } else if context.kept_for is none and context.kept_stops.has(found.start) {
-      :gradient_stop
-    } else {
-      found.kept_for
-    }
-
-    return [:color(Written { ..found, kept_for })]
-  }
+  if read_color(call[0], call[call.size - 1], context) is some(term) { return [term] }
 
   if name == "var" and inside.first() is some(first) and is_variable(first.text) {
     return [:variable(first.text, read_terms(inside[1..], context))]
@@ -198,18 +187,28 @@ pub fn is_at_edge(color: Color) -> Bool {
 }
 
 // The color is read from the very text that will be cut out.
-fn written(first: Token, last: Token, context: Context) -> Written? {
+fn read_color(first: Token, last: Token, context: Context) -> Term? {
   (start, end) = (first.start, last.end())
   text = context.source[start..end]
   color = try color_spelled(text)
+
+  // Minifiers write `#0000` for `transparent`.
+  if color.alpha() == 0 { return :keyword("transparent") }
+
   is_origin = context.origins.has(start)
-  kept_for: Reason? = if context.kept_for is none and is_origin and not fits_hex(text, color) {
+  kept_for: Reason? = if wide_functions.has(function_name(first)) and is_at_edge(color) {
+    :wide_gamut
+  } else if context.kept_for is not none {
+    context.kept_for
+  } else if context.kept_stops.has(start) {
+    :gradient_stop
+  } else if is_origin and not fits_hex(text, color) {
     :origin
   } else {
-    context.kept_for
+    none
   }
 
-  Written { color, text, start, end, line: first.line, kept_for, is_origin }
+  :color(Written { color, text, start, end, line: first.line, kept_for, is_origin })
 }
 
 // The terms with each gradient opened up, so that its stops stand in its place.

@@ -426,10 +426,12 @@ test "each difference that reached the setting still does, in the text that come
 
   conversion = convert(Sheet(source), Choices { tolerance: F64(tolerance) / 2.0, keeping }, Map())
   for box in boxes {
-    afters = box.differences(
-      near_white(page),
-      it => color(between(conversion.css, "  --{conversion.names[it]}: ", ";")),
-    )
+    afters = box.differences(near_white(page), it => if it.alpha() == 0 {
+      it
+    } else {
+      color(between(conversion.css, "  --{conversion.names[it]}: ", ";"))
+    })
+
     for i, (a, b) in box.differences(near_white(page), it => it) {
       if distance.distance(a, b) >= minimum {
         expect distance.distance(afters[i].0, afters[i].1) >= minimum

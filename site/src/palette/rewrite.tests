@@ -107,6 +107,7 @@ fn DrawnRule.texts(self) -> (Text, Text) {
     is_rounded = ["lab(", "oklch("].any(it => text.starts_with(it))
     stays = (before.ends_with("^") and (is_rounded or text.starts_with("color(")))
       or (before.ends_with("from ") and is_rounded)
+      or value.alpha() == 0
     written = written.replace_first("§", text)
     marked = marked.replace_first("§", if stays { text } else { "«{value}»" })
   }
