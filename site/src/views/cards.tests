@@ -27,6 +27,9 @@ test "a merge that would cost contrast is refused, and the card says why" {
   )
   expect tab.texts(css(".group .note"))
     == ["Not merged into --gray-500: the contrast of .night would fall to 4.36."]
+  tab.click("7:1")
+  expect tab.texts(css(".group .note"))
+    == ["Not merged into --gray-500: the contrast of .night would fall to 4.36."]
   tab.click("3:1")
   expect headline(tab) == "4 colors → 3 names"
 }

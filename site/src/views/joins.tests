@@ -242,6 +242,12 @@ test "a join that would break a rule isn't offered, until its difference is let 
   expect tab.texts(css("tbody .result")) == ["Lost, let go"]
 }
 
+test "a join isn't offered if it would take text below a lower level that it met" {
+  tab = open_with(`body{background:#fff} .hint{color:#888}`)
+  rename(tab, "#888888", "white")
+  expect offered(tab) == ["It can't join --white: the contrast of .hint would fall to 1.00."]
+}
+
 test "the contrast list has a pair's figures after a join" {
   tab = open_with(`a{color:#444;background:#fff} .z{fill:#333}`)
   join_to(tab, "#444444", "gray-800")

@@ -1,0 +1,34 @@
+import ../color/contrast { Level, ratio_text }
+import ../css/sheet { Sheet }
+import ../sample
+import ./choices { Choices }
+import ./conversion { convert }
+import ./meanings { guess_meanings }
+
+fn outcome_at(place: Str, source: Str, level: Level) -> Outcome {
+  sheet = Sheet(source)
+  outcomes = list_outcomes(convert(sheet, Choices { level }, guess_meanings(sheet)))
+  outcomes.first_where(it => it.pair.declared_in.has(place)) else panic("that pair wasn't found")
+}
+
+const tempted =
+  `.a{color:#767676;background:#fff} .p{fill:#7a7a7a;stroke:#7a7a7a;caret-color:#7a7a7a}`
+
+test "with 7:1 chosen, a pair keeps the 4.5:1 that it met, and is still judged by 7:1" {
+  outcome = outcome_at(".a", tempted, :enhanced)
+  expect ratio_text(outcome.after) == "4.54" and outcome.verdict is :still_fails
+}
+
+test "with 3:1 chosen, it doesn't have to keep 4.5:1" {
+  expect "{outcome_at(".a", tempted, :large).text}" == "#7a7a7a"
+}
+
+test "with 7:1 chosen, the sample's pairs keep 4.5:1" {
+  place = each(".breadcrumb", ".banner-success", ".day.away", ".hint")
+  expect outcome_at(place, sample.source, :enhanced).after >= 4.5
+}
+
+test "with 4.5:1 chosen, a pair keeps the 3:1 that it met" {
+  source = `.a{color:#949494;background:#fff} .p{fill:#999;stroke:#999}`
+  expect ratio_text(outcome_at(".a", source, :normal).after) == "3.03"
+}
