@@ -59,8 +59,10 @@ fn paint_faults(sheet: Sheet, conversion: Conversion, sighting: Sighting) -> Lis
 
   (some(was), some(now)) = (before.text, after.text) else return []
   for i, background in before.backgrounds {
-    if contrast(was, background) >= 4.5 and contrast(now, after.backgrounds[i]) < 4.5 {
-      return ["{change}, and fell below 4.5."]
+    for level in [3.0, 4.5] {
+      if contrast(was, background) >= level and contrast(now, after.backgrounds[i]) < level {
+        return ["{change}, and fell below {level}."]
+      }
     }
   }
 

@@ -2,6 +2,7 @@
 // the page's promises.
 import colors { Color }
 import ../color/change { hue_shift }
+import ../color/contrast { Level }
 import ../color/distance { is_opaque }
 import ../css/sheet { Sheet }
 import ./block { declares_just, palette_block }
@@ -40,9 +41,19 @@ pub fn convert(sheet: Sheet, choices: Choices, meanings: Map<Color, Meanings>) -
     result.merges.targets.get(color) is some(target) and result.variables.get(target) == name
   }
 
-  // No pair that had the chosen contrast loses it. If it can't be measured, its colors stay.
+  // No pair that had the chosen contrast loses it.
   claim keeps_contrast(sheet.pairs.measured, choices.level.ratio, result.merges.targets)
+
+  // A stricter setting protects all that a looser one does.
+  claim every looser: Level {
+    if looser.ratio <= choices.level.ratio {
+      keeps_contrast(sheet.pairs.measured, looser.ratio, result.merges.targets)
+    }
+  }
+
   claim keeps_text_visible(sheet.pairs.measured, result.merges.targets)
+
+  // If a pair can't be measured, its colors stay.
   claim every pair in sheet.pairs.unmeasured {
     every color in pair.colors { (result.merges.targets.get(color) else color) == color }
   }

@@ -1,6 +1,7 @@
 import ../color/contrast { Level, contrast }
 import ../helpers { color }
 import ./choices { Keeping }
+import ./joins { Join }
 import ./meanings { guess_meanings }
 
 fn converted(source: Str, choices: Choices = Choices {}) -> Text {
@@ -93,6 +94,42 @@ test "the promises hold in the text that comes out" (
       (some(a), some(b)) =
         (meanings.get(sample.text_color()), meanings.get(other.text_color())) else continue
       expect a == b or text != painted(css, j, "color")
+    }
+  }
+}
+
+// Any two grays, so that a pair may be at any level.
+data Grays { text: u8, background: u8 }
+
+fn gray(level: u8) -> Color { colors.rgb(level, level, level) }
+
+test "a pair keeps each level that it met, up to the chosen one, through merges and joins" (
+  rules: List<Grays>,
+  joins: List<(u8, u8)>,
+  level: Level,
+) {
+  var source = ""
+  for i, it in rules {
+    source.add(".r{i} \{ color: {gray(it.text)}; background: {gray(it.background)} }\n")
+  }
+
+  all = rules.flat_map(it => [gray(it.text), gray(it.background)])
+  if all.is_empty() { return }
+  css = converted(source, Choices {
+    tolerance: 15.0,
+    level,
+    keeping: :nothing,
+    joins: joins.map(it => Join {
+      from: all[Int(it.0) % all.size],
+      into: all[Int(it.1) % all.size],
+    }),
+  })
+
+  for i, it in rules {
+    before = contrast(gray(it.text), gray(it.background))
+    now = contrast(painted(css, i, "color"), painted(css, i, "background"))
+    for ratio in [3.0, 4.5, 7.0] {
+      if ratio <= level.ratio and before >= ratio { expect now >= ratio }
     }
   }
 }
