@@ -9,6 +9,11 @@ pub table Level | ratio: F64 | label: Str | purpose: Str {
   enhanced      | 7.0        | "7:1"      | "WCAG AAA for body text"
 }
 
+// Whether a change of ratio keeps each level that it met, up to this one.
+pub fn Level.allows(self, before: F64, after: F64) -> Bool {
+  Level.all.all(it => after >= it.ratio or not (it.ratio <= @ratio and before >= it.ratio))
+}
+
 // The ratio goes from 1 to 21. The text may be see-through, but the background is taken as opaque.
 pub fn contrast(text: Color, background: Color) -> F64 {
   palette.contrast(painted_on(text, background), background)

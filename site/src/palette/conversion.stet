@@ -160,7 +160,7 @@ pub fn convert(sheet: Sheet, choices: Choices, meanings: Map<Color, Meanings>) -
 
 fn limits_for(sheet: Sheet, choices: Choices, meanings: Map<Color, Meanings>) -> Limits {
   claim identical(result.tolerance, choices.tolerance)
-  claim identical(result.minimum_contrast, choices.level.ratio)
+  claim result.level == choices.level
   claim identical(result.pairs, sheet.pairs.measured)
   claim identical(result.locks, Locks { meanings, separate: choices.separate })
   claim result.keeps_hues == choices.keeps_hues
@@ -188,7 +188,7 @@ fn limits_for(sheet: Sheet, choices: Choices, meanings: Map<Color, Meanings>) ->
 
   Limits {
     tolerance: choices.tolerance,
-    minimum_contrast: choices.level.ratio,
+    level: choices.level,
     pairs: sheet.pairs.measured,
     minimum_gap: choices.keeping.gap else 0.0,
     differences: if choices.keeping is :nothing {

@@ -4,7 +4,7 @@ import ../helpers { color }
 import ./merges { Locks }
 import ./names { Name }
 
-const usual = Limits { tolerance: 3.0, minimum_contrast: 4.5 }
+const usual = Limits { tolerance: 3.0, level: :normal }
 
 // The colors are given from the most used to the least.
 fn grouped(texts: [Str], limits: Limits) -> Grouping {

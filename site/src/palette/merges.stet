@@ -2,7 +2,7 @@
 // every rule.
 import colors { Color }
 import ../color/change { hue_shift }
-import ../color/contrast { contrast }
+import ../color/contrast { Level, contrast }
 import ../color/distance { distance, gap_between, is_opaque, painted_on, reaches }
 import ../css/differences { Difference }
 import ../css/paint { Ink }
@@ -22,7 +22,8 @@ pub fn Locks.are_apart(self, a: Color, b: Color) -> Bool {
 
 pub data Limits {
   tolerance: F64,
-  minimum_contrast: F64,
+  // The highest level of contrast to protect.
+  level: Level,
   pairs: List<Pair> = [],
   minimum_gap: F64 = 0.0,
   differences: List<Difference> = [],
@@ -55,7 +56,9 @@ pub type Merges {
   claim every difference in @limits.differences {
     keeps_gap(difference, @limits.minimum_gap, @targets)
   }
-  claim keeps_contrast(@limits.pairs, @limits.minimum_contrast, @targets)
+  claim every level: Level {
+    if level.ratio <= @limits.level.ratio { keeps_contrast(@limits.pairs, level.ratio, @targets) }
+  }
   // Even text that was too faint to pass never vanishes into its background.
   claim keeps_text_visible(@limits.pairs, @targets)
   // No two colors in a group are locked apart.
@@ -323,10 +326,10 @@ fn Merges.lost_difference(self, movers: [Color], from: Color, into: Color) -> Ob
 fn Merges.lost_contrast(self, from: Color, into: Color) -> Obstacle? {
   claim if result is none {
     every pair in @limits.pairs {
-      if contrast(pair.text.color, pair.backdrop()) >= @limits.minimum_contrast {
-        contrast(@moved(pair.text, from, into), @moved_backdrop(pair, from, into))
-          >= @limits.minimum_contrast
-      }
+      @limits.level.allows(
+        contrast(pair.text.color, pair.backdrop()),
+        contrast(@moved(pair.text, from, into), @moved_backdrop(pair, from, into)),
+      )
     }
   }
 
@@ -349,8 +352,8 @@ fn Merges.lost_contrast(self, from: Color, into: Color) -> Obstacle? {
     vanishes = text == background and pair.text.color != pair.background.color
     if vanishes and pair.must_stay_visible() { return :contrast(pair, ratio) }
 
-    has_passed = contrast(pair.text.color, pair.backdrop()) >= @limits.minimum_contrast
-    if has_passed and not (ratio >= @limits.minimum_contrast) { return :contrast(pair, ratio) }
+    before = contrast(pair.text.color, pair.backdrop())
+    if not @limits.level.allows(before, ratio) { return :contrast(pair, ratio) }
   }
 
   none

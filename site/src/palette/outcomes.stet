@@ -31,7 +31,7 @@ pub data Outcome {
 
 pub fn Outcome.new(pair: Pair, conversion: Conversion) -> Outcome {
   targets = conversion.merges.targets
-  minimum = conversion.merges.limits.minimum_contrast
+  minimum = conversion.merges.limits.level.ratio
   (text, background) = (after(pair.text, targets), backdrop_after(pair, targets))
   (was, now) = (contrast(pair.text.color, pair.backdrop()), contrast(text, background))
   Outcome {

@@ -41,7 +41,10 @@ pub view Settings() {
           </button>
         }
       </div>
-      <small>"{work.choices.level.purpose}."</small>
+      <small>
+        "{work.choices.level.purpose}."
+        if work.choices.level is not :large { " Lower levels are kept too." }
+      </small>
     </div>
     <div class="setting">
       <strong id="keeping">"Differences to keep"</strong>
