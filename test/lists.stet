@@ -1,4 +1,5 @@
-// Has Chromium judge stylesheets whose selectors have lists in `:is()` and `:where()`.
+// Has Chromium judge stylesheets whose selectors have lists in `:is()` and `:where()`, or are
+// nested in one.
 import ./drawn { Family }
 import ./judge { Standard, passes }
 
@@ -39,6 +40,19 @@ const weighted: List<Text> = [
 // A browser passes over a selector in a list that it doesn't know, and gives it no weight.
 const forgiven: List<Text> = [":is(.a, #z:hovr)", ":is(#z::after, .a)", ":is(.a,)"]
 
+// `&` weighs as much as the heaviest of its parent's selectors, but for a pseudo-element's.
+const parents: List<Text> = [
+  `.a { ¶ }`,
+  `#z, .a { ¶ }`,
+  `.a, .b.c { ¶ }`,
+  `.a, #z::before { ¶ }`,
+  `.a, .b.c.d { &, :where(&) { ¶ } }`,
+  `.a { &, #z :where(&) > b { ¶ } }`,
+]
+
+// A rule with a condition and no selector weighs just what the selector that matches does.
+const children: List<Text> = ["&", "&", ":where(&)", ":is(&, .b.c)", "@media all"]
+
 const longhands: List<Text> = ["color: §", "background-color: §"]
 
 const by_variable: List<Text> = ["color: var(¤, §)", "background: var(¤, §)"]
@@ -59,6 +73,25 @@ const families: List<(Family, Standard)> = [
       name: "nested lists",
       wrappers: [`.a { ¶ }`, `:where(.b, .a) { ¶ }`],
       painters: ["&", ":is(&.b, &)", "&:where(h1, p)", ":is(nav &, p&)"],
+      paints: longhands,
+    },
+    :measured,
+  ),
+  (
+    Family {
+      name: "nested weights",
+      wrappers: parents,
+      painters: children,
+      paints: longhands,
+      most_in_a_rule: 1,
+    },
+    :measured,
+  ),
+  (
+    Family {
+      name: "nested descendants",
+      wrappers: [`div { ¶ }`, `#z, div { ¶ }`, `div, .b { ¶ }`, `div, :is(.b, #z:hovr) { ¶ }`],
+      painters: [".a", "& .a", "> .a", "& > p.a", ":where(&) > p.a"],
       paints: longhands,
     },
     :measured,
