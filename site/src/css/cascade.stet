@@ -70,7 +70,7 @@ fn Cascade.add(edit self, scope: Scope, setting: Setting, take rank: Rank, rule:
     }
   }
 
-  rank.specificity = scope.specificity
+  rank.specificity = scope.specificity.most
   var conditions = scope.conditions
   if setting.may_be_dropped { conditions.push(:understood(rank.position)) }
   is_for_page = page_selectors.any(it => scope.selector.equals_no_case_ascii(it))

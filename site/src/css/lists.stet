@@ -1,6 +1,6 @@
 // Writes out the lists in `:is()` and `:where()`, so that each counts as its selectors do.
 import ./rules { Scope }
-import ./selectors { least_specificity }
+import ./selectors { Specificity, has_list }
 import ./steps { Step, is_tag, read_steps, selector_text, standard_spelling }
 import ./tokens { joined, split_at_commas, tokenize }
 
@@ -11,22 +11,20 @@ type TooMany {}
 
 // Scopes without lists, which together style the same elements with the same specificity.
 pub fn spell_out(scope: Scope) -> List<Scope> {
-  if not has_list(scope.selector) { return [scope] }
+  if not has_list(scope.selector) { return at_each_weight(scope, scope.selector) }
   chains = chains_of(scope.selector) catch _ { return [Scope { ..scope, is_too_complex: true }] }
   if chains.is_empty() { return [scope] }
-
-  scopes = chains.map(chain => Scope { ..scope, selector: selector_text(chain) })
-  least = least_specificity(scope.selector)
-  if least == scope.specificity { return scopes }
-  scopes.flat_map(it => [
-    Scope { ..it, specificity: least },
-    Scope { ..it, conditions: it.conditions + [:list_known(scope.selector)] },
-  ])
+  chains.flat_map(chain => at_each_weight(scope, selector_text(chain)))
 }
 
-fn has_list(selector: Str) -> Bool {
-  text = selector.lower_ascii()
-  text.contains(":is(") or text.contains(":where(")
+// If its weight is in doubt, the greater one has a condition.
+fn at_each_weight(scope: Scope, selector: Str) -> List<Scope> {
+  (most, least) = (scope.specificity.most, scope.specificity.least)
+  if least == most { return [Scope { ..scope, selector }] }
+  [
+    Scope { ..scope, selector, specificity: Specificity { most: least, least } },
+    Scope { ..scope, selector, conditions: scope.conditions + [:list_known(scope.selector)] },
+  ]
 }
 
 // Each chain is the steps of one selector. A step's tag comes first, and "*" is left out.

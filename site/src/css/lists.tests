@@ -1,5 +1,5 @@
 fn spelled(selector: Str) -> Text {
-  spell_out(Scope { selector, specificity: selectors.specificity(selector) })
+  spell_out(Scope { selector, specificity: Specificity(selector, Specificity {}) })
     .map(scope => scope.selector)
     .join(", ")
 }
@@ -25,7 +25,7 @@ test spelled {
 
 test "lists are written out up to a thousand selectors" {
   digits = ":is(.a, .b, .c, .d, .e, .f, .g, .h, .i, .j) "
-  expect spell_out(Scope { selector: digits.repeat(3), specificity: 3000 }).size == 1000
+  expect spell_out(Scope { selector: digits.repeat(3) }).size == 1000
   expect spell_out(Scope { selector: digits.repeat(3) + ":is(a, b)" }) is [only]
     and only.is_too_complex
 }

@@ -1,14 +1,15 @@
 // Reads a stylesheet's structure: which declarations there are, and what each applies to.
 import ./layers { Layer, Layers }
-import ./selectors { is_known_everywhere, specificity }
+import ./selectors { Specificity, is_known_everywhere }
 import ./situations { Condition }
+import ./steps { is_pseudo_element, read_steps }
 import ./tokens { Token, joined, split_at_commas, tokenize }
 
 // One selector, under conditions such as "@media print". Nested selectors are written out in full.
 pub data Scope {
   selector: Text,
   conditions: List<Condition> = [],
-  specificity: Int = 0,
+  specificity: Specificity = Specificity {},
   // Its lists stand for too many selectors to write out.
   is_too_complex: Bool = false,
 }
@@ -44,7 +45,13 @@ pub fn variable_definitions(rules: [Rule]) -> Map<Text, List<[Token]>> {
   definitions
 }
 
-type Block { selectors: List<Text> = [], conditions: List<Condition> = [], layer: Layer = Layer {} }
+type Selector { text: Text, specificity: Specificity }
+
+type Block {
+  selectors: List<Selector> = [],
+  conditions: List<Condition> = [],
+  layer: Layer = Layer {},
+}
 
 // Declarations that follow a nested block become a rule of their own, to keep the source's order.
 pub fn read_rules(tokens: [Token]) -> List<Rule> {
@@ -124,10 +131,10 @@ fn layer_names(statement: [Token]) -> List<Text> {
 }
 
 fn Block.scopes(self) -> List<Scope> {
-  @selectors.map(selector => Scope {
-    selector,
+  @selectors.map(it => Scope {
+    selector: it.text,
     conditions: @conditions,
-    specificity: specificity(selector),
+    specificity: it.specificity,
   })
 }
 
@@ -146,20 +153,41 @@ fn Block.nested(self, prelude: [Token]) -> Block {
     return Block { ..self, conditions: @conditions + [Condition.at_rule(heading)] }
   }
 
-  own = split_at_commas(prelude).map(selector_text)
+  weight = @nesting_weight()
+  own = split_at_commas(prelude)
+    .map(selector_text)
+    .map(text => Selector { text, specificity: Specificity(text, weight) })
   selectors = if @selectors.is_empty() or @selectors.size * own.size > max_selectors {
     copy own
   } else {
-    @selectors.flat_map(parent => own.map(child => within(parent, child)))
+    @selectors.flat_map(parent => own.map(child => Selector {
+      text: within(parent.text, child.text),
+      specificity: child.specificity,
+    }))
   }
 
   // One selector that a browser doesn't know makes it drop the others too.
   var conditions = @conditions
-  if own.size > 1 and not own.all(it => is_known_everywhere(it)) {
+  if own.size > 1 and not own.all(it => is_known_everywhere(it.text)) {
     conditions.push(:selectors_known(prelude[0].start))
   }
 
   Block { ..self, selectors, conditions }
+}
+
+// "&" weighs as much as the heaviest of the block's selectors, whichever of them matches. As in
+// `:is()`, a pseudo-element's is passed over.
+fn Block.nesting_weight(self) -> Specificity {
+  elements = @selectors.filter(it => not has_pseudo_element(it.text))
+  weights = (if elements.is_empty() { @selectors } else { elements }).map(it => it.specificity)
+  Specificity {
+    most: weights.map(it => it.most).max() else 0,
+    least: weights.map(it => it.least).max() else 0,
+  }
+}
+
+fn has_pseudo_element(selector: Str) -> Bool {
+  read_steps(selector, joined).any(step => step.demands.any(it => is_pseudo_element(it)))
 }
 
 // "a>b" and "a > b" are the same selector.

@@ -38,3 +38,21 @@ test "a broken stylesheet is read as far as it makes sense" {
 }
 
 test "any text can be read" (source: Text) { expect outline(source).size <= source.size }
+
+// The weight of each of the last rule's selectors.
+fn weights(source: Str) -> Text {
+  rule = read_rules(tokenize(source)).last() else panic("there's no rule")
+  rule.scopes.map(it => "{it.specificity.most}").join(" ")
+}
+
+test weights {
+  `#x, a { top: 0 }`                  => "1000000 1"
+  `#x, a { & { top: 0 } }`            => "1000000 1000000"
+  `.x, a { b, & + & { top: 0 } }`     => "1001 2000 1001 2000"
+  `.x, a { b { &.y { top: 0 } } }`    => "2001 2001"
+  `.x, a { :where(&) b { top: 0 } }`  => "1 1"
+  `.x, a { @media print { top: 0 } }` => "1000 1"
+  `#x::after, a { & { top: 0 } }`     => "1 1"
+}
+
+expect weights(`#x { ` + `& + & { `.repeat(70) + "top: 0") == "1000000000"

@@ -49,14 +49,30 @@ pub fn is_known_everywhere(selector: Str) -> Bool {
 const per_class = 1000
 const per_id = 1000 * per_class
 
-// Of two selectors that style one element, the more specific wins.
-pub fn specificity(selector: Str) -> Int {
-  weigh(tokenize(selector), true) catch TooDeep(_) { 0 }
+// Each "& + &" doubles a weight, and a browser too stops counting, well short of this.
+const max_weight = 1000 * per_id
+
+// Of two selectors that style one element, the more specific wins. It may be as low as `least`,
+// since a browser gives no weight to a selector in `:is()` that it doesn't know.
+pub data Specificity { most: Int = 0, least: Int = 0 }
+
+// `parent` is what "&" weighs. A nested selector that has none is taken to begin with one.
+pub fn Specificity.new(selector: Str, parent: Specificity) -> Specificity {
+  tokens = tokenize(selector)
+  Specificity {
+    most: weigh_nested(tokens, true, parent.most),
+    least: weigh_nested(tokens, not has_list(selector), parent.least),
+  }
 }
 
-// A browser gives no weight to a selector in `:is()` that it doesn't know.
-pub fn least_specificity(selector: Str) -> Int {
-  weigh(tokenize(selector), false) catch TooDeep(_) { 0 }
+pub fn has_list(selector: Str) -> Bool {
+  text = selector.lower_ascii()
+  text.contains(":is(") or text.contains(":where(")
+}
+
+fn weigh_nested(tokens: [Token], knows_all: Bool, parent: Int) -> Int {
+  own = weigh(tokens, knows_all, parent) catch TooDeep(_) { 0 }
+  min(if tokens.any(token => token.is_sign("&")) { own } else { parent + own }, max_weight)
 }
 
 const standard_pseudo_classes = Set.of([
@@ -79,7 +95,7 @@ fn is_standard(selector: [Token]) -> Bool {
   true
 }
 
-fn weigh(tokens: [Token], knows_all: Bool) -> Int fails TooDeep {
+fn weigh(tokens: [Token], knows_all: Bool, parent: Int) -> Int fails TooDeep {
   max_depth 50
 
   var total = 0, at = 0
@@ -91,12 +107,13 @@ fn weigh(tokens: [Token], knows_all: Bool) -> Int fails TooDeep {
       "where(" => 0
       "is(" | "not(" | "has(" => split_at_commas(tokens[at + 1..end - 1])
           .filter(it => knows_all or is_standard(it))
-          .map(it => weigh(it, knows_all))
+          .map(it => weigh(it, knows_all, parent))
           .max()
         else 0
       "host(" | "host-context(" | "slotted(" =>
-        per_class + weigh(tokens[at + 1..end - 1], knows_all)
+        per_class + weigh(tokens[at + 1..end - 1], knows_all, parent)
       "[" => per_class
+      "&" => parent
       _ if token.kind is :sign => 0
       _ if token.text.starts_with("#") => per_id
       else => if follows_mark { per_class } else { 1 }

@@ -1,3 +1,5 @@
+fn specificity(selector: Str) -> Int { Specificity(selector, Specificity {}).most }
+
 test specificity {
   "*"                                     => 0
   "ul > li"                               => 2
@@ -10,4 +12,4 @@ test specificity {
   "a:is(.b"                               => 1
 }
 
-expect least_specificity(":is(p, .a:NOT(.b), #c:hovr, #d::after)") == 2000
+expect Specificity(":is(p, .a:NOT(.b), #c:hovr, #d::after)", Specificity {}).least == 2000
