@@ -22,6 +22,20 @@ test "a stylesheet with no colors is refused, and stays in the field" {
   expect tab.value("Stylesheet") == "color: red"
 }
 
+test "CSS that's pasted with its tags is refused, and stays in the field" {
+  source = each(`<style>.a{color:#c00}</style>`, `<!doctype html><style>.a{color:#333}</style>`)
+  tab = open_with(source)
+  expect tab.texts(role(:alert)) == [
+    "That looks like HTML. Give only the CSS, without the <style> tags or anything outside them.",
+  ]
+  expect tab.value("Stylesheet") == source
+}
+
+test "a stylesheet that only has a tag in it, or is hidden in HTML's comment marks, is converted" {
+  source = each(`<!-- .a{color:#333} -->`, `.a::before{content:"<style>";color:#333}`)
+  expect rewritten(open_with(source)) == source.replace("#333", "var(--gray-800)")
+}
+
 test "a file keeps its byte-order mark and line endings, even after an edit" {
   tab = open_tab("/")
   tab.add_file("old.css", "text/css", "\u{feff}a \{\r\ncolor: #000 }".bytes)
