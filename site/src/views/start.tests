@@ -1,4 +1,4 @@
-import test_tabs { BrowserTab, open_tab }
+import test_tabs { BrowserTab, open_tab, role }
 import ./pages { open_with, rewritten }
 
 with test_tabs
@@ -75,4 +75,33 @@ test "there's no question once the typing is saved" {
   tab.click("Edit source")
   tab.reload()
   expect tab.browser_messages().is_empty()
+}
+
+// These may stand before a stylesheet or a page, and say nothing of which it is.
+const lead_ins = ["", "\u{feff}", " \n\t", "<!-- <b> -->\n", "/* <b> */ ", "<!--a--><!--b--> /**/"]
+
+const tags = [
+  "<style>", `<STYLE media="print">`, "<!DOCTYPE html>", "<html\nlang=en>", "<svg><style>",
+  `<?xml version="1.0"?>`, "<link rel=stylesheet href=a.css>", "</style>",
+]
+
+// Whether each is refused as HTML when it's dropped on the page.
+fn are_refused(sources: [Text]) -> List<Bool> {
+  tab = open_with(`a { color: red }`)
+  tab.click("Edit source")
+  sources.map(source => {
+    tab.add_file("theme.css", "text/css", source.bytes)
+    tab.drop_files("Stylesheet", ["theme.css"])
+    is_accepted = tab.is_visible("Replace the stylesheet?")
+    if is_accepted { tab.click("Keep it") }
+    not is_accepted and tab.has_text(role(:alert), "only the CSS")
+  })
+}
+
+test "a file is refused just if it begins with a tag, whatever comments come first" {
+  set_time_limit(120s)
+  rule = `a { color: red; content: "<b>" }`
+  pages = lead_ins.flat_map(lead_in => tags.map(tag => lead_in + tag + rule))
+  sheets = lead_ins.flat_map(lead_in => [lead_in + rule, "{lead_in}<!-- {rule} -->"])
+  expect are_refused(pages + sheets) == pages.map(_ => true) + sheets.map(_ => false)
 }
