@@ -4,7 +4,8 @@ import router
 import uploads
 import extra/code_view
 import widgets/dialog
-import ../css/sheet { Sheet, has_colors }
+import ../css/flaws { flaw_in }
+import ../css/sheet { Sheet }
 import ../document { Document }
 import ../palette/choices { Choices }
 import ../palette/conversion { convert }
@@ -30,9 +31,8 @@ pub view Start(on.edit, on.done) {
 
   // `loss` says what would be lost with it, if anything.
   fn open(document: Document, loss: Str?) {
-    if not has_colors(document.source) {
-      @problem =
-        `There are no colors to convert in that. It needs whole rules, such as a { color: #c00 }.`
+    if flaw_in(document.source) is some(flaw) {
+      @problem = flaw.explanation
       return
     }
 
