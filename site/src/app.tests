@@ -22,6 +22,12 @@ test "a stylesheet with no colors is refused, and stays in the field" {
   expect tab.value("Stylesheet") == "color: red"
 }
 
+test "one whose colors are all left as written is told so" {
+  tab = open_with(`.a{background:linear-gradient(oklch(.6 .1 25),oklch(.7 .1 145))}`)
+  expect tab.texts(role(:alert))
+    == ["That stylesheet's colors all have to stay as written, so there's nothing to convert."]
+}
+
 test "CSS that's pasted with its tags is refused, and stays in the field" {
   source = each(`<style>.a{color:#c00}</style>`, `<!doctype html><style>.a{color:#333}</style>`)
   tab = open_with(source)
