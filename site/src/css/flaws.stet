@@ -3,8 +3,8 @@ import ./sheet { has_colors }
 import ./tokens { byte_order_mark }
 
 pub table Flaw | explanation: Str {
-  html      | "That looks like HTML. Give only the CSS, without the <style> tags or anything outside them."
-  no_colors | `There are no colors to convert in that. It needs whole rules, such as a { color: #c00 }.`
+  html         | "That looks like HTML. Give only the CSS, without the <style> tags or anything outside them."
+  no_colors    | `There are no colors to convert in that. It needs whole rules, such as a { color: #c00 }.`
 }
 
 pub fn flaw_in(source: Str) -> Flaw? {
