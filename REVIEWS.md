@@ -2,6 +2,8 @@
 
 ## 2027-01-08, of 738c433
 
+*Since fixed: bugs 1, 2 and 3. A join now keeps 3:1 too, so `.hint` can't vanish.*
+
 I drove the released page in Chromium, and had Chromium paint some 60 odd stylesheets before and after. These held:
 - The ticket's cases, with the offer and Take back on a phone.
 - 160 random attempts to join, on the sample and three real stylesheets. Each of the 38 that were made changed only its own group. The CSS was the same after a reload, and was the original once all were taken back.
@@ -59,6 +61,8 @@ I saw each of these. They lie in gaps that README.md or the claims leave, and co
 - **An offer that has gone leaves its typing behind.** Type each of two groups' names into the other, and take one offer. The card that's left still says that another group has the name, and clicking in and out of its field renames it.
 
 ## 2027-01-08, a second look, of b28be48
+
+*Since fixed: bug 1, the cases of bug 3 that have no opacity, and the gaps about 7:1 and `#0000`.*
 
 The code hasn't changed, so the bugs above still stand. I drove the released page in Chromium, and looked at locks, see-through colors, gradients, variables at scale and the page's own output. These held:
 - Five real pages of the Node and Rust docs, with their HTML and in each theme. No text dropped below 4.5:1 at the starting settings. At tolerance 15 some did on two pages, to 4.40:1 at worst, and I didn't trace why.
