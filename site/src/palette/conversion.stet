@@ -151,6 +151,11 @@ pub fn convert(sheet: Sheet, choices: Choices, meanings: Map<Color, Meanings>) -
   var variables = grant(wishes(grouped, choices), sheet.variables)
   var unjoined = grouped.targets, merges = grouped
   attempts = make_joins(edit merges, edit variables, choices.joins)
+  prove if choices.joins.is_empty() {
+    attempts.is_empty()
+      and (every color: Color { merges.targets.get(color) == unjoined.get(color) })
+  }
+
   names = names_by_color(merges.targets, variables)
 
   palette_css = palette_block(sheet, variables)
