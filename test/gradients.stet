@@ -79,9 +79,11 @@ fn bytes_in(row: Str) -> List<Int> {
 }
 
 fn main() -> u8 {
-  // It would be easy to pass by replacing nothing.
-  missed =
-    sources(with_spaces).filter(source => Sheet(source).kept.any(it => it.text != seconds[2]))
+  // It would be easy to pass by replacing nothing. Only a color that follows `from` has to stay.
+  missed = sources(with_spaces).filter(
+    source => Sheet(source).kept
+      .any(it => it.text != seconds[2] and not source[..it.start].ends_with("from "))
+  )
   for source in missed { Console.print("A color wasn't replaced in {source}") }
 
   trials = sources(with_spaces + without_spaces).map(source => Trial {
