@@ -1,6 +1,6 @@
 // The ratios here were worked out by a separate program.
 import test_tabs { css }
-import ./pages { headline, is_styled, open_with }
+import ./pages { report_text, headline, is_styled, open_with }
 
 with test_tabs
 
@@ -46,10 +46,9 @@ test "a stylesheet with no pairs says so" {
 
 test "the report can be downloaded, with the merges in words" {
   tab = open_with(`a { color: #000; fill: #f9f9f9; background: #fef8f7 }`)
-  tab.click("Contrast")
-  tab.click("Download report")
+  report = report_text(tab)
   expect tab.downloads()[0].name == "styles.report.txt"
-  expect tab.downloads()[0].text() == """
+  expect report == """
     Contrast in styles.css
     ======================
 
@@ -129,6 +128,5 @@ test "colors that meet only through the HTML are no pair, and the page and the r
   expect tab.is_visible("No text color was found with a background.")
   limit = "Colors that meet only through the HTML, such as two unrelated classes on one element, aren't checked or protected."
   expect tab.is_visible(limit)
-  tab.click("Download report")
-  expect tab.downloads()[0].text().contains(limit)
+  expect report_text(tab).contains(limit)
 }

@@ -1,6 +1,6 @@
 // The distances here are the ticket's.
 import test_tabs { BrowserTab, css }
-import ./pages { edit_source, headline, is_styled, open_with, rewritten }
+import ./pages { css_text, report_text, edit_source, headline, is_styled, open_with, rewritten }
 
 with test_tabs
 
@@ -58,19 +58,16 @@ test "a row says if he may not see the difference, and his vision changes no mer
   expect tab.texts(css(".gap")) == ["2.9", "2.9"]
   expect tab.texts(css("tbody .note"))
     == ["Kept", "You may not see it. With deuteranopia, it's about ΔE 0.2."]
-  _ = rewritten(tab)
+  before = css_text(tab)
   tab.type("Your color vision", "tritan")
   expect tab.texts(css("tbody .note")) == ["Kept"]
-  _ = rewritten(tab)
-  expect tab.downloads()[0].body == tab.downloads()[1].body
+  expect css_text(tab) == before
 }
 
 test "the report has the same list" {
   tab = open_with(`a{color:#6b6b33} a:hover{color:#716933} ` + pager)
   tab.click("ΔE 2")
-  tab.click("Contrast")
-  tab.click("Download report")
-  expect tab.downloads()[0].text().contains("""
+  expect report_text(tab).contains("""
     Differences, kept from ΔE 2
     ===========================
 
@@ -105,7 +102,7 @@ test "a difference that's let go stops no merge, but the pair keeps its contrast
   tab.click(let_go)
   expect headline(tab) == "3 colors → 2 names"
   expect rewritten(tab).contains(`background:var(--white)} .a:hover{background:var(--white)}`)
-  expect tab.downloads()[0].text().contains("--white: #ffffff;")
+  expect css_text(tab).contains("--white: #ffffff;")
   expect tab.texts(css(".gap")) == ["1.4", "0.0"]
   expect tab.texts(css("tbody .note")) == ["Lost, let go"]
   tab.click(let_go)

@@ -5,7 +5,7 @@ import ../helpers { color }
 import ../palette/choices { Choices }
 import ../palette/joins { Join }
 import ../palette/names { Name }
-import ./pages { edit_source, headline, open_with, palette, rename, rewritten }
+import ./pages { report_text, edit_source, headline, open_with, palette, rename, rewritten }
 
 with test_tabs
 
@@ -24,11 +24,9 @@ fn notes(tab: BrowserTab) -> List<Text> { tab.texts(css(".join p")) }
 
 // The report's last section.
 fn reported_merges(tab: BrowserTab) -> Text {
-  tab.click("Contrast")
-  tab.click("Download report")
+  report = report_text(tab)
   tab.click("Palette")
-  file = tab.downloads().last() else panic("nothing was downloaded")
-  file.text().cut_text("\nMerges, ").1 else panic("the report has no merges")
+  report.cut_text("\nMerges, ").1 else panic("the report has no merges")
 }
 
 test "the card, the report and Review describe a join" {
@@ -107,11 +105,7 @@ test "a group that joined keeps its name, even if the other's is changed or clea
     names: Map.of([color("#444")], it => (it, Name("ink"))),
   })
 
-  for name in ["coal", ""] {
-    tab.type("Name for #333333", name)
-    tab.press("enter")
-  }
-
+  for name in ["coal", ""] { rename(tab, "#333333", name) }
   expect tab.value("Name for #333333") == "gray-800"
   tab.click(take_back)
   expect tab.value("Name for #444444") == "ink"
@@ -154,8 +148,7 @@ test "the group that's named gives its value, though the other is used more" {
 
 test "Escape drops the offer, wherever the focus is" {
   tab = open_with(grays)
-  tab.type("Name for #444444", " --gray 800")
-  tab.press("enter")
+  rename(tab, "#444444", " --gray 800")
   tab.focus(each("Name for #444444", "Join --gray-800", "Download CSS"))
   expect tab.is_visible("Join --gray-800")
   tab.press("escape")
@@ -251,8 +244,7 @@ test "a join isn't offered if it would take text below a lower level that it met
 test "the contrast list has a pair's figures after a join" {
   tab = open_with(`a{color:#444;background:#fff} .z{fill:#333}`)
   join_to(tab, "#444444", "gray-800")
-  _ = reported_merges(tab)
-  expect tab.downloads()[0].text().contains("9.73 before, 12.63 after\n  --gray-800 on --white")
+  expect report_text(tab).contains("9.73 before, 12.63 after\n  --gray-800 on --white")
 }
 
 test "two tabs' joins are both kept" {

@@ -5,18 +5,13 @@ with test_tabs
 
 const source = `a { fill: red; stroke: blue; --gap: 0 }`
 
-fn name_red(tab: BrowserTab, name: Str) {
-  tab.type("Name for #ff0000", name)
-  tab.press("enter")
-}
-
 test "a name is tidied and used, and a blank one brings back the suggestion" {
   tab = open_with(source)
-  name_red(tab, " --hot lava")
+  rename(tab, "#ff0000", " --hot lava")
   expect tab.value("Name for #ff0000") == "hot-lava"
   tab.reload()
   expect rewritten(tab) == `a { fill: var(--hot-lava); stroke: var(--blue-700); --gap: 0 }`
-  name_red(tab, "")
+  rename(tab, "#ff0000", "")
   expect tab.value("Name for #ff0000") == "red-450"
 }
 
@@ -33,7 +28,7 @@ test "a name that's taken or malformed is refused" {
     ("gap", "The stylesheet already uses --gap."),
     ("a);b", "Use letters, digits and dashes."),
   ] {
-    name_red(tab, name)
+    rename(tab, "#ff0000", name)
     expect tab.texts(role(:alert)) == ["{problem} It's still --red-450."]
   }
 
@@ -43,7 +38,7 @@ test "a name that's taken or malformed is refused" {
 
 test "undo takes back a whole drag, and then a name" {
   tab = open_with(source)
-  name_red(tab, "lava")
+  rename(tab, "#ff0000", "lava")
   for tolerance in ["5", "6", "7"] { tab.type("Tolerance", tolerance) }
   tab.click("Undo")
   expect tab.value("Tolerance") == "4" and tab.value("Name for #ff0000") == "lava"
@@ -56,13 +51,13 @@ test "undo takes back a whole drag, and then a name" {
 test "undo can't erase another tab's work" {
   tab = open_with(source)
   tab.type("Tolerance", "7")
-  name_red(open_tab("/"), "lava")
+  rename(open_tab("/"), "#ff0000", "lava")
   expect tab.value("Name for #ff0000") == "lava" and tab.is_disabled("Undo")
 }
 
 test "starting over forgets the names" {
   tab = open_with(source)
-  name_red(tab, "lava")
+  rename(tab, "#ff0000", "lava")
   tab.click("Start over")
   tab.click("Clear it all")
   tab.type("Stylesheet", source)
@@ -72,10 +67,9 @@ test "starting over forgets the names" {
 
 test "a group gets its name back when it's split from one that was renamed" {
   tab = open_with(`a { fill: red; stroke: red; color: #d00 }`)
-  tab.type("Name for #dd0000", "brick")
-  tab.press("enter")
+  rename(tab, "#dd0000", "brick")
   tab.type("Tolerance", "10")
-  name_red(tab, "lava")
+  rename(tab, "#ff0000", "lava")
   tab.type("Tolerance", "4")
   expect rewritten(tab) == `a { fill: var(--lava); stroke: var(--lava); color: var(--brick) }`
 }

@@ -11,18 +11,27 @@ pub fn open_with(source: Str) -> BrowserTab {
 
 pub fn headline(tab: BrowserTab) -> Text { tab.texts(css("h1")).join("") }
 
-// The new stylesheet's last line.
-pub fn rewritten(tab: BrowserTab) -> Text {
-  tab.click("Download CSS")
+fn download(tab: BrowserTab, button: Str) -> Text {
+  tab.click(button)
   file = tab.downloads().last() else panic("nothing was downloaded")
-  file.text().lines().last() else ""
+  file.text()
 }
+
+// Downloads the new stylesheet.
+pub fn css_text(tab: BrowserTab) -> Text { download(tab, "Download CSS") }
+
+// Downloads the report, and leaves Contrast open.
+pub fn report_text(tab: BrowserTab) -> Text {
+  tab.click("Contrast")
+  download(tab, "Download report")
+}
+
+// The new stylesheet's last line.
+pub fn rewritten(tab: BrowserTab) -> Text { css_text(tab).lines().last() else "" }
 
 // The new stylesheet's variables, without their comments.
 pub fn palette(tab: BrowserTab) -> List<Text> {
-  _ = rewritten(tab)
-  file = tab.downloads().last() else panic("nothing was downloaded")
-  file.text().lines().filter(it => it.starts_with("  --")).map(it => Text(it.cut(';').0.trim()))
+  css_text(tab).lines().filter(it => it.starts_with("  --")).map(it => Text(it.cut(';').0.trim()))
 }
 
 pub fn rename(tab: BrowserTab, hex: Str, name: Str) {
