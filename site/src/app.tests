@@ -75,6 +75,21 @@ test "an edit can be canceled, and starting over asks first" {
   expect tab.value("Stylesheet") == ""
 }
 
+test "starting over resets the settings, but not the color vision" {
+  source = `.a{color:#333}`
+  tab = open_with(source)
+  tab.type("Tolerance", "7")
+  tab.click("7:1")
+  tab.type("Your color vision", "Red-blind (protanopia)")
+  tab.click("Start over")
+  tab.click("Clear it all")
+  tab.type("Stylesheet", source)
+  tab.click("Find its colors")
+  expect tab.value("Tolerance") == "4"
+  expect tab.attribute("4.5:1", "aria-pressed") == "true"
+  expect tab.value("Your color vision") == "protan"
+}
+
 test "the page works when nothing can be saved" {
   tab = open_tab("/")
   tab.set_storage_full(true)

@@ -64,6 +64,26 @@ test "a name in a variable is a color only if nothing uses it otherwise" {
   expect found("--a: tan; --b: var(--a) var(--b); animation-name: var(--b)") == []
 }
 
+test "a variable's initial value doesn't pass on how that variable is used" {
+  use = each("animation: var(--a)", `@container style(--a: 1) { top: 0 }`)
+  expect found_in("@property --a \{ initial-value: var(--b) } a \{ --b: tan; {use} }")
+    == ["tan #d2b48c"]
+}
+
+test "a color with several reasons to be left as written has the first of them" {
+  stop = `linear-gradient(var(--a), transparent); fill: hsl(from var(--a) h s 40%)`
+  query = `@container style(--a: 1) { top: 0 }`
+  (source, reason) = each(
+    (`@page { color: color(display-p3 0 1 0) \9 }`, "wide_gamut"),
+    (`@page { color: red \9 } @import "a";`, "descriptor"),
+    (`::-moz-selection { color: red \9 } @import "a";`, "unrecognized"),
+    ("::-moz-selection \{ --a: red; {query} } @import 'a';", "before_import"),
+    ("a \{ --a: lab(50 20 20); background: {stop}; {query} }", "queried"),
+    ("a \{ --a: lab(50 20 20); background: {stop} }", "gradient_stop"),
+  )
+  expect found_in(source).map(it => it.cut_last(' ').1 else "") == [reason]
+}
+
 test "a color is kept where a variable would change what it does" {
   expect found("color: oklch(0.7 0.35 140)") == ["oklch(0.7 0.35 140) #00c900 wide_gamut"]
   expect found("color: lab(50 20 20)") == ["lab(50 20 20) #9e6956"]

@@ -85,6 +85,20 @@ test "the report can be downloaded, with the merges in words" {
     """
 }
 
+test "the report lists the pairs that can't be measured, and says if no difference is protected" {
+  tab = open_with(`.tip{color:#fff;background:#000c}`)
+  tab.click("None")
+  report = report_text(tab)
+  titles = report.split_text("\n\n").filter(it => it.ends_with("==")).map(it => it.cut('\n').0)
+  expect titles == [
+    "Contrast in styles.css",
+    "Not measured, so kept exactly",
+    "Differences, none protected",
+    "Merges, within ΔE 4.0",
+  ]
+  expect report.contains("==\n\n.tip: #ffffff, #000000cc\n\nDifferences, none protected")
+}
+
 test "the specimens show the old colors and the new, and the rows sort by either ratio" {
   tab = open_with(source)
   tab.click("Contrast")

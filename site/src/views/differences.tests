@@ -1,5 +1,5 @@
 // The distances here are the ticket's.
-import test_tabs { BrowserTab, css }
+import test_tabs { BrowserTab, css, wait }
 import ./pages { css_text, report_text, edit_source, headline, is_styled, open_with, rewritten }
 
 with test_tabs
@@ -36,6 +36,20 @@ test "lost rows come first, and the tab counts them" {
   expect tab.texts(css(".count")) == ["Of 3 differences, 1 is lost."]
   tab.click("None")
   expect tab.texts(css(tab_of_differences)) == ["Differences 2"]
+}
+
+test "the list can be searched by selector, by kind and by color" {
+  set_time_limit(120s)
+  tab = open_list(pager + ` pre{background:#1f2d3d;border:1px solid #1b2434}`)
+  expect tab.count(css("tbody .places")) == 3
+  (query, places) = each(
+    ("pager", "State: .pager:hover against .pager"),
+    ("edge", "Edge: pre"),
+    ("1f2d3d", "Edge: pre; Surface: pre against the page"),
+  )
+  tab.type(css("input[type=search]"), query)
+  wait(1s)
+  expect tab.texts(css("tbody .places")).join("; ") == places
 }
 
 test "a row shows its first places, and the rest on request" {

@@ -241,6 +241,35 @@ test "a join isn't offered if it would take text below a lower level that it met
   expect offered(tab) == ["It can't join --white: the contrast of .hint would fall to 1.00."]
 }
 
+test "a join isn't offered if text would fail on a see-through box, whether the box or the page moves" {
+  tab = open_with(
+    `body{color:#6e6e6e;background:#fff} code{background:#0000000d} .z{fill:#0000001a;stroke:#f9f9f9}`
+  )
+  tab.type("Tolerance", "0")
+  (hex, name, ratio) = each(("#0000000d", "black-a10", "4.04"), ("#ffffff", "gray-25", "4.31"))
+  rename(tab, hex, name)
+  expect offered(tab) == ["It can't join --{name}: the contrast of code would fall to {ratio}."]
+}
+
+test "an exact color's join is refused for the stylesheet's reason, if it has one too" {
+  exact = ["#444444", "#555555", "#666666"]
+  tab = open_joined(
+    `.a{fill:#444;stroke:hsl(from #555 h s 40%)} .b{color:#666;background:url(x.png)} .z{fill:#111}`,
+    [],
+    Choices { tolerance: 0.0, pinned: Set.of(exact.map(it => color(it))) },
+  )
+  reasons = [
+    "#444444 keeps its exact value",
+    "another color is made from #555555",
+    "the contrast of .b can't be measured",
+  ]
+  for i, hex in exact {
+    rename(tab, hex, "gray-950")
+    expect offered(tab) == ["It can't join --gray-950: {reasons[i]}."]
+    tab.press("escape")
+  }
+}
+
 test "the contrast list has a pair's figures after a join" {
   tab = open_with(`a{color:#444;background:#fff} .z{fill:#333}`)
   join_to(tab, "#444444", "gray-800")

@@ -123,3 +123,23 @@ test "another tab follows that too" {
   edit_source(tab, both)
   expect other.value("Name for #333333") == "text"
 }
+
+test "a name gets a number just while the open stylesheet has a variable of that name" {
+  set_time_limit(120s)
+  tab = open_with(light)
+  rename(tab, "#333333", "ink")
+  edit_source(tab, `.a{color:#333;--ink:0}`)
+  expect palette(tab) == ["--ink-2: #333333"]
+  edit_source(tab, light)
+  expect palette(tab) == ["--ink: #333333"]
+}
+
+test "the keys undo and redo a name, once the focus has left its field" {
+  tab = open_with(light)
+  rename(tab, "#333333", "ink")
+  tab.focus("Palette")
+  tab.press("ctrl+z")
+  expect tab.value("Name for #333333") == "gray-800"
+  tab.press("ctrl+shift+z")
+  expect tab.value("Name for #333333") == "ink"
+}

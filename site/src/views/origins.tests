@@ -33,3 +33,15 @@ test "it can't join another group, and the card says why" {
   expect tab.texts(css(".offer"))
     == ["It can't join --gray-800: another color is made from #f4f6f8."]
 }
+
+test "a color that's both a gradient's stop and the origin of another is listed once, as a stop" {
+  tab = open_with(
+    `:root{--a:oklch(.6 .1 25);--b:var(--a)} .a{background:linear-gradient(var(--b),#333);fill:hsl(from var(--b) h s 40%)}`
+  )
+  expect palette(tab) == ["--gray-800: #333333"]
+  tab.click("New CSS")
+  tab.click("1 color is left as written")
+  expect tab.texts(css(".kept li")) == [
+    "oklch(.6 .1 25) on line 1. It's a stop of a gradient, which would blend through other shades if it were in hex.",
+  ]
+}
