@@ -1,6 +1,7 @@
 // The colors that are left as written, for the page to list.
-import ./tokens { Token }
-import ./values { Reason, Term, call_end, colors_in, function_name, has_channels }
+import ./notation { has_channels }
+import ./tokens { Token, call_end, function_name }
+import ./values { Reason, Term, colors_in }
 
 pub data Kept { text: Text, key start: Int, line: Int, reason: Reason }
 

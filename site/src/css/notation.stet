@@ -1,5 +1,6 @@
 // What counts as a color value.
 import colors { Color }
+import ../color/distance { black, white }
 
 // The color that a piece of CSS spells, if the whole of it is one color and nothing more.
 pub fn color_spelled(text: Str) -> Color? {
@@ -26,4 +27,22 @@ fn without_comments(text: Str) -> Text {
   }
 
   plain + rest
+}
+
+const srgb_functions = ["rgb", "rgba", "hsl", "hsla", "hwb"]
+pub const wide_functions = ["lab", "lch", "oklab", "oklch", "color"]
+const mixing_functions = ["color-mix", "contrast-color"]
+
+pub fn has_channels(function: Str) -> Bool {
+  srgb_functions.has(function) or wide_functions.has(function)
+}
+
+pub fn makes_color(function: Str) -> Bool {
+  has_channels(function) or mixing_functions.has(function)
+}
+
+// A color from outside sRGB is clamped to its edge as it's parsed.
+pub fn is_at_edge(color: Color) -> Bool {
+  if [white, black].has(color.with_alpha(255)) { return false }
+  [color.red(), color.green(), color.blue()].any(channel => channel is 0 | 255)
 }

@@ -4,8 +4,7 @@ import ./coverage { Coverage }
 import ./lists { spell_out }
 import ./rules { Rule, is_variable, variable_definitions }
 import ./selectors { lineage }
-import ./tokens { Token }
-import ./values { call_end }
+import ./tokens { Token, call_end }
 
 // Where each token that goes into one of them starts in the source.
 pub fn find_origins(rules: [Rule]) -> Set<Int> {

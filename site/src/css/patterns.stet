@@ -4,8 +4,7 @@
 // `[ a b ]` is a group. `a?` may be left out, `a*` may also repeat, and `a#` is a list with commas.
 // `<name>` is another rule or a Leaf, and any other word stands for that token, in either case.
 import ./notation { color_spelled }
-import ./tokens { Token, joined }
-import ./values { call_end }
+import ./tokens { Token, call_end, joined }
 
 type Leaf =
   | plain_color

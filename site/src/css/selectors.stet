@@ -1,6 +1,5 @@
 // What a selector's text says about the elements that it styles.
-import ./tokens { Token, split_at_commas, tokenize }
-import ./values { call_end }
+import ./tokens { Token, call_end, split_at_commas, tokenize }
 
 pub const page_selectors = ["body", "html", ":root", ":host"]
 

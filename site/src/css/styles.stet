@@ -6,9 +6,9 @@ import ./layers { Layer }
 import ./lists { spell_out }
 import ./origins { find_origins }
 import ./rules { Declaration, Rule, Scope, is_variable, read_rules }
-import ./tokens { Token, tokenize }
+import ./tokens { Token, call_end, tokenize }
 import ./validity { is_accepted }
-import ./values { Context, Reason, Term, call_end, colors_in, flattened, is_faithful, read_value }
+import ./values { Context, Reason, Term, colors_in, flattened, is_faithful, read_value }
 
 pub data Setting {
   property: Text,

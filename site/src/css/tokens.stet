@@ -104,6 +104,22 @@ fn url_end(source: [u8], from: Int) -> Int {
   min(at + 1, source.size)
 }
 
+// It's in lower case, and is empty if the token doesn't open a call.
+pub fn function_name(token: Token) -> Text {
+  if token.kind is :function { token.text.trim_suffix("(").lower_ascii() } else { "" }
+}
+
+// The position just past the parenthesis that closes a function.
+pub fn call_end(tokens: [Token], start: Int) -> Int? {
+  var depth = 0
+  for at in start..tokens.size {
+    depth += tokens[at].nesting()
+    if depth == 0 { return at + 1 }
+  }
+
+  none
+}
+
 // Splits at the commas that aren't inside brackets.
 pub fn split_at_commas(tokens: [Token]) -> List<[Token]> {
   var parts = List<[Token]>(), start = 0, depth = 0

@@ -1,10 +1,9 @@
 // Finds the colors in a declaration's value, and what else affects the color that it paints.
 import colors { Color }
-import ../color/distance { black, white }
-import ./notation { color_spelled }
+import ./notation { color_spelled, is_at_edge, makes_color, wide_functions }
 import ./rounding { fits_hex }
 import ./rules { is_variable }
-import ./tokens { Token, split_at_commas }
+import ./tokens { Token, call_end, function_name, split_at_commas }
 
 // Why a color can't be replaced by a variable.
 pub table Reason     | explanation: Str {
@@ -76,26 +75,10 @@ pub data Context {
   origins: read Set<Int>,
 }
 
-const srgb_functions = ["rgb", "rgba", "hsl", "hsla", "hwb"]
-pub const wide_functions = ["lab", "lch", "oklab", "oklch", "color"]
-const mixing_functions = ["color-mix", "contrast-color"]
 const image_functions = ["url", "element", "-moz-element", "paint"]
 
 // Gradients take colors too. In another function, such as `attr(red)`, a word names something else.
 const color_holders = ["from", "to", "color-stop", "drop-shadow", "image", "cross-fade", "if"]
-
-// It's in lower case, and is empty if the token doesn't open a call.
-pub fn function_name(token: Token) -> Text {
-  if token.kind is :function { token.text.trim_suffix("(").lower_ascii() } else { "" }
-}
-
-pub fn has_channels(function: Str) -> Bool {
-  srgb_functions.has(function) or wide_functions.has(function)
-}
-
-pub fn makes_color(function: Str) -> Bool {
-  has_channels(function) or mixing_functions.has(function)
-}
 
 pub fn read_value(value: [Token], context: Context) -> List<Term> {
   claim every term in result { is_faithful(term, context.source) }
@@ -122,17 +105,6 @@ fn read_terms(tokens: [Token], context: Context) -> List<Term> fails TooDeep {
   }
 
   terms
-}
-
-// The position just past the parenthesis that closes a function.
-pub fn call_end(tokens: [Token], start: Int) -> Int? {
-  var depth = 0
-  for at in start..tokens.size {
-    depth += tokens[at].nesting()
-    if depth == 0 { return at + 1 }
-  }
-
-  none
 }
 
 fn read_token(token: Token, context: Context) -> Term? {
@@ -178,12 +150,6 @@ fn read_call(call: [Token], context: Context) -> List<Term> fails TooDeep {
 
   holds_colors = color_holders.has(name)
   read_terms(inside, Context { ..context, has_names: context.has_names and holds_colors })
-}
-
-// A color from outside sRGB is clamped to its edge as it's parsed.
-pub fn is_at_edge(color: Color) -> Bool {
-  if [white, black].has(color.with_alpha(255)) { return false }
-  [color.red(), color.green(), color.blue()].any(channel => channel is 0 | 255)
 }
 
 // The color is read from the very text that will be cut out.

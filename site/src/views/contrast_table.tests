@@ -1,6 +1,6 @@
 // The ratios here were worked out by a separate program.
 import test_tabs { css }
-import ./pages { report_text, headline, is_styled, open_with }
+import ./pages { headline, is_styled, open_with, report_text }
 
 with test_tabs
 

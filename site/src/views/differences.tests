@@ -1,6 +1,6 @@
 // The distances here are the ticket's.
 import test_tabs { BrowserTab, css, wait }
-import ./pages { css_text, report_text, edit_source, headline, is_styled, open_with, rewritten }
+import ./pages { css_text, edit_source, headline, is_styled, open_with, report_text, rewritten }
 
 with test_tabs
 

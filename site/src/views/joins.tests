@@ -5,7 +5,7 @@ import ../helpers { color }
 import ../palette/choices { Choices }
 import ../palette/joins { Join }
 import ../palette/names { Name }
-import ./pages { report_text, edit_source, headline, open_with, palette, rename, rewritten }
+import ./pages { edit_source, headline, open_with, palette, rename, report_text, rewritten }
 
 with test_tabs
 
