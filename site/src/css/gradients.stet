@@ -1,33 +1,32 @@
 // Finds the stops that decide the space in which a gradient blends. Unless it names a space, that's
 // sRGB if all its stops are in the old notations, such as hex, and Oklab if any isn't.
+import ./definitions { Definitions }
 import ./notation { color_spelled, is_at_edge, makes_color, wide_functions }
-import ./rules { Rule, is_variable, variable_definitions }
+import ./rules { Rule }
 import ./tokens { Token, call_end, function_name, joined }
 
 // Where each of those stops starts in the source.
-pub fn deciding_stops(rules: [Rule]) -> Set<Int> {
+pub fn deciding_stops(rules: [Rule], definitions: Definitions) -> Set<Int> {
   gradients = rules.flat_map(rule => rule.declarations.flat_map(it => gradients_in(it.value)))
-  var definitions = variable_definitions(rules)
   spaces = variables_with_spaces(definitions)
-  var waiting =
+  undecided =
     gradients.filter(it => not names_space(it, spaces) and not parts(it).any(is_never_hex))
-  var stops = Set<Int>()
-  while waiting.pop() is some(value) {
-    var at = 0
-    while value.get(at) is some(token) {
-      name = function_name(token)
-      if wide_functions.has(name) { stops.add(token.start) }
-      if is_variable(token.text) { waiting.append(definitions.swap_remove(token.text) else []) }
-
-      // A color that only goes into another isn't a stop.
-      at = if makes_color(name) { call_end(value, at) else break } else { at + 1 }
-    }
-  }
-
-  stops
+  tokens = definitions.follow(undecided, outside_colors)
+  Set.of(tokens.filter(token => wide_functions.has(function_name(token))).map(it => Int(it.start)))
 }
 
-// What's between each one's parentheses.
+// A color that only goes into another isn't a stop, so this has just the opening of each color.
+fn outside_colors(value: [Token]) -> List<Token> {
+  var tokens = List<Token>(), at = 0
+  while value.get(at) is some(token) {
+    tokens.push(token)
+    at = if makes_color(function_name(token)) { call_end(value, at) else break } else { at + 1 }
+  }
+
+  tokens
+}
+
+// What's between each gradient's parentheses.
 fn gradients_in(value: [Token]) -> List<[Token]> {
   var gradients = List<[Token]>(), at = 0
   while at < value.size {
@@ -64,11 +63,11 @@ fn names_space(value: [Token], variables: Set<Text>) -> Bool {
 }
 
 // The variables that name a space in every one of their definitions.
-fn variables_with_spaces(definitions: Map<Text, List<[Token]>>) -> Set<Text> {
+fn variables_with_spaces(definitions: Definitions) -> Set<Text> {
   var found = Set<Text>()
   loop {
     size = found.size
-    for name, values in definitions {
+    for name, values in definitions.values {
       if values.all(value => names_space(value, found)) { found.add(name) }
     }
 

@@ -1,22 +1,23 @@
 // Finds the colors that others are made from, as in `hsl(from #f4f6f8 h 80% 40%)`. The least change
 // to one that's nearly gray can turn its hue right round.
 import ./coverage { Coverage }
+import ./definitions { Definitions }
 import ./lists { spell_out }
-import ./rules { Rule, is_variable, variable_definitions }
+import ./rules { Rule }
 import ./selectors { lineage }
 import ./tokens { Token, call_end }
 
 // Where each token that goes into one of them starts in the source.
-pub fn find_origins(rules: [Rule]) -> Set<Int> {
+pub fn find_origins(rules: [Rule], definitions: Definitions) -> Set<Int> {
   written = rules.flat_map(rule => rule.declarations.flat_map(it => origins_in(it.value)))
   if written.is_empty() { return Set() }
 
-  starts = reached_from(written, rules)
+  starts = starts_behind(written, definitions)
   users = rules.filter(rule => rule.declarations.any(it => has_current_color(it.value, starts)))
   if users.is_empty() {
     starts
   } else {
-    starts.union(reached_from(texts_near(users, rules), rules))
+    starts.union(starts_behind(texts_near(users, rules), definitions))
   }
 }
 
@@ -31,17 +32,9 @@ fn origins_in(value: [Token]) -> List<[Token]> {
   origins
 }
 
-// The tokens of some values, and of every definition of the variables that they lead to.
-fn reached_from(take waiting: List<[Token]>, rules: [Rule]) -> Set<Int> {
-  var definitions = variable_definitions(rules), starts = Set<Int>()
-  while waiting.pop() is some(value) {
-    for token in value {
-      starts.add(token.start)
-      if is_variable(token.text) { waiting.append(definitions.swap_remove(token.text) else []) }
-    }
-  }
-
-  starts
+// Where the tokens of some values start, and those of the variables that they lead to.
+fn starts_behind(take values: List<[Token]>, definitions: Definitions) -> Set<Int> {
+  Set.of(definitions.follow(values, value => value).map(token => Int(token.start)))
 }
 
 fn has_current_color(value: [Token], starts: Set<Int>) -> Bool {

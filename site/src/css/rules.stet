@@ -30,21 +30,6 @@ pub fn Scope.label(self) -> Text {
 
 pub fn is_variable(property: Str) -> Bool { property.starts_with("--") }
 
-// Every value that each variable is given.
-pub fn variable_definitions(rules: [Rule]) -> Map<Text, List<[Token]>> {
-  var definitions = Map<Text, List<[Token]>>()
-  for rule in rules {
-    for it in rule.declarations {
-      if is_variable(it.property) { definitions.get_or_insert(it.property, []).push(it.value) }
-      if rule.registers is some(name) and it.property == "initial-value" {
-        definitions.get_or_insert(name, []).push(it.value)
-      }
-    }
-  }
-
-  definitions
-}
-
 type Selector { text: Text, specificity: Specificity }
 
 type Block {

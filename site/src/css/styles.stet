@@ -1,4 +1,5 @@
 // A stylesheet's rules with their values read, which takes knowing how its variables are used.
+import ./definitions { Definitions }
 import ./gradients { deciding_stops }
 import ./head { head_size }
 import ./kept { Kept, kept_in }
@@ -47,14 +48,18 @@ pub fn read_styles(source: Str) -> List<Style> {
   tokens = tokenize(source)
   rules = read_rules(tokens)
   head = head_size(source, tokens)
-  kept_stops = deciding_stops(rules)
-  origins = find_origins(rules)
-  declarations = rules.flat_map(rule => rule.declarations)
+
+  // An initial value can't hold a variable, so it doesn't pass on how its own is used.
+  declared = Definitions(rules)
   uses = VariableUses {
-    as_color: feeding(declarations, used_by(declarations, takes_color)),
-    otherwise: feeding(declarations, used_by(declarations, property => not takes_color(property))),
-    queried: feeding(declarations, queried_in(tokens)),
+    as_color: declared.variables_behind(values_with_variables(rules, takes_color)),
+    otherwise: declared.variables_behind(values_with_variables(rules, it => not takes_color(it))),
+    queried: declared.variables_behind(style_queries(tokens)),
   }
+
+  definitions = declared.with_initial_values(rules)
+  kept_stops = deciding_stops(rules, definitions)
+  origins = find_origins(rules, definitions)
 
   rules.map(rule => Style {
     selector: rule.scopes.map(scope => scope.selector).join(", "),
@@ -104,48 +109,31 @@ fn VariableUses.has_names(self, declaration: Declaration) -> Bool {
   not @otherwise.has(property) and (@as_color.has(property) or declaration.value.size == 1)
 }
 
-fn variables_among(tokens: [Token]) -> List<Text> {
-  tokens.filter(token => is_variable(token.text)).map(token => Text(token.text))
+// The values of some ordinary properties, where those use a variable.
+fn values_with_variables(rules: [Rule], is_wanted: fn(Str) -> Bool) -> List<[Token]> {
+  var values = List<[Token]>()
+  for rule in rules {
+    for it in rule.declarations {
+      has_variable = not is_variable(it.property) and it.value.any(token => is_variable(token.text))
+      if has_variable and is_wanted(it.property) { values.push(it.value) }
+    }
+  }
+
+  values
 }
 
-// The variables that some ordinary properties use.
-fn used_by(declarations: [Declaration], is_wanted: fn(Str) -> Bool) -> List<Text> {
-  declarations.flat_map(it => {
-    used = if is_variable(it.property) { [] } else { variables_among(it.value) }
-    if not used.is_empty() and is_wanted(it.property) { used } else { [] }
-  })
-}
-
-// The variables that are compared with some text, as in `@container style(--mood: blue)`.
-fn queried_in(tokens: [Token]) -> List<Text> {
-  var names = List<Text>(), at = 0
+// Each of these compares a variable with some text, as in `@container style(--mood: blue)`.
+fn style_queries(tokens: [Token]) -> List<[Token]> {
+  var queries = List<[Token]>(), at = 0
   while at < tokens.size {
     if tokens[at].text.equals_no_case_ascii("style(") {
       end = call_end(tokens, at) else break
-      names.append(variables_among(tokens[at..end]))
+      queries.push(tokens[at..end])
       at = end
     } else {
       at += 1
     }
   }
 
-  names
-}
-
-// Some variables, and all the others that their values come from.
-fn feeding(declarations: [Declaration], take waiting: List<Text>) -> Set<Text> {
-  var sources = Map<Text, List<Text>>()
-  for it in declarations {
-    if is_variable(it.property) {
-      sources.get_or_insert(it.property, []).append(variables_among(it.value))
-    }
-  }
-
-  var found = Set<Text>()
-  while waiting.pop() is some(name) {
-    waiting.append(sources.swap_remove(name) else [])
-    found.add(name)
-  }
-
-  found
+  queries
 }
