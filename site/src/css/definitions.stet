@@ -16,7 +16,8 @@ pub fn Definitions.new(rules: [Rule]) -> Definitions {
   Definitions { values }
 }
 
-// Adds the initial values from @property rules.
+// Adds the initial values from @property rules. A browser allows no variable in one, so they're
+// only needed when looking for colors.
 pub fn Definitions.with_initial_values(take self, rules: [Rule]) -> Definitions {
   for rule in rules {
     name = rule.registers else continue

@@ -1,5 +1,5 @@
+import ./reasons { Reason }
 import ./sheet { Sheet }
-import ./values { Reason }
 
 fn says(source: Str, words: Str) -> Bool {
   flaw_in(source) is some(flaw) and flaw.explanation.contains(words)

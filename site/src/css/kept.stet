@@ -1,7 +1,8 @@
 // The colors that are left as written, for the page to list.
 import ./notation { has_channels }
+import ./reasons { Reason, why_unread }
 import ./tokens { Token, call_end, function_name }
-import ./values { Reason, Term, colors_in }
+import ./values { Term, colors_in }
 
 pub data Kept { text: Text, key start: Int, line: Int, reason: Reason }
 
@@ -29,15 +30,4 @@ pub fn kept_in(value: [Token], terms: [Term], source: Str) -> List<Kept> {
   }
 
   kept.sorted_by(it => it.start)
-}
-
-fn why_unread(arguments: [Token]) -> Reason? {
-  is_relative = arguments[0].text.equals_no_case_ascii("from")
-  channels = if is_relative { arguments[try call_end(arguments, 1)..] } else { arguments }
-  if channels.any(token => function_name(token) == "var") { return :variable_channel }
-  if not is_relative and channels.any(token => token.kind is :function) {
-    :calculated_channel
-  } else {
-    none
-  }
 }

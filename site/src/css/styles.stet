@@ -1,15 +1,12 @@
 // A stylesheet's rules with their values read, which takes knowing how its variables are used.
 import ./definitions { Definitions }
-import ./gradients { deciding_stops }
-import ./head { head_size }
 import ./kept { Kept, kept_in }
 import ./layers { Layer }
 import ./lists { spell_out }
-import ./origins { find_origins }
+import ./reasons { Hazards, Surroundings }
 import ./rules { Declaration, Rule, Scope, is_variable, read_rules }
-import ./tokens { Token, call_end, tokenize }
-import ./validity { is_accepted }
-import ./values { Context, Reason, Term, colors_in, flattened, is_faithful, read_value }
+import ./tokens { Token, tokenize }
+import ./values { Context, Term, colors_in, flattened, is_faithful, read_value }
 
 pub data Setting {
   property: Text,
@@ -47,40 +44,24 @@ pub fn read_styles(source: Str) -> List<Style> {
 
   tokens = tokenize(source)
   rules = read_rules(tokens)
-  head = head_size(source, tokens)
-
-  // An initial value can't hold a variable, so it doesn't pass on how its own is used.
   declared = Definitions(rules)
   uses = VariableUses {
     as_color: declared.variables_behind(values_with_variables(rules, takes_color)),
     otherwise: declared.variables_behind(values_with_variables(rules, it => not takes_color(it))),
-    queried: declared.variables_behind(style_queries(tokens)),
   }
 
-  definitions = declared.with_initial_values(rules)
-  kept_stops = deciding_stops(rules, definitions)
-  origins = find_origins(rules, definitions)
-
+  hazards = Hazards(source, tokens, rules, declared)
   rules.map(rule => Style {
     selector: rule.scopes.map(scope => scope.selector).join(", "),
     scopes: rule.scopes.flat_map(spell_out),
     layer: rule.layer,
     registers: rule.registers,
-    settings: rule.declarations.map(declaration => read_setting(declaration, Context {
-      source,
-      has_names: uses.has_names(declaration),
-      kept_for: reason_to_keep(declaration, rule, uses, head),
-      kept_stops,
-      origins,
-    })),
+    settings: rule.declarations.map(declaration => {
+      surroundings = Surroundings(declaration, rule, hazards)
+      has_names = uses.has_names(declaration)
+      read_setting(declaration, Context { source, has_names, surroundings })
+    }),
   })
-}
-
-fn reason_to_keep(declaration: Declaration, rule: Rule, uses: VariableUses, head: Int) -> Reason? {
-  if rule.scopes.is_empty() { return :descriptor }
-  if not is_accepted(declaration) { return :unrecognized }
-  if declaration.value.any(token => token.start < head) { return :before_import }
-  if uses.queried.has(declaration.property) { :queried } else { none }
 }
 
 fn read_setting(declaration: Declaration, context: Context) -> Setting {
@@ -88,7 +69,7 @@ fn read_setting(declaration: Declaration, context: Context) -> Setting {
   Setting {
     property: declaration.property,
     is_important: declaration.is_important,
-    may_be_dropped: context.kept_for is some(:unrecognized)
+    may_be_dropped: not context.surroundings.is_recognized
       or (not is_variable(declaration.property) and needs_new_browser(terms)),
     kept: kept_in(declaration.value, terms, context.source),
     terms,
@@ -100,7 +81,7 @@ fn needs_new_browser(terms: [Term]) -> Bool {
     or colors_in(terms).any(found => found.kept_for is some(:wide_gamut))
 }
 
-type VariableUses { as_color: Set<Text>, otherwise: Set<Text>, queried: Set<Text> }
+type VariableUses { as_color: Set<Text>, otherwise: Set<Text> }
 
 // In `--accent: tan`, the word is a color unless the variable ends up naming, say, an animation.
 fn VariableUses.has_names(self, declaration: Declaration) -> Bool {
@@ -120,20 +101,4 @@ fn values_with_variables(rules: [Rule], is_wanted: fn(Str) -> Bool) -> List<[Tok
   }
 
   values
-}
-
-// Each of these compares a variable with some text, as in `@container style(--mood: blue)`.
-fn style_queries(tokens: [Token]) -> List<[Token]> {
-  var queries = List<[Token]>(), at = 0
-  while at < tokens.size {
-    if tokens[at].text.equals_no_case_ascii("style(") {
-      end = call_end(tokens, at) else break
-      queries.push(tokens[at..end])
-      at = end
-    } else {
-      at += 1
-    }
-  }
-
-  queries
 }

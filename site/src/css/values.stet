@@ -1,22 +1,10 @@
 // Finds the colors in a declaration's value, and what else affects the color that it paints.
 import colors { Color }
-import ./notation { color_spelled, is_at_edge, makes_color, wide_functions }
+import ./notation { color_spelled, makes_color }
+import ./reasons { Reason, Surroundings }
 import ./rounding { fits_hex }
 import ./rules { is_variable }
 import ./tokens { Token, call_end, function_name, split_at_commas }
-
-// Why a color can't be replaced by a variable.
-pub table Reason     | explanation: Str {
-  wide_gamut         | "It may be more vivid than a hex code can hold."
-  unrecognized       | "Browsers may skip this declaration, for a mistake or old syntax. A variable in it would undo the one before it."
-  descriptor         | "Variables don't work in this kind of block."
-  before_import      | "It comes before a statement such as @import, which the palette has to follow."
-  queried            | "A style query compares its variable's text, and would no longer match."
-  gradient_stop      | "It's a stop of a gradient, which would blend through other shades if it were in hex."
-  origin             | "Another color is made from it, and hex can't hold it exactly."
-  variable_channel   | "It has a variable for a channel, so it has no one value to name."
-  calculated_channel | "It has a calculation for a channel, which this page doesn't work out."
-}
 
 // A color as it stands in the source, from byte `start` up to `end`.
 pub type Written {
@@ -65,15 +53,7 @@ pub spec fn is_faithful(term: Term, source: Str) -> Bool {
 }
 
 // `has_names` says whether a word such as "tan" is a color here, and not a font or an animation.
-// `kept_stops` has the positions of the gradients' stops that can't be in hex, and `origins` those
-// of the colors that others are made from.
-pub data Context {
-  source: Str,
-  has_names: Bool,
-  kept_for: Reason?,
-  kept_stops: read Set<Int>,
-  origins: read Set<Int>,
-}
+pub data Context { source: Str, has_names: Bool, surroundings: read Surroundings }
 
 const image_functions = ["url", "element", "-moz-element", "paint"]
 
@@ -161,19 +141,8 @@ fn read_color(first: Token, last: Token, context: Context) -> Term? {
   // Minifiers write `#0000` for `transparent`.
   if color.alpha() == 0 { return :keyword("transparent") }
 
-  is_origin = context.origins.has(start)
-  kept_for: Reason? = if wide_functions.has(function_name(first)) and is_at_edge(color) {
-    :wide_gamut
-  } else if context.kept_for is not none {
-    context.kept_for
-  } else if context.kept_stops.has(start) {
-    :gradient_stop
-  } else if is_origin and not fits_hex(text, color) {
-    :origin
-  } else {
-    none
-  }
-
+  kept_for = context.surroundings.reason(first, text, color)
+  is_origin = context.surroundings.is_origin(first)
   :color(Written { color, text, start, end, line: first.line, kept_for, is_origin })
 }
 
