@@ -1,7 +1,7 @@
 // Works out which of the declarations for a selector wins, as a browser would.
 import ./edges { edge_terms }
+import ./page { page_selectors }
 import ./rules { Scope, is_variable }
-import ./selectors { page_selectors }
 import ./situations { Condition, Situation }
 import ./styles { Setting, Style }
 import ./values { Term }

@@ -1,11 +1,17 @@
 // What a value paints, with its variables filled in. Unlike a Paint, it keeps each gradient's stops
 // in order, and has only the colors that are seen together.
-import ../color/distance { is_opaque }
+import ../color/distance { is_opaque, white }
 import ./cascade { Cascade }
-import ./paint { Ink, definition, unset_words }
-import ./shades { Shade, laid_over, no_ink }
+import ./shades { Ink, Shade }
 import ./situations { Situation }
-import ./values { Term }
+import ./values { Term, unset_words }
+import ./variables { definition }
+
+// This stands for a page that has no background.
+pub const blank_page = Shade { ink: Ink { color: white, is_fixed: true } }
+
+// This stands for `transparent`.
+const no_ink = Ink { color: white.with_alpha(0), is_fixed: true }
 
 // A color that can't be measured is none. It `has_more` if there's a picture, another file's
 // variable or an unknown word, any of which might paint something.
@@ -38,6 +44,28 @@ pub fn Coat.over(self, behind: [Shade]) -> List<Shade> {
   if @gradients.is_empty() { return ground }
   stops = laid_over(@gradients.flat_map(it => it.filter_map(stop => stop)), ground)
   if @has_ink() { ground + stops } else { stops }
+}
+
+// Gradients on gradients multiply, so this has to stop somewhere.
+const most_shades = 100
+
+// How some inks look on a background. Where that can't be measured it has no shades, and then
+// neither has an ink that's see-through.
+pub fn laid_over(inks: [Ink], behind: [Shade]) -> List<Shade> {
+  var shades = List<Shade>()
+  for ink in inks {
+    if is_opaque(ink.color) {
+      shades.push(Shade { ink })
+    } else if ink == no_ink {
+      shades.extend(behind)
+    } else {
+      shades.append(behind.map(it => Shade { ink, under: [it.ink] + it.under }))
+    }
+
+    shades.truncate(most_shades)
+  }
+
+  shades
 }
 
 // The variables that were looked for, and whether each was found on a box inside the page.

@@ -2,13 +2,12 @@
 import colors { Color }
 import ../color/distance { gap_between }
 import ./cascade { Cascade, background_properties, is_paint, longhands, text_properties }
-import ./coats { Coat, Lookups }
+import ./coats { Coat, Lookups, laid_over }
 import ./edges { border_colors, edge_colors, sets_edge }
 import ./nests { Nest, Nests }
-import ./paint { Ink }
 import ./rules { Scope, is_variable }
 import ./scenes { Scene }
-import ./shades { Shade, laid_over }
+import ./shades { Ink, Shade }
 import ./situations { Condition, Situation, try_each_situation }
 import ./styles { Setting, Style }
 import ./themes { Theme, Themes }

@@ -1,6 +1,7 @@
 // The boxes that a selector's text says are around its element, and the selectors that it's a state
 // of.
 import ./coverage { Coverage, is_too_long }
+import ./page { names_root, role }
 import ./steps { Step, is_pseudo_element, is_tag, read_steps, selector_text }
 import ./tokens { joined }
 
@@ -16,19 +17,6 @@ pub fn Nest.with_shorter_names(self) -> Nest {
     boxes: [@boxes[..@own_count].flat_map(box => box)] + @boxes[@own_count..],
     page_start: @page_start - (@own_count - 1),
   }
-}
-
-type Role = body | root | inner
-
-fn role(step: Step) -> Role {
-  if step.demands.all(it => it[0] == '.') { return :inner }
-  if step.demands.any(it => is_pseudo_element(it)) { return :inner }
-  if step.demands.any(it => it.equals_no_case_ascii("body")) { return :body }
-  if step.demands.any(it => names_root(it)) { :root } else { :inner }
-}
-
-fn names_root(demand: Str) -> Bool {
-  demand.cut('(').0.lower_ascii() is "html" | ":root" | ":host"
 }
 
 // Many selectors begin alike, so the selectors for each box are looked up once.

@@ -1,17 +1,12 @@
 // Works out which colors a value paints. There's no HTML to go by, so the selectors are the guide.
 import colors { Color }
 import ../color/distance { is_opaque }
-import ./cascade { Cascade, inherits }
-import ./selectors { lineage, page_selectors }
+import ./cascade { Cascade }
+import ./page { root_selectors }
+import ./shades { Ink }
 import ./situations { Situation }
-import ./values { Term, Written }
-
-// A fixed ink stays as it's written, even if the same color is merged elsewhere.
-pub data Ink { color: Color, is_fixed: Bool = false }
-
-pub fn Ink.new(found: Written) -> Ink {
-  Ink { color: found.color, is_fixed: found.kept_for is not none }
-}
+import ./values { Term, unset_words }
+import ./variables { brought_by, definition, inner_setters, may_be_theme }
 
 // A value paints several inks if it's a gradient. If it isn't `is_known`, its inks are only what
 // goes into it, as for `color-mix`. It has a gap if some part of it is `transparent`.
@@ -35,35 +30,27 @@ pub fn possible_paint(terms: [Term]) -> Paint {
 // `inner_count` of them are there for the selector itself, or for those that it begins with.
 pub type Ancestry { elements: List<List<Text>>, inner_count: Int }
 
-const root: List<Text> = ["html", ":root"]
-
-// The body and the root are always there, but only the HTML can say where another selector is.
-pub fn may_be_theme(selector: Str) -> Bool { selector != "body" and not root.has(selector) }
-
 pub fn Ancestry.new(cascade: Cascade, selectors: [Text]) -> Ancestry {
-  var elements = nearby(cascade, selectors)
+  var elements = inner_setters(cascade, selectors).map(it => List.filled(1, it))
   inner_count = elements.size
-  if cascade.sets_variables("body") and not root.has(selectors[0]) { elements.push(["body"]) }
-  elements.push(root)
-  Ancestry { elements, inner_count }
-}
+  if cascade.sets_variables("body") and not root_selectors.has(selectors[0]) {
+    elements.push(["body"])
+  }
 
-fn nearby(cascade: Cascade, selectors: [Text]) -> List<List<Text>> {
-  selectors
-    .filter(it => cascade.sets_variables(it) and not page_selectors.has(it))
-    .map(it => List.filled(1, it))
+  elements.push(root_selectors)
+  Ancestry { elements, inner_count }
 }
 
 // Each place where the HTML could put a theme: on one of the elements, or between two of them.
 pub fn Ancestry.placements(self, cascade: Cascade, theme: Str) -> List<Ancestry> {
   if not may_be_theme(theme) { return [] }
 
-  // A theme such as ".dark .card" brings ".dark" with it, either around it or on the root.
-  brought = nearby(cascade, lineage(theme)[1..])
+  // What a theme brings with it is either around it or on the root.
+  brought = brought_by(theme, cascade)
   var short = copy self
-  for element in brought { short.elements[@elements.size - 1].extend(element) }
+  short.elements[@elements.size - 1].extend(brought)
   var long = copy short
-  for element in reverse brought { long.elements.insert(@inner_count, element) }
+  for selector in reverse brought { long.elements.insert(@inner_count, [selector]) }
 
   List.filled_by(@inner_count + 1, at => long.with_element(at, theme))
     + List.filled_by(@inner_count + brought.size, at => long.with_selector(at, theme))
@@ -88,27 +75,6 @@ fn Ancestry.with_selector(take self, at: Int, selector: Str) -> Ancestry {
 pub fn Ancestry.page_start(self, edit situation: Situation) -> Int {
   if @inner_count > 0 and situation.meets([:inside_body]) { @inner_count } else { 0 }
 }
-
-// Some terms, and the element that declares them. Their variables are looked up from there.
-pub data Value { terms: List<Term>, element: Int }
-
-pub fn definition(
-  elements: [List<Text>],
-  cascade: Cascade,
-  variable: Str,
-  from: Int,
-  edit situation: Situation,
-) -> Value? {
-  for element in from..elements.size {
-    terms = cascade.value(elements[element], variable, edit situation) else continue
-    if terms is [:keyword("initial")] { return none }
-    if not (terms is [only] and inherits(only)) { return Value { terms, element } }
-  }
-
-  none
-}
-
-pub const unset_words = ["inherit", "unset", "currentcolor", "transparent", "none", "0"]
 
 // Adds the variables that it looks for to `variables`. Each definition is followed just once, so a
 // cycle does no harm.

@@ -3,13 +3,16 @@ import colors { Color }
 import ../color/distance { is_opaque, painted_on }
 import ./cascade { Cascade, Winners, background_properties, is_paint, longhands, text_properties }
 import ./coverage { Coverage }
-import ./paint { Ancestry, Ink, Paint, may_be_theme, possible_paint }
+import ./page { page_selectors }
+import ./paint { Ancestry, Paint, possible_paint }
 import ./rules { Scope }
-import ./selectors { lineage, page_selectors }
+import ./selectors { lineage }
+import ./shades { Ink }
 import ./situations { Condition, Situation, try_each_situation }
 import ./styles { Style }
 import ./tokens { tokenize }
 import ./values { Term, flattened }
+import ./variables { may_be_theme }
 
 // A pair is declared if one element is sure to get both colors. Otherwise one is likely inherited.
 pub data Pair {

@@ -1,8 +1,8 @@
 // What the boxes of a nest paint, under one theme.
 import ./cascade { Cascade, background_properties }
-import ./coats { Coat, Lookups, fill_in }
+import ./coats { Coat, Lookups, blank_page, fill_in }
 import ./nests { Nest }
-import ./shades { Shade, blank_page }
+import ./shades { Shade }
 import ./situations { Situation }
 import ./themes { Theme }
 import ./values { Term }

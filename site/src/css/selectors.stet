@@ -1,7 +1,6 @@
 // What a selector's text says about the elements that it styles.
+import ./page { page_selectors }
 import ./tokens { Token, call_end, split_at_commas, tokenize }
-
-pub const page_selectors = ["body", "html", ":root", ":host"]
 
 // A selector, and then those that it likely inherits from, nearest first. For
 // ".card-title a:hover", those are ".card-title a", ".card-title", ".card" and the page.
@@ -11,7 +10,7 @@ pub fn lineage(selector: Str) -> List<Text> {
     if is_joint(selector, end) { selectors.push(selector[..end]) }
   }
 
-  selectors + page_selectors.map(it => Text(it))
+  selectors + page_selectors
 }
 
 const joints = ascii_set(" >:.[#-_")

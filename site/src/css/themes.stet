@@ -2,10 +2,11 @@
 import ./cascade { Cascade }
 import ./coats { Lookups }
 import ./nests { Nest }
-import ./paint { may_be_theme }
-import ./selectors { lineage, page_selectors }
+import ./page { page_selectors }
+import ./selectors { lineage }
 import ./styles { Style }
 import ./values { flattened }
+import ./variables { brought_by, may_be_theme }
 
 // A theme is put on the page, so that a box and what's behind it both have its colors. It's on each
 // box too if it has to override a variable there.
@@ -75,11 +76,9 @@ fn Themes.overriding(edit self, variable: Str, nest: Nest) -> List<Text> {
   own.flat_map(it => grouped.get(some(it)) else []) + (grouped.get(none) else [])
 }
 
-// A theme such as ".dark .card" brings ".dark" with it.
 fn Themes.with_brought(edit self, theme: Str) -> List<Text> {
   if not @brought.has(theme) {
-    others = beginnings(theme).filter(it => it != theme and @cascade.sets_variables(it))
-    @brought[theme] = [Text(theme)] + others
+    @brought[theme] = [Text(theme)] + brought_by(theme, @cascade)
   }
 
   @brought[theme]

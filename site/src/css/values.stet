@@ -33,6 +33,9 @@ pub type Term =
   | image
   | keyword(Text)
 
+// These words paint no color of their own.
+pub const unset_words = ["inherit", "unset", "currentcolor", "transparent", "none", "0"]
+
 pub spec fn stands_in(found: Written, source: Str) -> Bool {
   0 <= found.start <= found.end <= source.size
     and source.bytes[found.start..found.end] == found.text.bytes

@@ -1,5 +1,5 @@
-import ../css/paint { Ink }
 import ../css/pairs { Pair }
+import ../css/shades { Ink }
 import ../helpers { color }
 import ./merges { Locks }
 import ./names { Name }

@@ -5,9 +5,8 @@ import ../color/change { hue_shift }
 import ../color/contrast { Level, contrast }
 import ../color/distance { distance, gap_between, is_opaque, painted_on, reaches }
 import ../css/differences { Difference }
-import ../css/paint { Ink }
 import ../css/pairs { Pair }
-import ../css/shades { Shade, stacked }
+import ../css/shades { Ink, Shade, stacked }
 import ./meanings { Meanings }
 
 // Colors that have meanings are locked apart unless they have just the same ones. A color that's

@@ -1,8 +1,8 @@
 // What the merges did to each pair's contrast. It's measured afresh, and not taken on trust.
 import colors { Color }
 import ../color/contrast { contrast }
-import ../css/paint { Ink }
 import ../css/pairs { Pair }
+import ../css/shades { Ink }
 import ./conversion { Conversion }
 import ./merges { after, backdrop_after }
 
