@@ -1,7 +1,7 @@
 // Draws selectors with lists in them. Written out, each has to match just the elements that it did.
 import random
-import /site/src/css/lists { spell_out }
 import /site/src/css/rules { Scope }
+import /site/src/css/selectors/lists { spell_out }
 import ./browser { Trial }
 import ./drawn { pick }
 

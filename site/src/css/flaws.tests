@@ -1,4 +1,4 @@
-import ./reasons { Reason }
+import ./left_as_written/reasons { Reason }
 import ./sheet { Sheet }
 
 fn says(source: Str, words: Str) -> Bool {

@@ -1,6 +1,6 @@
 // Finds where the palette goes.
 import ./rules { statement_end }
-import ./selectors { is_known_everywhere }
+import ./selectors/selectors { is_known_everywhere }
 import ./tokens { Token, byte_order_mark, joined }
 
 // Browsers ignore an @charset or an @import that follows a rule, unless they skip that rule. So the

@@ -1,8 +1,8 @@
 // Reads a stylesheet's structure: which declarations there are, and what each applies to.
 import ./layers { Layer, Layers }
-import ./selectors { Specificity, is_known_everywhere }
-import ./situations { Condition }
-import ./steps { is_pseudo_element, read_steps }
+import ./painting/situations { Condition }
+import ./selectors/selectors { Specificity, is_known_everywhere }
+import ./selectors/steps { is_pseudo_element, read_steps }
 import ./tokens { Token, joined, split_at_commas, tokenize }
 
 // One selector, under conditions such as "@media print". Nested selectors are written out in full.

@@ -1,11 +1,11 @@
 // All that the page knows about a stylesheet, before anything is chosen.
 import colors { Color }
-import ./cascade { Cascade }
-import ./differences { Differences, find_differences }
+import ./differences/differences { Differences, find_differences }
 import ./head { head_size }
-import ./kept { Kept }
+import ./left_as_written/kept { Kept }
 import ./notation { color_spelled }
-import ./pairs { Pairs, find_pairs }
+import ./painting/cascade { Cascade }
+import ./pairs/pairs { Pairs, find_pairs }
 import ./rules { is_variable }
 import ./styles { Style, read_styles }
 import ./template { Template, as_written, cut }

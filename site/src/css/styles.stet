@@ -1,10 +1,10 @@
 // A stylesheet's rules with their values read, which takes knowing how its variables are used.
 import ./definitions { Definitions }
-import ./kept { Kept, kept_in }
 import ./layers { Layer }
-import ./lists { spell_out }
-import ./reasons { Hazards, Surroundings }
+import ./left_as_written/kept { Kept, kept_in }
+import ./left_as_written/reasons { Hazards, Surroundings }
 import ./rules { Declaration, Rule, Scope, is_variable, read_rules }
+import ./selectors/lists { spell_out }
 import ./tokens { Token, tokenize }
 import ./values { Context, Term, colors_in, flattened, is_faithful, read_value }
 

@@ -1,8 +1,8 @@
 // Finds the colors in a declaration's value, and what else affects the color that it paints.
 import colors { Color }
+import ./left_as_written/reasons { Reason, Surroundings }
+import ./left_as_written/rounding { fits_hex }
 import ./notation { color_spelled, makes_color }
-import ./reasons { Reason, Surroundings }
-import ./rounding { fits_hex }
 import ./rules { is_variable }
 import ./tokens { Token, call_end, function_name, split_at_commas }
 

@@ -3,7 +3,7 @@ import colors { Color }
 import json { Json }
 import ../color/contrast { Level }
 import ../color/vision { Vision }
-import ../css/differences { Values }
+import ../css/differences/differences { Values }
 import ./joins { Join }
 import ./meanings { Meanings, usual_meanings }
 import ./names { Name }

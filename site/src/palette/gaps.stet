@@ -2,8 +2,8 @@
 import ../color/distance { reaches }
 import ../color/vision { Vision }
 import ../color/words { describe }
-import ../css/differences { Difference, Kind, Values, gap_text, least_gap }
-import ../css/shades { Ink }
+import ../css/differences/differences { Difference, Kind, Values, gap_text, least_gap }
+import ../css/painting/shades { Ink }
 import ../css/sheet { Sheet }
 import ./choices { Choices }
 import ./conversion { Conversion }

@@ -1,5 +1,5 @@
-import ../css/pairs { Pair }
-import ../css/shades { Ink }
+import ../css/painting/shades { Ink }
+import ../css/pairs/pairs { Pair }
 import ../helpers { color }
 import ./merges { Locks }
 import ./names { Name }

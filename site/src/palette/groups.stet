@@ -4,7 +4,7 @@ import ../color/change { HueShift, describe_change, hue_shift, visibility }
 import ../color/contrast { ratio_text }
 import ../color/distance { distance }
 import ../color/words { describe }
-import ../css/differences { gap_text }
+import ../css/differences/differences { gap_text }
 import ../css/sheet { Sheet }
 import ./block { in_palette_order }
 import ./conversion { Conversion }

@@ -4,9 +4,9 @@ import colors { Color }
 import ../color/change { hue_shift }
 import ../color/contrast { Level, contrast }
 import ../color/distance { distance, gap_between, is_opaque, painted_on, reaches }
-import ../css/differences { Difference }
-import ../css/pairs { Pair }
-import ../css/shades { Ink, Shade, stacked }
+import ../css/differences/differences { Difference }
+import ../css/painting/shades { Ink, Shade, stacked }
+import ../css/pairs/pairs { Pair }
 import ./meanings { Meanings }
 
 // Colors that have meanings are locked apart unless they have just the same ones. A color that's

@@ -1,8 +1,8 @@
 // What the merges did to each pair's contrast. It's measured afresh, and not taken on trust.
 import colors { Color }
 import ../color/contrast { contrast }
-import ../css/pairs { Pair }
-import ../css/shades { Ink }
+import ../css/painting/shades { Ink }
+import ../css/pairs/pairs { Pair }
 import ./conversion { Conversion }
 import ./merges { after, backdrop_after }
 

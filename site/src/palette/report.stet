@@ -1,7 +1,7 @@
 // The report to hand on with the stylesheet, as plain text.
 import ../color/contrast { ratio_text }
 import ../color/words { describe }
-import ../css/differences { gap_text }
+import ../css/differences/differences { gap_text }
 import ../css/sheet { Sheet }
 import ./choices { Choices }
 import ./conversion { Conversion }

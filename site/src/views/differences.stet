@@ -3,8 +3,8 @@ import fields
 import icons { Icon }
 import extra/data_table
 import ../color/words { describe }
-import ../css/differences { Values, gap_text }
-import ../css/shades { Shade }
+import ../css/differences/differences { Values, gap_text }
+import ../css/painting/shades { Shade }
 import ../css/sheet { Sheet }
 import ../palette/gaps { Gap, fate, ink_story, list_gaps, summarize_gaps }
 import ../palette/report { unchecked_limit }

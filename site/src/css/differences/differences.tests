@@ -1,4 +1,4 @@
-import ./styles { read_styles }
+import ../styles { read_styles }
 
 fn differences_in(source: Str) -> Differences {
   styles = read_styles(source)

@@ -1,11 +1,11 @@
 // What a value paints, with its variables filled in. Unlike a Paint, it keeps each gradient's stops
 // in order, and has only the colors that are seen together.
-import ../color/distance { is_opaque, white }
-import ./cascade { Cascade }
-import ./shades { Ink, Shade }
-import ./situations { Situation }
-import ./values { Term, unset_words }
-import ./variables { definition }
+import ../../color/distance { is_opaque, white }
+import ../painting/cascade { Cascade }
+import ../painting/shades { Ink, Shade }
+import ../painting/situations { Situation }
+import ../painting/variables { definition }
+import ../values { Term, unset_words }
 
 // This stands for a page that has no background.
 pub const blank_page = Shade { ink: Ink { color: white, is_fixed: true } }

@@ -1,11 +1,11 @@
 // Finds the colors that others are made from, as in `hsl(from #f4f6f8 h 80% 40%)`. The least change
 // to one that's nearly gray can turn its hue right round.
-import ./coverage { Coverage }
-import ./definitions { Definitions }
-import ./lists { spell_out }
-import ./rules { Rule }
-import ./selectors { lineage }
-import ./tokens { Token, call_end }
+import ../definitions { Definitions }
+import ../rules { Rule }
+import ../selectors/coverage { Coverage }
+import ../selectors/lists { spell_out }
+import ../selectors/selectors { lineage }
+import ../tokens { Token, call_end }
 
 // Where each token that goes into one of them starts in the source.
 pub fn find_origins(rules: [Rule], definitions: Definitions) -> Set<Int> {

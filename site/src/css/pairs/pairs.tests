@@ -1,4 +1,4 @@
-import ./styles { read_styles }
+import ../styles { read_styles }
 
 fn pairs_in(source: Str) -> Pairs {
   styles = read_styles(source)

@@ -1,9 +1,9 @@
 // The boxes that a selector's text says are around its element, and the selectors that it's a state
 // of.
-import ./coverage { Coverage, is_too_long }
-import ./page { names_root, role }
-import ./steps { Step, is_pseudo_element, is_tag, read_steps, selector_text }
-import ./tokens { joined }
+import ../selectors/coverage { Coverage, is_too_long }
+import ../selectors/page { names_root, role }
+import ../selectors/steps { Step, is_pseudo_element, is_tag, read_steps, selector_text }
+import ../tokens { joined }
 
 // A box and those around it, nearest first. Each is known by the selectors that style it. From
 // `page_start` on they're the body, unless the box is the root, and then the root. Those before

@@ -1,7 +1,7 @@
 // Colors as they're seen, once any that's see-through is laid over what's behind it.
 import colors { Color }
-import ../color/distance { painted_on }
-import ./values { Written }
+import ../../color/distance { painted_on }
+import ../values { Written }
 
 // A fixed ink stays as it's written, even if the same color is merged elsewhere.
 pub data Ink { color: Color, is_fixed: Bool = false }

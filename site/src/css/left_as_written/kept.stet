@@ -1,8 +1,8 @@
 // The colors that are left as written, for the page to list.
-import ./notation { has_channels }
+import ../notation { has_channels }
+import ../tokens { Token, call_end, function_name }
+import ../values { Term, colors_in }
 import ./reasons { Reason, why_unread }
-import ./tokens { Token, call_end, function_name }
-import ./values { Term, colors_in }
 
 pub data Kept { text: Text, key start: Int, line: Int, reason: Reason }
 

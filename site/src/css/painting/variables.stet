@@ -1,9 +1,9 @@
 // Where an element's variables get their values, and which selectors may be themes.
+import ../selectors/page { page_selectors, root_selectors }
+import ../selectors/selectors { lineage }
+import ../values { Term }
 import ./cascade { Cascade, inherits }
-import ./page { page_selectors, root_selectors }
-import ./selectors { lineage }
 import ./situations { Situation }
-import ./values { Term }
 
 // Some terms, and the element that declares them. Their variables are looked up from there.
 pub data Value { terms: List<Term>, element: Int }

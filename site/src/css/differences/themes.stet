@@ -1,12 +1,12 @@
 // Chooses the themes to try on a nest, when looking for differences.
-import ./cascade { Cascade }
+import ../painting/cascade { Cascade }
+import ../painting/variables { brought_by, may_be_theme }
+import ../selectors/page { page_selectors }
+import ../selectors/selectors { lineage }
+import ../styles { Style }
+import ../values { flattened }
 import ./coats { Lookups }
 import ./nests { Nest }
-import ./page { page_selectors }
-import ./selectors { lineage }
-import ./styles { Style }
-import ./values { flattened }
-import ./variables { brought_by, may_be_theme }
 
 // A theme is put on the page, so that a box and what's behind it both have its colors. It's on each
 // box too if it has to override a variable there.

@@ -1,11 +1,11 @@
 // What the boxes of a nest paint, under one theme.
-import ./cascade { Cascade, background_properties }
+import ../painting/cascade { Cascade, background_properties }
+import ../painting/shades { Shade }
+import ../painting/situations { Situation }
+import ../values { Term }
 import ./coats { Coat, Lookups, blank_page, fill_in }
 import ./nests { Nest }
-import ./shades { Shade }
-import ./situations { Situation }
 import ./themes { Theme }
-import ./values { Term }
 
 // `setters` has the selectors that set each box's variables.
 pub type Scene { cascade: read Cascade, pub readonly nest: read Nest, setters: List<List<Text>> }

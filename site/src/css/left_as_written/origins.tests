@@ -1,4 +1,4 @@
-import ./sheet { Sheet }
+import ../sheet { Sheet }
 
 fn origins(source: Str) -> Text { Sheet(source).origins.map(it => "{it}").join(" ") }
 

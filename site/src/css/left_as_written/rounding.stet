@@ -1,7 +1,7 @@
 // Whether a color loses anything when it's written in hex.
 import colors { Color }
-import ../color/words { hue_angle }
-import ./tokens { Token, tokenize }
+import ../../color/words { hue_angle }
+import ../tokens { Token, tokenize }
 
 // `color` is what the text spells. It fits if its hex code gives back the very numbers that were
 // written, so a gray with a hue doesn't, and nor does a channel that's `none`.

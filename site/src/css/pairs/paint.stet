@@ -1,12 +1,12 @@
 // Works out which colors a value paints. There's no HTML to go by, so the selectors are the guide.
 import colors { Color }
-import ../color/distance { is_opaque }
-import ./cascade { Cascade }
-import ./page { root_selectors }
-import ./shades { Ink }
-import ./situations { Situation }
-import ./values { Term, unset_words }
-import ./variables { brought_by, definition, inner_setters, may_be_theme }
+import ../../color/distance { is_opaque }
+import ../painting/cascade { Cascade }
+import ../painting/shades { Ink }
+import ../painting/situations { Situation }
+import ../painting/variables { brought_by, definition, inner_setters, may_be_theme }
+import ../selectors/page { root_selectors }
+import ../values { Term, unset_words }
 
 // A value paints several inks if it's a gradient. If it isn't `is_known`, its inks are only what
 // goes into it, as for `color-mix`. It has a gap if some part of it is `transparent`.

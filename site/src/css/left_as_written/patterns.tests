@@ -1,4 +1,4 @@
-import ./tokens { tokenize }
+import ../tokens { tokenize }
 
 fn matches(notation: Str, value: Str) -> Bool {
   Grammar("it = {notation};").matches("it", tokenize(value))

@@ -1,13 +1,13 @@
 // Decides which colors are left as written, and why.
 import colors { Color }
-import ./definitions { Definitions }
+import ../definitions { Definitions }
+import ../head { head_size }
+import ../notation { is_at_edge, wide_functions }
+import ../rules { Declaration, Rule }
+import ../tokens { Token, call_end, function_name }
 import ./gradients { deciding_stops }
-import ./head { head_size }
-import ./notation { is_at_edge, wide_functions }
 import ./origins { find_origins }
 import ./rounding { fits_hex }
-import ./rules { Declaration, Rule }
-import ./tokens { Token, call_end, function_name }
 import ./validity { is_accepted }
 
 // Why a color can't be replaced by a variable.

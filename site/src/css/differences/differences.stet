@@ -1,15 +1,15 @@
 // Finds the colors that a stylesheet sets against each other.
 import colors { Color }
-import ../color/distance { gap_between }
-import ./cascade { Cascade, background_properties, is_paint, longhands, text_properties }
+import ../../color/distance { gap_between }
+import ../painting/cascade { Cascade, background_properties, is_paint, longhands, text_properties }
+import ../painting/edges { border_colors, edge_colors, sets_edge }
+import ../painting/shades { Ink, Shade }
+import ../painting/situations { Condition, Situation, try_each_situation }
+import ../rules { Scope, is_variable }
+import ../styles { Setting, Style }
 import ./coats { Coat, Lookups, laid_over }
-import ./edges { border_colors, edge_colors, sets_edge }
 import ./nests { Nest, Nests }
-import ./rules { Scope, is_variable }
 import ./scenes { Scene }
-import ./shades { Ink, Shade }
-import ./situations { Condition, Situation, try_each_situation }
-import ./styles { Setting, Style }
 import ./themes { Theme, Themes }
 
 // Two colors that are closer than this, in ΔE, make no difference.

@@ -3,8 +3,8 @@
 // `a b` is one after the other, `a | b` is either, and `a || b` is one or both, in any order.
 // `[ a b ]` is a group. `a?` may be left out, `a*` may also repeat, and `a#` is a list with commas.
 // `<name>` is another rule or a Leaf, and any other word stands for that token, in either case.
-import ./notation { color_spelled }
-import ./tokens { Token, call_end, joined }
+import ../notation { color_spelled }
+import ../tokens { Token, call_end, joined }
 
 type Leaf =
   | plain_color

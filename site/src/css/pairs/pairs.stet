@@ -1,18 +1,20 @@
 // Finds which text colors stand on which backgrounds.
 import colors { Color }
-import ../color/distance { is_opaque, painted_on }
-import ./cascade { Cascade, Winners, background_properties, is_paint, longhands, text_properties }
-import ./coverage { Coverage }
-import ./page { page_selectors }
+import ../../color/distance { is_opaque, painted_on }
+import ../painting/cascade {
+  Cascade, Winners, background_properties, is_paint, longhands, text_properties,
+}
+import ../painting/shades { Ink }
+import ../painting/situations { Condition, Situation, try_each_situation }
+import ../painting/variables { may_be_theme }
+import ../rules { Scope }
+import ../selectors/coverage { Coverage }
+import ../selectors/page { page_selectors }
+import ../selectors/selectors { lineage }
+import ../styles { Style }
+import ../tokens { tokenize }
+import ../values { Term, flattened }
 import ./paint { Ancestry, Paint, possible_paint }
-import ./rules { Scope }
-import ./selectors { lineage }
-import ./shades { Ink }
-import ./situations { Condition, Situation, try_each_situation }
-import ./styles { Style }
-import ./tokens { tokenize }
-import ./values { Term, flattened }
-import ./variables { may_be_theme }
 
 // A pair is declared if one element is sure to get both colors. Otherwise one is likely inherited.
 pub data Pair {

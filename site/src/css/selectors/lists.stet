@@ -1,8 +1,8 @@
 // Writes out the lists in `:is()` and `:where()`, so that each counts as its selectors do.
-import ./rules { Scope }
+import ../rules { Scope }
+import ../tokens { joined, split_at_commas, tokenize }
 import ./selectors { Specificity, has_list }
 import ./steps { Step, is_tag, read_steps, selector_text, standard_spelling }
-import ./tokens { joined, split_at_commas, tokenize }
 
 // Lists multiply, so this has to stop somewhere.
 const most_selectors = 1000

@@ -4,9 +4,9 @@
 // variable in it is never skipped, and resets the property instead. So only those that are known
 // to be accepted may be given a variable. The grammar can safely leave out some valid CSS, and
 // patterns.stet explains its notation.
+import ../rules { Declaration, is_variable }
+import ../tokens { Token }
 import ./patterns { Grammar }
-import ./rules { Declaration, is_variable }
-import ./tokens { Token }
 
 const grammar_text: Str = embed "grammar.txt"
 const grammar = Grammar(grammar_text)

@@ -1,6 +1,6 @@
 // What a selector's text says about the elements that it styles.
+import ../tokens { Token, call_end, split_at_commas, tokenize }
 import ./page { page_selectors }
-import ./tokens { Token, call_end, split_at_commas, tokenize }
 
 // A selector, and then those that it likely inherits from, nearest first. For
 // ".card-title a:hover", those are ".card-title a", ".card-title", ".card" and the page.

@@ -1,5 +1,5 @@
 // Reads a selector as a step for each element that it mentions.
-import ./tokens { Token, call_end, joined, tokenize }
+import ../tokens { Token, call_end, joined, tokenize }
 
 // What a selector asks of one element, such as "a" and ":hover". The combinator leads to it from
 // the step before.

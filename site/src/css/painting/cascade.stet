@@ -1,10 +1,10 @@
 // Works out which of the declarations for a selector wins, as a browser would.
+import ../rules { Scope, is_variable }
+import ../selectors/page { page_selectors }
+import ../styles { Setting, Style }
+import ../values { Term }
 import ./edges { edge_terms }
-import ./page { page_selectors }
-import ./rules { Scope, is_variable }
 import ./situations { Condition, Situation }
-import ./styles { Setting, Style }
-import ./values { Term }
 
 // One declaration's bid to set a property. Of those whose conditions hold, the highest rank wins.
 type Bid {

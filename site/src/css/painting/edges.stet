@@ -1,5 +1,5 @@
 // Which sides of a box a declaration colors.
-import ./values { Term }
+import ../values { Term }
 
 pub const border_colors = [
   "border-top-color", "border-right-color", "border-bottom-color", "border-left-color",

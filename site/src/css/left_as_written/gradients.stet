@@ -1,9 +1,9 @@
 // Finds the stops that decide the space in which a gradient blends. Unless it names a space, that's
 // sRGB if all its stops are in the old notations, such as hex, and Oklab if any isn't.
-import ./definitions { Definitions }
-import ./notation { color_spelled, is_at_edge, makes_color, wide_functions }
-import ./rules { Rule }
-import ./tokens { Token, call_end, function_name, joined }
+import ../definitions { Definitions }
+import ../notation { color_spelled, is_at_edge, makes_color, wide_functions }
+import ../rules { Rule }
+import ../tokens { Token, call_end, function_name, joined }
 
 // Where each of those stops starts in the source.
 pub fn deciding_stops(rules: [Rule], definitions: Definitions) -> Set<Int> {

@@ -1,4 +1,4 @@
-import ./notation { color_spelled }
+import ../notation { color_spelled }
 
 fn fits(text: Str) -> Bool {
   fits_hex(text, color_spelled(text) else panic("that isn't a color"))
