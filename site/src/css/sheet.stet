@@ -1,4 +1,14 @@
 // All that the page knows about a stylesheet, before anything is chosen.
+//
+// What a selector paints is worked out in two ways, whose answers differ on purpose.
+// - pairs/ errs toward too much, since a pair that's missed can lose its contrast. It gathers every
+//   color that might show, tries a theme in each place where it could be, and mixes themes. What it
+//   can't measure is listed, so that those colors don't move.
+// - differences/ errs toward too little, since two colors that never meet would be a false row in
+//   the list. It takes only the colors that are seen together, tries one theme at a time, and
+//   passes over what it can't measure. It also needs the order of stops, and the boxes behind a
+//   box.
+// What's the same for both is in painting/ and selectors/.
 import colors { Color }
 import ./differences/differences { Differences, find_differences }
 import ./head { head_size }

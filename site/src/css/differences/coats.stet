@@ -1,5 +1,5 @@
-// What a value paints, with its variables filled in. Unlike a Paint, it keeps each gradient's stops
-// in order, and has only the colors that are seen together.
+// Works out the colors that a value paints together, with each gradient's stops in order, for
+// finding differences.
 import ../../color/distance { is_opaque, white }
 import ../painting/cascade { Cascade }
 import ../painting/shades { Ink, Shade }
@@ -84,7 +84,7 @@ type Filler {
   count: Int = 0,
 }
 
-// `elements` are as in an Ancestry, and the terms are declared on the one at `start`.
+// `elements` are as for `definition`, and the terms are declared on the one at `start`.
 pub fn fill_in(
   terms: [Term],
   cascade: Cascade,

@@ -1,4 +1,5 @@
-// Finds the colors that a stylesheet sets against each other.
+// Finds the colors that a stylesheet sets against each other. sheet.stet says how this differs from
+// finding pairs.
 import colors { Color }
 import ../../color/distance { gap_between }
 import ../painting/cascade { Cascade, background_properties, is_paint, longhands, text_properties }
@@ -58,7 +59,7 @@ pub fn find_differences(styles: [Style], cascade: Cascade) -> Differences {
   }
 
   selectors = Set.of(styles.filter(matters).flat_map(it => it.scopes.map(scope => scope.selector)))
-  var finder = Finder {
+  var finder = DifferenceFinder {
     cascade,
     nests: Nests(selectors.keys()),
     themes: Themes(cascade, styles, selectors.size),
@@ -113,14 +114,14 @@ type Subject =
   | state(aspect: Aspect, base: Nest)
   | gradient(setting: read Setting, conditions: List<Condition>)
 
-type Finder {
+type DifferenceFinder {
   cascade: read Cascade,
   nests: Nests,
   themes: Themes,
   found: Map<Difference, Set<Place>> = Map(),
 }
 
-fn Finder.visit_selector(edit self, selector: Str) {
+fn DifferenceFinder.visit_selector(edit self, selector: Str) {
   nest = @nests.around(selector)
   for base in @nests.bases(selector, it => @cascade.sets_variables(it)) {
     plain = @nests.around(base)
@@ -136,7 +137,7 @@ fn Finder.visit_selector(edit self, selector: Str) {
   if @cascade.sets_any(nest.boxes[0], edge_colors) { @explore(nest, :edges) }
 }
 
-fn Finder.visit_state(edit self, nest: Nest, base: Nest) {
+fn DifferenceFinder.visit_state(edit self, nest: Nest, base: Nest) {
   added = nest.boxes[0].filter(it => not base.boxes[0].has(it))
   for aspect in Aspect.all {
     may_change = @cascade.sets_any(added, properties(aspect))
@@ -146,13 +147,13 @@ fn Finder.visit_state(edit self, nest: Nest, base: Nest) {
   }
 }
 
-fn Finder.visit_gradient(edit self, setting: Setting, scope: Scope) {
+fn DifferenceFinder.visit_gradient(edit self, setting: Setting, scope: Scope) {
   nest = @nests.around(scope.selector)
   @explore(nest, :gradient(setting, scope.conditions))
 }
 
 // Looks at a selector as it stands, and then under each theme that redefines one of its variables.
-fn Finder.explore(edit self, nest: Nest, subject: Subject) {
+fn DifferenceFinder.explore(edit self, nest: Nest, subject: Subject) {
   var seen = Set<(Kind, Difference)>()
   lookups = @explore_theme(nest.name, nest, subject, Theme {}, edit seen)
   for theme in @themes.to_try(nest, lookups) {
@@ -166,7 +167,7 @@ fn Finder.explore(edit self, nest: Nest, subject: Subject) {
 }
 
 // Adds what's seen under each mix of conditions, and returns the variables that it took.
-fn Finder.explore_theme(
+fn DifferenceFinder.explore_theme(
   edit self,
   name: Str,
   nest: Nest,

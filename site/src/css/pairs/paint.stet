@@ -1,4 +1,5 @@
-// Works out which colors a value paints. There's no HTML to go by, so the selectors are the guide.
+// Works out every color that a value might paint, for finding pairs. There's no HTML to go by, so
+// the selectors are the guide.
 import colors { Color }
 import ../../color/distance { is_opaque }
 import ../painting/cascade { Cascade }

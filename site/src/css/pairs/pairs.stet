@@ -1,4 +1,5 @@
-// Finds which text colors stand on which backgrounds.
+// Finds which text colors stand on which backgrounds. sheet.stet says how this differs from finding
+// differences.
 import colors { Color }
 import ../../color/distance { is_opaque, painted_on }
 import ../painting/cascade {
@@ -52,7 +53,7 @@ pub fn find_pairs(styles: [Style], cascade: Cascade) -> Pairs {
     }
   }
 
-  var finder = Finder { cascade }
+  var finder = PairFinder { cascade }
   for at, style in styles {
     invariant every done in styles[..at] { finder.has_plain_pair(done) }
 
@@ -103,7 +104,7 @@ type Own { text: List<Term> = [], background: List<Term> = [], conditions: List<
 
 // Where a selector's colors may come from, and where its variables may. Each step of the lineage
 // is a selector, followed by any others that style the same element.
-type Scene { lineage: [List<Text>], ancestry: Ancestry }
+type Sources { lineage: [List<Text>], ancestry: Ancestry }
 
 // Half of a pair, and the selector that it came from.
 type Side { paint: Paint, selector: Text, is_from_page: Bool }
@@ -111,20 +112,20 @@ type Side { paint: Paint, selector: Text, is_from_page: Bool }
 // Why two colors are taken for a pair. It's `remote` if that's by way of the page or mixed themes.
 type Basis = declared | nested | remote
 
-type Finder {
+type PairFinder {
   cascade: read Cascade,
   measured: Map<Inks, Pair> = Map(),
   unmeasured: Map<Text, Unmeasured> = Map(),
 }
   claim every inks, pair in @measured { (pair.text, pair.background, pair.under) == inks }
 
-spec fn Finder.has_plain_pair(self, style: Style) -> Bool {
+spec fn PairFinder.has_plain_pair(self, style: Style) -> Bool {
   inks = plain_pair(style) else return true
   @measured.has(inks)
 }
 
 // A rule's own pair counts even if a later rule overrides it.
-fn Finder.visit_rule(edit self, style: Style) {
+fn PairFinder.visit_rule(edit self, style: Style) {
   claim every inks, _ in old @measured { @measured.has(inks) }
   claim @has_plain_pair(style)
 
@@ -146,7 +147,7 @@ fn Finder.visit_rule(edit self, style: Style) {
 }
 
 // A selector is also tried without the wider ones, which a class that it likely has could override.
-fn Finder.visit_selector(edit self, selector: Str, coverage: Coverage) {
+fn PairFinder.visit_selector(edit self, selector: Str, coverage: Coverage) {
   claim every inks, _ in old @measured { @measured.has(inks) }
 
   (alone, together) = (lone_lineage(selector), lineage(selector).map(it => coverage.with_wider(it)))
@@ -155,7 +156,7 @@ fn Finder.visit_selector(edit self, selector: Str, coverage: Coverage) {
 }
 
 // There's no telling which selectors this one meets, so any that shares a word with it may.
-fn Finder.keep_related(edit self, selector: Str, painted: [Text]) {
+fn PairFinder.keep_related(edit self, selector: Str, painted: [Text]) {
   words = words_in(selector)
   related = painted.filter(it => it == "*" or page_selectors.has(it) or words_in(it).has_any(words))
   terms = @cascade.possible_terms(related, text_properties[..] + background_properties)
@@ -174,18 +175,18 @@ fn lone_lineage(selector: Str) -> List<List<Text>> {
 type Visit { variables: Set<Text> = Set(), outcomes: Set<(Side, Side, List<Ink>)> = Set() }
 
 // Tries a selector as it stands, and then under each theme that redefines one of its variables.
-fn Finder.visit(edit self, selectors: [List<Text>], own: Own) {
+fn PairFinder.visit(edit self, selectors: [List<Text>], own: Own) {
   claim every inks, _ in old @measured { @measured.has(inks) }
 
   selector = selectors[0][0]
   var visit = Visit {}
   ancestry = Ancestry(@cascade, selectors.map(step => step[0]))
-  @explore(selector, own, Scene { lineage: selectors, ancestry }, edit visit)
+  @explore(selector, own, Sources { lineage: selectors, ancestry }, edit visit)
 
   for theme in Set.of(visit.variables.keys().flat_map(it => @cascade.selectors_defining(it))) {
     name = if theme == selector { copy theme } else { "{selector} with {theme}" }
     for placed in take ancestry.placements(@cascade, theme) {
-      @explore(name, own, Scene { lineage: selectors, ancestry: placed }, edit visit)
+      @explore(name, own, Sources { lineage: selectors, ancestry: placed }, edit visit)
     }
   }
 
@@ -194,7 +195,7 @@ fn Finder.visit(edit self, selectors: [List<Text>], own: Own) {
 
 // There are too many mixes of themes to try, so each text color that a selector might have is
 // paired with each of its backgrounds.
-fn Finder.mix_themes(edit self, selectors: [List<Text>], visit: Visit) {
+fn PairFinder.mix_themes(edit self, selectors: [List<Text>], visit: Visit) {
   claim every inks, _ in old @measured { @measured.has(inks) }
 
   selector = selectors[0][0]
@@ -227,44 +228,44 @@ fn Finder.mix_themes(edit self, selectors: [List<Text>], visit: Visit) {
 
 fn can_measure(text: Paint, background: Paint) -> Bool { text.is_known and background.is_solid() }
 
-// Adds the pairs of one scene, under each mix of conditions.
-fn Finder.explore(edit self, name: Str, own: Own, scene: Scene, edit visit: Visit) {
+// Adds the pairs that some sources give, under each mix of conditions.
+fn PairFinder.explore(edit self, name: Str, own: Own, sources: Sources, edit visit: Visit) {
   claim every inks, _ in old @measured { @measured.has(inks) }
 
   is_complete = try_each_situation(situation => {
     if not situation.meets(own.conditions) { return }
-    text = @side(own.text, text_properties, scene, edit situation, edit visit)
-    background = @side(own.background, background_properties, scene, edit situation, edit visit)
+    text = @side(own.text, text_properties, sources, edit situation, edit visit)
+    background = @side(own.background, background_properties, sources, edit situation, edit visit)
     (some(front), some(back)) = (text, background) else return
-    is_involved = [front, back].any(side => side.selector == scene.lineage[0][0])
+    is_involved = [front, back].any(side => side.selector == sources.lineage[0][0])
     if not is_involved { return }
-    under = @page_under(front, back, scene, edit situation, edit visit)
+    under = @page_under(front, back, sources, edit situation, edit visit)
     if visit.outcomes.add((copy front, copy back, copy under)) {
       place = Scope { selector: name, conditions: situation.relied_on }.label()
-      @add(front, back, under, scene, place)
+      @add(front, back, under, sources, place)
     }
   })
 
   if not is_complete {
     terms = @cascade.possible_terms(
-      scene.lineage.flat_map(step => step),
+      sources.lineage.flat_map(step => step),
       text_properties[..] + background_properties,
     )
     @keep_exactly(possible_paint(terms).colors(), name)
   }
 }
 
-fn Finder.side(
+fn PairFinder.side(
   self,
   own: [Term],
   properties: [Str],
-  scene: Scene,
+  sources: Sources,
   edit situation: Situation,
   edit visit: Visit,
   from: Int = 0,
 ) -> Side? {
-  for at in from..scene.lineage.size {
-    selectors = scene.lineage[at]
+  for at in from..sources.lineage.size {
+    selectors = sources.lineage[at]
     selector = selectors[0]
     Winners { terms, are_from_page } = if at == 0 and not own.is_empty() {
       Winners { terms: copy own, are_from_page: false }
@@ -274,8 +275,8 @@ fn Finder.side(
 
     if terms.is_empty() { continue }
     is_page = at > 0 and page_selectors.has(selector)
-    start = if is_page { scene.ancestry.page_start(edit situation) } else { 0 }
-    paint = scene.ancestry.paint(@cascade, terms, start, edit situation, edit visit.variables)
+    start = if is_page { sources.ancestry.page_start(edit situation) } else { 0 }
+    paint = sources.ancestry.paint(@cascade, terms, start, edit situation, edit visit.variables)
     is_from_page = is_page or are_from_page
     if not paint.is_unset() { return Side { paint, selector, is_from_page } }
   }
@@ -284,11 +285,11 @@ fn Finder.side(
 }
 
 // The page's background, if it can be measured and the page's text is on a see-through box.
-fn Finder.page_under(
+fn PairFinder.page_under(
   self,
   front: Side,
   back: Side,
-  scene: Scene,
+  sources: Sources,
   edit situation: Situation,
   edit visit: Visit,
 ) -> List<Ink> {
@@ -297,13 +298,13 @@ fn Finder.page_under(
 
   // Every lineage ends with the page. If the box is the body, only the root is under it.
   outer_count = page_selectors.size - (page_selectors.find(back.selector).map(at => at + 1) else 0)
-  from = scene.lineage.size - outer_count
+  from = sources.lineage.size - outer_count
   page =
-    @side([], background_properties, scene, edit situation, edit visit, from: from) else return []
+    @side([], background_properties, sources, edit situation, edit visit, from: from) else return []
   if page.paint.is_solid() { page.paint.inks } else { [] }
 }
 
-fn Finder.add(edit self, front: Side, back: Side, under: [Ink], scene: Scene, place: Str) {
+fn PairFinder.add(edit self, front: Side, back: Side, under: [Ink], sources: Sources, place: Str) {
   claim every inks, _ in old @measured { @measured.has(inks) }
 
   basis: Basis = if front.selector == back.selector {
@@ -327,7 +328,7 @@ fn Finder.add(edit self, front: Side, back: Side, under: [Ink], scene: Scene, pl
   }
 
   if can_measure(front.paint, back.paint) or is_too_remote(front, back) { return }
-  behind = if back.paint.is_solid() { [] } else { @backdrops(scene.lineage) }
+  behind = if back.paint.is_solid() { [] } else { @backdrops(sources.lineage) }
   @keep_exactly(front.paint.colors() + back.paint.colors() + behind, place)
 }
 
@@ -344,13 +345,13 @@ fn is_too_remote(front: Side, back: Side) -> Bool {
 }
 
 // The colors that may show through the background of the first selector in a lineage.
-fn Finder.backdrops(self, selectors: [List<Text>]) -> List<Color> {
+fn PairFinder.backdrops(self, selectors: [List<Text>]) -> List<Color> {
   possible_paint(
     @cascade.possible_terms(selectors[1..].flat_map(step => step), background_properties)
   ).colors()
 }
 
-fn Finder.measure(edit self, inks: Inks, place: Str, basis: Basis) {
+fn PairFinder.measure(edit self, inks: Inks, place: Str, basis: Basis) {
   (text, background, under) = inks
   edit pair = @measured.get_or_insert(inks, Pair { text, background, under })
   if basis is :nested { pair.is_nested = true }
@@ -359,7 +360,7 @@ fn Finder.measure(edit self, inks: Inks, place: Str, basis: Basis) {
   add_once(edit places, place)
 }
 
-fn Finder.keep_exactly(edit self, kept: [Color], place: Str) {
+fn PairFinder.keep_exactly(edit self, kept: [Color], place: Str) {
   for color in kept {
     add_once(edit @unmeasured.get_or_insert(place, Unmeasured { place, colors: [] }).colors, color)
   }
