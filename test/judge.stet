@@ -16,7 +16,7 @@ pub type Standard = protected | measured | exact
 
 // What's wrong with the pairs that were found in one stylesheet.
 fn pair_faults(sheet: Sheet, sightings: [Sighting], standard: Standard) -> List<Text> {
-  measured = sheet.pairs.measured.map(pair => (pair.text.color, pair.background.color))
+  measured = sheet.pairs.measured.map(pair => (pair.text.color, pair.background.ink.color))
   var faults = List<Text>(), painted = Set<(Color, Color)>()
   for sighting in sightings {
     text = sighting.before.text else continue
@@ -29,7 +29,7 @@ fn pair_faults(sheet: Sheet, sightings: [Sighting], standard: Standard) -> List<
   }
 
   for pair in sheet.pairs.measured {
-    (text, background) = (pair.text.color, pair.background.color)
+    (text, background) = (pair.text.color, pair.background.ink.color)
     is_shown = pair.places().any(place => place.starts_with(".a"))
     if standard is :exact and is_shown and not painted.has((text, background)) {
       faults.push("{text} on {background} was found, but is never painted.")

@@ -1,4 +1,4 @@
-import ../css/painting/shades { Ink }
+import ../css/painting/shades { Ink, Shade }
 import ../css/pairs/pairs { Pair }
 import ../helpers { color }
 import ./merges { Locks }
@@ -18,7 +18,7 @@ fn targets(texts: [Str], limits: Limits) -> Text {
 fn pair(text: Str, background: Str) -> Pair {
   Pair {
     text: Ink { color: color(text) },
-    background: Ink { color: color(background) },
+    background: Shade { ink: Ink { color: color(background) } },
     declared_in: ["a"],
   }
 }

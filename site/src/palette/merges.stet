@@ -83,8 +83,8 @@ pub type Merges {
 // Every pair that had enough contrast still has.
 pub spec fn keeps_contrast(pairs: [Pair], minimum: F64, targets: Map<Color, Color>) -> Bool {
   every pair in pairs {
-    if contrast(pair.text.color, pair.backdrop()) >= minimum {
-      contrast(after(pair.text, targets), backdrop_after(pair, targets)) >= minimum
+    if contrast(pair.text.color, pair.background.color()) >= minimum {
+      contrast(after(pair.text, targets), shade_after(pair.background, targets)) >= minimum
     }
   }
 }
@@ -94,8 +94,8 @@ pub spec fn keeps_contrast(pairs: [Pair], minimum: F64, targets: Map<Color, Colo
 pub spec fn keeps_text_visible(pairs: [Pair], targets: Map<Color, Color>) -> Bool {
   every pair in pairs {
     (pair.declared_in.is_empty() and not pair.is_nested)
-      or pair.text.color == pair.background.color
-      or after(pair.text, targets) != after(pair.background, targets)
+      or pair.text.color == pair.background.ink.color
+      or after(pair.text, targets) != after(pair.background.ink, targets)
   }
 }
 
@@ -118,12 +118,6 @@ spec fn lists(parts: Map<Color, List<Int>>, shade: Shade, at: Int) -> Bool {
 // The color that an ink paints in the rewritten stylesheet.
 pub fn after(ink: Ink, targets: Map<Color, Color>) -> Color {
   if ink.is_fixed { ink.color } else { targets.get(ink.color) else ink.color }
-}
-
-// The color that's seen behind a pair's text in the rewritten stylesheet.
-pub fn backdrop_after(pair: Pair, targets: Map<Color, Color>) -> Color {
-  background = after(pair.background, targets)
-  if pair.under is some(page) { painted_on(background, after(page, targets)) } else { background }
 }
 
 // The color that a shade shows in the rewritten stylesheet.
@@ -285,8 +279,8 @@ fn Limits.objection(self, movers: [Color], into: Color) -> Obstacle? {
 }
 
 spec fn Merges.would_keep(self, difference: Difference, from: Color, into: Color) -> Bool {
-  first = @moved_stack(difference.first.ink, difference.first.under, from, into)
-  second = @moved_stack(difference.second.ink, difference.second.under, from, into)
+  first = @moved_shade(difference.first, from, into)
+  second = @moved_shade(difference.second, from, into)
   if difference.gap() >= @limits.minimum_gap { gap_between(first, second) >= @limits.minimum_gap }
 }
 
@@ -310,8 +304,8 @@ fn Merges.lost_difference(self, movers: [Color], from: Color, into: Color) -> Ob
       invariant @would_keep_all(positions[..count], from, into)
 
       difference = @limits.differences[at]
-      first = @moved_stack(difference.first.ink, difference.first.under, from, into)
-      second = @moved_stack(difference.second.ink, difference.second.under, from, into)
+      first = @moved_shade(difference.first, from, into)
+      second = @moved_shade(difference.second, from, into)
       if not reaches(first, second, @limits.minimum_gap)
           and difference.gap() >= @limits.minimum_gap {
         return :difference(difference, gap_between(first, second))
@@ -326,8 +320,8 @@ fn Merges.lost_contrast(self, from: Color, into: Color) -> Obstacle? {
   claim if result is none {
     every pair in @limits.pairs {
       @limits.level.allows(
-        contrast(pair.text.color, pair.backdrop()),
-        contrast(@moved(pair.text, from, into), @moved_backdrop(pair, from, into)),
+        contrast(pair.text.color, pair.background.color()),
+        contrast(@moved(pair.text, from, into), @moved_shade(pair.background, from, into)),
       )
     }
   }
@@ -335,23 +329,20 @@ fn Merges.lost_contrast(self, from: Color, into: Color) -> Obstacle? {
   claim if result is none {
     every pair in @limits.pairs {
       not pair.must_stay_visible()
-        or pair.text.color == pair.background.color
-        or @moved(pair.text, from, into) != @moved(pair.background, from, into)
+        or pair.text.color == pair.background.ink.color
+        or @moved(pair.text, from, into) != @moved(pair.background.ink, from, into)
     }
   }
 
   for pair in @limits.pairs {
-    moves_page = pair.under is some(page) and @moves(page, from)
-    if not @moves(pair.text, from) and not @moves(pair.background, from) and not moves_page {
-      continue
-    }
+    if not @moves(pair.text, from) and not @moves_shade(pair.background, from) { continue }
 
-    (text, background) = (@moved(pair.text, from, into), @moved(pair.background, from, into))
-    ratio = contrast(text, @moved_backdrop(pair, from, into))
-    vanishes = text == background and pair.text.color != pair.background.color
+    (text, background) = (@moved(pair.text, from, into), @moved(pair.background.ink, from, into))
+    ratio = contrast(text, @moved_shade(pair.background, from, into))
+    vanishes = text == background and pair.text.color != pair.background.ink.color
     if vanishes and pair.must_stay_visible() { return :contrast(pair, ratio) }
 
-    before = contrast(pair.text.color, pair.backdrop())
+    before = contrast(pair.text.color, pair.background.color())
     if not @limits.level.allows(before, ratio) { return :contrast(pair, ratio) }
   }
 
@@ -362,7 +353,12 @@ fn Merges.moves(self, ink: Ink, from: Color) -> Bool {
   not ink.is_fixed and @targets.get(ink.color) == from
 }
 
-// The color that an ink would paint after a merge.
+fn Merges.moves_shade(self, shade: Shade, from: Color) -> Bool {
+  @moves(shade.ink, from) or shade.under.any(ink => @moves(ink, from))
+}
+
+// The color that an ink would paint after a merge. The claims check the `moved` functions against
+// the `after` ones, so neither family may be written in terms of the other.
 fn Merges.moved(self, ink: Ink, from: Color, into: Color) -> Color {
   claim result == if @moves(ink, from) { into } else { after(ink, @targets) }
 
@@ -371,13 +367,8 @@ fn Merges.moved(self, ink: Ink, from: Color, into: Color) -> Color {
   if target == from { into } else { target }
 }
 
-fn Merges.moved_backdrop(self, pair: Pair, from: Color, into: Color) -> Color {
-  background = @moved(pair.background, from, into)
-  if pair.under is some(page) {
-    painted_on(background, @moved(page, from, into))
-  } else {
-    background
-  }
+fn Merges.moved_shade(self, shade: Shade, from: Color, into: Color) -> Color {
+  @moved_stack(shade.ink, shade.under, from, into)
 }
 
 fn Merges.moved_stack(self, top: Ink, under: [Ink], from: Color, into: Color) -> Color {

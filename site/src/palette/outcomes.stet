@@ -4,7 +4,7 @@ import ../color/contrast { contrast }
 import ../css/painting/shades { Ink }
 import ../css/pairs/pairs { Pair }
 import ./conversion { Conversion }
-import ./merges { after, backdrop_after }
+import ./merges { after, shade_after }
 
 pub table Verdict | label: Str {
   dropped         | "Now fails"
@@ -32,8 +32,8 @@ pub data Outcome {
 pub fn Outcome.new(pair: Pair, conversion: Conversion) -> Outcome {
   targets = conversion.merges.targets
   minimum = conversion.merges.limits.level.ratio
-  (text, background) = (after(pair.text, targets), backdrop_after(pair, targets))
-  (was, now) = (contrast(pair.text.color, pair.backdrop()), contrast(text, background))
+  (text, background) = (after(pair.text, targets), shade_after(pair.background, targets))
+  (was, now) = (contrast(pair.text.color, pair.background.color()), contrast(text, background))
   Outcome {
     pair,
     text,
@@ -62,8 +62,8 @@ pub fn summarize(outcomes: [Outcome], level: Str) -> Text {
 
 // As in "--black on --white".
 pub fn pair_names(pair: Pair, conversion: Conversion) -> Text {
-  names = "{ink_name(pair.text, conversion)} on {ink_name(pair.background, conversion)}"
-  if pair.under is some(page) { "{names} over {ink_name(page, conversion)}" } else { names }
+  behind = pair.background.inks().map(ink => ink_name(ink, conversion))
+  "{ink_name(pair.text, conversion)} on {behind.join(" over ")}"
 }
 
 // What stands for an ink in the new stylesheet.

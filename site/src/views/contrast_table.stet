@@ -77,7 +77,7 @@ view Cell(row: Row, field: Text) {
     </div>
     "before" => <Specimen
       text={pair.text.color}
-      background={pair.backdrop()}
+      background={pair.background.color()}
       ratio={outcome.before}
     />
     "after" => <Specimen text={outcome.text} background={outcome.background} ratio={outcome.after}/>

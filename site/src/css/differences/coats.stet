@@ -59,7 +59,7 @@ pub fn laid_over(inks: [Ink], behind: [Shade]) -> List<Shade> {
     } else if ink == no_ink {
       shades.extend(behind)
     } else {
-      shades.append(behind.map(it => Shade { ink, under: [it.ink] + it.under }))
+      shades.append(behind.map(it => Shade { ink, under: it.inks() }))
     }
 
     shades.truncate(most_shades)

@@ -6,9 +6,7 @@ fn differences_in(source: Str) -> Differences {
 }
 
 fn shade_text(shade: Shade) -> Text {
-  ([shade.ink] + shade.under)
-    .map(ink => "{ink.color}{if ink.is_fixed { "!" } else { "" }}")
-    .join("/")
+  shade.inks().map(ink => "{ink.color}{if ink.is_fixed { "!" } else { "" }}").join("/")
 }
 
 // A color that's see-through is followed by what's under it, and one that can't move by a "!".

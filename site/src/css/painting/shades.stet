@@ -15,6 +15,9 @@ pub data Shade { ink: Ink, under: List<Ink> = [] }
 
 pub fn Shade.color(self) -> Color { stacked(@ink, @under) }
 
+// Its inks, from the top down.
+pub fn Shade.inks(self) -> List<Ink> { [@ink] + @under }
+
 pub fn stacked(top: Ink, under: [Ink]) -> Color {
   if under.is_empty() { top.color } else { painted_on(top.color, stacked(under[0], under[1..])) }
 }

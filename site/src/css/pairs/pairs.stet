@@ -1,11 +1,11 @@
 // Finds which text colors stand on which backgrounds. sheet.stet says how this differs from finding
 // differences.
 import colors { Color }
-import ../../color/distance { is_opaque, painted_on }
+import ../../color/distance { is_opaque }
 import ../painting/cascade {
   Cascade, Winners, background_properties, is_paint, longhands, text_properties,
 }
-import ../painting/shades { Ink }
+import ../painting/shades { Ink, Shade }
 import ../painting/situations { Condition, Situation, try_each_situation }
 import ../painting/variables { may_be_theme }
 import ../rules { Scope }
@@ -20,9 +20,8 @@ import ./paint { Ancestry, Paint, possible_paint }
 // A pair is declared if one element is sure to get both colors. Otherwise one is likely inherited.
 pub data Pair {
   text: Ink,
-  background: Ink,
-  // The page's background, if this one is see-through.
-  under: Ink? = none,
+  // If it's see-through, it has the page's background under it.
+  background: Shade,
   declared_in: List<Text> = [],
   inherited_in: List<Text> = [],
   // Somewhere it takes a color from a selector that it begins with, and that isn't the page.
@@ -31,11 +30,6 @@ pub data Pair {
 
 // Nearly white text that seems to inherit a white page is almost always on some other background.
 pub fn Pair.must_stay_visible(self) -> Bool { @is_nested or not @declared_in.is_empty() }
-
-// The color that's seen behind the text.
-pub fn Pair.backdrop(self) -> Color {
-  if @under is some(page) { painted_on(@background.color, page.color) } else { @background.color }
-}
 
 pub fn Pair.places(self) -> List<Text> { @declared_in + @inherited_in }
 
@@ -49,7 +43,7 @@ pub data Pairs { measured: List<Pair>, unmeasured: List<Unmeasured> }
 pub fn find_pairs(styles: [Style], cascade: Cascade) -> Pairs {
   claim every style in styles {
     if plain_pair(style) is some(inks) {
-      any pair in result.measured { (pair.text, pair.background, pair.under) == inks }
+      any pair in result.measured { (pair.text, pair.background) == inks }
     }
   }
 
@@ -76,15 +70,15 @@ pub fn find_pairs(styles: [Style], cascade: Cascade) -> Pairs {
   Pairs { measured: finder.measured.values(), unmeasured: finder.unmeasured.values() }
 }
 
-// A pair's text, its background and what's under that.
-type Inks = (Ink, Ink, Ink?)
+// A pair's text and its background.
+type Inks = (Ink, Shade)
 
 // The pair of a rule that writes out one text color and one opaque background.
 fn plain_pair(style: Style) -> Inks? {
   [:color(text)] = terms_of(style, text_properties) else return none
   [:color(background)] = terms_of(style, background_properties) else return none
   if style.scopes.is_empty() or not is_opaque(background.color) { return none }
-  (Ink(text), Ink(background), none)
+  (Ink(text), Shade { ink: Ink(background) })
 }
 
 fn painted_scopes(styles: [Style]) -> List<Scope> {
@@ -117,7 +111,7 @@ type PairFinder {
   measured: Map<Inks, Pair> = Map(),
   unmeasured: Map<Text, Unmeasured> = Map(),
 }
-  claim every inks, pair in @measured { (pair.text, pair.background, pair.under) == inks }
+  claim every inks, pair in @measured { (pair.text, pair.background) == inks }
 
 spec fn PairFinder.has_plain_pair(self, style: Style) -> Bool {
   inks = plain_pair(style) else return true
@@ -220,7 +214,7 @@ fn PairFinder.mix_themes(edit self, selectors: [List<Text>], visit: Visit) {
 
   for text in front.inks {
     for background in back.inks {
-      inks: Inks = (text, background, none)
+      inks: Inks = (text, Shade { ink: background })
       if not @measured.has(inks) { @measure(inks, place, :remote) }
     }
   }
@@ -320,9 +314,11 @@ fn PairFinder.add(edit self, front: Side, back: Side, under: [Ink], sources: Sou
     for background in back.paint.inks {
       if not is_known { continue }
       if is_opaque(background.color) {
-        @measure((text, background, none), place, basis)
+        @measure((text, Shade { ink: background }), place, basis)
       } else {
-        for page in under { @measure((text, background, some(page)), place, basis) }
+        for page in under {
+          @measure((text, Shade { ink: background, under: [page] }), place, basis)
+        }
       }
     }
   }
@@ -352,8 +348,8 @@ fn PairFinder.backdrops(self, selectors: [List<Text>]) -> List<Color> {
 }
 
 fn PairFinder.measure(edit self, inks: Inks, place: Str, basis: Basis) {
-  (text, background, under) = inks
-  edit pair = @measured.get_or_insert(inks, Pair { text, background, under })
+  (text, background) = inks
+  edit pair = @measured.get_or_insert(inks, Pair { text, background })
   if basis is :nested { pair.is_nested = true }
   if pair.declared_in.has(place) { return }
   edit places = if basis is :declared { pair.declared_in } else { pair.inherited_in }

@@ -10,8 +10,8 @@ fn pairs(source: Str) -> List<Text> {
   found = pairs_in(source)
   measured = found.measured.map(pair => {
     places = pair.declared_in + pair.inherited_in.map(place => "{place}?")
-    under = pair.under.map(page => " over {page.color}") else ""
-    "{pair.text.color} on {pair.background.color}{under}: {places.join(", ")}"
+    behind = pair.background.inks().map(ink => "{ink.color}").join(" over ")
+    "{pair.text.color} on {behind}: {places.join(", ")}"
   })
 
   measured
