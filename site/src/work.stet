@@ -52,12 +52,9 @@ pub fn set_tolerance(tolerance: Tolerance) {
 
 // Returns what's wrong with the name, if it was refused.
 pub fn rename(group: Group, typed: Str) -> Text? {
-  var next = copy @choices
-  problem = renaming.rename(edit next, group, typed, @groups, @sheet)
-
-  // The order of the names matters, and `change` would compare them without it.
-  if next.names.into_list() != @choices.names.into_list() { @history.record(@choices) }
-  save(next)
+  var names = copy @choices.names
+  problem = renaming.rename(edit names, group, typed, @groups, @sheet)
+  change(it => it.names = names)
   problem
 }
 

@@ -4,6 +4,7 @@ import json { Json }
 import ../color/contrast { Level }
 import ../color/vision { Vision }
 import ../css/differences/differences { Values }
+import ./given_names { GivenNames }
 import ./joins { Join }
 import ./meanings { Meanings, usual_meanings }
 import ./names { Name }
@@ -33,8 +34,8 @@ pub data Choices {
   pinned: Set<Color> = Set(),
   // The two values of each difference that may be lost.
   let_go: Set<Values> = Set(),
-  // A name goes with its color, into whichever group that's in. The last to be given is last.
-  names: Map<Color, Name> = Map(),
+  // A name goes with its color, into whichever group that's in.
+  names: GivenNames = GivenNames(),
   // These are in the order that they were made.
   joins: List<Join> = [],
 }

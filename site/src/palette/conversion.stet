@@ -13,7 +13,7 @@ import ./meanings { Meanings, only_meaning }
 import ./merges {
   Limits, Locks, Merges, keeps_contrast, keeps_gap, keeps_text_visible, shade_after,
 }
-import ./names { Name, Wish, are_distinct, grant, is_name, suggest_name }
+import ./names { Wish, are_distinct, grant, is_name, suggest_name }
 import ./rewrite { rewrite, with_variables }
 
 pub data Conversion {
@@ -211,21 +211,7 @@ fn limits_for(sheet: Sheet, choices: Choices, meanings: Map<Color, Meanings>) ->
 fn wishes(merges: Merges, choices: Choices) -> List<Wish> {
   claim every wish in result { is_name(wish.name) }
 
-  var chosen = Map<Color, Name>()
-  for color, name in choices.names {
-    leader = merges.targets.get(color) else continue
-    if color == leader or not chosen.has(leader) { chosen[leader] = name }
-  }
-
-  // Colors that were named in different stylesheets may have one name, and the last keeps it.
-  var holders = Map<Name, Color>()
-  for color, name in choices.names {
-    leader = merges.targets.get(color) else continue
-    if chosen[leader] == name { holders[name] = leader }
-  }
-
-  chosen.retain((leader, name) => holders[name] == leader)
-
+  chosen = choices.names.for_groups(merges.targets)
   unnamed = merges.targets.keys().filter(color => merges.leads(color) and not chosen.has(color))
   meanings = merges.limits.locks.meanings
   chosen.map((color, name) => Wish { color, name })

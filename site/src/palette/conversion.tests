@@ -3,6 +3,7 @@ import ../helpers { color }
 import ./choices { Keeping }
 import ./joins { Join }
 import ./meanings { guess_meanings }
+import ./names { Name }
 
 fn converted(source: Str, choices: Choices = Choices {}) -> Text {
   convert(Sheet(source), choices, Map()).css
@@ -35,7 +36,7 @@ expect converted(`:root { --white: #fff }`).ends_with(`:root { --white: var(--wh
 
 test "a name goes with its color into a larger group" {
   var choices = Choices {}
-  choices.names[color("#fefefe")] = "paper"
+  choices.names.give(color("#fefefe"), "paper")
   expect converted(`a { color: #fff; fill: #fff; stroke: #fefefe }`, choices)
     .contains("--paper: #ffffff;")
 }

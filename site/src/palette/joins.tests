@@ -36,7 +36,7 @@ test "a group takes the other's name and value, past the tolerance and whichever
 
 test "a group's own name doesn't follow it into the one that it joins" {
   var choices = Choices {}
-  choices.names[color("#444")] = "ink"
+  choices.names.give(color("#444"), "ink")
   expect names_in(grays, [darker], choices) == "gray-800 gray-800"
 }
 
@@ -157,7 +157,9 @@ test "each join changes just the group that joined, as a plain model says" (
 ) {
   source = used.map(it => "a \{ fill: {gray(it)} }").join("\n")
   var choices = Choices { tolerance: F64(tolerance), pinned: Set.of([gray(pinned)]) }
-  for (pick, name) in named { choices.names[gray(pick)] = Name("gray-{Int(name) * 50}") }
+  for (pick, name) in named {
+    choices.names.give(gray(pick), Name("gray-{Int(name) * 50}"))
+  }
 
   var model = results(converted(source, choices))
   for (from, into) in joins {

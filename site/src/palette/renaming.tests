@@ -1,6 +1,7 @@
 import colors { Color }
 import json
 import ../helpers { color }
+import ./choices { Choices }
 import ./conversion { convert }
 import ./groups { list_groups }
 import ./names { Name, suggest_name }
@@ -39,7 +40,7 @@ test "names follow a plain model, from one stylesheet to the next" (steps: List<
       own = groups.first_where(it => it.color == gray.color()) else panic("each has a group")
       typed = word?.name else ""
       is_taken = open.any(it => it != gray and shown_name(it, open, given) == typed)
-      expect (rename(edit choices, own, typed, groups, sheet) is not none) == is_taken
+      expect (rename(edit choices.names, own, typed, groups, sheet) is not none) == is_taken
       if not is_taken {
         given.retain(it => it.0 != gray)
         if word is some(new) { given.push((gray, new)) }
@@ -51,20 +52,25 @@ test "names follow a plain model, from one stylesheet to the next" (steps: List<
   }
 }
 
+fn after_naming(names: [(Color, Name)]) -> Choices {
+  var choices = Choices {}
+  for (named, name) in names { choices.names.give(named, name) }
+  choices
+}
+
 test "a name is taken from a color of this stylesheet that holds it unseen" {
   sheet = Sheet(`a { fill: #333; stroke: #333; color: #343434; caret-color: #eee }`)
   (leader, hidden, other) = (color("#333"), color("#343434"), color("#eee"))
-  var choices = Choices { names: Map.of_pairs([(leader, Name("coal")), (hidden, Name("ink"))]) }
+  var choices = after_naming([(leader, Name("coal")), (hidden, Name("ink"))])
   groups = list_groups(sheet, convert(sheet, choices, Map()))
-  expect rename(edit choices, groups[0], "ink", groups, sheet) is none
-  expect choices.names.into_list() == [(leader, "coal"), (other, "ink")]
+  expect rename(edit choices.names, groups[0], "ink", groups, sheet) is none
+  expect choices.names.by_color().into_list() == [(leader, "coal"), (other, "ink")]
 }
 
 test "a group whose name went to a later one has its suggestion, whichever of its colors was named" {
   sheet = Sheet(`a { fill: #333; stroke: #333; color: #343434; caret-color: #eee }`)
   given = [("#343434", "ink"), ("#eee", "ink")].map(it => (color(it.0), Name(it.1)))
-  names = [given, given.reversed()].map(
-    it => convert(sheet, Choices { names: Map.of_pairs(it) }, Map()).names.values()
-  )
+  names =
+    [given, given.reversed()].map(it => convert(sheet, after_naming(it), Map()).names.values())
   expect names == [["gray-800", "gray-800", "ink"], ["ink", "ink", "gray-50"]]
 }

@@ -101,10 +101,9 @@ test "a join isn't said to be refused once a later one has brought its values to
 }
 
 test "a group that joined keeps its name, even if the other's is changed or cleared" {
-  tab = open_joined(grays, [("#444", "#333")], Choices {
-    names: Map.of([color("#444")], it => (it, Name("ink"))),
-  })
-
+  var choices = Choices {}
+  choices.names.give(color("#444"), "ink")
+  tab = open_joined(grays, [("#444", "#333")], choices)
   for name in ["coal", ""] { rename(tab, "#333333", name) }
   expect tab.value("Name for #333333") == "gray-800"
   tab.click(take_back)

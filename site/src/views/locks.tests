@@ -84,7 +84,7 @@ test "no picker changes what's chosen for a color that isn't in the stylesheet" 
   }
 
   before.meanings[absent] = read_name(each("error", "brand"))
-  before.names[absent] = "mist"
+  before.names.give(absent, "mist")
 
   tab = open_locks()
   tab.store(:local, "choices", json.encode(before))
