@@ -41,13 +41,10 @@ pub fn convert(sheet: Sheet, choices: Choices, meanings: Map<Color, Meanings>) -
     result.merges.targets.get(color) is some(target) and result.variables.get(target) == name
   }
 
-  // No pair that had the chosen contrast loses it.
-  claim keeps_contrast(sheet.pairs.measured, choices.level.ratio, result.merges.targets)
-
-  // A stricter setting protects all that a looser one does.
-  claim every looser: Level {
-    if looser.ratio <= choices.level.ratio {
-      keeps_contrast(sheet.pairs.measured, looser.ratio, result.merges.targets)
+  // No pair that had the chosen contrast loses it, and the same goes for each lower level.
+  claim every level: Level {
+    if level.ratio <= choices.level.ratio {
+      keeps_contrast(sheet.pairs.measured, level.ratio, result.merges.targets)
     }
   }
 
