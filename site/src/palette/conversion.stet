@@ -11,7 +11,7 @@ import ./grouping { Counted, Grouping, Refusal, group }
 import ./joins { Attempt, make_joins, value_after }
 import ./meanings { Meanings, only_meaning }
 import ./merges {
-  Limits, Locks, Merges, keeps_contrast, keeps_gap, keeps_text_visible, shade_after,
+  Limits, Locks, Merges, Pin, keeps_contrast, keeps_gap, keeps_text_visible, shade_after,
 }
 import ./names { Wish, are_distinct, grant, is_name, suggest_name }
 import ./rewrite { rewrite, with_variables }
@@ -177,15 +177,10 @@ fn limits_for(sheet: Sheet, choices: Choices, meanings: Map<Color, Meanings>) ->
     choices.keeping is not :nothing and not choices.let_go.has(it.values())
   }
 
-  claim every color in choices.pinned { result.pinned.has(color) }
-  claim every color in sheet.origins { result.pinned.has(color) }
+  claim every color in choices.pinned { result.pins.has(color) }
+  claim every color in sheet.origins { result.pins.has(color) }
   claim every pair in sheet.pairs.unmeasured {
-    every color in pair.colors { result.pinned.has(color) }
-  }
-
-  var pinned = choices.pinned.union(sheet.origins)
-  for pair in sheet.pairs.unmeasured {
-    for color in pair.colors { pinned.add(color) }
+    every color in pair.colors { result.pins.has(color) }
   }
 
   Limits {
@@ -199,9 +194,26 @@ fn limits_for(sheet: Sheet, choices: Choices, meanings: Map<Color, Meanings>) ->
       sheet.differences.keys().filter(it => not choices.let_go.has(it.values()))
     },
     locks: Locks { meanings, separate: choices.separate },
-    pinned,
+    pins: pins_for(sheet, choices),
     keeps_hues: choices.keeps_hues,
   }
+}
+
+// A color that has several causes gets the first, so the one that the designer can undo comes last.
+fn pins_for(sheet: Sheet, choices: Choices) -> Map<Color, Pin> {
+  var pins = Map<Color, Pin>()
+  for color in sheet.origins { pins[color] = :origin }
+  for pair in sheet.pairs.unmeasured {
+    for color in pair.colors {
+      if not pins.has(color) { pins[color] = :unmeasured(pair.place) }
+    }
+  }
+
+  for color in choices.pinned {
+    if not pins.has(color) { pins[color] = :marked_exact }
+  }
+
+  pins
 }
 
 // The designer's names come before the suggestions, so that it's a suggestion that gets a number.

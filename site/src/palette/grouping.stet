@@ -52,7 +52,7 @@ fn propose(counted: [Counted], limits: Limits) -> List<(Color, Color)> {
   // Of colors that are used equally, the one with the most neighbors is nearest their middle.
   by_importance = List
     .filled_by(counted.size, i => i)
-    .sorted_by(i => (not limits.pinned.has(counted[i].color), -counted[i].uses, -neighbors[i].size))
+    .sorted_by(i => (not limits.pins.has(counted[i].color), -counted[i].uses, -neighbors[i].size))
 
   var proposals = List<(Color, Color)>(), is_placed = List.filled(counted.size, false)
   for i in by_importance {

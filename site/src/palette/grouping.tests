@@ -1,7 +1,7 @@
 import ../css/painting/shades { Ink, Shade }
 import ../css/pairs/pairs { Pair }
 import ../helpers { color }
-import ./merges { Locks }
+import ./merges { Locks, Pin }
 import ./names { Name }
 
 const usual = Limits { tolerance: 3.0, level: :normal }
@@ -55,7 +55,7 @@ test "two merges that are each safe aren't both made if together they'd fail" {
   limits = Limits {
     ..usual,
     pairs: [pair("#747474", "#fff")],
-    pinned: Set.of([color("#767676"), color("#fcfcfc")]),
+    pins: Map.of(["#767676", "#fcfcfc"], it => (color(it), Pin.marked_exact)),
   }
 
   texts = ["#767676", "#fcfcfc", "#747474", "#fff"]

@@ -115,10 +115,8 @@ pub fn reason(obstacle: Obstacle, sheet: Sheet) -> Text {
       place = sheet.differences[difference].places[0]
       "the {place.kind.name} difference of {place.label()} would fall from ΔE {gap_text(difference.gap())} to {gap_text(gap)}"
     }
-    :pinned(color) if sheet.origins.has(color) => "another color is made from {color}"
-    :pinned(color) => match sheet.pairs.unmeasured.first_where(pair => pair.colors.has(color)) {
-      some(pair) => "the contrast of {pair.place} can't be measured"
-      none => "{color} keeps its exact value"
-    }
+    :pinned(color, :origin) => "another color is made from {color}"
+    :pinned(_, :unmeasured(place)) => "the contrast of {place} can't be measured"
+    :pinned(color, :marked_exact) => "{color} keeps its exact value"
   }
 }

@@ -90,9 +90,11 @@ test "every rule but the tolerance can stop a join" {
   expect effect_in(`a{color:#444;background:#fff}` + pale, paler) is :refused(:contrast(_, _))
   expect effect_in(`a{color:#444;background:#999}`, paler, Choices { keeping: :nothing })
     is :refused(:contrast(_, _))
-  expect effect_in(`a{color:#444;background:url(a.png)}` + pale, paler) is :refused(:pinned(_))
+  expect effect_in(`a{color:#444;background:url(a.png)}` + pale, paler)
+    is :refused(:pinned(_, :unmeasured("a")))
   expect effect_in(`a{color:#444} a:hover{color:#999}`, paler) is :refused(:difference(_, _))
-  expect effect_in(grays, darker, Choices { pinned: Set.of([darker.from]) }) is :refused(:pinned(_))
+  expect effect_in(grays, darker, Choices { pinned: Set.of([darker.from]) })
+    is :refused(:pinned(_, :marked_exact))
   expect effect_in(grays, darker, Choices { separate: Set.of([each(darker.from, darker.into)]) })
     is :refused(:locked(_, _))
   expect effect_in(`a{fill:#444;stroke:#4448}`, join_of("#4448", "#444")) is :refused(:opacity)

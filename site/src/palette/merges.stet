@@ -19,6 +19,9 @@ pub fn Locks.are_apart(self, a: Color, b: Color) -> Bool {
   @meanings.get(a) is some(first) and @meanings.get(b) is some(second) and first != second
 }
 
+// Why a color can't move.
+pub type Pin = origin | unmeasured(place: Text) | marked_exact
+
 pub data Limits {
   tolerance: F64,
   // The highest level of contrast to protect.
@@ -27,8 +30,8 @@ pub data Limits {
   minimum_gap: F64 = 0.0,
   differences: List<Difference> = [],
   locks: Locks = Locks {},
-  // These keep their values, though others may join them.
-  pinned: Set<Color> = Set(),
+  // These don't move, though others may join them.
+  pins: Map<Color, Pin> = Map(),
   keeps_hues: Bool = false,
 }
 
@@ -37,7 +40,7 @@ pub fn Limits.keeps_hue_of(self, color: Color) -> Bool { @keeps_hues or @locks.m
 
 pub type Obstacle =
   | too_far(Color)
-  | pinned(Color)
+  | pinned(Color, Pin)
   | opacity
   | hue(Color)
   | locked(Color, Color)
@@ -69,7 +72,7 @@ pub type Merges {
   // A color that changes isn't pinned, and moves by no more than the tolerance.
   claim every color, target in @targets {
     target == color
-      or (not @limits.pinned.has(color) and distance(color, target) <= @limits.tolerance)
+      or (not @limits.pins.has(color) and distance(color, target) <= @limits.tolerance)
   }
   // A see-through color never merges with an opaque one.
   claim every color, target in @targets { is_opaque(color) == is_opaque(target) }
@@ -261,7 +264,7 @@ fn Locks.conflict(self, movers: [Color], hosts: [Color]) -> Obstacle? {
 fn Limits.objection(self, movers: [Color], into: Color) -> Obstacle? {
   claim if result is none {
     every mover in movers {
-      not @pinned.has(mover)
+      not @pins.has(mover)
         and distance(mover, into) <= @tolerance
         and is_opaque(mover) == is_opaque(into)
         and (not @keeps_hue_of(mover) or hue_shift(mover, into) is none)
@@ -269,7 +272,7 @@ fn Limits.objection(self, movers: [Color], into: Color) -> Obstacle? {
   }
 
   for mover in movers {
-    if @pinned.has(mover) { return :pinned(mover) }
+    if @pins.get(mover) is some(pin) { return :pinned(mover, pin) }
     if not (distance(mover, into) <= @tolerance) { return :too_far(mover) }
     if is_opaque(mover) != is_opaque(into) { return :opacity }
     if @keeps_hue_of(mover) and hue_shift(mover, into) is not none { return :hue(mover) }
