@@ -13,11 +13,11 @@ const openings = [
 // No channel here comes out halfway between two bytes, where either of them would be right.
 fn values() -> List<Text> {
   var all = List<Text>()
-  for gap in [" ", ", "] {
+  for separator in [" ", ", "] {
     var texts = openings.map(it => Text(it))
     texts = followed_by(texts, ["44", "44%", "44deg", "none"])
-    texts = followed_by(texts, ["{gap}21", "{gap}21%", "{gap}.07"])
-    texts = followed_by(texts, ["{gap}34", "{gap}34%", "{gap}none"])
+    texts = followed_by(texts, ["{separator}21", "{separator}21%", "{separator}.07"])
+    texts = followed_by(texts, ["{separator}34", "{separator}34%", "{separator}none"])
     all.append(followed_by(texts, [")", ", .6)", " / 60%)", " .6)"]))
   }
 

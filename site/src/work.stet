@@ -5,7 +5,7 @@ import ./css/sheet { Sheet }
 import ./document { Document }
 import ./palette/choices { Choices, Tolerance }
 import ./palette/conversion { convert }
-import ./palette/gaps { count_lost }
+import ./palette/difference_rows { count_lost }
 import ./palette/groups { Group, list_groups }
 import ./palette/meanings { guess_meanings }
 import ./palette/outcomes { list_outcomes }

@@ -135,7 +135,7 @@ pub fn split_at_commas(tokens: [Token]) -> List<[Token]> {
   parts
 }
 
-// The tokens' text, with one space wherever there was a gap.
+// The tokens' text, with one space wherever they were apart.
 pub fn joined(tokens: [Token]) -> Text {
   var text = ""
   for at, token in tokens {

@@ -11,8 +11,8 @@ pub fn palette_block(sheet: Sheet, variables: Map<Color, Text>) -> Text {
   ending = sheet.line_ending.text
   lines = write_lines(in_palette_order(variables.keys()), variables, ending)
   head = sheet.template.head
-  gap = if head.ends_with(";") or head.ends_with("*/") { "{ending}{ending}" } else { "" }
-  "{gap}{sheet.root.selector} \{{ending}{lines}}{ending}"
+  blank_line = if head.ends_with(";") or head.ends_with("*/") { "{ending}{ending}" } else { "" }
+  "{blank_line}{sheet.root.selector} \{{ending}{lines}}{ending}"
 }
 
 fn write_lines(order: [Color], variables: Map<Color, Text>, ending: Str) -> Text {

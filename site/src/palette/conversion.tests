@@ -9,7 +9,7 @@ fn converted(source: Str, choices: Choices = Choices {}) -> Text {
   convert(Sheet(source), choices, Map()).css
 }
 
-// A difference that's kept could hide a gap in another rule, so those are tried with None too.
+// A difference that's kept could hide a hole in another rule, so those are tried with None too.
 fn at_each_setting(source: Str) -> List<Conversion> {
   sheet = Sheet(source)
   Keeping.all.map(keeping => convert(sheet, Choices { keeping }, Map()))

@@ -5,7 +5,7 @@ import ../css/differences/differences { gap_text }
 import ../css/sheet { Sheet }
 import ./choices { Choices }
 import ./conversion { Conversion }
-import ./gaps { Gap, ink_story, list_gaps, summarize_gaps }
+import ./difference_rows { DifferenceRow, ink_story, list_differences, summarize_differences }
 import ./groups { Group, Member, list_groups }
 import ./outcomes { Outcome, list_outcomes, pair_names, summarize }
 
@@ -14,7 +14,7 @@ pub const html_limit = "Colors that meet only through the HTML, such as two unre
 pub const unchecked_limit = "Colors that can't be measured aren't checked for differences. Those depend on a picture, a calculation, another file or currentColor."
 
 pub fn write_report(name: Str, sheet: Sheet, conversion: Conversion, choices: Choices) -> Text {
-  gaps = list_gaps(sheet, conversion, choices)
+  rows = list_differences(sheet, conversion, choices)
   outcomes = list_outcomes(conversion)
   tolerance = choices.tolerance.to_fixed(1)
   exception = if conversion.has_joins() { " or by hand" } else { "" }
@@ -31,8 +31,8 @@ pub fn write_report(name: Str, sheet: Sheet, conversion: Conversion, choices: Ch
       } else {
         "Differences, kept from {choices.keeping.label}"
       },
-      [summarize_gaps(gaps), unchecked_limit]
-        + gaps.map(it => gap_entry(it, sheet, conversion, choices)),
+      [summarize_differences(rows), unchecked_limit]
+        + rows.map(it => difference_text(it, sheet, conversion, choices)),
     ),
     section(
       "Merges, within ΔE {tolerance}{exception}",
@@ -58,14 +58,19 @@ fn outcome_text(outcome: Outcome, conversion: Conversion) -> Text {
   lines.join("\n  ")
 }
 
-fn gap_entry(gap: Gap, sheet: Sheet, conversion: Conversion, choices: Choices) -> Text {
+fn difference_text(
+  row: DifferenceRow,
+  sheet: Sheet,
+  conversion: Conversion,
+  choices: Choices,
+) -> Text {
   var lines: List<Text> = [
-    "{gap.verdict()}: ΔE {gap_text(gap.before)} before, {gap_text(gap.after)} after",
+    "{row.verdict()}: ΔE {gap_text(row.before)} before, {gap_text(row.after)} after",
   ]
-  lines.append(gap.place_lines(sheet))
-  lines.push(ink_story(gap.smallest.first.ink, conversion))
-  lines.push(ink_story(gap.smallest.second.ink, conversion))
-  if gap.warning(conversion, choices.vision) is some(warning) { lines.push(warning) }
+  lines.append(row.place_lines(sheet))
+  lines.push(ink_story(row.smallest.first.ink, conversion))
+  lines.push(ink_story(row.smallest.second.ink, conversion))
+  if row.warning(conversion, choices.vision) is some(warning) { lines.push(warning) }
   lines.join("\n  ")
 }
 

@@ -6,29 +6,40 @@ import ../color/words { describe }
 import ../css/differences/differences { Values, gap_text }
 import ../css/painting/shades { Shade }
 import ../css/sheet { Sheet }
-import ../palette/gaps { Gap, fate, ink_story, list_gaps, summarize_gaps }
+import ../palette/difference_rows {
+  DifferenceRow, fate, ink_story, list_differences, summarize_differences,
+}
 import ../palette/report { unchecked_limit }
 import ../work
 import ./swatch { Swatch }
 
-// These are what the table sorts and searches by. The cells are drawn from the gap itself.
-data Row { index: Int, id: Text, places: Text, colors: Text, before: F64, after: F64, result: Text }
-Row is fields.Fields
+// These are what the table sorts and searches by. The cells are drawn from the row itself.
+data Entry {
+  index: Int,
+  id: Text,
+  places: Text,
+  colors: Text,
+  before: F64,
+  after: F64,
+  result: Text,
+}
+
+Entry is fields.Fields
 
 // Thousands of rows may share a few hundred colors, so each is put into words just once.
-fn rows_for(gaps: [Gap]) -> List<Row> {
-  inks = Set.of(gaps.flat_map(gap => [gap.smallest.first.ink, gap.smallest.second.ink]))
+fn entries_for(rows: [DifferenceRow]) -> List<Entry> {
+  inks = Set.of(rows.flat_map(row => [row.smallest.first.ink, row.smallest.second.ink]))
   stories = Map.of(inks.keys(), ink => (ink, ink_story(ink, work.conversion)))
-  List.filled_by(gaps.size, index => {
-    gap = gaps[index]
-    Row {
+  List.filled_by(rows.size, index => {
+    row = rows[index]
+    Entry {
       index,
-      id: "{gap.values.0.rgba} {gap.values.1.rgba}",
-      places: @place_texts[gap.values],
-      colors: "{stories[gap.smallest.first.ink]} {stories[gap.smallest.second.ink]}",
-      before: gap.before,
-      after: gap.after,
-      result: gap.verdict(),
+      id: "{row.values.0.rgba} {row.values.1.rgba}",
+      places: @place_texts[row.values],
+      colors: "{stories[row.smallest.first.ink]} {stories[row.smallest.second.ink]}",
+      before: row.before,
+      after: row.after,
+      result: row.verdict(),
     }
   })
 }
@@ -47,8 +58,8 @@ fn describe_places(sheet: Sheet) -> Map<Values, Text> {
 }
 
 pub view Differences() {
-  live gaps = list_gaps(work.sheet, work.conversion, work.choices)
-  live rows = rows_for(@gaps)
+  live rows = list_differences(work.sheet, work.conversion, work.choices)
+  live entries = entries_for(@rows)
   live columns = [
     data_table.column("places", "Where", cell_class: "wrap"),
     data_table.column("colors", "Colors", sortable: false, cell_class: "wrap"),
@@ -56,11 +67,11 @@ pub view Differences() {
     data_table.column("after", "ΔE after"),
     data_table.column("result", "Result", filter: true, cell_class: "wrap"),
   ]
-  live table = data_table.table(@rows, row => row.id, @columns)
+  live table = data_table.table(@entries, entry => entry.id, @columns)
 
   <div class="pane">
     <p>
-      <strong class="count">{summarize_gaps(@gaps)}</strong>
+      <strong class="count">{summarize_differences(@rows)}</strong>
       " A difference is two colors that the stylesheet sets against each other, and it's lost if they end under ΔE 1 apart. Let one go if it's only eyedropper noise, and it will stop no merge."
     </p>
     <div class="row">
@@ -72,8 +83,8 @@ pub view Differences() {
       label="Differences"
       empty="No two colors were found that are set against each other."
     >
-      view cell(row, field) {
-        if @gaps.get(row.index) is some(gap) { <Cell gap={gap} row={row} field={field}/> }
+      view cell(entry, field) {
+        if @rows.get(entry.index) is some(row) { <Cell row={row} entry={entry} field={field}/> }
       }
     </data_table.Table>
     <data_table.Footer table={@table}/>
@@ -81,31 +92,31 @@ pub view Differences() {
   </div>
 }
 
-view Cell(gap: Gap, row: Row, field: Text) {
+view Cell(row: DifferenceRow, entry: Entry, field: Text) {
   match field {
     "places" => <div class="lines">
-      for (kind, labels) in gap.places(work.sheet) key kind {
+      for (kind, labels) in row.places(work.sheet) key kind {
         <Places kind={kind.label} labels={labels}/>
       }
     </div>
     "colors" => <div class="lines">
-      <Side shade={gap.smallest.first}/><Side shade={gap.smallest.second}/>
+      <Side shade={row.smallest.first}/><Side shade={row.smallest.second}/>
     </div>
-    "before" => <span class="gap">{gap_text(row.before)}</span>
-    "after" => <span class="gap">{gap_text(row.after)}</span>
+    "before" => <span class="gap">{gap_text(entry.before)}</span>
+    "after" => <span class="gap">{gap_text(entry.after)}</span>
     else => <div class="lines">
-      <span class="note result" class.flag={gap.is_lost()}>
-        <Icon name={if gap.is_lost() { icons.x } else { icons.check }}/>{row.result}
+      <span class="note result" class.flag={row.is_lost()}>
+        <Icon name={if row.is_lost() { icons.x } else { icons.check }}/>{entry.result}
       </span>
-      if gap.warning(work.conversion, work.choices.vision) is some(warning) {
+      if row.warning(work.conversion, work.choices.vision) is some(warning) {
         <span class="note warning-text"><Icon name={icons.eye_off}/>{warning}</span>
       }
       <label>
         <input
           type="checkbox"
-          aria-label="Let go {gap.values.0} and {gap.values.1}"
-          checked={gap.is_let_go}
-          on.change={work.change(it => it.set_let_go(gap.values, checked))}
+          aria-label="Let go {row.values.0} and {row.values.1}"
+          checked={row.is_let_go}
+          on.change={work.change(it => it.set_let_go(row.values, checked))}
         />
         "Let go"
       </label>

@@ -10,11 +10,11 @@ import ../selectors/page { root_selectors }
 import ../values { Term, unset_words }
 
 // A value paints several inks if it's a gradient. If it isn't `is_known`, its inks are only what
-// goes into it, as for `color-mix`. It has a gap if some part of it is `transparent`.
-pub data Paint { inks: List<Ink> = [], is_known: Bool = true, has_gap: Bool = false }
+// goes into it, as for `color-mix`. It has a clear part if some of it is `transparent`.
+pub data Paint { inks: List<Ink> = [], is_known: Bool = true, has_clear_part: Bool = false }
 
 pub fn Paint.is_solid(self) -> Bool {
-  @is_known and not @has_gap and @inks.all(ink => is_opaque(ink.color))
+  @is_known and not @has_clear_part and @inks.all(ink => is_opaque(ink.color))
 }
 
 pub fn Paint.colors(self) -> List<Color> { @inks.map(ink => ink.color) }
@@ -100,7 +100,7 @@ pub fn Ancestry.paint(
         waiting.append(stack(if situation.meets([:dark]) { dark } else { light }, element))
       :gradient(inner) | :part(inner) => waiting.append(stack(inner, element))
       :image => has_more = true
-      :keyword("transparent") => paint.has_gap = true
+      :keyword("transparent") => paint.has_clear_part = true
       :keyword(word) => has_more = has_more or not unset_words.has(word)
       :calculated(inputs) => {
         paint.is_known = false

@@ -6,9 +6,9 @@ import ./meanings { guess_meanings }
 
 fn rows(source: Str, choices: Choices = Choices {}) -> List<Text> {
   sheet = Sheet(source)
-  list_gaps(sheet, convert(sheet, choices, Map()), choices).map(gap => {
-    kinds = gap.places(sheet).map(it => it.0.name).join(" ")
-    "{kinds} {gap_text(gap.before)} {gap_text(gap.after)} {gap.verdict()}"
+  list_differences(sheet, convert(sheet, choices, Map()), choices).map(row => {
+    kinds = row.places(sheet).map(it => it.0.name).join(" ")
+    "{kinds} {gap_text(row.before)} {gap_text(row.after)} {row.verdict()}"
   })
 }
 
@@ -77,9 +77,9 @@ const erased = [
 
 fn places_in_sample(choices: Choices, verdict: Str) -> List<Text> {
   sheet = Sheet(sample.source)
-  list_gaps(sheet, convert(sheet, choices, guess_meanings(sheet)), choices)
-    .filter(gap => gap.verdict() == verdict)
-    .flat_map(gap => gap.places(sheet))
+  list_differences(sheet, convert(sheet, choices, guess_meanings(sheet)), choices)
+    .filter(row => row.verdict() == verdict)
+    .flat_map(row => row.places(sheet))
     .flat_map(((kind, labels)) => labels.map(label => "{kind.name} {label}"))
 }
 
@@ -101,6 +101,7 @@ test "the count of lost rows agrees with the list, which has them first" {
   let_go = Set.of(sheet.differences.keys()[..5].map(it => it.values()))
   choices = Choices { keeping: each(:nothing, :one, :three), tolerance: each(2.0, 15.0), let_go }
   conversion = convert(sheet, choices, Map())
-  (gaps, lost) = (list_gaps(sheet, conversion, choices), count_lost(sheet, conversion, choices))
-  expect gaps[..lost].all(gap => gap.is_lost()) and not gaps[lost..].any(gap => gap.is_lost())
+  (listed, lost) =
+    (list_differences(sheet, conversion, choices), count_lost(sheet, conversion, choices))
+  expect listed[..lost].all(row => row.is_lost()) and not listed[lost..].any(row => row.is_lost())
 }

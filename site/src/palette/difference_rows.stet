@@ -12,7 +12,7 @@ import ./outcomes { ink_name }
 
 // One row of the list. Two values can make several differences, as when one is see-through and is
 // on several backgrounds. The figures are then those of the one that ends smallest.
-pub data Gap {
+pub data DifferenceRow {
   key values: Values,
   all: List<Difference>,
   smallest: Difference,
@@ -21,14 +21,18 @@ pub data Gap {
   is_let_go: Bool,
 }
 
-pub fn Gap.is_lost(self) -> Bool { @after < least_gap }
+pub fn DifferenceRow.is_lost(self) -> Bool { @after < least_gap }
 
 // The smallest come first, and so the lost ones do.
-pub fn list_gaps(sheet: Sheet, conversion: Conversion, choices: Choices) -> List<Gap> {
-  var gaps = Map<Values, Gap>()
+pub fn list_differences(
+  sheet: Sheet,
+  conversion: Conversion,
+  choices: Choices,
+) -> List<DifferenceRow> {
+  var rows = Map<Values, DifferenceRow>()
   for difference, found in sheet.differences {
     (values, after) = (difference.values(), gap_after(difference, conversion.merges.targets))
-    edit gap = gaps.get_or_insert(values, Gap {
+    edit row = rows.get_or_insert(values, DifferenceRow {
       values,
       all: [],
       smallest: difference,
@@ -37,13 +41,13 @@ pub fn list_gaps(sheet: Sheet, conversion: Conversion, choices: Choices) -> List
       is_let_go: choices.let_go.has(values),
     })
 
-    gap.all.push(difference)
-    if after < gap.after {
-      (gap.smallest, gap.before, gap.after) = (difference, found.gap, after)
+    row.all.push(difference)
+    if after < row.after {
+      (row.smallest, row.before, row.after) = (difference, found.gap, after)
     }
   }
 
-  var list = gaps.values()
+  var list = rows.values()
   list.sort_with((a, b) => a.after < b.after)
   list
 }
@@ -66,14 +70,14 @@ pub fn count_lost(sheet: Sheet, conversion: Conversion, choices: Choices) -> Int
   lost.size
 }
 
-pub fn summarize_gaps(gaps: [Gap]) -> Text {
-  if gaps.is_empty() { return "No differences were found." }
-  lost = gaps.count(gap => gap.is_lost())
-  "Of {gaps.size.with_noun("difference", "differences")}, {lost.with_commas()} {if lost == 1 { "is" } else { "are" }} lost."
+pub fn summarize_differences(rows: [DifferenceRow]) -> Text {
+  if rows.is_empty() { return "No differences were found." }
+  lost = rows.count(row => row.is_lost())
+  "Of {rows.size.with_noun("difference", "differences")}, {lost.with_commas()} {if lost == 1 { "is" } else { "are" }} lost."
 }
 
 // Each kind of difference that the two values make, and where they make it.
-pub fn Gap.places(self, sheet: Sheet) -> List<(Kind, List<Text>)> {
+pub fn DifferenceRow.places(self, sheet: Sheet) -> List<(Kind, List<Text>)> {
   places = @all.flat_map(difference => sheet.differences[difference].places)
   Kind.all
     .map(
@@ -82,11 +86,11 @@ pub fn Gap.places(self, sheet: Sheet) -> List<(Kind, List<Text>)> {
     .filter(((_, labels)) => not labels.is_empty())
 }
 
-pub fn Gap.place_lines(self, sheet: Sheet) -> List<Text> {
+pub fn DifferenceRow.place_lines(self, sheet: Sheet) -> List<Text> {
   @places(sheet).map(((kind, labels)) => "{kind.label}: {labels.join(", ")}")
 }
 
-pub fn Gap.verdict(self) -> Str { verdict(@is_lost(), @is_let_go) }
+pub fn DifferenceRow.verdict(self) -> Str { verdict(@is_lost(), @is_let_go) }
 
 table verdict(is_lost: Bool, is_let_go: Bool) -> Str {
   true  | false => "Lost"
@@ -96,7 +100,7 @@ table verdict(is_lost: Bool, is_let_go: Bool) -> Str {
 }
 
 // It's none if the difference is lost to everyone, or is ΔE 1 or more for this vision.
-pub fn Gap.warning(self, conversion: Conversion, vision: Vision) -> Text? {
+pub fn DifferenceRow.warning(self, conversion: Conversion, vision: Vision) -> Text? {
   if @is_lost() { return none }
   targets = conversion.merges.targets
   var seen = least_gap
