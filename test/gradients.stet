@@ -81,7 +81,7 @@ fn bytes_in(row: Str) -> List<Int> {
 fn main() -> u8 {
   // It would be easy to pass by replacing nothing. Only a color that follows `from` has to stay.
   missed = sources(with_spaces).filter(
-    source => Sheet(source).kept
+    source => Sheet(source).left_as_written
       .any(it => it.text != seconds[2] and not source[..it.start].ends_with("from "))
   )
   for source in missed { Console.print("A color wasn't replaced in {source}") }

@@ -10,7 +10,7 @@ import ./drawn { Family }
 
 const sheets_per_family = 500
 
-// Every pair that's painted has to be `protected`, by being measured or by keeping its colors.
+// Every pair that's painted has to be `protected`, by being measured or listed as unmeasured.
 // Some families ask that it's `measured`, and some also that it's `exact`: no other pair is found.
 pub type Standard = protected | measured | exact
 
@@ -22,8 +22,9 @@ fn pair_faults(sheet: Sheet, sightings: [Sighting], standard: Standard) -> List<
     text = sighting.before.text else continue
     for background in sighting.before.backgrounds {
       painted.add((text, background))
-      is_kept = sheet.pairs.unmeasured.any(it => it.colors.has(text) and it.colors.has(background))
-      if measured.has((text, background)) or (is_kept and standard is :protected) { continue }
+      is_unmeasured =
+        sheet.pairs.unmeasured.any(it => it.colors.has(text) and it.colors.has(background))
+      if measured.has((text, background)) or (is_unmeasured and standard is :protected) { continue }
       faults.push("{text} on {background} wasn't found ({sighting.situation}).")
     }
   }
@@ -43,7 +44,9 @@ fn pair_faults(sheet: Sheet, sightings: [Sighting], standard: Standard) -> List<
 fn may_become(sheet: Sheet, targets: Map<Color, Color>, was: Color, now: Color) -> Bool {
   targets.get(was) == now
     or (was == now
-      and sheet.kept.any(it => it.reason is :descriptor and colors.parse(it.text) == was))
+      and sheet.left_as_written.any(
+        it => it.reason is :descriptor and colors.parse(it.text) == was
+      ))
 }
 
 // What's wrong with the way that the new stylesheet is painted in one situation.

@@ -4,17 +4,17 @@ import ./styles { read_styles }
 import ./tokens { byte_order_mark }
 import ./values { Term }
 
-pub table Flaw | explanation: Str {
-  html         | "That looks like HTML. Give only the CSS, without the <style> tags or anything outside them."
-  all_kept     | "That stylesheet's colors all have to stay as written, so there's nothing to convert."
-  no_colors    | `There are no colors to convert in that. It needs whole rules, such as a { color: #c00 }.`
+pub table Flaw        | explanation: Str {
+  html                | "That looks like HTML. Give only the CSS, without the <style> tags or anything outside them."
+  all_left_as_written | "That stylesheet's colors all have to stay as written, so there's nothing to convert."
+  no_colors           | `There are no colors to convert in that. It needs whole rules, such as a { color: #c00 }.`
 }
 
 pub fn flaw_in(source: Str) -> Flaw? {
   if begins_with_tag(source) { return :html }
   if has_colors(source) { return none }
   settings = read_styles(source).flat_map(style => style.settings)
-  if settings.any(it => it.terms.any(is_colored)) { :all_kept } else { :no_colors }
+  if settings.any(it => it.terms.any(is_colored)) { :all_left_as_written } else { :no_colors }
 }
 
 // The colors that are always left alone. After the first two, they're the system's.

@@ -6,7 +6,7 @@ fn says(source: Str, words: Str) -> Bool {
 }
 
 // A new reason needs a row here.
-table left_for(reason: Reason) -> Str {
+table example_of(reason: Reason) -> Str {
   :wide_gamut         => `a { color: color(display-p3 0 1 0) }`
   :unrecognized       => `a { color: red \9 }`
   :descriptor         => `@property --a { initial-value: red }`
@@ -18,10 +18,10 @@ table left_for(reason: Reason) -> Str {
   :calculated_channel => `a { color: rgb(calc(1) 2 3) }`
 }
 
-test "whatever keeps a stylesheet's colors as written, that's why it's refused" {
+test "whatever leaves a stylesheet's colors as written, that's why it's refused" {
   reason = each(Reason.all)
-  source = left_for(reason)
-  expect Sheet(source).kept.map(it => it.reason) == [reason]
+  source = example_of(reason)
+  expect Sheet(source).left_as_written.map(it => it.reason) == [reason]
   expect says(source, "stay as written") and not says(source, "whole rules")
   expect flaw_in(source + ` b { color: red }`) is none
 }

@@ -12,7 +12,7 @@
 import colors { Color }
 import ./differences/differences { Differences, find_differences }
 import ./head { head_size }
-import ./left_as_written/kept { Kept }
+import ./left_as_written/listing { LeftAsWritten }
 import ./notation { color_spelled }
 import ./painting/cascade { Cascade }
 import ./pairs/pairs { Pairs, find_pairs }
@@ -50,7 +50,7 @@ pub data Sheet {
   uses: Map<Color, List<Use>>,
   // Those of them that other colors are made from.
   origins: Set<Color>,
-  kept: List<Kept>,
+  left_as_written: List<LeftAsWritten>,
   pairs: Pairs,
   differences: Differences,
   // The variables that it already mentions, without their dashes.
@@ -76,7 +76,7 @@ pub fn Sheet.new(source: Str) -> Sheet {
   styles = read_styles(source)
   cascade = Cascade(styles)
   all_uses = styles.flat_map(uses_in)
-  replaced = all_uses.filter(use => use.value.kept_for is none)
+  replaced = all_uses.filter(use => use.value.left_for is none)
   prove every use in all_uses { values.stands_in(use.value, source) }
   prove every use in replaced { values.stands_in(use.value, source) }
 
@@ -84,7 +84,9 @@ pub fn Sheet.new(source: Str) -> Sheet {
     template: cut(source, head_size(source, tokens), replaced.map(use => use.value)),
     uses: by_color(replaced),
     origins: Set.of(replaced.filter(use => use.value.is_origin).map(use => use.value.color)),
-    kept: styles.flat_map(style => style.settings.flat_map(setting => setting.kept)),
+    left_as_written: styles.flat_map(
+      style => style.settings.flat_map(setting => setting.left_as_written)
+    ),
     pairs: find_pairs(styles, cascade),
     differences: find_differences(styles, cascade),
     variables: variables_in(tokens),
@@ -95,7 +97,7 @@ pub fn Sheet.new(source: Str) -> Sheet {
 
 // Whether a Sheet would have any uses. It's much quicker than making one.
 pub fn has_colors(source: Str) -> Bool {
-  read_styles(source).any(style => uses_in(style).any(use => use.value.kept_for is none))
+  read_styles(source).any(style => uses_in(style).any(use => use.value.left_for is none))
 }
 
 pub fn Sheet.use_count(self, color: Color) -> Int { @uses.get(color)?.size else 0 }

@@ -7,7 +7,7 @@ test "a color's uses are gathered across its notations" {
   expect sheet.uses[color("white")].map(
     it => "{it.value.line} {it.selector} {it.property} {it.value.text}"
   ) == ["1 a color #FFF", "3 b, i border white"]
-  expect sheet.kept.map(it => it.text) == ["color(display-p3 1 0 0)"]
+  expect sheet.left_as_written.map(it => it.text) == ["color(display-p3 1 0 0)"]
 }
 
 fn head(source: Str) -> Text { Sheet(source + ` a { color: red }`).template.head }
@@ -49,11 +49,12 @@ test "wherever a color function stands, it's either replaced or listed, and just
   value = "{each(color_functions)}{each(channels)}"
   sheet = Sheet("a \{\n{each(settings).replace("§", value)} }")
   replaced = sheet.template.slots.map(slot => slot.written)
-  expect replaced + sheet.kept.map(it => it.text) == [value]
+  expect replaced + sheet.left_as_written.map(it => it.text) == [value]
 }
 
 fn listed(value: Str) -> List<Text> {
-  Sheet("a \{\nborder-color: {value} }").kept.map(it => "{it.line} {it.text} {it.reason.name}")
+  Sheet("a \{\nborder-color: {value} }").left_as_written
+    .map(it => "{it.line} {it.text} {it.reason.name}")
 }
 
 test "what's left as written is listed in order, with its line and its reason" {

@@ -1,7 +1,7 @@
 // A stylesheet's rules with their values read, which takes knowing how its variables are used.
 import ./definitions { Definitions }
 import ./layers { Layer }
-import ./left_as_written/kept { Kept, kept_in }
+import ./left_as_written/listing { LeftAsWritten, list_left_as_written }
 import ./left_as_written/reasons { Hazards, Surroundings }
 import ./rules { Declaration, Rule, Scope, is_variable, read_rules }
 import ./selectors/lists { spell_out }
@@ -13,7 +13,7 @@ pub data Setting {
   terms: List<Term>,
   is_important: Bool,
   may_be_dropped: Bool,
-  kept: List<Kept>,
+  left_as_written: List<LeftAsWritten>,
 }
 
 // `selector` is as it was written, and `scopes` have its lists written out.
@@ -71,14 +71,14 @@ fn read_setting(declaration: Declaration, context: Context) -> Setting {
     is_important: declaration.is_important,
     may_be_dropped: not context.surroundings.is_recognized
       or (not is_variable(declaration.property) and needs_new_browser(terms)),
-    kept: kept_in(declaration.value, terms, context.source),
+    left_as_written: list_left_as_written(declaration.value, terms, context.source),
     terms,
   }
 }
 
 fn needs_new_browser(terms: [Term]) -> Bool {
   flattened(terms).any(term => term is :calculated(_))
-    or colors_in(terms).any(found => found.kept_for is some(:wide_gamut))
+    or colors_in(terms).any(found => found.left_for is some(:wide_gamut))
 }
 
 type VariableUses { as_color: Set<Text>, otherwise: Set<Text> }

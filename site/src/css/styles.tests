@@ -1,10 +1,10 @@
 import ./values { colors_in }
 
-// Each color as it's written, what it was read as, and any reason to keep it.
+// Each color as it's written, what it was read as, and any reason to leave it as written.
 fn found_in(source: Str) -> List<Text> {
   settings = read_styles(source).flat_map(style => style.settings)
   settings.flat_map(setting => colors_in(setting.terms)).map(it => {
-    reason = if it.kept_for is some(why) { " {why.name}" } else { "" }
+    reason = if it.left_for is some(why) { " {why.name}" } else { "" }
     "{source[it.start..it.end]} {it.color}{reason}"
   })
 }
@@ -84,7 +84,7 @@ test "a color with several reasons to be left as written has the first of them" 
   expect found_in(source).map(it => it.cut_last(' ').1 else "") == [reason]
 }
 
-test "a color is kept where a variable would change what it does" {
+test "a color is left as written where a variable would change what it does" {
   expect found("color: oklch(0.7 0.35 140)") == ["oklch(0.7 0.35 140) #00c900 wide_gamut"]
   expect found("color: lab(50 20 20)") == ["lab(50 20 20) #9e6956"]
   expect found("background: -o-linear-gradient(#123, transparent)") == ["#123 #112233 unrecognized"]
@@ -113,8 +113,8 @@ expect found("color: var(--a😀var(--a, #123)); fill: tan") == ["#123 #112233",
 
 const rose = "lab(50 20 20)"
 
-test "a stop is kept just if hex would change the space that its gradient blends in" {
-  (declarations, is_kept) = each(
+test "a stop is left as written just if hex would change the space that its gradient blends in" {
+  (declarations, is_left) = each(
     ("background: linear-gradient(§, #123)", true),
     ("mask: url(a), conic-gradient(var(--x, light-dark(§, #123)), #123)", true),
     ("--a: §; --b: var(--a) var(--b); border-image: radial-gradient(var(--b), #123) 1", true),
@@ -126,7 +126,7 @@ test "a stop is kept just if hex would change the space that its gradient blends
     ("background: linear-gradient(#123, #345) §", false),
     ("--a: §; color: var(--a); background: linear-gradient(var(--b), #123)", false),
   )
-  reason = if is_kept { " gradient_stop" } else { "" }
+  reason = if is_left { " gradient_stop" } else { "" }
   all = found(declarations.replace("§", rose))
   expect all.has("{rose} #9e6956{reason}")
   expect all.filter(it => it.starts_with("#123")).all(it => it == "#123 #112233")

@@ -13,14 +13,14 @@ pub type Written {
   pub readonly start: Int,
   pub readonly end: Int,
   pub readonly line: Int,
-  pub readonly kept_for: Reason?,
+  pub readonly left_for: Reason?,
   // Another color is made from it, with `from`.
   pub readonly is_origin: Bool,
 }
   claim color_spelled(@text) == @color
   // One that has no opacity is read as `transparent`.
   claim @color.alpha() > 0
-  claim if @is_origin and @kept_for is none { fits_hex(@text, @color) }
+  claim if @is_origin and @left_for is none { fits_hex(@text, @color) }
 
 pub type Term =
   | color(Written)
@@ -144,9 +144,9 @@ fn read_color(first: Token, last: Token, context: Context) -> Term? {
   // Minifiers write `#0000` for `transparent`.
   if color.alpha() == 0 { return :keyword("transparent") }
 
-  kept_for = context.surroundings.reason(first, text, color)
+  left_for = context.surroundings.reason(first, text, color)
   is_origin = context.surroundings.is_origin(first)
-  :color(Written { color, text, start, end, line: first.line, kept_for, is_origin })
+  :color(Written { color, text, start, end, line: first.line, left_for, is_origin })
 }
 
 // The terms with each gradient opened up, so that its stops stand in its place.

@@ -1,4 +1,4 @@
-// All that the designer decides. It's kept by color, so it outlasts edits to the stylesheet.
+// All that the designer decides. It's recorded by color, so it outlasts edits to the stylesheet.
 import colors { Color }
 import json { Json }
 import ../color/contrast { Level }
@@ -31,6 +31,7 @@ pub data Choices {
   // These take the place of the guesses, and none says that a color means nothing.
   meanings: Map<Color, Name?> = Map(),
   separate: Set<Color> = Set(),
+  // The colors that are marked exact.
   pinned: Set<Color> = Set(),
   // The two values of each difference that may be lost.
   let_go: Set<Values> = Set(),

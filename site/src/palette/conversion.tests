@@ -510,7 +510,7 @@ test "however a color with no opacity is spelled, all comes out as it does for `
   spelling = each(clear_spellings)
   (sheet, model) = (Sheet(source.replace("§", spelling)), Sheet(source.replace("§", "transparent")))
   expect sheet.pairs == model.pairs and sheet.differences == model.differences
-  expect sheet.kept.map(it => it.reason) == model.kept.map(it => it.reason)
+  expect sheet.left_as_written.map(it => it.reason) == model.left_as_written.map(it => it.reason)
   expect convert(sheet, Choices {}, Map()).css
     == convert(model, Choices {}, Map()).css.replace("transparent", spelling)
 }

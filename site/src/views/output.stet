@@ -14,7 +14,7 @@ pub view Output() {
       <input type="checkbox" role="switch" checked={edit @shows_changes}/>
       "Compare with the original"
     </label>
-    if not work.sheet.kept.is_empty() { <Kept/> }
+    if not work.sheet.left_as_written.is_empty() { <LeftAsWritten/> }
     if @shows_changes {
       <p class="muted">"The palette is left out here, so that the lines match up."</p>
       <diff_view.Diff
@@ -33,12 +33,14 @@ pub view Output() {
   </div>
 }
 
-view Kept() {
+view LeftAsWritten() {
   <details>
-    <summary>"{work.sheet.kept.size.with_noun("color is", "colors are")} left as written"</summary>
+    <summary>
+      "{work.sheet.left_as_written.size.with_noun("color is", "colors are")} left as written"
+    </summary>
     <ul class="kept">
-      for kept in work.sheet.kept {
-        <li><code>{kept.text}</code>" on line {kept.line}. {kept.reason.explanation}"</li>
+      for color in work.sheet.left_as_written {
+        <li><code>{color.text}</code>" on line {color.line}. {color.reason.explanation}"</li>
       }
     </ul>
   </details>

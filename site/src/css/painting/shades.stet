@@ -7,7 +7,7 @@ import ../values { Written }
 pub data Ink { color: Color, is_fixed: Bool = false }
 
 pub fn Ink.new(found: Written) -> Ink {
-  Ink { color: found.color, is_fixed: found.kept_for is not none }
+  Ink { color: found.color, is_fixed: found.left_for is not none }
 }
 
 // Some inks, from the top down. The last is opaque.

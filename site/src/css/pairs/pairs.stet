@@ -33,7 +33,8 @@ pub fn Pair.must_stay_visible(self) -> Bool { @is_nested or not @declared_in.is_
 
 pub fn Pair.places(self) -> List<Text> { @declared_in + @inherited_in }
 
-// A pair whose contrast the stylesheet doesn't settle, with the colors that go into it.
+// A pair whose contrast the stylesheet doesn't settle, with the colors that go into it. No merge
+// moves those.
 pub data Unmeasured { place: Text, colors: List<Color> }
 
 pub fn Unmeasured.label(self) -> Text { "{@place}: {@colors.map(color => "{color}").join(", ")}" }
@@ -57,7 +58,7 @@ pub fn find_pairs(styles: [Style], cascade: Cascade) -> Pairs {
   scopes = painted_scopes(styles)
   painted = Set.of(scopes.map(scope => scope.selector)).into_list()
   for scope in scopes {
-    if scope.is_too_complex { finder.keep_related(scope.selector, painted) }
+    if scope.is_too_complex { finder.give_up_on(scope.selector, painted) }
   }
 
   coverage = Coverage(painted)
@@ -150,11 +151,11 @@ fn PairFinder.visit_selector(edit self, selector: Str, coverage: Coverage) {
 }
 
 // There's no telling which selectors this one meets, so any that shares a word with it may.
-fn PairFinder.keep_related(edit self, selector: Str, painted: [Text]) {
+fn PairFinder.give_up_on(edit self, selector: Str, painted: [Text]) {
   words = words_in(selector)
   related = painted.filter(it => it == "*" or page_selectors.has(it) or words_in(it).has_any(words))
   terms = @cascade.possible_terms(related, text_properties[..] + background_properties)
-  @keep_exactly(possible_paint(terms).colors(), selector)
+  @add_unmeasured(possible_paint(terms).colors(), selector)
 }
 
 fn words_in(selector: Str) -> Set<Text> {
@@ -208,7 +209,7 @@ fn PairFinder.mix_themes(edit self, selectors: [List<Text>], visit: Visit) {
   )
   if not is_each_measured or not can_measure(front, back) {
     behind = @backdrops(selectors)
-    @keep_exactly(front.colors() + back.colors() + behind, place)
+    @add_unmeasured(front.colors() + back.colors() + behind, place)
     return
   }
 
@@ -245,7 +246,7 @@ fn PairFinder.explore(edit self, name: Str, own: Own, sources: Sources, edit vis
       sources.lineage.flat_map(step => step),
       text_properties[..] + background_properties,
     )
-    @keep_exactly(possible_paint(terms).colors(), name)
+    @add_unmeasured(possible_paint(terms).colors(), name)
   }
 }
 
@@ -325,12 +326,12 @@ fn PairFinder.add(edit self, front: Side, back: Side, under: [Ink], sources: Sou
 
   if can_measure(front.paint, back.paint) or is_too_remote(front, back) { return }
   behind = if back.paint.is_solid() { [] } else { @backdrops(sources.lineage) }
-  @keep_exactly(front.paint.colors() + back.paint.colors() + behind, place)
+  @add_unmeasured(front.paint.colors() + back.paint.colors() + behind, place)
 }
 
-// Whether a likely pair is too much of a guess to keep its colors exactly. An overlay or a picture
+// Whether a likely pair is too much of a guess to list as unmeasured. An overlay or a picture
 // seldom has the page's own text on it. And the page's background is behind every text color, so
-// those are kept only if it has colors, and none can be measured.
+// those are listed only if it has colors, and none can be measured.
 fn is_too_remote(front: Side, back: Side) -> Bool {
   if front.selector == back.selector { return false }
   if page_selectors.has(front.selector) { return true }
@@ -356,8 +357,8 @@ fn PairFinder.measure(edit self, inks: Inks, place: Str, basis: Basis) {
   add_once(edit places, place)
 }
 
-fn PairFinder.keep_exactly(edit self, kept: [Color], place: Str) {
-  for color in kept {
+fn PairFinder.add_unmeasured(edit self, involved: [Color], place: Str) {
+  for color in involved {
     add_once(edit @unmeasured.get_or_insert(place, Unmeasured { place, colors: [] }).colors, color)
   }
 }

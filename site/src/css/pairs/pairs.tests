@@ -113,12 +113,12 @@ test "two variables that change under two conditions make four pairs" {
   ]
 }
 
-test "if there are too many mixes of conditions to try, every color that they might paint is kept" {
+test "if there are too many mixes of conditions to try, every color that they might paint is listed as unmeasured" {
   rules = List.filled_by(30, i => "@media (m{i}) \{ a \{ --v{i}: rgb({i} 0 0) } }")
   stops = List.filled_by(30, i => "var(--v{i}, #eee)").join(", ")
   source = "a \{ color: light-dark(#111, #222); fill: #abc; background: linear-gradient({stops}) } {rules.join("")}"
-  kept = pairs_in(source).unmeasured
-  expect kept.map(it => "{it.place}: {it.colors.size}") == ["a: 33"]
+  unmeasured = pairs_in(source).unmeasured
+  expect unmeasured.map(it => "{it.place}: {it.colors.size}") == ["a: 33"]
 }
 
 test "layers decide which declaration wins" {
@@ -193,13 +193,13 @@ test "themes are mixed, unless each sets the same variables" {
     == ["#111111 on #eeeeee: p", "#222222 on #dddddd: p with .x", "#333333 on #cccccc: p with .y"]
 }
 
-test "one theme's text is kept exactly if another may put it on a picture" {
+test "one theme's text is unmeasured if another may put it on a picture" {
   source =
     `p { color: var(--a, #111); background: var(--b, #eee) } .x { --a: #222 } .y { --b: url(b) }`
   expect pairs(source).has("unmeasured #222222 #111111 #eeeeee: p with several themes")
 }
 
-test "text is kept exactly on a see-through page, but not on a page that's only a picture" {
+test "text is unmeasured on a see-through page, but not on a page that's only a picture" {
   expect pairs(`html { background: #eee } body { background: #fff8 } a { color: #111 }`)
     == ["unmeasured #111111 #ffffff88 #eeeeee: a"]
   expect pairs(`body { background: url(a.png) } a { color: #111 }`) == []
@@ -223,7 +223,7 @@ test "a list in :is() weighs as its heaviest selector, and one in :where() weigh
   expect pairs(`:is(h1, #a) { color: #111 } h1` + rest) == ["#111111 on #eeeeee: h1"]
 }
 
-test "if lists stand for too many selectors, the colors that they may meet are kept" {
+test "if lists stand for too many selectors, the colors that they may meet are listed as unmeasured" {
   selector = ":is(a, b) ".repeat(10) + "p"
   expect pairs("{selector} \{ color: #111 } p \{ background: #eee } i \{ background: #ddd }")
     .has("unmeasured #eeeeee #111111: {selector}")

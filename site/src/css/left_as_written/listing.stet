@@ -4,16 +4,16 @@ import ../tokens { Token, call_end, function_name }
 import ../values { Term, colors_in }
 import ./reasons { Reason, why_unread }
 
-pub data Kept { text: Text, key start: Int, line: Int, reason: Reason }
+pub data LeftAsWritten { text: Text, key start: Int, line: Int, reason: Reason }
 
 // `terms` are what the value was read as. The colors are in the order of the source.
-pub fn kept_in(value: [Token], terms: [Term], source: Str) -> List<Kept> {
+pub fn list_left_as_written(value: [Token], terms: [Term], source: Str) -> List<LeftAsWritten> {
   found = colors_in(terms)
-  var kept = found.filter_map(it => Kept {
+  var listed = found.filter_map(it => LeftAsWritten {
     text: it.text,
     start: it.start,
     line: it.line,
-    reason: try it.kept_for,
+    reason: try it.left_for,
   })
 
   var done = 0
@@ -25,9 +25,9 @@ pub fn kept_in(value: [Token], terms: [Term], source: Str) -> List<Kept> {
     // A color that's made from another, as in `rgb(from red r g b)`, follows that one.
     if found.any(it => start <= it.start < end) { continue }
     reason = why_unread(call[1..]) else continue
-    kept.push(Kept { text: source[start..end], start, line: token.line, reason })
+    listed.push(LeftAsWritten { text: source[start..end], start, line: token.line, reason })
     done = at + call.size
   }
 
-  kept.sorted_by(it => it.start)
+  listed.sorted_by(it => it.start)
 }
