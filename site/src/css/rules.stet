@@ -140,7 +140,7 @@ fn Block.nested(self, prelude: [Token]) -> Block {
 
   weight = @nesting_weight()
   own = split_at_commas(prelude)
-    .map(selector_text)
+    .map(with_spaced_combinators)
     .map(text => Selector { text, specificity: Specificity(text, weight) })
   selectors = if @selectors.is_empty() or @selectors.size * own.size > max_selectors {
     copy own
@@ -176,7 +176,7 @@ fn has_pseudo_element(selector: Str) -> Bool {
 }
 
 // "a>b" and "a > b" are the same selector.
-fn selector_text(tokens: [Token]) -> Text {
+fn with_spaced_combinators(tokens: [Token]) -> Text {
   var parts = List<Text>(), start = 0, depth = 0
   for at, token in tokens {
     depth += token.nesting()

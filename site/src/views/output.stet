@@ -3,13 +3,13 @@ import extra/code_view
 import extra/diff_view
 import ../palette/rewrite { rewrite }
 import ../work
-import ./join_first { JoinFirst }
+import ./several_files { SeveralFilesAdvice }
 
 pub view Output() {
   var shows_changes = false
 
   <div class="pane">
-    <JoinFirst/>
+    <SeveralFilesAdvice/>
     <label>
       <input type="checkbox" role="switch" checked={edit @shows_changes}/>
       "Compare with the original"

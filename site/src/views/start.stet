@@ -13,7 +13,7 @@ import ../palette/groups { list_groups }
 import ../sample
 import ../work
 import ./braid { Braid }
-import ./join_first { JoinFirst }
+import ./several_files { SeveralFilesAdvice }
 
 // `on.edit` is called once there's typing that would be lost if this screen went away.
 pub view Start(on.edit, on.done) {
@@ -93,7 +93,7 @@ pub view Start(on.edit, on.done) {
     </hgroup>
     if @is_new { <SampleBraid/> }
     <uploads.DropZone class="entry" on.files={if value.first() is some(file) { open_file(file) }}>
-      <JoinFirst/>
+      <SeveralFilesAdvice/>
       <code_view.CodeField
         aria-label="Stylesheet"
         language="css"

@@ -2,7 +2,7 @@
 // of.
 import ../selectors/coverage { Coverage, is_too_long }
 import ../selectors/page { names_root, role }
-import ../selectors/steps { Step, is_pseudo_element, is_tag, read_steps, selector_text }
+import ../selectors/steps { Step, is_pseudo_element, is_tag, read_steps, write_steps }
 import ../tokens { joined }
 
 // A box and those around it, nearest first. Each is known by the selectors that style it. From
@@ -95,7 +95,7 @@ fn shorter_names(demand: Str) -> List<Str> {
 }
 
 fn Nests.styling(edit self, before: [Step], step: Step) -> List<Text> {
-  @with_wider(selector_text(before + [step]))
+  @with_wider(write_steps(before + [step]))
 }
 
 fn Nests.with_wider(edit self, selector: Str) -> List<Text> {
@@ -132,8 +132,7 @@ pub fn Nests.bases(self, selector: Str, is_theme: fn(Str) -> Bool) -> List<Text>
   steps = read_steps(selector, joined)
   var bases = List<Text>()
   for at, step in steps {
-    if role(step) is not :inner
-        and (is_theme(selector) or is_theme(selector_text(steps[..at + 1]))) {
+    if role(step) is not :inner and (is_theme(selector) or is_theme(write_steps(steps[..at + 1]))) {
       continue
     }
 
@@ -143,7 +142,7 @@ pub fn Nests.bases(self, selector: Str, is_theme: fn(Str) -> Bool) -> List<Text>
       }
 
       demands = step.demands[..position] + step.demands[position + 1..]
-      base = selector_text(steps[..at] + [Step { ..step, demands }] + steps[at + 1..])
+      base = write_steps(steps[..at] + [Step { ..step, demands }] + steps[at + 1..])
 
       // ".tab:hover" isn't a state of ":hover", unless that has rules too.
       has_rules = @coverage.has(base) or @coverage.has(demands.join(""))

@@ -2,7 +2,7 @@
 import ../rules { Scope }
 import ../tokens { joined, split_at_commas, tokenize }
 import ./selectors { Specificity, has_list }
-import ./steps { Step, is_tag, read_steps, selector_text, standard_spelling }
+import ./steps { Step, is_tag, read_steps, standard_spelling, write_steps }
 
 // Lists multiply, so this has to stop somewhere.
 const most_selectors = 1000
@@ -14,7 +14,7 @@ pub fn spell_out(scope: Scope) -> List<Scope> {
   if not has_list(scope.selector) { return at_each_weight(scope, scope.selector) }
   chains = chains_of(scope.selector) catch _ { return [Scope { ..scope, is_too_complex: true }] }
   if chains.is_empty() { return [scope] }
-  chains.flat_map(chain => at_each_weight(scope, selector_text(chain)))
+  chains.flat_map(chain => at_each_weight(scope, write_steps(chain)))
 }
 
 // If its weight is in doubt, the greater one has a condition.
@@ -64,7 +64,7 @@ fn ways_to_meet(demand: Str) -> List<List<Step>> fails TooDeep | TooMany {
   items = split_at_commas(tokenize(inside)).map(joined)
   match name.lower_ascii() {
     ":is" | ":where" => chains_in(items.filter(it => may_be_listed(it)))
-    ":not" => [one_step(chains_in(items).map(it => "{name}({selector_text(it)})"))]
+    ":not" => [one_step(chains_in(items).map(it => "{name}({write_steps(it)})"))]
     ":has" | ":host" | ":host-context" | "::slotted" =>
       items.flat_map(it => spell_argument(it)).map(it => one_step(["{name}({it})"]))
     else => [one_step([demand])]
@@ -77,7 +77,7 @@ fn spell_argument(selector: Str) -> List<Text> fails TooDeep | TooMany {
   if chains.any(chain => chain.size > size) {
     [selector]
   } else {
-    chains.map(it => selector_text(it))
+    chains.map(it => write_steps(it))
   }
 }
 

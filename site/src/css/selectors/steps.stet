@@ -53,7 +53,7 @@ pub fn standard_spelling(demand: [Token]) -> Text {
   if old_pseudo_elements.has(lower) { ":{lower}" } else { lower }
 }
 
-pub fn selector_text(chain: [Step]) -> Text {
+pub fn write_steps(chain: [Step]) -> Text {
   words = chain.map(step => {
     compound = if step.demands.is_empty() { "*" } else { step.demands.join("") }
     if step.combinator == " " { compound } else { "{step.combinator} {compound}" }
