@@ -1,43 +1,40 @@
 import ../color/contrast { Level, contrast }
 import ../helpers { color }
 import ./choices { Keeping }
+import ./fixtures { converted, converted_sheet, gray, names_in }
 import ./joins { Join }
-import ./meanings { guess_meanings }
 import ./names { Name }
-
-fn converted(source: Str, choices: Choices = Choices {}) -> Text {
-  convert(Sheet(source), choices, Map()).css
-}
 
 // A difference that's kept could hide a hole in another rule, so those are tried with None too.
 fn at_each_setting(source: Str) -> List<Conversion> {
   sheet = Sheet(source)
-  Keeping.all.map(keeping => convert(sheet, Choices { keeping }, Map()))
+  Keeping.all.map(keeping => converted_sheet(sheet, Choices { keeping }))
 }
 
 test "colors become variables, and the rest stays as it was" {
-  expect converted(`a{color:#FFF ;border:1px solid#fefefe/*é*/}  #fff{fill:rgb(255 0 0)}`) == """
-    :root \{
-      --white: #ffffff; /* white */
-      --red-450: #ff0000; /* medium vivid red */
-    }
-    a\{color:var(--white) ;border:1px solid var(--white)/*é*/}  #fff\{fill:var(--red-450)}
-    """
+  expect converted(`a{color:#FFF ;border:1px solid#fefefe/*é*/}  #fff{fill:rgb(255 0 0)}`).css
+    == """
+      :root \{
+        --white: #ffffff; /* white */
+        --red-450: #ff0000; /* medium vivid red */
+      }
+      a\{color:var(--white) ;border:1px solid var(--white)/*é*/}  #fff\{fill:var(--red-450)}
+      """
 }
 
 test "the palette follows the imports, and has the file's line endings" {
-  expect converted("@import 'a';\r\na \{ color: #000 }\r\n")
+  expect converted("@import 'a';\r\na \{ color: #000 }\r\n").css
     == "@import 'a';\r\n\r\n:root \{\r\n  --black: #000000; /* black */\r\n}\r\n\r\na \{ color: var(--black) }\r\n"
 }
 
-expect converted(`a { top: 0 }`) == `a { top: 0 }`
-expect converted(`:host { color: red }`).starts_with(":root, :host")
-expect converted(`:root { --white: #fff }`).ends_with(`:root { --white: var(--white-2) }`)
+expect converted(`a { top: 0 }`).css == `a { top: 0 }`
+expect converted(`:host { color: red }`).css.starts_with(":root, :host")
+expect converted(`:root { --white: #fff }`).css.ends_with(`:root { --white: var(--white-2) }`)
 
 test "a name goes with its color into a larger group" {
   var choices = Choices {}
   choices.names.give(color("#fefefe"), "paper")
-  expect converted(`a { color: #fff; fill: #fff; stroke: #fefefe }`, choices)
+  expect converted(`a { color: #fff; fill: #fff; stroke: #fefefe }`, choices).css
     .contains("--paper: #ffffff;")
 }
 
@@ -71,20 +68,15 @@ test "the promises hold in the text that comes out" (
   level: Level,
   keeping: Keeping,
 ) {
-  var source = "", meanings = Map<Color, Meanings>()
+  var source = "", choices = Choices { tolerance: F64(tolerance) / 2.0, level, keeping }
   for i, sample in samples {
     source.add(".r{i} \{ color: {sample.text_color()}; background: {sample.background_color()} }\n")
     if sample.is_error is some(is_error) {
-      meanings[sample.text_color()] = Set.of([Name("is-{is_error}")])
+      choices.meanings[sample.text_color()] = Name("is-{is_error}")
     }
   }
 
-  css = convert(
-    Sheet(source),
-    Choices { tolerance: F64(tolerance) / 2.0, level, keeping },
-    meanings,
-  ).css
-
+  (css, meanings) = (converted(source, choices).css, choices.meanings)
   for i, sample in samples {
     text = painted(css, i, "color")
     if contrast(sample.text_color(), sample.background_color()) >= level.ratio {
@@ -101,8 +93,6 @@ test "the promises hold in the text that comes out" (
 
 // Any two grays, so that a pair may be at any level.
 data Grays { text: u8, background: u8 }
-
-fn gray(level: u8) -> Color { colors.rgb(level, level, level) }
 
 test "a pair keeps each level that it met, up to the chosen one, through merges and joins" (
   rules: List<Grays>,
@@ -124,7 +114,7 @@ test "a pair keeps each level that it met, up to the chosen one, through merges 
       from: all[Int(it.0) % all.size],
       into: all[Int(it.1) % all.size],
     }),
-  })
+  }).css
 
   for i, it in rules {
     before = contrast(gray(it.text), gray(it.background))
@@ -184,7 +174,7 @@ const scraps = [
 
 test "however broken the stylesheet, only its colors change" (picks: List<u8>) {
   source = picks.map(pick => scraps[Int(pick) % scraps.size]).join("")
-  conversion = convert(Sheet(source), Choices {}, Map())
+  conversion = converted(source)
   without_palette = if conversion.variables.is_empty() {
     conversion.css
   } else {
@@ -195,14 +185,14 @@ test "however broken the stylesheet, only its colors change" (picks: List<u8>) {
 }
 
 test "nearly white text merges with a white page that it only seems to stand on" {
-  expect converted(`body { background: #fff } .hero { color: #fefefe }`)
+  expect converted(`body { background: #fff } .hero { color: #fefefe }`).css
     .ends_with("color: var(--white) }")
 }
 
 test "a color that's left as written is measured as written, though it's merged elsewhere" {
   // The text would have 4.5 on #fcfcfc if it became #707070, but it can't become anything.
   source = `a { color: #767676 \9; background: #fff } b { border-color: #707070 #707070 #fcfcfc #fcfcfc; fill: #767676 }`
-  expect converted(source).contains(`a { color: #767676 \9; background: var(--white) }`)
+  expect converted(source).css.contains(`a { color: #767676 \9; background: var(--white) }`)
 }
 
 test "a declaration that browsers skip gets no variable, so the one before it still shows" {
@@ -213,7 +203,7 @@ test "a declaration that browsers skip gets no variable, so the one before it st
     "border-color: 1px solid #ccc",
     "font: #333 12px Arial",
   )
-  expect converted("a \{ color: #fff; background: #123; {skipped} }").contains(skipped)
+  expect converted("a \{ color: #fff; background: #123; {skipped} }").css.contains(skipped)
 }
 
 // #767676 on white just passes. The rule that's added here tempts each toward a color that fails.
@@ -274,16 +264,11 @@ test "a pair keeps its contrast when its halves are under two selectors for the 
 }
 
 test "the palette doesn't cut off an import, and reaches the elements that use it" {
-  expect converted(`@-ms-viewport { width: device-width } @import "a.css"; a { color: red }`)
+  expect converted(`@-ms-viewport { width: device-width } @import "a.css"; a { color: red }`).css
     .starts_with(`@-ms-viewport { width: device-width } @import "a.css";`)
-  expect converted(`::slotted(a) { color: red }`).starts_with(":root, :host")
-  expect converted(`@namespace "http://www.w3.org/2000/svg"; a { fill: red }`).contains("*|*:root")
-}
-
-// The name of each color, with the meanings guessed as they are on the page.
-fn names_in(source: Str) -> List<Text> {
-  sheet = Sheet(source)
-  convert(sheet, Choices {}, guess_meanings(sheet)).names.values()
+  expect converted(`::slotted(a) { color: red }`).css.starts_with(":root, :host")
+  expect converted(`@namespace "http://www.w3.org/2000/svg"; a { fill: red }`).css
+    .contains("*|*:root")
 }
 
 test "a color that means both error and warning doesn't share a name with success" {
@@ -322,7 +307,7 @@ test "a tint is kept, whichever meanings it has" {
 
 test "text keeps its contrast on a stop that's left as written" {
   rest = `; background: linear-gradient(oklch(1 0 0), black) } i { border-color: #777 #777 #777 }`
-  expect converted(`a { color: #767676` + rest).contains("--gray-500: #767676;")
+  expect converted(`a { color: #767676` + rest).css.contains("--gray-500: #767676;")
 }
 
 test "faint text doesn't merge with its own card, but still does with the page" {
@@ -377,7 +362,7 @@ test "it may if the pair takes several themes at once" {
 
 // The value of each color, in the order of the source.
 fn values_in(source: Str, choices: Choices = Choices {}) -> Text {
-  convert(Sheet(source), choices, Map()).merges.targets.values().map(it => "{it}").join(" ")
+  converted(source, choices).merges.targets.values().map(it => "{it}").join(" ")
 }
 
 const keeping_nothing = Choices { keeping: :nothing }
@@ -462,7 +447,7 @@ test "each difference that reached the setting still does, in the text that come
       """)
   }
 
-  conversion = convert(Sheet(source), Choices { tolerance: F64(tolerance) / 2.0, keeping }, Map())
+  conversion = converted(source, Choices { tolerance: F64(tolerance) / 2.0, keeping })
   for box in boxes {
     afters = box.differences(near_white(page), it => if it.alpha() == 0 {
       it
@@ -481,7 +466,7 @@ test "each difference that reached the setting still does, in the text that come
 test "a color with no opacity is left alone, and a faint shadow doesn't merge into it" {
   clear =
     ` .b{border:1px solid #0000} .c{border:1px solid rgba(255,255,255,0)} .d{fill:rgba(0,0,0,.001)}`
-  expect converted(`.a{box-shadow:0 1px 2px #0000000d}` + clear) == """
+  expect converted(`.a{box-shadow:0 1px 2px #0000000d}` + clear).css == """
     :root \{
       --black-a5: #0000000d; /* black, 5% opaque */
     }
@@ -511,6 +496,5 @@ test "however a color with no opacity is spelled, all comes out as it does for `
   (sheet, model) = (Sheet(source.replace("§", spelling)), Sheet(source.replace("§", "transparent")))
   expect sheet.pairs == model.pairs and sheet.differences == model.differences
   expect sheet.left_as_written.map(it => it.reason) == model.left_as_written.map(it => it.reason)
-  expect convert(sheet, Choices {}, Map()).css
-    == convert(model, Choices {}, Map()).css.replace("transparent", spelling)
+  expect converted_sheet(sheet).css == converted_sheet(model).css.replace("transparent", spelling)
 }

@@ -1,12 +1,11 @@
 // The distances here were worked out by a separate program.
 import ../sample
 import ./choices { Choices }
-import ./conversion { convert }
-import ./meanings { guess_meanings }
+import ./fixtures { converted, converted_sheet }
 
 fn rows(source: Str, choices: Choices = Choices {}) -> List<Text> {
   sheet = Sheet(source)
-  list_differences(sheet, convert(sheet, choices, Map()), choices).map(row => {
+  list_differences(sheet, converted_sheet(sheet, choices), choices).map(row => {
     kinds = row.places(sheet).map(it => it.0.name).join(" ")
     "{kinds} {gap_text(row.before)} {gap_text(row.after)} {row.verdict()}"
   })
@@ -38,8 +37,7 @@ test "a row gives the difference before and after" {
 }
 
 fn name_count(source: Str, choices: Choices = Choices {}) -> Int {
-  sheet = Sheet(source)
-  convert(sheet, choices, guess_meanings(sheet)).variables.size
+  converted(source, choices).variables.size
 }
 
 test "each theme has its own row" {
@@ -77,7 +75,7 @@ const erased = [
 
 fn places_in_sample(choices: Choices, verdict: Str) -> List<Text> {
   sheet = Sheet(sample.source)
-  list_differences(sheet, convert(sheet, choices, guess_meanings(sheet)), choices)
+  list_differences(sheet, converted_sheet(sheet, choices), choices)
     .filter(row => row.verdict() == verdict)
     .flat_map(row => row.places(sheet))
     .flat_map(((kind, labels)) => labels.map(label => "{kind.name} {label}"))
@@ -100,7 +98,7 @@ test "the count of lost rows agrees with the list, which has them first" {
   sheet = Sheet(sample.source)
   let_go = Set.of(sheet.differences.keys()[..5].map(it => it.values()))
   choices = Choices { keeping: each(:nothing, :one, :three), tolerance: each(2.0, 15.0), let_go }
-  conversion = convert(sheet, choices, Map())
+  conversion = converted_sheet(sheet, choices)
   (listed, lost) =
     (list_differences(sheet, conversion, choices), count_lost(sheet, conversion, choices))
   expect listed[..lost].all(row => row.is_lost()) and not listed[lost..].any(row => row.is_lost())

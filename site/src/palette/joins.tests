@@ -2,28 +2,21 @@ import ../css/sheet { Sheet }
 import ../helpers { color }
 import ../sample
 import ./choices { Choices }
-import ./conversion { Conversion, convert }
-import ./groups { list_groups }
-import ./meanings { guess_meanings }
+import ./conversion { Conversion }
+import ./fixtures { converted, gray, groups_of, names_in }
 import ./names { Name }
 
 fn join_of(from: Str, into: Str) -> Join { Join { from: color(from), into: color(into) } }
 
-fn converted(source: Str, choices: Choices) -> Conversion {
-  sheet = Sheet(source)
-  convert(sheet, choices, guess_meanings(sheet))
-}
-
-// The name of each color, in the order of the source.
-fn names_in(source: Str, joins: List<Join>, choices: Choices = Choices {}) -> Text {
-  converted(source, Choices { ..choices, joins }).names.values().join(" ")
+fn names_after(source: Str, joins: List<Join>, choices: Choices = Choices {}) -> Text {
+  names_in(source, Choices { ..choices, joins }).join(" ")
 }
 
 const grays = `.a{color:#333} .b{color:#333} .c{color:#444}`
 const darker = join_of("#444", "#333")
 
 test "a group takes the other's name and value, past the tolerance and whichever is used more" {
-  expect names_in(grays, []) == "gray-800 gray-700"
+  expect names_after(grays, []) == "gray-800 gray-700"
   expect converted(grays, Choices { joins: [darker] }).css == """
     :root \{
       --gray-800: #333333; /* very dark gray */
@@ -37,31 +30,31 @@ test "a group takes the other's name and value, past the tolerance and whichever
 test "a group's own name doesn't follow it into the one that it joins" {
   var choices = Choices {}
   choices.names.give(color("#444"), "ink")
-  expect names_in(grays, [darker], choices) == "gray-800 gray-800"
+  expect names_after(grays, [darker], choices) == "gray-800 gray-800"
 }
 
 test "no other group takes the name that a join frees, or loses its number" {
   source = `a{fill:#333;stroke:#343434;color:#353535;caret-color:#444}`
   exact = Choices { tolerance: 0.0 }
-  expect names_in(source, [], exact) == "gray-800 gray-800-2 gray-800-3 gray-700"
-  expect names_in(source, [join_of("#333", "#444")], exact)
+  expect names_after(source, [], exact) == "gray-800 gray-800-2 gray-800-3 gray-700"
+  expect names_after(source, [join_of("#333", "#444")], exact)
     == "gray-700 gray-800-2 gray-800-3 gray-700"
 }
 
 test "a join moves whichever groups have its values now" {
   source = grays + ` .d{color:#444} .e{color:#484848}`
-  expect names_in(source, [each(darker, join_of("#484848", "#333"))])
+  expect names_after(source, [each(darker, join_of("#484848", "#333"))])
     == "gray-800 gray-800 gray-800"
-  expect names_in(source, [join_of("#333", "#484848")]) == "gray-700 gray-700 gray-700"
-  expect names_in(source, [darker], Choices { tolerance: 0.0 }) == "gray-800 gray-800 gray-700-2"
+  expect names_after(source, [join_of("#333", "#484848")]) == "gray-700 gray-700 gray-700"
+  expect names_after(source, [darker], Choices { tolerance: 0.0 }) == "gray-800 gray-800 gray-700-2"
 }
 
 test "joins are made in order" {
   source = grays + ` .d{color:#555}`
   lighter = join_of("#444", "#555")
-  expect names_in(source, [join_of("#555", "#444"), darker]) == "gray-800 gray-800 gray-800"
-  expect names_in(source, [darker, lighter]) == "gray-650 gray-650 gray-650"
-  expect names_in(source, [lighter, darker]) == "gray-800 gray-800 gray-800"
+  expect names_after(source, [join_of("#555", "#444"), darker]) == "gray-800 gray-800 gray-800"
+  expect names_after(source, [darker, lighter]) == "gray-650 gray-650 gray-650"
+  expect names_after(source, [lighter, darker]) == "gray-800 gray-800 gray-800"
 }
 
 test "one that's made again counts once, as the latest" {
@@ -109,21 +102,21 @@ test "every rule but the tolerance can stop a join" {
 test "two joins that are each safe aren't both made if together they'd fail" {
   source = `a{color:#444;background:#fff} .z{fill:#666;stroke:#ccc}`
   (text, background) = (join_of("#444", "#666"), join_of("#fff", "#ccc"))
-  expect names_in(source, [text, background]) == "gray-550 white gray-550 gray-200"
-  expect names_in(source, [background, text]) == "gray-700 gray-200 gray-550 gray-200"
+  expect names_after(source, [text, background]) == "gray-550 white gray-550 gray-200"
+  expect names_after(source, [background, text]) == "gray-700 gray-200 gray-550 gray-200"
 }
 
 test "a card doesn't speak of a group that has joined another" {
   source = `.day{color:#727272;background:#fff} .night{color:#797979;background:#000} a{fill:#555}`
   sheet = Sheet(source)
   reasons = [List<Join>(), [join_of("#727272", "#555")]].map(
-    joins => list_groups(sheet, converted(source, Choices { joins })).sum(it => it.held_apart.size)
+    joins => groups_of(sheet, Choices { joins }).sum(it => it.held_apart.size)
   )
   expect reasons == [1, 0]
 }
 
 test "in the sample, a join takes away one line and changes one name" {
-  before = converted(sample.source, Choices {})
+  before = converted(sample.source)
   into = before.variables.keys().first_where(it => before.variables[it] == "gray-550")
     else panic("the sample has that name")
   after = converted(sample.source, Choices { joins: [Join { from: color("#6b7178"), into }] })
@@ -140,10 +133,7 @@ test "in the sample, a join takes away one line and changes one name" {
 // There are few enough of these that joins often meet, and that suggested names often clash.
 type Pick = u8 where it <= 15
 
-fn gray(pick: Pick) -> Color {
-  level = 60 + pick / 2 * 20 + pick % 2 * 3
-  colors.rgb(level, level, level)
-}
+fn picked(pick: Pick) -> Color { gray(60 + pick / 2 * 20 + pick % 2 * 3) }
 
 // Each color's value and name.
 fn results(conversion: Conversion) -> Map<Color, (Color, Text)> {
@@ -157,18 +147,18 @@ test "each join changes just the group that joined, as a plain model says" (
   joins: List<(Pick, Pick)>,
   tolerance: Pick,
 ) {
-  source = used.map(it => "a \{ fill: {gray(it)} }").join("\n")
-  var choices = Choices { tolerance: F64(tolerance), pinned: Set.of([gray(pinned)]) }
+  source = used.map(it => "a \{ fill: {picked(it)} }").join("\n")
+  var choices = Choices { tolerance: F64(tolerance), pinned: Set.of([picked(pinned)]) }
   for (pick, name) in named {
-    choices.names.give(gray(pick), Name("gray-{Int(name) * 50}"))
+    choices.names.give(picked(pick), Name("gray-{Int(name) * 50}"))
   }
 
   var model = results(converted(source, choices))
   for (from, into) in joins {
-    choices.joins.push(Join { from: gray(from), into: gray(into) })
-    if model.get(gray(from)) is some(own)
-        and model.get(gray(into)) is some(other)
-        and model.get(gray(pinned)) != own {
+    choices.joins.push(Join { from: picked(from), into: picked(into) })
+    if model.get(picked(from)) is some(own)
+        and model.get(picked(into)) is some(other)
+        and model.get(picked(pinned)) != own {
       model = Map.of(model.keys(), it => (it, if model[it] == own { other } else { model[it] }))
     }
 

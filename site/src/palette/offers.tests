@@ -1,14 +1,12 @@
 import ../sample
 import ./choices { Choices }
-import ./conversion { convert }
+import ./fixtures { converted_sheet }
 import ./groups { list_groups }
-import ./meanings { guess_meanings }
 
 test "each of the sample's groups is offered just what joining the next one does" {
   sheet = Sheet(sample.source)
-  meanings = guess_meanings(sheet)
   var choices = Choices { tolerance: 7.0 }
-  var conversion = convert(sheet, choices, meanings)
+  var conversion = converted_sheet(sheet, choices)
   groups = list_groups(sheet, conversion)
   for at in 1..groups.size {
     own = list_groups(sheet, conversion).first_where(it => it.color == groups[at - 1].color)
@@ -17,7 +15,7 @@ test "each of the sample's groups is offered just what joining the next one does
     offer = find_offer(own, groups[at].name, sheet, conversion) else panic("there was no offer")
 
     choices.add_join(offer.join)
-    conversion = convert(sheet, choices, meanings)
+    conversion = converted_sheet(sheet, choices)
     expect (offer.refusal is none) == (conversion.names[own.color] == groups[at].name)
   }
 

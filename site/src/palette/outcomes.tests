@@ -1,13 +1,10 @@
 import ../color/contrast { Level, ratio_text }
-import ../css/sheet { Sheet }
 import ../sample
 import ./choices { Choices }
-import ./conversion { convert }
-import ./meanings { guess_meanings }
+import ./fixtures { converted }
 
 fn outcome_at(place: Str, source: Str, level: Level) -> Outcome {
-  sheet = Sheet(source)
-  outcomes = list_outcomes(convert(sheet, Choices { level }, guess_meanings(sheet)))
+  outcomes = list_outcomes(converted(source, Choices { level }))
   outcomes.first_where(it => it.pair.declared_in.has(place)) else panic("that pair wasn't found")
 }
 
@@ -39,7 +36,7 @@ test "text in a rule that's nested in a list of selectors is listed, and keeps i
     `.a,#x{&.b{color:#767676}} .a.b{color:#000;background:#fff}`,
     `:is(#x,.a){color:#767676} .a.b{color:#000;background:#fff}`,
   )
-  outcomes = list_outcomes(convert(Sheet(source + tempting), Choices {}, Map()))
+  outcomes = list_outcomes(converted(source + tempting))
   expect outcomes.map(it => "{it.pair.places()[0]} {it.pair.text.color} {ratio_text(it.after)}")
     == [".a.b #767676 4.54", ".a.b #000000 21.00"]
 }

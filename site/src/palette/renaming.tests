@@ -2,8 +2,7 @@ import colors { Color }
 import json
 import ../helpers { color }
 import ./choices { Choices }
-import ./conversion { convert }
-import ./groups { list_groups }
+import ./fixtures { converted_sheet, groups_of }
 import ./names { Name, suggest_name }
 
 // These are too far apart to merge.
@@ -36,7 +35,7 @@ test "names follow a plain model, from one stylesheet to the next" (steps: List<
 
     if step is :reload { choices = json.decode<Choices>(json.encode(choices)) }
     if step is :name(gray, word) and open.has(gray) {
-      groups = list_groups(sheet, convert(sheet, choices, Map()))
+      groups = groups_of(sheet, choices)
       own = groups.first_where(it => it.color == gray.color()) else panic("each has a group")
       typed = word?.name else ""
       is_taken = open.any(it => it != gray and shown_name(it, open, given) == typed)
@@ -47,7 +46,7 @@ test "names follow a plain model, from one stylesheet to the next" (steps: List<
       }
     }
 
-    names = convert(sheet, choices, Map()).names
+    names = converted_sheet(sheet, choices).names
     for it in open { expect names[it.color()] == shown_name(it, open, given) }
   }
 }
@@ -62,7 +61,7 @@ test "a name is taken from a color of this stylesheet that holds it unseen" {
   sheet = Sheet(`a { fill: #333; stroke: #333; color: #343434; caret-color: #eee }`)
   (leader, hidden, other) = (color("#333"), color("#343434"), color("#eee"))
   var choices = after_naming([(leader, Name("coal")), (hidden, Name("ink"))])
-  groups = list_groups(sheet, convert(sheet, choices, Map()))
+  groups = groups_of(sheet, choices)
   expect rename(edit choices.names, groups[0], "ink", groups, sheet) is none
   expect choices.names.by_color().into_list() == [(leader, "coal"), (other, "ink")]
 }
@@ -71,6 +70,6 @@ test "a group whose name went to a later one has its suggestion, whichever of it
   sheet = Sheet(`a { fill: #333; stroke: #333; color: #343434; caret-color: #eee }`)
   given = [("#343434", "ink"), ("#eee", "ink")].map(it => (color(it.0), Name(it.1)))
   names =
-    [given, given.reversed()].map(it => convert(sheet, after_naming(it), Map()).names.values())
+    [given, given.reversed()].map(it => converted_sheet(sheet, after_naming(it)).names.values())
   expect names == [["gray-800", "gray-800", "ink"], ["ink", "ink", "gray-50"]]
 }

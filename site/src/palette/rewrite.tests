@@ -2,7 +2,7 @@
 import ../css/sheet { Sheet }
 import ../helpers { color }
 import ./choices { Choices }
-import ./conversion { convert }
+import ./fixtures { converted_sheet }
 
 // The palette has to follow these.
 const heads = [
@@ -132,7 +132,7 @@ fn with_values(css: Str) -> Text {
 fn expect_just_colors_replaced(head: Str, rules: [DrawnRule]) {
   texts = rules.map(rule => rule.texts())
   sheet = Sheet(head + texts.map(it => it.0).join(""))
-  css = convert(sheet, Choices { separate: Set.of(sheet.uses.keys()) }, Map()).css
+  css = converted_sheet(sheet, Choices { separate: Set.of(sheet.uses.keys()) }).css
   expect css.starts_with(head)
   expect with_values(css[head.size..]) == texts.map(it => it.1).join("")
 }
