@@ -22,7 +22,7 @@ test "a stylesheet with no colors is refused, and stays in the field" {
   expect tab.value("Stylesheet") == "color: red"
 }
 
-test "one whose colors are all left as written is told so" {
+test "a stylesheet whose colors are all left as written is refused for that" {
   tab = open_with(`.a{background:linear-gradient(oklch(.6 .1 25),oklch(.7 .1 145))}`)
   expect tab.texts(role(:alert))
     == ["That stylesheet's colors all have to stay as written, so there's nothing to convert."]

@@ -54,7 +54,7 @@ test "every visible turn round the color wheel gets a warning" {
   }
 }
 
-test "so does every visible loss of two thirds of a color's saturation" {
+test "every visible loss of two thirds of a color's saturation gets a warning" {
   (saturation, lightness) = (each(3, 12, 39, 75), each(10, 30, 50, 80, 95))
   for hue in 0..360 by 7 {
     expect_warning_if_visible(hsl(hue, saturation, lightness), hsl(hue, saturation / 3, lightness))

@@ -35,7 +35,7 @@ test "the gap between two opaque colors is just their distance" (a: [u8; 3], b: 
   expect gap_between(first, second) == distance(first, second)
 }
 
-test "so it is for neighboring grays, where lightness is all that there is" {
+test "the gap is the distance for neighboring grays too, where lightness is all that there is" {
   level = u8(each(0..255))
   (first, second) = (colors.rgb(level, level, level), colors.rgb(level + 1, level + 1, level + 1))
   expect gap_between(first, second) == distance(first, second)

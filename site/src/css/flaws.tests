@@ -26,7 +26,7 @@ test "whatever leaves a stylesheet's colors as written, that's why it's refused"
   expect flaw_in(source + ` b { color: red }`) is none
 }
 
-test "so it is for the colors that are left alone without being listed" {
+test "a stylesheet is refused as left as written even if its colors aren't the kind that's listed" {
   value = each("transparent", "#0000", "currentColor", "CanvasText")
   place = each("§", "var(--a, §)", "light-dark(§, §)", "linear-gradient(§, §)")
   expect says("a \{ background: {place.replace("§", value)} }", "stay as written")

@@ -88,7 +88,7 @@ test "the sample loses no difference, and has at most 55 names" {
   expect name_count(sample.source) <= 55
 }
 
-test "with None it has 38 names, and those seven are lost" {
+test "with None the sample has 38 names, and loses seven differences that it otherwise keeps" {
   lost = places_in_sample(Choices { keeping: :nothing }, "Lost")
   expect erased.filter(it => not lost.has(it)) == []
   expect name_count(sample.source, Choices { keeping: :nothing }) == 38

@@ -57,7 +57,7 @@ test "joins are made in order" {
   expect names_after(source, [lighter, darker]) == "gray-800 gray-800 gray-800"
 }
 
-test "one that's made again counts once, as the latest" {
+test "a join that's made again counts once, as the latest" {
   other = join_of("#555", "#444")
   var choices = Choices { joins: [darker, other] }
   choices.add_join(darker)

@@ -16,7 +16,7 @@ test "with 7:1 chosen, a pair keeps the 4.5:1 that it met, and is still judged b
   expect ratio_text(outcome.after) == "4.54" and outcome.verdict is :still_fails
 }
 
-test "with 3:1 chosen, it doesn't have to keep 4.5:1" {
+test "with 3:1 chosen, a pair doesn't have to keep 4.5:1" {
   expect "{outcome_at(".a", tempted, :large).text}" == "#7a7a7a"
 }
 

@@ -144,7 +144,7 @@ test "every color becomes a variable with its value, and nothing else changes" (
   expect_just_colors_replaced(heads[Int(head) % heads.size], rules)
 }
 
-test "that holds for each declaration in each block, with colors that are words" {
+test "colors that are words are replaced, and nothing else is, for each declaration in each block" {
   spellings = [Spelling { notation: :worded, red: 2, green: 0, blue: 0, alpha: 0 }; 3]
   (block, declaration) = (u8(each(0..blocks.size)), u8(each(0..declarations.size)))
   expect_just_colors_replaced("", [DrawnRule { block, declaration, spellings }])

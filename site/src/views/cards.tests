@@ -66,7 +66,7 @@ test "a merge that would erase a difference is refused, and the card says which"
   expect headline(tab) == "2 colors → 2 names"
 }
 
-test "it says so even if a nearer group is ruled out for another reason" {
+test "a card names the difference that stopped a merge, even if a nearer group is ruled out for another reason" {
   tab = open_with(
     `.error{fill:#c00;stroke:#c00} a{color:#c40000;fill:#c40000} .ok{color:#c40000} .ok:hover{color:#ce0000}`
   )
@@ -77,7 +77,7 @@ test "it says so even if a nearer group is ruled out for another reason" {
   ]
 }
 
-test "it says so if the difference only stops the other group from coming to this one" {
+test "a card names a difference that only stops the other group from coming to this one" {
   // #767676 can't become #777777 on white, and #777777 is only just far enough from #747474.
   tab = open_with(
     `a{color:#767676;background:#fff} .z{fill:#777;stroke:#777} .b{outline:solid #777;background:#747474} .c{background:#747474;fill:#747474}`

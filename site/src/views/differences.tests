@@ -1,4 +1,4 @@
-// The distances here are the ticket's.
+// The distances for full color vision were worked out by a separate program.
 import test_tabs { BrowserTab, css, wait }
 import ./pages { css_text, edit_source, headline, is_styled, open_with, report_text, rewritten }
 
@@ -78,7 +78,7 @@ test "a row says if he may not see the difference, and his vision changes no mer
   expect css_text(tab) == before
 }
 
-test "the report has the same list" {
+test "the report lists the differences as the tab does" {
   tab = open_with(`a{color:#6b6b33} a:hover{color:#716933} ` + pager)
   tab.click("ΔE 2")
   expect report_text(tab).contains("""

@@ -1,4 +1,4 @@
-// The distances here are the ticket's.
+// The distances here were worked out by a separate program.
 import json
 import test_tabs { BrowserTab, css, open_tab, role }
 import ../helpers { color }

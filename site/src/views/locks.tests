@@ -109,7 +109,7 @@ test "adding a color to a meaning leaves the others to be guessed from the next 
   expect tab.texts(css(".group .note")) == ["Locked as error", "Locked as error"]
 }
 
-test "so does removing one" {
+test "removing a color from a meaning leaves the others to be guessed from the next stylesheet" {
   set_time_limit(120s)
   tab = open_with(`.error{color:#c0392b;fill:#e00090}`)
   tab.click("Locks")
@@ -130,7 +130,7 @@ test "a color with several meanings is shown with where each comes from" {
   expect tab.value("Meaning of #b45a1e") == "error and warning"
 }
 
-test "it can be given one meaning or none instead" {
+test "a color with several meanings can be given one meaning or none instead" {
   tab = open_with(ambiguous)
   tab.click("Locks")
   for (option, names) in [
@@ -144,7 +144,7 @@ test "it can be given one meaning or none instead" {
   expect headline(tab) == "2 colors → 1 name"
 }
 
-test "locking another color as an error leaves it both meanings" {
+test "a color with two meanings keeps both when another is locked as an error" {
   tab = open_with(ambiguous)
   tab.click("Locks")
   pick(tab, "error colors", "success")

@@ -114,7 +114,7 @@ test "a name that's typed again counts as the last, and that's saved and can be 
   expect palette(tab) == ["--gray-50: #eeeeee", "--text: #333333"]
 }
 
-test "another tab follows that too" {
+test "a name that's typed again counts as the last in another tab too" {
   set_time_limit(120s)
   tab = with_two_themes()
   other = open_tab("/")

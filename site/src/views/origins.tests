@@ -4,7 +4,7 @@ import ./pages { open_with, palette, rename, rewritten }
 
 with test_tabs
 
-test "one that hex can't hold is left as written, and listed" {
+test "a `from` color that hex can't hold is left as written, and listed" {
   (base, text) = each(
     ("hsl(220 10% 98%)", "hsl(from var(--base) h 80% 45%)"),
     ("oklch(0.97 0 150)", "oklch(from var(--base) 0.55 0.15 h)"),
@@ -20,13 +20,13 @@ test "one that hex can't hold is left as written, and listed" {
 
 const tinted = `:root{--tint:#f4f6f8} .a{border:1px solid hsl(from var(--tint) h 80% 40%)} .p{fill:#f6f6f6;stroke:#f6f6f6}`
 
-test "one that hex can hold is in the palette, and a more used color comes to it" {
+test "a `from` color that hex can hold is in the palette, and a more used color comes to it" {
   tab = open_with(tinted)
   tab.type("Tolerance", each("4", "15"))
   expect palette(tab) == ["--gray-50: #f4f6f8"]
 }
 
-test "it can't join another group, and the card says why" {
+test "a `from` color can't join another group, and the card says why" {
   tab = open_with(tinted + ` .q{fill:#333}`)
   tab.type("Tolerance", "0")
   rename(tab, "#f4f6f8", "gray-800")

@@ -69,7 +69,7 @@ test "nothing that was typed is lost without a question" {
     or ["document", "choices"].any(key => (tab.stored(:local, key) else "").contains("precious"))
 }
 
-test "there's no question once the typing is saved" {
+test "leaving the page brings no question once the typing is saved" {
   tab = tab_with(:named)
   tab.press("enter")
   tab.click("Edit source")

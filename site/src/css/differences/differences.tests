@@ -36,7 +36,7 @@ test "a surface is against the page, which is white if it has no background" {
     == ["#dddddd #eeeeee: body against the page"]
 }
 
-test "it's against the nearest other box that has a background" {
+test "a surface is against the nearest other box that has a background" {
   inner = each(".card pre", ".card-header", ".card-body > pre:hover", ".card::after")
   expect found(
     "body \{ background: #eee } .card \{ background: #eee } .card-body \{ background: transparent } {inner} \{ background: #ddd }",
@@ -176,7 +176,7 @@ test "an edge is against its own box's background, or else the one behind" {
   expect found("a \{ {edge} }", :edge) == ["#dddddd #ffffff!: a"]
 }
 
-test "each side has its own color, and one that's taken away has none" {
+test "each side of a border has its own color, and one that's taken away has none" {
   sides = `a { background: #eee; border-color: #111 #222 #333; `
   expect found(sides + `border-top: 0 }`, :edge) == ["#333333 #eeeeee: a", "#222222 #eeeeee: a"]
   expect found(sides + `border-inline: none; border-bottom-color: #444 }`, :edge)
@@ -232,7 +232,7 @@ test "a state is the same selector with a pseudo-class, a class or an attribute 
     == ["#dddddd #eeeeee: {state} against .tab"]
 }
 
-test "it may be added to any step, and the color may come from a wider selector" {
+test "a state may be added to any step, and the color may come from a wider selector" {
   (base, state) = each(
     (".card .title", ".card:hover .title"),
     (".title", ".card:hover .title"),
@@ -248,7 +248,7 @@ test "it may be added to any step, and the color may come from a wider selector"
     == ["#dddddd #eeeeee"]
 }
 
-test "other selectors aren't states" {
+test "a selector isn't a state of another unless it adds a pseudo-class, a class or an attribute" {
   other = each(".other:hover", ".tab-big", ".tab::after", ".tab .icon", ".nav .tab", ".tab#home")
   expect found(".tab \{ color: #eee } {other} \{ color: #ddd }", :state) == []
   expect found(
@@ -257,7 +257,7 @@ test "other selectors aren't states" {
   ) == ["#dddddd #111111: .b:hover against .b"]
 }
 
-test "only the same color is compared, and only where the state's wins" {
+test "a state is compared only in the same property, and only where its color wins" {
   rules = each(
     `a { color: #eee } a:hover { background: #ddd }`,
     `a { border-top: solid #eee } a:hover { border-bottom: solid #ddd }`,

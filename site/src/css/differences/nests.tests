@@ -19,7 +19,7 @@ test "a box is inside each other box that its selector begins with" {
   expect boxes("a:hover:after", ["a", "a::after"]) == "a::after, a:hover:after < a | "
 }
 
-test "its own states and its siblings aren't behind it" {
+test "a box's own states and its siblings aren't behind it" {
   expect boxes(".tab.is-on", [".tab", ".is"]) == ".tab, .tab.is-on < .is | "
   expect boxes("a:focus-visible", ["a", "a:focus"]) == "a, a:focus-visible | "
   expect boxes(".btn.btn-big", [".btn"]) == ".btn, .btn.btn-big | "

@@ -20,7 +20,7 @@ test "a color fits if hex has its very numbers" {
   )
 }
 
-test "it doesn't if a channel is rounded, clamped, missing or can't be seen" {
+test "a color doesn't fit hex if a channel is rounded, clamped, missing or can't be seen" {
   expect not fits(
     each(
       "rgb(1.5 2 3)",

@@ -240,7 +240,7 @@ test "the page's text on a see-through box is laid over each background that the
     .has("#111111 on #00000011 over #eeeeee: body?")
 }
 
-test "it isn't a pair if the page's background or the box can't be measured" {
+test "the page's text on a see-through box isn't a pair if the page's background or the box can't be measured" {
   (page, box) = each(
     ("none", "#0001"),
     ("#fff8", "#0001"),

@@ -19,7 +19,7 @@ test "a state that reached the setting stays apart" {
   expect values_in(source, keeping_nothing) == "#fbfbfb #fbfbfb"
 }
 
-test "one that didn't reach it merges, and so does another selector's color" {
+test "a state that didn't reach the setting merges, and so does another selector's color" {
   source = `.pager{color:#fbfbfb} .pager:hover{color:#f5f5f5}`
   expect values_in(source, Choices { keeping: :two }) == "#fbfbfb #fbfbfb"
   expect values_in(source.replace(".pager:hover", ".other:hover")) == "#fbfbfb #fbfbfb"

@@ -39,7 +39,7 @@ test "text never merges with a background by way of a selector that the other be
   expect stays_visible(outer, inner, each(surroundings), each(true, false))
 }
 
-test "it may by way of the page, however the selector begins" {
+test "text may merge with a background by way of the page, however the selector begins" {
   (outer, inner) = each(
     ("body", ".mark"),
     (":root", ".mark"),
@@ -51,7 +51,7 @@ test "it may by way of the page, however the selector begins" {
   expect not stays_visible(outer, inner, "", each(true, false))
 }
 
-test "it may if the pair takes several themes at once" {
+test "text may merge with its background if the pair takes several themes at once" {
   source =
     `p { color: var(--a, #000); background: var(--b, #333) } .x { --a: #f6f6f6 } .y { --b: #fff }`
   expect Set.of(names_in(source)).size == 3
