@@ -24,6 +24,12 @@ pub fn Painted.label(self) -> Text {
 pub data Sighting { situation: Text, before: Painted, after: Painted }
 pub Sighting is Json
 
+// What's wrong, if the new stylesheet had to be painted just as the old one was.
+pub fn Trial.repainting(self, sightings: [Sighting]) -> Text? {
+  changed = try sightings.first_where(it => it.before != it.after)
+  "{@before} was {changed.before.label()}, and is now {changed.after.label()}"
+}
+
 const painter: Str = embed "browser.js"
 const outliner: Str = embed "outline.js"
 const matcher: Str = embed "matches.js"

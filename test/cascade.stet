@@ -2,6 +2,7 @@
 // layers, variables and themes.
 import ./drawn { Family }
 import ./judge { Standard, passes }
+import ./tally { exit_code }
 
 const conditions: List<Text> = [
   "¶",
@@ -232,6 +233,5 @@ const families: List<(Family, Standard)> = [
 ]
 
 fn main() -> u8 {
-  failed = families.count(((family, standard)) => not passes(family, standard))
-  if failed == 0 { 0 } else { 1 }
+  exit_code(families.map(((family, standard)) => passes(family, standard)))
 }

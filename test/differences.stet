@@ -4,11 +4,10 @@ import colors { Color }
 import /site/src/color/distance { distance }
 import /site/src/css/sheet { Sheet }
 import /site/src/palette/choices { Choices }
-import /site/src/palette/conversion { convert }
 import ./browser { Trial }
+import ./cases { draw_cases, family_passes }
 import ./drawn { Family }
-
-const sheets_per_family = 500
+import ./tally { exit_code }
 
 // This says that `.a` is in `.box`, and has a state.
 const markup = ` .box .a, .box .a.on { outline: 0 }`
@@ -66,30 +65,11 @@ fn faults(sheet: Sheet, shown: Trial) -> List<Text> {
   all
 }
 
-// Prints the shortest stylesheet that has a fault, if any has.
 fn passes(family: Family) -> Bool {
-  sources =
-    List.filled_by(sheets_per_family, seed => family.draw(seed) + markup).sorted_by(it => it.size)
-  sheets = sources.map(source => Sheet(source))
-  shown = browser.differences(List.filled_by(sources.size, i => Trial {
-    before: sources[i],
-    after: convert(sheets[i], Choices { tolerance: 15.0 }, Map()).css,
-  }))
-
-  var failures = 0
-  for i, trial in shown {
-    found = faults(sheets[i], trial)
-    if found.is_empty() { continue }
-    if failures == 0 { Console.print("{sources[i]}\n{found.join("\n")}") }
-    failures += 1
-  }
-
-  // A family would show little if its colors seldom moved.
-  moved = shown.count(trial => trial.after != trial.before)
-  Console.print("{family.name}: {failures} of {sources.size} failed. A color moved in {moved}.\n")
-  failures == 0 and moved >= sources.size / 10
+  cases = draw_cases(family, Choices { tolerance: 15.0 }, ending: markup)
+  shown = browser.differences(cases.map(it => it.trial))
+  changed = shown.count(it => it.after != it.before)
+  family_passes(family, cases, changed, i => faults(cases[i].sheet, shown[i]))
 }
 
-fn main() -> u8 {
-  if families.count(family => not passes(family)) == 0 { 0 } else { 1 }
-}
+fn main() -> u8 { exit_code(families.map(family => passes(family))) }

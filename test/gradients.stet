@@ -3,6 +3,7 @@ import /site/src/css/sheet { Sheet }
 import /site/src/palette/choices { Choices }
 import /site/src/palette/conversion { convert }
 import ./browser { Trial }
+import ./tally { all_pass, exit_code }
 
 // "¶" stands for the stops. Each of these names its color space, so any stop may be converted.
 const with_spaces: List<Text> = [
@@ -78,29 +79,28 @@ fn bytes_in(row: Str) -> List<Int> {
   row.words().map(it => it.to_int() else panic("that isn't a byte"))
 }
 
+fn fault(trial: Trial, pixels: Trial) -> Text? {
+  if is_alike(pixels) { return none }
+  "{trial.before}\nwas {pixels.before}\nand is {pixels.after}"
+}
+
+// Only a color that follows `from` has to stay.
+fn missed_color(source: Str) -> Text? {
+  missed = try Sheet(source).left_as_written
+    .first_where(it => it.text != seconds[2] and not source[..it.start].ends_with("from "))
+  "{missed.text} wasn't replaced in {source}"
+}
+
 fn main() -> u8 {
-  // It would be easy to pass by replacing nothing. Only a color that follows `from` has to stay.
-  missed = sources(with_spaces).filter(
-    source => Sheet(source).left_as_written
-      .any(it => it.text != seconds[2] and not source[..it.start].ends_with("from "))
-  )
-  for source in missed { Console.print("A color wasn't replaced in {source}") }
+  // It would be easy to pass by replacing nothing.
+  are_replaced = all_pass("gradients that name a space", sources(with_spaces).map(missed_color))
 
   trials = sources(with_spaces + without_spaces).map(source => Trial {
     after: convert(Sheet(source), Choices { tolerance: 0.0 }, Map()).css,
     before: source,
   })
 
-  var failures = 0
-  for i, pixels in browser.pixels(trials) {
-    if is_alike(pixels) { continue }
-    if failures < 5 {
-      Console.print("{trials[i].before}\nwas {pixels.before}\nand is {pixels.after}")
-    }
-
-    failures += 1
-  }
-
-  Console.print("{trials.size} gradients were tried, and {failures} changed.")
-  if missed.is_empty() and failures == 0 { 0 } else { 1 }
+  shown = browser.pixels(trials)
+  faults = List.filled_by(trials.size, i => fault(trials[i], shown[i]))
+  exit_code([are_replaced, all_pass("gradients", faults)])
 }

@@ -4,11 +4,10 @@ import colors { Color }
 import /site/src/color/contrast { contrast }
 import /site/src/css/sheet { Sheet }
 import /site/src/palette/choices { Choices }
-import /site/src/palette/conversion { Conversion, convert }
-import ./browser { Sighting, Trial }
+import /site/src/palette/conversion { Conversion }
+import ./browser { Sighting }
+import ./cases { draw_cases, family_passes }
 import ./drawn { Family }
-
-const sheets_per_family = 500
 
 // Every pair that's painted has to be `protected`, by being measured or listed as unmeasured.
 // Some families ask that it's `measured`, and some also that it's `exact`: no other pair is found.
@@ -72,31 +71,17 @@ fn paint_faults(sheet: Sheet, conversion: Conversion, sighting: Sighting) -> Lis
   []
 }
 
-// Prints the shortest stylesheet that has a fault, if any has.
 pub fn passes(family: Family, standard: Standard) -> Bool {
-  sources = List.filled_by(sheets_per_family, seed => family.draw(seed)).sorted_by(it => it.size)
-  sheets = sources.map(source => Sheet(source))
-
   // A difference that's kept could hide a pair that was missed.
-  choices = Choices { tolerance: 15.0, keeping: :nothing }
-  conversions = sheets.map(sheet => convert(sheet, choices, Map()))
-  shown = browser.show(List.filled_by(sources.size, i => Trial {
-    before: sources[i],
-    after: conversions[i].css,
-  }))
-
-  var failures = 0
-  for i, sightings in shown {
-    faults = pair_faults(sheets[i], sightings, standard)
-      + sightings.flat_map(it => paint_faults(sheets[i], conversions[i], it))
-    if faults.is_empty() { continue }
-    if failures == 0 { Console.print("{sources[i]}\n{faults.join("\n")}") }
-    failures += 1
-  }
-
-  // A family would show little if its pairs were seldom painted, or seldom merged.
-  merged =
+  cases = draw_cases(family, Choices { tolerance: 15.0, keeping: :nothing })
+  shown = browser.show(cases.map(it => it.trial))
+  changed =
     shown.count(sightings => sightings.any(it => it.before.is_pair() and it.after != it.before))
-  Console.print("{family.name}: {failures} of {sources.size} failed. A pair changed in {merged}.\n")
-  failures == 0 and merged >= sources.size / 10
+  family_passes(
+    family,
+    cases,
+    changed,
+    i => pair_faults(cases[i].sheet, shown[i], standard)
+      + shown[i].flat_map(it => paint_faults(cases[i].sheet, cases[i].conversion, it)),
+  )
 }

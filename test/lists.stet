@@ -2,6 +2,7 @@
 // nested in one.
 import ./drawn { Family }
 import ./judge { Standard, passes }
+import ./tally { exit_code }
 
 // Each of these styles the element by way of a selector that's no wider than the earlier ones'.
 const narrowing: List<Text> = [
@@ -119,6 +120,5 @@ const families: List<(Family, Standard)> = [
 ]
 
 fn main() -> u8 {
-  failed = families.count(((family, standard)) => not passes(family, standard))
-  if failed == 0 { 0 } else { 1 }
+  exit_code(families.map(((family, standard)) => passes(family, standard)))
 }

@@ -4,6 +4,7 @@ import /site/src/css/sheet { Sheet }
 import /site/src/palette/choices { Choices }
 import /site/src/palette/conversion { convert }
 import ./browser { Trial }
+import ./tally { all_pass, exit_code }
 
 const openings = [
   "rgb(", "RGBA(", "hsl(", "hsla(", "hwb(", "lab(", "lch(", "oklab(", "oklch(", "color(srgb ",
@@ -34,15 +35,6 @@ fn main() -> u8 {
     Trial { after: convert(Sheet(source), Choices { tolerance: 0.0 }, Map()).css, before: source }
   })
 
-  var failures = 0
-  for i, sightings in browser.show(trials) {
-    for it in sightings {
-      if it.before == it.after { continue }
-      Console.print("{trials[i].before} was {it.before.label()}, and is now {it.after.label()}")
-      failures += 1
-    }
-  }
-
-  Console.print("{trials.size} values were tried, and {failures} changed.")
-  if failures == 0 { 0 } else { 1 }
+  shown = browser.show(trials)
+  exit_code([all_pass("values", List.filled_by(trials.size, i => trials[i].repainting(shown[i])))])
 }

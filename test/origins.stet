@@ -4,6 +4,7 @@ import /site/src/palette/choices { Choices }
 import /site/src/palette/conversion { convert }
 import /site/src/palette/joins { Join }
 import ./browser { Trial }
+import ./tally { all_pass, exit_code }
 
 // Hex holds each of these exactly, so they have to be converted.
 const exact: List<Text> = [
@@ -66,28 +67,20 @@ fn converted(source: Str) -> Text {
   convert(sheet, Choices { tolerance: 15.0, keeping: :nothing, joins }, Map()).css
 }
 
+fn missed_color(source: Str) -> Text? {
+  if Sheet(source).uses.is_empty() { "A color wasn't replaced in {source}" } else { none }
+}
+
 fn main() -> u8 {
   // It would be easy to pass by replacing nothing.
-  missed = sources(exact).filter(source => Sheet(source).uses.is_empty())
-  for source in missed { Console.print("A color wasn't replaced in {source}") }
+  are_replaced = all_pass("colors that hex holds", sources(exact).map(missed_color))
 
   trials = sources(exact + inexact).map(it => Trial { before: it, after: converted(it) })
-  var failures = 0
-  for i, sightings in browser.show(trials) {
-    if not sightings.any(it => not it.before.colors().is_empty()) {
-      panic("a trial painted nothing")
-    }
-
-    changed = sightings.first_where(it => it.before != it.after) else continue
-    if failures < 5 {
-      Console.print(
-        "{trials[i].before} was {changed.before.label()}, and is {changed.after.label()}"
-      )
-    }
-
-    failures += 1
+  shown = browser.show(trials)
+  if shown.any(sightings => sightings.all(it => it.before.colors().is_empty())) {
+    panic("a trial painted nothing")
   }
 
-  Console.print("{trials.size} colors were made from others, and {failures} changed.")
-  if missed.is_empty() and failures == 0 { 0 } else { 1 }
+  faults = List.filled_by(trials.size, i => trials[i].repainting(shown[i]))
+  exit_code([are_replaced, all_pass("colors made from others", faults)])
 }

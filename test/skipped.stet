@@ -4,6 +4,7 @@ import /site/src/css/sheet { Sheet }
 import /site/src/palette/choices { Choices }
 import /site/src/palette/conversion { convert }
 import ./browser { Trial }
+import ./tally { all_pass, are_enough, exit_code }
 
 // They're spaced out, so that each token can slip by itself.
 const valid: List<Text> = [
@@ -100,24 +101,28 @@ fn trial(source: Str) -> Trial {
   Trial { before: source, after: convert(Sheet(source), Choices {}, Map()).css }
 }
 
+fn missed_color(declaration: Str) -> Text? {
+  is_missed = trial("a \{ {declaration} }").after.contains("#123")
+  if is_missed { "A color wasn't replaced in {declaration}" } else { none }
+}
+
+fn fault(tried: Trial, outline: Trial) -> Text? {
+  if outline.before == outline.after { return none }
+  "{tried.before} is now read as {outline.after}"
+}
+
 fn main() -> u8 {
   // It would be easy to pass by replacing nothing.
-  missed = valid.filter(it => trial("a \{ {it} }").after.contains("#123"))
-  for declaration in missed { Console.print("A color wasn't replaced in {declaration}") }
+  are_replaced = all_pass("valid declarations", valid.map(missed_color))
 
   rules = Set.of(valid.flat_map(it => slips(it))).keys().map(it => "a \{ {it} }")
   trials = (rules + openings()).map(it => trial(it))
-  var changed = 0, skipped = 0
-  for i, it in browser.outline(trials) {
-    if it.before == "CSSStyleRule" { skipped += 1 }
-    if it.before == it.after { continue }
-    if changed < 20 {
-      Console.print("{trials[i].before} is now read as {it.after}")
-    }
-
-    changed += 1
-  }
-
-  Console.print("Of {trials.size} trials, Chromium skipped {skipped}, and {changed} changed.")
-  if missed.is_empty() and changed == 0 and 0 < skipped < trials.size { 0 } else { 1 }
+  outlines = browser.outline(trials)
+  skipped = outlines.count(it => it.before == "CSSStyleRule")
+  exit_code([
+    are_replaced,
+    all_pass("stylesheets", List.filled_by(trials.size, i => fault(trials[i], outlines[i]))),
+    are_enough("that Chromium skipped", skipped, 1),
+    are_enough("that it didn't", trials.size - skipped, 1),
+  ])
 }

@@ -4,6 +4,7 @@ import /site/src/css/rules { Scope }
 import /site/src/css/selectors/lists { spell_out }
 import ./browser { Trial }
 import ./drawn { pick }
+import ./tally { all_pass, are_enough, exit_code }
 
 const selector_count = 3000
 
@@ -39,19 +40,16 @@ fn main() -> u8 {
     after: Set.of(spell_out(Scope { selector }).map(it => it.selector)).keys().join(", "),
   })
 
-  var failures = 0, telling = 0
-  for i, it in browser.matches(trials) {
-    if trials[i].before != trials[i].after and not it.before.starts_with("0 ") { telling += 1 }
-    if it.before == it.after { continue }
-    if failures < 5 {
-      Console.print("{trials[i].before} isn't the same as {trials[i].after}")
-    }
-
-    failures += 1
+  matched = browser.matches(trials)
+  var faults = List<Text?>(), telling = 0
+  for i, it in matched {
+    (selector, spelled) = (trials[i].before, trials[i].after)
+    if selector != spelled and not it.before.starts_with("0 ") { telling += 1 }
+    faults.push(if it.before == it.after { none } else { "{selector} isn't the same as {spelled}" })
   }
 
-  Console.print(
-    "{telling} selectors were written out and matched something, and {failures} changed."
-  )
-  if failures == 0 and telling >= selector_count / 4 { 0 } else { 1 }
+  exit_code([
+    all_pass("selectors", faults),
+    are_enough("that were written out and matched something", telling, selector_count / 4),
+  ])
 }
