@@ -1,5 +1,5 @@
 // Shows each pair of stylesheets in every situation, and prints the colors that `.a` is given.
-// browser.stet puts `trials` in front of this.
+// browser.stet puts `inputs` in front of this.
 const inherited = "#010203ff";
 const page = `<!doctype html><style>:where(html) { color: ${inherited} }</style><style></style>
   <body><div><hr><p lang="en">Text</p></div></body>`;
@@ -80,4 +80,4 @@ function sightings(trial) {
 }
 
 const openFrames = sizes.map(openFrame);
-document.body.textContent = JSON.stringify(trials.map(sightings));
+document.body.textContent = JSON.stringify(inputs.map(sightings));

@@ -3,9 +3,25 @@ import colors { Color }
 import exec
 import io
 import json { Json }
+import /site/src/css/sheet { Sheet }
+import /site/src/palette/choices { Choices }
+import /site/src/palette/conversion { convert }
 
+// A stylesheet, and the new one that it's converted to.
 pub data Trial { before: Text, after: Text }
 pub Trial is Json
+
+pub fn Trial.new(source: Str, choices: Choices) -> Trial {
+  Trial { before: source, after: convert(Sheet(source), choices, Map()).css }
+}
+
+// What Chromium made of each of a trial's two stylesheets.
+pub data Seen<T> { before: T, after: T }
+pub Seen<T: Json> is Json
+
+// The elements that a selector matches.
+pub data Matched { count: Int, checksum: Int }
+pub Matched is Json
 
 // `text` is none if the stylesheet doesn't set it.
 pub data Painted { text: Color?, backgrounds: List<Color> }
@@ -38,35 +54,33 @@ const sampler: Str = embed "pixels.js"
 
 // Returns a list of sightings for each trial.
 pub fn show(trials: List<Trial>) -> List<List<Sighting>> {
-  sightings = json.decode<List<List<Sighting>>>(run(painter, trials))
-  if sightings.size != trials.size or sightings.any(it => it.is_empty()) {
-    panic("a trial wasn't shown")
-  }
-
+  sightings = answers<Trial, List<Sighting>>(painter, trials)
+  if sightings.any(it => it.is_empty()) { panic("a trial wasn't shown") }
   sightings
 }
 
-// In place of each stylesheet, this names the rules and properties that Chromium didn't skip.
-pub fn outline(trials: List<Trial>) -> List<Trial> { answers(outliner, trials) }
+// Names the rules and properties that Chromium didn't skip.
+pub fn outline(trials: List<Trial>) -> List<Seen<Text>> { answers(outliner, trials) }
 
-// In place of each selector, this has the count and a checksum of the elements that it matches.
-pub fn matches(trials: List<Trial>) -> List<Trial> { answers(matcher, trials) }
+// The bytes of a row of pixels.
+pub fn pixels(trials: List<Trial>) -> List<Seen<List<Int>>> { answers(sampler, trials) }
 
-// In place of each stylesheet, this has the bytes of a row of pixels that it paints.
-pub fn pixels(trials: List<Trial>) -> List<Trial> { answers(sampler, trials) }
+// Each two colors that are set against each other.
+pub fn differences(trials: List<Trial>) -> List<Seen<List<(Color, Color)>>> {
+  answers(comparer, trials)
+}
 
-// In place of each stylesheet, this has the colors that it sets against each other, two by two.
-pub fn differences(trials: List<Trial>) -> List<Trial> { answers(comparer, trials) }
+pub fn matches(selectors: List<Text>) -> List<Matched> { answers(matcher, selectors) }
 
-fn answers(harness: Str, trials: List<Trial>) -> List<Trial> {
-  all = json.decode<List<Trial>>(run(harness, trials))
-  if all.size != trials.size { panic("a trial wasn't read") }
+fn answers<Input: Json, Answer: Json + Owned>(harness: Str, inputs: List<Input>) -> List<Answer> {
+  all = json.decode<List<Answer>>(run(harness, json.encode(inputs)))
+  if all.size != inputs.size { panic("an input got no answer") }
   all
 }
 
-fn run(harness: Str, trials: List<Trial>) -> Text {
+fn run(harness: Str, inputs: Str) -> Text {
   printed = io.with_temp_folder(folder => {
-    page = "<!doctype html><meta charset=utf-8><body><script>const trials = {json.encode(trials)};\n{harness}</script>"
+    page = "<!doctype html><meta charset=utf-8><body><script>const inputs = {inputs};\n{harness}</script>"
     file: Path = "{folder}/page.html"
     profile: Path = "{folder}/profile"
     io.save(file, page.bytes)

@@ -1,5 +1,5 @@
 // Shows each stylesheet on `.a` inside `.box`, and prints each two colors that it sets against each
-// other. browser.stet puts `trials` in front of this.
+// other. browser.stet puts `inputs` in front of this.
 const inherited = "rgb(1, 2, 3)";
 const frames = [100, 300].map(width => {
   const frame = Object.assign(document.createElement("iframe"), { width });
@@ -61,9 +61,9 @@ function paint(css) {
   }));
 }
 
-document.body.textContent = JSON.stringify(trials.map(trial => {
+document.body.textContent = JSON.stringify(inputs.map(trial => {
   const [before, after] = [paint(trial.before), paint(trial.after)];
-  const text = all => all.filter((_, i) => before[i].every(it => it.isSet))
-    .flat().map(it => hex(it.seen)).join(" ");
-  return { before: text(before), after: text(after) };
+  const colors = all => all.filter((_, i) => before[i].every(it => it.isSet))
+    .map(both => both.map(it => hex(it.seen)));
+  return { before: colors(before), after: colors(after) };
 }));

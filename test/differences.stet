@@ -4,7 +4,7 @@ import colors { Color }
 import /site/src/color/distance { distance }
 import /site/src/css/sheet { Sheet }
 import /site/src/palette/choices { Choices }
-import ./browser { Trial }
+import ./browser { Seen }
 import ./cases { draw_cases, family_passes }
 import ./drawn { Family }
 import ./tally { exit_code }
@@ -46,19 +46,13 @@ const families: List<Family> = [
   },
 ]
 
-fn meetings(text: Str) -> List<(Color, Color)> {
-  all = text.words().list().map(word => colors.parse(word) else panic("Chromium printed no color"))
-  all.chunks(2).map(both => (both[0], both[1]))
-}
-
-fn faults(sheet: Sheet, shown: Trial) -> List<Text> {
+fn faults(sheet: Sheet, shown: Seen<List<(Color, Color)>>) -> List<Text> {
   found = sheet.differences.keys().map(it => (it.first.color(), it.second.color()))
-  afters = meetings(shown.after)
   var all = List<Text>()
-  for i, (a, b) in meetings(shown.before) {
+  for i, (a, b) in shown.before {
     if distance(a, b) < 1.0 { continue }
     if not found.has((a, b)) and not found.has((b, a)) { all.push("{a} and {b} weren't found.") }
-    (c, d) = afters[i]
+    (c, d) = shown.after[i]
     if distance(c, d) < 1.0 { all.push("{a} and {b} became {c} and {d}.") }
   }
 

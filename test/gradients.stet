@@ -1,8 +1,7 @@
 // With no merges, Chromium has to paint each gradient as it did, between its stops as well.
 import /site/src/css/sheet { Sheet }
 import /site/src/palette/choices { Choices }
-import /site/src/palette/conversion { convert }
-import ./browser { Trial }
+import ./browser { Seen, Trial }
 import ./tally { all_pass, exit_code }
 
 // "¶" stands for the stops. Each of these names its color space, so any stop may be converted.
@@ -66,8 +65,8 @@ fn sources(gradients: List<Text>) -> List<Text> {
 // Rounding a stop to hex moves the shades beside it a little. Another space moves some by over 20.
 const most_rounding = 3
 
-fn is_alike(pixels: Trial) -> Bool {
-  (before, after) = (bytes_in(pixels.before), bytes_in(pixels.after))
+fn is_alike(pixels: Seen<List<Int>>) -> Bool {
+  (before, after) = (pixels.before, pixels.after)
   is_painted = before.any(byte => byte > 0)
   is_painted
     and List
@@ -75,11 +74,7 @@ fn is_alike(pixels: Trial) -> Bool {
       .all(it => it <= most_rounding)
 }
 
-fn bytes_in(row: Str) -> List<Int> {
-  row.words().map(it => it.to_int() else panic("that isn't a byte"))
-}
-
-fn fault(trial: Trial, pixels: Trial) -> Text? {
+fn fault(trial: Trial, pixels: Seen<List<Int>>) -> Text? {
   if is_alike(pixels) { return none }
   "{trial.before}\nwas {pixels.before}\nand is {pixels.after}"
 }
@@ -95,11 +90,8 @@ fn main() -> u8 {
   // It would be easy to pass by replacing nothing.
   are_replaced = all_pass("gradients that name a space", sources(with_spaces).map(missed_color))
 
-  trials = sources(with_spaces + without_spaces).map(source => Trial {
-    after: convert(Sheet(source), Choices { tolerance: 0.0 }, Map()).css,
-    before: source,
-  })
-
+  trials =
+    sources(with_spaces + without_spaces).map(source => Trial(source, Choices { tolerance: 0.0 }))
   shown = browser.pixels(trials)
   faults = List.filled_by(trials.size, i => fault(trials[i], shown[i]))
   exit_code([are_replaced, all_pass("gradients", faults)])

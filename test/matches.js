@@ -1,4 +1,4 @@
-// Prints which elements of a page each pair of selectors matches. browser.stet puts `trials` in
+// Prints which elements of a page each selector matches. browser.stet puts `inputs` in
 // front of this.
 let seed = 1;
 const below = limit => (seed = seed * 48271 % 2147483647) % limit;
@@ -17,8 +17,8 @@ const positions = new Map([...document.querySelectorAll("*")].map((it, at) => [i
 // A checksum keeps the answer short.
 function matched(selector) {
   const found = [...document.querySelectorAll(selector)].map(it => positions.get(it));
-  return `${found.length} ${found.reduce((sum, at) => (sum * 31 + at) % 2147483647, 0)}`;
+  const checksum = found.reduce((sum, at) => (sum * 31 + at) % 2147483647, 0);
+  return { count: found.length, checksum };
 }
 
-document.body.textContent =
-  JSON.stringify(trials.map(it => ({ before: matched(it.before), after: matched(it.after) })));
+document.body.textContent = JSON.stringify(inputs.map(matched));

@@ -1,8 +1,6 @@
 // Tries every mix of units and separators in each color function. With no merges, Chromium has to
 // paint the new stylesheet as it did the old, whether it takes the value for a color or drops it.
-import /site/src/css/sheet { Sheet }
 import /site/src/palette/choices { Choices }
-import /site/src/palette/conversion { convert }
 import ./browser { Trial }
 import ./tally { all_pass, exit_code }
 
@@ -30,11 +28,8 @@ fn followed_by(starts: [Text], endings: List<Text>) -> List<Text> {
 }
 
 fn main() -> u8 {
-  trials = values().map(value => {
-    source = ".a \{ color: #fedcba; color: {value} }"
-    Trial { after: convert(Sheet(source), Choices { tolerance: 0.0 }, Map()).css, before: source }
-  })
-
+  sources = values().map(value => ".a \{ color: #fedcba; color: {value} }")
+  trials = sources.map(source => Trial(source, Choices { tolerance: 0.0 }))
   shown = browser.show(trials)
   exit_code([all_pass("values", List.filled_by(trials.size, i => trials[i].repainting(shown[i])))])
 }

@@ -1,5 +1,5 @@
 // Prints the kinds of rule that the browser accepts in each stylesheet, with their properties,
-// and any variable that has no value. browser.stet puts `trials` in front of this.
+// and any variable that has no value. browser.stet puts `inputs` in front of this.
 const element = document.head.appendChild(document.createElement("style"));
 
 function outline(css) {
@@ -12,4 +12,4 @@ function outline(css) {
 }
 
 document.body.textContent =
-  JSON.stringify(trials.map(it => ({ before: outline(it.before), after: outline(it.after) })));
+  JSON.stringify(inputs.map(it => ({ before: outline(it.before), after: outline(it.after) })));

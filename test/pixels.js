@@ -1,4 +1,4 @@
-// Prints the row of pixels that each pair of stylesheets paints on `.a`. browser.stet puts `trials`
+// Prints the row of pixels that each pair of stylesheets paints on `.a`. browser.stet puts `inputs`
 // in front of this.
 const width = 16;
 
@@ -15,9 +15,9 @@ const context = document.createElement("canvas").getContext("2d", { willReadFreq
 function bytes(image) {
   context.clearRect(0, 0, width, 1);
   context.drawImage(image, 0, 0);
-  return context.getImageData(0, 0, width, 1).data.join(" ");
+  return [...context.getImageData(0, 0, width, 1).data];
 }
 
-const pictures = trials.map(it => [picture(it.before), picture(it.after)]);
+const pictures = inputs.map(it => [picture(it.before), picture(it.after)]);
 onload = () => document.body.textContent =
   JSON.stringify(pictures.map(([before, after]) => ({ before: bytes(before), after: bytes(after) })));

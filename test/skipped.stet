@@ -1,9 +1,7 @@
 // Chromium has to skip the same parts of the new stylesheet as it did of the old. This tries valid
 // declarations, every slip of one word in them, and many ways for a stylesheet to open.
-import /site/src/css/sheet { Sheet }
 import /site/src/palette/choices { Choices }
-import /site/src/palette/conversion { convert }
-import ./browser { Trial }
+import ./browser { Seen, Trial }
 import ./tally { all_pass, are_enough, exit_code }
 
 // They're spaced out, so that each token can slip by itself.
@@ -97,18 +95,14 @@ fn openings() -> List<Text> {
   )
 }
 
-fn trial(source: Str) -> Trial {
-  Trial { before: source, after: convert(Sheet(source), Choices {}, Map()).css }
-}
-
 fn missed_color(declaration: Str) -> Text? {
-  is_missed = trial("a \{ {declaration} }").after.contains("#123")
+  is_missed = Trial("a \{ {declaration} }", Choices {}).after.contains("#123")
   if is_missed { "A color wasn't replaced in {declaration}" } else { none }
 }
 
-fn fault(tried: Trial, outline: Trial) -> Text? {
+fn fault(trial: Trial, outline: Seen<Text>) -> Text? {
   if outline.before == outline.after { return none }
-  "{tried.before} is now read as {outline.after}"
+  "{trial.before} is now read as {outline.after}"
 }
 
 fn main() -> u8 {
@@ -116,7 +110,7 @@ fn main() -> u8 {
   are_replaced = all_pass("valid declarations", valid.map(missed_color))
 
   rules = Set.of(valid.flat_map(it => slips(it))).keys().map(it => "a \{ {it} }")
-  trials = (rules + openings()).map(it => trial(it))
+  trials = (rules + openings()).map(it => Trial(it, Choices {}))
   outlines = browser.outline(trials)
   skipped = outlines.count(it => it.before == "CSSStyleRule")
   exit_code([

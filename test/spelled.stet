@@ -2,7 +2,7 @@
 import random
 import /site/src/css/rules { Scope }
 import /site/src/css/selectors/lists { spell_out }
-import ./browser { Trial }
+import ./browser
 import ./drawn { pick }
 import ./tally { all_pass, are_enough, exit_code }
 
@@ -32,20 +32,22 @@ fn draw_step(depth: Int, edit rng: random.Rng) -> Text {
   pick(forms, edit rng).replace("§", plain).replace("¶", list)
 }
 
+fn spelled(selector: Str) -> Text {
+  Set.of(spell_out(Scope { selector }).map(it => it.selector)).keys().join(", ")
+}
+
 fn main() -> u8 {
   var rng = random.new(1)
-  selectors = List.filled_by(selector_count, i => draw_selector(1 + i % 2, edit rng))
-  trials = selectors.sorted_by(it => it.size).map(selector => Trial {
-    before: selector,
-    after: Set.of(spell_out(Scope { selector }).map(it => it.selector)).keys().join(", "),
-  })
+  selectors =
+    List.filled_by(selector_count, i => draw_selector(1 + i % 2, edit rng)).sorted_by(it => it.size)
+  spellings = selectors.map(selector => spelled(selector))
+  (matched, matched_by_spellings) = (browser.matches(selectors), browser.matches(spellings))
 
-  matched = browser.matches(trials)
   var faults = List<Text?>(), telling = 0
-  for i, it in matched {
-    (selector, spelled) = (trials[i].before, trials[i].after)
-    if selector != spelled and not it.before.starts_with("0 ") { telling += 1 }
-    faults.push(if it.before == it.after { none } else { "{selector} isn't the same as {spelled}" })
+  for i, selector in selectors {
+    if selector != spellings[i] and matched[i].count > 0 { telling += 1 }
+    is_same = matched[i] == matched_by_spellings[i]
+    faults.push(if is_same { none } else { "{selector} isn't the same as {spellings[i]}" })
   }
 
   exit_code([
