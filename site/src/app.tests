@@ -1,5 +1,5 @@
 import test_tabs { css, open_tab, role }
-import ./views/pages { headline, open_with, rewritten }
+import ./views/pages { css_text, headline, open_with, rewritten }
 
 with test_tabs
 
@@ -14,6 +14,27 @@ test "a pasted stylesheet comes back rewritten, and outlasts a reload" {
       ":root \{\n  --white: #ffffff; /* white */\n}\na \{ color: var(--white); fill: var(--white); stroke: var(--white) }",
     ),
   ]
+}
+
+test "the example in README.md comes out as it's shown there" {
+  tab = open_with("""
+    body \{ color: #333; background: white; }
+    h1 \{ color: rgb(52, 52, 52); }
+    .error \{ color: #c0392b; }
+    .warning \{ color: #c43c2c; }
+    """)
+  expect css_text(tab) == """
+    :root \{
+      --white: #ffffff; /* white */
+      --gray-800: #333333; /* very dark gray */
+      --warning-550: #c43c2c; /* medium red */
+      --error-550: #c0392b; /* medium red */
+    }
+    body \{ color: var(--gray-800); background: var(--white); }
+    h1 \{ color: var(--gray-800); }
+    .error \{ color: var(--error-550); }
+    .warning \{ color: var(--warning-550); }
+    """
 }
 
 test "a stylesheet with no colors is refused, and stays in the field" {
