@@ -242,7 +242,7 @@ pub fn Merges.obstacle(self, from: Color, into: Color) -> Obstacle? {
   if @limits.locks.conflict(movers, @members(into)) is some(found) { return found }
   if @limits.objection(movers, into) is some(found) { return found }
   if @lost_difference(movers, from, into) is some(found) { return found }
-  @lost_contrast(from, into)
+  @lost_contrast(movers, from, into)
 }
 
 fn Locks.conflict(self, movers: [Color], hosts: [Color]) -> Obstacle? {
@@ -319,7 +319,8 @@ fn Merges.lost_difference(self, movers: [Color], from: Color, into: Color) -> Ob
   none
 }
 
-fn Merges.lost_contrast(self, from: Color, into: Color) -> Obstacle? {
+fn Merges.lost_contrast(self, movers: [Color], from: Color, into: Color) -> Obstacle? {
+  proved require every color, target in @targets { target != from or movers.has(color) }
   claim if result is none {
     every pair in @limits.pairs {
       @limits.level.allows(
@@ -338,7 +339,8 @@ fn Merges.lost_contrast(self, from: Color, into: Color) -> Obstacle? {
   }
 
   for pair in @limits.pairs {
-    if not @moves(pair.text, from) and not @moves_shade(pair.background, from) { continue }
+    // This is the hot path. Few colors move at once, so searching them beats looking up a target.
+    if not movers.has(pair.text.color) and not shows_any(pair.background, movers) { continue }
 
     (text, background) = (@moved(pair.text, from, into), @moved(pair.background.ink, from, into))
     ratio = contrast(text, @moved_shade(pair.background, from, into))
@@ -352,12 +354,12 @@ fn Merges.lost_contrast(self, from: Color, into: Color) -> Obstacle? {
   none
 }
 
-fn Merges.moves(self, ink: Ink, from: Color) -> Bool {
-  not ink.is_fixed and @targets.get(ink.color) == from
+fn shows_any(shade: Shade, movers: [Color]) -> Bool {
+  movers.has(shade.ink.color) or shade.under.any(ink => movers.has(ink.color))
 }
 
-fn Merges.moves_shade(self, shade: Shade, from: Color) -> Bool {
-  @moves(shade.ink, from) or shade.under.any(ink => @moves(ink, from))
+spec fn Merges.moves(self, ink: Ink, from: Color) -> Bool {
+  not ink.is_fixed and @targets.get(ink.color) == from
 }
 
 // The color that an ink would paint after a merge. The claims check the `moved` functions against
